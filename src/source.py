@@ -1,0 +1,13 @@
+"""The Python side of source.stet."""
+import ast
+
+import trees
+from stet import Unreadable
+
+
+def statements(source):
+    try:
+        tree = ast.parse(source)
+    except SyntaxError as error:
+        raise Unreadable(error.lineno, error.msg) from None
+    return [trees.statement(node) for node in tree.body]

@@ -1,0 +1,194 @@
+"""Converts Python's syntax trees to those of syntax.stet."""
+import ast
+import copy
+import math
+from decimal import Decimal
+
+from stet import Action, Argument, Brackets, Expr, Form, Hole, Precedence, Relation, Statement
+
+RELATIONS = {
+    ast.Lt: Relation.less,
+    ast.LtE: Relation.at_most,
+    ast.Gt: Relation.greater,
+    ast.GtE: Relation.at_least,
+    ast.Eq: Relation.equal,
+    ast.NotEq: Relation.unequal,
+}
+
+# Stands for a hole while a form is printed. Source code can't contain it.
+HOLE = "\0"
+
+
+def statement(node):
+    return Statement(node.lineno, Action.other(expression(node.value)), [])
+
+
+def expression(node):
+    match node:
+        case ast.Constant(value=str(text)):
+            return Expr.string(valid_text(text))
+        case ast.Constant(value=value) if type(value) is int:
+            return Expr.number(format(Decimal(value), "f"))
+        case ast.Constant(value=float(value)) if math.isfinite(value):
+            return Expr.number(format(Decimal(repr(value)), "f"))
+        case ast.Name(id=name):
+            return Expr.variable(name)
+        case ast.Attribute(value=owner, attr=name):
+            return Expr.attribute(expression(owner), name)
+        case ast.Subscript(value=owner, slice=ast.Constant(value=str(key))):
+            return Expr.entry(expression(owner), valid_text(key))
+        case ast.Call(func=callee, args=values, keywords=keywords):
+            return Expr.call(expression(callee), unlabeled(values) + [keyword(each) for each in keywords])
+        case ast.Tuple(elts=items):
+            return Expr.group(Brackets.tuple, unlabeled(items))
+        case ast.List(elts=items):
+            return Expr.group(Brackets.list, unlabeled(items))
+        case ast.Dict(keys=keys, values=values) if all(map(is_string, keys)):
+            entries = [Argument(valid_text(key.value), expression(value)) for key, value in zip(keys, values)]
+            return Expr.group(Brackets.dict, entries)
+        case ast.BinOp(op=ast.Add() | ast.Sub()):
+            return Expr.sum([
+                Expr.negative(expression(term)) if isinstance(operator, ast.Sub) else expression(term)
+                for operator, term in chain(node, ast.Add | ast.Sub)
+            ])
+        case ast.BinOp(left=left, op=ast.Mult(), right=right):
+            return Expr.product(expression(left), expression(right))
+        case ast.BinOp(left=left, op=ast.Div(), right=right):
+            return Expr.quotient(expression(left), expression(right))
+        case ast.BinOp(op=ast.BitOr()):
+            return unordered(" | ", [expression(flag) for _, flag in chain(node, ast.BitOr)], Precedence.bits)
+        case ast.UnaryOp(op=ast.USub(), operand=operand):
+            return Expr.negative(expression(operand))
+        case ast.UnaryOp(op=ast.UAdd(), operand=operand):
+            return expression(operand)
+        case ast.Compare(ops=operators) if all(type(operator) in RELATIONS for operator in operators):
+            sides = [expression(side) for side in [node.left, *node.comparators]]
+            links = [Expr.compare(a, RELATIONS[type(op)], b) for a, op, b in zip(sides, operators, sides[1:])]
+            return links[0] if len(links) == 1 else unordered(" and ", links, Precedence.both)
+        case ast.BoolOp(op=operator, values=values) if all(isinstance(value, ast.Compare) for value in values):
+            word = " and " if isinstance(operator, ast.And) else " or "
+            return unordered(word, [expression(value) for value in values], precedences(node)[0])
+        case ast.JoinedStr():
+            values = []
+            template = Expr.string(valid_text(format_template(node, values)))
+            return Expr.call(Expr.attribute(template, "format"), unlabeled(values))
+    return form(node)
+
+
+def is_string(node):
+    return isinstance(node, ast.Constant) and isinstance(node.value, str)
+
+
+def valid_text(text):
+    """Spells out lone surrogates, which a Python string may have and UTF-8 may not."""
+    return text.encode("utf-8", "backslashreplace").decode("utf-8")
+
+
+def unlabeled(nodes):
+    return [Argument(None, expression(node)) for node in nodes]
+
+
+def keyword(node):
+    if node.arg is None:
+        spread = Hole("**", expression(node.value), Precedence.bits)
+        return Argument(None, Expr.form(Form([spread], "", Precedence.atom, False)))
+    return Argument(node.arg, expression(node.value))
+
+
+def chain(node, operators):
+    """Lists the operands of a + b - c, each with the operator before it, without recursing."""
+    operands = []
+    while isinstance(node, ast.BinOp) and isinstance(node.op, operators):
+        operands.append((node.op, node.right))
+        node = node.left
+    return [(None, node), *reversed(operands)]
+
+
+def unordered(separator, values, precedence):
+    inside = Precedence.sum if precedence is Precedence.bits else Precedence.negation
+    holes = [Hole(separator if index else "", value, inside) for index, value in enumerate(values)]
+    return Expr.form(Form(holes, "", precedence, True))
+
+
+def format_template(node, values):
+    """Rewrites an f-string for str.format, and adds what it interpolates to values."""
+    template = ""
+    for part in node.values:
+        if is_string(part):
+            template += part.value.replace("{", "{{").replace("}", "}}")
+            continue
+        values.append(part.value)
+        conversion = "" if part.conversion < 0 else "!" + chr(part.conversion)
+        spec = ":" + format_template(part.format_spec, values) if part.format_spec else ""
+        template += "{" + conversion + spec + "}"
+    return template
+
+
+def precedences(node):
+    """Returns how tightly node binds, and how tightly the expressions directly inside it have to."""
+    match node:
+        case ast.Lambda():
+            return Precedence.loose, Precedence.loose
+        case ast.IfExp():
+            return Precedence.loose, Precedence.either
+        case ast.BoolOp(op=ast.Or()):
+            return Precedence.either, Precedence.both
+        case ast.BoolOp():
+            return Precedence.both, Precedence.negation
+        case ast.UnaryOp(op=ast.Not()):
+            return Precedence.negation, Precedence.negation
+        case ast.Compare():
+            return Precedence.comparison, Precedence.bits
+        case ast.BinOp(op=ast.FloorDiv() | ast.Mod() | ast.MatMult()):
+            return Precedence.product, Precedence.unary
+        case ast.BinOp(op=ast.Pow()) | ast.UnaryOp() | ast.Await():
+            return Precedence.unary, Precedence.atom
+        case ast.BinOp():
+            return Precedence.bits, Precedence.sum
+        case ast.Starred():
+            return Precedence.atom, Precedence.bits
+        case ast.comprehension() | ast.Dict():
+            return Precedence.atom, Precedence.either
+    return Precedence.atom, Precedence.loose
+
+
+def needed_precedence(node, field):
+    own, inside = precedences(node)
+    if isinstance(node, ast.Subscript) and field == "value":
+        return Precedence.atom
+    return own if own is Precedence.product and field == "left" else inside
+
+
+def form(node):
+    """Has Python print node with holes in place of its expressions, so that any syntax can be read."""
+    found = []
+
+    def hole(value, precedence):
+        found.append((value, precedence))
+        return f"{HOLE}{len(found) - 1}{HOLE}"
+
+    def with_holes(parent):
+        result = copy.copy(parent)
+        for field, value in ast.iter_fields(parent):
+            precedence = needed_precedence(parent, field)
+            if isinstance(value, list):
+                setattr(result, field, [replaced(child, precedence) for child in value])
+            else:
+                setattr(result, field, replaced(value, precedence))
+        if isinstance(parent, ast.arg):
+            result.arg = hole(Expr.variable(parent.arg), Precedence.atom)
+        return result
+
+    def replaced(child, precedence):
+        if isinstance(child, ast.expr) and not is_slice(child):
+            return ast.Name(hole(expression(child), precedence))
+        return with_holes(child) if isinstance(child, ast.AST) else child
+
+    *pieces, end = ast.unparse(with_holes(node)).split(HOLE)
+    holes = [Hole(before, *found[int(index)]) for before, index in zip(pieces[::2], pieces[1::2])]
+    return Expr.form(Form(holes, end, precedences(node)[0], False))
+
+
+def is_slice(node):
+    """A slice can't be printed apart from its brackets."""
+    return isinstance(node, ast.Slice) or isinstance(node, ast.Tuple) and any(map(is_slice, node.elts))
