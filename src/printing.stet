@@ -1,5 +1,5 @@
 // Writes syntax trees as Python.
-import ./syntax { Argument, Brackets, Expr, Precedence }
+import ./syntax { Action, Argument, Brackets, Expr, Precedence }
 
 pub fn precedence(expr: Expr) -> Precedence {
   match expr {
@@ -30,6 +30,16 @@ pub fn print(expr: Expr) -> Text {
       "{operand(left, :bits)} {relation.symbol} {operand(right, :bits)}"
     :form(form) =>
       form.holes.map(hole => hole.before + operand(hole.value, hole.precedence)).join("") + form.end
+  }
+}
+
+pub fn print_action(action: Action) -> Text {
+  match action {
+    :assign(target, value) => "{print(target)} = {print(value)}"
+    :step(target, :negative(amount)) => "{print(target)} -= {print(amount)}"
+    :step(target, amount) => "{print(target)} += {print(amount)}"
+    :give(_, value) => "return {print(value)}"
+    :other(expr) => print(expr)
   }
 }
 

@@ -1,5 +1,6 @@
-import ./helpers { parse }
+import ./helpers { parse, parse_block }
 import ./source { Source, Unreadable }
+import ./syntax { Statement }
 
 test "an expression is printed as it was written" {
   code = each(
@@ -29,4 +30,39 @@ test "some syntax is read as a simpler equivalent" {
 
 test "a syntax error is reported with its line" {
   expect Source.statements("a\nb +") fails Unreadable { line: some(2), .. }
+}
+
+// Puts a block on one line, with each body in brackets.
+fn outline(block: [Statement]) -> Text {
+  block
+    .map(statement => {
+      header = print_action(statement.action)
+      if statement.body.is_empty() { header } else { "{header} [{outline(statement.body)}]" }
+    })
+    .join("; ")
+}
+
+test "each assignment has one target, and statements that do nothing are left out" {
+  code = "'About'\nx, y = 1, 2\na = b = 0\nw: int = 3\nh: int\npass\nx -= w + 1\nx *= 2\np, q = r"
+  expect outline(parse_block(code))
+    == "x = 1; y = 2; a = 0; b = 0; w = 3; x -= w + 1; x *= 2; (p, q) = r"
+}
+
+test "a compound statement holds its clauses" {
+  code = """
+    @cached
+    def place(left):
+        for item in items:
+            if a: break
+            else: return 1
+        try: f()
+        except Error as e: g()
+        finally: h()
+        match side:
+            case "left" if a: raise Error()
+    """
+  expect outline(parse_block(code))
+    == "@cached def place(left): [for item in items: [if a: [break; else: [return 1]]]; "
+      + "try: [f(); except Error as e: [g()]; finally: [h()]]; "
+      + `match side: [case "left" if a: [raise Error()]]]`
 }

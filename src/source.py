@@ -10,4 +10,4 @@ def statements(source):
         tree = ast.parse(source)
     except SyntaxError as error:
         raise Unreadable(error.lineno, error.msg) from None
-    return [trees.statement(node) for node in tree.body]
+    return trees.block(tree.body, "")

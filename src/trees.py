@@ -19,8 +19,63 @@ RELATIONS = {
 HOLE = "\0"
 
 
-def statement(node):
-    return Statement(node.lineno, Action.other(expression(node.value)), [])
+def block(nodes, function):
+    """Converts the statements of a block in the named function, leaving out those that do nothing."""
+    return [
+        Statement(node.lineno, action, body(node, function))
+        for node in nodes
+        for action in actions(node, function)
+    ]
+
+
+def actions(node, function):
+    match node:
+        case ast.Pass() | ast.AnnAssign(value=None) | ast.Expr(value=ast.Constant()):
+            return []
+        case ast.Expr(value=value):
+            return [Action.other(expression(value))]
+        case ast.Assign(targets=targets, value=value):
+            return [action for target in targets for action in assignments(target, value)]
+        case ast.AnnAssign(target=target, value=value):
+            return assignments(target, value)
+        case ast.AugAssign(target=target, op=ast.Add(), value=value):
+            return [Action.step(expression(target), expression(value))]
+        case ast.AugAssign(target=target, op=ast.Sub(), value=value):
+            return [Action.step(expression(target), Expr.negative(expression(value)))]
+        case ast.Return(value=value) if value is not None:
+            return [Action.give(function, expression(value))]
+    return [Action.other(header(node))]
+
+
+def assignments(target, value):
+    """Splits `x, y = a, b`, so that each value is seen beside its own name."""
+    if isinstance(target, ast.Tuple) and isinstance(value, ast.Tuple) and len(target.elts) == len(value.elts):
+        if not any(isinstance(item, ast.Starred) for item in target.elts + value.elts):
+            return [action for pair in zip(target.elts, value.elts) for action in assignments(*pair)]
+    return [Action.assign(expression(target), expression(value))]
+
+
+def header(node):
+    """Converts a statement or a clause without the blocks in it."""
+    bare = copy.copy(node)
+    for field in ("body", "orelse", "handlers", "finalbody", "cases"):
+        if hasattr(bare, field):
+            setattr(bare, field, [])
+    return form(bare)
+
+
+def body(node, function):
+    if isinstance(node, ast.FunctionDef | ast.AsyncFunctionDef):
+        function = node.name
+    statements = block(getattr(node, "body", []), function)
+    statements += block(getattr(node, "handlers", []), function)
+    for case in getattr(node, "cases", []):
+        statements.append(Statement(case.pattern.lineno, Action.other(header(case)), block(case.body, function)))
+    for field, word in (("orelse", "else:"), ("finalbody", "finally:")):
+        if nodes := getattr(node, field, []):
+            clause = Expr.form(Form([], word, Precedence.atom, False))
+            statements.append(Statement(nodes[0].lineno, Action.other(clause), block(nodes, function)))
+    return statements
 
 
 def expression(node):
@@ -184,7 +239,7 @@ def form(node):
             return ast.Name(hole(expression(child), precedence))
         return with_holes(child) if isinstance(child, ast.AST) else child
 
-    *pieces, end = ast.unparse(with_holes(node)).split(HOLE)
+    *pieces, end = ast.unparse(with_holes(node)).strip().replace("\n", " ").split(HOLE)
     holes = [Hole(before, *found[int(index)]) for before, index in zip(pieces[::2], pieces[1::2])]
     return Expr.form(Form(holes, end, precedences(node)[0], False))
 
