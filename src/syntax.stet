@@ -22,6 +22,17 @@ pub table Relation | symbol: Str {
   unequal          | "!="
 }
 
+// What holds once the two sides are exchanged.
+pub fn Relation.reversed(self) -> Relation {
+  match self {
+    :less => :greater
+    :at_most => :at_least
+    :greater => :less
+    :at_least => :at_most
+    :equal | :unequal => self
+  }
+}
+
 pub type Brackets = tuple | list | dict
 
 pub type Expr =
@@ -45,6 +56,40 @@ pub data Argument { label: Text?, value: Expr }
 // Any other syntax, as text with holes for the expressions in it.
 pub data Form { holes: List<Hole>, end: Text, precedence: Precedence, is_unordered: Bool }
 pub data Hole { before: Text, value: Expr, precedence: Precedence }
+
+pub fn difference(left: Expr, right: Expr) -> Expr { :sum([left, :negative(right)]) }
+
+pub fn call_of(function: Str, values: [Expr]) -> Expr {
+  :call(:variable(function), values.map(value => Argument { label: none, value }))
+}
+
+pub fn Expr.is_arithmetic(self) -> Bool {
+  self is :sum(_) | :negative(_) | :product(_, _) | :quotient(_, _)
+}
+
+// Replaces each expression that's directly inside this one.
+pub fn Expr.map_parts(self, change: fn(Expr) -> Expr) -> Expr {
+  match self {
+    :number(_) | :string(_) | :variable(_) => self
+    :attribute(owner, name) => :attribute(change(owner), name)
+    :entry(owner, key) => :entry(change(owner), key)
+    :call(callee, arguments) => :call(change(callee), map_values(arguments, change))
+    :group(brackets, items) => :group(brackets, map_values(items, change))
+    :sum(terms) => :sum(terms.map(change))
+    :negative(value) => :negative(change(value))
+    :product(left, right) => :product(change(left), change(right))
+    :quotient(left, right) => :quotient(change(left), change(right))
+    :compare(left, relation, right) => :compare(change(left), relation, change(right))
+    :form(form) => :form(Form {
+      ..form,
+      holes: form.holes.map(hole => Hole { ..hole, value: change(hole.value) }),
+    })
+  }
+}
+
+fn map_values(arguments: [Argument], change: fn(Expr) -> Expr) -> List<Argument> {
+  arguments.map(argument => Argument { label: argument.label, value: change(argument.value) })
+}
 
 pub type Action =
   | assign(target: Expr, value: Expr)
