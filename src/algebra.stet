@@ -1,10 +1,16 @@
 // Simplifies expressions, so that two ways of writing the same arithmetic come out as one.
 import ./printing { precedence, print }
 import ./ratio { Ratio }
-import ./syntax { Argument, Expr, Form, Hole, Precedence, Relation, difference }
+import ./syntax { Argument, Expr, Form, Hole, Precedence, Relation, call_of, difference }
 
 // Anything that isn't arithmetic, known by its simplified text.
-data Factor { is_divisor: Bool, text: Text, precedence: Int }
+data Factor {
+  is_divisor: Bool,
+  text: Text,
+  precedence: Int,
+  choices: List<List<Term>> = [],  // What a min or a max chooses among.
+  is_max: Bool = false,
+}
 
 // The factors are sorted. They come first, so that sorting brings like terms together.
 data Term { factors: List<Factor>, coefficient: Ratio }
@@ -12,17 +18,39 @@ data Term { factors: List<Factor>, coefficient: Ratio }
 Factor is Ordered
 Term is Ordered
 
-// Two expressions agree if they have the same key.
-pub fn key(expr: Expr) -> Text { print(simplify(expr)) }
+// Two expressions agree if they have the same key. Rounding is left out of it, since a centered
+// item can't be on the very same pixel in both layouts.
+pub fn key(expr: Expr) -> Text { print(simplify(without_rounding(expr))) }
+
+// Simplifies each piece of arithmetic that gets shorter by it, and leaves the rest as written.
+pub fn tidy(expr: Expr) -> Expr {
+  written = expr.map_parts(tidy)
+  if not expr.is_arithmetic() { return written }
+  simplified = simplify(expr)
+  if print(simplified).size < print(written).size { simplified } else { written }
+}
+
+fn without_rounding(expr: Expr) -> Expr {
+  if expr.unrounded() is some(exact) {
+    without_rounding(exact)
+  } else {
+    expr.map_parts(without_rounding)
+  }
+}
 
 fn simplify(expr: Expr) -> Expr {
+  if expr.is_arithmetic() or expr.is_extreme() or expr is :number(_) {
+    return write_terms(normal_form([expr]))
+  }
+
   match expr {
-    :sum(parts) => write_terms(add_up(parts))
-    :number(_) | :negative(_) | :product(_, _) | :quotient(_, _) => write_terms(add_up([expr]))
     :compare(left, relation, right) => compare_with_zero(left, relation, right)
+    :call(:variable("abs"), [only]) if only.is_plain() => call_of("abs", [either_sign(only.value)])
     else => sort_parts(expr.map_parts(simplify))
   }
 }
+
+fn normal_form(parts: [Expr]) -> List<Term> { into_extreme(add_up(parts)) }
 
 // Multiplies out a sum, and combines its like terms.
 fn add_up(parts: [Expr]) -> List<Term> { combine(parts.flat_map(part => terms(part)).sorted()) }
@@ -51,14 +79,41 @@ fn terms(expr: Expr) -> List<Term> {
       terms(value).map(term => Term { ..term, coefficient: term.coefficient.negated() })
     :product(left, right) => multiply(terms(left), terms(right))
     :quotient(left, right) => multiply(terms(left), [reciprocal(add_up([right]))])
-    else => [single_factor(simplify(expr), is_divisor: false)]
+    :call(callee, choices) if expr.is_extreme() => [
+      extreme(callee == :variable("max"), choices.map(choice => normal_form([choice.value]))),
+    ]
+    else => [Term { factors: [factor_of(simplify(expr))], coefficient: Ratio.of(1) }]
   }
 }
 
-fn single_factor(expr: Expr, is_divisor: Bool) -> Term {
-  factor = Factor { is_divisor, text: print(expr), precedence: Int(precedence(expr)) }
-  Term { factors: [factor], coefficient: Ratio.of(1) }
+fn factor_of(expr: Expr) -> Factor {
+  Factor { is_divisor: false, text: print(expr), precedence: Int(precedence(expr)) }
 }
+
+fn extreme(is_max: Bool, choices: [List<Term>]) -> Term {
+  in_order = choices.sorted()
+  call = call_of(if is_max { "max" } else { "min" }, in_order.map(choice => write_terms(choice)))
+  Term {
+    factors: [Factor { ..factor_of(call), choices: in_order, is_max }],
+    coefficient: Ratio.of(1),
+  }
+}
+
+// Moves the arithmetic around a lone min or max inside it, so that `w - max(a, b)` becomes
+// `min(w - a, w - b)`.
+fn into_extreme(take sum: List<Term>) -> List<Term> {
+  [holder] = sum.filter(has_extreme) else return sum
+  [factor] = holder.factors else return sum
+  if factor.is_divisor { return sum }
+
+  rest = sum.filter(term => not has_extreme(term))
+  scale = Term { factors: [], coefficient: holder.coefficient }
+  choices =
+    factor.choices.map(choice => into_extreme(combine((rest + multiply(choice, [scale])).sorted())))
+  [extreme(factor.is_max != holder.coefficient.is_negative, choices)]
+}
+
+fn has_extreme(term: Term) -> Bool { term.factors.any(factor => not factor.choices.is_empty()) }
 
 fn multiply(left: [Term], right: [Term]) -> List<Term> {
   products = left.flat_map(a => right.map(b => Term {
@@ -75,7 +130,10 @@ fn reciprocal(divisor: [Term]) -> Term {
     return Term { factors, coefficient }
   }
 
-  single_factor(write_terms(divisor), is_divisor: true)
+  Term {
+    factors: [Factor { ..factor_of(write_terms(divisor)), is_divisor: true }],
+    coefficient: Ratio.of(1),
+  }
 }
 
 // Puts what's added before what's subtracted, and each constant last, as people do.
@@ -136,6 +194,9 @@ fn either_sign(value: Expr) -> Expr {
 // Sorts the parts whose order makes no difference.
 fn sort_parts(take expr: Expr) -> Expr {
   match take expr {
+    :call(callee, choices)
+      if callee is :variable("min" | "max") and choices.all(choice => choice.is_plain()) =>
+        :call(callee, choices.sorted_by(choice => print(choice.value)))
     :call(callee, arguments) => :call(callee, sort_labeled(arguments))
     :group(brackets, items) => :group(brackets, sort_labeled(items))
     :form(form) if form.is_unordered => {

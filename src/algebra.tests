@@ -18,6 +18,9 @@ test "these agree" {
     ("0 <= x <= n", "n >= x and x >= 0"),
     ("a == b", "b == a"),
     ("Top | Left", "Left | Top"),
+    ("width - w - (width - w) // 2", "int(width / 2) - round(w / 2)"),
+    ("w - max(w - a, min(w - b, 0)) + 1", "min(max(b, w), a) + 1"),
+    ("abs(a - b)", "abs(b - a)"),
   )
   expect simplified(a) == simplified(b)
 }
@@ -30,9 +33,24 @@ test "these don't agree" {
     ("a or b", "b or a"),
     ("a * (b % c)", "a * b % c"),
     ("a / b", "b / a"),
+    ("i // 3", "i / 3"),
+    ("-max(a, b)", "max(-a, -b)"),
+    ("n * max(a, b)", "max(n * a, n * b)"),
+    ("-max(*xs, 0)", "min(-xs, 0)"),
     ("a", `"a"`),
   )
   expect simplified(a) != simplified(b)
+}
+
+test "tidying keeps the author's order and rounding" {
+  expect print(tidy(parse("f(name + '!', z=w - (w - x), a=--1)"))) == `f(name + "!", z=x, a=1)`
+  expect print(tidy(parse("width - i * (w + gap)"))) == "width - i * (w + gap)"
+  expect print(tidy(parse("w - (w - i // 2)"))) == "i // 2"
+}
+
+test "deeply nested limits are quick to simplify" {
+  code = "max(a, 1 - ".repeat(30) + "b" + ")".repeat(30)
+  expect simplified("-(-{code})") == simplified(code)
 }
 
 type Letter = a | b | c
@@ -44,6 +62,8 @@ type Formula =
   | minus(Formula)
   | times(Formula, Formula)
   | half(Formula)
+  | least(Formula, Formula)
+  | most(Formula, Formula)
 
 type Digit = Int where 0 <= it <= 4
 
@@ -54,6 +74,8 @@ fn Formula.expr(self) -> Expr {
     :add(parts) => :sum(parts.map(part => part.expr()) + [:number("0")])
     :minus(value) => :negative(value.expr())
     :times(left, right) => :product(left.expr(), right.expr())
+    :least(left, right) => call_of("min", [left.expr(), right.expr()])
+    :most(left, right) => call_of("max", [left.expr(), right.expr()])
     :half(value) => :quotient(value.expr(), :number("2"))
   }
 }
@@ -71,6 +93,10 @@ fn evaluate(expr: Expr, values: [i8; 3]) -> Ratio {
       for part in parts { total = total.plus(evaluate(part, values)) }
       total
     }
+    :call(callee, [first, second]) => {
+      (a, b) = (evaluate(first.value, values), evaluate(second.value, values))
+      if a.plus(b.negated()).is_negative == (callee == :variable("min")) { a } else { b }
+    }
     else => panic("that isn't arithmetic")
   }
 }
@@ -87,6 +113,6 @@ fn shuffled(expr: Expr, edit rng: random.Rng) -> Expr {
 
 test "sums agree in any order, at any depth" (formula: Formula, seed: u64) {
   var rng = random.new(seed)
-  expr = syntax.call_of("f", [formula.expr()])
+  expr = call_of("f", [formula.expr()])
   expect key(shuffled(expr, edit rng)) == key(expr)
 }

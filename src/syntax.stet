@@ -67,6 +67,42 @@ pub fn Expr.is_arithmetic(self) -> Bool {
   self is :sum(_) | :negative(_) | :product(_, _) | :quotient(_, _)
 }
 
+// Whether this is a call of min or max that lists its values.
+pub fn Expr.is_extreme(self) -> Bool {
+  self is :call(:variable("min" | "max"), arguments)
+    and arguments.size >= 2
+    and arguments.all(argument => argument.is_plain())
+}
+
+// Whether this is one value, with no label and no star.
+pub fn Argument.is_plain(self) -> Bool {
+  is_spread = @value is :form(form) and form.holes is [first, ..] and first.before.starts_with("*")
+  @label is none and not is_spread
+}
+
+// If this is int(a), round(a) or a // 2, returns the value before it's rounded.
+pub fn Expr.unrounded(self) -> Expr? {
+  match self {
+    :call(:variable("int" | "round"), [only]) if only.is_plain() => only.value
+    :form(Form { holes: [whole, two], .. }) if two.before == " // " and two.value is :number("2") =>
+      Expr.quotient(whole.value, two.value)
+    else => none
+  }
+}
+
+// Lists the expressions that are directly inside this one.
+pub fn Expr.parts(self) -> List<Expr> {
+  match self {
+    :number(_) | :string(_) | :variable(_) => []
+    :attribute(inner, _) | :entry(inner, _) | :negative(inner) => [inner]
+    :call(callee, arguments) => [callee] + arguments.map(argument => argument.value)
+    :group(_, items) => items.map(item => item.value)
+    :sum(terms) => terms
+    :product(left, right) | :quotient(left, right) | :compare(left, _, right) => [left, right]
+    :form(form) => form.holes.map(hole => hole.value)
+  }
+}
+
 // Replaces each expression that's directly inside this one.
 pub fn Expr.map_parts(self, change: fn(Expr) -> Expr) -> Expr {
   match self {
