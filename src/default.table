@@ -23,6 +23,10 @@ bottomleft bottomright
 ◂ ▸
 ◄ ►
 
+# What a test may call each direction, as in `if self.is_rtl` or `if language == "he"`.
+ltr: ltr left_to_right english en
+rtl: rtl right_to_left hebrew he iw
+
 # The word that a name ends with says how its value is mirrored.
 position: x cx centerx
 edge: left right

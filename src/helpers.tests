@@ -1,11 +1,36 @@
-import ./source { Source }
+import ./printing { print_action }
+import ./source { Module, Source }
 import ./syntax { Action, Expr, Statement }
+import ./vocabulary { Vocabulary }
 
-pub fn parse_block(code: Str) -> List<Statement> { Source.statements(code) }
+pub const built_in: Vocabulary = Vocabulary.default()
+
+pub fn read_module(code: Str) -> Module { Source.read(code, built_in.directions) }
+
+// The left-to-right branch starts on line 3.
+pub fn paired(ltr: Str, rtl: Str) -> Text {
+  "def place():\n  if not is_rtl:\n{indented(ltr)}\n  else:\n{indented(rtl)}\n"
+}
+
+fn indented(code: Str) -> Text { code.lines().map(line => "    {line}").join("\n") }
+
+pub fn parse_block(code: Str) -> List<Statement> {
+  read_module(paired(code, "pass")).scopes[0].pairs[0].ltr.statements
+}
 
 pub fn parse_action(code: Str) -> Action { parse_block(code)[0].action }
 
 pub fn parse(code: Str) -> Expr {
   :assign(_, value) = parse_action("_ = {code}") else panic("that isn't an expression")
   value
+}
+
+// Puts a block on one line, with each body in brackets.
+pub fn outline(block: [Statement]) -> Text {
+  block
+    .map(statement => {
+      header = print_action(statement.action)
+      if statement.body.is_empty() { header } else { "{header} [{outline(statement.body)}]" }
+    })
+    .join("; ")
 }

@@ -1,6 +1,4 @@
-import ./helpers { parse, parse_block }
-import ./source { Source, Unreadable }
-import ./syntax { Statement }
+import ./helpers { outline, parse, parse_block }
 
 test "an expression is printed as it was written" {
   code = each(
@@ -26,20 +24,6 @@ test "some syntax is read as a simpler equivalent" {
   expect print(parse("0x10 + 1e-3")) == "16 + 0.001"
   expect print(parse(`f"{{left}} {n!r:>{w}}"`)) == `"{{left}} {!r:>{}}".format(n, w)`
   expect print(parse(`"\ud800"`)) == `"\\ud800"`
-}
-
-test "a syntax error is reported with its line" {
-  expect Source.statements("a\nb +") fails Unreadable { line: some(2), .. }
-}
-
-// Puts a block on one line, with each body in brackets.
-fn outline(block: [Statement]) -> Text {
-  block
-    .map(statement => {
-      header = print_action(statement.action)
-      if statement.body.is_empty() { header } else { "{header} [{outline(statement.body)}]" }
-    })
-    .join("; ")
 }
 
 test "each assignment has one target, and statements that do nothing are left out" {

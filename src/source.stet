@@ -1,8 +1,24 @@
-// Reads Python source with Python's own ast module. source.py answers the port.
+// Finds the paired branches in Python source, with Python's own ast module. source.py answers the
+// port.
 import ./syntax { Statement }
+
+// The names and strings that stand for each direction in a test, such as rtl and hebrew.
+pub data Directions { ltr: List<Text>, rtl: List<Text> }
+
+pub data Branch { line: Int, statements: List<Statement> }
+pub data Pair { ltr: Branch, rtl: Branch }
+
+// The pairs in one function, and every dotted name that it uses, such as self.width.
+pub data Scope { pairs: List<Pair>, paths: List<Text> }
+
+pub data Module {
+  scopes: List<Scope>,
+  names: List<Text>,          // Every name in the file.
+  unpaired_lines: List<Int>,  // Where only one direction has a branch.
+}
 
 pub data Unreadable { line: Int?, message: Text }
 
 pub port Source {
-  statements(source: [u8]) readonly -> List<Statement> fails Unreadable
+  read(source: [u8], directions: Directions) readonly -> Module fails Unreadable
 }

@@ -1,6 +1,7 @@
 // The table: which words are opposites, and what the names in a layout mean.
 import unicode
 import ./opposites { Opposites }
+import ./source { Directions }
 import ./syntax { Expr }
 import ./words { capitalized, is_word, pieces, words }
 
@@ -16,6 +17,7 @@ pub type Vocabulary {
   pub readonly value_names: Map<Text, List<Text>> = Map(),
   pub readonly kept: Set<Text> = Set(),
   pub readonly fixed: Set<Text> = Set(),
+  pub readonly directions: Directions = Directions { ltr: [], rtl: [] },
   kinds: Map<Text, Kind> = Map(),
 }
 
@@ -69,6 +71,8 @@ fn Vocabulary.add_list(edit self, heading: Str, names: [Text]) {
 
   for name in names { check_name(name) }
   match heading {
+    "ltr" => @directions.ltr.extend(names)
+    "rtl" => @directions.rtl.extend(names)
     "keep" => @kept.extend(names)
     "fixed" => @fixed.extend(names)
     "values" => {

@@ -1,0 +1,109 @@
+"""Finds the left-to-right and right-to-left branches in a module, and pairs them."""
+import ast
+from collections import namedtuple
+
+import trees
+from directions import LTR, RTL
+from stet import Branch, Module, Pair, Scope
+
+FUNCTIONS = ast.FunctionDef | ast.AsyncFunctionDef
+
+# One choice of an if statement. The direction is None for its `else`.
+Arm = namedtuple("Arm", "direction line nodes")
+
+
+class Finder:
+    def __init__(self, tests):
+        self.tests = tests
+        self.pairs = {}  # By the function or module that they're in.
+        self.unpaired_lines = []
+
+    def module(self, tree):
+        waiting = [(tree.body, tree)]
+        while waiting:
+            waiting += self.search(*waiting.pop())
+        scopes = [Scope(pairs, sorted(paths(scope))) for scope, pairs in self.pairs.items()]
+        return Module(scopes, sorted(names(tree)), sorted(self.unpaired_lines))
+
+    def search(self, block, scope):
+        """Pairs the branches that start in block, and returns the blocks inside it with their scopes."""
+        for index, node in enumerate(block):
+            if isinstance(node, ast.If):
+                arms = self.if_arms(node)
+                if len(arms) == 1 and not node.orelse:
+                    arms = with_early_exit(arms[0], block[index + 1:])
+                self.pair(arms, scope)
+        return [(inner, node if isinstance(node, FUNCTIONS) else scope) for node in block for inner in blocks(node)]
+
+    def if_arms(self, node):
+        links = elif_chain(node)
+        arms = [Arm(self.tests.direction(link.test), link.lineno, link.body) for link in links]
+        arms = [arm for arm in arms if arm.direction is not None]
+        if arms and (otherwise := links[-1].orelse):
+            arms.append(Arm(None, otherwise[0].lineno, otherwise))
+        return arms
+
+    def pair(self, arms, scope):
+        """Compares each arm with the first one of the other direction, which may be the `else`."""
+        otherwise = [arm for arm in arms if arm.direction is None]
+        ltr = [arm for arm in arms if arm.direction is LTR] or otherwise
+        rtl = [arm for arm in arms if arm.direction is RTL] or otherwise
+        if not ltr or not rtl:
+            self.unpaired_lines += [arm.line for arm in arms]
+            return
+        for both in [(ltr[0], arm) for arm in rtl] + [(arm, rtl[0]) for arm in ltr[1:]]:
+            branches = [Branch(arm.line, trees.block(arm.nodes, getattr(scope, "name", ""))) for arm in both]
+            self.pairs.setdefault(scope, []).append(Pair(*branches))
+
+
+def elif_chain(node):
+    links = [node]
+    while len(links[-1].orelse) == 1 and isinstance(link := links[-1].orelse[0], ast.If):
+        if link.col_offset != node.col_offset:  # It's an `if` inside an `else`.
+            break
+        links.append(link)
+    return links
+
+
+def with_early_exit(arm, rest):
+    """If an arm ends by leaving its block, the rest of that block is its `else`."""
+    body, rest = without_exit(arm.nodes), without_exit(rest)
+    if body and rest and isinstance(arm.nodes[-1], ast.Return | ast.Continue):
+        return [arm._replace(nodes=body), Arm(None, rest[0].lineno, rest)]
+    return [arm]
+
+
+def without_exit(block):
+    """Leaves out a last `return` or `continue` that only serves to skip the other branch."""
+    match block:
+        case [*rest, ast.Continue() | ast.Return(value=None)]:
+            return rest
+    return block
+
+
+def blocks(node):
+    if isinstance(node, ast.If):
+        links = elif_chain(node)
+        return [link.body for link in links] + [links[-1].orelse]
+    clauses = getattr(node, "handlers", []) + getattr(node, "cases", [])
+    return [getattr(node, field, []) for field in ("body", "orelse", "finalbody")] + [each.body for each in clauses]
+
+
+def names(tree):
+    fields = {ast.Name: "id", ast.Attribute: "attr", ast.arg: "arg"}
+    return {getattr(node, fields[type(node)]) for node in ast.walk(tree) if type(node) in fields}
+
+
+def paths(scope):
+    return {path(node) for node in ast.walk(scope)} - {None}
+
+
+def path(node):
+    match node:
+        case ast.Name(id=name) | ast.arg(arg=name):
+            return name
+        case ast.Attribute(value=owner, attr=name) if start := path(owner):
+            return f"{start}.{name}"
+        case ast.Call(func=callee, args=[], keywords=[]) if start := path(callee):
+            return f"{start}()"
+    return None

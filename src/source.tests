@@ -1,0 +1,73 @@
+import ./helpers { built_in, outline, read_module }
+
+// Writes each pair as "ltr | rtl".
+fn pairs(code: Str) -> List<Text> {
+  found = read_module(code).scopes.flat_map(scope => scope.pairs)
+  found.map(pair => "{outline(pair.ltr.statements)} | {outline(pair.rtl.statements)}")
+}
+
+test "these tests choose the right-to-left branch" {
+  condition = each(
+    "rtl",
+    "self.isRTL()",
+    "not is_ltr",
+    "rtl_mode",
+    "config['rtl']",
+    "config.get('rtl', False)",
+    "direction == 'RTL'",
+    "'ltr' != direction",
+    "d is Qt.RightToLeft",
+    "lang in ('he', 'ar')",
+    "locale.startswith('he')",
+    "locale == 'he_IL'",
+    "is_ltr is False",
+    "lang != Lang.ENGLISH",
+  )
+  expect pairs("if {condition}: r()\nelse: l()") == ["l() | r()"]
+}
+
+test "these tests aren't about direction" {
+  condition = each(
+    "rtl_margin",
+    "then",
+    "mode == 'he said'",
+    "rtl is None",
+    "d in ('ltr', 'rtl')",
+    "rtl and wide",
+  )
+  expect pairs("if {condition}: r()\nelse: l()") == []
+}
+
+test "each arm of an elif chain is compared with the other direction's" {
+  expect pairs("if hidden: h()\nelif ltr: l()\nelif rtl: r()\nelse: raise E") == ["l() | r()"]
+  expect pairs("if lang == 'he': a()\nelif lang == 'iw': b()\nelse: l()")
+    == ["l() | a()", "l() | b()"]
+  expect pairs("if rtl: r()\nelse:\n  if wide: l()") == ["if wide: [l()] | r()"]
+}
+
+test "what follows an early exit is the other branch" {
+  expect pairs("def f():\n  if rtl:\n    r()\n    return\n  l()") == ["l() | r()"]
+  expect pairs("def f():\n  if ltr: return 1\n  a()\n  return 2") == ["return 1 | a(); return 2"]
+}
+
+test "branches are found in any block" {
+  code = "class A:\n  def f():\n    try: pass\n    except E:\n      if rtl: r()\n      else: l()"
+  expect pairs(code) == ["l() | r()"]
+}
+
+test "a branch that has no other is listed apart" {
+  found = read_module("def f():\n  if rtl: r()\n  both()\n  if ltr: return\n  r()")
+  expect found.scopes.is_empty() and found.unpaired_lines == [2, 4]
+}
+
+test "source is decoded as Python would" {
+  source = concat(["# coding: cp1255\nif rtl: r('", [0xe0], "')\nelse: l()"])
+  found = Source.read(source, built_in.directions)
+  expect outline(found.scopes[0].pairs[0].rtl.statements) == `r("א")`
+}
+
+test "source that Python can't parse is refused" {
+  expect read_module("a\nb +") fails Unreadable { line: some(2), .. }
+  expect read_module("a\u{0}") fails Unreadable { .. }
+  expect Source.read([0xff], built_in.directions) fails Unreadable { .. }
+}
