@@ -43,10 +43,10 @@ filler: pos position coord edge start end min max get set
 
 # What the code may call the width that positions are mirrored in. The first that it uses counts.
 container: container.width container_width self.container.width self.container_width
-container: parent.width parent.width() parent_width self.parent.width self.parent().width()
+container: parent.width parent_width self.parent.width self.parent().width
 container: screen.width screen.get_width() screen_width self.screen_width SCREEN_WIDTH
 container: window.width window_width WINDOW_WIDTH page.width page_width canvas.width canvas_width
-container: total_width self.width self.width() WIDTH W width
+container: total_width self.width WIDTH W width
 
 # Names for the values that a function takes, or that a tuple holds.
 values: move x y

@@ -1,3 +1,5 @@
+import ./frame { Frame, Surroundings }
+import ./naming { Naming }
 import ./printing { print_action }
 import ./source { Module, Source }
 import ./syntax { Action, Expr, Statement }
@@ -33,4 +35,11 @@ pub fn outline(block: [Statement]) -> Text {
       if statement.body.is_empty() { header } else { "{header} [{outline(statement.body)}]" }
     })
     .join("; ")
+}
+
+// The frame of a pair that has this code in one branch, where logo is fixed.
+pub fn frame_of(code: Str) -> Frame {
+  scope = read_module(paired(code, "pass")).scopes[0]
+  naming = Naming { ..Naming(Frozen.of(built_in)), fixed: Set.of(["logo"]) }
+  Frame.of(scope.pairs[0], naming, Frozen.of(Surroundings.of(scope, naming)))
 }

@@ -24,6 +24,11 @@ pub fn Opposites.pair(edit self, first: Str, second: Str) {
 // Swaps every whole word and every arrow.
 pub fn Opposites.swap(self, text: Str) -> Text { pieces(text).map(piece => @of(piece)).join("") }
 
+// Gives the same text for a name and for any swap of its words.
+pub fn Opposites.fold(self, text: Str) -> Text {
+  pieces(text).map(piece => if @of(piece) < piece { @of(piece) } else { Text(piece) }).join("")
+}
+
 // Whatever the table says, the opposite of a word's opposite is that word.
 pub proof fn opposite_of_opposite(opposites: Opposites, word: Str) {
   claim opposites.of(opposites.of(word)) == word

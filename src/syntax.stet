@@ -67,6 +67,34 @@ pub fn Expr.is_arithmetic(self) -> Bool {
   self is :sum(_) | :negative(_) | :product(_, _) | :quotient(_, _)
 }
 
+// The name at the end of a path such as icon.x, icon["x"] or icon.x().
+pub fn Expr.last_name(self) -> Str? {
+  match self {
+    :variable(name) | :attribute(_, name) | :entry(_, name) => name
+    :call(callee, []) => callee.last_name()
+    else => none
+  }
+}
+
+// What comes before a path's last name.
+pub fn Expr.owner(self) -> Expr? {
+  match self {
+    :attribute(owner, _) | :entry(owner, _) => owner
+    :call(callee, []) => callee.owner()
+    else => none
+  }
+}
+
+pub fn Expr.with_last_name(self, name: Str) -> Expr {
+  match self {
+    :variable(_) => :variable(name)
+    :attribute(owner, _) => :attribute(owner, name)
+    :entry(owner, _) => :entry(owner, name)
+    :call(callee, []) => :call(callee.with_last_name(name), [])
+    else => self
+  }
+}
+
 // Whether this is a call of min or max that lists its values.
 pub fn Expr.is_extreme(self) -> Bool {
   self is :call(:variable("min" | "max"), arguments)
@@ -103,6 +131,12 @@ pub fn Expr.parts(self) -> List<Expr> {
   }
 }
 
+// Visits this expression and all that are inside it, outermost first.
+pub fn Expr.walk(self, visit: fn(Expr)) {
+  visit(self)
+  for part in @parts() { part.walk(visit) }
+}
+
 // Replaces each expression that's directly inside this one.
 pub fn Expr.map_parts(self, change: fn(Expr) -> Expr) -> Expr {
   match self {
@@ -133,5 +167,21 @@ pub type Action =
   | give(function: Text, value: Expr)  // return
   | other(Expr)
 
+pub fn Action.target(self) -> Expr? {
+  if self is :assign(target, _) | :step(target, _) { target } else { none }
+}
+
+pub fn Action.parts(self) -> List<Expr> {
+  match self {
+    :assign(target, value) | :step(target, value) => [target, value]
+    :give(_, value) | :other(value) => [value]
+  }
+}
+
 // A compound statement's action is its header. Its `else` or `except` is a statement in its body.
 pub data Statement { line: Int, action: Action, body: List<Statement> }
+
+// Lists the actions of a block, with those of the blocks inside it.
+pub fn all_actions(block: [Statement]) -> List<Action> {
+  block.flat_map(statement => [statement.action] + all_actions(statement.body))
+}

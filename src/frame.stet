@@ -1,0 +1,216 @@
+// Works out what each name in a pair of branches measures, and so how it's mirrored.
+import ./algebra { key }
+import ./naming { Naming }
+import ./printing { print }
+import ./source { Pair, Scope }
+import ./syntax { Expr, all_actions }
+import ./vocabulary { Kind }
+import ./words { capitalized, is_capitalized, pieces, words }
+
+pub type Role =
+  | vertical
+  | distance  // The same in both layouts.
+  | offset    // Changes its sign.
+  | point     // Measured from the other side of the container.
+  | box       // The left edge of an item, which also moves by the item's width, if that's known.
+  | unknown
+
+// What the names leave open. A pair is right if it's right under any one reading.
+pub data Reading {
+  // Whether an x that the branches only read is already mirrored, or is the same for both.
+  inputs_move: Bool = true,
+  // Whether content_left is a coordinate, and a bare offset is horizontal.
+  hints_count: Bool = false,
+  // The width of whatever a bare x places.
+  x_width: Expr? = none,
+}
+
+// What a function's pairs have in common. Paths are folded, so opposites count as one.
+pub data Surroundings { paths: Set<Text>, assigned: Set<Text> }
+
+pub data Frame {
+  naming: Naming,
+  surroundings: Frozen<Surroundings>,
+  container: Expr,
+  mentioned: Set<Text>,  // The pair's own paths, folded.
+  widths: List<Expr>,    // Those that x_width could be.
+  reading: Reading = Reading {},
+}
+
+pub fn Surroundings.of(scope: Scope, naming: Naming) -> Surroundings {
+  actions = scope.pairs.flat_map(pair => all_actions(pair.ltr.statements + pair.rtl.statements))
+  Surroundings {
+    paths: Set.of(scope.paths.map(path => naming.vocabulary.opposites.fold(path))),
+    assigned: Set.of(
+      actions.filter_map(action => action.target()).map(target => folded(naming, target))
+    ),
+  }
+}
+
+fn folded(naming: Naming, path: Expr) -> Text { naming.vocabulary.opposites.fold(key(path)) }
+
+pub fn Frame.of(pair: Pair, take naming: Naming, surroundings: Frozen<Surroundings>) -> Frame {
+  var paths = List<Expr>()
+  for action in all_actions(pair.rtl.statements + pair.ltr.statements) {
+    for part in action.parts() {
+      part.walk(expr => if expr.last_name() is not none { paths.push(expr) })
+    }
+  }
+
+  mentioned = Set.of(paths.map(path => folded(naming, path)))
+  container = choose_container(naming, mentioned, surroundings)
+  container.walk(expr => if expr.last_name() is some(name) { _ = naming.kept.add(name) })
+
+  widths = paths.filter(path => {
+    words(path.last_name() else "").last() is some("width" | "w")
+      and path != container
+      and naming.vocabulary.opposites.swap(print(path)) == print(path)
+  })
+
+  Frame { naming, surroundings, container, mentioned, widths }
+}
+
+fn choose_container(naming: Naming, mentioned: Set<Text>, surroundings: Surroundings) -> Expr {
+  // An item isn't placed inside itself.
+  candidates = naming.vocabulary.containers.filter(width => {
+    width.owner() is none
+      or not surroundings.assigned.has(folded(naming, width.with_last_name("x")))
+  })
+
+  // Where both are written, as in `parent.width()`, the call is the width.
+  for paths in [mentioned, surroundings.paths] {
+    if candidates.first_where(width => paths.has(folded(naming, width))) is some(width) {
+      call = Expr.call(width, [])
+      return if paths.has(folded(naming, call)) { call } else { width }
+    }
+  }
+
+  :variable("width")
+}
+
+pub fn Frame.readings(self) -> List<Reading> {
+  var x_widths: List<Expr?> = [none]
+  if @widths.first() is some(width) { x_widths.push(width) }
+  x_widths.flat_map(x_width => {
+    [true, false].flat_map(inputs_move => {
+      [false, true].map(hints_count => Reading { inputs_move, hints_count, x_width })
+    })
+  })
+}
+
+pub fn Frame.kinds(self, name: Str) -> List<Kind?> {
+  words(name).map(word => @naming.vocabulary.kind(word))
+}
+
+// The role of a value that's stored under a name. The context is the name of its owner, or of the
+// function that it's passed to.
+pub fn Frame.role_of_name(self, context: Str, name: Str) -> Role {
+  kinds = @kinds(name)
+  modifiers = kinds + @kinds(context).last_items(1)
+  main =
+    kinds.filter(kind => kind is not some(:distance | :shift | :point | :filler)).last() else none
+  has_axis = words(name).any(word => word.size <= 2 and @naming.vocabulary.kind(word) == :vertical)
+  if main == :vertical or has_axis { return :vertical }
+
+  is_distance = modifiers.has(:distance)
+  is_shift = modifiers.has(:shift)
+  match main {
+    some(:position | :offset | :edge) if is_distance => :distance
+    some(:position) if is_shift => :offset
+    some(:position) => if modifiers.has(:point) { :point } else { :box }
+    some(:offset) => :offset
+    some(:edge) if is_shift => :distance
+    some(:edge) => if @reading.hints_count or modifiers.has(:filler) { :point } else { :distance }
+    _ if kinds.last() == some(some(:distance)) => :distance
+    _ if kinds.last() == some(some(:shift)) and @reading.hints_count => :offset
+    else => :unknown
+  }
+}
+
+// The role of a path that's assigned to.
+pub fn Frame.role_of_target(self, path: Expr) -> Role {
+  name = path.last_name() else return :unknown
+  if path == @container { return :distance }
+  context = context_of(path)
+
+  // Unlike arrow_left or Align.LEFT, icon.left is surely a coordinate.
+  is_side = @is_coordinate(path) and @kinds(name).last() == some(some(:edge))
+  is_measure = @kinds(context).last() is some(some(:distance | :shift))
+  if is_side and not is_measure { :point } else { @role_of_name(context, name) }
+}
+
+// The role of a path that's read. What no branch sets has one value in both layouts, unless it's
+// where an object or the pointer is.
+pub fn Frame.role_of_value(self, path: Expr) -> Role {
+  role = @role_of_target(path)
+  if role is not (:offset | :point | :box) { return role }
+  if @naming.is_fixed(path) { return :distance }
+
+  kinds = @kinds(context_of(path)).last_items(1) + @kinds(path.last_name() else "")
+  if kinds.has(:point) or @surroundings.assigned.has(folded(@naming, path)) { return role }
+  if role != :offset and (@reading.inputs_move or @is_coordinate(path)) { role } else { :distance }
+}
+
+fn context_of(path: Expr) -> Text {
+  owner = path.owner() else return ""
+  owner.last_name() else ""
+}
+
+// Whether this is an object's own x or side, as in icon.x or rect.get_left().
+fn Frame.is_coordinate(self, path: Expr) -> Bool {
+  name = path.last_name() else return false
+  path.owner() is not none
+    and not is_capitalized(name)
+    and not is_capitalized(context_of(path))
+    and @kinds(name).filter(kind => kind != :filler) is [some(:position | :edge)]
+}
+
+// The width of the item whose left edge is at this path.
+pub fn Frame.width_at(self, path: Expr) -> Expr? {
+  if path == :variable("x") { return @reading.x_width }
+  name = try path.last_name()
+  if @is_coordinate(path) {
+    if @kinds(context_of(path)).last() == some(some(:filler)) { return none }  // As in pos.x.
+    short = path.with_last_name(try width_name(name, "w"))
+    return if @is_used(short) { short } else { path.with_last_name(try width_name(name, "width")) }
+  }
+
+  ["width", "w"]
+    .filter_map(word => {
+      sibling = try width_name(name, word)
+      swaps_alike = @naming.swap_name(sibling) == width_name(@naming.swap_name(name), word)
+      width = path.with_last_name(sibling)
+      if swaps_alike and @is_used(width) and width != @container { width } else { none }
+    })
+    .first()
+}
+
+// The width of an item that a call places, if the pair uses it.
+pub fn Frame.width_of(self, item: Expr) -> Expr? {
+  width = Expr.attribute(item, "width")
+  spellings: List<Expr> = [
+    :call(width, []),
+    :call(:attribute(item, "get_width"), []),
+    width,
+    :attribute(item, "w"),
+  ]
+  found = try spellings.first_where(path => @mentioned.has(folded(@naming, path)))
+  if found == @container { none } else { found }
+}
+
+fn Frame.is_used(self, path: Expr) -> Bool {
+  text = folded(@naming, path)
+  @mentioned.has(text) or @surroundings.paths.has(text)
+}
+
+// Turns icon_x into icon_width, and getX into getWidth.
+fn width_name(name: Str, word: Str) -> Text? {
+  last = try pieces(name).last()
+  stem = name.trim_suffix(last)
+  match last {
+    "x" => stem + word
+    "X" if stem.is_empty() or stem.ends_with("_") => stem + word.upper_ascii()
+    "X" => stem + capitalized(word)
+    else => none
+  }
+}

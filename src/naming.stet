@@ -1,0 +1,72 @@
+// Decides which names and strings change in a mirror, and which items are fixed.
+import unicode
+import ./syntax { Expr }
+import ./vocabulary { Vocabulary }
+import ./words { capitalized, is_capitalized, is_word, pieces, words }
+
+// The table, with what one file adds to it.
+pub data Naming { vocabulary: Frozen<Vocabulary>, kept: Set<Text>, fixed: Set<Text> }
+
+pub fn Naming.new(vocabulary: Frozen<Vocabulary>) -> Naming {
+  Naming { vocabulary, kept: vocabulary.kept, fixed: vocabulary.fixed }
+}
+
+// A name keeps its words if either it or its opposite has to, so that swapping twice undoes it.
+pub fn Naming.swap_name(self, name: Str) -> Text {
+  swapped = @vocabulary.opposites.swap(name)
+  if swapped == name or @is_kept(name) or @is_kept(swapped) { name } else { swapped }
+}
+
+fn Naming.is_kept(self, name: Str) -> Bool { @kept.has(name) or @is_fixed_name(name) }
+
+// In a sentence only the arrows turn, since "Back" still means back.
+pub fn Naming.swap_string(self, text: Str) -> Text {
+  opposites = @vocabulary.opposites
+  whole = @vocabulary.whole_strings
+  has_prose = is_prose(text)
+  swapped = if whole.of(text) != text {
+    whole.of(text)
+  } else {
+    parts = pieces(text)
+      .map(piece => if has_prose and is_word(piece) { Text(piece) } else { opposites.of(piece) })
+    joined = parts.join("")
+    if whole.of(joined) == joined { joined } else { Text(text) }
+  }
+
+  if @fixed.has(text) or @fixed.has(swapped) { text } else { swapped }
+}
+
+// Whether it has a capitalized word that isn't part of a longer name.
+fn is_prose(text: Str) -> Bool {
+  text.words().any(chunk => {
+    pieces(chunk).filter(is_word) is [word]
+      and word == capitalized(unicode.lower(word))
+      and word != unicode.upper(word)
+  })
+}
+
+// Whether this names a fixed item, or one of its measures, as logo_x does.
+pub fn Naming.is_fixed_name(self, name: Str) -> Bool {
+  @fixed.any(item => {
+    name.strip_prefix(item) is some(rest)
+      and (rest.is_empty() or rest.starts_with("_") or is_capitalized(rest))
+      and words(rest).all(word => @vocabulary.kind(word) is not none)
+  })
+}
+
+// Whether this is a fixed item, something that belongs to one, or a call that's given one.
+pub fn Naming.is_fixed(self, expr: Expr) -> Bool {
+  match expr {
+    :variable(name) => @is_fixed_name(name)
+    :attribute(owner, name) | :entry(owner, name) => @is_fixed_name(name) or @is_fixed(owner)
+    :call(callee, arguments) =>
+      @is_fixed(callee) or arguments.any(argument => @is_fixed_item(argument.value))
+    :form(form) => form.holes is [list, index, ..] and index.before == "[" and @is_fixed(list.value)
+    else => false
+  }
+}
+
+fn Naming.is_fixed_item(self, expr: Expr) -> Bool {
+  if expr is :string(text) { return @fixed.has(text) }
+  expr.last_name() is some(name) and @fixed.has(name)
+}
