@@ -1,7 +1,9 @@
 // Simplifies expressions, so that two ways of writing the same arithmetic come out as one.
 import ./printing { precedence, print }
 import ./ratio { Ratio }
-import ./syntax { Argument, Expr, Form, Hole, Precedence, Relation, call_of, difference }
+import ./syntax {
+  Action, Argument, Expr, Form, Hole, Precedence, Relation, call_of, difference, negated,
+}
 
 // Anything that isn't arithmetic, known by its simplified text.
 data Factor {
@@ -21,6 +23,22 @@ Term is Ordered
 // Two expressions agree if they have the same key. Rounding is left out of it, since a centered
 // item can't be on the very same pixel in both layouts.
 pub fn key(expr: Expr) -> Text { print(simplify(without_rounding(expr))) }
+
+pub fn action_key(action: Action) -> Text {
+  match action {
+    :assign(target, value) => "{key(target)} = {key(value)}"
+    :step(target, amount) => "{key(target)} = {key(:sum([target, amount]))}"
+    :give(_, value) => "return {key(value)}"
+    :other(expr) => key(expr)
+  }
+}
+
+pub fn tidy_action(action: Action) -> Action {
+  match action {
+    :step(target, :negative(amount)) => :step(tidy(target), negated(tidy(amount)))
+    else => action.map_parts(tidy)
+  }
+}
 
 // Simplifies each piece of arithmetic that gets shorter by it, and leaves the rest as written.
 pub fn tidy(expr: Expr) -> Expr {

@@ -62,10 +62,10 @@ values: position x y
 values: offset dx dy
 values: padx pad_left pad_right
 values: topleft left_edge top
-values: topright right_edge top
 
 # Names that keep their words, along with their opposites.
-keep: rtl is_rtl _is_rtl isRtl isRTL IS_RTL go_back goBack back_button backButton
+keep: rtl is_rtl _is_rtl isRtl isRTL IS_RTL use_rtl set_rtl setRtl
+keep: go_back goBack back_button backButton
 
 # Items that stay where they are, as in "fixed: logo".
 fixed:

@@ -59,6 +59,10 @@ pub data Hole { before: Text, value: Expr, precedence: Precedence }
 
 pub fn difference(left: Expr, right: Expr) -> Expr { :sum([left, :negative(right)]) }
 
+pub fn negated(value: Expr) -> Expr {
+  if value is :negative(inner) { inner } else { :negative(value) }
+}
+
 pub fn call_of(function: Str, values: [Expr]) -> Expr {
   :call(:variable(function), values.map(value => Argument { label: none, value }))
 }
@@ -157,7 +161,7 @@ pub fn Expr.map_parts(self, change: fn(Expr) -> Expr) -> Expr {
   }
 }
 
-fn map_values(arguments: [Argument], change: fn(Expr) -> Expr) -> List<Argument> {
+pub fn map_values(arguments: [Argument], change: fn(Expr) -> Expr) -> List<Argument> {
   arguments.map(argument => Argument { label: argument.label, value: change(argument.value) })
 }
 
@@ -175,6 +179,15 @@ pub fn Action.parts(self) -> List<Expr> {
   match self {
     :assign(target, value) | :step(target, value) => [target, value]
     :give(_, value) | :other(value) => [value]
+  }
+}
+
+pub fn Action.map_parts(self, change: fn(Expr) -> Expr) -> Action {
+  match self {
+    :assign(target, value) => :assign(change(target), change(value))
+    :step(target, amount) => :step(change(target), change(amount))
+    :give(function, value) => :give(function, change(value))
+    :other(expr) => :other(change(expr))
   }
 }
 

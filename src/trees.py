@@ -86,6 +86,8 @@ def expression(node):
             return Expr.number(format(Decimal(value), "f"))
         case ast.Constant(value=float(value)) if math.isfinite(value):
             return Expr.number(format(Decimal(repr(value)), "f"))
+        case ast.Constant(value=True | False | None as value):
+            return Expr.variable(repr(value))
         case ast.Name(id=name):
             return Expr.variable(name)
         case ast.Attribute(value=owner, attr=name):

@@ -1,0 +1,259 @@
+// Mirrors a statement.
+//
+// In the mirror, what was at x is at `width - x`, so a value is rewritten by putting that in place
+// of each position that it reads, and the negative in place of each offset. That gives its *image*:
+// the same number, worked out from the other layout. The place where the value is stored then turns
+// the number round in the same way. Nothing is simplified here.
+import ./algebra { key }
+import ./frame { Frame, Role }
+import ./syntax { Action, Argument, Expr, Relation, difference, map_values, negated }
+
+// A place where a value is stored. `item` is what it belongs to, already mirrored.
+data Slot { name: Text, role: Role, item: Expr?, width: Expr? }
+
+pub fn mirror(frame: Frame, action: Action) -> Action {
+  if action.target() is some(target) and is_still(frame, target) { return action }
+  match action {
+    :assign(target, value) => {
+      swapped = alike(frame, target)
+      slot = Slot {
+        name: target.last_name() else "",
+        role: frame.role_of_target(target),
+        item: swapped.owner(),
+        width: frame.width_at(swapped),
+      }
+
+      :assign(swapped, store(frame, slot, value))
+    }
+    :step(target, amount) => :step(alike(frame, target), match frame.role_of_target(target) {
+      :offset | :point | :box => negated(image(frame, amount))
+      :distance => image(frame, amount)
+      :vertical | :unknown => unnamed(frame, amount)
+    })
+    :give(function, value) =>
+      :give(function, store(frame, named_slot(frame, "", function, none), value))
+    :other(expr) => :other(unnamed(frame, expr))
+  }
+}
+
+fn is_still(frame: Frame, path: Expr) -> Bool {
+  frame.naming.is_fixed(path) or frame.role_of_target(path) == :vertical
+}
+
+fn named_slot(frame: Frame, context: Str, name: Str, item: Expr?) -> Slot {
+  width = if item is some(placed) { frame.width_of(placed) } else { none }
+  Slot {
+    name,
+    role: frame.role_of_name(context, name),
+    item,
+    width: width else frame.reading.x_width,
+  }
+}
+
+// Mirrors a value that's stored in a slot.
+fn store(frame: Frame, slot: Slot, value: Expr) -> Expr {
+  if slot.role == :vertical or frame.naming.is_fixed_name(slot.name) { return value }
+  match value {
+    :variable("True") if is_flag(frame, slot.name) => return :variable("False")
+    :variable("False") if is_flag(frame, slot.name) => return :variable("True")
+    :group(brackets, items) =>
+      return :group(brackets, arguments(frame, slot.name, slot.item, items))
+    else => if not may_be_number(value) { return alike(frame, value) }
+  }
+
+  match slot.role {
+    :offset => negated(image(frame, value))
+    :point => reflect(frame, image(frame, value), none)
+    :box => reflect(frame, image(frame, value), slot.width)
+    :distance => image(frame, value)
+    :vertical | :unknown => unnamed(frame, value)
+  }
+}
+
+fn may_be_number(value: Expr) -> Bool {
+  value is not (:variable("True" | "False" | "None")
+    | :string(_)
+    | :compare(_, _, _)
+    | :group(_, _))
+}
+
+// A flag whose name is swapped, from use_ltr to use_rtl, has been turned round already.
+fn is_flag(frame: Frame, name: Str) -> Bool {
+  frame.kinds(name).has(:flag) and frame.naming.swap_name(name) == name
+}
+
+fn reflect(frame: Frame, position: Expr, width: Expr?) -> Expr {
+  size: List<Expr> = if width is some(known) { [:negative(known)] } else { [] }
+  :sum([frame.container] + size + [negated(position)])
+}
+
+fn image(frame: Frame, value: Expr) -> Expr {
+  map_operands(value, operand => {
+    swapped = alike(frame, operand)
+    match frame.role_of_value(operand) {
+      :offset => Expr.negative(swapped)
+      :point => reflect(frame, swapped, none)
+      :box => reflect(frame, swapped, frame.width_at(swapped))
+      :vertical | :distance | :unknown => swapped
+    }
+  })
+}
+
+// Mirrors a value when no name says what it is, going by what it's made of.
+fn unnamed(frame: Frame, value: Expr) -> Expr {
+  if is_operand(value) { return alike(frame, value) }
+  roles = operand_roles(frame, value)
+  if roles.has(:vertical) { return value }
+  moving: List<Role> = if roles.has(:point) or roles.has(:box) { [:point, :box] } else { [:offset] }
+  if not roles.any(role => moving.has(role)) {
+    return map_operands(value, operand => alike(frame, operand))
+  }
+
+  // See how the value follows when all that's horizontal in it moves by one.
+  nudged = key(map_operands(value, operand => {
+    if moving.has(frame.role_of_value(operand)) { plus_one(operand) } else { operand }
+  }))
+
+  // It's a distance, such as `right - left`.
+  if nudged == key(value) { return image(frame, value) }
+
+  // It's something that can't be told from here, such as `x * zoom`.
+  if nudged != key(plus_one(value)) { return map_operands(value, operand => alike(frame, operand)) }
+
+  // It's some way from a position, such as `x + 5`, and goes the other way from that.
+  negated(map_operands(value, operand => {
+    swapped = alike(frame, operand)
+    if frame.role_of_value(operand) is :offset | :point | :box {
+      Expr.negative(swapped)
+    } else {
+      swapped
+    }
+  }))
+}
+
+fn plus_one(value: Expr) -> Expr { :sum([value, :number("1")]) }
+
+// Returns the other layout's counterpart of an operand, such as icon.right for icon.left.
+fn alike(frame: Frame, operand: Expr) -> Expr {
+  if is_still(frame, operand) { return operand }
+  match operand {
+    :string(text) => :string(frame.naming.swap_string(text))
+    :variable(name) => :variable(frame.naming.swap_name(name))
+    :attribute(owner, name) => :attribute(unnamed(frame, owner), frame.naming.swap_name(name))
+    :entry(owner, name) => :entry(unnamed(frame, owner), frame.naming.swap_name(name))
+    :call(callee, values) => mirror_call(frame, callee, values)
+    :group(brackets, items) => :group(brackets, arguments(frame, "", none, items))
+    :compare(left, relation, right) => mirror_comparison(frame, left, relation, right)
+    else => operand.map_parts(part => unnamed(frame, part))
+  }
+}
+
+fn mirror_call(frame: Frame, callee: Expr, values: [Argument]) -> Expr {
+  name = callee.last_name() else ""
+  swapped = unnamed(frame, callee)
+
+  // A setter's name says what its value is, as in icon.set_x(8).
+  if values is [only] and only.is_plain() and name.starts_with("set") {
+    slot = named_slot(frame, swapped.owner()?.last_name() else "", name, swapped.owner())
+    return :call(swapped, [Argument { label: none, value: store(frame, slot, only.value) }])
+  }
+
+  :call(swapped, arguments(frame, name, swapped.owner(), values))
+}
+
+// Mirrors the values that are passed to a function, or held by a tuple, a list or a dict, which is
+// called `context`.
+fn arguments(frame: Frame, context: Str, owner: Expr?, values: [Argument]) -> List<Argument> {
+  implied = implied_names(frame, context, values)
+  names = List.filled_by(values.size, index => values[index].label else implied.get(index) else "")
+
+  // An x is that of the width beside it, or else of an item that's passed, or of the owner.
+  items = values.filter_map(argument => {
+    is_item = argument.label is none and argument.value is :variable(_) | :attribute(_, _)
+    if is_item { alike(frame, argument.value) } else { none }
+  })
+
+  item = items.first_where(candidate => frame.width_of(candidate) is not none) else owner
+  width_at = names.find_where(name => name == "width" or name == "w")
+  width = if width_at is some(at) and may_be_number(values[at].value) {
+    image(frame, values[at].value)
+  } else {
+    none
+  }
+
+  var mirrored = List<Argument>()
+  for index, argument in values {
+    // Where both margin_left and margin_right are implied, they trade values.
+    from = (if index < implied.size {
+      implied.find(frame.naming.swap_name(implied[index]))
+    } else {
+      none
+    }) else index
+
+    var slot = named_slot(frame, context, names[from], item)
+    if slot.role == :box and width is not none { slot.width = copy width }
+    mirrored.push(Argument {
+      label: argument.label.map(label => if slot.role == :vertical {
+        Text(label)
+      } else {
+        frame.naming.swap_name(label)
+      }),
+      value: store(frame, slot, values[from].value),
+    })
+  }
+
+  mirrored
+}
+
+// The table's names for the unlabeled values, if it has just as many. Opposites share an entry.
+fn implied_names(frame: Frame, context: Str, values: [Argument]) -> List<Text> {
+  (name, opposite) = (Text(context), frame.naming.swap_name(context))
+  table = frame.naming.vocabulary.value_names
+  names = (if name < opposite {
+    table.get(name) else table.get(opposite)
+  } else {
+    table.get(opposite) else table.get(name)
+  }) else return []
+
+  is_match = values.count(value => value.label is none) == names.size
+    and values[..names.size].all(value => value.is_plain())
+  if is_match { names } else { [] }
+}
+
+fn mirror_comparison(frame: Frame, left: Expr, relation: Relation, right: Expr) -> Expr {
+  roles = operand_roles(frame, difference(left, right))
+  if roles.has(:vertical) { return :compare(left, relation, right) }
+  is_number = left is :number(_) or right is :number(_)
+  if relation is :equal | :unequal and is_operand(left) and is_operand(right) and not is_number {
+    return :compare(alike(frame, left), relation, alike(frame, right))
+  }
+
+  // These three say the same. The choice only keeps the two sides as the author would write them.
+  (a, b) = (image(frame, left), image(frame, right))
+  if roles.has(:point) or roles.has(:box) {
+    :compare(reflect(frame, a, none), relation.reversed(), reflect(frame, b, none))
+  } else if roles.has(:offset) {
+    :compare(negated(a), relation.reversed(), negated(b))
+  } else {
+    :compare(a, relation, b)
+  }
+}
+
+// Whether this is something that arithmetic works on, and not arithmetic itself.
+fn is_operand(expr: Expr) -> Bool {
+  not expr.is_arithmetic() and not expr.is_extreme() and expr.unrounded() is none
+}
+
+fn map_operands(expr: Expr, change: fn(Expr) -> Expr) -> Expr {
+  if is_operand(expr) { return change(expr) }
+  if expr is :call(function, values) {
+    return :call(function, map_values(values, value => map_operands(value, change)))
+  }
+
+  expr.map_parts(part => map_operands(part, change))
+}
+
+fn operand_roles(frame: Frame, expr: Expr) -> List<Role> {
+  if is_operand(expr) { return [frame.role_of_value(expr)] }
+  expr.parts().flat_map(part => operand_roles(frame, part))
+}

@@ -1,0 +1,106 @@
+import random
+import ./algebra { action_key, tidy_action }
+import ./helpers { frame_of, parse_action, parse_block }
+import ./printing { print_action }
+import ./samples
+
+fn mirrored(code: Str) -> Text {
+  print_action(tidy_action(mirror(frame_of(code), parse_action(code))))
+}
+
+test "each statement has this mirror image, and mirroring that gives it back" {
+  (code, expected) = each(
+    ("margin_left = pad_right + 8", "margin_right = pad_left + 8"),
+    ("style['padding-left'] = 8", `style["padding-right"] = 8`),
+    (
+      "icon = load('arrow_back.png', Qt.AlignLeft)",
+      `icon = load("arrow_forward.png", Qt.AlignRight)`,
+    ),
+    ("x = margin", "x = width - margin"),
+    ("icon.x = 8", "icon.x = width - icon.width - 8"),
+    ("label.x = icon.x + icon.width + gap", "label.x = icon.x - gap - label.width"),
+    ("icon.left = row.left + 8", "icon.right = row.right - 8"),
+    ("icon.x = max(icon.x, 0)", "icon.x = min(width - icon.width, icon.x)"),
+    ("x += icon.width + gap", "x -= icon.width + gap"),
+    ("x -= 1", "x += 1"),
+    ("shadow.offset_x = depth", "shadow.offset_x = -depth"),
+    ("gap = b.left - a.right", "gap = a.left - b.right"),
+    ("text(x + 5, y + 5)", "text(x - 5, y + 5)"),
+    ("text(b.left - a.right, x * zoom)", "text(a.left - b.right, x * zoom)"),
+    ("draw(x=8, width=w, align='left')", `draw(x=width - w - 8, width=w, align="right")`),
+    ("icon.move(8, icon.width())", "icon.move(width - icon.width() - 8, icon.width())"),
+    ("icon.set_x(8)", "icon.set_x(width - 8)"),
+    ("setContentsMargins(1, 2, 3, 4)", "setContentsMargins(3, 2, 1, 4)"),
+    ("pack(padx=(8, 0), anchor='w')", `pack(padx=(0, 8), anchor="e")`),
+    ("box.topleft = (8, 8)", "box.topright = (width - 8, 8)"),
+    ("margin = \{'left': 8, 'top': 2}", `margin = {"right": 8, "top": 2}`),
+    ("Text(rtl=False, x=None)", "Text(rtl=True, x=None)"),
+    ("if mouse_x < 10: pass", "if mouse_x > width - 10:"),
+    ("if side == LEFT: pass", "if side == RIGHT:"),
+  )
+  expect mirrored(code) == expected
+  (frame, action) = (frame_of(code), parse_action(code))
+  expect action_key(mirror(frame, mirror(frame, action))) == action_key(action)
+}
+
+test "what's vertical or fixed doesn't change" {
+  code = each(
+    "y = top + margin_left",
+    "left_icon.top -= x",
+    "draw(y + pad_left, y=left_panel.bottom)",
+    "icon.set_y(x + 1)",
+    "if y > top + pad_left:",
+    "logo.x = 8",
+    "self.logo.margin_left += 8",
+    `canvas.draw(logo, x=8, align="left")`,
+    "draw(logo_x=8)",
+  )
+  expect mirrored(if code.ends_with(":") { "{code} pass" } else { Text(code) }) == code
+}
+
+test "an item beside a fixed one goes to the mirror image of its place" {
+  expect mirrored("x = logo.x + 8") == "x = width - logo.x - 8"
+}
+
+fn with_each_reading(code: Str, check: fn(Frame)) {
+  frame = frame_of(code)
+  for reading in frame.readings() { check(Frame { ..frame, reading }) }
+}
+
+test "mirroring twice gives back an equivalent of the original" (seed: u64) {
+  set_time_limit(120s)
+  var rng = random.new(seed)
+  code = List.filled_by(4, _ => samples.statement(edit rng)).join("\n")
+  block = parse_block(code)
+  with_each_reading(
+    code,
+    frame => for statement in block {
+      action = statement.action
+      twice = mirror(frame, mirror(frame, action))
+      expect (print_action(action), action_key(twice)) == (print_action(action), action_key(action))
+    },
+  )
+}
+
+test "sums that differ only in order have mirror images that agree" (seed: u64) {
+  set_time_limit(120s)
+  var rng = random.new(seed)
+  start = samples.opening(edit rng)
+  var terms =
+    List.filled_by(4, _ => samples.pick(edit rng, ["+", "-"]) + samples.expression(edit rng, 1))
+  code = start + terms.join(" ")
+  rng.shuffle(edit terms)
+  (a, b) = (parse_action(code), parse_action(start + terms.join(" ")))
+  with_each_reading(code, frame => {
+    expect (code, action_key(mirror(frame, a))) == (code, action_key(mirror(frame, b)))
+  })
+}
+
+test "no value flips on its way to a vertical position or a fixed item" (seed: u64) {
+  var rng = random.new(seed)
+  shape =
+    samples.pick(edit rng, ["y = $", "icon.top -= $", "draw(y=$)", "logo.x = $", "draw(logo, x=$)"])
+  code = shape.replace("$", samples.expression(edit rng, 3))
+  action = parse_action(code)
+  with_each_reading(code, frame => { expect mirror(frame, action) == action })
+}
