@@ -19,6 +19,11 @@ pub fn Naming.swap_name(self, name: Str) -> Text {
 
 fn Naming.is_kept(self, name: Str) -> Bool { @kept.has(name) or @is_fixed_name(name) }
 
+// Whether this names a side of something, as border_left does, and not an object.
+pub fn Naming.is_side(self, name: Str) -> Bool {
+  words(name).all(word => @vocabulary.kind(word) is not none)
+}
+
 // In a sentence only the arrows turn, since "Back" still means back.
 pub fn Naming.swap_string(self, text: Str) -> Text {
   opposites = @vocabulary.opposites

@@ -1,0 +1,62 @@
+import ./helpers { built_in, paired, read_module }
+
+// Writes each finding as its line, its kind and what it expected.
+fn findings_in(code: Str) -> List<Text> {
+  check(read_module(code), Frozen.of(built_in)).map(finding => {
+    kind = "{finding}".cut('(').0.repeat(1)
+    "{finding.line()} {kind}: {finding.expected()}"
+  })
+}
+
+fn findings(ltr: Str, rtl: Str) -> List<Text> { findings_in(paired(ltr, rtl)) }
+
+test "these branches mirror each other" {
+  (ltr, rtl) = each(
+    ("margin_left = 8\nmargin_right = 0", "margin_left = 0\nmargin_right = 8"),
+    ("left = 8", "right = 8"),
+    ("x = margin", "x = width - margin - item_width"),
+    ("x = start_x + 8", "x = start_x - 8"),
+    ("x = start_x + 8", "x = width - start_x - 8"),
+    ("x = content_left + 8", "x = content_right - 8"),
+    ("x += dx", "x = x - dx"),
+    ("dx = 2\nx += dx", "dx = -2\nx += dx"),
+    ("offset = 2", "offset = -2"),
+    ("offset = 2", "offset = 2"),
+    ("icon.x = (self.width - icon.width) // 2", "icon.x = (self.width - icon.width) // 2"),
+    ("for i in r:\n  cell.x = i * cell.width", "for i in r:\n  cell.x = W - (i + 1) * cell.width"),
+    ("if box.left <= mouse.x < box.right: hit()", "if box.left < mouse.x <= box.right: hit()"),
+    ("back_link.x = 0", "back_link.x = width - back_link.width"),
+    ("left_panel.add(a)", "right_panel.add(a)"),
+  )
+  expect findings(ltr, rtl) == []
+}
+
+test "a margin, a sign or an arrow that was copied as it was is found" {
+  (code, expected) = each(
+    ("margin_left = 8", "margin_right = 8"),
+    ("border_left.color = red", "border_right.color = red"),
+    ("x += dx", "x -= dx"),
+    ("x = start_x + 8", "x = start_x - 8"),
+    ("icon = 'arrow_back'", `icon = "arrow_forward"`),
+    ("label = '← Back'", `label = "→ Back"`),
+  )
+  expect findings(code, code) == ["5 not_mirrored: {expected}"]
+}
+
+test "a disagreement shows the expression that was expected" {
+  expect findings("icon.x = 8", "icon.x = self.width - 8")
+    == ["5 disagrees: icon.x = self.width - icon.width - 8"]
+  expect findings("margin_left = 8", "margin_left = 9") == ["5 disagrees: margin_right = 8"]
+  expect findings("y = 8", "y = -8") == ["5 disagrees: y = 8"]
+}
+
+test "a missing counterpart is found in either branch, at any depth" {
+  expect findings("a()\nif b:\n  pad_left = 1", "if b: pass\na()\nx += 2")
+    == ["5 missing_from_rtl: pad_right = 1", "9 missing_from_ltr: x -= 2"]
+  expect findings("a()\na()", "a()") == ["4 missing_from_rtl: a()"]
+}
+
+test "calls are aligned by what they're given" {
+  expect findings("add(a, pad=1)\nadd(b, pad=2)", "add(b, pad=3)\nadd(a, pad=4)")
+    == ["6 disagrees: add(b, pad=2)", "7 disagrees: add(a, pad=1)"]
+}

@@ -1,0 +1,121 @@
+// Aligns the statements of two branches, and finds those that aren't each other's mirror image.
+import ./algebra { action_key, key, tidy_action }
+import ./frame { Frame }
+import ./matching { Matching }
+import ./mirror { mirror }
+import ./printing { print_action }
+import ./source { Branch }
+import ./syntax { Action, Statement }
+
+pub data Code { line: Int, text: Text }
+
+// `expected` is always what the other branch, or the right-to-left one of the two, should say.
+pub type Finding =
+  | not_mirrored(Mismatch)
+  | disagrees(Mismatch)
+  | missing_from_rtl(Missing)
+  | missing_from_ltr(Missing)
+
+pub data Mismatch { ltr: Code, rtl: Code, expected: Text }
+pub data Missing { found: Code, branch_line: Int, expected: Text }
+
+pub fn Finding.line(self) -> Int {
+  match self {
+    :not_mirrored(mismatch) | :disagrees(mismatch) => mismatch.rtl.line
+    :missing_from_rtl(missing) | :missing_from_ltr(missing) => missing.found.line
+  }
+}
+
+pub fn Finding.expected(self) -> Str {
+  match self {
+    :not_mirrored(mismatch) | :disagrees(mismatch) => mismatch.expected
+    :missing_from_rtl(missing) | :missing_from_ltr(missing) => missing.expected
+  }
+}
+
+pub fn compare(frame: Frame, ltr: Branch, rtl: Branch) -> List<Finding> {
+  mirrored = ltr.statements.map(statement => mirror(frame, statement.action))
+  matching = align(ltr.statements, mirrored, rtl.statements)
+  var findings = List<Finding>()
+  for index, left in ltr.statements {
+    if matching.of_left[index] is some(partner) {
+      right = rtl.statements[partner]
+      if judge(left, mirrored[index], right) is some(finding) { findings.push(finding) }
+      findings.append(compare(frame, body(left), body(right)))
+    } else {
+      findings.push(:missing_from_rtl(missing(frame, left, rtl.line)))
+    }
+  }
+
+  for index, right in rtl.statements {
+    if matching.of_right[index] is none {
+      findings.push(:missing_from_ltr(missing(frame, right, ltr.line)))
+    }
+  }
+
+  findings
+}
+
+fn body(statement: Statement) -> Branch {
+  Branch { line: statement.line, statements: statement.body }
+}
+
+// Statements may be in any order. Each round settles for less of a likeness than the one before.
+fn align(ltr: [Statement], mirrored: [Action], rtl: [Statement]) -> Matching {
+  keys = rtl.map(statement => action_key(statement.action))
+  var matching = Matching(ltr.size, rtl.size)
+  matching.join_by(at => action_key(mirrored[at]), at => keys[at])
+  matching.join_by(at => action_key(ltr[at].action), at => keys[at])
+  matching.join_by(at => topic(mirrored[at]), at => topic(rtl[at].action))
+  matching.join_by(at => subject(mirrored[at]), at => subject(rtl[at].action))
+  matching.join_by(at => subject(ltr[at].action), at => subject(rtl[at].action))
+  matching
+}
+
+// What a statement sets or calls, or else what kind of statement it is.
+fn subject(action: Action) -> Text {
+  match action {
+    :assign(target, _) | :step(target, _) => "{key(target)} ="
+    :give(_, _) => "return"
+    :other(:call(callee, _)) => "{key(callee)}()"
+    :other(:form(form)) => form.holes.first()?.before else form.end
+    :other(_) => "expression"
+  }
+}
+
+// Tells apart statements that have one subject, such as row.add(icon, …) and row.add(label, …).
+fn topic(action: Action) -> Text {
+  detail = match action {
+    :step(_, _) => "+"
+    :other(:call(_, [first, ..])) => key(first.value)
+    else => ""
+  }
+
+  "{subject(action)} {detail}"
+}
+
+fn judge(ltr: Statement, expected: Action, rtl: Statement) -> Finding? {
+  actual = action_key(rtl.action)
+  if actual == action_key(expected) { return none }
+  mismatch = Mismatch { ltr: code(ltr), rtl: code(rtl), expected: shown(expected, ltr.action) }
+  if actual == action_key(ltr.action) { :not_mirrored(mismatch) } else { :disagrees(mismatch) }
+}
+
+fn missing(frame: Frame, found: Statement, branch_line: Int) -> Missing {
+  Missing {
+    found: code(found),
+    branch_line,
+    expected: shown(mirror(frame, found.action), found.action),
+  }
+}
+
+fn code(statement: Statement) -> Code {
+  Code { line: statement.line, text: print_action(statement.action) }
+}
+
+// What's its own mirror image is shown as the author wrote it.
+fn shown(expected: Action, original: Action) -> Text {
+  print_action(
+    if action_key(expected) == action_key(original) { original } else { tidy_action(expected) }
+  )
+}
