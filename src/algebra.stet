@@ -125,9 +125,10 @@ fn into_extreme(take sum: List<Term>) -> List<Term> {
   if factor.is_divisor { return sum }
 
   rest = sum.filter(term => not has_extreme(term))
-  scale = Term { factors: [], coefficient: holder.coefficient }
-  choices =
-    factor.choices.map(choice => into_extreme(combine((rest + multiply(choice, [scale])).sorted())))
+  scale = [Term { factors: [], coefficient: holder.coefficient }]
+  choices = factor.choices.map(
+    choice => into_extreme(combine((copy rest + multiply(choice, scale)).sorted()))
+  )
   [extreme(factor.is_max != holder.coefficient.is_negative, choices)]
 }
 

@@ -1,0 +1,85 @@
+import server/scenarios { CommandResult, run_command }
+
+const good = "if rtl:\n  margin_right = 8\nelse:\n  margin_left = 8\n"
+
+const bad =
+  "if rtl:\n  icon.x = 8\n  gap = 5\n  dx = 1\nelse:\n  icon.x = 8\n  gap = 4\n  pad_left = 2\n"
+
+fn with_tool(scene: fn()) {
+  files = [
+    ("app/good.py", good),
+    ("app/deep/good.py", good),
+    ("app/notes.txt", bad),
+    ("app/.venv/bad.py", bad),
+    ("bad.py", bad),
+    ("broken.py", "ok()\nif rtl\n"),
+    ("lonely.py", "if rtl: flip()\n"),
+    ("pages.py", "if rtl: show('next')\nelse: show('prev')\n"),
+    ("pages.table", "prev next\n"),
+    ("broken.table", "prev next\nfirst\n"),
+  ]
+  scenarios.run(main, autostart: false, files: files.map(x => (x.0, x.1.bytes)), scene)
+}
+
+test "each kind of problem is reported with what was expected" with scenarios {
+  with_tool(() => {
+    stdout = """
+      bad.py:2: this wasn't mirrored
+        ltr:      icon.x = 8  # line 6
+        rtl:      icon.x = 8
+        expected: icon.x = width - icon.width - 8
+      bad.py:3: the branches disagree
+        ltr:      gap = 4  # line 7
+        rtl:      gap = 5
+        expected: gap = 4
+      bad.py:4: this has no counterpart in the left-to-right branch at line 6
+        found:    dx = 1
+        expected: dx = -1
+      bad.py:8: this has no counterpart in the right-to-left branch at line 1
+        found:    pad_left = 2
+        expected: pad_right = 2
+      4 problems in 1 pair of branches, in 1 file.
+
+      """
+    expect run_command("bad.py") == CommandResult { exit_code: 1, stdout }
+  })
+}
+
+test "a folder's own Python files are checked" with scenarios {
+  with_tool(() => {
+    expect run_command("app")
+      == CommandResult { stdout: "0 problems in 2 pairs of branches, in 2 files.\n" }
+  })
+}
+
+test "a branch that has no other gets a note, and isn't a problem" with scenarios {
+  with_tool(() => {
+    stdout = "lonely.py:1: note: only one direction has a branch here, so it wasn't compared\n"
+      + "0 problems in 0 pairs of branches, in 1 file.\n"
+    expect run_command("lonely.py") == CommandResult { stdout }
+  })
+}
+
+test "a file that can't be checked fails the run, and the others are still checked" with scenarios {
+  with_tool(() => {
+    expect run_command("broken.py gone.py app/good.py") == CommandResult {
+      exit_code: 2,
+      stdout: "0 problems in 1 pair of branches, in 1 file. 2 more couldn't be checked.\n",
+      stderr: "mirror-check: broken.py:2: expected ':'\nmirror-check: gone.py: no such file or folder\n",
+    }
+  })
+}
+
+test "a table adds opposites, and a mistake in it stops the run" with scenarios {
+  with_tool(() => {
+    expect run_command("pages.py").exit_code == 1
+    expect run_command("--table pages.table pages.py").exit_code == 0
+    expect run_command("--table broken.table pages.py") == CommandResult {
+      exit_code: 2,
+      stderr: "mirror-check: broken.table:2: expected two opposites, or a heading such as fixed:\n",
+    }
+
+    expect run_command("--print-table").stdout.bytes == default_table
+    expect run_command("").exit_code == 2
+  })
+}

@@ -1,0 +1,45 @@
+// Words the findings for people.
+import ./compare { Finding, Mismatch, Missing }
+
+pub data Totals { files: Int = 0, pairs: Int = 0, problems: Int = 0, unchecked: Int = 0 }
+
+pub fn describe(file: Str, finding: Finding) -> List<Text> {
+  place = "{file}:{finding.line()}:"
+  match finding {
+    :not_mirrored(mismatch) => mismatch_lines("{place} this wasn't mirrored", mismatch)
+    :disagrees(mismatch) => mismatch_lines("{place} the branches disagree", mismatch)
+    :missing_from_rtl(missing) => missing_lines(place, "right-to-left", missing)
+    :missing_from_ltr(missing) => missing_lines(place, "left-to-right", missing)
+  }
+}
+
+fn mismatch_lines(title: Str, mismatch: Mismatch) -> List<Text> {
+  [
+    title,
+    "  ltr:      {mismatch.ltr.text}  # line {mismatch.ltr.line}",
+    "  rtl:      {mismatch.rtl.text}",
+    "  expected: {mismatch.expected}",
+  ]
+}
+
+fn missing_lines(place: Str, direction: Str, missing: Missing) -> List<Text> {
+  [
+    "{place} this has no counterpart in the {direction} branch at line {missing.branch_line}",
+    "  found:    {missing.found.text}",
+    "  expected: {missing.expected}",
+  ]
+}
+
+pub fn unpaired(file: Str, line: Int) -> Text {
+  "{file}:{line}: note: only one direction has a branch here, so it wasn't compared"
+}
+
+pub fn summary(totals: Totals) -> Text {
+  found = "{totals.problems.with_noun("problem", "problems")} in "
+    + "{totals.pairs.with_noun("pair", "pairs")} of branches, in {totals.files.with_noun("file", "files")}."
+  if totals.unchecked == 0 {
+    found
+  } else {
+    "{found} {totals.unchecked.with_commas()} more couldn't be checked."
+  }
+}
