@@ -4,17 +4,19 @@ from collections import namedtuple
 
 import trees
 from directions import LTR, RTL
-from stet import Branch, Module, Pair, Scope
+from stet import Branch, Mark, Module, Pair, Scope
 
 FUNCTIONS = ast.FunctionDef | ast.AsyncFunctionDef
 
 # One choice of an if statement. The direction is None for its `else`.
-Arm = namedtuple("Arm", "direction line nodes")
+Arm = namedtuple("Arm", "direction line mark nodes")
 
 
 class Finder:
-    def __init__(self, tests):
+    def __init__(self, tests, marks):
         self.tests = tests
+        self.marks = marks
+        self.paired_nodes = set()
         self.pairs = {}  # By the function or module that they're in.
         self.unpaired_lines = []
 
@@ -23,7 +25,9 @@ class Finder:
         while waiting:
             waiting += self.search(*waiting.pop())
         scopes = [Scope(pairs, sorted(paths(scope))) for scope, pairs in self.pairs.items()]
-        return Module(scopes, sorted(names(tree)), sorted(self.unpaired_lines))
+        outside = [node for node in ast.walk(tree) if node not in self.paired_nodes]
+        fixed_items = [item for node in outside for item in self.marks.fixed_items(node)]
+        return Module(scopes, sorted(names(tree)), fixed_items, sorted(self.unpaired_lines))
 
     def search(self, block, scope):
         """Pairs the branches that start in block, and returns the blocks inside it with their scopes."""
@@ -37,23 +41,26 @@ class Finder:
 
     def if_arms(self, node):
         links = elif_chain(node)
-        arms = [Arm(self.tests.direction(link.test), link.lineno, link.body) for link in links]
+        arms = [Arm(self.tests.direction(link.test), link.lineno, self.marks.of(link), link.body) for link in links]
         arms = [arm for arm in arms if arm.direction is not None]
         if arms and (otherwise := links[-1].orelse):
-            arms.append(Arm(None, otherwise[0].lineno, otherwise))
+            arms.append(Arm(None, otherwise[0].lineno, self.marks.of_else(links[-1].body, otherwise), otherwise))
         return arms
 
     def pair(self, arms, scope):
         """Compares each arm with the first one of the other direction, which may be the `else`."""
+        self.paired_nodes.update(inner for arm in arms for node in arm.nodes for inner in ast.walk(node))
         otherwise = [arm for arm in arms if arm.direction is None]
         ltr = [arm for arm in arms if arm.direction is LTR] or otherwise
         rtl = [arm for arm in arms if arm.direction is RTL] or otherwise
         if not ltr or not rtl:
-            self.unpaired_lines += [arm.line for arm in arms]
+            self.unpaired_lines += [arm.line for arm in arms if arm.mark is None]
             return
         for both in [(ltr[0], arm) for arm in rtl] + [(arm, rtl[0]) for arm in ltr[1:]]:
-            branches = [Branch(arm.line, trees.block(arm.nodes, getattr(scope, "name", ""))) for arm in both]
-            self.pairs.setdefault(scope, []).append(Pair(*branches))
+            if all(arm.mark is not Mark.ignore for arm in both):
+                place = trees.Place(getattr(scope, "name", ""), self.marks, both[0].mark or both[1].mark)
+                branches = [Branch(arm.line, trees.block(arm.nodes, place)) for arm in both]
+                self.pairs.setdefault(scope, []).append(Pair(*branches))
 
 
 def elif_chain(node):
@@ -69,7 +76,7 @@ def with_early_exit(arm, rest):
     """If an arm ends by leaving its block, the rest of that block is its `else`."""
     body, rest = without_exit(arm.nodes), without_exit(rest)
     if body and rest and isinstance(arm.nodes[-1], ast.Return | ast.Continue):
-        return [arm._replace(nodes=body), Arm(None, rest[0].lineno, rest)]
+        return [arm._replace(nodes=body), Arm(None, rest[0].lineno, None, rest)]
     return [arm]
 
 

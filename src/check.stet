@@ -9,6 +9,7 @@ import ./vocabulary { Vocabulary }
 // Returns the findings in the order of their lines.
 pub fn check(module: Module, vocabulary: Frozen<Vocabulary>) -> List<Finding> {
   var naming = Naming(vocabulary)
+  naming.fixed.extend(module.fixed_items)
   naming.kept.extend(lone_items(module, naming))
   var findings = List<Finding>()
   for scope in module.scopes {

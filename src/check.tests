@@ -60,3 +60,36 @@ test "calls are aligned by what they're given" {
   expect findings("add(a, pad=1)\nadd(b, pad=2)", "add(b, pad=3)\nadd(a, pad=4)")
     == ["6 disagrees: add(b, pad=2)", "7 disagrees: add(a, pad=1)"]
 }
+
+test "a statement that either branch marks as fixed is the same in both" {
+  (ltr, rtl) = each(
+    ("icon = 'right'  # mirror: fixed", "icon = 'right'"),
+    ("pad_left = 1", "# mirror: fixed\npad_left = 1"),
+    ("draw(\n  x=8,  # mirror: fixed, as clocks are\n)", "draw(x=8)"),
+    ("for i in r:\n  x += 1", "for i in r:  # mirror: fixed\n  x += 1"),
+  )
+  expect findings(ltr, rtl) == []
+}
+
+test "a mark covers no other statement, and doesn't excuse a difference" {
+  expect findings("x = 1  # mirror: fixed\nx += 2", "x = 1\nx += 2") == ["7 not_mirrored: x -= 2"]
+  expect findings("pad_left = 1  # mirror: fixed", "pad_right = 1") == ["5 disagrees: pad_left = 1"]
+  expect findings("dx = 1  # mirror: fixed", "pass") == ["3 missing_from_rtl: dx = 1"]
+  expect findings("f('# mirror: fixed', dx=1)", "pass")
+    == [`3 missing_from_rtl: f("# mirror: fixed", dx=-1)`]
+}
+
+test "an item that's marked where it's made is fixed in the whole file" {
+  code = "self.clock.x = 8\ndraw(self.clock, x=8)"
+  expect findings_in(paired(code, code)).size == 2
+  expect findings_in(paired(code, code) + "self.clock = Clock()  # mirror: fixed") == []
+}
+
+test "a statement or a pair that's marked ignore isn't compared" {
+  expect findings(
+    "font = a\ngap = 1",
+    "font = b  # mirror: ignore\nshape()  # mirror: ignore\ngap = 1",
+  ) == []
+  expect findings_in("if rtl:  # mirror: ignore\n  a()\nelse:\n  b()") == []
+  expect findings_in("if rtl:\n  a()\nelse:  # mirror: ignore\n  b()") == []
+}

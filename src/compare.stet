@@ -40,15 +40,16 @@ pub fn compare(frame: Frame, ltr: Branch, rtl: Branch) -> List<Finding> {
   for index, left in ltr.statements {
     if matching.of_left[index] is some(partner) {
       right = rtl.statements[partner]
+      if left.mark == :ignore or right.mark == :ignore { continue }
       if judge(left, mirrored[index], right) is some(finding) { findings.push(finding) }
       findings.append(compare(frame, body(left), body(right)))
-    } else {
+    } else if left.mark != :ignore {
       findings.push(:missing_from_rtl(missing(frame, left, rtl.line)))
     }
   }
 
   for index, right in rtl.statements {
-    if matching.of_right[index] is none {
+    if matching.of_right[index] is none and right.mark != :ignore {
       findings.push(:missing_from_ltr(missing(frame, right, ltr.line)))
     }
   }
@@ -64,12 +65,18 @@ fn body(statement: Statement) -> Branch {
 fn align(ltr: [Statement], mirrored: [Action], rtl: [Statement]) -> Matching {
   keys = rtl.map(statement => action_key(statement.action))
   var matching = Matching(ltr.size, rtl.size)
+  matching.join_by(at => key_if_fixed(ltr[at]), at => keys[at])
+  matching.join_by(at => action_key(ltr[at].action), at => key_if_fixed(rtl[at]))
   matching.join_by(at => action_key(mirrored[at]), at => keys[at])
   matching.join_by(at => action_key(ltr[at].action), at => keys[at])
   matching.join_by(at => topic(mirrored[at]), at => topic(rtl[at].action))
   matching.join_by(at => subject(mirrored[at]), at => subject(rtl[at].action))
   matching.join_by(at => subject(ltr[at].action), at => subject(rtl[at].action))
   matching
+}
+
+fn key_if_fixed(statement: Statement) -> Text? {
+  if statement.mark == :fixed { action_key(statement.action) } else { none }
 }
 
 // What a statement sets or calls, or else what kind of statement it is.
@@ -94,7 +101,8 @@ fn topic(action: Action) -> Text {
   "{subject(action)} {detail}"
 }
 
-fn judge(ltr: Statement, expected: Action, rtl: Statement) -> Finding? {
+fn judge(ltr: Statement, mirrored: Action, rtl: Statement) -> Finding? {
+  expected = if ltr.mark == :fixed or rtl.mark == :fixed { ltr.action } else { mirrored }
   actual = action_key(rtl.action)
   if actual == action_key(expected) { return none }
   mismatch = Mismatch { ltr: code(ltr), rtl: code(rtl), expected: shown(expected, ltr.action) }
@@ -102,11 +110,8 @@ fn judge(ltr: Statement, expected: Action, rtl: Statement) -> Finding? {
 }
 
 fn missing(frame: Frame, found: Statement, branch_line: Int) -> Missing {
-  Missing {
-    found: code(found),
-    branch_line,
-    expected: shown(mirror(frame, found.action), found.action),
-  }
+  expected = if found.mark == :fixed { found.action } else { mirror(frame, found.action) }
+  Missing { found: code(found), branch_line, expected: shown(expected, found.action) }
 }
 
 fn code(statement: Statement) -> Code {

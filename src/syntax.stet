@@ -191,8 +191,11 @@ pub fn Action.map_parts(self, change: fn(Expr) -> Expr) -> Action {
   }
 }
 
+// What a comment such as `# mirror: fixed` says of a statement, and of those inside it.
+pub type Mark = fixed | ignore
+
 // A compound statement's action is its header. Its `else` or `except` is a statement in its body.
-pub data Statement { line: Int, action: Action, body: List<Statement> }
+pub data Statement { line: Int, action: Action, mark: Mark?, body: List<Statement> }
 
 // Lists the actions of a block, with those of the blocks inside it.
 pub fn all_actions(block: [Statement]) -> List<Action> {

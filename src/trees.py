@@ -2,6 +2,7 @@
 import ast
 import copy
 import math
+from collections import namedtuple
 from decimal import Decimal
 
 from stet import Action, Argument, Brackets, Expr, Form, Hole, Precedence, Relation, Statement
@@ -18,14 +19,18 @@ RELATIONS = {
 # Stands for a hole while a form is printed. Source code can't contain it.
 HOLE = "\0"
 
+# Where a block is: the name of its function, the file's marks, and the mark that covers the block.
+Place = namedtuple("Place", "function marks mark")
 
-def block(nodes, function):
-    """Converts the statements of a block in the named function, leaving out those that do nothing."""
-    return [
-        Statement(node.lineno, action, body(node, function))
-        for node in nodes
-        for action in actions(node, function)
-    ]
+
+def block(nodes, place):
+    """Converts a block's statements, leaving out those that do nothing."""
+    statements = []
+    for node in nodes:
+        inside = place._replace(mark=place.marks.of(node) or place.mark)
+        line = getattr(node, "pattern", node).lineno
+        statements += [Statement(line, action, inside.mark, body(node, inside)) for action in actions(node, place.function)]
+    return statements
 
 
 def actions(node, function):
@@ -64,17 +69,14 @@ def header(node):
     return form(bare)
 
 
-def body(node, function):
+def body(node, place):
     if isinstance(node, ast.FunctionDef | ast.AsyncFunctionDef):
-        function = node.name
-    statements = block(getattr(node, "body", []), function)
-    statements += block(getattr(node, "handlers", []), function)
-    for case in getattr(node, "cases", []):
-        statements.append(Statement(case.pattern.lineno, Action.other(header(case)), block(case.body, function)))
+        place = place._replace(function=node.name)
+    statements = block([inner for field in ("body", "handlers", "cases") for inner in getattr(node, field, [])], place)
     for field, word in (("orelse", "else:"), ("finalbody", "finally:")):
         if nodes := getattr(node, field, []):
-            clause = Expr.form(Form([], word, Precedence.atom, False))
-            statements.append(Statement(nodes[0].lineno, Action.other(clause), block(nodes, function)))
+            clause = Action.other(Expr.form(Form([], word, Precedence.atom, False)))
+            statements.append(Statement(nodes[0].lineno, clause, place.mark, block(nodes, place)))
     return statements
 
 
