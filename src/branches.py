@@ -8,7 +8,7 @@ from stet import Branch, Mark, Module, Pair, Scope
 
 FUNCTIONS = ast.FunctionDef | ast.AsyncFunctionDef
 
-# One choice of an if statement. The direction is None for its `else`.
+# One choice of an if or a match statement. The direction is None for its `else`.
 Arm = namedtuple("Arm", "direction line mark nodes")
 
 
@@ -31,13 +31,66 @@ class Finder:
 
     def search(self, block, scope):
         """Pairs the branches that start in block, and returns the blocks inside it with their scopes."""
-        for index, node in enumerate(block):
-            if isinstance(node, ast.If):
-                arms = self.if_arms(node)
-                if len(arms) == 1 and not node.orelse:
-                    arms = with_early_exit(arms[0], block[index + 1:])
-                self.pair(arms, scope)
+        self.pair_ifs(block, scope)
+        self.pair_conditionals(block, scope)
+        self.pair_functions(block)
+        for node in block:
+            if isinstance(node, ast.Match):
+                self.pair(self.match_arms(node), scope)
         return [(inner, node if isinstance(node, FUNCTIONS) else scope) for node in block for inner in blocks(node)]
+
+    def pair_ifs(self, block, scope):
+        all_arms = [self.if_arms(node) if isinstance(node, ast.If) else [] for node in block] + [[]]
+        for index, node in enumerate(block):
+            arms, following = all_arms[index], all_arms[index + 1]
+            if len(arms) == len(following) == 1 and arms[0].direction != following[0].direction:
+                arms, all_arms[index + 1] = arms + following, []
+            elif len(arms) == 1 and not node.orelse:
+                arms = with_early_exit(arms[0], block[index + 1:])
+            self.pair(arms, scope)
+
+    def pair_conditionals(self, block, scope):
+        """Makes one pair of the statements that have `a if rtl else b` in them, since one may mirror another."""
+        nodes = [node for node in block if not any(blocks(node)) and any(map(self.chooses, ast.walk(node)))]
+        if nodes:
+            self.paired_nodes.update(nodes)
+            arms = [Arm(side, nodes[0].lineno, None, [self.chosen(node, side) for node in nodes]) for side in (LTR, RTL)]
+            self.pair(arms, scope)
+
+    def chooses(self, node):
+        return isinstance(node, ast.IfExp) and self.tests.direction(node.test) is not None
+
+    def chosen(self, node, direction):
+        """Returns a copy of node, with each choice made as it would be in that direction."""
+        if isinstance(node, list):
+            return [self.chosen(item, direction) for item in node]
+        if not isinstance(node, ast.AST):
+            return node
+        if self.chooses(node):
+            return self.chosen(node.body if self.tests.direction(node.test) is direction else node.orelse, direction)
+        fields = {field: self.chosen(value, direction) for field, value in ast.iter_fields(node)}
+        return ast.copy_location(type(node)(**fields), node)
+
+    def pair_functions(self, block):
+        """Pairs functions such as place_ltr and place_rtl."""
+        by_name = {}
+        for node in block:
+            if isinstance(node, FUNCTIONS) and (found := self.tests.split_name(node.name)):
+                direction, rest = found
+                by_name.setdefault(rest, []).append(Arm(direction, node.lineno, self.marks.of(node), node.body))
+        for rest, arms in by_name.items():
+            if rest != "is" and {arm.direction for arm in arms} == {LTR, RTL}:
+                self.pair(arms, joint_scope(rest, arms))
+
+    def match_arms(self, node):
+        arms = []
+        for case in node.cases:
+            direction = self.tests.of_value(case.pattern)
+            is_default = isinstance(case.pattern, ast.MatchAs) and case.pattern.pattern is None
+            if case.guard is None and (direction is not None or is_default and arms):
+                mark = self.marks.of(case) or self.marks.of(node)
+                arms.append(Arm(direction, case.pattern.lineno, mark, case.body))
+        return arms
 
     def if_arms(self, node):
         links = elif_chain(node)
@@ -61,6 +114,12 @@ class Finder:
                 place = trees.Place(getattr(scope, "name", ""), self.marks, both[0].mark or both[1].mark)
                 branches = [Branch(arm.line, trees.block(arm.nodes, place)) for arm in both]
                 self.pairs.setdefault(scope, []).append(Pair(*branches))
+
+
+def joint_scope(name, arms):
+    scope = ast.Module([node for arm in arms for node in arm.nodes], [])
+    scope.name = name
+    return scope
 
 
 def elif_chain(node):

@@ -93,3 +93,8 @@ test "a statement or a pair that's marked ignore isn't compared" {
   expect findings_in("if rtl:  # mirror: ignore\n  a()\nelse:\n  b()") == []
   expect findings_in("if rtl:\n  a()\nelse:  # mirror: ignore\n  b()") == []
 }
+
+test "a function's name says what it returns" {
+  expect findings_in("def icon_x_ltr(): return 8\ndef icon_x_rtl(): return 8")
+    == ["2 not_mirrored: return width - 8"]
+}

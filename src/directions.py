@@ -10,7 +10,7 @@ FLAG_ENDINGS = {"mode", "layout", "enabled"}
 
 
 def words(text):
-    return tuple(word.lower() for word in re.findall(r"[A-Z]+(?![a-z])|[A-Z]?[^\W\d_A-Z]+", text))
+    return tuple(word.lower() for word in re.findall(r"[A-Z]+(?![a-z])|[A-Z]?[^\W\d_A-Z]+|\d+", text))
 
 
 def opposite(direction):
@@ -54,7 +54,9 @@ class Tests:
             case ast.Constant(value=str(text)):
                 is_locale = re.fullmatch(r"[a-z]{2}[-_][A-Za-z]{2}(\.\S+)?", text)
                 return self.marks.get(words(text[:2] if is_locale else text))
-            case ast.Tuple(elts=items) | ast.List(elts=items) | ast.Set(elts=items):
+            case ast.MatchValue(value=inner):
+                return self.of_value(inner)
+            case ast.Tuple(elts=items) | ast.List(elts=items) | ast.Set(elts=items) | ast.MatchOr(patterns=items):
                 return common(map(self.of_value, items))
             case ast.Name(id=name) | ast.Attribute(attr=name):
                 return self.of_ending(words(name))
@@ -62,6 +64,15 @@ class Tests:
 
     def of_ending(self, name):
         return next((self.marks[name[at:]] for at in range(len(name)) if name[at:] in self.marks), None)
+
+    def split_name(self, name):
+        """Returns the direction in a function's name and the rest of that name, or None."""
+        name = words(name)
+        for mark, direction in self.marks.items():
+            for at in range(len(name)):
+                if name[at:at + len(mark)] == mark:
+                    return direction, "_".join(name[:at] + name[at + len(mark):])
+        return None
 
 
 def common(directions):

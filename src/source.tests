@@ -71,3 +71,20 @@ test "source that Python can't parse is refused" {
   expect read_module("a\u{0}") fails Unreadable { .. }
   expect Source.read([0xff], built_in.directions) fails Unreadable { .. }
 }
+
+test "two ifs in a row, a match and two functions make pairs too" {
+  code = each(
+    "if rtl: r()\nif not rtl: l()",
+    "match direction:\n  case Direction.LTR: l()\n  case 'rtl' | 'auto': r()",
+    "match language:\n  case 'he': r()\n  case _: l()",
+    "def row1_rtl(): r()\ndef row2_ltr(): other()\ndef row1_ltr(): l()",
+    "def is_rtl(): a()\ndef is_ltr(): b()\ndef drawEnglish(): l()\ndef drawHebrew(): r()",
+  )
+  expect pairs(code) == ["l() | r()"]
+}
+
+test "a block's conditional expressions make one pair" {
+  expect pairs("left = 0 if rtl else 8\nboth()\nf(right=8 if not ltr else 0, up=1 if a else 2)")
+    == ["left = 8; f(right=0, up=1 if a else 2) | left = 0; f(right=8, up=1 if a else 2)"]
+  expect pairs("a, b = (1, 2) if rtl else (2, 1)") == ["a = 2; b = 1 | a = 1; b = 2"]
+}
