@@ -98,3 +98,23 @@ test "a function's name says what it returns" {
   expect findings_in("def icon_x_ltr(): return 8\ndef icon_x_rtl(): return 8")
     == ["2 not_mirrored: return width - 8"]
 }
+
+test "Hebrew text stands for any text, but its arrows have to turn" {
+  expect findings(
+    "add('← Back', side='left')\nadd(f'\{n} items')",
+    "add(f'\{n} פריטים')\nadd('חזרה →', side='right')",
+  ) == []
+  expect findings("add('← Back')", "add('חזרה ←')") == [`5 disagrees: add("→ Back")`]
+  expect findings("add('Hi', side='left')", "add('שלום', side='left')")
+    == [`5 disagrees: add("Hi", side="right")`]
+  expect findings("color = 'red'", "color = 'blue'") == [`5 disagrees: color = "red"`]
+}
+
+test "a vertical position may stay with its item, or go to the opposite one" {
+  ltr = "left_icon.y = left_label.height + 1\nadd(side=LEFT, y=left_label.top)"
+  rtl = each(
+    "left_icon.y = 1 + left_label.height\nadd(side=RIGHT, y=left_label.top)",
+    "right_icon.y = 1 + right_label.height\nadd(side=RIGHT, y=right_label.top)",
+  )
+  expect findings_in(paired(ltr, rtl) + "right_icon, right_label") == []
+}

@@ -6,6 +6,7 @@ import ./mirror { mirror }
 import ./printing { print_action }
 import ./source { Branch }
 import ./syntax { Action, Statement }
+import ./variants { is_variant, with_vertical_items_swapped, wordless_key }
 
 pub data Code { line: Int, text: Text }
 
@@ -35,13 +36,13 @@ pub fn Finding.expected(self) -> Str {
 
 pub fn compare(frame: Frame, ltr: Branch, rtl: Branch) -> List<Finding> {
   mirrored = ltr.statements.map(statement => mirror(frame, statement.action))
-  matching = align(ltr.statements, mirrored, rtl.statements)
+  matching = align(frame, ltr.statements, mirrored, rtl.statements)
   var findings = List<Finding>()
   for index, left in ltr.statements {
     if matching.of_left[index] is some(partner) {
       right = rtl.statements[partner]
       if left.mark == :ignore or right.mark == :ignore { continue }
-      if judge(left, mirrored[index], right) is some(finding) { findings.push(finding) }
+      if judge(frame, left, mirrored[index], right) is some(finding) { findings.push(finding) }
       findings.append(compare(frame, body(left), body(right)))
     } else if left.mark != :ignore {
       findings.push(:missing_from_rtl(missing(frame, left, rtl.line)))
@@ -62,13 +63,21 @@ fn body(statement: Statement) -> Branch {
 }
 
 // Statements may be in any order. Each round settles for less of a likeness than the one before.
-fn align(ltr: [Statement], mirrored: [Action], rtl: [Statement]) -> Matching {
+fn align(frame: Frame, ltr: [Statement], mirrored: [Action], rtl: [Statement]) -> Matching {
   keys = rtl.map(statement => action_key(statement.action))
   var matching = Matching(ltr.size, rtl.size)
   matching.join_by(at => key_if_fixed(ltr[at]), at => keys[at])
   matching.join_by(at => action_key(ltr[at].action), at => key_if_fixed(rtl[at]))
   matching.join_by(at => action_key(mirrored[at]), at => keys[at])
+  matching.join_by(
+    at => action_key(with_vertical_items_swapped(frame, mirrored[at])),
+    at => keys[at],
+  )
   matching.join_by(at => action_key(ltr[at].action), at => keys[at])
+  matching.join_by(
+    at => wordless_key(frame, mirrored[at]),
+    at => wordless_key(frame, rtl[at].action),
+  )
   matching.join_by(at => topic(mirrored[at]), at => topic(rtl[at].action))
   matching.join_by(at => subject(mirrored[at]), at => subject(rtl[at].action))
   matching.join_by(at => subject(ltr[at].action), at => subject(rtl[at].action))
@@ -101,12 +110,15 @@ fn topic(action: Action) -> Text {
   "{subject(action)} {detail}"
 }
 
-fn judge(ltr: Statement, mirrored: Action, rtl: Statement) -> Finding? {
+fn judge(frame: Frame, ltr: Statement, mirrored: Action, rtl: Statement) -> Finding? {
   expected = if ltr.mark == :fixed or rtl.mark == :fixed { ltr.action } else { mirrored }
-  actual = action_key(rtl.action)
-  if actual == action_key(expected) { return none }
+  if is_variant(frame, expected, rtl.action) { return none }
   mismatch = Mismatch { ltr: code(ltr), rtl: code(rtl), expected: shown(expected, ltr.action) }
-  if actual == action_key(ltr.action) { :not_mirrored(mismatch) } else { :disagrees(mismatch) }
+  if action_key(rtl.action) == action_key(ltr.action) {
+    :not_mirrored(mismatch)
+  } else {
+    :disagrees(mismatch)
+  }
 }
 
 fn missing(frame: Frame, found: Statement, branch_line: Int) -> Missing {

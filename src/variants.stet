@@ -1,0 +1,63 @@
+// The ways in which a statement may differ from its mirror image and still be right.
+import unicode
+import ./algebra { action_key }
+import ./frame { Frame }
+import ./syntax { Action, Expr }
+import ./words { is_word, pieces }
+
+// Whether `actual` is `expected`, or differs from it only in the ways below.
+pub fn is_variant(frame: Frame, expected: Action, actual: Action) -> Bool {
+  action_key(expected) == action_key(actual)
+    or is_translation(frame, expected, actual)
+    or is_translation(frame, with_vertical_items_swapped(frame, expected), actual)
+}
+
+// A vertical position never flips, but the item that it belongs to may be the opposite one. So
+// left_icon.y may either stay, or be right_icon.y.
+pub fn with_vertical_items_swapped(frame: Frame, action: Action) -> Action {
+  is_vertical = action.target() is some(target) and frame.role_of_target(target) == :vertical
+  action.map_parts(part => swap_within(frame, part, is_vertical))
+}
+
+fn swap_within(frame: Frame, expr: Expr, is_inside: Bool) -> Expr {
+  if frame.naming.is_fixed(expr) { return expr }
+  is_vertical = is_inside or frame.role_of_target(expr) == :vertical
+  rest = expr.map_parts(part => swap_within(frame, part, is_vertical))
+  if is_vertical and rest is :variable(name) | :attribute(_, name) | :entry(_, name) {
+    return rest.with_last_name(frame.naming.swap_name(name))
+  }
+
+  rest
+}
+
+// Whether they agree, given that a string in Hebrew stands for any that has the same arrows.
+fn is_translation(frame: Frame, expected: Action, actual: Action) -> Bool {
+  var untranslated = Set<Text>()
+  for part in actual.parts() {
+    part.walk(expr => if expr is :string(text) and not is_hebrew(text) {
+      _ = untranslated.add(text)
+    })
+  }
+
+  action_key(expected.map_parts(part => only_arrows(frame, part, untranslated)))
+    == action_key(actual.map_parts(part => only_arrows(frame, part, untranslated)))
+}
+
+// A statement and its translation have the same one of these, though others may too.
+pub fn wordless_key(frame: Frame, action: Action) -> Text {
+  action_key(action.map_parts(part => only_arrows(frame, part, Set())))
+}
+
+fn is_hebrew(text: Str) -> Bool {
+  text.char_list().any(char => unicode.script(char) == :hebrew)
+}
+
+// Leaves just the arrows of each string that isn't one of `kept`. The letter that's put before them
+// keeps the result apart from those.
+fn only_arrows(frame: Frame, expr: Expr, kept: Set<Text>) -> Expr {
+  :string(text) = expr else return expr.map_parts(part => only_arrows(frame, part, kept))
+  if kept.has(text) { return expr }
+  opposites = frame.naming.vocabulary.opposites
+  arrows = pieces(text).filter(piece => not is_word(piece) and opposites.of(piece) != piece)
+  :string("א" + arrows.sorted().join(""))
+}
