@@ -118,3 +118,15 @@ test "a vertical position may stay with its item, or go to the opposite one" {
   )
   expect findings_in(paired(ltr, rtl) + "right_icon, right_label") == []
 }
+
+test "a statement that has moved past one that it depends on is found" {
+  expect findings("x += 5\nf(x)", "f(x)\nx -= 5") == ["6 out_of_order: x"]
+  expect findings("x = 0\nx += 5", "x -= 5\nx = width") == ["6 out_of_order: x"]
+  expect findings("x += 1\nf(x)\nx += 2", "x -= 2\nf(x)\nx -= 1") == ["8 out_of_order: x"]
+  expect findings("gap = 1\ngap = 2", "gap = 2\ngap = 1") == ["6 out_of_order: gap"]
+}
+
+test "statements may move where that changes nothing" {
+  expect findings("x += 1\nx += 2\nf(x)", "x -= 2\nx -= 1\nf(x)") == []
+  expect findings("a.x = 8\na.width = 5", "a.width = 5\na.x = width - a.width - 8") == []
+}

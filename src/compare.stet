@@ -3,6 +3,7 @@ import ./algebra { action_key, key, tidy_action }
 import ./frame { Frame }
 import ./matching { Matching }
 import ./mirror { mirror }
+import ./order { misplaced, names_used }
 import ./printing { print_action }
 import ./source { Branch }
 import ./syntax { Action, Statement }
@@ -16,6 +17,7 @@ pub type Finding =
   | disagrees(Mismatch)
   | missing_from_rtl(Missing)
   | missing_from_ltr(Missing)
+  | out_of_order(ltr: Code, rtl: Code, name: Text)
 
 pub data Mismatch { ltr: Code, rtl: Code, expected: Text }
 pub data Missing { found: Code, branch_line: Int, expected: Text }
@@ -24,6 +26,7 @@ pub fn Finding.line(self) -> Int {
   match self {
     :not_mirrored(mismatch) | :disagrees(mismatch) => mismatch.rtl.line
     :missing_from_rtl(missing) | :missing_from_ltr(missing) => missing.found.line
+    :out_of_order(_, rtl, _) => rtl.line
   }
 }
 
@@ -31,6 +34,7 @@ pub fn Finding.expected(self) -> Str {
   match self {
     :not_mirrored(mismatch) | :disagrees(mismatch) => mismatch.expected
     :missing_from_rtl(missing) | :missing_from_ltr(missing) => missing.expected
+    :out_of_order(_, _, name) => name
   }
 }
 
@@ -55,7 +59,34 @@ pub fn compare(frame: Frame, ltr: Branch, rtl: Branch) -> List<Finding> {
     }
   }
 
-  findings
+  findings + out_of_order(frame, ltr.statements, rtl.statements, matching)
+}
+
+// Reports each name once. One that only the mirror image uses, such as the item's own width, may
+// have to be set earlier there.
+fn out_of_order(
+  frame: Frame,
+  ltr: [Statement],
+  rtl: [Statement],
+  matching: Matching,
+) -> List<Finding> {
+  var pairs = List<(Size, Size)>()
+  for left, partner in matching.of_left {
+    if partner is some(right) and ltr[left].mark != :ignore and rtl[right].mark != :ignore {
+      pairs.push((left, right))
+    }
+  }
+
+  order = List.filled_by(pairs.size, place => place).sorted_by(place => pairs[place].1)
+  opposites = frame.naming.vocabulary.opposites
+  var reported = Set<Text>()
+  misplaced(pairs.map(pair => rtl[pair.1]), order).filter_map(found => {
+    (left, right) = pairs[found.place]
+    is_shared =
+      names_used(ltr[left]).any(name => opposites.fold(name) == opposites.fold(found.name))
+    if not is_shared or not reported.add(found.name) { return none }
+    Finding.out_of_order(code(ltr[left]), code(rtl[right]), found.name)
+  })
 }
 
 fn body(statement: Statement) -> Branch {

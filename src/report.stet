@@ -1,5 +1,5 @@
 // Words the findings for people.
-import ./compare { Finding, Mismatch, Missing }
+import ./compare { Code, Finding, Mismatch, Missing }
 
 pub data Totals { files: Int = 0, pairs: Int = 0, problems: Int = 0, unchecked: Int = 0 }
 
@@ -10,16 +10,18 @@ pub fn describe(file: Str, finding: Finding) -> List<Text> {
     :disagrees(mismatch) => mismatch_lines("{place} the branches disagree", mismatch)
     :missing_from_rtl(missing) => missing_lines(place, "right-to-left", missing)
     :missing_from_ltr(missing) => missing_lines(place, "left-to-right", missing)
+    :out_of_order(ltr, rtl, name) => [
+      "{place} this comes in another order, so {name} has another value here",
+    ] + both_lines(ltr, rtl)
   }
 }
 
 fn mismatch_lines(title: Str, mismatch: Mismatch) -> List<Text> {
-  [
-    title,
-    "  ltr:      {mismatch.ltr.text}  # line {mismatch.ltr.line}",
-    "  rtl:      {mismatch.rtl.text}",
-    "  expected: {mismatch.expected}",
-  ]
+  [Text(title)] + both_lines(mismatch.ltr, mismatch.rtl) + ["  expected: {mismatch.expected}"]
+}
+
+fn both_lines(ltr: Code, rtl: Code) -> List<Text> {
+  ["  ltr:      {ltr.text}  # line {ltr.line}", "  rtl:      {rtl.text}"]
 }
 
 fn missing_lines(place: Str, direction: Str, missing: Missing) -> List<Text> {
