@@ -130,3 +130,16 @@ test "statements may move where that changes nothing" {
   expect findings("x += 1\nx += 2\nf(x)", "x -= 2\nx -= 1\nf(x)") == []
   expect findings("a.x = 8\na.width = 5", "a.width = 5\na.x = width - a.width - 8") == []
 }
+
+test "a cursor may step before it places an item, instead of after" {
+  (place, size) = each(("item.x = x", "item.width"), ("draw(x=x)", "w"), ("draw(item, x)", "w"))
+  ltr = "x = 0\nfor item in items:\n  {place}\n  x += {size} + gap"
+  start = "x = width\nfor item in items:\n  x -= {size}\n  {place}\n"
+  expect findings(ltr, start + "  x -= gap") == []
+  expect findings(ltr, start + "  x += gap") != []
+  expect findings(ltr, start) != []
+}
+
+test "a step isn't put off past a change to its amount" {
+  expect findings("x += w\nw = 1", "w = 1\nx -= w") == ["7 out_of_order: w"]
+}

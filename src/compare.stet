@@ -1,5 +1,6 @@
 // Aligns the statements of two branches, and finds those that aren't each other's mirror image.
 import ./algebra { action_key, key, tidy_action }
+import ./cursors { defer_steps, has_cursor }
 import ./frame { Frame }
 import ./matching { Matching }
 import ./mirror { mirror }
@@ -39,27 +40,62 @@ pub fn Finding.expected(self) -> Str {
 }
 
 pub fn compare(frame: Frame, ltr: Branch, rtl: Branch) -> List<Finding> {
+  var (findings, matching) = compare_outermost(frame, ltr, rtl)
+  if not findings.is_empty() and agree_once_deferred(frame, ltr, rtl) { findings.clear() }
+  for (left, right) in compared(ltr.statements, rtl.statements, matching) {
+    findings.append(compare(frame, body(ltr.statements[left]), body(rtl.statements[right])))
+  }
+
+  findings
+}
+
+// Compares two blocks, without the blocks inside them.
+fn compare_outermost(frame: Frame, ltr: Branch, rtl: Branch) -> (List<Finding>, Matching) {
   mirrored = ltr.statements.map(statement => mirror(frame, statement.action))
   matching = align(frame, ltr.statements, mirrored, rtl.statements)
-  var findings = List<Finding>()
-  for index, left in ltr.statements {
-    if matching.of_left[index] is some(partner) {
-      right = rtl.statements[partner]
-      if left.mark == :ignore or right.mark == :ignore { continue }
-      if judge(frame, left, mirrored[index], right) is some(finding) { findings.push(finding) }
-      findings.append(compare(frame, body(left), body(right)))
-    } else if left.mark != :ignore {
-      findings.push(:missing_from_rtl(missing(frame, left, rtl.line)))
+  var findings = compared(ltr.statements, rtl.statements, matching).filter_map(((left, right)) => {
+    judge(frame, ltr.statements[left], mirrored[left], rtl.statements[right])
+  })
+
+  findings.append(
+    unmatched(frame, ltr, matching.of_left, rtl.line).map(found => Finding.missing_from_rtl(found))
+  )
+  findings.append(
+    unmatched(frame, rtl, matching.of_right, ltr.line).map(found => Finding.missing_from_ltr(found))
+  )
+  findings.append(out_of_order(frame, ltr.statements, rtl.statements, matching))
+  (findings, matching)
+}
+
+fn agree_once_deferred(frame: Frame, ltr: Branch, rtl: Branch) -> Bool {
+  has_cursor(ltr.statements) and [false, true].any(either_edge => {
+    left = Branch { line: ltr.line, statements: defer_steps(ltr.statements, either_edge: false) }
+    right = Branch { line: rtl.line, statements: defer_steps(rtl.statements, either_edge) }
+    compare_outermost(frame, left, right).0.is_empty()
+  })
+}
+
+// Lists the places of the matched statements, apart from those that are to be ignored.
+fn compared(ltr: [Statement], rtl: [Statement], matching: Matching) -> List<(Size, Size)> {
+  var pairs = List<(Size, Size)>()
+  for left, partner in matching.of_left {
+    if partner is some(right) and ltr[left].mark != :ignore and rtl[right].mark != :ignore {
+      pairs.push((left, right))
     }
   }
 
-  for index, right in rtl.statements {
-    if matching.of_right[index] is none and right.mark != :ignore {
-      findings.push(:missing_from_ltr(missing(frame, right, ltr.line)))
+  pairs
+}
+
+fn unmatched(frame: Frame, branch: Branch, partners: [Size?], other_line: Int) -> List<Missing> {
+  var found = List<Missing>()
+  for index, statement in branch.statements {
+    if partners[index] is none and statement.mark != :ignore {
+      found.push(missing(frame, statement, other_line))
     }
   }
 
-  findings + out_of_order(frame, ltr.statements, rtl.statements, matching)
+  found
 }
 
 // Reports each name once. One that only the mirror image uses, such as the item's own width, may
@@ -70,13 +106,7 @@ fn out_of_order(
   rtl: [Statement],
   matching: Matching,
 ) -> List<Finding> {
-  var pairs = List<(Size, Size)>()
-  for left, partner in matching.of_left {
-    if partner is some(right) and ltr[left].mark != :ignore and rtl[right].mark != :ignore {
-      pairs.push((left, right))
-    }
-  }
-
+  pairs = compared(ltr, rtl, matching)
   order = List.filled_by(pairs.size, place => place).sorted_by(place => pairs[place].1)
   opposites = frame.naming.vocabulary.opposites
   var reported = Set<Text>()

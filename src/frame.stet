@@ -23,6 +23,8 @@ pub data Reading {
   hints_count: Bool = false,
   // The width of whatever a bare x places.
   x_width: Expr? = none,
+  // Whether the variable x is a point between items, even though x_width is known.
+  x_is_cursor: Bool = false,
 }
 
 // What a function's pairs have in common. Paths are folded, so opposites count as one.
@@ -62,12 +64,16 @@ pub fn Frame.of(pair: Pair, take naming: Naming, surroundings: Frozen<Surroundin
   container.walk(expr => if expr.last_name() is some(name) { _ = naming.kept.add(name) })
 
   widths = paths.filter(path => {
-    words(path.last_name() else "").last() is some("width" | "w")
+    is_width(path)
       and path != container
       and naming.vocabulary.opposites.swap(print(path)) == print(path)
   })
 
   Frame { naming, surroundings, container, mentioned, widths }
+}
+
+pub fn is_width(path: Expr) -> Bool {
+  words(path.last_name() else "").last() is some("width" | "w")
 }
 
 fn choose_container(naming: Naming, mentioned: Set<Text>, surroundings: Surroundings) -> Expr {
@@ -89,12 +95,13 @@ fn choose_container(naming: Naming, mentioned: Set<Text>, surroundings: Surround
 }
 
 pub fn Frame.readings(self) -> List<Reading> {
-  var x_widths: List<Expr?> = [none]
-  if @widths.first() is some(width) { x_widths.push(width) }
-  x_widths.flat_map(x_width => {
-    [true, false].flat_map(inputs_move => {
-      [false, true].map(hints_count => Reading { inputs_move, hints_count, x_width })
-    })
+  plain = [true, false].flat_map(inputs_move => {
+    [false, true].map(hints_count => Reading { inputs_move, hints_count })
+  })
+
+  width = @widths.first() else return plain
+  plain + [false, true].flat_map(x_is_cursor => {
+    plain.map(reading => Reading { ..reading, x_width: width, x_is_cursor })
   })
 }
 
@@ -167,7 +174,10 @@ fn Frame.is_coordinate(self, path: Expr) -> Bool {
 
 // The width of the item whose left edge is at this path.
 pub fn Frame.width_at(self, path: Expr) -> Expr? {
-  if path == :variable("x") { return @reading.x_width }
+  if path == :variable("x") {
+    return if @reading.x_is_cursor { none } else { @reading.x_width }
+  }
+
   name = try path.last_name()
   if @is_coordinate(path) {
     if @kinds(context_of(path)).last() == some(some(:filler)) { return none }  // As in pos.x.
