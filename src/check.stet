@@ -5,6 +5,7 @@ import ./naming { Naming }
 import ./source { Module, Pair }
 import ./syntax { all_actions }
 import ./vocabulary { Vocabulary }
+import ./words { words }
 
 // Returns the findings in the order of their lines.
 pub fn check(module: Module, vocabulary: Frozen<Vocabulary>) -> List<Finding> {
@@ -43,17 +44,31 @@ fn lone_items(module: Module, naming: Naming) -> List<Text> {
   items
 }
 
-// Takes the reading that finds the least wrong, and of those the one that expects the simplest
-// code.
+// Takes the reading that finds the least wrong. Of those, it prefers one that asks for the smallest
+// changes, then one that guesses no width, and then one that expects the simplest code.
 fn check_pair(take frame: Frame, pair: Pair) -> List<Finding> {
-  var outcomes = List<List<Finding>>()
+  var outcomes = List<(Bool, List<Finding>)>()
   for reading in frame.readings() {
     frame.reading = reading
     findings = compare(frame, pair.ltr, pair.rtl)
     if findings.is_empty() { return [] }
-    outcomes.push(findings)
+    outcomes.push((reading.x_width is not none, findings))
   }
 
-  outcomes.min_by(findings => (findings.size, findings.sum(finding => finding.expected().size)))
-    else panic("there's always a reading")
+  best = outcomes.min_by(((is_guess, findings)) => {
+    (
+      findings.size,
+      findings.sum(words_to_change),
+      is_guess,
+      findings.sum(finding => finding.expected().size),
+    )
+  })
+
+  best?.1 else panic("there's always a reading")
+}
+
+fn words_to_change(finding: Finding) -> Int {
+  (:not_mirrored(mismatch) | :disagrees(mismatch)) = finding else return 0
+  (found, expected) = (Set.of(words(mismatch.rtl.text)), Set.of(words(mismatch.expected)))
+  found.difference(expected).size + expected.difference(found).size
 }

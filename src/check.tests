@@ -143,3 +143,11 @@ test "a cursor may step before it places an item, instead of after" {
 test "a step isn't put off past a change to its amount" {
   expect findings("x += w\nw = 1", "w = 1\nx -= w") == ["7 out_of_order: w"]
 }
+
+test "where the names leave it open, the advice follows the code that's there" {
+  expect findings("x = a.width\nf(x + a.width)", "pass")[0]
+    == "3 missing_from_rtl: x = width - a.width"
+  expect findings("x = 8", "x = width - item_width - 9")
+    == ["5 disagrees: x = width - item_width - 8"]
+  expect findings("x = row_left + 8", "x = row_right + 8") == ["5 disagrees: x = row_right - 8"]
+}

@@ -1,0 +1,88 @@
+#!/usr/bin/env python3
+"""Checks the program's advice by running it.
+
+It makes up left-to-right layouts, and has the program say what their empty right-to-left branches
+should hold. Python then runs both branches, and every item has to land at its mirror image.
+"""
+import os
+import random
+import re
+import subprocess
+from fractions import Fraction
+from types import SimpleNamespace
+
+LAYOUTS = 300
+rng = random.Random(1)
+
+
+def distance(depth=2):
+    if depth == 0 or rng.random() < 0.4:
+        return rng.choice(["gap", "count", "3", "8", "a.width", "b.width", "width", "margin_left", "margin_right"])
+    shape = rng.choice(["({} + {})", "({} - {})", "{} * {}", "({} - {}) / 2", "min({}, {})", "max({}, {})"])
+    return shape.format(distance(depth - 1), distance(depth - 1))
+
+
+def position(known):
+    start = rng.choice(known)
+    return rng.choice([
+        distance(),
+        f"{start} + {distance()}",
+        f"{distance()} + {start} - dx * count",
+        f"({start} + {rng.choice(known)}) / 2",
+        f"max({start}, {distance()}) - gap",
+        f"min({start} + gap, max({rng.choice(known)}, 0))",
+    ])
+
+
+def layout():
+    lines = ["margin_left = gap * 2", "margin_right = gap + 1", f"dx = {distance()}", f"x = {distance()}"]
+    known = ["x"]
+    for item in "abc":
+        lines += [f"{item}.x = {position(known)}", f"{item}.y = {distance(0).replace('margin_', 'top_')} + 1"]
+        known += [f"{item}.x", f"({item}.x + {item}.width)"]
+        lines += [f"{rng.choice(['x', item + '.x', 'dx'])} {rng.choice('+-')}= {distance()}"]
+    lines += [f"box.left = {position(known)}", f"box.right = box.left + {distance()}"]
+    lines += [f"gap_width = box.right - ({position(known)})", f"is_over = {position(known)} < c.x + 0"]
+    return lines
+
+
+def run(lines, sizes):
+    names = dict(zip(["width", "gap", "count", "top_left", "top_right"], sizes))
+    names |= {item: SimpleNamespace(width=size) for item, size in zip(["a", "b", "c", "box"], sizes[5:])}
+    # Numbers become fractions, so that the comparison is exact.
+    code = re.sub(r"\d+(\.\d+)?", r'F("\g<0>")', "\n".join(lines))
+    exec(code, {"F": Fraction}, names)
+    return SimpleNamespace(**names)
+
+
+def write(branches):
+    with open("layouts.py", "w") as file:
+        for number, (ltr, rtl) in enumerate(branches):
+            file.write(f"def layout{number}():\n  if rtl:\n    {'; '.join(rtl)}\n  else:\n    {'; '.join(ltr)}\n")
+    return subprocess.run([os.environ["PROGRAM"], "layouts.py"], capture_output=True, text=True)
+
+
+layouts = [layout() for _ in range(LAYOUTS)]
+advice = re.findall(r"^  expected: (.*)$", write((ltr, ["pass"]) for ltr in layouts).stdout, re.M)
+size = len(layouts[0])
+assert len(advice) == LAYOUTS * size, len(advice)
+branches = [(ltr, advice[number * size:][:size]) for number, ltr in enumerate(layouts)]
+
+for ltr, rtl in branches:
+    sizes = [Fraction(rng.randrange(1, 500)) for _ in range(9)]
+    left, right = run(ltr, sizes), run(rtl, sizes)
+    both = "\n".join(f"{a:70} {b}" for a, b in zip(ltr, rtl))
+    for item in "abc":
+        ours, theirs = getattr(left, item), getattr(right, item)
+        assert theirs.x + theirs.width == left.width - ours.x and theirs.y == ours.y, both
+    assert (right.box.left, right.box.right) == (left.width - left.box.right, left.width - left.box.left), both
+    assert (right.x, right.dx) == (left.width - left.x, -left.dx), both
+    assert (right.gap_width, right.is_over) == (left.gap_width, left.is_over), both
+
+# The program accepts its own advice, and notices when one statement of each layout is a pixel out.
+mended = write(branches)
+assert mended.returncode == 0, mended.stdout
+for _, rtl in branches:
+    rtl[rng.randrange(size)] += " + 1"
+spoiled = write(branches)
+assert spoiled.stdout.splitlines()[-1].startswith(f"{LAYOUTS} problems"), spoiled.stdout
