@@ -73,9 +73,9 @@ fn normal_form(parts: [Expr]) -> List<Term> { into_extreme(add_up(parts)) }
 // Multiplies out a sum, and combines its like terms.
 fn add_up(parts: [Expr]) -> List<Term> { combine(parts.flat_map(part => terms(part)).sorted()) }
 
-fn combine(sorted_terms: [Term]) -> List<Term> {
+fn combine(take sorted_terms: List<Term>) -> List<Term> {
   var combined = List<Term>()
-  for term in sorted_terms {
+  for term in take sorted_terms {
     if edit combined.last() is some(last) and last.factors == term.factors {
       last.coefficient = last.coefficient.plus(term.coefficient)
     } else {
@@ -83,7 +83,8 @@ fn combine(sorted_terms: [Term]) -> List<Term> {
     }
   }
 
-  combined.filter(term => not term.coefficient.is_zero())
+  combined.retain(term => not term.coefficient.is_zero())
+  combined
 }
 
 fn terms(expr: Expr) -> List<Term> {

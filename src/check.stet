@@ -1,9 +1,10 @@
 // Checks every pair of branches in a file.
 import ./compare { Finding, compare }
 import ./frame { Frame, Surroundings }
+import ./mirror { mirror }
 import ./naming { Naming }
 import ./source { Module, Pair }
-import ./syntax { all_actions }
+import ./syntax { Action, all_actions }
 import ./vocabulary { Vocabulary }
 import ./words { words }
 
@@ -48,8 +49,13 @@ fn lone_items(module: Module, naming: Naming) -> List<Text> {
 // changes, then one that guesses no width, and then one that expects the simplest code.
 fn check_pair(take frame: Frame, pair: Pair) -> List<Finding> {
   var outcomes = List<(Bool, List<Finding>)>()
+  var tried = Set<List<Action>>()
+  actions = all_actions(pair.ltr.statements + pair.rtl.statements)
   for reading in frame.readings() {
     frame.reading = reading
+
+    // Most readings make no difference to a pair, and mirroring is much quicker than comparing.
+    if not tried.add(actions.map(action => mirror(frame, action))) { continue }
     findings = compare(frame, pair.ltr, pair.rtl)
     if findings.is_empty() { return [] }
     outcomes.push((reading.x_width is not none, findings))

@@ -8,6 +8,14 @@ pub type Ratio { pub readonly is_negative: Bool, numerator: List<u64>, denominat
 Ratio is Ordered
 
 fn reduced(numerator: Integer, denominator: Nat) -> Ratio {
+  if denominator.limbs == [1] {
+    return Ratio {
+      is_negative: numerator.negative,
+      numerator: numerator.magnitude.limbs,
+      denominator: [1],
+    }
+  }
+
   common = numerator.magnitude.gcd(denominator)
   Ratio {
     is_negative: numerator.negative,
@@ -61,6 +69,8 @@ pub fn Ratio.inverse(self) -> Ratio? {
 
 // Writes the number without its sign, or returns none if its digits would go on forever.
 pub fn Ratio.decimal(self) -> Text? {
+  if @denominator == [1] { return @top().decimal() }
+
   // If the denominator divides any power of ten, it divides this one.
   places = @bottom().bit_length()
   scaled = divide(@top().mul(Nat.from_u64(10).pow(places)), @bottom())
