@@ -94,8 +94,7 @@ fn terms(expr: Expr) -> List<Term> {
       [Term { factors: [], coefficient }]
     }
     :sum(parts) => add_up(parts)
-    :negative(value) =>
-      terms(value).map(term => Term { ..term, coefficient: term.coefficient.negated() })
+    :negative(value) => negate(terms(value))
     :product(left, right) => multiply(terms(left), terms(right))
     :quotient(left, right) => multiply(terms(left), [reciprocal(add_up([right]))])
     :call(callee, choices) if expr.is_extreme() => [
@@ -103,6 +102,10 @@ fn terms(expr: Expr) -> List<Term> {
     ]
     else => [Term { factors: [factor_of(simplify(expr))], coefficient: Ratio.of(1) }]
   }
+}
+
+fn negate(sum: [Term]) -> List<Term> {
+  sum.map(term => Term { ..term, coefficient: term.coefficient.negated() })
 }
 
 fn factor_of(expr: Expr) -> Factor {
@@ -206,8 +209,9 @@ fn compare_with_zero(left: Expr, relation: Relation, right: Expr) -> Expr {
 
 // Gives the same result for a value and its negative.
 fn either_sign(value: Expr) -> Expr {
-  plus = simplify(value)
-  minus = simplify(:negative(value))
+  sum = add_up([value])
+  plus = write_terms(into_extreme(copy sum))
+  minus = write_terms(into_extreme(negate(sum)))
   if print(plus) > print(minus) { plus } else { minus }
 }
 

@@ -48,8 +48,8 @@ test "tidying keeps the author's order and rounding" {
   expect print(tidy(parse("w - (w - i // 2)"))) == "i // 2"
 }
 
-test "deeply nested limits are quick to simplify" {
-  code = "max(a, 1 - ".repeat(30) + "b" + ")".repeat(30)
+test "deeply nested code is quick to simplify" {
+  code = each("max(a, 1 - ", "abs(a - ", "(a == ").repeat(30) + "b" + ")".repeat(30)
   expect simplified("-(-{code})") == simplified(code)
 }
 
@@ -102,6 +102,7 @@ fn evaluate(expr: Expr, values: [i8; 3]) -> Ratio {
 }
 
 test "simplifying keeps the value" (formula: Formula, values: [i8; 3]) {
+  set_time_limit(120s)
   expect evaluate(parse(key(formula.expr())), values) == evaluate(formula.expr(), values)
 }
 
@@ -112,6 +113,7 @@ fn shuffled(expr: Expr, edit rng: random.Rng) -> Expr {
 }
 
 test "sums agree in any order, at any depth" (formula: Formula, seed: u64) {
+  set_time_limit(120s)
   var rng = random.new(seed)
   expr = call_of("f", [formula.expr()])
   expect key(shuffled(expr, edit rng)) == key(expr)

@@ -51,6 +51,23 @@ pub fn compare(frame: Frame, ltr: Branch, rtl: Branch) -> List<Finding> {
 
 // Compares two blocks, without the blocks inside them.
 fn compare_outermost(frame: Frame, ltr: Branch, rtl: Branch) -> (List<Finding>, Matching) {
+  // Each statement has a counterpart, or is to be ignored, or is reported.
+  claim every index, statement in ltr.statements {
+    result.1.of_left[index] is not none
+      or statement.mark == :ignore
+      or result.0.any(
+        finding => finding is :missing_from_rtl(report) and report.found.line == statement.line
+      )
+  }
+
+  claim every index, statement in rtl.statements {
+    result.1.of_right[index] is not none
+      or statement.mark == :ignore
+      or result.0.any(
+        finding => finding is :missing_from_ltr(report) and report.found.line == statement.line
+      )
+  }
+
   mirrored = ltr.statements.map(statement => mirror(frame, statement.action))
   matching = align(frame, ltr.statements, mirrored, rtl.statements)
   var findings = compared(ltr.statements, rtl.statements, matching).filter_map(((left, right)) => {
@@ -77,6 +94,13 @@ fn agree_once_deferred(frame: Frame, ltr: Branch, rtl: Branch) -> Bool {
 
 // Lists the places of the matched statements, apart from those that are to be ignored.
 fn compared(ltr: [Statement], rtl: [Statement], matching: Matching) -> List<(Size, Size)> {
+  require matching.of_left.size == ltr.size and matching.of_right.size == rtl.size
+  claim every left, partner in matching.of_left {
+    if partner is some(right) and ltr[left].mark != :ignore and rtl[right].mark != :ignore {
+      result.has((left, right))
+    }
+  }
+
   var pairs = List<(Size, Size)>()
   for left, partner in matching.of_left {
     if partner is some(right) and ltr[left].mark != :ignore and rtl[right].mark != :ignore {
@@ -88,6 +112,15 @@ fn compared(ltr: [Statement], rtl: [Statement], matching: Matching) -> List<(Siz
 }
 
 fn unmatched(frame: Frame, branch: Branch, partners: [Size?], other_line: Int) -> List<Missing> {
+  // Every statement that has no counterpart is reported, unless it's to be ignored.
+  claim every index, statement in branch.statements {
+    if partners[index] is none and statement.mark != :ignore {
+      result.any(report => report.found.line == statement.line)
+    }
+  }
+
+  require partners.size == branch.statements.size
+
   var found = List<Missing>()
   for index, statement in branch.statements {
     if partners[index] is none and statement.mark != :ignore {
@@ -172,6 +205,11 @@ fn topic(action: Action) -> Text {
 }
 
 fn judge(frame: Frame, ltr: Statement, mirrored: Action, rtl: Statement) -> Finding? {
+  // A fixed statement that's the same in both branches is never reported.
+  claim if (ltr.mark == :fixed or rtl.mark == :fixed) and ltr.action == rtl.action {
+    result is none
+  }
+
   expected = if ltr.mark == :fixed or rtl.mark == :fixed { ltr.action } else { mirrored }
   if is_variant(frame, expected, rtl.action) { return none }
   mismatch = Mismatch { ltr: code(ltr), rtl: code(rtl), expected: shown(expected, ltr.action) }

@@ -12,6 +12,13 @@ import ./syntax { Action, Argument, Expr, Relation, difference, map_values, nega
 data Slot { name: Text, role: Role, item: Expr?, width: Expr? }
 
 pub fn mirror(frame: Frame, action: Action) -> Action {
+  // Nothing flips in a statement that sets a vertical position or a fixed item.
+  claim if action is :assign(target, _) | :step(target, _) {
+    if frame.role_of_target(target) == :vertical or frame.naming.is_fixed(target) {
+      result == action
+    }
+  }
+
   if action.target() is some(target) and is_still(frame, target) { return action }
   match action {
     :assign(target, value) => {
@@ -52,6 +59,8 @@ fn named_slot(frame: Frame, context: Str, name: Str, item: Expr?) -> Slot {
 
 // Mirrors a value that's stored in a slot.
 fn store(frame: Frame, slot: Slot, value: Expr) -> Expr {
+  claim if slot.role == :vertical or frame.naming.is_fixed_name(slot.name) { result == value }
+
   if slot.role == :vertical or frame.naming.is_fixed_name(slot.name) { return value }
   match value {
     :variable("True") if is_flag(frame, slot.name) => return :variable("False")
@@ -135,6 +144,10 @@ fn plus_one(value: Expr) -> Expr { :sum([value, :number("1")]) }
 
 // Returns the other layout's counterpart of an operand, such as icon.right for icon.left.
 fn alike(frame: Frame, operand: Expr) -> Expr {
+  claim if frame.role_of_target(operand) == :vertical or frame.naming.is_fixed(operand) {
+    result == operand
+  }
+
   if is_still(frame, operand) { return operand }
   match operand {
     :string(text) => :string(frame.naming.swap_string(text))

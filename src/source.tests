@@ -72,6 +72,16 @@ test "source that Python can't parse is refused" {
   expect Source.read([0xff], built_in.directions) fails Unreadable { .. }
 }
 
+test "a branch that's too deep to pass on is refused, and never panics" {
+  expect pairs("if rtl: x = {"~".repeat(80)}1\nelse: l()").size == 1
+  expect pairs("if rtl: x = {"-".repeat(245)}1\nelse: l()").size == 1
+  depth = each(246, 260, 5000)
+  expect read_module("if rtl: x = {"-".repeat(depth)}1\nelse: l()") fails Unreadable {
+    message: "the code is nested too deeply",
+    ..,
+  }
+}
+
 test "two ifs in a row, a match and two functions make pairs too" {
   code = each(
     "if rtl: r()\nif not rtl: l()",
