@@ -1,4 +1,6 @@
+import random
 import ./helpers { built_in, paired, read_module }
+import ./samples
 
 // Writes each finding as its line, its kind and what it expected.
 fn findings_in(code: Str) -> List<Text> {
@@ -150,4 +152,44 @@ test "where the names leave it open, the advice follows the code that's there" {
   expect findings("x = 8", "x = width - item_width - 9")
     == ["5 disagrees: x = width - item_width - 8"]
   expect findings("x = row_left + 8", "x = row_right + 8") == ["5 disagrees: x = row_right - 8"]
+}
+
+test "the width that a bare x places is found wherever it's written" {
+  rtl = each("x = width - item_width - bar_width", "x = width - bar_width - item_width")
+  expect findings("x = bar_width", rtl) == []
+  expect findings("x = item_width", rtl) == []
+}
+
+test "the order of a sum's terms never changes the verdict" (seed: u64) {
+  set_time_limit(120s)
+  var rng = random.new(seed)
+  start = samples.opening(edit rng)
+  var terms =
+    List.filled_by(3, _ => samples.pick(edit rng, ["+", "-"]) + samples.expression(edit rng, 1))
+  ltr = start + terms.join(" ")
+  rng.shuffle(edit terms)
+  shuffled = start + terms.join(" ")
+  expect (ltr, findings(ltr, shuffled).size) == (ltr, findings(ltr, ltr).size)
+
+  // The program also takes its own advice, for either order.
+  advice = check(read_module(paired(ltr, "pass")), Frozen.of(built_in))[0].expected().repeat(1)
+  expect (advice, findings(shuffled, advice)) == (advice, [])
+}
+
+test "a vertical or fixed statement that's the same in both branches is never reported" (
+  seed: u64,
+) {
+  set_time_limit(120s)
+  var rng = random.new(seed)
+  shape =
+    samples.pick(edit rng, ["left_icon.y = $", "top -= $", "logo.x = $", "x = $  # mirror: fixed"])
+  still = shape.replace("$", samples.expression(edit rng, 2))
+  code = paired("{still}\n{samples.statement(edit rng)}", "{still}\n{samples.statement(edit rng)}")
+  found = check(read_module(code + "logo = right_icon  # mirror: fixed"), Frozen.of(built_in))
+  expect (code, found.any(finding => finding.line() is 3 | 6)) == (code, false)
+}
+
+test "an item that has an x is moved by its width too" {
+  expect findings("icon.move(8, 0)\nf(icon.x())", "icon.move(width - 8, 0)\nf(icon.x())")
+    == ["6 disagrees: icon.move(width - icon.width() - 8, 0)"]
 }

@@ -7,6 +7,9 @@ import ./syntax { Expr, all_actions }
 import ./vocabulary { Kind }
 import ./words { capitalized, is_capitalized, pieces, words }
 
+// How many of a pair's widths are tried as that of a bare x. Each costs a pass over the pair.
+const max_guesses = 4
+
 pub type Role =
   | vertical
   | distance  // The same in both layouts.
@@ -63,12 +66,19 @@ pub fn Frame.of(pair: Pair, take naming: Naming, surroundings: Frozen<Surroundin
   container = choose_container(naming, mentioned, surroundings)
   container.walk(expr => if expr.last_name() is some(name) { _ = naming.kept.add(name) })
 
-  widths = paths.filter(path => {
+  var widths = paths.filter(path => {
     is_width(path)
       and path != container
       and naming.vocabulary.opposites.swap(print(path)) == print(path)
   })
 
+
+  // The order mustn't depend on how the sums are written. A width that's hardly used but to mirror
+  // an x is the likeliest, so the rarest come first.
+  var uses = Map<Text, Int>()
+  for width in widths { uses.increment(print(width)) }
+  widths.sort_by(width => (uses[print(width)], print(width)))
+  widths.dedup()
   Frame { naming, surroundings, container, mentioned, widths }
 }
 
@@ -99,10 +109,12 @@ pub fn Frame.readings(self) -> List<Reading> {
     [false, true].map(hints_count => Reading { inputs_move, hints_count })
   })
 
-  width = @widths.first() else return plain
-  plain + [false, true].flat_map(x_is_cursor => {
-    plain.map(reading => Reading { ..reading, x_width: width, x_is_cursor })
+  guesses = @widths.first_items(max_guesses).flat_map(width => {
+    [false, true].flat_map(x_is_cursor => {
+      plain.map(reading => Reading { ..reading, x_width: width, x_is_cursor })
+    })
   })
+  plain + guesses
 }
 
 pub fn Frame.kinds(self, name: Str) -> List<Kind?> {
@@ -195,7 +207,7 @@ pub fn Frame.width_at(self, path: Expr) -> Expr? {
     .first()
 }
 
-// The width of an item that a call places, if the pair uses it.
+// The width of an item that a call places, if the pair uses that or the item's x.
 pub fn Frame.width_of(self, item: Expr) -> Expr? {
   width = Expr.attribute(item, "width")
   spellings: List<Expr> = [
@@ -204,9 +216,14 @@ pub fn Frame.width_of(self, item: Expr) -> Expr? {
     width,
     :attribute(item, "w"),
   ]
-  found = try spellings.first_where(path => @mentioned.has(folded(@naming, path)))
+  x = Expr.attribute(item, "x")
+  edges: List<Expr> = [:call(x, []), x]
+  found = spellings.first_where(path => @is_mentioned(path))
+    else (try @width_at(try edges.first_where(path => @is_mentioned(path))))
   if found == @container { none } else { found }
 }
+
+fn Frame.is_mentioned(self, path: Expr) -> Bool { @mentioned.has(folded(@naming, path)) }
 
 fn Frame.is_used(self, path: Expr) -> Bool {
   text = folded(@naming, path)
