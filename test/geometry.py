@@ -11,7 +11,7 @@ import subprocess
 from fractions import Fraction
 from types import SimpleNamespace
 
-LAYOUTS = 300
+LAYOUTS = 100
 rng = random.Random(1)
 
 

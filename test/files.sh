@@ -1,0 +1,35 @@
+#!/bin/sh
+# Runs the built program on real files: odd ones, and a large one.
+set -e
+
+expect() {
+  code=0
+  "$PROGRAM" "$2" > out 2> errors || code=$?
+  test "$code" = "$1"
+  test "$(tail -n 1 out)" = "$3"
+}
+
+# The code is parsed and never run, and a name can't put escapes on the terminal.
+mkdir app
+printf 'open("ran", "w")\nif rtl: dx = 1\nelse: dx = 1\n' > "app/$(printf 'סרגל\033[2J').py"
+expect 1 app '1 problem in 1 pair of branches, in 1 file.'
+test ! -e ran
+test "$(grep -c "$(printf '\033')" out)" = 0
+
+# A file that can't be read doesn't pass for a clean one.
+mkdir links
+ln -s nowhere links/gone.py
+expect 2 links '0 problems in 0 pairs of branches, in 0 files. 1 more couldn'\''t be checked.'
+
+# 2,000 small pairs, and one of 2,000 statements. Each has one mistake.
+python3 - > large.py <<'END'
+for n in range(2000):
+    print(f"def place{n}():\n  if rtl: a.x = width - a.width - {n}; pad_left = 1\n  else: a.x = {n}; pad_left = 1")
+print("if rtl:\n  dx = 1")
+for n in range(2000):
+    print(f"  item{n + 1}.x = item{n}.x - item{n + 1}.width - gap")
+print("else:\n  dx = 1")
+for n in range(2000):
+    print(f"  item{n + 1}.x = item{n}.x + item{n}.width + gap")
+END
+expect 1 large.py '2,001 problems in 2,001 pairs of branches, in 1 file.'
