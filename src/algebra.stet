@@ -2,7 +2,8 @@
 import ./printing { precedence, print }
 import ./ratio { Ratio }
 import ./syntax {
-  Action, Argument, Expr, Form, Hole, Precedence, Relation, call_of, difference, negated,
+  Action, Argument, Expr, Form, Hole, Precedence, Relation, call_of, conditional_of, difference,
+  negated,
 }
 
 // Anything that isn't arithmetic, known by its simplified text.
@@ -10,8 +11,9 @@ data Factor {
   is_divisor: Bool,
   text: Text,
   precedence: Int,
-  choices: List<List<Term>> = [],  // What a min or a max chooses among.
+  choices: List<List<Term>> = [],  // What a min, a max or a conditional chooses among.
   is_max: Bool = false,
+  condition: List<Term> = [],  // Empty for a min or a max.
 }
 
 // The factors are sorted. They come first, so that sorting brings like terms together.
@@ -57,7 +59,10 @@ fn without_rounding(expr: Expr) -> Expr {
 }
 
 fn simplify(expr: Expr) -> Expr {
-  if expr.is_arithmetic() or expr.is_extreme() or expr is :number(_) {
+  if expr.is_arithmetic()
+      or expr.is_extreme()
+      or expr.conditional() is not none
+      or expr is :number(_) {
     return write_terms(normal_form([expr]))
   }
 
@@ -68,7 +73,7 @@ fn simplify(expr: Expr) -> Expr {
   }
 }
 
-fn normal_form(parts: [Expr]) -> List<Term> { into_extreme(add_up(parts)) }
+fn normal_form(parts: [Expr]) -> List<Term> { into_choice(add_up(parts)) }
 
 // Multiplies out a sum, and combines its like terms.
 fn add_up(parts: [Expr]) -> List<Term> { combine(parts.flat_map(part => terms(part)).sorted()) }
@@ -100,13 +105,21 @@ fn terms(expr: Expr) -> List<Term> {
     :call(callee, choices) if expr.is_extreme() => [
       extreme(callee == :variable("max"), choices.map(choice => normal_form([choice.value]))),
     ]
-    else => [Term { factors: [factor_of(simplify(expr))], coefficient: Ratio.of(1) }]
+    _ if expr.conditional() is some((first, condition, second)) => [
+      conditional(
+        [lone(factor_of(simplify(condition)))],
+        [normal_form([first]), normal_form([second])],
+      ),
+    ]
+    else => [lone(factor_of(simplify(expr)))]
   }
 }
 
 fn negate(sum: [Term]) -> List<Term> {
   sum.map(term => Term { ..term, coefficient: term.coefficient.negated() })
 }
+
+fn lone(take factor: Factor) -> Term { Term { factors: [factor], coefficient: Ratio.of(1) } }
 
 fn factor_of(expr: Expr) -> Factor {
   Factor { is_divisor: false, text: print(expr), precedence: Int(precedence(expr)) }
@@ -115,28 +128,31 @@ fn factor_of(expr: Expr) -> Factor {
 fn extreme(is_max: Bool, choices: [List<Term>]) -> Term {
   in_order = choices.sorted()
   call = call_of(if is_max { "max" } else { "min" }, in_order.map(choice => write_terms(choice)))
-  Term {
-    factors: [Factor { ..factor_of(call), choices: in_order, is_max }],
-    coefficient: Ratio.of(1),
-  }
+  lone(Factor { ..factor_of(call), choices: in_order, is_max })
 }
 
-// Moves the arithmetic around a lone min or max inside it, so that `w - max(a, b)` becomes
+fn conditional(condition: [Term], choices: [List<Term>]) -> Term {
+  written = conditional_of(write_terms(choices[0]), write_terms(condition), write_terms(choices[1]))
+  lone(Factor { ..factor_of(written), choices, condition })
+}
+
+// Moves the arithmetic around a lone choice inside it, so that `w - max(a, b)` becomes
 // `min(w - a, w - b)`.
-fn into_extreme(take sum: List<Term>) -> List<Term> {
-  [holder] = sum.filter(has_extreme) else return sum
+fn into_choice(take sum: List<Term>) -> List<Term> {
+  [holder] = sum.filter(has_choice) else return sum
   [factor] = holder.factors else return sum
   if factor.is_divisor { return sum }
 
-  rest = sum.filter(term => not has_extreme(term))
+  rest = sum.filter(term => not has_choice(term))
   scale = [Term { factors: [], coefficient: holder.coefficient }]
   choices = factor.choices.map(
-    choice => into_extreme(combine((copy rest + multiply(choice, scale)).sorted()))
+    choice => into_choice(combine((copy rest + multiply(choice, scale)).sorted()))
   )
+  if not factor.condition.is_empty() { return [conditional(factor.condition, choices)] }
   [extreme(factor.is_max != holder.coefficient.is_negative, choices)]
 }
 
-fn has_extreme(term: Term) -> Bool { term.factors.any(factor => not factor.choices.is_empty()) }
+fn has_choice(term: Term) -> Bool { term.factors.any(factor => not factor.choices.is_empty()) }
 
 fn multiply(left: [Term], right: [Term]) -> List<Term> {
   products = left.flat_map(a => right.map(b => Term {
@@ -153,10 +169,7 @@ fn reciprocal(divisor: [Term]) -> Term {
     return Term { factors, coefficient }
   }
 
-  Term {
-    factors: [Factor { ..factor_of(write_terms(divisor)), is_divisor: true }],
-    coefficient: Ratio.of(1),
-  }
+  lone(Factor { ..factor_of(write_terms(divisor)), is_divisor: true })
 }
 
 // Puts what's added before what's subtracted, and each constant last, as people do.
@@ -210,8 +223,8 @@ fn compare_with_zero(left: Expr, relation: Relation, right: Expr) -> Expr {
 // Gives the same result for a value and its negative.
 fn either_sign(value: Expr) -> Expr {
   sum = add_up([value])
-  plus = write_terms(into_extreme(copy sum))
-  minus = write_terms(into_extreme(negate(sum)))
+  plus = write_terms(into_choice(copy sum))
+  minus = write_terms(into_choice(negate(sum)))
   if print(plus) > print(minus) { plus } else { minus }
 }
 

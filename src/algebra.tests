@@ -21,6 +21,7 @@ test "these agree" {
     ("width - w - (width - w) // 2", "int(width / 2) - round(w / 2)"),
     ("w - max(w - a, min(w - b, 0)) + 1", "min(max(b, w), a) + 1"),
     ("abs(a - b)", "abs(b - a)"),
+    ("w - (a if c else b)", "w - a if c else w - b"),
   )
   expect simplified(a) == simplified(b)
 }
@@ -33,6 +34,7 @@ test "these don't agree" {
     ("a or b", "b or a"),
     ("a * (b % c)", "a * b % c"),
     ("a / b", "b / a"),
+    ("a if c else b", "b if c else a"),
     ("i // 3", "i / 3"),
     ("-max(a, b)", "max(-a, -b)"),
     ("n * max(a, b)", "max(n * a, n * b)"),

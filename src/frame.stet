@@ -72,7 +72,6 @@ pub fn Frame.of(pair: Pair, take naming: Naming, surroundings: Frozen<Surroundin
       and naming.vocabulary.opposites.swap(print(path)) == print(path)
   })
 
-
   // The order mustn't depend on how the sums are written. A width that's hardly used but to mirror
   // an x is the likeliest, so the rarest come first.
   var uses = Map<Text, Int>()
@@ -114,6 +113,7 @@ pub fn Frame.readings(self) -> List<Reading> {
       plain.map(reading => Reading { ..reading, x_width: width, x_is_cursor })
     })
   })
+
   plain + guesses
 }
 

@@ -6,7 +6,9 @@
 // the number round in the same way. Nothing is simplified here.
 import ./algebra { key }
 import ./frame { Frame, Role }
-import ./syntax { Action, Argument, Expr, Relation, difference, map_values, negated }
+import ./syntax {
+  Action, Argument, Expr, Relation, conditional_of, difference, map_values, negated,
+}
 
 // A place where a value is stored. `item` is what it belongs to, already mirrored.
 data Slot { name: Text, role: Role, item: Expr?, width: Expr? }
@@ -62,6 +64,14 @@ fn store(frame: Frame, slot: Slot, value: Expr) -> Expr {
   claim if slot.role == :vertical or frame.naming.is_fixed_name(slot.name) { result == value }
 
   if slot.role == :vertical or frame.naming.is_fixed_name(slot.name) { return value }
+  if value.conditional() is some((first, condition, second)) {
+    return conditional_of(
+      store(frame, slot, first),
+      unnamed(frame, condition),
+      store(frame, slot, second),
+    )
+  }
+
   match value {
     :variable("True") if is_flag(frame, slot.name) => return :variable("False")
     :variable("False") if is_flag(frame, slot.name) => return :variable("True")
@@ -97,7 +107,7 @@ fn reflect(frame: Frame, position: Expr, width: Expr?) -> Expr {
 }
 
 fn image(frame: Frame, value: Expr) -> Expr {
-  map_operands(value, operand => {
+  mirror_operands(frame, value, operand => {
     swapped = alike(frame, operand)
     match frame.role_of_value(operand) {
       :offset => Expr.negative(swapped)
@@ -115,22 +125,30 @@ fn unnamed(frame: Frame, value: Expr) -> Expr {
   if roles.has(:vertical) { return value }
   moving: List<Role> = if roles.has(:point) or roles.has(:box) { [:point, :box] } else { [:offset] }
   if not roles.any(role => moving.has(role)) {
-    return map_operands(value, operand => alike(frame, operand))
+    return mirror_operands(frame, value, operand => alike(frame, operand))
   }
 
   // See how the value follows when all that's horizontal in it moves by one.
-  nudged = key(map_operands(value, operand => {
-    if moving.has(frame.role_of_value(operand)) { plus_one(operand) } else { operand }
-  }))
+  nudged = key(
+    map_operands(
+      value,
+      condition => condition,
+      operand => {
+        if moving.has(frame.role_of_value(operand)) { plus_one(operand) } else { operand }
+      },
+    )
+  )
 
   // It's a distance, such as `right - left`.
   if nudged == key(value) { return image(frame, value) }
 
   // It's something that can't be told from here, such as `x * zoom`.
-  if nudged != key(plus_one(value)) { return map_operands(value, operand => alike(frame, operand)) }
+  if nudged != key(plus_one(value)) {
+    return mirror_operands(frame, value, operand => alike(frame, operand))
+  }
 
   // It's some way from a position, such as `x + 5`, and goes the other way from that.
-  negated(map_operands(value, operand => {
+  negated(mirror_operands(frame, value, operand => {
     swapped = alike(frame, operand)
     if frame.role_of_value(operand) is :offset | :point | :box {
       Expr.negative(swapped)
@@ -254,19 +272,43 @@ fn mirror_comparison(frame: Frame, left: Expr, relation: Relation, right: Expr) 
 
 // Whether this is something that arithmetic works on, and not arithmetic itself.
 fn is_operand(expr: Expr) -> Bool {
-  not expr.is_arithmetic() and not expr.is_extreme() and expr.unrounded() is none
+  not expr.is_arithmetic()
+    and not expr.is_extreme()
+    and expr.unrounded() is none
+    and expr.conditional() is none
 }
 
-fn map_operands(expr: Expr, change: fn(Expr) -> Expr) -> Expr {
+fn mirror_operands(frame: Frame, expr: Expr, change: fn(Expr) -> Expr) -> Expr {
+  map_operands(expr, condition => unnamed(frame, condition), change)
+}
+
+fn map_operands(expr: Expr, change_condition: fn(Expr) -> Expr, change: fn(Expr) -> Expr) -> Expr {
   if is_operand(expr) { return change(expr) }
-  if expr is :call(function, values) {
-    return :call(function, map_values(values, value => map_operands(value, change)))
+  if expr.conditional() is some((first, condition, second)) {
+    return conditional_of(
+      map_operands(first, change_condition, change),
+      change_condition(condition),
+      map_operands(second, change_condition, change),
+    )
   }
 
-  expr.map_parts(part => map_operands(part, change))
+  if expr is :call(function, values) {
+    return :call(
+      function,
+      map_values(values, value => map_operands(value, change_condition, change)),
+    )
+  }
+
+  expr.map_parts(part => map_operands(part, change_condition, change))
 }
 
 fn operand_roles(frame: Frame, expr: Expr) -> List<Role> {
   if is_operand(expr) { return [frame.role_of_value(expr)] }
-  expr.parts().flat_map(part => operand_roles(frame, part))
+  parts: List<Expr> = if expr.conditional() is some((first, _, second)) {
+    [first, second]
+  } else {
+    expr.parts()
+  }
+
+  parts.flat_map(part => operand_roles(frame, part))
 }

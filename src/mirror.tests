@@ -22,6 +22,8 @@ test "each statement has this mirror image, and mirroring that gives it back" {
     ("icon.left = row.left + 8", "icon.right = row.right - 8"),
     ("icon.x = max(icon.x, 0)", "icon.x = min(width - icon.width, icon.x)"),
     ("x += icon.width + gap", "x -= icon.width + gap"),
+    ("x = (a.left if is_left else b.left) + 1", "x = a.right - 1 if is_right else b.right - 1"),
+    ("x = None if hidden else 8", "x = None if hidden else width - 8"),
     ("x -= 1", "x += 1"),
     ("shadow.offset_x = depth", "shadow.offset_x = -depth"),
     ("gap = b.left - a.right", "gap = a.left - b.right"),

@@ -106,6 +106,22 @@ pub fn Expr.is_extreme(self) -> Bool {
     and arguments.all(argument => argument.is_plain())
 }
 
+// If this is `a if condition else b`, returns a, the condition and b.
+pub fn Expr.conditional(self) -> (Expr, Expr, Expr)? {
+  :form(Form { holes: [first, condition, second], precedence: :loose, .. }) = self else return none
+  if condition.before != " if " { return none }
+  (first.value, condition.value, second.value)
+}
+
+pub fn conditional_of(first: Expr, condition: Expr, second: Expr) -> Expr {
+  holes: List<Hole> = [
+    Hole { before: "", value: first, precedence: :either },
+    Hole { before: " if ", value: condition, precedence: :either },
+    Hole { before: " else ", value: second, precedence: :either },
+  ]
+  :form(Form { holes, end: "", precedence: :loose, is_unordered: false })
+}
+
 // Whether this is one value, with no label and no star.
 pub fn Argument.is_plain(self) -> Bool {
   is_spread = @value is :form(form) and form.holes is [first, ..] and first.before.starts_with("*")

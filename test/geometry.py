@@ -29,6 +29,7 @@ def position(known):
         f"{start} + {distance()}",
         f"{distance()} + {start} - dx * count",
         f"({start} + {rng.choice(known)}) / 2",
+        f"({start} if gap > count else {distance()}) + 3",
         f"max({start}, {distance()}) - gap",
         f"min({start} + gap, max({rng.choice(known)}, 0))",
     ])
