@@ -24,6 +24,8 @@ test "these branches mirror each other" {
     ("dx = 2\nx += dx", "dx = -2\nx += dx"),
     ("offset = 2", "offset = -2"),
     ("offset = 2", "offset = 2"),
+    ("direction = 1", "direction = -1"),
+    ("draw_english(lang='en')", "draw_hebrew(lang='he')"),
     ("icon.x = (self.width - icon.width) // 2", "icon.x = (self.width - icon.width) // 2"),
     ("for i in r:\n  cell.x = i * cell.width", "for i in r:\n  cell.x = W - (i + 1) * cell.width"),
     ("if box.left <= mouse.x < box.right: hit()", "if box.left < mouse.x <= box.right: hit()"),

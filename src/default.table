@@ -2,6 +2,8 @@
 left right
 back forward
 ltr rtl
+english hebrew
+"en" "he"
 west east
 nw ne
 sw se
@@ -37,7 +39,7 @@ flag: ltr rtl flip flipped mirrored
 # These change the meaning of the words above, as in margin_left, offset.x and mouse_x.
 distance: margin margins padding paddings pad gap spacing inset insets indent border radius
 distance: width w height size scale style css
-shift: offset shift delta translate translation velocity speed
+shift: offset shift delta translate translation velocity speed direction
 point: center centre mid middle anchor point mouse pointer cursor touch click event
 filler: pos position coord edge start end min max get set
 
@@ -65,7 +67,7 @@ values: topleft left_edge top
 
 # Names that keep their words, along with their opposites.
 keep: rtl is_rtl _is_rtl isRtl isRTL IS_RTL use_rtl set_rtl setRtl
-keep: go_back goBack back_button backButton
+keep: is_hebrew isHebrew go_back goBack back_button backButton
 
 # Items that stay where they are, as in "fixed: logo".
 fixed:
