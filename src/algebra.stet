@@ -1,4 +1,6 @@
 // Simplifies expressions, so that two ways of writing the same arithmetic come out as one.
+import codec
+import sha256
 import ./printing { precedence, print }
 import ./ratio { Ratio }
 import ./syntax {
@@ -24,7 +26,7 @@ Term is Ordered
 
 // Two expressions agree if they have the same key. Rounding is left out of it, since a centered
 // item can't be on the very same pixel in both layouts.
-pub fn key(expr: Expr) -> Text { print(simplify(without_rounding(expr))) }
+pub fn key(expr: Expr) -> Text { print(simplify(standardize(expr))) }
 
 pub fn action_key(action: Action) -> Text {
   match action {
@@ -50,12 +52,55 @@ pub fn tidy(expr: Expr) -> Expr {
   if print(simplified).size < print(written).size { simplified } else { written }
 }
 
-fn without_rounding(expr: Expr) -> Expr {
-  if expr.unrounded() is some(exact) {
-    without_rounding(exact)
-  } else {
-    expr.map_parts(without_rounding)
+// Drops the rounding, and writes each min, max and conditional in a way that doesn't depend on
+// whether the arithmetic around it was moved inside. The result isn't meant for people.
+fn standardize(expr: Expr) -> Expr {
+  if expr.unrounded() is some(exact) { return standardize(exact) }
+  if expr.conditional() is some((first, condition, second)) {
+    indicator = conditional_of(:number("1"), simplify(standardize(condition)), :number("0"))
+    (chosen, otherwise) = (add_up([standardize(first)]), add_up([standardize(second)]))
+    change = multiply(chosen + negate(otherwise), [opaque(indicator)])
+    return write_terms(combine((otherwise + change).sorted()))
   }
+
+  if expr.is_extreme() and expr is :call(callee, arguments) {
+    choices = arguments.map(argument => add_up([standardize(argument.value)]))
+    is_max = callee == :variable("max")
+    return write_terms(
+      if is_max { standard_max(choices) } else { negate(standard_max(choices.map(negate))) }
+    )
+  }
+
+  expr.map_parts(standardize)
+}
+
+// Returns `base + scale * max(…)`, where each term's coefficient in the choices is 0 at its lowest,
+// and 1 is the highest of all.
+fn standard_max(choices: [List<Term>]) -> List<Term> {
+  base = Set.of(choices.flat_map(choice => choice.map(term => term.factors))).map(factors => {
+    coefficients = choices.map(
+      choice => choice.first_where(term => term.factors == factors)?.coefficient else Ratio.of(0)
+    )
+    Term { factors, coefficient: ratio.least(coefficients) }
+  })
+
+  excesses = choices.map(choice => combine((choice + negate(base)).sorted()))
+  scale =
+    ratio.least([Ratio.of(0)] + excesses.flat_map(negate).map(term => term.coefficient)).negated()
+  inverse = scale.inverse() else return combine(base.sorted())
+
+  scaled =
+    excesses.map(excess => multiply(excess, [Term { factors: [], coefficient: copy inverse }]))
+  call = call_of("max", scaled.sorted().map(choice => write_terms(choice)))
+  combine((base + [Term { ..opaque(call), coefficient: scale }]).sorted())
+}
+
+// A nested choice turns up twice in the one around it, so a long one is known by its hash.
+// Otherwise the text would double at each level.
+fn opaque(expr: Expr) -> Term {
+  factor = factor_of(expr)
+  if factor.text.size <= 500 { return lone(factor) }
+  lone(factor_of(:variable("#{codec.hex(sha256.sha256(factor.text))}")))
 }
 
 fn simplify(expr: Expr) -> Expr {

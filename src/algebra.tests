@@ -21,6 +21,8 @@ test "these agree" {
     ("width - w - (width - w) // 2", "int(width / 2) - round(w / 2)"),
     ("w - max(w - a, min(w - b, 0)) + 1", "min(max(b, w), a) + 1"),
     ("abs(a - b)", "abs(b - a)"),
+    ("w - max(w - a, w - b) - min(gap, 4)", "min(a, b) - min(4, gap)"),
+    ("n * -(a if c else b) - 2 * max(a, b)", "n * (-a if c else -b) + min(-2 * a, -2 * b)"),
     ("w - (a if c else b)", "w - a if c else w - b"),
   )
   expect simplified(a) == simplified(b)
@@ -105,7 +107,13 @@ fn evaluate(expr: Expr, values: [i8; 3]) -> Ratio {
 
 test "simplifying keeps the value" (formula: Formula, values: [i8; 3]) {
   set_time_limit(120s)
-  expect evaluate(parse(key(formula.expr())), values) == evaluate(formula.expr(), values)
+  expr = formula.expr()
+  value = evaluate(expr, values)
+  expect evaluate(parse(print(simplify(expr))), values) == value
+  expect key(parse(print(tidy(expr)))) == key(expr)
+
+  // A key that has a hash in it can't be worked out.
+  if not key(expr).has('#') { expect evaluate(parse(key(expr)), values) == value }
 }
 
 fn shuffled(expr: Expr, edit rng: random.Rng) -> Expr {

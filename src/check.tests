@@ -24,6 +24,10 @@ test "these branches mirror each other" {
     ("dx = 2\nx += dx", "dx = -2\nx += dx"),
     ("offset = 2", "offset = -2"),
     ("offset = 2", "offset = 2"),
+    (
+      "x = max(a.right, b.right) + (8 if wide else 4)",
+      "x = min(a.left, b.left) - (8 if wide else 4)",
+    ),
     ("direction = 1", "direction = -1"),
     ("draw_english(lang='en')", "draw_hebrew(lang='he')"),
     ("icon.x = (self.width - icon.width) // 2", "icon.x = (self.width - icon.width) // 2"),

@@ -67,6 +67,17 @@ pub fn Ratio.inverse(self) -> Ratio? {
   Ratio { is_negative: @is_negative, numerator: @denominator, denominator: @numerator }
 }
 
+pub fn least(ratios: [Ratio]) -> Ratio {
+  require not ratios.is_empty()
+
+  var lowest = ratios[0]
+  for ratio in ratios {
+    if ratio.plus(lowest.negated()).is_negative { lowest = ratio }
+  }
+
+  lowest
+}
+
 // Writes the number without its sign, or returns none if its digits would go on forever.
 pub fn Ratio.decimal(self) -> Text? {
   if @denominator == [1] { return @top().decimal() }
