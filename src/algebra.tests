@@ -71,16 +71,18 @@ type Formula =
 
 type Digit = Int where 0 <= it <= 4
 
-fn Formula.expr(self) -> Expr {
+// Generated formulas can be hundreds of levels deep, so what's below `depth` is cut off.
+fn Formula.expr(self, depth: Int = 12) -> Expr {
+  if depth == 0 { return :variable("a") }
   match self {
     :digit(digit) => :number("{digit}")
     :letter(letter) => :variable(letter.name)
-    :add(parts) => :sum(parts.map(part => part.expr()) + [:number("0")])
-    :minus(value) => :negative(value.expr())
-    :times(left, right) => :product(left.expr(), right.expr())
-    :least(left, right) => call_of("min", [left.expr(), right.expr()])
-    :most(left, right) => call_of("max", [left.expr(), right.expr()])
-    :half(value) => :quotient(value.expr(), :number("2"))
+    :add(parts) => :sum(parts.map(part => part.expr(depth - 1)) + [:number("0")])
+    :minus(value) => :negative(value.expr(depth - 1))
+    :times(left, right) => :product(left.expr(depth - 1), right.expr(depth - 1))
+    :least(left, right) => call_of("min", [left.expr(depth - 1), right.expr(depth - 1)])
+    :most(left, right) => call_of("max", [left.expr(depth - 1), right.expr(depth - 1)])
+    :half(value) => :quotient(value.expr(depth - 1), :number("2"))
   }
 }
 
