@@ -1,10 +1,11 @@
 # Notes
 
 ## Open questions
-SPEC.md is a short brief, so these were decided without the owner.
+SPEC.md is a short brief, so these were decided without the owner, and without seeing real layouts.
 - **Which values are positions?** Python doesn't say, so names decide, by words that the table lists. Is that how the layouts are named?
 - **Is `icon.left` a coordinate, or a distance from the side as in CSS?** It's taken as a coordinate.
 - **How is an item marked as fixed?** By the comment `# mirror: fixed`, or by a line in the table.
+- **Is a branch that only one direction has a problem?** It gets a note, and the run still passes, since `if rtl: flip()` is often right.
 
 ## Rules that must always hold
 1. Mirroring twice gives back an equivalent of the original.
@@ -14,3 +15,31 @@ SPEC.md is a short brief, so these were decided without the owner.
 5. No statement is overlooked: each has one counterpart in the other branch, or is reported.
 6. The expression that's shown is the true mirror image, so writing it in mends the layout.
 7. A file that couldn't be checked never passes as clean, and the code that's checked is never run or changed.
+
+## Other rules
+Finding branches:
+- In a folder, hidden names, site-packages and links to folders are passed over.
+- A test that also asks something else, such as `rtl and wide`, doesn't make a pair. Nor does a conditional expression in the header of a loop or an `if`.
+- A block's statements that have `a if rtl else b` in them make one pair together.
+- A file with a branch that's nested more than about 80 levels deep may be refused.
+
+Mirroring:
+- The left-to-right branch is taken to be right.
+- The container is the first of the table's widths that the pair uses, or else that its function uses, or else `width`.
+- `icon.x` is the left edge of something `icon.width` wide. `icon_x` is that only if the function uses `icon_width`, and is otherwise a point.
+- An `x` that's passed to a call moves by the `width` beside it, or by that of an item in the call whose width or x the pair uses.
+- Where no name says what a value is, `x + 5` becomes `x - 5`, `b.left - a.right` becomes `a.left - b.right`, and a plain number stays. A `values:` line in the table names a function's arguments.
+- An offset such as `dx` that none of the function's branches sets has the same value in both layouts.
+- Some names can be read two ways, and a pair passes if one reading fits all of it. These are whether an unset `start_x` is already mirrored, whether `content_left` is a coordinate and `offset` horizontal, and which width a bare `x` moves by. For that, the pair's four least used widths are tried.
+- An object such as `back_link` keeps its name if the file never names its opposite.
+- In a string with a capitalized word, such as "← Back", only the arrows turn.
+- `True` and `False` trade places under a name such as `rtl` or `flipped`.
+- A call that's given a fixed item is fixed as a whole. An item that's placed by a fixed one still goes to the mirror image of its place.
+
+Comparing:
+- Arithmetic is exact, but `int`, `round` and the rounding of `// 2` are ignored. Products are multiplied out, so each further sum in one doubles its time and memory.
+- A string with Hebrew letters stands for any string that has the same arrows. The expected code shows the English one.
+- `left_icon.y` may be matched by either itself or `right_icon.y`.
+- A fixed statement is reported if it was mirrored anyway.
+- Statements may be in any order, unless one moves past another that sets a name that it uses. What a call changes isn't followed.
+- A variable's steps may be split or moved, as long as each statement sees the mirrored value, and the block has no other problem.
