@@ -83,3 +83,123 @@ test "a table adds opposites, and a mistake in it stops the run" with scenarios 
     expect run_command("").exit_code == 2
   })
 }
+
+// The Hebrew loop steps back by a tab's width, places it, and then steps past the gap. The English
+// one places it and takes one step. Each has these lines after the one that places it.
+fn check_tabs(rtl: [Str], ltr: [Str]) -> CommandResult {
+  code = """
+    def place(self, tabs, gap):
+        if self.is_rtl:
+            x = self.width
+            for tab in tabs:
+                x -= tab.width
+                tab.x = x
+    {in_loop(rtl)}            x -= gap
+        else:
+            x = 0
+            for tab in tabs:
+                tab.x = x
+    {in_loop(ltr)}            x += tab.width + gap
+
+    """
+  scenarios.write_file("tabs.py", code)
+  run_command("tabs.py")
+}
+
+fn in_loop(lines: [Str]) -> Text { lines.map(line => "            {line}\n").join("") }
+
+const clean = "0 problems in 1 pair of branches, in 1 file.\n"
+
+fn one_problem(lines: Str) -> CommandResult {
+  CommandResult { exit_code: 1, stdout: "{lines}\n1 problem in 1 pair of branches, in 1 file.\n" }
+}
+
+test "a correct row of tabs passes, whatever stands between its steps" with scenarios {
+  with_tool(() => {
+    expect check_tabs(
+      ["if tab.selected:", "    tab.margin_right = 3"],
+      ["if tab.selected:", "    tab.margin_left = 3"],
+    ) == CommandResult { stdout: clean }
+    expect check_tabs(
+      [
+        "seen[tab.name] = tab",
+        `tab.style["margin-right"] = 3`,
+        `tab.clock = "right"  # mirror: fixed`,
+        `tab.font = "David"  # mirror: ignore`,
+        "for dot in tab.dots:",
+        "    dot.y = 4",
+      ],
+      [
+        "seen[tab.name] = tab",
+        `tab.style["margin-left"] = 3`,
+        `tab.clock = "right"`,
+        `tab.font = "Arial"`,
+        "for dot in tab.dots:",
+        "    dot.y = 4",
+      ],
+    ) == CommandResult { stdout: clean }
+  })
+}
+
+test "a line between the steps is judged by the value that x has there" with scenarios {
+  with_tool(() => {
+    ltr = ["if tab.selected:", "    line.x = x"]
+    expect check_tabs(["if tab.selected:", "    line.x = x + tab.width - line.width"], ltr)
+      == CommandResult { stdout: clean }
+    expect check_tabs(["if tab.selected:", "    line.x = x - line.width"], ltr) == one_problem("""
+      tabs.py:8: the branches disagree
+        ltr:      line.x = x  # line 15
+        rtl:      line.x = x - line.width
+        expected: line.x = x + tab.width - line.width
+      """)
+  })
+}
+
+test "one mistake between the steps is one problem" with scenarios {
+  with_tool(() => {
+    expect check_tabs(["tab.margin_left = 3"], ["tab.margin_left = 3"]) == one_problem("""
+      tabs.py:7: this wasn't mirrored
+        ltr:      tab.margin_left = 3  # line 13
+        rtl:      tab.margin_left = 3
+        expected: tab.margin_right = 3
+      """)
+
+    arrow = ["if tab.selected:", `    tab.icon = "arrow_back.png"`]
+    expect check_tabs(arrow, arrow) == one_problem("""
+      tabs.py:8: this wasn't mirrored
+        ltr:      tab.icon = "arrow_back.png"  # line 15
+        rtl:      tab.icon = "arrow_back.png"
+        expected: tab.icon = "arrow_forward.png"
+      """)
+    expect check_tabs([], ["tab.margin_left = 3"]) == one_problem("""
+      tabs.py:12: this has no counterpart in the right-to-left branch at line 4
+        found:    tab.margin_left = 3
+        expected: tab.margin_right = 3
+      """)
+  })
+}
+
+test "steps that a continue comes between are reported as they're written" with scenarios {
+  with_tool(() => {
+    skip = ["if tab.floating:", "    continue"]
+    stdout = """
+      tabs.py:5: the branches disagree
+        ltr:      x += tab.width + gap  # line 16
+        rtl:      x -= tab.width
+        expected: x -= tab.width + gap
+      tabs.py:6: this wasn't mirrored
+        ltr:      tab.x = x  # line 13
+        rtl:      tab.x = x
+        expected: tab.x = x - tab.width
+      tabs.py:6: this comes in another order, so x has another value here
+        ltr:      tab.x = x  # line 13
+        rtl:      tab.x = x
+      tabs.py:9: this has no counterpart in the left-to-right branch at line 12
+        found:    x -= gap
+        expected: x += gap
+      4 problems in 1 pair of branches, in 1 file.
+
+      """
+    expect check_tabs(skip, skip) == CommandResult { exit_code: 1, stdout }
+  })
+}
