@@ -1,0 +1,207 @@
+#!/usr/bin/env python3
+"""Checks the verdicts on loops whose steps are split or moved, by running the loops.
+
+It makes up pairs of loops that take the same steps at different points, with statements of all
+kinds around them. Python runs both, and so says whether a pair is a mirror image.
+"""
+import os
+import random
+import re
+import subprocess
+from contextlib import nullcontext
+
+PAIRS = 120
+WIDTH = 1000
+rng = random.Random(1)
+
+AMOUNTS = ["tab.width", "gap", "3", "tab.pad", "2 * gap"]
+HEADERS = ["if tab.is{n}:", "for dot in range(tab.is{n} + 1):", "with lock:"]
+HARMLESS = [
+    ["seen[tab.name] = tab"],
+    ["assert tab.name"],
+    ["yield tab"],
+    ["tab.clock{n}_left = 1  # mirror: fixed"],
+    ["tab.font{n} = 1  # mirror: ignore"],
+    ["names = [x + 1 for x in range(3)]"],
+    ["for dot in range(3):", "  if dot:", "    break"],
+]
+SPOILERS = [
+    ["if tab.is{n}:", "  continue"],
+    ["if tab.is{n}:", "  break"],
+    ["if tab.is{n}:", "  return"],
+    ["gap = gap * 2"],
+    ["gap += 1"],
+    ["gap *= 2"],
+    ["tab.pad = 7"],
+    ["tab = other"],
+    ["for gap in range(2, 4):", "  pass"],
+]
+
+
+class Maker:
+    """Makes one pair. Its right-to-left lines are `right`, unless one is swapped for a `wrong` one."""
+
+    def __init__(self, spoiled):
+        self.spoiled = spoiled
+        self.count = 0
+        self.wrong = {}
+
+    def block(self, depth, back):
+        """`back` is what to add to the right-to-left x, to get the mirror image of the other."""
+        size = rng.randint(1, 4 - depth)
+        amounts = rng.sample(AMOUNTS, rng.randint(1, 3)) if depth == 0 or rng.random() < 0.3 else []
+        slots = [(amount, rng.randint(0, size), rng.randint(0, size)) for amount in amounts]
+        ltr, rtl = [], []
+        for slot in range(size + 1):
+            ltr += steps("+", [amount for amount, left, _ in slots if left == slot])
+            rtl += steps("-", [amount for amount, _, right in slots if right == slot])
+            if slot < size:
+                here = back + "".join(f" + {amount}" for amount, left, right in slots if right <= slot < left)
+                here += "".join(f" - {amount}" for amount, left, right in slots if left <= slot < right)
+                left, right = self.statement(depth, here)
+                ltr, rtl = ltr + left, rtl + right
+        return ltr, rtl
+
+    def statement(self, depth, back):
+        self.count += 1
+        n, draw = self.count, rng.random()
+        if self.spoiled and rng.random() < 0.3:
+            same = [line.format(n=n) for line in rng.choice(SPOILERS)]
+            return rng.choice([(same, same)] * 4 + [(["x = 9"], ["x = width - 9"]), (["x += 1"], ["x -= 2"])])
+        if draw < 0.3 and depth < 2:
+            header = rng.choice(HEADERS).format(n=n)
+            ltr, rtl = [], []
+            for line in [header, "else:"] if header[0] != "w" and rng.random() < 0.4 else [header]:
+                left, right = self.block(depth + 1, back)
+                ltr, rtl = ltr + [line] + indented(left), rtl + [line] + indented(right)
+            return ltr, rtl
+        if draw < 0.5:
+            same = [line.format(n=n) for line in rng.choice(HARMLESS)]
+            return same, same
+        if draw < 0.65:
+            left, right = f"tab.margin{n}_left = 3", f"tab.margin{n}_right = 3"
+            self.wrong[right] = left
+        else:
+            item = f"tab.item{n}"
+            left, right = f"{item}.x = x + {n}", f"{item}.x = x{back} - {n} - {item}.width"
+            is_level = eval(f"0{back}", {"gap": 10, "tab": Thing("tab", [])}) == 0
+            self.wrong[right] = f"{right} + gap" if is_level else f"{item}.x = x - {n} - {item}.width"
+        return [left], [right]
+
+    def pair(self):
+        ltr, rtl = self.block(0, "")
+        loop = ["for tab in tabs:"]
+        return ["x = 0"] + loop + indented(ltr), ["x = width"] + loop + indented(rtl)
+
+
+def steps(sign, amounts):
+    if amounts and rng.random() < 0.5:
+        amounts = [" + ".join(amounts)]
+    return [f"x {sign}= {amount}" for amount in amounts]
+
+
+def indented(lines):
+    return ["  " + line for line in lines]
+
+
+class Thing:
+    """Has every attribute, and logs what's stored in it."""
+
+    def __init__(self, name, log):
+        vars(self).update(name=name, log=log)
+
+    def __getattr__(self, field):
+        name = f"{self.name}.{field}"
+        size = random.Random(name).randrange(11, 99)
+        return Thing(name, self.log) if field.startswith("item") else size % 2 if field.startswith("is") else size
+
+    def __setattr__(self, field, value):
+        vars(self)[field] = value
+        self.log.append((self, field, value))
+
+
+def run(lines, seed):
+    """Returns what a branch stores, and where x ends up."""
+    log, end = [], []
+    body = ["try:", *indented(lines + ["yield"]), "finally:", "  end.append(x)"]
+    names = {"width": WIDTH, "lock": nullcontext(), "seen": {}, "other": Thing("other", log), "end": end}
+    exec("\n".join(["def place(tabs, gap):", *indented(body)]), names)
+    list(names["place"]([Thing(f"tab{seed}{n}", log) for n in range(4)], 7 + seed))
+    return log, end[0]
+
+
+def mirrored(thing, field, value):
+    if field == "x":
+        return thing.name, field, WIDTH - value - thing.width
+    return thing.name, field.replace("left", "right") if field.startswith("margin") else field, value
+
+
+def is_mirror_image(ltr, rtl):
+    for seed in range(6):
+        (left, left_end), (right, right_end) = run(ltr, seed), run(rtl, seed)
+        if [mirrored(*entry) for entry in left] != [(thing.name, *rest) for thing, *rest in right]:
+            return False
+        if right_end != WIDTH - left_end:
+            return False
+    return True
+
+
+def source(ltr, rtl):
+    return "\n".join(["def place(tabs, gap):", *indented(["if rtl:", *indented(rtl), "else:", *indented(ltr)]), ""])
+
+
+def reports(pairs):
+    """For each pair, lists its problems. Each has a place among the right-to-left lines, and what's quoted."""
+    for number, pair in enumerate(pairs):
+        with open(f"{number}.py", "w") as file:
+            file.write(source(*pair))
+    files = [f"{number}.py" for number in range(len(pairs))]
+    done = subprocess.run([os.environ["PROGRAM"], *files], capture_output=True, text=True)
+    assert done.returncode in (0, 1), done.stderr
+    found = [[] for _ in pairs]
+    for number, line, quotes in re.findall(r"^(\d+)\.py:(\d+):.*\n((?:  .*\n)+)", done.stdout, re.M):
+        found[int(number)].append((int(line) - 3, dict(re.findall(r"  (\w+): +(.*)", quotes))))
+    return found
+
+
+def check(rule, cases, holds):
+    """Each case is a pair, and then whatever else `holds` needs."""
+    broken = [(case, found) for case, found in zip(cases, reports([case[:2] for case in cases])) if not holds(found, *case)]
+    if broken:
+        case, found = min(broken, key=lambda each: len(source(*each[0][:2])))
+        print(f"{rule}: false of {len(broken)} of {len(cases)} pairs, such as\n{source(*case[:2])}{found}\n")
+    return not broken
+
+
+def with_mistakes(maker, ltr, rtl):
+    places = [place for place, line in enumerate(rtl) if line.strip() in maker.wrong]
+    places = sorted(rng.sample(places, min(len(places), rng.randint(1, 2))))
+    wrong = list(rtl)
+    for place in places:
+        wrong[place] = rtl[place].replace(rtl[place].strip(), maker.wrong[rtl[place].strip()])
+    return ltr, wrong, places
+
+
+def is_mended(found, ltr, rtl, places):
+    """Each mistake is one problem, which quotes its line, and the advice makes the pair a mirror image."""
+    if [(place, quotes.get("rtl")) for place, quotes in found] != [(place, rtl[place].strip()) for place in places]:
+        return False
+    mended = list(rtl)
+    for place, quotes in found:
+        mended[place] = rtl[place].replace(quotes["rtl"], quotes.get("expected", "pass"))
+    return is_mirror_image(ltr, mended)
+
+
+makers = [Maker(spoiled=False) for _ in range(PAIRS)]
+right = [maker.pair() for maker in makers]
+assert all(is_mirror_image(*pair) for pair in right)
+wrong = [with_mistakes(maker, *pair) for maker, pair in zip(makers, right)]
+spoiled = [pair for pair in (Maker(spoiled=True).pair() for _ in range(4 * PAIRS)) if not is_mirror_image(*pair)]
+assert len(spoiled) >= PAIRS
+
+verdicts = [
+    check("A mirror image isn't reported", right, lambda found, *_: not found),
+    check("Just the mistakes are reported, and the advice mends them", wrong, is_mended),
+    check("What isn't a mirror image is reported", spoiled, lambda found, *_: bool(found)),
+]
+raise SystemExit(0 if all(verdicts) else 1)
