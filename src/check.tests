@@ -152,6 +152,34 @@ test "a step isn't put off past a change to its amount" {
   expect findings("x += w\nw = 1", "w = 1\nx -= w") == ["7 out_of_order: w"]
 }
 
+test "a step that has moved past what may skip it, or changes its amount, is found" {
+  between = each(
+    "if a: continue",
+    "if a: break",
+    "if a: return",
+    "for a in b: return a",
+    "for a in b: pass\nelse: continue",
+    "row[i].width *= 2",
+    "i, j = f()",
+    "row[j] = a",
+    "for i in b: pass",
+    "with a as row: pass",
+    "if (i := f()): pass",
+  )
+  (ltr, rtl) = each(("x += $", "x -= $"), ("if b: x += $", "if b: x -= $"))
+  found = findings(
+    "{ltr}\n{between}".replace("$", "row[i].width"),
+    "{between}\n{rtl}".replace("$", "row[i].width"),
+  )
+  expect found == ["{5 + between.lines().size} out_of_order: x"]
+}
+
+test "a step may move past what only looks as if it could" {
+  between =
+    each("for a in b: break", "def f(): return", "f([i for i in b])", "row[0] = a", "j *= 2")
+  expect findings("x += row[1] * i\n{between}", "{between}\nx -= row[1] * i") == []
+}
+
 test "where the names leave it open, the advice follows the code that's there" {
   expect findings("x = a.width\nf(x + a.width)", "pass")[0]
     == "3 missing_from_rtl: x = width - a.width"
