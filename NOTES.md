@@ -42,4 +42,5 @@ Comparing:
 - `left_icon.y` may be matched by either itself or `right_icon.y`.
 - A fixed statement is reported if it was mirrored anyway.
 - Statements may be in any order, unless one moves past another that sets a name that it uses. What a call changes isn't followed.
+- A step may not move past a `continue`, a `break`, a `return`, or a `raise` that the branch has an `except` for.
 - A variable's steps may be split or moved, as long as each statement sees the mirrored value, and the block has no other problem.

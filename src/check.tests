@@ -178,6 +178,8 @@ test "a step may move past what only looks as if it could" {
   between =
     each("for a in b: break", "def f(): return", "f([i for i in b])", "row[0] = a", "j *= 2")
   expect findings("x += row[1] * i\n{between}", "{between}\nx -= row[1] * i") == []
+  expect findings("for i in a: x += i\nfor i in b: f()", "for i in b: f()\nfor i in a: x -= i")
+    == []
 }
 
 test "where the names leave it open, the advice follows the code that's there" {

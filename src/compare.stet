@@ -4,7 +4,7 @@ import ./cursors { defer_steps, has_cursor }
 import ./frame { Frame }
 import ./matching { Matching }
 import ./mirror { mirror }
-import ./order { misplaced, names_used }
+import ./order { misplaced, names_used, passed_by_steps }
 import ./printing { print_action }
 import ./source { Branch }
 import ./syntax { Action, Statement }
@@ -80,7 +80,7 @@ fn compare_outermost(frame: Frame, ltr: Branch, rtl: Branch) -> (List<Finding>, 
   findings.append(
     unmatched(frame, rtl, matching.of_right, ltr.line).map(found => Finding.missing_from_ltr(found))
   )
-  findings.append(out_of_order(frame, ltr.statements, rtl.statements, matching))
+  findings.append(out_of_order(frame, ltr.statements, mirrored, rtl.statements, matching))
   (findings, matching)
 }
 
@@ -136,18 +136,29 @@ fn unmatched(frame: Frame, branch: Branch, partners: [Size?], other_line: Int) -
 fn out_of_order(
   frame: Frame,
   ltr: [Statement],
+  mirrored: [Action],
   rtl: [Statement],
   matching: Matching,
 ) -> List<Finding> {
   pairs = compared(ltr, rtl, matching)
   order = List.filled_by(pairs.size, place => place).sorted_by(place => pairs[place].1)
   opposites = frame.naming.vocabulary.opposites
+  statements = pairs.map(pair => rtl[pair.1])
+  shared = misplaced(statements, order).filter(found => {
+    names_used(ltr[pairs[found.place].0])
+      .any(name => opposites.fold(name) == opposites.fold(found.name))
+  })
+
+  // A step that's wrong is reported already.
+  passed = passed_by_steps(statements, order, place => {
+    (left, right) = pairs[place]
+    judge(frame, ltr[left], mirrored[left], rtl[right]) is none
+  })
+
   var reported = Set<Text>()
-  misplaced(pairs.map(pair => rtl[pair.1]), order).filter_map(found => {
+  (shared + passed).filter_map(found => {
     (left, right) = pairs[found.place]
-    is_shared =
-      names_used(ltr[left]).any(name => opposites.fold(name) == opposites.fold(found.name))
-    if not is_shared or not reported.add(found.name) { return none }
+    if not reported.add(found.name) { return none }
     Finding.out_of_order(code(ltr[left]), code(rtl[right]), found.name)
   })
 }

@@ -27,12 +27,7 @@ pub fn defer_steps(block: [Statement], either_edge: Bool) -> List<Statement> {
       pending.inputs.extend(paths(amount))
     } else {
       action = statement.action.map_parts(part => pending.applied(part, either_edge))
-      result.push(Statement {
-        line: statement.line,
-        action,
-        mark: statement.mark,
-        body: statement.body,
-      })
+      result.push(Statement { ..statement, action })
     }
   }
 
@@ -55,7 +50,14 @@ fn Pending.can_pass(self, statement: Statement) -> Bool {
 
 fn Pending.flush(edit self, line: Int) -> List<Statement> {
   steps = @amounts.map((name, amounts) => {
-    Statement { line, action: Action.step(:variable(name), :sum(amounts)), mark: none, body: [] }
+    Statement {
+      line,
+      action: Action.step(:variable(name), :sum(amounts)),
+      mark: none,
+      flow: :straight,
+      also_sets: [],
+      body: [],
+    }
   })
 
   self = Pending {}

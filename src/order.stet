@@ -22,6 +22,35 @@ pub fn misplaced(statements: [Statement], order: [Int]) -> List<Misplaced> {
   })
 }
 
+// Lists the statements that a step has moved past, although they may skip it or change its amount,
+// each with the name that's stepped. Only the steps at places that `counts` accepts are looked at.
+pub fn passed_by_steps(
+  statements: [Statement],
+  order: [Int],
+  counts: fn(Int) -> Bool,
+) -> List<Misplaced> {
+  if order.is_sorted() { return [] }
+  var found = List<Misplaced>()
+  for turn, place in order {
+    can_skip = not statements[place].jumps().is_empty()
+    changed = statements[place].with_inner().flat_map(inner => inner.also_sets)
+    if not can_skip and changed.is_empty() { continue }
+    for other_turn, other in order {
+      if (other_turn < turn) == (other < place) { continue }
+      own = statements[other].also_sets  // Such as a loop's variable, which it sets afresh.
+      for inner in statements[other].with_inner() {
+        if inner.action is :step(target, amount)
+            and (can_skip or changed.any(path => amount.contains(path) and not own.has(path)))
+            and counts(other) {
+          found.push(Misplaced { place, name: key(target) })
+        }
+      }
+    }
+  }
+
+  found
+}
+
 // For each statement, returns what had been written to each name that it uses.
 fn values_seen(statements: [Statement], order: [Int]) -> List<Map<Text, Writes>> {
   var seen = List.filled_by(statements.size, _ => Map<Text, Writes>()), state = Map<Text, Writes>()

@@ -157,6 +157,11 @@ pub fn Expr.walk(self, visit: fn(Expr)) {
   for part in @parts() { part.walk(visit) }
 }
 
+// Whether this is `part`, or has it somewhere inside.
+pub fn Expr.contains(self, part: Expr) -> Bool {
+  self == part or @parts().any(inner => inner.contains(part))
+}
+
 // Replaces each expression that's directly inside this one.
 pub fn Expr.map_parts(self, change: fn(Expr) -> Expr) -> Expr {
   match self {
@@ -210,8 +215,51 @@ pub fn Action.map_parts(self, change: fn(Expr) -> Expr) -> Action {
 // What a comment such as `# mirror: fixed` says of a statement, and of those inside it.
 pub type Mark = fixed | ignore
 
+// A way to leave a block early.
+pub type Jump =
+  | to_loop    // break or continue
+  | to_except  // raise, in a `try` that has an `except`
+  | to_caller  // return
+
+// How a statement decides what runs next.
+pub type Flow =
+  | straight
+  | choice         // if
+  | catches(Jump)  // A loop, or a `try`.
+  | clause         // else, except, finally or case
+  | definition     // def or class
+  | jump(Jump)
+
 // A compound statement's action is its header. Its `else` or `except` is a statement in its body.
-pub data Statement { line: Int, action: Action, mark: Mark?, body: List<Statement> }
+pub data Statement {
+  line: Int,
+  action: Action,
+  mark: Mark?,
+  flow: Flow,
+  also_sets: List<Expr>,  // Besides its action's target, as a `for`, an `as` or a `*=` does.
+  body: List<Statement>,
+}
+
+// Lists the ways in which a statement may skip what follows it.
+pub fn Statement.jumps(self) -> List<Jump> {
+  match @flow {
+    :jump(jump) => [jump]
+    :definition => []
+    :straight | :choice | :catches(_) | :clause => @body.flat_map(inner => {
+      inner.jumps().filter(jump => @flow != :catches(jump) or inner.flow == :clause)
+    })
+  }
+}
+
+// Lists a statement, and those inside it that run when it does.
+pub fn Statement.with_inner(self) -> List<read Statement> {
+  var found: List<read Statement> = [self]
+  if @flow != :definition {
+    for inner in @body { found.append(inner.with_inner()) }
+  }
+
+  found
+}
 
 // Lists the actions of a block, with those of the blocks inside it.
 pub fn all_actions(block: [Statement]) -> List<Action> {

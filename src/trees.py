@@ -5,7 +5,7 @@ import math
 from collections import namedtuple
 from decimal import Decimal
 
-from stet import Action, Argument, Brackets, Expr, Form, Hole, Precedence, Relation, Statement
+from stet import Action, Argument, Brackets, Expr, Flow, Form, Hole, Jump, Precedence, Relation, Statement
 
 RELATIONS = {
     ast.Lt: Relation.less,
@@ -19,8 +19,9 @@ RELATIONS = {
 # Stands for a hole while a form is printed. Source code can't contain it.
 HOLE = "\0"
 
-# Where a block is: the name of its function, the file's marks, and the mark that covers the block.
-Place = namedtuple("Place", "function marks mark")
+# Where a block is: the name of its function, the file's marks, the mark that covers the block, and
+# whether the branch has an `except` for what the block raises.
+Place = namedtuple("Place", "function marks mark is_caught", defaults=[False])
 
 
 def block(nodes, place):
@@ -29,8 +30,56 @@ def block(nodes, place):
     for node in nodes:
         inside = place._replace(mark=place.marks.of(node) or place.mark)
         line = getattr(node, "pattern", node).lineno
-        statements += [Statement(line, action, inside.mark, body(node, inside)) for action in actions(node, place.function)]
+        statements += [
+            Statement(line, action, inside.mark, flow(node, place), also_set(node), body(node, inside))
+            for action in actions(node, place.function)
+        ]
     return statements
+
+
+def flow(node, place):
+    match node:
+        case ast.If():
+            return Flow.choice
+        case ast.For() | ast.AsyncFor() | ast.While():
+            return Flow.catches(Jump.to_loop)
+        case ast.Try() | ast.TryStar():
+            return Flow.catches(Jump.to_except)
+        case ast.ExceptHandler() | ast.match_case():
+            return Flow.clause
+        case ast.FunctionDef() | ast.AsyncFunctionDef() | ast.ClassDef():
+            return Flow.definition
+        case ast.Break() | ast.Continue():
+            return Flow.jump(Jump.to_loop)
+        case ast.Raise() if place.is_caught:
+            return Flow.jump(Jump.to_except)
+        case ast.Return():
+            return Flow.jump(Jump.to_caller)
+    return Flow.straight
+
+
+def also_set(node):
+    """Lists what a statement or its header sets, apart from the plain targets of =, += and -=."""
+    match node:
+        case ast.Assign(targets=targets):
+            skipped = list(targets)
+        case ast.AnnAssign(target=target) | ast.AugAssign(target=target, op=ast.Add() | ast.Sub()):
+            skipped = [target]
+        case _:
+            skipped = []
+    found = []
+    for each in ast.walk(without_blocks(node)):
+        match each:
+            case ast.comprehension(target=target):
+                skipped += ast.walk(target)
+            case ast.Subscript(ctx=ast.Store() | ast.Del()) if not isinstance(each.slice, ast.Constant):
+                found.append(expression(each.value))  # It could be any of its items.
+            case ast.Name() | ast.Attribute() | ast.Subscript() if not isinstance(each.ctx, ast.Load):
+                if each not in skipped:
+                    found.append(expression(each))
+            case ast.AST(name=str(name)):
+                found.append(Expr.variable(getattr(each, "asname", None) or name))
+    return found
 
 
 def actions(node, function):
@@ -49,7 +98,7 @@ def actions(node, function):
             return [Action.step(expression(target), Expr.negative(expression(value)))]
         case ast.Return(value=value) if value is not None:
             return [Action.give(function, expression(value))]
-    return [Action.other(header(node))]
+    return [Action.other(form(without_blocks(node)))]
 
 
 def assignments(target, value):
@@ -60,23 +109,24 @@ def assignments(target, value):
     return [Action.assign(expression(target), expression(value))]
 
 
-def header(node):
-    """Converts a statement or a clause without the blocks in it."""
+def without_blocks(node):
     bare = copy.copy(node)
     for field in ("body", "orelse", "handlers", "finalbody", "cases"):
         if hasattr(bare, field):
             setattr(bare, field, [])
-    return form(bare)
+    return bare
 
 
 def body(node, place):
     if isinstance(node, ast.FunctionDef | ast.AsyncFunctionDef):
         place = place._replace(function=node.name)
-    statements = block([inner for field in ("body", "handlers", "cases") for inner in getattr(node, field, [])], place)
+    handlers = getattr(node, "handlers", [])
+    statements = block(getattr(node, "body", []), place._replace(is_caught=place.is_caught or bool(handlers)))
+    statements += block(handlers + getattr(node, "cases", []), place)
     for field, word in (("orelse", "else:"), ("finalbody", "finally:")):
         if nodes := getattr(node, field, []):
             clause = Action.other(Expr.form(Form([], word, Precedence.atom, False)))
-            statements.append(Statement(nodes[0].lineno, clause, place.mark, block(nodes, place)))
+            statements.append(Statement(nodes[0].lineno, clause, place.mark, Flow.clause, [], block(nodes, place)))
     return statements
 
 
