@@ -1,5 +1,6 @@
-// Aligns the statements of two branches, and finds those that aren't each other's mirror image.
-import ./algebra { action_key, key, tidy_action }
+// Finds the statements of two branches that aren't each other's mirror image.
+import ./algebra { action_key, tidy_action }
+import ./alignment { align }
 import ./cursors { defer_steps, has_cursor }
 import ./frame { Frame }
 import ./matching { Matching }
@@ -8,7 +9,7 @@ import ./order { misplaced, names_used, passed_by_steps }
 import ./printing { print_action }
 import ./source { Branch }
 import ./syntax { Action, Statement }
-import ./variants { is_variant, with_vertical_items_swapped, wordless_key }
+import ./variants { is_variant }
 
 pub data Code { line: Int, text: Text }
 
@@ -165,54 +166,6 @@ fn out_of_order(
 
 fn body(statement: Statement) -> Branch {
   Branch { line: statement.line, statements: statement.body }
-}
-
-// Statements may be in any order. Each round settles for less of a likeness than the one before.
-fn align(frame: Frame, ltr: [Statement], mirrored: [Action], rtl: [Statement]) -> Matching {
-  keys = rtl.map(statement => action_key(statement.action))
-  var matching = Matching(ltr.size, rtl.size)
-  matching.join_by(at => key_if_fixed(ltr[at]), at => keys[at])
-  matching.join_by(at => action_key(ltr[at].action), at => key_if_fixed(rtl[at]))
-  matching.join_by(at => action_key(mirrored[at]), at => keys[at])
-  matching.join_by(
-    at => action_key(with_vertical_items_swapped(frame, mirrored[at])),
-    at => keys[at],
-  )
-  matching.join_by(at => action_key(ltr[at].action), at => keys[at])
-  matching.join_by(
-    at => wordless_key(frame, mirrored[at]),
-    at => wordless_key(frame, rtl[at].action),
-  )
-  matching.join_by(at => topic(mirrored[at]), at => topic(rtl[at].action))
-  matching.join_by(at => subject(mirrored[at]), at => subject(rtl[at].action))
-  matching.join_by(at => subject(ltr[at].action), at => subject(rtl[at].action))
-  matching
-}
-
-fn key_if_fixed(statement: Statement) -> Text? {
-  if statement.mark == :fixed { action_key(statement.action) } else { none }
-}
-
-// What a statement sets or calls, or else what kind of statement it is.
-fn subject(action: Action) -> Text {
-  match action {
-    :assign(target, _) | :step(target, _) => "{key(target)} ="
-    :give(_, _) => "return"
-    :other(:call(callee, _)) => "{key(callee)}()"
-    :other(:form(form)) => form.holes.first()?.before else form.end
-    :other(_) => "expression"
-  }
-}
-
-// Tells apart statements that have one subject, such as row.add(icon, …) and row.add(label, …).
-fn topic(action: Action) -> Text {
-  detail = match action {
-    :step(_, _) => "+"
-    :other(:call(_, [first, ..])) => key(first.value)
-    else => ""
-  }
-
-  "{subject(action)} {detail}"
 }
 
 fn judge(frame: Frame, ltr: Statement, mirrored: Action, rtl: Statement) -> Finding? {

@@ -1,0 +1,54 @@
+// Decides which statement of one branch is the counterpart of which in the other.
+import ./algebra { action_key, key }
+import ./frame { Frame }
+import ./matching { Matching }
+import ./syntax { Action, Statement }
+import ./variants { with_vertical_items_swapped, wordless_key }
+
+// Statements may be in any order. Each round settles for less of a likeness than the one before.
+pub fn align(frame: Frame, ltr: [Statement], mirrored: [Action], rtl: [Statement]) -> Matching {
+  keys = rtl.map(statement => action_key(statement.action))
+  var matching = Matching(ltr.size, rtl.size)
+  matching.join_by(at => key_if_fixed(ltr[at]), at => keys[at])
+  matching.join_by(at => action_key(ltr[at].action), at => key_if_fixed(rtl[at]))
+  matching.join_by(at => action_key(mirrored[at]), at => keys[at])
+  matching.join_by(
+    at => action_key(with_vertical_items_swapped(frame, mirrored[at])),
+    at => keys[at],
+  )
+  matching.join_by(at => action_key(ltr[at].action), at => keys[at])
+  matching.join_by(
+    at => wordless_key(frame, mirrored[at]),
+    at => wordless_key(frame, rtl[at].action),
+  )
+  matching.join_by(at => topic(mirrored[at]), at => topic(rtl[at].action))
+  matching.join_by(at => subject(mirrored[at]), at => subject(rtl[at].action))
+  matching.join_by(at => subject(ltr[at].action), at => subject(rtl[at].action))
+  matching
+}
+
+fn key_if_fixed(statement: Statement) -> Text? {
+  if statement.mark == :fixed { action_key(statement.action) } else { none }
+}
+
+// What a statement sets or calls, or else what kind of statement it is.
+fn subject(action: Action) -> Text {
+  match action {
+    :assign(target, _) | :step(target, _) => "{key(target)} ="
+    :give(_, _) => "return"
+    :other(:call(callee, _)) => "{key(callee)}()"
+    :other(:form(form)) => form.holes.first()?.before else form.end
+    :other(_) => "expression"
+  }
+}
+
+// Tells apart statements that have one subject, such as row.add(icon, …) and row.add(label, …).
+fn topic(action: Action) -> Text {
+  detail = match action {
+    :step(_, _) => "+"
+    :other(:call(_, [first, ..])) => key(first.value)
+    else => ""
+  }
+
+  "{subject(action)} {detail}"
+}
