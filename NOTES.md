@@ -13,8 +13,10 @@ SPEC.md is a short brief, so these were decided without the owner, and without s
 3. A vertical position is never expected to flip.
 4. An item that's marked as fixed is never expected to flip.
 5. No statement is overlooked: each has one counterpart in the other branch, or is reported.
-6. The expression that's shown is the true mirror image, so writing it in mends the layout.
+6. The expression that's shown is the true mirror image, and is right on the line that it's shown for, so writing it in mends the layout.
 7. A file that couldn't be checked never passes as clean, and the code that's checked is never run or changed.
+8. A loop that puts everything at its mirror image isn't reported just because its steps are split or moved.
+9. Splitting or moving steps never hides a mistake.
 
 ## Other rules
 Finding branches:
@@ -43,4 +45,10 @@ Comparing:
 - A fixed statement is reported if it was mirrored anyway.
 - Statements may be in any order, unless one moves past another that sets a name that it uses. What a call changes isn't followed.
 - A step may not move past a `continue`, a `break`, a `return`, or a `raise` that the branch has an `except` for.
-- A variable's steps may be split or moved, as long as each statement sees the mirrored value, and the block has no other problem.
+
+Steps:
+- A variable's steps may be split or moved, whatever stands between them, as long as they add up to mirror images. Every other statement is judged on its own, by the value that the variable has there.
+- They're spoiled by a jump that skips a step in just one branch. So they are by a statement that sets the variable, or changes the amount of a step that just one branch has taken. Steps that are spoiled, or that don't add up, are compared as they're written.
+- After a step back by a width, a bare `x` that's passed to a call may be either edge of the item, unless the call's name says which.
+- A missing counterpart is shown for the place right after that of the statement before it. If the steps that follow there bring the branches level, it's shown for where they do.
+- If nothing but its order is wrong with a block, a statement that needs no mirroring, such as `f(x)` or a fixed one, is reported as coming in another order. Otherwise a fixed statement that reads `x` is the same in both branches, even between the steps.

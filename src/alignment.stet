@@ -5,10 +5,31 @@ import ./matching { Matching }
 import ./syntax { Action, Statement }
 import ./variants { with_vertical_items_swapped, wordless_key }
 
-// Statements may be in any order. Each round settles for less of a likeness than the one before.
 pub fn align(frame: Frame, ltr: [Statement], mirrored: [Action], rtl: [Statement]) -> Matching {
-  keys = rtl.map(statement => action_key(statement.action))
+  var matching = known_pairs(ltr, rtl)
+  align_rest(frame, edit matching, ltr, mirrored, rtl)
+  matching
+}
+
+// Matches the statements that were matched while a cursor was followed.
+pub fn known_pairs(ltr: [Statement], rtl: [Statement]) -> Matching {
   var matching = Matching(ltr.size, rtl.size)
+  matching.join_by(
+    at => ltr[at].pair.map(number => "{number}"),
+    at => rtl[at].pair.map(number => "{number}"),
+  )
+  matching
+}
+
+// Statements may be in any order. Each round settles for less of a likeness than the one before.
+pub fn align_rest(
+  frame: Frame,
+  edit matching: Matching,
+  ltr: [Statement],
+  mirrored: [Action],
+  rtl: [Statement],
+) {
+  keys = rtl.map(statement => action_key(statement.action))
   matching.join_by(at => key_if_fixed(ltr[at]), at => keys[at])
   matching.join_by(at => action_key(ltr[at].action), at => key_if_fixed(rtl[at]))
   matching.join_by(at => action_key(mirrored[at]), at => keys[at])
@@ -24,7 +45,6 @@ pub fn align(frame: Frame, ltr: [Statement], mirrored: [Action], rtl: [Statement
   matching.join_by(at => topic(mirrored[at]), at => topic(rtl[at].action))
   matching.join_by(at => subject(mirrored[at]), at => subject(rtl[at].action))
   matching.join_by(at => subject(ltr[at].action), at => subject(rtl[at].action))
-  matching
 }
 
 fn key_if_fixed(statement: Statement) -> Text? {

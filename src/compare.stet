@@ -1,14 +1,17 @@
 // Finds the statements of two branches that aren't each other's mirror image.
 import ./algebra { action_key, tidy_action }
 import ./alignment { align }
-import ./cursors { defer_steps, has_cursor }
+import ./cursors { without_steps }
+import ./drift {
+  at_far_edges, cursors_first, fits, places_stepped_item, with_drifts, without_drifts,
+}
 import ./frame { Frame }
 import ./matching { Matching }
 import ./mirror { mirror }
-import ./order { misplaced, names_used, passed_by_steps }
+import ./order { misplaced, names_used, passed_by_steps, paths }
 import ./printing { print_action }
-import ./source { Branch }
-import ./syntax { Action, Statement }
+import ./source { Branch, Direction }
+import ./syntax { Action, Drift, Statement }
 import ./variants { is_variant }
 
 pub data Code { line: Int, text: Text }
@@ -41,13 +44,53 @@ pub fn Finding.expected(self) -> Str {
 }
 
 pub fn compare(frame: Frame, ltr: Branch, rtl: Branch) -> List<Finding> {
-  var (findings, matching) = compare_outermost(frame, ltr, rtl)
-  if not findings.is_empty() and agree_once_deferred(frame, ltr, rtl) { findings.clear() }
-  for (left, right) in compared(ltr.statements, rtl.statements, matching) {
-    findings.append(compare(frame, body(ltr.statements[left]), body(rtl.statements[right])))
+  (findings, matching) = compare_outermost(frame, ltr, rtl)
+
+  // Beside an empty block, nothing has been split or moved. It's all missing.
+  if not findings.is_empty() and not ltr.statements.is_empty() and not rtl.statements.is_empty() {
+    names = suspects(findings, ltr.statements, rtl.statements)
+    is_only_moved = findings.all(finding => finding is :out_of_order(_, _, _))
+    if without_steps(frame, ltr.statements, rtl.statements, names, is_only_moved) is some(rest) {
+      (left, right) = (
+        Branch { line: ltr.line, statements: rest.0 },
+        Branch { line: rtl.line, statements: rest.1 },
+      )
+      (remaining, rematched) = compare_outermost(frame, left, right)
+      return remaining + compare_bodies(frame, left, right, rematched)
+    }
   }
 
-  findings
+  findings + compare_bodies(frame, ltr, rtl, matching)
+}
+
+fn compare_bodies(frame: Frame, ltr: Branch, rtl: Branch, matching: Matching) -> List<Finding> {
+  compared(ltr.statements, rtl.statements, matching).flat_map(((left, right)) => {
+    compare(frame, body(ltr.statements[left]), body(rtl.statements[right]))
+  })
+}
+
+// Lists the names whose steps may be behind these findings.
+fn suspects(findings: [Finding], ltr: [Statement], rtl: [Statement]) -> Set<Text> {
+  var lines = Set<Int>(), names = Set<Text>()
+  for finding in findings {
+    match finding {
+      :not_mirrored(mismatch) | :disagrees(mismatch) =>
+        lines.extend([mismatch.ltr.line, mismatch.rtl.line])
+      :missing_from_rtl(missing) | :missing_from_ltr(missing) => _ = lines.add(missing.found.line)
+      :out_of_order(_, _, name) => _ = names.add(name)
+    }
+  }
+
+  for block in [ltr, rtl] {
+    for statement in block {
+      if not lines.has(statement.line) { continue }
+      names.extend(
+        if statement.action is :step(target, _) { paths(target) } else { names_used(statement) }
+      )
+    }
+  }
+
+  names
 }
 
 // Compares two blocks, without the blocks inside them.
@@ -76,21 +119,15 @@ fn compare_outermost(frame: Frame, ltr: Branch, rtl: Branch) -> (List<Finding>, 
   })
 
   findings.append(
-    unmatched(frame, ltr, matching.of_left, rtl.line).map(found => Finding.missing_from_rtl(found))
+    unmatched(frame, ltr, :ltr, matching.of_left, rtl.line)
+      .map(found => Finding.missing_from_rtl(found))
   )
   findings.append(
-    unmatched(frame, rtl, matching.of_right, ltr.line).map(found => Finding.missing_from_ltr(found))
+    unmatched(frame, rtl, :rtl, matching.of_right, ltr.line)
+      .map(found => Finding.missing_from_ltr(found))
   )
   findings.append(out_of_order(frame, ltr.statements, mirrored, rtl.statements, matching))
   (findings, matching)
-}
-
-fn agree_once_deferred(frame: Frame, ltr: Branch, rtl: Branch) -> Bool {
-  has_cursor(ltr.statements) and [false, true].any(either_edge => {
-    left = Branch { line: ltr.line, statements: defer_steps(ltr.statements, either_edge: false) }
-    right = Branch { line: rtl.line, statements: defer_steps(rtl.statements, either_edge) }
-    compare_outermost(frame, left, right).0.is_empty()
-  })
 }
 
 // Lists the places of the matched statements, apart from those that are to be ignored.
@@ -112,7 +149,13 @@ fn compared(ltr: [Statement], rtl: [Statement], matching: Matching) -> List<(Siz
   pairs
 }
 
-fn unmatched(frame: Frame, branch: Branch, partners: [Size?], other_line: Int) -> List<Missing> {
+fn unmatched(
+  frame: Frame,
+  branch: Branch,
+  direction: Direction,
+  partners: [Size?],
+  other_line: Int,
+) -> List<Missing> {
   // Every statement that has no counterpart is reported, unless it's to be ignored.
   claim every index, statement in branch.statements {
     if partners[index] is none and statement.mark != :ignore {
@@ -125,7 +168,7 @@ fn unmatched(frame: Frame, branch: Branch, partners: [Size?], other_line: Int) -
   var found = List<Missing>()
   for index, statement in branch.statements {
     if partners[index] is none and statement.mark != :ignore {
-      found.push(missing(frame, statement, other_line))
+      found.push(missing(frame, statement, direction, other_line))
     }
   }
 
@@ -174,9 +217,11 @@ fn judge(frame: Frame, ltr: Statement, mirrored: Action, rtl: Statement) -> Find
     result is none
   }
 
-  expected = if ltr.mark == :fixed or rtl.mark == :fixed { ltr.action } else { mirrored }
-  if is_variant(frame, expected, rtl.action) { return none }
-  mismatch = Mismatch { ltr: code(ltr), rtl: code(rtl), expected: shown(expected, ltr.action) }
+  is_fixed = ltr.mark == :fixed or rtl.mark == :fixed
+  if is_fixed and is_variant(frame, ltr.action, rtl.action) { return none }
+  if not is_fixed and fits(frame, mirrored, rtl.action, rtl.drifts) { return none }
+  expected = if is_fixed { print_action(ltr.action) } else { advice(frame, ltr, mirrored, rtl) }
+  mismatch = Mismatch { ltr: code(ltr), rtl: code(rtl), expected }
   if action_key(rtl.action) == action_key(ltr.action) {
     :not_mirrored(mismatch)
   } else {
@@ -184,9 +229,29 @@ fn judge(frame: Frame, ltr: Statement, mirrored: Action, rtl: Statement) -> Find
   }
 }
 
-fn missing(frame: Frame, found: Statement, branch_line: Int) -> Missing {
-  expected = if found.mark == :fixed { found.action } else { mirror(frame, found.action) }
-  Missing { found: code(found), branch_line, expected: shown(expected, found.action) }
+// A bare cursor that's right as it is stays, so that only the mistake beside it is mended.
+fn advice(frame: Frame, ltr: Statement, mirrored: Action, rtl: Statement) -> Text {
+  is_bare = at_far_edges(frame, rtl.action, rtl.drifts) != rtl.action
+  if is_bare and fits(frame, mirrored, mirrored, rtl.drifts)
+      or places_stepped_item(frame, mirrored, rtl.drifts) {
+    return shown(mirrored, ltr.action, [])
+  }
+
+  shown(with_drifts(mirrored, rtl.drifts), ltr.action, rtl.drifts)
+}
+
+fn missing(frame: Frame, found: Statement, direction: Direction, branch_line: Int) -> Missing {
+  mirrored = if found.mark == :fixed { found.action } else { mirror(frame, found.action) }
+  expected = match direction {
+    _ if found.drifts.is_empty() => mirrored
+    :ltr if not places_stepped_item(frame, mirrored, found.drifts) =>
+      with_drifts(mirrored, found.drifts)
+    :rtl if not places_stepped_item(frame, found.action, found.drifts) =>
+      mirror(frame, without_drifts(found.action, found.drifts))
+    else => mirrored
+  }
+
+  Missing { found: code(found), branch_line, expected: shown(expected, found.action, found.drifts) }
 }
 
 fn code(statement: Statement) -> Code {
@@ -194,8 +259,7 @@ fn code(statement: Statement) -> Code {
 }
 
 // What's its own mirror image is shown as the author wrote it.
-fn shown(expected: Action, original: Action) -> Text {
-  print_action(
-    if action_key(expected) == action_key(original) { original } else { tidy_action(expected) }
-  )
+fn shown(expected: Action, original: Action, drifts: [Drift]) -> Text {
+  if action_key(expected) == action_key(original) { return print_action(original) }
+  print_action(tidy_action(expected).map_parts(part => cursors_first(part, drifts)))
 }

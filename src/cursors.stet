@@ -1,88 +1,342 @@
-// Rewrites a block so that each variable's steps come last, as one.
+// Takes a cursor's steps out of two blocks, if they add up to mirror images.
 //
 // Left to right, a loop places an item and then steps past it. Right to left, it usually steps
-// first and places the item there. Once the steps are put off, those are plainly mirror images.
-import ./algebra { key }
-import ./frame { is_width }
-import ./order { paths }
-import ./syntax { Action, Argument, Expr, Statement }
+// first and places the item there. In between, the two cursors have drifted apart. Each statement
+// that reads the cursor is given its drift, so that it can be judged on its own.
+part spoilers
 
-// The steps that have been put off, by variable, and the paths that their amounts read.
-type Pending { amounts: Map<Text, List<Expr>> = Map(), inputs: Set<Text> = Set() }
+import ./algebra { action_key, key }
+import ./alignment { align_rest, known_pairs }
+import ./drift { at_far_edges, fits, reads, replaced, shifted }
+import ./frame { Frame, is_width }
+import ./matching { Matching }
+import ./mirror { mirror }
+import ./source { Direction }
+import ./syntax { Action, Drift, Expr, Jump, Statement, all_actions, difference }
+import ./variants { wordless_key }
 
-pub fn has_cursor(block: [Statement]) -> Bool {
-  block.any(statement => statement.action is :step(:variable(_), _))
+// The steps don't add up, or something between them spoils them.
+type Spoiled {}
+
+// The variable that's being followed. Paths and amounts are those of the right-to-left branch.
+data Cursor {
+  frame: read Frame,
+  path: Expr,
+  ltr_path: Expr,
+  inputs: Set<Expr>,  // Every part of its steps' amounts.
+  is_only_moved: Bool,
 }
 
-// An unlabeled argument doesn't say which edge of an item it is. With `either_edge`, a step back by
-// a width is left out of one.
-pub fn defer_steps(block: [Statement], either_edge: Bool) -> List<Statement> {
-  var result = List<Statement>(), pending = Pending {}
-  for statement in block {
-    if not pending.can_pass(statement) { result.append(pending.flush(statement.line)) }
-    if statement.action is :step(:variable(name), amount)
+// How things stand at a line. A drift of none means that the two cursors are level.
+data State {
+  drift: Expr? = none,
+  width: Expr? = none,      // The last one that the right-to-left cursor stepped back by.
+  at_loop: Expr? = none,    // The drift that the enclosing loop began with.
+  at_except: Expr? = none,  // The same for a `try`.
+}
+
+// A block with its steps set apart. `taken` counts those before each statement, and before its end.
+data Side { statements: List<Statement>, steps: List<Expr>, taken: List<Int> }
+
+// Returns the blocks without the steps of those `suspects` that add up, or none if none do.
+// `is_only_moved` says that nothing but their order is wrong with the blocks as they're written.
+pub fn without_steps(
+  frame: Frame,
+  ltr: [Statement],
+  rtl: [Statement],
+  suspects: Set<Text>,
+  is_only_moved: Bool,
+) -> (List<Statement>, List<Statement>)? {
+  own = steps(frame, ltr.map(statement => statement.action), rtl.map(statement => statement.action))
+  if own.is_empty() { return none }
+  amounts = steps(frame, all_actions(ltr), all_actions(rtl))
+
+  // A variable that's in another's amounts waits until that one's steps are out of the way.
+  inputs = all_parts(own.values().join([]))
+  var result: (List<Statement>, List<Statement>)? = none
+  for path in own.keys().sorted_by(path => inputs.has(path)) {
+    ltr_path = opposite_path(frame, path)
+    if not suspects.has(key(path)) and not suspects.has(key(ltr_path)) { continue }
+    cursor = Cursor { frame, path, ltr_path, inputs: all_parts(amounts[path]), is_only_moved }
+    var (left, right) = copy result else (copy ltr, copy rtl)
+
+    // An `else` doesn't run after the block that it's in, so it's compared by itself.
+    (ltr_clauses, rtl_clauses) = (take_clauses(edit left), take_clauses(edit right))
+    gain = cursor.follow_block(edit left, edit right, State {}) catch _ { continue }
+    if is_zero(gain) { result = (left + ltr_clauses, right + rtl_clauses) }
+  }
+
+  result
+}
+
+// Lists the amounts that each variable is stepped by, as the right-to-left branch would have them.
+fn steps(frame: Frame, ltr: [Action], rtl: [Action]) -> Map<Expr, List<Expr>> {
+  var amounts = Map<Expr, List<Expr>>()
+  for action in rtl + ltr.filter(action => action is :step(_, _)).map(step => mirror(frame, step)) {
+    if action is :step(path, amount) and path is :variable(_) {
+      amounts.get_or_insert(path, []).push(amount)
+    }
+  }
+
+  amounts
+}
+
+fn all_parts(amounts: [Expr]) -> Set<Expr> {
+  var parts = Set<Expr>()
+  for amount in amounts {
+    amount.walk(part => { _ = parts.add(part) })
+  }
+
+  parts
+}
+
+// What the other branch sets in place of a path.
+fn opposite_path(frame: Frame, path: Expr) -> Expr {
+  mirror(frame, :assign(path, :variable("None"))).parts()[0]
+}
+
+fn take_clauses(edit block: List<Statement>) -> List<Statement> {
+  block.split_off(block.find_where(statement => statement.flow == :clause) else block.size)
+}
+
+fn is_zero(amount: Expr) -> Bool { key(amount) == "0" }
+
+// A step that's marked stays where it is. So does one whose amount reads a cursor that has lost its
+// own steps, since nothing says any more what that amount is.
+fn Side.of(take block: List<Statement>, path: Expr) -> Side {
+  var side = Side { statements: [], steps: [], taken: [] }
+  for statement in take block {
+    if statement.action.step_of(path) is some(amount)
         and statement.mark is none
-        and not paths(amount).has(name) {
-      pending.amounts.get_or_insert(name, []).push(amount)
-      pending.inputs.extend(paths(amount))
+        and statement.drifts.is_empty()
+        and statement.also_sets.is_empty() {
+      side.steps.push(amount)
     } else {
-      action = statement.action.map_parts(part => pending.applied(part, either_edge))
-      result.push(Statement { ..statement, action })
+      side.taken.push(side.steps.size)
+      side.statements.push(statement)
     }
   }
 
-  result + pending.flush(block.last()?.line else 0)
+  side.taken.push(side.steps.size)
+  side
 }
 
-// Whether the steps can be put off until after this statement.
-fn Pending.can_pass(self, statement: Statement) -> Bool {
-  if statement.mark is not none { return false }
-  match statement.action {
-    :assign(target, _) => target is :variable(_) | :attribute(_, _)
-      and not @inputs.has(key(target))
-      and not @amounts.has(key(target))
-    :step(target, amount) =>
-      not @inputs.has(key(target)) and not paths(amount).any(path => @amounts.has(path))
-    :other(expr) => expr is :call(_, _)
-    :give(_, _) => false
+// Returns what the blocks add to the drift.
+fn Cursor.follow_block(
+  self,
+  edit ltr: List<Statement>,
+  edit rtl: List<Statement>,
+  start: State,
+) -> Expr {
+  var left = Side.of(replace(edit ltr, []), @ltr_path)
+  var right = Side.of(replace(edit rtl, []), @path)
+  matching = @align(left, right, start)
+  @check_order(left, right, matching)
+  for at, partner in matching.of_left {
+    other = partner else continue
+    if not @matters(left.statements[at], :ltr) and not @matters(right.statements[other], :rtl) {
+      continue
+    }
+
+    state = @state(start, left.steps[..left.taken[at]], right.steps[..right.taken[other]])
+    gains = @follow_pair(edit left.statements[at], edit right.statements[other], state, at)
+    if not gains.all(is_zero) { fail Spoiled {} }
+  }
+
+  @follow_singles(edit left, edit right, matching, start)
+  ltr = take left.statements
+  rtl = take right.statements
+  difference(:sum(right.steps), @image(left.steps))
+}
+
+// A statement that has no counterpart would have it right after that of the statement before it, or
+// else wherever the steps that follow there bring the cursors level.
+fn Cursor.follow_singles(
+  self,
+  edit left: Side,
+  edit right: Side,
+  matching: Matching,
+  start: State,
+) {
+  ltr_gaps = gaps(matching.of_left, matching.of_right, right)
+    .filter(gap => @matters(left.statements[gap.0], :ltr))
+  rtl_gaps = gaps(matching.of_right, matching.of_left, left)
+    .filter(gap => @matters(right.statements[gap.0], :rtl))
+  if ltr_gaps.is_empty() and rtl_gaps.is_empty() { return }
+  ltr_totals = List.filled_by(left.steps.size + 1, taken => key(@image(left.steps[..taken])))
+  rtl_totals = List.filled_by(right.steps.size + 1, taken => key(start.after(right.steps[..taken])))
+  for (at, first, last) in ltr_gaps {
+    taken = first + (rtl_totals[first..last + 1].find(ltr_totals[left.taken[at]]) else 0)
+    state = @state(start, left.steps[..left.taken[at]], right.steps[..taken])
+    @follow_single(edit left.statements[at], :ltr, state)
+  }
+
+  for (at, first, last) in rtl_gaps {
+    taken = first + (ltr_totals[first..last + 1].find(rtl_totals[right.taken[at]]) else 0)
+    state = @state(start, left.steps[..taken], right.steps[..right.taken[at]])
+    @follow_single(edit right.statements[at], :rtl, state)
   }
 }
 
-fn Pending.flush(edit self, line: Int) -> List<Statement> {
-  steps = @amounts.map((name, amounts) => {
-    Statement {
-      line,
-      action: Action.step(:variable(name), :sum(amounts)),
-      mark: none,
-      flow: :straight,
-      also_sets: [],
-      body: [],
+// Lists the statements that have no counterpart. Each comes with how many steps the other side has
+// taken after the counterpart of the statement before it, and before its next matched statement.
+fn gaps(partners: [Size?], others: [Size?], other: Side) -> List<(Int, Int, Int)> {
+  var found = List<(Int, Int, Int)>(), first = 0, next = 0
+  for at, partner in partners {
+    if partner is some(place) {
+      (first, next) = (other.taken[place], place + 1)
+      continue
     }
+
+    while next < others.size and others[next] is none { next += 1 }
+    found.push((at, first, other.taken[next]))
+  }
+
+  found
+}
+
+// What left-to-right steps come to in the right-to-left branch.
+fn Cursor.image(self, steps: [Expr]) -> Expr {
+  mirror(@frame, :step(@ltr_path, :sum(steps))).parts()[1]
+}
+
+// What the drift would be if only the right-to-left branch took some steps.
+fn State.after(self, steps: [Expr]) -> Expr { :sum([@drift else :number("0")] + steps) }
+
+fn Cursor.state(self, start: State, ltr_steps: [Expr], rtl_steps: [Expr]) -> State {
+  drift = difference(start.after(rtl_steps), @image(ltr_steps))
+  State {
+    ..start,
+    drift: if is_zero(drift) { none } else { drift },
+    width: last_width(rtl_steps, is_back: false) else start.width,
+  }
+}
+
+// Finds the last width that's subtracted in a sum.
+fn last_width(terms: [Expr], is_back: Bool) -> Expr? {
+  for term in reverse terms {
+    found = match term {
+      :sum(inner) => last_width(inner, is_back)
+      :negative(inner) => last_width([inner], not is_back)
+      else => if is_back and is_width(term) { term } else { none }
+    }
+
+    if found is not none { return found }
+  }
+
+  none
+}
+
+// Statements that read the cursor are matched first, by what they'd be if no step had been taken.
+fn Cursor.align(self, left: Side, right: Side, start: State) -> Matching {
+  mirrored = left.statements.map(statement => mirror(@frame, statement.action))
+  expected = List.filled_by(mirrored.size, at => {
+    if not @is_read_by(left.statements[at], :ltr) { return none }
+    some(shifted(mirrored[at], @path, @image(left.steps[..left.taken[at]])))
   })
 
-  self = Pending {}
-  steps
+  keys = expected.map(action => action.map(action_key))
+  wanted = Set.of(keys)
+  (actual, actual_keys) = [false, true]
+      .map(is_far => {
+        actions =
+          List.filled_by(right.statements.size, at => @before_steps(right, at, start, is_far))
+        (actions, actions.map(action => action.map(action_key)))
+      })
+      .min_by(choice => choice.1.count(text => not wanted.has(text)))
+    else panic("there are two")
+
+  var matching = known_pairs(left.statements, right.statements)
+  matching.join_by(at => keys[at], at => actual_keys[at])
+  matching.join_by(
+    at => expected[at].map(action => wordless_key(@frame, action)),
+    at => actual[at].map(action => wordless_key(@frame, action)),
+  )
+  align_rest(@frame, edit matching, left.statements, mirrored, right.statements)
+  matching
 }
 
-// Adds the pending steps wherever their variables are read.
-fn Pending.applied(self, expr: Expr, either_edge: Bool) -> Expr {
-  match expr {
-    :variable(name) if @amounts.get(name) is some(amounts) => :sum([expr] + amounts)
-    :call(callee, arguments) if either_edge => :call(
-      @applied(callee, either_edge),
-      arguments.map(argument => @applied_to_either_edge(argument)),
-    )
-    else => expr.map_parts(part => @applied(part, either_edge))
+fn Cursor.before_steps(self, right: Side, at: Int, start: State, is_far: Bool) -> Action? {
+  var action = copy right.statements[at].action
+  if not @is_read_by(right.statements[at], :rtl) { return none }
+  steps = right.steps[..right.taken[at]]
+  if is_far {
+    width = last_width(steps, is_back: false) else start.width
+    action = at_far_edges(@frame, action, [Drift { cursor: @path, amount: none, width }])
+  }
+
+  shifted(action, @path, start.after(steps))
+}
+
+// Returns what each way through a pair of statements adds to the drift.
+fn Cursor.follow_pair(
+  self,
+  edit ltr: Statement,
+  edit rtl: Statement,
+  state: State,
+  number: Int,
+) -> List<Expr> {
+  marks = [ltr.mark, rtl.mark]
+  if marks.any(mark => mark is not none) or @is_fixed(rtl) or rtl.flow == :definition {
+    @check_whole(ltr, :ltr, state)
+    @check_whole(rtl, :rtl, state)
+    if not marks.has(:ignore) { @check_unshifted(rtl, state) }
+    return []
+  }
+
+  if reads(ltr.action, @ltr_path) or reads(rtl.action, @path) {
+    (ltr.pair, rtl.pair) = (number, number)
+    rtl.drifts.push(@drift(state))
+  }
+
+  @check_line(ltr, :ltr, state)
+  @check_line(rtl, :rtl, state)
+  mirrored = mirror(@frame, ltr.action)
+  if not fits(@frame, mirrored, rtl.action, rtl.drifts) {
+    // Such as f(x), where it's plainer to say that it comes in another order.
+    has_only_moved =
+      @is_only_moved and ltr.action == rtl.action and fits(@frame, mirrored, rtl.action, [])
+    if has_only_moved { fail Spoiled {} }
+    @check_unmirrored(ltr, :ltr, state)
+    @check_unmirrored(rtl, :rtl, state)
+  }
+
+  @follow_bodies(edit ltr, edit rtl, state)
+}
+
+fn Cursor.follow_bodies(
+  self,
+  edit ltr: Statement,
+  edit rtl: Statement,
+  state: State,
+) -> List<Expr> {
+  var (ltr_clauses, rtl_clauses) = (take_clauses(edit ltr.body), take_clauses(edit rtl.body))
+  inside = match rtl.flow {
+    :catches(:to_loop) => State { ..state, at_loop: state.drift }
+    :catches(:to_except) => State { ..state, at_except: state.drift }
+    else => state
+  }
+
+  var gains: List<Expr> = [@follow_block(edit ltr.body, edit rtl.body, inside)]
+  gains.push(@follow_block(edit ltr_clauses, edit rtl_clauses, state))
+  ltr.body.append(ltr_clauses)
+  rtl.body.append(rtl_clauses)
+  gains
+}
+
+fn Cursor.follow_single(self, edit statement: Statement, direction: Direction, state: State) {
+  @check_whole(statement, direction, state)
+  if statement.mark is not none { return }
+  @check_unmirrored(statement, direction, state)
+  if statement.with_inner().any(inner => @is_step(inner, direction) and inner.mark is none) {
+    fail Spoiled {}
+  }
+
+  if @is_read_by(statement, direction) and not @is_fixed(statement) {
+    statement.drifts.push(@drift(state))
   }
 }
 
-fn Pending.applied_to_either_edge(self, argument: Argument) -> Argument {
-  if argument is Argument { label: none, value: :variable(name) }
-      and @amounts.get(name) is some(amounts)
-      and amounts.last() is some(:negative(size))
-      and is_width(size) {
-    return Argument { label: none, value: :sum([argument.value] + amounts[..amounts.size - 1]) }
-  }
-
-  Argument { label: argument.label, value: @applied(argument.value, either_edge: true) }
+fn Cursor.drift(self, state: State) -> Drift {
+  Drift { cursor: @path, amount: state.drift, width: state.width }
 }

@@ -13,6 +13,15 @@ pub fn Matching.new(left_size: Size, right_size: Size) -> Matching {
   Matching { of_left: List.filled(left_size, none), of_right: List.filled(right_size, none) }
 }
 
+pub fn Matching.pairs(self) -> List<(Size, Size)> {
+  var pairs = List<(Size, Size)>()
+  for left, partner in @of_left {
+    if partner is some(right) { pairs.push((left, right)) }
+  }
+
+  pairs
+}
+
 // Matches items that are still single and have equal keys, first with first. An item that has no
 // key is passed over.
 pub fn Matching.join_by(edit self, left_key: fn(Size) -> Text?, right_key: fn(Size) -> Text?) {

@@ -2,6 +2,8 @@
 // port.
 import ./syntax { Statement }
 
+pub type Direction = ltr | rtl
+
 // The names and strings that stand for each direction in a test, such as rtl and hebrew.
 pub data Directions { ltr: List<Text>, rtl: List<Text> }
 

@@ -196,6 +196,15 @@ pub fn Action.target(self) -> Expr? {
   if self is :assign(target, _) | :step(target, _) { target } else { none }
 }
 
+// If this adds an amount to a path, whatever the path's value, returns the amount.
+pub fn Action.step_of(self, path: Expr) -> Expr? {
+  if self is :step(target, amount) and target == path and not amount.contains(path) {
+    amount
+  } else {
+    none
+  }
+}
+
 pub fn Action.parts(self) -> List<Expr> {
   match self {
     :assign(target, value) | :step(target, value) => [target, value]
@@ -238,7 +247,14 @@ pub data Statement {
   flow: Flow,
   also_sets: List<Expr>,  // Besides its action's target, as a `for`, an `as` or a `*=` does.
   body: List<Statement>,
+  // cursors.stet fills these in when it takes a cursor's steps out of the block.
+  pair: Int? = none,  // Its counterpart has the same number.
+  drifts: List<Drift> = [],
 }
+
+// How far a right-to-left cursor is from the mirror image of the other, if at all, and the last
+// width that it stepped back by.
+pub data Drift { cursor: Expr, amount: Expr?, width: Expr? }
 
 // Lists the ways in which a statement may skip what follows it.
 pub fn Statement.jumps(self) -> List<Jump> {

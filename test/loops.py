@@ -22,7 +22,7 @@ HARMLESS = [
     ["yield tab"],
     ["tab.clock{n}_left = 1  # mirror: fixed"],
     ["tab.font{n} = 1  # mirror: ignore"],
-    ["names = [x + 1 for x in range(3)]"],
+    ["names = [x.real for x in range(3)]"],
     ["for dot in range(3):", "  if dot:", "    break"],
 ]
 SPOILERS = [

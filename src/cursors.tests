@@ -1,0 +1,142 @@
+import ./check { check }
+import ./helpers { built_in, paired, read_module }
+
+fn in_loop(start: Str, body: Str) -> Text {
+  "x = {start}\nfor tab in tabs:\n" + body.lines().map(line => "  {line}").join("\n")
+}
+
+// Compares two loops' bodies. Writes each finding as the code that it's about, and what's expected.
+fn findings(ltr: Str, rtl: Str) -> List<Text> {
+  code = paired(in_loop("0", ltr), in_loop("width", rtl)) + "logo = 1  # mirror: fixed"
+  check(read_module(code), Frozen.of(built_in)).map(finding => {
+    "{code.lines()[finding.line() - 1].trim()} => {finding.expected()}"
+  })
+}
+
+// Puts code between the steps of a row of tabs.
+fn between(ltr: Str, rtl: Str) -> List<Text> {
+  findings("tab.x = x\n{ltr}\nx += tab.width + gap", "x -= tab.width\ntab.x = x\n{rtl}\nx -= gap")
+}
+
+fn is_spoiled(found: [Text]) -> Bool { found.has("tab.x = x => tab.x = x - tab.width") }
+
+test "these don't spoil the steps that they stand between" {
+  code = each(
+    "with a as b: f()",
+    "assert tab",
+    "yield tab",
+    "if a: raise E",
+    "try:\n  if a: raise E\nexcept E: f()\nfinally: g()",
+    "while a:\n  if b: continue\n  break",
+    "match a:\n  case 1: f()",
+    "def key(x): return x",
+    "f(lambda x: x.name, [x for x in a])",
+    "gap = tab.gap",
+    "tab.margin = 3",
+    "count += 1",
+    "log(x)  # mirror: fixed",
+    "logo.x = x",
+  )
+  expect between(code, code) == []
+}
+
+test "these spoil the steps that they stand between" {
+  code = each(
+    "if a: continue",
+    "if a: break",
+    "if a: return",
+    "if a: continue  # mirror: ignore",
+    "for a in b: pass\nelse: continue",
+    "x = f()",
+    "x *= 2",
+    "a, x = f()",
+    "for x in a: pass",
+    "tab.width = 5",
+    "if a: tab.width += 5",
+    "with a as tab: pass",
+    "def late(): line.x = x",
+  )
+  expect is_spoiled(between(code, code))
+  expect is_spoiled(between("pass", code)) or code.starts_with("def")
+}
+
+test "a raise that's caught spoils them too" {
+  ltr = "try:\n  tab.x = x\n  if a: raise E\n  x += tab.width + gap\nexcept E: pass"
+  rtl = "try:\n  x -= tab.width\n  tab.x = x\n  if a: raise E\n  x -= gap\nexcept E: pass"
+  expect is_spoiled(findings(ltr, rtl))
+}
+
+test "what would spoil the steps is judged on its own where the cursors are level" {
+  (ltr, rtl) = (
+    "tab.x = x\nx += tab.width\n$\nx += gap + 1",
+    "x -= tab.width + 1\ntab.x = x + 1\nx += 1\n$\nx -= gap\nx -= 1",
+  )
+  code = each("if a: continue", "tab.width = 5", "tab = other")
+  expect findings(ltr.replace("$", code), rtl.replace("$", code)) == []
+  expect findings(ltr.replace("$", "pass"), rtl.replace("$", code)).size == 1
+  expect findings(ltr.replace("$", "x = 8"), rtl.replace("$", "x = 8"))
+    == ["x = 8 => x = width - 8"]
+}
+
+test "steps that don't add up are reported as they're written" {
+  (ltr, rtl) = each(("pass", "x -= 1"), ("if a: x += 1", "if a: x -= 2"), ("if a: x += 1", "pass"))
+  expect is_spoiled(between(ltr, rtl))
+}
+
+test "one variable's steps are added up though another's are wrong" {
+  expect between("y += 1", "y += 2") == ["y += 2 => y += 1"]
+  expect between("y += 1\ndot.y = y\ny += 2", "dot.y = y\ny += 3") == ["dot.y = y => dot.y = y + 1"]
+}
+
+test "a reader is judged by its drift at any depth, and in a header" {
+  expect between("if x > limit: f()", "if x + tab.width < width - limit: f()") == []
+  expect between("f(lambda x=x: x)", "f(lambda x=x + tab.width: x)") == []
+  expect between(
+    "if a:\n  x += 1\n  dot.x = x\nelse: line.x = x",
+    "if a:\n  dot.x = x\n  x -= 1\nelse: line.x = x",
+  )
+    == [
+      "dot.x = x => dot.x = x + tab.width - dot.width - 1",
+      "else: line.x = x => line.x = x + tab.width - line.width",
+    ]
+}
+
+test "a missing counterpart is right for the place where it's missing" {
+  expect between("line.x = x", "pass") == ["line.x = x => line.x = x + tab.width - line.width"]
+  expect between("pass", "line.x = x") == ["line.x = x => line.x = x + tab.width - line.width"]
+  expect findings(
+    "tab.x = x\nx += tab.width + gap\nline.x = x",
+    "x -= tab.width\ntab.x = x\nx -= gap",
+  ) == ["line.x = x => line.x = x - line.width"]
+}
+
+test "a bare x that's passed to a call may be either edge of the item" {
+  expect between("if a: draw(tab, x)", "if a: draw(tab, x)") == []
+  expect between("draw(x, 'left')", "draw(x, 'left')") == [`draw(x, 'left') => draw(x, "right")`]
+  expect between("draw(tab, x)", "pass") == ["draw(tab, x) => draw(tab, x)"]
+  expect between("pass", "draw(tab, x)") == ["draw(tab, x) => draw(tab, x)"]
+  expect between("mark(x)", "pass") == ["mark(x) => mark(x + tab.width)"]
+  expect findings("f(x)\nx += w\nf(x)\nx += w", "x -= w\nf(x)\nx -= w\nf(x)") == []
+  expect findings("x += w\nf(x - w)", "x -= w\nf(x)") == []
+  expect findings(
+    "a.move(x, 0)\nx += a.width + b.width",
+    "x -= a.width\nx -= b.width\na.move(x, 0)",
+  ) == ["a.move(x, 0) => a.move(x + b.width, 0)"]
+}
+
+test "a statement may not move past steps, or a change to them, that its drift leaves out" {
+  expect between("line.x = x\nif a: x += 1", "if a: x -= 1\nline.x = x + tab.width - line.width")
+    != []
+  expect findings("f(x + 1)\nx += w\nw = 1", "x -= w\nw = 1\nf(x + w - 1)") != []
+  expect findings("gap += 1\nx += gap\ngap += 1", "gap += 2\nx -= gap") != []
+  expect findings(
+    "tab.x = x\ntab.width = 5\nx += tab.width + gap",
+    "tab.width = 5\nx -= tab.width\ntab.x = x\nx -= gap",
+  ) == []
+  expect findings("if a: x += 1\nif b: x += 2\nx += 3", "x -= 3\nif b: x -= 2\nif a: x -= 1") == []
+}
+
+test "what's fixed may not move past a whole step, or a vertical one" {
+  expect findings("x += 5\nlogo.x = x", "logo.x = x\nx -= 5") == ["logo.x = x => x"]
+  expect findings("logo.y = y\ny += 3", "y += 1\nlogo.y = y\ny += 2") != []
+}

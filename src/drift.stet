@@ -1,0 +1,118 @@
+// Allows for a cursor that isn't at the mirror image of the other branch's, as it's between steps.
+import ./algebra { key }
+import ./frame { Frame }
+import ./mirror { mirror }
+import ./syntax { Action, Argument, Drift, Expr, Form, difference, negated }
+import ./variants { is_variant }
+
+// Whether `actual` is right at a line that has these drifts. Without them it would be `mirrored`.
+pub fn fits(frame: Frame, mirrored: Action, actual: Action, drifts: [Drift]) -> Bool {
+  if drifts.is_empty() { return is_variant(frame, mirrored, actual) }
+  expected = with_drifts(mirrored, drifts)
+  is_variant(frame, expected, actual)
+    or is_variant(frame, expected, at_far_edges(frame, actual, drifts))
+}
+
+// Rewrites right-to-left code for a line that has these drifts.
+pub fn with_drifts(take action: Action, drifts: [Drift]) -> Action {
+  for drift in drifts {
+    if drift.amount is some(amount) { action = shifted(action, drift.cursor, negated(amount)) }
+  }
+
+  action
+}
+
+// Undoes `with_drifts`.
+pub fn without_drifts(take action: Action, drifts: [Drift]) -> Action {
+  for drift in reverse drifts {
+    if drift.amount is some(amount) { action = shifted(action, drift.cursor, amount) }
+  }
+
+  action
+}
+
+// Adds an amount to the cursor wherever it's read.
+pub fn shifted(action: Action, cursor: Expr, amount: Expr) -> Action {
+  moved = Expr.sum([cursor, amount])
+  match action {
+    :assign(target, value) if target == cursor =>
+      :assign(copy target, difference(replaced(value, cursor, moved), amount))
+    :step(target, size) if target == cursor => :step(copy target, replaced(size, cursor, moved))
+    else => action.map_parts(part => replaced(part, cursor, moved))
+  }
+}
+
+pub fn reads(action: Action, cursor: Expr) -> Bool {
+  action.parts().any(part => part.contains(cursor))
+}
+
+// Puts a value in place of a path, except where a lambda or a comprehension has its own.
+pub fn replaced(expr: Expr, path: Expr, value: Expr) -> Expr {
+  if expr == path { return copy value }
+  if expr is :form(form) and binds(form, path) {
+    var holes = copy form.holes
+    outermost = holes.find_where(hole => hole.before == " in ")
+    for at, edit hole in holes {
+      if hole.before == "=" or at == outermost { hole.value = replaced(hole.value, path, value) }
+    }
+
+    return :form(Form { ..form, holes })
+  }
+
+  expr.map_parts(part => replaced(part, path, value))
+}
+
+fn binds(form: Form, path: Expr) -> Bool {
+  if form.holes is [first, ..] and first.before.starts_with("lambda") {
+    form.holes[..form.holes.size - 1].any(hole => hole.value == path and hole.before != "=")
+  } else {
+    form.holes.any(hole => hole.before.ends_with(" for ") and hole.value.contains(path))
+  }
+}
+
+// An unlabeled argument doesn't say which edge of an item it is. So after a step back by a width, a
+// bare cursor may stand for where it was before that.
+pub fn at_far_edges(frame: Frame, take action: Action, drifts: [Drift]) -> Action {
+  for drift in drifts {
+    if drift.width is some(width) {
+      action = action.map_parts(part => at_far_edge(frame, part, drift.cursor, width))
+    }
+  }
+
+  action
+}
+
+fn at_far_edge(frame: Frame, expr: Expr, cursor: Expr, width: Expr) -> Expr {
+  rest = expr.map_parts(part => at_far_edge(frame, part, cursor, width))
+  :call(callee, arguments) = rest else return rest
+  bare = Argument { label: none, value: copy cursor }
+  if not arguments.has(bare) { return rest }
+
+  // Where mirroring takes a width off, as in icon.move(x, y), the edge is known after all.
+  :other(:call(_, images)) = mirror(frame, :other(expr)) else panic("a call is mirrored to a call")
+  image = mirror(frame, :other(copy cursor)).parts()[0]
+  :call(callee, List.filled_by(arguments.size, at => {
+    is_open = arguments[at] == bare and key(images[at].value) == key(image)
+    if is_open {
+      Argument { label: none, value: :sum([copy cursor, copy width]) }
+    } else {
+      arguments[at]
+    }
+  }))
+}
+
+// Whether right-to-left code is best left with its bare cursor, since that's right as it is, and
+// seems to place the item that was stepped over.
+pub fn places_stepped_item(frame: Frame, action: Action, drifts: [Drift]) -> Bool {
+  drifts.any(drift => drift.width is some(width) and reads(action, width.owner() else width))
+    and fits(frame, action, action, drifts)
+}
+
+// Writes each sum with its cursor first, as people do.
+pub fn cursors_first(expr: Expr, drifts: [Drift]) -> Expr {
+  rest = expr.map_parts(part => cursors_first(part, drifts))
+  :sum(terms) = rest else return rest
+  :sum(terms.sorted_by(term => {
+    not drifts.any(drift => drift.amount is not none and key(term) == key(drift.cursor))
+  }))
+}
