@@ -48,7 +48,8 @@ Comparing:
 
 Steps:
 - A variable's steps may be split or moved, whatever stands between them, as long as they add up to mirror images. Every other statement is judged on its own, by the value that the variable has there.
-- They're spoiled by a jump that skips a step in just one branch. So they are by a statement that sets the variable, or changes the amount of a step that just one branch has taken. Steps that are spoiled, or that don't add up, are compared as they're written.
+- A step may move into a `with`, or into the arms of an `if` that both branches have.
+- Steps are spoiled by a jump that skips a step in just one branch. So they are by a statement that sets the variable without allowing for them, or changes the amount of a step that just one branch has taken. Steps that are spoiled, or that don't add up, are compared as they're written.
 - After a step back by a width, a bare `x` that's passed to a call may be either edge of the item, unless the call's name says which.
 - A missing counterpart is shown for the place right after that of the statement before it. If the steps that follow there bring the branches level, it's shown for where they do.
 - If nothing but its order is wrong with a block, a statement that needs no mirroring, such as `f(x)` or a fixed one, is reported as coming in another order. Otherwise a fixed statement that reads `x` is the same in both branches, even between the steps.

@@ -14,10 +14,7 @@ pub fn align(frame: Frame, ltr: [Statement], mirrored: [Action], rtl: [Statement
 // Matches the statements that were matched while a cursor was followed.
 pub fn known_pairs(ltr: [Statement], rtl: [Statement]) -> Matching {
   var matching = Matching(ltr.size, rtl.size)
-  matching.join_by(
-    at => ltr[at].pair.map(number => "{number}"),
-    at => rtl[at].pair.map(number => "{number}"),
-  )
+  matching.join_by(at => ltr[at].pair, at => rtl[at].pair)
   matching
 }
 

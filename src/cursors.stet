@@ -18,6 +18,8 @@ import ./variants { wordless_key }
 // The steps don't add up, or something between them spoils them.
 type Spoiled {}
 
+const zero = Expr.number("0")
+
 // The variable that's being followed. Paths and amounts are those of the right-to-left branch.
 data Cursor {
   frame: read Frame,
@@ -36,7 +38,12 @@ data State {
 }
 
 // A block with its steps set apart. `taken` counts those before each statement, and before its end.
-data Side { statements: List<Statement>, steps: List<Expr>, taken: List<Int> }
+data Side {
+  statements: List<Statement>,
+  steps: List<Expr>,
+  taken: List<Int>,
+  stepping: Set<Int> = Set(),  // The statements whose bodies count as the step that comes next.
+}
 
 // Returns the blocks without the steps of those `suspects` that add up, or none if none do.
 // `is_only_moved` says that nothing but their order is wrong with the blocks as they're written.
@@ -63,7 +70,7 @@ pub fn without_steps(
     // An `else` doesn't run after the block that it's in, so it's compared by itself.
     (ltr_clauses, rtl_clauses) = (take_clauses(edit left), take_clauses(edit right))
     gain = cursor.follow_block(edit left, edit right, State {}) catch _ { continue }
-    if is_zero(gain) { result = (left + ltr_clauses, right + rtl_clauses) }
+    if is_zero(gain else zero) { result = (left + ltr_clauses, right + rtl_clauses) }
   }
 
   result
@@ -121,32 +128,42 @@ fn Side.of(take block: List<Statement>, path: Expr) -> Side {
   side
 }
 
-// Returns what the blocks add to the drift.
+fn Side.add_step_in(edit self, at: Int, amount: Expr) {
+  @steps.insert(@taken[at], amount)
+  for edit count in @taken[at + 1..] { count += 1 }
+  _ = @stepping.add(at)
+}
+
+// Returns what the blocks add to the drift, or none if they always jump.
 fn Cursor.follow_block(
   self,
   edit ltr: List<Statement>,
   edit rtl: List<Statement>,
   start: State,
-) -> Expr {
+) -> Expr? {
   var left = Side.of(replace(edit ltr, []), @ltr_path)
   var right = Side.of(replace(edit rtl, []), @path)
   matching = @align(left, right, start)
   @check_order(left, right, matching)
-  for at, partner in matching.of_left {
-    other = partner else continue
+  var has_jumped = false
+  for (at, other) in matching.pairs() {
     if not @matters(left.statements[at], :ltr) and not @matters(right.statements[other], :rtl) {
       continue
     }
 
     state = @state(start, left.steps[..left.taken[at]], right.steps[..right.taken[other]])
-    gains = @follow_pair(edit left.statements[at], edit right.statements[other], state, at)
-    if not gains.all(is_zero) { fail Spoiled {} }
+    match @follow_pair(edit left.statements[at], edit right.statements[other], state, at) {
+      none => has_jumped = true
+      some(gain) if is_zero(gain) => {}
+      _ if right.statements[other].flow == :clause and right.statements.size > 1 => fail Spoiled {}
+      some(gain) => right.add_step_in(other, gain)
+    }
   }
 
   @follow_singles(edit left, edit right, matching, start)
   ltr = take left.statements
   rtl = take right.statements
-  difference(:sum(right.steps), @image(left.steps))
+  if has_jumped { none } else { difference(:sum(right.steps), @image(left.steps)) }
 }
 
 // A statement that has no counterpart would have it right after that of the statement before it, or
@@ -184,7 +201,8 @@ fn gaps(partners: [Size?], others: [Size?], other: Side) -> List<(Int, Int, Int)
   var found = List<(Int, Int, Int)>(), first = 0, next = 0
   for at, partner in partners {
     if partner is some(place) {
-      (first, next) = (other.taken[place], place + 1)
+      first = other.taken[place] + (if other.stepping.has(place) { 1 } else { 0 })
+      next = place + 1
       continue
     }
 
@@ -201,7 +219,7 @@ fn Cursor.image(self, steps: [Expr]) -> Expr {
 }
 
 // What the drift would be if only the right-to-left branch took some steps.
-fn State.after(self, steps: [Expr]) -> Expr { :sum([@drift else :number("0")] + steps) }
+fn State.after(self, steps: [Expr]) -> Expr { :sum([@drift else zero] + steps) }
 
 fn Cursor.state(self, start: State, ltr_steps: [Expr], rtl_steps: [Expr]) -> State {
   drift = difference(start.after(rtl_steps), @image(ltr_steps))
@@ -268,48 +286,51 @@ fn Cursor.before_steps(self, right: Side, at: Int, start: State, is_far: Bool) -
   shifted(action, @path, start.after(steps))
 }
 
-// Returns what each way through a pair of statements adds to the drift.
+// Returns what a pair of statements adds to the drift, or none if they always jump.
 fn Cursor.follow_pair(
   self,
   edit ltr: Statement,
   edit rtl: Statement,
   state: State,
   number: Int,
-) -> List<Expr> {
+) -> Expr? {
   marks = [ltr.mark, rtl.mark]
   if marks.any(mark => mark is not none) or @is_fixed(rtl) or rtl.flow == :definition {
     @check_whole(ltr, :ltr, state)
     @check_whole(rtl, :rtl, state)
     if not marks.has(:ignore) { @check_unshifted(rtl, state) }
-    return []
+    return zero
   }
 
   if reads(ltr.action, @ltr_path) or reads(rtl.action, @path) {
-    (ltr.pair, rtl.pair) = (number, number)
+    name = "{key(@path)} {number}"
+    (ltr.pair, rtl.pair) = (name, name)
     rtl.drifts.push(@drift(state))
   }
 
-  @check_line(ltr, :ltr, state)
-  @check_line(rtl, :rtl, state)
   mirrored = mirror(@frame, ltr.action)
-  if not fits(@frame, mirrored, rtl.action, rtl.drifts) {
+  is_right = fits(@frame, mirrored, rtl.action, rtl.drifts)
+
+  // Setting the cursor spoils nothing if the new value allows for the drift.
+  keeps_drift = is_right and rtl.action.target() == @path and rtl.also_sets.is_empty()
+  if not keeps_drift {
+    @check_line(ltr, :ltr, state)
+    @check_line(rtl, :rtl, state)
+  }
+
+  if not is_right {
     // Such as f(x), where it's plainer to say that it comes in another order.
-    has_only_moved =
-      @is_only_moved and ltr.action == rtl.action and fits(@frame, mirrored, rtl.action, [])
-    if has_only_moved { fail Spoiled {} }
+    is_copy = ltr.action == rtl.action and fits(@frame, mirrored, rtl.action, [])
+    if is_copy and @is_only_moved and state.drift is not none { fail Spoiled {} }
     @check_unmirrored(ltr, :ltr, state)
     @check_unmirrored(rtl, :rtl, state)
   }
 
-  @follow_bodies(edit ltr, edit rtl, state)
+  if rtl.flow is :jump(_) { none } else { @follow_bodies(edit ltr, edit rtl, state) }
 }
 
-fn Cursor.follow_bodies(
-  self,
-  edit ltr: Statement,
-  edit rtl: Statement,
-  state: State,
-) -> List<Expr> {
+// Every way through the statements has to add the same to the drift.
+fn Cursor.follow_bodies(self, edit ltr: Statement, edit rtl: Statement, state: State) -> Expr? {
   var (ltr_clauses, rtl_clauses) = (take_clauses(edit ltr.body), take_clauses(edit rtl.body))
   inside = match rtl.flow {
     :catches(:to_loop) => State { ..state, at_loop: state.drift }
@@ -317,11 +338,19 @@ fn Cursor.follow_bodies(
     else => state
   }
 
-  var gains: List<Expr> = [@follow_block(edit ltr.body, edit rtl.body, inside)]
-  gains.push(@follow_block(edit ltr_clauses, edit rtl_clauses, state))
+  main = @follow_block(edit ltr.body, edit rtl.body, inside)
+  otherwise = @follow_block(edit ltr_clauses, edit rtl_clauses, state)
+  ways: List<Expr?> = match rtl.flow {
+    :straight | :clause if rtl_clauses.is_empty() => [main]
+    :choice => [main, otherwise]
+    else => [main, otherwise, zero]
+  }
+
   ltr.body.append(ltr_clauses)
   rtl.body.append(rtl_clauses)
-  gains
+  gains = ways.filter_map(gain => gain)
+  if Set.of(gains.map(key)).size > 1 { fail Spoiled {} }
+  gains.first()
 }
 
 fn Cursor.follow_single(self, edit statement: Statement, direction: Direction, state: State) {

@@ -140,3 +140,44 @@ test "what's fixed may not move past a whole step, or a vertical one" {
   expect findings("x += 5\nlogo.x = x", "logo.x = x\nx -= 5") == ["logo.x = x => x"]
   expect findings("logo.y = y\ny += 3", "y += 1\nlogo.y = y\ny += 2") != []
 }
+
+test "two cursors keep their own readers apart" {
+  ltr = "y += 1\nline.x = x\ny += 2\nx += 1\nline.x = x + 5\nx += 2\ndot.y = y\ndot.y = y + 1"
+  rtl = "y += 3\ndot.y = y\nx -= 3\nline.x = x + 3 - line.width\nline.x = x - 3 - line.width\ndot.y = y + 1"
+  expect findings(ltr, rtl) == []
+}
+
+test "steps may move into the arms of a statement, and a new value may allow for them" {
+  (ltr, rtl) = each(
+    (
+      "if a: x += tab.width + 2\nelif b: x += tab.width + 1\nelse: x += tab.width",
+      "if a: x -= 2\nelif b: x -= 1\nelse: pass",
+    ),
+    ("with a:\n  x += tab.width\nline.x = x", "with a: pass\nline.x = x - line.width"),
+    ("if a: continue\nx += tab.width", "if a:\n  x += tab.width\n  continue"),
+    ("if a:\n  x += tab.width\n  break\nx += tab.width", "if a: break"),
+    ("if a: x += tab.width\nelse: return", "if a: pass\nelse:\n  x += tab.width\n  return"),
+    ("if a: x = 0\nx += tab.width", "if a: x = width - tab.width"),
+  )
+  expect findings("tab.x = x\n{ltr}", "x -= tab.width\ntab.x = x\n{rtl}") == []
+}
+
+test "they have to add up on every way through it" {
+  (ltr, rtl) = each(
+    ("if a: x += tab.width", "if a: pass"),
+    ("if a: x += tab.width\nelse: x += 1", "if a: pass\nelse: x -= 1"),
+    ("for a in b: x += tab.width", "for a in b: pass"),
+    ("try: x += tab.width\nexcept E: pass", "try: pass\nexcept E: pass"),
+    (
+      "match a:\n  case 1: x += 1\n  case 2: x -= 1\nx += tab.width",
+      "match a:\n  case 1: pass\n  case 2: pass",
+    ),
+    ("if a: x = 0\nx += tab.width", "if a: x = width"),
+  )
+  expect is_spoiled(findings("tab.x = x\n{ltr}", "x -= tab.width\ntab.x = x\n{rtl}"))
+}
+
+test "a counterpart that's missing after such a statement allows for its steps" {
+  expect findings("with a: x += 1\nline.x = x\nf()\nx += 2", "with a: x -= 3\nf()\nx -= 1\nx += 1")
+    == ["line.x = x => line.x = x + 2 - line.width"]
+}

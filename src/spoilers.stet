@@ -43,7 +43,6 @@ fn check_jump(jump: Jump, state: State) {
     :to_caller => none
   }
 
-  zero = Expr.number("0")
   if key(state.drift else zero) != key(needed else zero) { fail Spoiled {} }
 }
 

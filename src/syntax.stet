@@ -248,7 +248,7 @@ pub data Statement {
   also_sets: List<Expr>,  // Besides its action's target, as a `for`, an `as` or a `*=` does.
   body: List<Statement>,
   // cursors.stet fills these in when it takes a cursor's steps out of the block.
-  pair: Int? = none,  // Its counterpart has the same number.
+  pair: Text? = none,  // Its counterpart has the same, and no other statement beside them does.
   drifts: List<Drift> = [],
 }
 

@@ -70,11 +70,15 @@ class Maker:
             return rng.choice([(same, same)] * 4 + [(["x = 9"], ["x = width - 9"]), (["x += 1"], ["x -= 2"])])
         if draw < 0.3 and depth < 2:
             header = rng.choice(HEADERS).format(n=n)
+            arms = [header, "else:"] if header[0] != "w" and rng.random() < 0.4 else [header]
+            # Where just one arm runs, one branch may have a step in each that the other has after them.
+            has_one_way = header[0] == "w" or header[0] == "i" and len(arms) == 2
+            moved = [f"x += {rng.choice(AMOUNTS)}"] if has_one_way and rng.random() < 0.4 else []
             ltr, rtl = [], []
-            for line in [header, "else:"] if header[0] != "w" and rng.random() < 0.4 else [header]:
+            for line in arms:
                 left, right = self.block(depth + 1, back)
-                ltr, rtl = ltr + [line] + indented(left), rtl + [line] + indented(right)
-            return ltr, rtl
+                ltr, rtl = ltr + [line] + indented(left + moved), rtl + [line] + indented(right)
+            return ltr, rtl + [line.replace("+=", "-=") for line in moved]
         if draw < 0.5:
             same = [line.format(n=n) for line in rng.choice(HARMLESS)]
             return same, same
