@@ -85,7 +85,11 @@ fn suspects(findings: [Finding], ltr: [Statement], rtl: [Statement]) -> Set<Text
     for statement in block {
       if not lines.has(statement.line) { continue }
       names.extend(
-        if statement.action is :step(target, _) { paths(target) } else { names_used(statement) }
+        if statement.action.as_step() is some((target, _)) {
+          paths(target)
+        } else {
+          names_used(statement)
+        }
       )
     }
   }

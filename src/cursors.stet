@@ -79,10 +79,11 @@ pub fn without_steps(
 // Lists the amounts that each variable is stepped by, as the right-to-left branch would have them.
 fn steps(frame: Frame, ltr: [Action], rtl: [Action]) -> Map<Expr, List<Expr>> {
   var amounts = Map<Expr, List<Expr>>()
-  for action in rtl + ltr.filter(action => action is :step(_, _)).map(step => mirror(frame, step)) {
-    if action is :step(path, amount) and path is :variable(_) {
-      amounts.get_or_insert(path, []).push(amount)
-    }
+  images = ltr
+    .filter_map(action => action.as_step())
+    .map(((path, amount)) => mirror(frame, :step(path, amount)))
+  for (path, amount) in (rtl + images).filter_map(action => action.as_step()) {
+    if path.last_name() is not none { amounts.get_or_insert(path, []).push(amount) }
   }
 
   amounts

@@ -181,3 +181,22 @@ test "a counterpart that's missing after such a statement allows for its steps" 
   expect findings("with a: x += 1\nline.x = x\nf()\nx += 2", "with a: x -= 3\nf()\nx -= 1\nx += 1")
     == ["line.x = x => line.x = x + 2 - line.width"]
 }
+
+test "a step may be written as an assignment" {
+  expect findings(
+    "tab.x = x\nx = x + tab.width + gap",
+    "x = x - tab.width\ntab.x = x\nx = -gap + x",
+  ) == []
+  expect findings("if a: break\nx = x + 1", "x = x - 1\nif a: break") == ["if a: break => x"]
+
+  // Here tab.x gets the value from before the step.
+  expect findings("tab.x = x\nx += tab.width", "x, tab.x = x - tab.width, x") != []
+}
+
+test "a cursor may belong to an object, unless that's handed over between its steps" {
+  ltr = "tab.x = self.pen_x\n$\nself.pen_x += tab.width + gap"
+  rtl = "self.pen_x -= tab.width\ntab.x = self.pen_x\n$\nself.pen_x -= gap"
+  expect findings(ltr.replace("$", "f(self.font)"), rtl.replace("$", "f(self.font)")) == []
+  code = each("self.draw()", "draw(self)", "self = other")
+  expect findings(ltr.replace("$", code), rtl.replace("$", code)) != []
+}

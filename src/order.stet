@@ -39,7 +39,7 @@ pub fn passed_by_steps(
       if (other_turn < turn) == (other < place) { continue }
       own = statements[other].also_sets  // Such as a loop's variable, which it sets afresh.
       for inner in statements[other].with_inner() {
-        if inner.action is :step(target, amount)
+        if inner.action.as_step() is some((target, amount))
             and (can_skip or changed.any(path => amount.contains(path) and not own.has(path)))
             and counts(other) {
           found.push(Misplaced { place, name: key(target) })

@@ -28,12 +28,12 @@ fn Cursor.check_order(self, left: Side, right: Side, matching: Matching) {
 // Fails if a statement, without its body, skips or spoils a step that just one branch has taken.
 fn Cursor.check_line(self, statement: Statement, direction: Direction, state: State) {
   if statement.flow is :jump(jump) { check_jump(jump, state) }
-  @check_sets(statement, direction, state)
+  @check_effects(statement, direction, state)
 }
 
 fn Cursor.check_whole(self, statement: Statement, direction: Direction, state: State) {
   for jump in statement.jumps() { check_jump(jump, state) }
-  for inner in statement.with_inner() { @check_sets(inner, direction, state) }
+  for inner in statement.with_inner() { @check_effects(inner, direction, state) }
 }
 
 fn check_jump(jump: Jump, state: State) {
@@ -46,8 +46,9 @@ fn check_jump(jump: Jump, state: State) {
   if key(state.drift else zero) != key(needed else zero) { fail Spoiled {} }
 }
 
-fn Cursor.check_sets(self, statement: Statement, direction: Direction, state: State) {
+fn Cursor.check_effects(self, statement: Statement, direction: Direction, state: State) {
   drift = state.drift else return
+  if @hands_over(statement, direction) { fail Spoiled {} }
   for path in @sets(statement, direction) {
     changes_drift = @inputs.has(path) and key(replaced(drift, path, :variable("#"))) != key(drift)
     if changes_drift or @path.contains(path) { fail Spoiled {} }
@@ -57,7 +58,7 @@ fn Cursor.check_sets(self, statement: Statement, direction: Direction, state: St
 // Where one variable is the amount of another's steps, as gap is of x's, a step of either that
 // doesn't mirror its counterpart spoils those of the other.
 fn Cursor.check_unmirrored(self, statement: Statement, direction: Direction, state: State) {
-  if statement.action is not :step(_, _) { return }
+  if statement.action.as_step() is none { return }
   sets_amount = @sets(statement, direction).any(path => @inputs.has(path))
   is_amount = not @flips() and state.drift is not none and @uses(statement, direction)
   if sets_amount or is_amount { fail Spoiled {} }
@@ -105,6 +106,21 @@ fn Cursor.uses(self, statement: Statement, direction: Direction) -> Bool {
   all_actions([statement]).any(action => reads(action, path) and action.step_of(path) is none)
 }
 
+// Whether a statement uses the whole of what the cursor belongs to, as draw(pen) does with pen.x.
+fn Cursor.hands_over(self, statement: Statement, direction: Direction) -> Bool {
+  owner = @path_in(direction).owner() else return false
+  statement.action.parts().any(part => uses_whole(part, owner))
+}
+
+fn uses_whole(expr: Expr, owner: Expr) -> Bool {
+  match expr {
+    _ if expr == owner => true
+    :call(:attribute(receiver, _), _) if receiver == owner => true
+    :attribute(inner, _) | :entry(inner, _) if inner == owner => false
+    else => expr.parts().any(part => uses_whole(part, owner))
+  }
+}
+
 // Lists what a statement sets, without its body. The cursor's own steps add up in any order.
 fn Cursor.sets(self, statement: Statement, direction: Direction) -> List<Expr> {
   var paths = copy statement.also_sets
@@ -120,7 +136,8 @@ fn Cursor.is_sensitive(self, statement: Statement, direction: Direction) -> Bool
   not statement.jumps().is_empty()
     or @uses(statement, direction)
     or statement.with_inner().any(inner => {
-      @sets(inner, direction).any(path => @inputs.has(path) or @path.contains(path))
+      @hands_over(inner, direction)
+        or @sets(inner, direction).any(path => @inputs.has(path) or @path.contains(path))
     })
 }
 

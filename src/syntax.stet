@@ -196,13 +196,21 @@ pub fn Action.target(self) -> Expr? {
   if self is :assign(target, _) | :step(target, _) { target } else { none }
 }
 
+// If this adds an amount to its target, as `x += 1` and `x = x + 1` do, returns the two.
+pub fn Action.as_step(self) -> (Expr, Expr)? {
+  match self {
+    :step(target, amount) => (target, amount)
+    :assign(target, :sum(terms)) if terms.find(target) is some(at) =>
+      (target, Expr.sum(copy terms[..at] + terms[at + 1..]))
+    else => none
+  }
+}
+
 // If this adds an amount to a path, whatever the path's value, returns the amount.
 pub fn Action.step_of(self, path: Expr) -> Expr? {
-  if self is :step(target, amount) and target == path and not amount.contains(path) {
-    amount
-  } else {
-    none
-  }
+  if @target() != path { return none }
+  (_, amount) = try @as_step()
+  if amount.contains(path) { none } else { amount }
 }
 
 pub fn Action.parts(self) -> List<Expr> {

@@ -101,7 +101,7 @@ class Maker:
 def steps(sign, amounts):
     if amounts and rng.random() < 0.5:
         amounts = [" + ".join(amounts)]
-    return [f"x {sign}= {amount}" for amount in amounts]
+    return [rng.choice([f"x {sign}= {amount}"] * 3 + [f"x = x {sign} ({amount})"]) for amount in amounts]
 
 
 def indented(lines):
