@@ -109,12 +109,35 @@ fn take_clauses(edit block: List<Statement>) -> List<Statement> {
 
 fn is_zero(amount: Expr) -> Bool { key(amount) == "0" }
 
-// A step that's marked stays where it is. So does one whose amount reads a cursor that has lost its
-// own steps, since nothing says any more what that amount is.
-fn Side.of(take block: List<Statement>, path: Expr) -> Side {
+// Just one branch needs to mark a step. Its counterpart is the one that keeps the rest from adding
+// up.
+fn Cursor.sides(self, ltr: [Statement], rtl: [Statement]) -> (Side, Side) {
+  (left, right) = (Side.of(ltr, @ltr_path), Side.of(rtl, @path))
+  var choices = List<(Int?, Int?)>()
+  if @has_marked_step(rtl, :rtl) {
+    for at in 0..ltr.size { choices.push((at, none)) }
+  }
+
+  if @has_marked_step(ltr, :ltr) {
+    for at in 0..rtl.size { choices.push((none, at)) }
+  }
+
+  if choices.is_empty() or is_zero(@gain(left, right)) { return (left, right) }
+  for (ltr_kept, rtl_kept) in choices {
+    sides = (Side.of(ltr, @ltr_path, ltr_kept), Side.of(rtl, @path, rtl_kept))
+    if is_zero(@gain(sides.0, sides.1)) { return sides }
+  }
+
+  (left, right)
+}
+
+// A step that's marked stays where it is, and so does the one at `kept`. So does one whose amount
+// reads a cursor that has lost its own steps, since nothing says any more what that amount is.
+fn Side.of(block: [Statement], path: Expr, kept: Int? = none) -> Side {
   var side = Side { statements: [], steps: [], taken: [] }
-  for statement in take block {
+  for at, statement in block {
     if statement.action.step_of(path) is some(amount)
+        and at != kept
         and statement.mark is none
         and statement.drifts.is_empty()
         and statement.also_sets.is_empty() {
@@ -142,8 +165,7 @@ fn Cursor.follow_block(
   edit rtl: List<Statement>,
   start: State,
 ) -> Expr? {
-  var left = Side.of(replace(edit ltr, []), @ltr_path)
-  var right = Side.of(replace(edit rtl, []), @path)
+  var (left, right) = @sides(ltr, rtl)
   matching = @align(left, right, start)
   @check_order(left, right, matching)
   var has_jumped = false
@@ -162,9 +184,10 @@ fn Cursor.follow_block(
   }
 
   @follow_singles(edit left, edit right, matching, start)
+  gain = @gain(left, right)
   ltr = take left.statements
   rtl = take right.statements
-  if has_jumped { none } else { difference(:sum(right.steps), @image(left.steps)) }
+  if has_jumped { none } else { gain }
 }
 
 // A statement that has no counterpart would have it right after that of the statement before it, or
@@ -217,6 +240,10 @@ fn gaps(partners: [Size?], others: [Size?], other: Side) -> List<(Int, Int, Int)
 // What left-to-right steps come to in the right-to-left branch.
 fn Cursor.image(self, steps: [Expr]) -> Expr {
   mirror(@frame, :step(@ltr_path, :sum(steps))).parts()[1]
+}
+
+fn Cursor.gain(self, left: Side, right: Side) -> Expr {
+  difference(:sum(right.steps), @image(left.steps))
 }
 
 // What the drift would be if only the right-to-left branch took some steps.

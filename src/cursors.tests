@@ -200,3 +200,16 @@ test "a cursor may belong to an object, unless that's handed over between its st
   code = each("self.draw()", "draw(self)", "self = other")
   expect findings(ltr.replace("$", code), rtl.replace("$", code)) != []
 }
+
+test "a step that either branch marks is left out of the sum, with its counterpart" {
+  (ltr, rtl) = each(
+    ("pass", "x -= 1  # mirror: ignore"),
+    ("x += 1", "x -= 2  # mirror: ignore"),
+    ("x += 1  # mirror: fixed", "x += 1"),
+    ("x += 1  # mirror: fixed", "x += 1  # mirror: fixed"),
+    ("if a: x += 1", "if a:\n  x += 1  # mirror: fixed"),
+    ("if a: x += 1", "if a: x -= 2  # mirror: ignore"),
+  )
+  expect between(ltr, rtl) == []
+  expect between("x += 1  # mirror: fixed", "x -= 1") == ["x -= 1 => x += 1"]
+}

@@ -92,6 +92,10 @@ fn Cursor.is_step(self, statement: Statement, direction: Direction) -> Bool {
   statement.action.step_of(@path_in(direction)) is not none
 }
 
+fn Cursor.has_marked_step(self, block: [Statement], direction: Direction) -> Bool {
+  block.any(statement => statement.mark is not none and @is_step(statement, direction))
+}
+
 fn Cursor.has_inner_steps(self, statement: Statement, direction: Direction) -> Bool {
   statement.with_inner()[1..].any(inner => @is_step(inner, direction))
 }
