@@ -13,7 +13,7 @@ import ./matching { Matching }
 import ./mirror { mirror }
 import ./source { Direction }
 import ./syntax { Action, Drift, Expr, Jump, Statement, all_actions, difference }
-import ./variants { wordless_key }
+import ./variants { with_vertical_items_swapped, wordless_key }
 
 // The steps don't add up, or something between them spoils them.
 type Spoiled {}
@@ -27,6 +27,7 @@ data Cursor {
   ltr_path: Expr,
   inputs: Set<Expr>,  // Every part of its steps' amounts.
   is_only_moved: Bool,
+  swaps_items: Bool = false,  // Whether left_y goes with right_y, as a vertical position may.
 }
 
 // How things stand at a line. A drift of none means that the two cursors are level.
@@ -62,18 +63,40 @@ pub fn without_steps(
   inputs = all_parts(own.values().join([]))
   var result: (List<Statement>, List<Statement>)? = none
   for path in own.keys().sorted_by(path => inputs.has(path)) {
-    ltr_path = opposite_path(frame, path)
-    if not suspects.has(key(path)) and not suspects.has(key(ltr_path)) { continue }
-    cursor = Cursor { frame, path, ltr_path, inputs: all_parts(amounts[path]), is_only_moved }
-    var (left, right) = copy result else (copy ltr, copy rtl)
+    for swaps_items in [false, true] {
+      var cursor = Cursor {
+        frame,
+        path,
+        ltr_path: path,
+        inputs: all_parts(amounts[path]),
+        is_only_moved,
+        swaps_items,
+      }
 
-    // An `else` doesn't run after the block that it's in, so it's compared by itself.
-    (ltr_clauses, rtl_clauses) = (take_clauses(edit left), take_clauses(edit right))
-    gain = cursor.follow_block(edit left, edit right, State {}) catch _ { continue }
-    if is_zero(gain else zero) { result = (left + ltr_clauses, right + rtl_clauses) }
+      cursor.ltr_path = cursor.opposite(path)
+      if not suspects.has(key(path)) and not suspects.has(key(cursor.ltr_path)) { break }
+      (left, right) = copy result else (copy ltr, copy rtl)
+      if cursor.follow(left, right) is some(rest) {
+        result = rest
+        break
+      }
+
+      if frame.role_of_target(path) != :vertical { break }
+    }
   }
 
   result
+}
+
+fn Cursor.follow(
+  self,
+  take ltr: List<Statement>,
+  take rtl: List<Statement>,
+) -> (List<Statement>, List<Statement>)? {
+  // An `else` doesn't run after the block that it's in, so it's compared by itself.
+  (ltr_clauses, rtl_clauses) = (take_clauses(edit ltr), take_clauses(edit rtl))
+  gain = @follow_block(edit ltr, edit rtl, State {}) catch _ { return none }
+  if is_zero(gain else zero) { (ltr + ltr_clauses, rtl + rtl_clauses) } else { none }
 }
 
 // Lists the amounts that each variable is stepped by, as the right-to-left branch would have them.
@@ -99,8 +122,13 @@ fn all_parts(amounts: [Expr]) -> Set<Expr> {
 }
 
 // What the other branch sets in place of a path.
-fn opposite_path(frame: Frame, path: Expr) -> Expr {
-  mirror(frame, :assign(path, :variable("None"))).parts()[0]
+fn Cursor.opposite(self, path: Expr) -> Expr {
+  @mirrored(:assign(path, :variable("None"))).parts()[0]
+}
+
+fn Cursor.mirrored(self, action: Action) -> Action {
+  image = mirror(@frame, action)
+  if @swaps_items { with_vertical_items_swapped(@frame, image) } else { image }
 }
 
 fn take_clauses(edit block: List<Statement>) -> List<Statement> {
@@ -238,9 +266,7 @@ fn gaps(partners: [Size?], others: [Size?], other: Side) -> List<(Int, Int, Int)
 }
 
 // What left-to-right steps come to in the right-to-left branch.
-fn Cursor.image(self, steps: [Expr]) -> Expr {
-  mirror(@frame, :step(@ltr_path, :sum(steps))).parts()[1]
-}
+fn Cursor.image(self, steps: [Expr]) -> Expr { @mirrored(:step(@ltr_path, :sum(steps))).parts()[1] }
 
 fn Cursor.gain(self, left: Side, right: Side) -> Expr {
   difference(:sum(right.steps), @image(left.steps))
@@ -395,5 +421,7 @@ fn Cursor.follow_single(self, edit statement: Statement, direction: Direction, s
 }
 
 fn Cursor.drift(self, state: State) -> Drift {
+  // What's expected is written with the left-to-right name, so a drift couldn't be put into it.
+  if @swaps_items and @path != @ltr_path and state.drift is not none { fail Spoiled {} }
   Drift { cursor: @path, amount: state.drift, width: state.width }
 }

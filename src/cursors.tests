@@ -213,3 +213,12 @@ test "a step that either branch marks is left out of the sum, with its counterpa
   expect between(ltr, rtl) == []
   expect between("x += 1  # mirror: fixed", "x -= 1") == ["x -= 1 => x += 1"]
 }
+
+test "vertical steps that are split may go with the opposite item" {
+  (ltr, rtl) = each(
+    ("y += left_h\ny += gap", "y += gap + right_h"),
+    ("left_y += 1\nleft_y += 2\ndot.y = left_y", "right_y += 3\ndot.y = right_y"),
+  )
+  expect findings(ltr, rtl) == []
+  expect findings("left_y += 1\ndot.y = left_y\nleft_y += 2", "right_y += 3\ndot.y = right_y") != []
+}

@@ -132,7 +132,7 @@ fn Cursor.sets(self, statement: Statement, direction: Direction) -> List<Expr> {
     paths.push(target)
   }
 
-  if direction == :ltr { paths.map(path => opposite_path(@frame, path)) } else { paths }
+  if direction == :ltr { paths.map(path => @opposite(path)) } else { paths }
 }
 
 // Whether the drift makes any difference to a statement.
