@@ -61,8 +61,9 @@ pub fn without_steps(
 
   // A variable that's in another's amounts waits until that one's steps are out of the way.
   inputs = all_parts(own.values().join([]))
-  var result: (List<Statement>, List<Statement>)? = none
+  var left = copy ltr, right = copy rtl, has_changed = false
   for path in own.keys().sorted_by(path => inputs.has(path)) {
+    is_nested = amounts[path].size > own[path].size
     for swaps_items in [false, true] {
       var cursor = Cursor {
         frame,
@@ -75,9 +76,9 @@ pub fn without_steps(
 
       cursor.ltr_path = cursor.opposite(path)
       if not suspects.has(key(path)) and not suspects.has(key(cursor.ltr_path)) { break }
-      (left, right) = copy result else (copy ltr, copy rtl)
-      if cursor.follow(left, right) is some(rest) {
-        result = rest
+      if (is_nested or cursor.may_add_up(left, right))
+          and cursor.follow(copy left, copy right) is some(rest) {
+        (left, right, has_changed) = (rest.0, rest.1, true)
         break
       }
 
@@ -85,7 +86,14 @@ pub fn without_steps(
     }
   }
 
-  result
+  if has_changed { (left, right) } else { none }
+}
+
+// A quick test, for blocks that have no steps further in.
+fn Cursor.may_add_up(self, ltr: [Statement], rtl: [Statement]) -> Bool {
+  left = ltr.filter_map(statement => statement.action.step_of(@ltr_path))
+  right = rtl.filter_map(statement => statement.action.step_of(@path))
+  is_zero(@gain(left, right)) or @has_marked_step(ltr, :ltr) or @has_marked_step(rtl, :rtl)
 }
 
 fn Cursor.follow(
@@ -150,10 +158,10 @@ fn Cursor.sides(self, ltr: [Statement], rtl: [Statement]) -> (Side, Side) {
     for at in 0..rtl.size { choices.push((none, at)) }
   }
 
-  if choices.is_empty() or is_zero(@gain(left, right)) { return (left, right) }
+  if choices.is_empty() or is_zero(@gain(left.steps, right.steps)) { return (left, right) }
   for (ltr_kept, rtl_kept) in choices {
     sides = (Side.of(ltr, @ltr_path, ltr_kept), Side.of(rtl, @path, rtl_kept))
-    if is_zero(@gain(sides.0, sides.1)) { return sides }
+    if is_zero(@gain(sides.0.steps, sides.1.steps)) { return sides }
   }
 
   (left, right)
@@ -212,7 +220,7 @@ fn Cursor.follow_block(
   }
 
   @follow_singles(edit left, edit right, matching, start)
-  gain = @gain(left, right)
+  gain = @gain(left.steps, right.steps)
   ltr = take left.statements
   rtl = take right.statements
   if has_jumped { none } else { gain }
@@ -268,35 +276,55 @@ fn gaps(partners: [Size?], others: [Size?], other: Side) -> List<(Int, Int, Int)
 // What left-to-right steps come to in the right-to-left branch.
 fn Cursor.image(self, steps: [Expr]) -> Expr { @mirrored(:step(@ltr_path, :sum(steps))).parts()[1] }
 
-fn Cursor.gain(self, left: Side, right: Side) -> Expr {
-  difference(:sum(right.steps), @image(left.steps))
+fn Cursor.gain(self, ltr_steps: [Expr], rtl_steps: [Expr]) -> Expr {
+  difference(:sum(rtl_steps), @image(ltr_steps))
 }
 
 // What the drift would be if only the right-to-left branch took some steps.
 fn State.after(self, steps: [Expr]) -> Expr { :sum([@drift else zero] + steps) }
 
 fn Cursor.state(self, start: State, ltr_steps: [Expr], rtl_steps: [Expr]) -> State {
-  drift = difference(start.after(rtl_steps), @image(ltr_steps))
+  drift = cancelled(difference(start.after(rtl_steps), @image(ltr_steps)))
   State {
     ..start,
     drift: if is_zero(drift) { none } else { drift },
-    width: last_width(rtl_steps, is_back: false) else start.width,
+    width: last_width(rtl_steps) else start.width,
   }
 }
 
-// Finds the last width that's subtracted in a sum.
-fn last_width(terms: [Expr], is_back: Bool) -> Expr? {
-  for term in reverse terms {
-    found = match term {
-      :sum(inner) => last_width(inner, is_back)
-      :negative(inner) => last_width([inner], not is_back)
-      else => if is_back and is_width(term) { term } else { none }
-    }
+// Leaves out the terms that are both added and subtracted, which most of a long row's are.
+fn cancelled(sum: Expr) -> Expr {
+  var counts = Map<Expr, Int>()
+  each_term(sum, 1, (term, sign) => { counts.get_or_insert(term, 0) += sign })
+  :sum(
+    counts
+      .map(
+        (term, count) => List.filled(
+          count.abs(),
+          if count < 0 { Expr.negative(term) } else { term },
+        )
+      )
+      .join([])
+  )
+}
 
-    if found is not none { return found }
+// Finds the last width that some steps subtract.
+fn last_width(steps: [Expr]) -> Expr? {
+  var found: Expr? = none
+  for step in reverse steps {
+    each_term(step, 1, (term, sign) => if sign < 0 and is_width(term) { found = term })
+    if found is not none { break }
   }
 
-  none
+  found
+}
+
+fn each_term(sum: Expr, sign: Int, visit: fn(Expr, Int)) {
+  match sum {
+    :sum(terms) => for term in terms { each_term(term, sign, visit) }
+    :negative(inner) => each_term(inner, -sign, visit)
+    else => visit(sum, sign)
+  }
 }
 
 // Statements that read the cursor are matched first, by what they'd be if no step had been taken.
@@ -333,7 +361,7 @@ fn Cursor.before_steps(self, right: Side, at: Int, start: State, is_far: Bool) -
   if not @is_read_by(right.statements[at], :rtl) { return none }
   steps = right.steps[..right.taken[at]]
   if is_far {
-    width = last_width(steps, is_back: false) else start.width
+    width = last_width(steps) else start.width
     action = at_far_edges(@frame, action, [Drift { cursor: @path, amount: none, width }])
   }
 

@@ -70,13 +70,14 @@ def also_set(node):
     found = []
     for each in ast.walk(without_blocks(node)):
         match each:
+            case ast.Load() | ast.AST(ctx=ast.Load()):
+                pass
             case ast.comprehension(target=target):
                 skipped += ast.walk(target)
-            case ast.Subscript(ctx=ast.Store() | ast.Del()) if not isinstance(each.slice, ast.Constant):
+            case ast.Subscript() if not isinstance(each.slice, ast.Constant):
                 found.append(expression(each.value))  # It could be any of its items.
-            case ast.Name() | ast.Attribute() | ast.Subscript() if not isinstance(each.ctx, ast.Load):
-                if each not in skipped:
-                    found.append(expression(each))
+            case ast.Name() | ast.Attribute() | ast.Subscript() if each not in skipped:
+                found.append(expression(each))
             case ast.AST(name=str(name)):
                 found.append(Expr.variable(getattr(each, "asname", None) or name))
     return found
@@ -110,6 +111,8 @@ def assignments(target, value):
 
 
 def without_blocks(node):
+    if not hasattr(node, "body") and not hasattr(node, "cases"):
+        return node
     bare = copy.copy(node)
     for field in ("body", "orelse", "handlers", "finalbody", "cases"):
         if hasattr(bare, field):

@@ -33,3 +33,14 @@ for n in range(2000):
     print(f"  item{n + 1}.x = item{n}.x + item{n}.width + gap")
 END
 expect 1 large.py '2,001 problems in 2,001 pairs of branches, in 1 file.'
+
+# A row of 200 items whose steps are all split, with one mistake in the middle.
+python3 - > row.py <<'END'
+print("if rtl:\n  x = width")
+for n in range(200):
+    print(f"  x -= item{n}.width\n  item{n}.x = x{' + 1' * (n == 100)}\n  x -= gap")
+print("else:\n  x = 0")
+for n in range(200):
+    print(f"  item{n}.x = x\n  x += item{n}.width + gap")
+END
+expect 1 row.py '1 problem in 1 pair of branches, in 1 file.'
