@@ -222,3 +222,14 @@ test "vertical steps that are split may go with the opposite item" {
   expect findings(ltr, rtl) == []
   expect findings("left_y += 1\ndot.y = left_y\nleft_y += 2", "right_y += 3\ndot.y = right_y") != []
 }
+
+test "mistakes aren't put down to a start that would need the loop's own item" {
+  expect findings(
+    "x += tab.width\na.x = x\nb.x = x",
+    "a.x = x - a.width\nb.x = x - b.width\nx -= tab.width",
+  )
+    == [
+      "a.x = x - a.width => a.x = x - a.width - tab.width",
+      "b.x = x - b.width => b.x = x - b.width - tab.width",
+    ]
+}
