@@ -50,7 +50,7 @@ Steps:
 - A variable's steps may be split or moved, whatever stands between them, as long as they add up to mirror images. Every other statement is judged on its own, by the value that the variable has there.
 - `x = x - gap` is a step too. So is one of an attribute such as `pen.x`, though a call that's given `pen` then spoils the steps that it stands between.
 - A step may move into a `with`, or into the arms of an `if` that both branches have.
-- Steps are spoiled by a jump that skips a step in just one branch. So they are by a statement that sets the variable without allowing for them, or changes the amount of a step that just one branch has taken. Steps that are spoiled, or that don't add up, are compared as they're written.
+- Steps are spoiled by a jump that skips a step in just one branch. So they are by a statement that sets the variable without allowing for them, or changes the amount of a step that just one branch has taken. Steps that are spoiled, or that don't add up, are compared as they're written. Wrong steps in an inner block spoil only the steps that it stands between.
 - A bare `x` isn't read as the left edge of a loop's item where the branches have drifted apart by that item's width.
 - After a step back by a width, a bare `x` that's passed to a call may be either edge of the item, unless the call's name says which.
 - A missing counterpart is shown for the place right after that of the statement before it. If the steps that follow there bring the branches level, it's shown for where they do.

@@ -27,7 +27,9 @@ data Cursor {
   ltr_path: Expr,
   inputs: Set<Expr>,  // Every part of its steps' amounts.
   is_only_moved: Bool,
-  swaps_items: Bool = false,  // Whether left_y goes with right_y, as a vertical position may.
+  // If not, a body that begins with the cursors level is left to be compared by itself.
+  enters_all: Bool,
+  swaps_items: Bool,  // Whether left_y goes with right_y, as a vertical position may.
 }
 
 // How things stand at a line. A drift of none means that the two cursors are level.
@@ -64,29 +66,51 @@ pub fn without_steps(
   var left = copy ltr, right = copy rtl, has_changed = false
   for path in own.keys().sorted_by(path => inputs.has(path)) {
     is_nested = amounts[path].size > own[path].size
-    for swaps_items in [false, true] {
-      var cursor = Cursor {
-        frame,
-        path,
-        ltr_path: path,
-        inputs: all_parts(amounts[path]),
-        is_only_moved,
-        swaps_items,
+    for cursor in Cursor.attempts(frame, path, all_parts(amounts[path]), is_only_moved) {
+      is_suspect = suspects.has(key(path)) or suspects.has(key(cursor.ltr_path))
+      is_worth_trying = if is_nested {
+        true
+      } else {
+        cursor.enters_all and cursor.may_add_up(left, right)
       }
 
-      cursor.ltr_path = cursor.opposite(path)
-      if not suspects.has(key(path)) and not suspects.has(key(cursor.ltr_path)) { break }
-      if (is_nested or cursor.may_add_up(left, right))
-          and cursor.follow(copy left, copy right) is some(rest) {
+      if is_suspect and is_worth_trying and cursor.follow(copy left, copy right) is some(rest) {
         (left, right, has_changed) = (rest.0, rest.1, true)
         break
       }
-
-      if frame.role_of_target(path) != :vertical { break }
     }
   }
 
   if has_changed { (left, right) } else { none }
+}
+
+// Lists the ways to follow a path, the best first.
+fn Cursor.attempts(
+  frame: Frame,
+  path: Expr,
+  inputs: Set<Expr>,
+  is_only_moved: Bool,
+) -> List<Cursor> {
+  var cursors = List<Cursor>()
+  for enters_all in [true, false] {
+    for swaps_items in [false, true] {
+      if swaps_items and frame.role_of_target(path) != :vertical { continue }
+      var cursor = Cursor {
+        frame,
+        path,
+        ltr_path: path,
+        inputs,
+        is_only_moved,
+        enters_all,
+        swaps_items,
+      }
+
+      cursor.ltr_path = cursor.opposite(path)
+      cursors.push(cursor)
+    }
+  }
+
+  cursors
 }
 
 // A quick test, for blocks that have no steps further in.
@@ -408,8 +432,14 @@ fn Cursor.follow_pair(
     @check_unmirrored(rtl, :rtl, state)
   }
 
-  if rtl.flow is :jump(_) { none } else { @follow_bodies(edit ltr, edit rtl, state) }
+  if rtl.flow is :jump(_) { return none }
+  if @enters(state) { return @follow_bodies(edit ltr, edit rtl, state) }
+  @check_whole(ltr, :ltr, state)
+  @check_whole(rtl, :rtl, state)
+  zero
 }
+
+fn Cursor.enters(self, state: State) -> Bool { @enters_all or state.drift is not none }
 
 // Every way through the statements has to add the same to the drift.
 fn Cursor.follow_bodies(self, edit ltr: Statement, edit rtl: Statement, state: State) -> Expr? {
@@ -439,9 +469,8 @@ fn Cursor.follow_single(self, edit statement: Statement, direction: Direction, s
   @check_whole(statement, direction, state)
   if statement.mark is not none { return }
   @check_unmirrored(statement, direction, state)
-  if statement.with_inner().any(inner => @is_step(inner, direction) and inner.mark is none) {
-    fail Spoiled {}
-  }
+  has_steps = statement.with_inner().any(inner => @is_step(inner, direction) and inner.mark is none)
+  if has_steps and (@enters(state) or statement.body.is_empty()) { fail Spoiled {} }
 
   if @is_read_by(statement, direction) and not @is_fixed(statement) {
     statement.drifts.push(@drift(state))

@@ -233,3 +233,10 @@ test "mistakes aren't put down to a start that would need the loop's own item" {
       "b.x = x - b.width => b.x = x - b.width - tab.width",
     ]
 }
+
+test "wrong steps further in don't spoil those that they don't stand between" {
+  (ltr, rtl) = ("tab.x = x\nx += tab.width + gap", "x -= tab.width\ntab.x = x\nx -= gap")
+  expect findings("if a: x += 1\n{ltr}", "if a: x -= 2\n{rtl}") == ["if a: x -= 2 => x -= 1"]
+  expect findings("{ltr}\nif a: x += 1", "{rtl}\nif a: x -= 2") == ["if a: x -= 2 => x -= 1"]
+  expect findings("{ltr}\nif a: x += 1", rtl) == ["if a: x += 1 => if a:"]
+}
