@@ -35,7 +35,7 @@ data Cursor {
 // How things stand at a line. A drift of none means that the two cursors are level.
 data State {
   drift: Expr? = none,
-  width: Expr? = none,      // The last one that the right-to-left cursor stepped back by.
+  width: Expr? = none,      // That of the item which the right-to-left cursor has stepped over.
   at_loop: Expr? = none,    // The drift that the enclosing loop began with.
   at_except: Expr? = none,  // The same for a `try`.
 }
@@ -68,13 +68,9 @@ pub fn without_steps(
     is_nested = amounts[path].size > own[path].size
     for cursor in Cursor.attempts(frame, path, all_parts(amounts[path]), is_only_moved) {
       is_suspect = suspects.has(key(path)) or suspects.has(key(cursor.ltr_path))
-      is_worth_trying = if is_nested {
-        true
-      } else {
-        cursor.enters_all and cursor.may_add_up(left, right)
-      }
-
-      if is_suspect and is_worth_trying and cursor.follow(copy left, copy right) is some(rest) {
+      if not is_suspect { continue }
+      if not is_nested and not (cursor.enters_all and cursor.may_add_up(left, right)) { continue }
+      if cursor.follow(copy left, copy right) is some(rest) {
         (left, right, has_changed) = (rest.0, rest.1, true)
         break
       }
@@ -309,10 +305,14 @@ fn State.after(self, steps: [Expr]) -> Expr { :sum([@drift else zero] + steps) }
 
 fn Cursor.state(self, start: State, ltr_steps: [Expr], rtl_steps: [Expr]) -> State {
   drift = cancelled(difference(start.after(rtl_steps), @image(ltr_steps)))
+  width = last_width(rtl_steps) else start.width
+  is_current = width is some(known)
+    and (drift.contains(known)
+      or rtl_steps.last() is some(last) and cancelled(last) == :sum([:negative(known)]))
   State {
     ..start,
     drift: if is_zero(drift) { none } else { drift },
-    width: last_width(rtl_steps) else start.width,
+    width: if is_current { width } else { none },
   }
 }
 

@@ -118,6 +118,7 @@ test "a bare x that's passed to a call may be either edge of the item" {
   expect between("mark(x)", "pass") == ["mark(x) => mark(x + tab.width)"]
   expect findings("f(x)\nx += w\nf(x)\nx += w", "x -= w\nf(x)\nx -= w\nf(x)") == []
   expect findings("x += w\nf(x - w)", "x -= w\nf(x)") == []
+  expect findings("x += w + gap\nf(x - w)", "x -= w\nx -= gap\nf(x)") == ["f(x) => f(w + x)"]
   expect findings(
     "a.move(x, 0)\nx += a.width + b.width",
     "x -= a.width\nx -= b.width\na.move(x, 0)",
@@ -239,4 +240,11 @@ test "wrong steps further in don't spoil those that they don't stand between" {
   expect findings("if a: x += 1\n{ltr}", "if a: x -= 2\n{rtl}") == ["if a: x -= 2 => x -= 1"]
   expect findings("{ltr}\nif a: x += 1", "{rtl}\nif a: x -= 2") == ["if a: x -= 2 => x -= 1"]
   expect findings("{ltr}\nif a: x += 1", rtl) == ["if a: x += 1 => if a:"]
+}
+
+test "rounding, min and max are arithmetic, and not calls that take either edge" {
+  expect between("draw(int(x))", "draw(int(x))") == []
+  expect between("end_x = int(x)", "end_x = int(x)")
+    == ["end_x = int(x) => end_x = width - int(width - tab.width - x)"]
+  expect between("end_x = max(x, 0)", "end_x = min(x, width)").size == 1
 }

@@ -1,7 +1,7 @@
 // Allows for a cursor that isn't at the mirror image of the other branch's, as it's between steps.
 import ./algebra { key }
 import ./frame { Frame }
-import ./mirror { mirror }
+import ./mirror { is_operand, mirror }
 import ./syntax { Action, Argument, Drift, Expr, Form, difference, negated }
 import ./variants { is_variant }
 
@@ -85,19 +85,16 @@ pub fn at_far_edges(frame: Frame, take action: Action, drifts: [Drift]) -> Actio
 fn at_far_edge(frame: Frame, expr: Expr, cursor: Expr, width: Expr) -> Expr {
   rest = expr.map_parts(part => at_far_edge(frame, part, cursor, width))
   :call(callee, arguments) = rest else return rest
-  bare = Argument { label: none, value: copy cursor }
-  if not arguments.has(bare) { return rest }
+  if not is_operand(expr) or not expr.contains(cursor) { return rest }
 
   // Where mirroring takes a width off, as in icon.move(x, y), the edge is known after all.
   :other(:call(_, images)) = mirror(frame, :other(expr)) else panic("a call is mirrored to a call")
   image = mirror(frame, :other(copy cursor)).parts()[0]
   :call(callee, List.filled_by(arguments.size, at => {
-    is_open = arguments[at] == bare and key(images[at].value) == key(image)
-    if is_open {
-      Argument { label: none, value: :sum([copy cursor, copy width]) }
-    } else {
-      arguments[at]
-    }
+    (label, value) = (arguments[at].label, arguments[at].value)
+    is_bare = label is none and (value.unrounded() else value) == cursor
+    if not is_bare or key(images[at].value) != key(image) { return arguments[at] }
+    Argument { label: none, value: :sum([copy cursor, copy width]) }
   }))
 }
 

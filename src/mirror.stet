@@ -271,7 +271,7 @@ fn mirror_comparison(frame: Frame, left: Expr, relation: Relation, right: Expr) 
 }
 
 // Whether this is something that arithmetic works on, and not arithmetic itself.
-fn is_operand(expr: Expr) -> Bool {
+pub fn is_operand(expr: Expr) -> Bool {
   not expr.is_arithmetic()
     and not expr.is_extreme()
     and expr.unrounded() is none

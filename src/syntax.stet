@@ -260,8 +260,8 @@ pub data Statement {
   drifts: List<Drift> = [],
 }
 
-// How far a right-to-left cursor is from the mirror image of the other, if at all, and the last
-// width that it stepped back by.
+// How far a right-to-left cursor is from the mirror image of the other, if at all, and the
+// width of any item that it has just stepped back over.
 pub data Drift { cursor: Expr, amount: Expr?, width: Expr? }
 
 // Lists the ways in which a statement may skip what follows it.
