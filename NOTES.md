@@ -1,11 +1,8 @@
 # Notes
 
 ## Open questions
-SPEC.md is a short brief, so these were decided without the owner, and without seeing real layouts.
-- **Which values are positions?** Python doesn't say, so names decide, by words that the table lists. Is that how the layouts are named?
-- **Is `icon.left` a coordinate, or a distance from the side as in CSS?** It's taken as a coordinate.
-- **How is an item marked as fixed?** By the comment `# mirror: fixed`, or by a line in the table.
-- **Is a branch that only one direction has a problem?** It gets a note, and the run still passes, since `if rtl: flip()` is often right.
+- **Should a fixed line that reads `x` allow for the steps before it?** It's taken to be written the same in both branches, so `clock.x = x  # mirror: fixed` passes between split steps.
+- **Do `break` and `return` spoil the steps even if nothing reads `x` afterward?** They're taken to, since the code after a pair isn't looked at.
 
 ## Rules that must always hold
 1. Mirroring twice gives back an equivalent of the original.
@@ -21,6 +18,7 @@ SPEC.md is a short brief, so these were decided without the owner, and without s
 ## Other rules
 Finding branches:
 - In a folder, hidden names, site-packages and links to folders are passed over.
+- A branch that only one direction has gets a note, and the run still passes.
 - A test that also asks something else, such as `rtl and wide`, doesn't make a pair. Nor does a conditional expression in the header of a loop or an `if`.
 - A block's statements that have `a if rtl else b` in them make one pair together.
 - A file with a branch that's nested more than about 80 levels deep may be refused.
@@ -28,6 +26,7 @@ Finding branches:
 Mirroring:
 - The left-to-right branch is taken to be right.
 - The container is the first of the table's widths that the pair uses, or else that its function uses, or else `width`.
+- `icon.left` is a coordinate, unless the table says otherwise.
 - `icon.x` is the left edge of something `icon.width` wide. `icon_x` is that only if the function uses `icon_width`, and is otherwise a point.
 - An `x` that's passed to a call moves by the `width` beside it, or by that of an item in the call whose width or x the pair uses.
 - Where no name says what a value is, `x + 5` becomes `x - 5`, `b.left - a.right` becomes `a.left - b.right`, and a plain number stays. A `values:` line in the table names a function's arguments.
@@ -51,7 +50,8 @@ Steps:
 - `x = x - gap` is a step too. So is one of an attribute such as `pen.x`, though a call that's given `pen` then spoils the steps that it stands between.
 - A step may move into a `with`, or into the arms of an `if` that both branches have.
 - Steps are spoiled by a jump that skips a step in just one branch. So they are by a statement that sets the variable without allowing for them, or changes the amount of a step that just one branch has taken. Steps that are spoiled, or that don't add up, are compared as they're written. Wrong steps in an inner block spoil only the steps that it stands between.
+- If `x` steps by `gap`, and `gap` has steps of its own in that block, only one of the two may have them split.
 - A bare `x` isn't read as the left edge of a loop's item where the branches have drifted apart by that item's width.
 - After a step back by a width, a bare `x` that's passed to a call may be either edge of the item, unless the call's name says which.
 - A missing counterpart is shown for the place right after that of the statement before it. If the steps that follow there bring the branches level, it's shown for where they do.
-- If nothing but its order is wrong with a block, a statement that needs no mirroring, such as `f(x)` or a fixed one, is reported as coming in another order. Otherwise a fixed statement that reads `x` is the same in both branches, even between the steps.
+- If nothing but its order is wrong with a block, a statement that needs no mirroring, such as `f(x)` or a fixed one, is reported as coming in another order. A fixed statement that reads a vertical cursor spoils the steps that it stands between, and so does a `def` that reads any.

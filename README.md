@@ -36,6 +36,17 @@ Names say how each value is mirrored.
 | An offset | `shadow.offset_x = 2` | `shadow.offset_x = -2` |
 | Anything vertical | `icon.y = top + 4` | `icon.y = top + 4` |
 
+Steps may be split or moved, as long as they add up to mirror images. These loops agree, and each line between the steps is judged by the value that `x` has there.
+
+```python
+for tab in tabs:             for tab in tabs:
+    tab.x = x                    x -= tab.width
+    if tab.selected:             tab.x = x
+        line.x = x               if tab.selected:
+    x += tab.width + gap             line.x = x + tab.width - line.width
+                                 x -= gap
+```
+
 ## Marking code
 Put one of these at the end of a line, or on the line above it.
 - `# mirror: fixed` in a branch says that the statement is the same in both. On an assignment outside the branches, it fixes that item in the whole file.
@@ -54,13 +65,14 @@ Proved, for every input:
 - Whatever the table says, the opposite of a word's opposite is that word.
 - An assignment, `+=` or `-=` to a vertical position or a fixed item is its own mirror image. Telling from a name that it's one of those is only tested.
 - Two matched statements that are the same never disagree if either is marked as fixed.
-- Aligning two blocks gives no statement two counterparts, and one that gets none is listed as missing unless it's marked `ignore`. What follows is only tested: the list is dropped if the blocks agree once their steps are added up, and otherwise it's printed.
+- Aligning two blocks gives no statement two counterparts, and one that gets none is listed as missing unless it's marked `ignore`. What follows is only tested: steps that add up to mirror images are taken out, the rest is aligned again, and that list is printed.
 - The Stet code writes no file and starts no program. The Python half runs in a sandbox that's granted no folder.
 
 Only tested, on examples and on generated code:
 - Mirroring twice gives back an equivalent of the original.
 - Sums that differ only in the order of their terms agree, and simplifying keeps a sum's value.
 - The expected code is the true mirror image. test/geometry.py has Python run it, and measures where the items land.
+- Split or moved steps get no correct loop reported, hide no mistake, and leave the expected code right on its line. test/loops.py has Python run made-up loops to check those three.
 - Finding the branches and the marks, choosing which statements to match, and reporting files that can't be checked.
 
 [NOTES.md](NOTES.md) has the finer rules.
