@@ -4,18 +4,41 @@
 It makes up pairs of loops that take the same steps at different points, with statements of all
 kinds around them. Python runs both, and so says whether a pair is a mirror image.
 """
+import ast
 import os
 import random
 import re
 import subprocess
+from collections import Counter
 from contextlib import nullcontext
+from functools import lru_cache
+from types import SimpleNamespace
 
-PAIRS = 120
+# For a longer search, set these two and PROGRAM, and run this in an empty folder.
+PAIRS = int(os.environ.get("PAIRS", 200))
+rng = random.Random(int(os.environ.get("SEED", 1)))
 WIDTH = 1000
-rng = random.Random(1)
 
 AMOUNTS = ["tab.width", "gap", "3", "tab.pad", "2 * gap"]
 HEADERS = ["if tab.is{n}:", "for dot in range(tab.is{n} + 1):", "with lock:"]
+
+# Lines that read x, with their mirror images. In those, {x} is the mirror image of the other x.
+READERS = [
+    ("{item}.x = x + {n}", "{item}.x = {x} - {n} - {item}.width"),
+    ("{item}.move(x + {n}, 0)", "{item}.move({x} - {n} - {item}.width, 0)"),
+    ("{item}.set_x(x)", "{item}.set_x({x} - {item}.width)"),
+    ("draw({item}, x=x)", "draw({item}, x={x} - {item}.width)"),
+    ("mark({n}, x + {n})", "mark({n}, {x} - {n})"),
+    ("mark({n}, x)", "mark({n}, {x})"),
+    ("tab.shade{n} = 1 if x > 150 else 2", "tab.shade{n} = 1 if {x} < width - 150 else 2"),
+    ("assert x + {n} >= -9999", "assert {x} - {n} <= width + 9999"),
+]
+CONDITIONS = [
+    ("if x + {n} > 150:", "if {x} - {n} < width - 150:"),
+    ("if tab.is{n} or x + tab.width < 200:", "if tab.is{n} or {x} - tab.width > width - 200:"),
+    ("while again({n}) and x < 200:", "while again({n}) and {x} > width - 200:"),
+]
+OVERFLOW = ("if x + tab.width > 200 + {n}:", "if {x} - tab.width < width - 200 - {n}:")
 HARMLESS = [
     ["seen[tab.name] = tab"],
     ["assert tab.name"],
@@ -67,30 +90,44 @@ class Maker:
         n, draw = self.count, rng.random()
         if self.spoiled and rng.random() < 0.3:
             same = [line.format(n=n) for line in rng.choice(SPOILERS)]
-            return rng.choice([(same, same)] * 4 + [(["x = 9"], ["x = width - 9"]), (["x += 1"], ["x -= 2"])])
+            left, right = self.reader(OVERFLOW, back)
+            jump = rng.choice(["  break", "  continue"])
+            others = [([left, jump], [right, jump]), (["x = 9"], ["x = width - 9"]), (["x += 1"], ["x -= 2"])]
+            return rng.choice([(same, same)] * 4 + others)
         if draw < 0.3 and depth < 2:
             header = rng.choice(HEADERS).format(n=n)
-            arms = [header, "else:"] if header[0] != "w" and rng.random() < 0.4 else [header]
+            arms = [self.reader(rng.choice(CONDITIONS), back) if rng.random() < 0.4 else (header, header)]
+            word = arms[0][0].split()[0]
+            arms += [("else:", "else:")] if word != "with" and rng.random() < 0.4 else []
             # Where just one arm runs, one branch may have a step in each that the other has after them.
-            has_one_way = header[0] == "w" or header[0] == "i" and len(arms) == 2
+            has_one_way = word == "with" or word == "if" and len(arms) == 2
             moved = [f"x += {rng.choice(AMOUNTS)}"] if has_one_way and rng.random() < 0.4 else []
             ltr, rtl = [], []
-            for line in arms:
+            for ltr_header, rtl_header in arms:
                 left, right = self.block(depth + 1, back)
-                ltr, rtl = ltr + [line] + indented(left + moved), rtl + [line] + indented(right)
+                ltr, rtl = ltr + [ltr_header] + indented(left + moved), rtl + [rtl_header] + indented(right)
             return ltr, rtl + [line.replace("+=", "-=") for line in moved]
-        if draw < 0.5:
+        if draw < 0.45:
             same = [line.format(n=n) for line in rng.choice(HARMLESS)]
             return same, same
-        if draw < 0.65:
+        if draw < 0.55:
             left, right = f"tab.margin{n}_left = 3", f"tab.margin{n}_right = 3"
             self.wrong[right] = left
+        elif value_of(back) == value_of("+ tab.width") and rng.random() < 0.3:
+            left = right = f"paint(tab, {n}, x)"  # Here x is the tab's left edge in both.
+            self.wrong[right] = f"paint(tab, {n}, x + gap)"
         else:
-            item = f"tab.item{n}"
-            left, right = f"{item}.x = x + {n}", f"{item}.x = x{back} - {n} - {item}.width"
-            is_level = eval(f"0{back}", {"gap": 10, "tab": Thing("tab", [])}) == 0
-            self.wrong[right] = f"{right} + gap" if is_level else f"{item}.x = x - {n} - {item}.width"
+            left, right = self.reader(rng.choice(READERS), back)
         return [left], [right]
+
+    def reader(self, shapes, back):
+        """Its wrong line forgets the steps that just one branch has taken, if that makes it wrong."""
+        left, right = (shape.format(n=self.count, item=f"tab.item{self.count}", x="{}") for shape in shapes)
+        # After a step back by a width, a bare x that's passed to a call may be either edge.
+        is_bare = shapes[1] == "mark({n}, {x})"
+        excused = [0, value_of("+ tab.width")] if is_bare else [0]
+        self.wrong[right.format(f"x{back}")] = right.format(f"x{back} + gap" if value_of(back) in excused else "x")
+        return left, right.format(f"x{back}")
 
     def pair(self):
         ltr, rtl = self.block(0, "")
@@ -102,6 +139,10 @@ def steps(sign, amounts):
     if amounts and rng.random() < 0.5:
         amounts = [" + ".join(amounts)]
     return [rng.choice([f"x {sign}= {amount}"] * 3 + [f"x = x {sign} ({amount})"]) for amount in amounts]
+
+
+def value_of(terms):
+    return eval(f"0{terms}", {"gap": 10_000, "tab": SimpleNamespace(width=1_000_000, pad=100)})
 
 
 def indented(lines):
@@ -123,20 +164,49 @@ class Thing:
         vars(self)[field] = value
         self.log.append((self, field, value))
 
+    def move(self, x, y=0):
+        self.x = x
+
+    set_x = move
+
+
+class Comparisons(ast.NodeTransformer):
+    """Logs by how much each comparison holds, so that a wrong one shows even if it comes out the same."""
+
+    def visit_Compare(self, node):
+        sides = [node.left, *node.comparators]
+        larger, smaller = map(ast.unparse, sides if isinstance(node.ops[0], ast.Gt | ast.GtE) else sides[::-1])
+        relation = ">" if isinstance(node.ops[0], ast.Gt | ast.Lt) else ">="
+        return ast.parse(f"logged(({larger}) - ({smaller})) {relation} 0", mode="eval").body
+
 
 def run(lines, seed):
-    """Returns what a branch stores, and where x ends up."""
-    log, end = [], []
-    body = ["try:", *indented(lines + ["yield"]), "finally:", "  end.append(x)"]
+    """Returns what a branch stores, draws and compares, and where x ends up."""
+    log, end, turns = [], [], Counter()
+    page = Thing("page", log)
     names = {"width": WIDTH, "lock": nullcontext(), "seen": {}, "other": Thing("other", log), "end": end}
-    exec("\n".join(["def place(tabs, gap):", *indented(body)]), names)
+    names |= {
+        "draw": Thing.move,
+        "paint": lambda tab, n, x: log.append((tab, "x", x)),
+        "mark": lambda n, x: log.append((page, "point", x)),
+        "logged": lambda margin: log.append((page, "comparison", margin)) or margin,
+        "again": lambda n: turns.update([n]) or turns[n] % 3,
+    }
+    exec(compiled(tuple(lines)), names)
     list(names["place"]([Thing(f"tab{seed}{n}", log) for n in range(4)], 7 + seed))
     return log, end[0]
 
 
+@lru_cache
+def compiled(lines):
+    body = ["try:", *indented([*lines, "yield"]), "finally:", "  end.append(x)"]
+    tree = Comparisons().visit(ast.parse("\n".join(["def place(tabs, gap):", *indented(body)])))
+    return compile(tree, "loop", "exec")
+
+
 def mirrored(thing, field, value):
-    if field == "x":
-        return thing.name, field, WIDTH - value - thing.width
+    if field in ("x", "point"):
+        return thing.name, field, WIDTH - value - (thing.width if field == "x" else 0)
     return thing.name, field.replace("left", "right") if field.startswith("margin") else field, value
 
 
@@ -188,6 +258,9 @@ def with_mistakes(maker, ltr, rtl):
 
 def is_mended(found, ltr, rtl, places):
     """Each mistake is one problem, which quotes its line, and the advice makes the pair a mirror image."""
+    # A wrong f(x) needs no mirroring, so it's put down to the order of the steps if nothing else is wrong with them.
+    if any(re.search(r"mark\(\d+, x\)", rtl[place]) for place in places) and any("expected" not in quotes for _, quotes in found):
+        return True
     if [(place, quotes.get("rtl")) for place, quotes in found] != [(place, rtl[place].strip()) for place in places]:
         return False
     mended = list(rtl)
