@@ -32,6 +32,7 @@ Mirroring:
 - Where no name says what a value is, `x + 5` becomes `x - 5`, `b.left - a.right` becomes `a.left - b.right`, and a plain number stays. A `values:` line in the table names a function's arguments.
 - An offset such as `dx` that none of the function's branches sets has the same value in both layouts.
 - Some names can be read two ways, and a pair passes if one reading fits all of it. These are whether an unset `start_x` is already mirrored, whether `content_left` is a coordinate and `offset` horizontal, and which width a bare `x` moves by. For that, the pair's four least used widths are tried.
+- A bare `x` isn't the left edge of an item if it's read after that item or its width has changed, as when it's set before a loop over the items. Nor is a width guessed if the advice would then use it before it's set, or outside its loop.
 - An object such as `back_link` keeps its name if the file never names its opposite.
 - In a string with a capitalized word, such as "← Back", only the arrows turn.
 - `True` and `False` trade places under a name such as `rtl` or `flipped`.
@@ -51,7 +52,6 @@ Steps:
 - A step may move into a `with`, or into the arms of an `if` that both branches have.
 - Steps are spoiled by a jump that skips a step in just one branch. So they are by a statement that sets the variable without allowing for them, or changes the amount of a step that just one branch has taken. Steps that are spoiled, or that don't add up, are compared as they're written. Wrong steps in an inner block spoil only the steps that it stands between.
 - If `x` steps by `gap`, and `gap` has steps of its own in that block, only one of the two may have them split.
-- A bare `x` isn't read as the left edge of a loop's item where the branches have drifted apart by that item's width.
 - After a step back by a width, a bare `x` that's passed to a call may be either edge of the item, unless the call's name says which.
 - A missing counterpart is shown for the place right after that of the statement before it. If the steps that follow there bring the branches level, it's shown for where they do.
 - If nothing but its order is wrong with a block, a statement that needs no mirroring, such as `f(x)` or a fixed one, is reported as coming in another order. A fixed statement that reads a vertical cursor spoils the steps that it stands between, and so does a `def` that reads any.

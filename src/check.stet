@@ -1,10 +1,11 @@
 // Checks every pair of branches in a file.
 import ./compare { Finding, compare }
 import ./frame { Frame, Surroundings }
+import ./guesses { can_be_left_edge, unset_variables }
 import ./mirror { mirror }
 import ./naming { Naming }
 import ./source { Module, Pair }
-import ./syntax { Action, all_actions }
+import ./syntax { Action, Expr, all_actions }
 import ./vocabulary { Vocabulary }
 import ./words { words }
 
@@ -53,11 +54,14 @@ fn check_pair(take frame: Frame, pair: Pair) -> List<Finding> {
   actions = all_actions(pair.ltr.statements + pair.rtl.statements)
   for reading in frame.readings() {
     frame.reading = reading
+    left_edge_of = frame.width_at(:variable("x"))
+    if left_edge_of is some(width) and not can_be_left_edge(pair.rtl.statements, width) { continue }
 
     // Most readings make no difference to a pair, and mirroring is much quicker than comparing.
     if not tried.add(actions.map(action => mirror(frame, action))) { continue }
     findings = compare(frame, pair.ltr, pair.rtl)
     if findings.is_empty() { return [] }
+    if reading.x_width is some(width) and needs_unset(findings, pair, width) { continue }
     outcomes.push((reading.x_width is not none, findings))
   }
 
@@ -71,6 +75,13 @@ fn check_pair(take frame: Frame, pair: Pair) -> List<Finding> {
   })
 
   best?.1 else panic("there's always a reading")
+}
+
+// Whether some advice would use a width on a line where there's no such thing.
+fn needs_unset(findings: [Finding], pair: Pair, width: Expr) -> Bool {
+  unset_variables(pair, width).any(variable => {
+    findings.any(finding => variable.is_used_by(finding.line(), finding.expected()))
+  })
 }
 
 fn words_to_change(finding: Finding) -> Int {

@@ -480,6 +480,5 @@ fn Cursor.follow_single(self, edit statement: Statement, direction: Direction, s
 fn Cursor.drift(self, state: State) -> Drift {
   // What's expected is written with the left-to-right name, so a drift couldn't be put into it.
   if @swaps_items and @path != @ltr_path and state.drift is not none { fail Spoiled {} }
-  @check_reading(state)
   Drift { cursor: @path, amount: state.drift, width: state.width }
 }

@@ -39,7 +39,6 @@ pub data Frame {
   container: Expr,
   mentioned: Set<Text>,  // The pair's own paths, folded.
   widths: List<Expr>,    // Those that x_width could be.
-  looped: List<Expr>,    // The variables of the right-to-left branch's loops.
   reading: Reading = Reading {},
 }
 
@@ -79,11 +78,7 @@ pub fn Frame.of(pair: Pair, take naming: Naming, surroundings: Frozen<Surroundin
   for width in widths { uses.increment(print(width)) }
   widths.sort_by(width => (uses[print(width)], print(width)))
   widths.dedup()
-  looped = pair.rtl.statements.flat_map(statement => statement.with_inner()).flat_map(statement => {
-    if statement.flow == :catches(:to_loop) { copy statement.also_sets } else { [] }
-  })
-
-  Frame { naming, surroundings, container, mentioned, widths, looped }
+  Frame { naming, surroundings, container, mentioned, widths }
 }
 
 pub fn is_width(path: Expr) -> Bool {

@@ -78,16 +78,6 @@ fn Cursor.check_unshifted(self, rtl: Statement, state: State) {
   if not is_harmless { fail Spoiled {} }
 }
 
-// A reading may take x for an item's left edge. But an x that's stepped past each of a loop's items
-// in turn is a point between them, and the item's width would only cover up a drift.
-fn Cursor.check_reading(self, state: State) {
-  if @path == :variable("x")
-      and @frame.width_at(@path) is some(width)
-      and state.drift is some(drift) {
-    if drift.contains(width) and @frame.looped.any(item => width.contains(item)) { fail Spoiled {} }
-  }
-}
-
 fn Cursor.flips(self) -> Bool { @frame.role_of_target(@path) is :offset | :point | :box }
 
 fn Cursor.is_fixed(self, statement: Statement) -> Bool {

@@ -264,6 +264,13 @@ pub data Statement {
 // width of any item that it has just stepped back over.
 pub data Drift { cursor: Expr, amount: Expr?, width: Expr? }
 
+// Lists what a statement sets, without its body.
+pub fn Statement.sets(self) -> List<Expr> {
+  var paths = copy @also_sets
+  if @action.target() is some(target) { paths.push(target) }
+  paths
+}
+
 // Lists the ways in which a statement may skip what follows it.
 pub fn Statement.jumps(self) -> List<Jump> {
   match @flow {
