@@ -44,6 +44,7 @@ Comparing:
 - `left_icon.y` may be matched by either itself or `right_icon.y`.
 - A fixed statement is reported if it was mirrored anyway.
 - Statements may be in any order, unless one moves past another that sets a name that it uses. What a call changes isn't followed.
+- A statement that's wrong is also reported for its order, if it would be once it's mended.
 - A step may not move past a `continue`, a `break`, a `return`, or a `raise` that the branch has an `except` for.
 
 Steps:

@@ -229,3 +229,15 @@ test "an item that has an x is moved by its width too" {
   expect findings("icon.move(8, 0)\nf(icon.x())", "icon.move(width - 8, 0)\nf(icon.x())")
     == ["6 disagrees: icon.move(width - icon.width() - 8, 0)"]
 }
+
+test "a wrong step that has also moved is told both, so that its advice mends the layout" {
+  between = each("if a: continue", "gap *= 2", "gap = 3")
+  step = each("x += w + gap", "x = x + w + gap")
+  found = findings("{between}\n{step}", "x -= w\n{between}")
+  expect found.size == 2 and found.count(finding => finding.contains("out_of_order")) == 1
+}
+
+test "so is a statement that would only depend on its place once it's mended" {
+  expect findings("a.left = x\nx += 1", "x -= 2\na.right = 5")
+    == ["6 disagrees: x -= 1", "7 disagrees: a.right = x", "7 out_of_order: x"]
+}

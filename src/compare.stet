@@ -190,25 +190,33 @@ fn out_of_order(
 ) -> List<Finding> {
   pairs = compared(ltr, rtl, matching)
   order = List.filled_by(pairs.size, place => place).sorted_by(place => pairs[place].1)
+  if order.is_sorted() { return [] }
+
+  // A wrong statement counts as what it should be, since that has to be right where it stands.
+  statements = pairs.map(((left, right)) => {
+    if judge(frame, ltr[left], mirrored[left], rtl[right]) is none { return copy rtl[right] }
+    Statement { ..rtl[right], action: mended(frame, ltr[left], rtl[right]) }
+  })
+
   opposites = frame.naming.vocabulary.opposites
-  statements = pairs.map(pair => rtl[pair.1])
   shared = misplaced(statements, order).filter(found => {
     names_used(ltr[pairs[found.place].0])
       .any(name => opposites.fold(name) == opposites.fold(found.name))
   })
 
-  // A step that's wrong is reported already.
-  passed = passed_by_steps(statements, order, place => {
-    (left, right) = pairs[place]
-    judge(frame, ltr[left], mirrored[left], rtl[right]) is none
-  })
-
   var reported = Set<Text>()
-  (shared + passed).filter_map(found => {
+  (shared + passed_by_steps(statements, order)).filter_map(found => {
     (left, right) = pairs[found.place]
     if not reported.add(found.name) { return none }
     Finding.out_of_order(code(ltr[left]), code(rtl[right]), found.name)
   })
+}
+
+// The mirror image of `x = x + 1` isn't simplified, so it's written with += to be known as a step.
+fn mended(frame: Frame, ltr: Statement, rtl: Statement) -> Action {
+  if ltr.mark == :fixed or rtl.mark == :fixed { return ltr.action }
+  (target, amount) = ltr.action.as_step() else return mirror(frame, ltr.action)
+  mirror(frame, :step(target, amount))
 }
 
 fn body(statement: Statement) -> Branch {

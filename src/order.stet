@@ -12,7 +12,6 @@ pub data Misplaced { place: Int, name: Text }
 // `statements` are those of the right-to-left branch, in the order of their counterparts, and
 // `order` lists their places in the order that they really run.
 pub fn misplaced(statements: [Statement], order: [Int]) -> List<Misplaced> {
-  if order.is_sorted() { return [] }
   expected = values_seen(statements, order.sorted())
   actual = values_seen(statements, order)
   order.flat_map(place => {
@@ -23,13 +22,8 @@ pub fn misplaced(statements: [Statement], order: [Int]) -> List<Misplaced> {
 }
 
 // Lists the statements that a step has moved past, although they may skip it or change its amount,
-// each with the name that's stepped. Only the steps at places that `counts` accepts are looked at.
-pub fn passed_by_steps(
-  statements: [Statement],
-  order: [Int],
-  counts: fn(Int) -> Bool,
-) -> List<Misplaced> {
-  if order.is_sorted() { return [] }
+// each with the name that's stepped.
+pub fn passed_by_steps(statements: [Statement], order: [Int]) -> List<Misplaced> {
   var found = List<Misplaced>()
   for turn, place in order {
     can_skip = not statements[place].jumps().is_empty()
@@ -40,8 +34,7 @@ pub fn passed_by_steps(
       own = statements[other].also_sets  // Such as a loop's variable, which it sets afresh.
       for inner in statements[other].with_inner() {
         if inner.action.as_step() is some((target, amount))
-            and (can_skip or changed.any(path => amount.contains(path) and not own.has(path)))
-            and counts(other) {
+            and (can_skip or changed.any(path => amount.contains(path) and not own.has(path))) {
           found.push(Misplaced { place, name: key(target) })
         }
       }

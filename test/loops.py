@@ -9,7 +9,7 @@ import os
 import random
 import re
 import subprocess
-from collections import Counter
+from collections import Counter, namedtuple
 from contextlib import nullcontext
 from functools import lru_cache
 from types import SimpleNamespace
@@ -31,14 +31,15 @@ READERS = [
     ("mark({n}, x + {n})", "mark({n}, {x} - {n})"),
     ("mark({n}, x)", "mark({n}, {x})"),
     ("tab.shade{n} = 1 if x > 150 else 2", "tab.shade{n} = 1 if {x} < width - 150 else 2"),
-    ("assert x + {n} >= -9999", "assert {x} - {n} <= width + 9999"),
+    ("assert x + {n}0 >= -9999", "assert {x} - {n}0 <= width + 9999"),
 ]
+# These are told apart by tens, so that no drift turns one into another.
 CONDITIONS = [
-    ("if x + {n} > 150:", "if {x} - {n} < width - 150:"),
+    ("if x + {n}0 > 150:", "if {x} - {n}0 < width - 150:"),
     ("if tab.is{n} or x + tab.width < 200:", "if tab.is{n} or {x} - tab.width > width - 200:"),
     ("while again({n}) and x < 200:", "while again({n}) and {x} > width - 200:"),
 ]
-OVERFLOW = ("if x + tab.width > 200 + {n}:", "if {x} - tab.width < width - 200 - {n}:")
+OVERFLOW = ("if x + tab.width > 200 + {n}0:", "if {x} - tab.width < width - 200 - {n}0:")
 HARMLESS = [
     ["seen[tab.name] = tab"],
     ["assert tab.name"],
@@ -59,6 +60,11 @@ SPOILERS = [
     ["tab = other"],
     ["for gap in range(2, 4):", "  pass"],
 ]
+UNEVEN = [(["x = 9"], ["x = width - 9"]), (["x += 1"], ["x -= 2"]), (["x += 1"], ["pass"]), (["pass"], ["x -= 1"])]
+
+# `place` is among the right-to-left lines, and `ltr_place` among the others. Either may be None.
+Problem = namedtuple("Problem", "place ltr_place quotes")
+Line = namedtuple("Line", "place text body")
 
 
 class Maker:
@@ -92,8 +98,7 @@ class Maker:
             same = [line.format(n=n) for line in rng.choice(SPOILERS)]
             left, right = self.reader(OVERFLOW, back)
             jump = rng.choice(["  break", "  continue"])
-            others = [([left, jump], [right, jump]), (["x = 9"], ["x = width - 9"]), (["x += 1"], ["x -= 2"])]
-            return rng.choice([(same, same)] * 4 + others)
+            return rng.choice([(same, same)] * 5 + [([left, jump], [right, jump])] + UNEVEN)
         if draw < 0.3 and depth < 2:
             header = rng.choice(HEADERS).format(n=n)
             arms = [self.reader(rng.choice(CONDITIONS), back) if rng.random() < 0.4 else (header, header)]
@@ -187,7 +192,7 @@ def run(lines, seed):
     names = {"width": WIDTH, "lock": nullcontext(), "seen": {}, "other": Thing("other", log), "end": end}
     names |= {
         "draw": Thing.move,
-        "paint": lambda tab, n, x: log.append((tab, "x", x)),
+        "paint": lambda tab, n, x: log.append((tab, "edge", x)),
         "mark": lambda n, x: log.append((page, "point", x)),
         "logged": lambda margin: log.append((page, "comparison", margin)) or margin,
         "again": lambda n: turns.update([n]) or turns[n] % 3,
@@ -204,16 +209,20 @@ def compiled(lines):
     return compile(tree, "loop", "exec")
 
 
-def mirrored(thing, field, value):
-    if field in ("x", "point"):
-        return thing.name, field, WIDTH - value - (thing.width if field == "x" else 0)
-    return thing.name, field.replace("left", "right") if field.startswith("margin") else field, value
+def mirror_images(thing, field, value, either_edge):
+    if field not in ("x", "edge", "point"):
+        return [(thing.name, field.replace("left", "right") if field.startswith("margin") else field, value)]
+    sizes = [0] if field == "point" else [0, thing.width] if field == "edge" and either_edge else [thing.width]
+    return [(thing.name, field, WIDTH - value - size) for size in sizes]
 
 
-def is_mirror_image(ltr, rtl):
+def is_mirror_image(ltr, rtl, either_edge=False):
+    """`either_edge` allows that nothing in paint(tab, n, x) says which edge of the tab x is."""
     for seed in range(6):
         (left, left_end), (right, right_end) = run(ltr, seed), run(rtl, seed)
-        if [mirrored(*entry) for entry in left] != [(thing.name, *rest) for thing, *rest in right]:
+        if len(left) != len(right):
+            return False
+        if any((thing.name, *rest) not in mirror_images(*entry, either_edge) for entry, (thing, *rest) in zip(left, right)):
             return False
         if right_end != WIDTH - left_end:
             return False
@@ -225,7 +234,7 @@ def source(ltr, rtl):
 
 
 def reports(pairs):
-    """For each pair, lists its problems. Each has a place among the right-to-left lines, and what's quoted."""
+    """For each pair, lists its problems."""
     for number, pair in enumerate(pairs):
         with open(f"{number}.py", "w") as file:
             file.write(source(*pair))
@@ -234,17 +243,25 @@ def reports(pairs):
     assert done.returncode in (0, 1), done.stderr
     found = [[] for _ in pairs]
     for number, line, quotes in re.findall(r"^(\d+)\.py:(\d+):.*\n((?:  .*\n)+)", done.stdout, re.M):
-        found[int(number)].append((int(line) - 3, dict(re.findall(r"  (\w+): +(.*)", quotes))))
+        quotes = dict(re.findall(r"  (\w+): +(.*)", quotes))
+        places = [int(each) - 3 for each in [line, *re.findall(r"# line (\d+)$", quotes.get("ltr", ""))]]
+        size = len(pairs[int(number)][1])
+        place = next((each for each in places if each < size), None)
+        ltr_place = next((each - size - 1 for each in places if each > size), None)
+        found[int(number)].append(Problem(place, ltr_place, quotes))
     return found
 
 
-def check(rule, cases, holds):
-    """Each case is a pair, and then whatever else `holds` needs."""
-    broken = [(case, found) for case, found in zip(cases, reports([case[:2] for case in cases])) if not holds(found, *case)]
-    if broken:
-        case, found = min(broken, key=lambda each: len(source(*each[0][:2])))
-        print(f"{rule}: false of {len(broken)} of {len(cases)} pairs, such as\n{source(*case[:2])}{found}\n")
-    return not broken
+def check(cases, rules):
+    """Each case is a pair, and then whatever else the rules need."""
+    reported = list(zip(cases, reports([case[:2] for case in cases])))
+    all_hold = True
+    for rule, holds in rules.items():
+        if broken := [(case, found) for case, found in reported if not holds(found, *case)]:
+            case, found = min(broken, key=lambda each: len(source(*each[0][:2])))
+            print(f"{rule}: false of {len(broken)} of {len(cases)} pairs, such as", source(*case[:2]), *found, sep="\n")
+            all_hold = False
+    return all_hold
 
 
 def with_mistakes(maker, ltr, rtl):
@@ -256,29 +273,99 @@ def with_mistakes(maker, ltr, rtl):
     return ltr, wrong, places
 
 
-def is_mended(found, ltr, rtl, places):
-    """Each mistake is one problem, which quotes its line, and the advice makes the pair a mirror image."""
-    # A wrong f(x) needs no mirroring, so it's put down to the order of the steps if nothing else is wrong with them.
-    if any(re.search(r"mark\(\d+, x\)", rtl[place]) for place in places) and any("expected" not in quotes for _, quotes in found):
-        return True
-    if [(place, quotes.get("rtl")) for place, quotes in found] != [(place, rtl[place].strip()) for place in places]:
+def outline(lines, start=0):
+    """Lists a block's lines, each with the block inside it."""
+    heads = [at for at, line in enumerate(lines) if line[0] != " "]
+    return [
+        Line(start + at, lines[at], outline([line[2:] for line in lines[at + 1:end]], start + at + 1))
+        for at, end in zip(heads, heads[1:] + [len(lines)]) if lines[at] != "pass"
+    ]
+
+
+def apart(block):
+    """Lists a block's steps, each with how many other lines come before it, and then those lines."""
+    found, others = [], []
+    for line in block:
+        if re.match(r"x [-+]= |x = x [-+] ", line.text):
+            found.append((len(others), line))
+        else:
+            others.append(line)
+    return found, others
+
+
+def amount_of(step):
+    return value_of("+" + re.sub(r"^x (?:= x )?([-+])=? (.*)", r"\1(\2)", step.text))
+
+
+def follow_advice(ltr, rtl, problems):
+    """Does just what the problems say to a right-to-left block, and returns its lines.
+
+    What's expected is written in, and a step that only this branch has is deleted. Steps stay where
+    they are, unless the block is said to be in another order. Then they go where the English ones are.
+    """
+    (ltr_steps, ltr_others), (rtl_steps, rtl_others) = apart(ltr), apart(rtl)
+    advice = [problem for problem in problems if "expected" in problem.quotes]
+    by_place = {problem.place: problem for problem in advice}
+    by_ltr_place = {problem.ltr_place: problem for problem in advice}
+    is_moved = any(problem.place == line.place for problem in problems if problem not in advice for line in rtl)
+
+    slots = [[] for _ in range(len(rtl_others) + 1)]
+    right_ones = [(slot, step) for slot, step in ltr_steps if step.place not in by_ltr_place]
+    for slot, step in ltr_steps:
+        if problem := by_ltr_place.get(step.place):
+            own_slots = [own for own, line in rtl_steps if line.place == problem.place and not is_moved]
+            slots[(own_slots + [slot])[0]].append(problem.quotes["expected"])
+    for slot, step in rtl_steps:
+        if step.place not in by_place:
+            if is_moved:
+                counterpart = next(each for each in right_ones if amount_of(each[1]) == -amount_of(step))
+                slot = right_ones.pop(right_ones.index(counterpart))[0]
+            slots[slot].append(step.text)
+
+    lines = slots[0]
+    for left, right, following in zip(ltr_others, rtl_others, slots[1:], strict=True):
+        lines.append(by_place[right.place].quotes["expected"] if right.place in by_place else right.text)
+        lines += indented(follow_advice(left.body, right.body, problems)) if right.text.endswith(":") else []
+        lines += following
+    return lines or ["pass"]
+
+
+def is_mended(found, ltr, rtl, places=None):
+    """Only steps that add up, each in its place, show which edge a bare x is. Otherwise it's taken for a point."""
+    either_edge = places is None or any("expected" not in problem.quotes for problem in found)
+    try:
+        return is_mirror_image(ltr, follow_advice(outline(ltr), outline(rtl), found), either_edge)
+    except (NameError, SyntaxError, StopIteration):
         return False
-    mended = list(rtl)
-    for place, quotes in found:
-        mended[place] = rtl[place].replace(quotes["rtl"], quotes.get("expected", "pass"))
-    return is_mirror_image(ltr, mended)
+
+
+def is_exact(found, ltr, rtl, places):
+    """Each mistake is one problem, which quotes its line."""
+    # A wrong f(x) needs no mirroring, so it's put down to the order of the steps if nothing else is wrong with them.
+    if any(re.search(r"mark\(\d+, x\)", rtl[place]) for place in places):
+        if any("expected" not in problem.quotes for problem in found):
+            return True
+    quoted = [(problem.place, problem.quotes.get("rtl")) for problem in found if "expected" in problem.quotes]
+    return len(found) == len(places) and quoted == [(place, rtl[place].strip()) for place in places]
 
 
 makers = [Maker(spoiled=False) for _ in range(PAIRS)]
 right = [maker.pair() for maker in makers]
 assert all(is_mirror_image(*pair) for pair in right)
 wrong = [with_mistakes(maker, *pair) for maker, pair in zip(makers, right)]
-spoiled = [pair for pair in (Maker(spoiled=True).pair() for _ in range(4 * PAIRS)) if not is_mirror_image(*pair)]
-assert len(spoiled) >= PAIRS
+
+# Some of these are mirror images all the same. Half have mistakes as well.
+makers = [Maker(spoiled=True) for _ in range(4 * PAIRS)]
+spoiled = [maker.pair() for maker in makers]
+spoiled[::2] = [with_mistakes(maker, *pair)[:2] for maker, pair in zip(makers[::2], spoiled[::2])]
+assert sum(not is_mirror_image(*pair) for pair in spoiled[1::2]) >= PAIRS // 2
 
 verdicts = [
-    check("A mirror image isn't reported", right, lambda found, *_: not found),
-    check("Just the mistakes are reported, and the advice mends them", wrong, is_mended),
-    check("What isn't a mirror image is reported", spoiled, lambda found, *_: bool(found)),
+    check(right, {"A mirror image isn't reported": lambda found, *_: not found}),
+    check(wrong, {"Just the mistakes are reported": is_exact, "The advice mends them": is_mended}),
+    check(spoiled, {
+        "What isn't a mirror image is reported": lambda found, *pair: found or is_mirror_image(*pair),
+        "The advice mends steps that are spoiled or don't add up": is_mended,
+    }),
 ]
 raise SystemExit(0 if all(verdicts) else 1)
