@@ -29,9 +29,9 @@ READERS = [
     ("{item}.set_x(x)", "{item}.set_x({x} - {item}.width)"),
     ("draw({item}, x=x)", "draw({item}, x={x} - {item}.width)"),
     ("mark({n}, x + {n})", "mark({n}, {x} - {n})"),
-    ("mark({n}, x)", "mark({n}, {x})"),
+    ("spot({n}, x)", "spot({n}, {x})"),
     ("tab.shade{n} = 1 if x > 150 else 2", "tab.shade{n} = 1 if {x} < width - 150 else 2"),
-    ("assert x + {n}0 >= -9999", "assert {x} - {n}0 <= width + 9999"),
+    ("assert x + {n}0 >= 150 or tab", "assert {x} - {n}0 <= width - 150 or tab"),
 ]
 # These are told apart by tens, so that no drift turns one into another.
 CONDITIONS = [
@@ -129,7 +129,7 @@ class Maker:
         """Its wrong line forgets the steps that just one branch has taken, if that makes it wrong."""
         left, right = (shape.format(n=self.count, item=f"tab.item{self.count}", x="{}") for shape in shapes)
         # After a step back by a width, a bare x that's passed to a call may be either edge.
-        is_bare = shapes[1] == "mark({n}, {x})"
+        is_bare = shapes[1].startswith("spot")
         excused = [0, value_of("+ tab.width")] if is_bare else [0]
         self.wrong[right.format(f"x{back}")] = right.format(f"x{back} + gap" if value_of(back) in excused else "x")
         return left, right.format(f"x{back}")
@@ -192,7 +192,8 @@ def run(lines, seed):
     names = {"width": WIDTH, "lock": nullcontext(), "seen": {}, "other": Thing("other", log), "end": end}
     names |= {
         "draw": Thing.move,
-        "paint": lambda tab, n, x: log.append((tab, "edge", x)),
+        "paint": lambda tab, n, x: log.append((tab, "bare x", x)),
+        "spot": lambda tab, n, x: log.append((tab, "bare point", x)),
         "mark": lambda n, x: log.append((page, "point", x)),
         "logged": lambda margin: log.append((page, "comparison", margin)) or margin,
         "again": lambda n: turns.update([n]) or turns[n] % 3,
@@ -204,20 +205,21 @@ def run(lines, seed):
 
 @lru_cache
 def compiled(lines):
+    lines = [line.replace("spot(", "spot(tab, ") for line in lines]  # So that it can log whose width applies.
     body = ["try:", *indented([*lines, "yield"]), "finally:", "  end.append(x)"]
     tree = Comparisons().visit(ast.parse("\n".join(["def place(tabs, gap):", *indented(body)])))
     return compile(tree, "loop", "exec")
 
 
 def mirror_images(thing, field, value, either_edge):
-    if field not in ("x", "edge", "point"):
+    if field not in ("x", "point", "bare x", "bare point"):
         return [(thing.name, field.replace("left", "right") if field.startswith("margin") else field, value)]
-    sizes = [0] if field == "point" else [0, thing.width] if field == "edge" and either_edge else [thing.width]
+    sizes = [0, thing.width] if either_edge and "bare" in field else [0] if "point" in field else [thing.width]
     return [(thing.name, field, WIDTH - value - size) for size in sizes]
 
 
 def is_mirror_image(ltr, rtl, either_edge=False):
-    """`either_edge` allows that nothing in paint(tab, n, x) says which edge of the tab x is."""
+    """`either_edge` allows that a call which is given a bare x doesn't say which edge of the tab that is."""
     for seed in range(6):
         (left, left_end), (right, right_end) = run(ltr, seed), run(rtl, seed)
         if len(left) != len(right):
@@ -273,6 +275,23 @@ def with_mistakes(maker, ltr, rtl):
     return ltr, wrong, places
 
 
+def with_stray_step(*pair):
+    """Moves one step of either branch to any place in the loop, at any depth."""
+    pair, side = list(map(list, pair)), rng.randrange(2)
+    lines = pair[side]
+    at = rng.choice([at for at, line in enumerate(lines) if is_step(line.strip())])
+    step = lines[at].strip()
+    lines[at] = lines[at].replace(step, "pass")
+    to = rng.choice([to for to in range(2, len(lines) + 1) if not lines[to - 1].endswith(":")] + [2])
+    indent = rng.choice([line for line in lines[to - 1:to + 1] if line[0] == " " and line.strip() != "else:"])
+    lines.insert(to, indent.replace(indent.strip(), step))
+    return pair
+
+
+def is_step(line):
+    return re.match(r"x [-+]= |x = x [-+] ", line)
+
+
 def outline(lines, start=0):
     """Lists a block's lines, each with the block inside it."""
     heads = [at for at, line in enumerate(lines) if line[0] != " "]
@@ -286,7 +305,7 @@ def apart(block):
     """Lists a block's steps, each with how many other lines come before it, and then those lines."""
     found, others = [], []
     for line in block:
-        if re.match(r"x [-+]= |x = x [-+] ", line.text):
+        if is_step(line.text):
             found.append((len(others), line))
         else:
             others.append(line)
@@ -339,10 +358,14 @@ def is_mended(found, ltr, rtl, places=None):
         return False
 
 
+def is_not_hidden(found, ltr, rtl):
+    return bool(found) or is_mirror_image(ltr, rtl, either_edge=True)
+
+
 def is_exact(found, ltr, rtl, places):
     """Each mistake is one problem, which quotes its line."""
     # A wrong f(x) needs no mirroring, so it's put down to the order of the steps if nothing else is wrong with them.
-    if any(re.search(r"mark\(\d+, x\)", rtl[place]) for place in places):
+    if any(re.search(r"spot\(\d+, x\)", rtl[place]) for place in places):
         if any("expected" not in problem.quotes for problem in found):
             return True
     quoted = [(problem.place, problem.quotes.get("rtl")) for problem in found if "expected" in problem.quotes]
@@ -360,11 +383,15 @@ spoiled = [maker.pair() for maker in makers]
 spoiled[::2] = [with_mistakes(maker, *pair)[:2] for maker, pair in zip(makers[::2], spoiled[::2])]
 assert sum(not is_mirror_image(*pair) for pair in spoiled[1::2]) >= PAIRS // 2
 
+strayed = [with_stray_step(*pair) for pair in right * 2]
+assert sum(not is_mirror_image(*pair) for pair in strayed) >= PAIRS // 2
+
 verdicts = [
     check(right, {"A mirror image isn't reported": lambda found, *_: not found}),
     check(wrong, {"Just the mistakes are reported": is_exact, "The advice mends them": is_mended}),
+    check(strayed, {"A step in the wrong place is reported": is_not_hidden}),
     check(spoiled, {
-        "What isn't a mirror image is reported": lambda found, *pair: found or is_mirror_image(*pair),
+        "What isn't a mirror image is reported": is_not_hidden,
         "The advice mends steps that are spoiled or don't add up": is_mended,
     }),
 ]
