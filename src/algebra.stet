@@ -5,7 +5,7 @@ import ./printing { precedence, print }
 import ./ratio { Ratio }
 import ./syntax {
   Action, Argument, Expr, Form, Hole, Precedence, Relation, call_of, conditional_of, difference,
-  negated,
+  map_values, negated,
 }
 
 // Anything that isn't arithmetic, known by its simplified text.
@@ -46,7 +46,23 @@ pub fn tidy_action(action: Action) -> Action {
 
 // Simplifies each piece of arithmetic that gets shorter by it, and leaves the rest as written.
 pub fn tidy(expr: Expr) -> Expr {
-  written = expr.map_parts(tidy)
+  joins = expr is :sum(parts) and parts.any(part => part is :string(_) | :group(_, _))
+  if expr.is_arithmetic() and not joins { shorten(sealed(expr)) } else { expr.map_parts(tidy) }
+}
+
+// Hides what's inside each operand from `simplify`, which takes everything for a number. It would
+// write `mode == "wide"` as a subtraction, and join strings in another order.
+fn sealed(expr: Expr) -> Expr {
+  match expr {
+    :number(_) => expr
+    :call(callee, choices) if expr.is_extreme() => :call(callee, map_values(choices, sealed))
+    _ if expr.is_arithmetic() or expr.conditional() is not none => expr.map_parts(sealed)
+    else => write_factor(factor_of(tidy(expr)))
+  }
+}
+
+fn shorten(expr: Expr) -> Expr {
+  written = expr.map_parts(shorten)
   if not expr.is_arithmetic() { return written }
   simplified = simplify(expr)
   if print(simplified).size < print(written).size { simplified } else { written }

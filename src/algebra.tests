@@ -52,6 +52,16 @@ test "tidying keeps the author's order and rounding" {
   expect print(tidy(parse("w - (w - i // 2)"))) == "i // 2"
 }
 
+test "tidying a sum doesn't do arithmetic on the strings inside it" {
+  code = each(
+    `f(title + name)`,
+    `f(a + ", " + b + ", ")`,
+    `8 if mode == "wide" else 4`,
+    `8 * (name < "m")`,
+  )
+  expect print(tidy(parse("long_name - (long_name - ({code}))"))) == code
+}
+
 test "deeply nested code is quick to simplify" {
   code = each("max(a, 1 - ", "abs(a - ", "(a == ").repeat(30) + "b" + ")".repeat(30)
   expect simplified("-(-{code})") == simplified(code)

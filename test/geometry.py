@@ -30,6 +30,7 @@ def position(known):
         f"{distance()} + {start} - dx * count",
         f"({start} + {rng.choice(known)}) / 2",
         f"({start} if gap > count else {distance()}) + 3",
+        f"{start} + (8 if name == 'ba' else gap) + measure(name + 'c' + initial)",
         f"max({start}, {distance()}) - gap",
         f"min({start} + gap, max({rng.choice(known)}, 0))",
     ])
@@ -50,6 +51,7 @@ def layout():
 def run(lines, sizes):
     names = dict(zip(["width", "gap", "count", "top_left", "top_right"], sizes))
     names |= {item: SimpleNamespace(width=size) for item, size in zip(["a", "b", "c", "box"], sizes[5:])}
+    names |= {"name": "ba", "initial": "d", "measure": lambda text: int(text, 16) % 97}
     # Numbers become fractions, so that the comparison is exact.
     code = re.sub(r"\d+(\.\d+)?", r'F("\g<0>")', "\n".join(lines))
     exec(code, {"F": Fraction}, names)
