@@ -225,12 +225,20 @@ fn multiply(left: [Term], right: [Term]) -> List<Term> {
 }
 
 fn reciprocal(divisor: [Term]) -> Term {
-  if divisor is [term] and term.coefficient.inverse() is some(coefficient) {
+  if divisor is [term]
+      and not term.factors.any(is_unexpanded)
+      and term.coefficient.inverse() is some(coefficient) {
     factors = term.factors.map(factor => Factor { ..factor, is_divisor: not factor.is_divisor })
     return Term { factors, coefficient }
   }
 
   lone(Factor { ..factor_of(write_terms(divisor)), is_divisor: true })
+}
+
+// A divisor such as (a + b) is known only by its text. Above the line it would have to be
+// multiplied out, or else what's shown for it wouldn't agree with it.
+fn is_unexpanded(factor: Factor) -> Bool {
+  factor.is_divisor and (factor.precedence != Int(Precedence.atom) or factor.text == "0")
 }
 
 // Puts what's added before what's subtracted, and each constant last, as people do.

@@ -62,6 +62,11 @@ test "tidying a sum doesn't do arithmetic on the strings inside it" {
   expect print(tidy(parse("long_name - (long_name - ({code}))"))) == code
 }
 
+test "a quotient of quotients agrees with what's shown for it" {
+  expr = parse(each("a / (1 / (b + c))", "a / (n / (1 / (b + c)))", "a / (b / 0)", "a / (1 / b)"))
+  expect key(parse(print(tidy(expr)))) == key(expr)
+}
+
 test "deeply nested code is quick to simplify" {
   code = each("max(a, 1 - ", "abs(a - ", "(a == ").repeat(30) + "b" + ")".repeat(30)
   expect simplified("-(-{code})") == simplified(code)
