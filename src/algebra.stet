@@ -56,10 +56,15 @@ fn sealed(expr: Expr) -> Expr {
   match expr {
     :number(_) => expr
     :call(callee, choices) if expr.is_extreme() => :call(callee, map_values(choices, sealed))
+
+    // A divisor stays whole, since a / (b * c) has another key than a / b / c if c is a sum.
+    :quotient(left, right) if right is not :number(_) => :quotient(sealed(left), as_text(right))
     _ if expr.is_arithmetic() or expr.conditional() is not none => expr.map_parts(sealed)
-    else => write_factor(factor_of(tidy(expr)))
+    else => as_text(expr)
   }
 }
+
+fn as_text(expr: Expr) -> Expr { write_factor(factor_of(tidy(expr))) }
 
 fn shorten(expr: Expr) -> Expr {
   written = expr.map_parts(shorten)
@@ -225,20 +230,12 @@ fn multiply(left: [Term], right: [Term]) -> List<Term> {
 }
 
 fn reciprocal(divisor: [Term]) -> Term {
-  if divisor is [term]
-      and not term.factors.any(is_unexpanded)
-      and term.coefficient.inverse() is some(coefficient) {
+  if divisor is [term] and term.coefficient.inverse() is some(coefficient) {
     factors = term.factors.map(factor => Factor { ..factor, is_divisor: not factor.is_divisor })
     return Term { factors, coefficient }
   }
 
   lone(Factor { ..factor_of(write_terms(divisor)), is_divisor: true })
-}
-
-// A divisor such as (a + b) is known only by its text. Above the line it would have to be
-// multiplied out, or else what's shown for it wouldn't agree with it.
-fn is_unexpanded(factor: Factor) -> Bool {
-  factor.is_divisor and (factor.precedence != Int(Precedence.atom) or factor.text == "0")
 }
 
 // Puts what's added before what's subtracted, and each constant last, as people do.

@@ -62,8 +62,16 @@ test "tidying a sum doesn't do arithmetic on the strings inside it" {
   expect print(tidy(parse("long_name - (long_name - ({code}))"))) == code
 }
 
-test "a quotient of quotients agrees with what's shown for it" {
-  expr = parse(each("a / (1 / (b + c))", "a / (n / (1 / (b + c)))", "a / (b / 0)", "a / (1 / b)"))
+test "a quotient agrees with what's shown for it" {
+  expr = parse(
+    each(
+      "a / (1 / (b + c))",
+      "a / (n / (1 / (b + c)))",
+      "a / (b / 0)",
+      "a / (1 / b)",
+      "a / (n * (b if c else d))",
+    )
+  )
   expect key(parse(print(tidy(expr)))) == key(expr)
 }
 
