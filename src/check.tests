@@ -241,3 +241,63 @@ test "so is a statement that would only depend on its place once it's mended" {
   expect findings("a.left = x\nx += 1", "x -= 2\na.right = 5")
     == ["6 disagrees: x -= 1", "7 disagrees: a.right = x", "7 out_of_order: x"]
 }
+
+fn advice_for(code: Str) -> Text {
+  found = check(read_module(paired(code, "pass")), Frozen.of(built_in))
+  found.map(finding => Text(finding.expected())).join("\n")
+}
+
+// Each verdict works out its own container, widths and reading, from the code that it's given.
+fn expect_round_trip(code: Str) {
+  once = advice_for(code)
+  expect (code, once, findings(code, once)) == (code, once, [])
+  expect (code, once, findings(once, code)) == (code, once, [])
+  expect (code, once, findings(once, advice_for(once))) == (code, once, [])
+}
+
+test "the mirror image of these has the original for its own mirror image" {
+  expect_round_trip(
+    each(
+      "f(icon.left == 0)",
+      "f(icon.x != label.x, x == limit)\nx = 1",
+      "f(a.left + y - y + 1, pad_left < 0 * y)",
+      "dx = -(a < b)",
+      "dx = -(1 if c else a < b)",
+      "icon.set_x(icon.x() + icon.width)",
+      "icon.move(icon.get_x() + 1, 0)\na.x = icon.get_x()",
+    )
+  )
+}
+
+test "a branch and its mirror image pass either way round" (seed: u64) {
+  set_time_limit(120s)
+  var rng = random.new(seed)
+  statements = List.filled_by(3, _ => samples.opening(edit rng) + samples.expression(edit rng, 2))
+  expect_round_trip("f()\n" + statements.join("\n"))
+}
+
+test "exchanging the branches doesn't change whether they pass" (seed: u64) {
+  set_time_limit(120s)
+  var rng = random.new(seed)
+  code = List.filled_by(2, _ => samples.opening(edit rng) + samples.expression(edit rng, 2))
+  mirrored = advice_for("f()\n" + code.join("\n")).lines().map(line => Text(line))
+
+  // One line is left as it was, which is a mistake unless it's its own mirror image.
+  (a, b) = ("f()\n" + code.join("\n"), (mirrored[..mirrored.size - 1] + [code[1]]).join("\n"))
+  expect (a, b, findings(a, b).is_empty()) == (a, b, findings(b, a).is_empty())
+}
+
+test "a position that's tested for equality is mirrored as in any other comparison" {
+  expect findings("if icon.right == width: f()", "if icon.left == width: f()")
+    == ["5 disagrees: if icon.left == 0:"]
+  expect findings("if a.x == b.x: f()", "if a.x + a.width == b.x + b.width: f()") == []
+}
+
+test "unless the other side may not be a number, or may be a copy of it" {
+  (ltr, rtl) = each(
+    ("f(x == None, side == LEFT)\nx = 0", "f(x == None, side == RIGHT)\nx = width"),
+    ("f(edge == Edge.LEFT, align != 'left')", "f(edge == Edge.RIGHT, align != 'right')"),
+    ("last = x\nx += 1\nf(x != last)", "last = x\nx -= 1\nf(x != last)"),
+  )
+  expect findings(ltr, rtl) == []
+}

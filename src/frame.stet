@@ -166,8 +166,13 @@ pub fn Frame.role_of_value(self, path: Expr) -> Role {
   if @naming.is_fixed(path) { return :distance }
 
   kinds = @kinds(context_of(path)).last_items(1) + @kinds(path.last_name() else "")
-  if kinds.has(:point) or @surroundings.assigned.has(folded(@naming, path)) { return role }
+  if kinds.has(:point) or @is_assigned(path) { return role }
   if role != :offset and (@reading.inputs_move or @is_coordinate(path)) { role } else { :distance }
+}
+
+// Whether one of the function's branches sets a path, or its opposite.
+pub fn Frame.is_assigned(self, path: Expr) -> Bool {
+  @surroundings.assigned.has(folded(@naming, path))
 }
 
 fn context_of(path: Expr) -> Text {
@@ -207,19 +212,29 @@ pub fn Frame.width_at(self, path: Expr) -> Expr? {
     .first()
 }
 
-// The width of an item that a call places, if the pair uses that or the item's x.
+// The width of an item that a call places, if the pair uses that or the item's x. The two count
+// the same, since mirroring an x brings in the width that's spelled like it.
 pub fn Frame.width_of(self, item: Expr) -> Expr? {
-  width = Expr.attribute(item, "width")
   spellings: List<Expr> = [
-    :call(width, []),
+    :call(:attribute(item, "width"), []),
+    :call(:attribute(item, "x"), []),
     :call(:attribute(item, "get_width"), []),
-    width,
+    :call(:attribute(item, "get_x"), []),
+    :attribute(item, "width"),
     :attribute(item, "w"),
+    :attribute(item, "x"),
   ]
-  x = Expr.attribute(item, "x")
-  edges: List<Expr> = [:call(x, []), x]
-  found = spellings.first_where(path => @is_mentioned(path))
-    else (try @width_at(try edges.first_where(path => @is_mentioned(path))))
+  found = try spellings
+    .filter_map(path => {
+      if not @is_mentioned(path) {
+        none
+      } else if is_width(path) {
+        copy path
+      } else {
+        @width_at(path)
+      }
+    })
+    .first()
   if found == @container { none } else { found }
 }
 

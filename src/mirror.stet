@@ -7,7 +7,7 @@
 import ./algebra { key }
 import ./frame { Frame, Role }
 import ./syntax {
-  Action, Argument, Expr, Relation, conditional_of, difference, map_values, negated,
+  Action, Argument, Expr, Relation, call_of, conditional_of, difference, map_values, negated,
 }
 
 // A place where a value is stored. `item` is what it belongs to, already mirrored.
@@ -81,12 +81,22 @@ fn store(frame: Frame, slot: Slot, value: Expr) -> Expr {
   }
 
   match slot.role {
-    :offset => negated(image(frame, value))
-    :point => reflect(frame, image(frame, value), none)
-    :box => reflect(frame, image(frame, value), slot.width)
+    :offset => as_number(negated(image(frame, value)))
+    :point => as_number(reflect(frame, image(frame, value), none))
+    :box => as_number(reflect(frame, image(frame, value), slot.width))
     :distance => image(frame, value)
     :vertical | :unknown => unnamed(frame, value)
   }
+}
+
+// The mirror image of `dx = -(a < b)` has to look like a number too, or it wouldn't be turned back.
+fn as_number(value: Expr) -> Expr {
+  if not may_be_number(value) { return call_of("int", [value]) }
+  if value.conditional() is some((first, condition, second)) {
+    return conditional_of(as_number(first), condition, as_number(second))
+  }
+
+  if value.is_arithmetic() { value.map_parts(as_number) } else { value }
 }
 
 fn may_be_number(value: Expr) -> Bool {
@@ -122,7 +132,7 @@ fn image(frame: Frame, value: Expr) -> Expr {
 fn unnamed(frame: Frame, value: Expr) -> Expr {
   if is_operand(value) { return alike(frame, value) }
   roles = operand_roles(frame, value)
-  if roles.has(:vertical) { return value }
+  if roles.has(:vertical) and depends_on_vertical(frame, value) { return value }
   moving: List<Role> = if roles.has(:point) or roles.has(:box) { [:point, :box] } else { [:offset] }
   if not roles.any(role => moving.has(role)) {
     return mirror_operands(frame, value, operand => alike(frame, operand))
@@ -156,6 +166,19 @@ fn unnamed(frame: Frame, value: Expr) -> Expr {
       swapped
     }
   }))
+}
+
+// A term that cancels doesn't count, since the advice leaves it out.
+fn depends_on_vertical(frame: Frame, value: Expr) -> Bool {
+  changed = map_operands(
+    value,
+    condition => condition,
+    operand => {
+      if frame.role_of_value(operand) == :vertical { call_of("#", [operand]) } else { operand }
+    },
+  )
+
+  key(changed) != key(value)
 }
 
 fn plus_one(value: Expr) -> Expr { :sum([value, :number("1")]) }
@@ -253,9 +276,11 @@ fn implied_names(frame: Frame, context: Str, values: [Argument]) -> List<Text> {
 
 fn mirror_comparison(frame: Frame, left: Expr, relation: Relation, right: Expr) -> Expr {
   roles = operand_roles(frame, difference(left, right))
-  if roles.has(:vertical) { return :compare(left, relation, right) }
-  is_number = left is :number(_) or right is :number(_)
-  if relation is :equal | :unequal and is_operand(left) and is_operand(right) and not is_number {
+  if roles.has(:vertical) and [left, right].any(side => depends_on_vertical(frame, side)) {
+    return :compare(left, relation, right)
+  }
+
+  if relation is :equal | :unequal and may_not_be_numbers(frame, left, right) {
     return :compare(alike(frame, left), relation, alike(frame, right))
   }
 
@@ -268,6 +293,14 @@ fn mirror_comparison(frame: Frame, left: Expr, relation: Relation, right: Expr) 
   } else {
     :compare(a, relation, b)
   }
+}
+
+// Anything may be tested for equality, such as None, or a name that holds a copy of x.
+fn may_not_be_numbers(frame: Frame, left: Expr, right: Expr) -> Bool {
+  [left, right].all(side => is_operand(side) and side is not :number(_))
+    and [left, right].any(side => {
+      not may_be_number(side) or (frame.role_of_value(side) == :unknown and frame.is_assigned(side))
+    })
 }
 
 // Whether this is something that arithmetic works on, and not arithmetic itself.

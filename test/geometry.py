@@ -30,7 +30,8 @@ def position(known):
         f"{distance()} + {start} - dx * count",
         f"({start} + {rng.choice(known)}) / 2",
         f"({start} if gap > count else {distance()}) + 3",
-        f"{start} + (8 if name == 'ba' else gap) + measure(name + 'c' + initial)",
+        f"{start} + (8 if name == 'ba' else gap)",
+        f"{start} + measure(name + 'c' + initial)",
         f"max({start}, {distance()}) - gap",
         f"min({start} + gap, max({rng.choice(known)}, 0))",
     ])
