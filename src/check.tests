@@ -301,3 +301,45 @@ test "unless the other side may not be a number, or may be a copy of it" {
   )
   expect findings(ltr, rtl) == []
 }
+
+// These go by lists of their own, so that they don't share a slip with the table or the roles.
+test "a horizontal value isn't taken for a vertical or fixed one, whatever it belongs to" {
+  owner =
+    each("", "top_", "bottom.", "y_axis_", "y_axis.", "vertical_bar_", "logout.", "logo_text_")
+  (name, expected) = each(
+    ("x", "x = width - "),
+    ("centerx", "centerx = width - 8"),
+    ("dx", "dx = -8"),
+    ("offset_x", "offset_x = -8"),
+    ("margin_left", "margin_right = 8"),
+    ("right_pad", "left_pad = 8"),
+  )
+  code = "{owner}{name} = 8"
+  found = findings_in(paired(code, code) + "logo = 1  # mirror: fixed")
+  expect found is [only] and only.starts_with("5 not_mirrored: {owner}{expected}")
+}
+
+test "a vertical value is never expected to flip, whatever it belongs to" {
+  owner = each("", "left_", "icon.", "x_axis_", "x_axis.", "margin_", "offset.", "right_edge.")
+  name =
+    each("y", "y2", "dy", "vy", "cy", "centery", "top", "bottom", "baseline", "y_pos", "y_sign")
+  code = each("$ = x + pad_left", "$ -= dx", "f($=x + 8)").replace("$", owner + name)
+  if code.starts_with("f(") and owner.ends_with(".") { return }
+  expect findings("x = 0\n{code}", "x = width\n{code}") == []
+  expect findings(code, code.replace(" + ", " - ").replace("-=", "+=")).size == 1
+}
+
+test "an item is fixed by each way of marking it, and so is all that belongs to it" {
+  (marking, item) = each(
+    ("clock = C()", "clock"),
+    ("self.clock = C()", "self.clock"),
+    ("clock: C = C()", "clock"),
+    ("clock, dial = f()", "dial"),
+    ("self.clock.size = 5", "self.clock"),
+    ("left_clock = C()", "left_clock"),
+  )
+  code = each("$.x = 8", "$.hand.left += 1", "$_x = 8", "$.move(8, 0)", "f($, x=8)", "$[i].x = 8")
+    .replace("$", item)
+  expect findings_in(paired(code, code) + "{marking}  # mirror: fixed") == []
+  expect findings_in(paired(code, code) + marking).size == 1
+}

@@ -4,7 +4,7 @@ import ./naming { Naming }
 import ./printing { print }
 import ./source { Pair, Scope }
 import ./syntax { Expr, all_actions }
-import ./vocabulary { Kind }
+import ./vocabulary { Kind, Vocabulary }
 import ./words { capitalized, is_capitalized, pieces, words }
 
 // How many of a pair's widths are tried as that of a bare x. Each costs a pass over the pair.
@@ -121,15 +121,28 @@ pub fn Frame.kinds(self, name: Str) -> List<Kind?> {
   words(name).map(word => @naming.vocabulary.kind(word))
 }
 
+// What the table says of the word that a name ends with. Only claims use this, so that they don't
+// share a slip with the code below.
+pub spec fn ends_with_kind(vocabulary: Vocabulary, name: Str, kind: Kind) -> Bool {
+  words(name).last() is some(word) and vocabulary.kind(word) == kind
+}
+
 // The role of a value that's stored under a name. The context is the name of its owner, or of the
 // function that it's passed to.
 pub fn Frame.role_of_name(self, context: Str, name: Str) -> Role {
+  // A name that ends with a vertical word is vertical, and one that ends with x never is. Nor is
+  // one that has no vertical word.
+  claim if ends_with_kind(@naming.vocabulary, name, :vertical) { result == :vertical }
+  claim if ends_with_kind(@naming.vocabulary, name, :position) { result != :vertical }
+  claim if result == :vertical {
+    words(name).any(word => @naming.vocabulary.kind(word) == :vertical)
+  }
+
   kinds = @kinds(name)
   modifiers = kinds + @kinds(context).last_items(1)
   main =
     kinds.filter(kind => kind is not some(:distance | :shift | :point | :filler)).last() else none
-  has_axis = words(name).any(word => word.size <= 2 and @naming.vocabulary.kind(word) == :vertical)
-  if main == :vertical or has_axis { return :vertical }
+  if main == :vertical or (main != :position and @has_vertical_axis(name)) { return :vertical }
 
   is_distance = modifiers.has(:distance)
   is_shift = modifiers.has(:shift)
@@ -146,8 +159,34 @@ pub fn Frame.role_of_name(self, context: Str, name: Str) -> Role {
   }
 }
 
+// Whether a name says that it's along y, as y_label and y_sign do. y_axis_dx and y_axis_margin_left
+// go on to say that they aren't.
+fn Frame.has_vertical_axis(self, name: Str) -> Bool {
+  claim if result {
+    words(name).any(word => @naming.vocabulary.kind(word) == :vertical)
+  }
+
+  kinds = @kinds(name)
+  if kinds.last_items(2).has(:edge) and kinds.last_items(2).has(:distance) { return false }
+  axis = words(name).last_where(word => {
+    word.size <= 2 and @naming.vocabulary.kind(word) is some(:vertical | :position | :offset)
+  })
+
+  axis is some(word) and @naming.vocabulary.kind(word) == :vertical
+}
+
 // The role of a path that's assigned to.
 pub fn Frame.role_of_target(self, path: Expr) -> Role {
+  claim if path.last_name() is some(name) and path != @container {
+    if ends_with_kind(@naming.vocabulary, name, :vertical) { result == :vertical }
+  }
+
+  claim if result == :vertical {
+    path.last_name() is some(name)
+      and not ends_with_kind(@naming.vocabulary, name, :position)
+      and words(name).any(word => @naming.vocabulary.kind(word) == :vertical)
+  }
+
   name = path.last_name() else return :unknown
   if path == @container { return :distance }
   context = context_of(path)

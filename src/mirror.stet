@@ -5,7 +5,8 @@
 // the same number, worked out from the other layout. The place where the value is stored then turns
 // the number round in the same way. Nothing is simplified here.
 import ./algebra { key }
-import ./frame { Frame, Role }
+import ./frame { Frame, Role, ends_with_kind }
+import ./naming { goes_through, is_clear_of }
 import ./syntax {
   Action, Argument, Expr, Relation, call_of, conditional_of, difference, map_values, negated,
 }
@@ -13,12 +14,25 @@ import ./syntax {
 // A place where a value is stored. `item` is what it belongs to, already mirrored.
 data Slot { name: Text, role: Role, item: Expr?, width: Expr? }
 
+// Whether a path ends with a vertical word, or goes through a fixed item.
+pub spec fn must_stay(frame: Frame, path: Expr) -> Bool {
+  goes_through(path, frame.naming.fixed)
+    or (path != frame.container
+      and path.last_name() is some(name)
+      and ends_with_kind(frame.naming.vocabulary, name, :vertical))
+}
+
 pub fn mirror(frame: Frame, action: Action) -> Action {
   // Nothing flips in a statement that sets a vertical position or a fixed item.
   claim if action is :assign(target, _) | :step(target, _) {
     if frame.role_of_target(target) == :vertical or frame.naming.is_fixed(target) {
       result == action
     }
+  }
+
+  // The same, going by just the table and the words of the name.
+  claim if action is :assign(target, _) | :step(target, _) {
+    if must_stay(frame, target) { result == action }
   }
 
   if action.target() is some(target) and is_still(frame, target) { return action }
@@ -46,6 +60,11 @@ pub fn mirror(frame: Frame, action: Action) -> Action {
 }
 
 fn is_still(frame: Frame, path: Expr) -> Bool {
+  // A path that ends with x is never let off, unless it has a name that begins with a fixed item's.
+  claim if path.last_name() is some(name) and is_clear_of(path, frame.naming.fixed) {
+    if ends_with_kind(frame.naming.vocabulary, name, :position) { not result }
+  }
+
   frame.naming.is_fixed(path) or frame.role_of_target(path) == :vertical
 }
 

@@ -52,15 +52,42 @@ fn is_prose(text: Str) -> Bool {
 
 // Whether this names a fixed item, or one of its measures, as logo_x does.
 pub fn Naming.is_fixed_name(self, name: Str) -> Bool {
-  @fixed.any(item => {
+  claim if @fixed.has(name) { result }
+  claim if result { @fixed.any(item => name.starts_with(item)) }
+
+  @fixed.has(name) or @fixed.any(item => {
     name.strip_prefix(item) is some(rest)
-      and (rest.is_empty() or rest.starts_with("_") or is_capitalized(rest))
+      and (rest.starts_with("_") or is_capitalized(rest))
       and words(rest).all(word => @vocabulary.kind(word) is not none)
   })
 }
 
+// Whether a path such as self.logo.x or items["logo"].x goes through one of these items. Only
+// claims use this, so that they don't share a slip with the code below.
+pub spec fn goes_through(path: Expr, items: Set<Text>) -> Bool {
+  match path {
+    :variable(name) => items.has(name)
+    :attribute(owner, name) | :entry(owner, name) => items.has(name) or goes_through(owner, items)
+    :call(callee, _) => goes_through(callee, items)
+    else => false
+  }
+}
+
+// Whether this is a plain path, none of whose names so much as begins with one of these items.
+pub spec fn is_clear_of(path: Expr, items: Set<Text>) -> Bool {
+  match path {
+    :variable(name) => not items.any(item => name.starts_with(item))
+    :attribute(owner, name) | :entry(owner, name) =>
+      not items.any(item => name.starts_with(item)) and is_clear_of(owner, items)
+    else => false
+  }
+}
+
 // Whether this is a fixed item, something that belongs to one, or a call that's given one.
 pub fn Naming.is_fixed(self, expr: Expr) -> Bool {
+  claim if goes_through(expr, @fixed) { result }
+  claim if is_clear_of(expr, @fixed) { not result }
+
   match expr {
     :variable(name) => @is_fixed_name(name)
     :attribute(owner, name) | :entry(owner, name) => @is_fixed_name(name) or @is_fixed(owner)
