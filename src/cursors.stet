@@ -11,6 +11,7 @@ import ./drift { at_far_edges, fits, reads, replaced, shifted }
 import ./frame { Frame, is_width }
 import ./matching { Matching }
 import ./mirror { mirror }
+import ./outline { is_plain_step, outline, outline_of }
 import ./source { Direction }
 import ./syntax { Action, Drift, Expr, Jump, Statement, all_actions, difference }
 import ./variants { with_vertical_items_swapped, wordless_key }
@@ -57,6 +58,11 @@ pub fn without_steps(
   suspects: Set<Text>,
   is_only_moved: Bool,
 ) -> (List<Statement>, List<Statement>)? {
+  // Nothing but steps is taken out, and nothing else is added, moved or reworded.
+  claim if result is some(rest) {
+    outline(rest.0) == outline(ltr) and outline(rest.1) == outline(rtl)
+  }
+
   own = steps(frame, ltr.map(statement => statement.action), rtl.map(statement => statement.action))
   if own.is_empty() { return none }
   amounts = steps(frame, all_actions(ltr), all_actions(rtl))
@@ -121,6 +127,10 @@ fn Cursor.follow(
   take ltr: List<Statement>,
   take rtl: List<Statement>,
 ) -> (List<Statement>, List<Statement>)? {
+  claim if result is some(rest) {
+    outline(rest.0) == outline(old ltr) and outline(rest.1) == outline(old rtl)
+  }
+
   // An `else` doesn't run after the block that it's in, so it's compared by itself.
   (ltr_clauses, rtl_clauses) = (take_clauses(edit ltr), take_clauses(edit rtl))
   gain = @follow_block(edit ltr, edit rtl, State {}) catch _ { return none }
@@ -160,6 +170,8 @@ fn Cursor.mirrored(self, action: Action) -> Action {
 }
 
 fn take_clauses(edit block: List<Statement>) -> List<Statement> {
+  claim block + result == old block
+
   block.split_off(block.find_where(statement => statement.flow == :clause) else block.size)
 }
 
@@ -168,6 +180,9 @@ fn is_zero(amount: Expr) -> Bool { key(amount) == "0" }
 // Just one branch needs to mark a step. Its counterpart is the one that keeps the rest from adding
 // up.
 fn Cursor.sides(self, ltr: [Statement], rtl: [Statement]) -> (Side, Side) {
+  claim outline(result.0.statements) == outline(ltr)
+    and outline(result.1.statements) == outline(rtl)
+
   (left, right) = (Side.of(ltr, @ltr_path), Side.of(rtl, @path))
   var choices = List<(Int?, Int?)>()
   if @has_marked_step(rtl, :rtl) {
@@ -190,13 +205,18 @@ fn Cursor.sides(self, ltr: [Statement], rtl: [Statement]) -> (Side, Side) {
 // A step that's marked stays where it is, and so does the one at `kept`. So does one whose amount
 // reads a cursor that has lost its own steps, since nothing says any more what that amount is.
 fn Side.of(block: [Statement], path: Expr, kept: Int? = none) -> Side {
+  claim outline(result.statements) == outline(block)
+
   var side = Side { statements: [], steps: [], taken: [] }
   for at, statement in block {
+    invariant outline(side.statements) == outline(block[..at])
+
     if statement.action.step_of(path) is some(amount)
         and at != kept
         and statement.mark is none
         and statement.drifts.is_empty()
-        and statement.also_sets.is_empty() {
+        and statement.also_sets.is_empty()
+        and statement.body.is_empty() {
       side.steps.push(amount)
     } else {
       side.taken.push(side.steps.size)
@@ -221,11 +241,18 @@ fn Cursor.follow_block(
   edit rtl: List<Statement>,
   start: State,
 ) -> Expr? {
+  claim if succeeds {
+    outline(ltr) == outline(old ltr) and outline(rtl) == outline(old rtl)
+  }
+
   var (left, right) = @sides(ltr, rtl)
   matching = @align(left, right, start)
   @check_order(left, right, matching)
   var has_jumped = false
   for (at, other) in matching.pairs() {
+    invariant outline(left.statements) == outline(old ltr)
+    invariant outline(right.statements) == outline(old rtl)
+
     if not @matters(left.statements[at], :ltr) and not @matters(right.statements[other], :rtl) {
       continue
     }
@@ -255,6 +282,9 @@ fn Cursor.follow_singles(
   matching: Matching,
   start: State,
 ) {
+  claim outline(left.statements) == outline(old left.statements)
+  claim outline(right.statements) == outline(old right.statements)
+
   ltr_gaps = gaps(matching.of_left, matching.of_right, right)
     .filter(gap => @matters(left.statements[gap.0], :ltr))
   rtl_gaps = gaps(matching.of_right, matching.of_left, left)
@@ -263,12 +293,16 @@ fn Cursor.follow_singles(
   ltr_totals = List.filled_by(left.steps.size + 1, taken => key(@image(left.steps[..taken])))
   rtl_totals = List.filled_by(right.steps.size + 1, taken => key(start.after(right.steps[..taken])))
   for (at, first, last) in ltr_gaps {
+    invariant outline(left.statements) == outline(old left.statements)
+
     taken = first + (rtl_totals[first..last + 1].find(ltr_totals[left.taken[at]]) else 0)
     state = @state(start, left.steps[..left.taken[at]], right.steps[..taken])
     @follow_single(edit left.statements[at], :ltr, state)
   }
 
   for (at, first, last) in rtl_gaps {
+    invariant outline(right.statements) == outline(old right.statements)
+
     taken = first + (ltr_totals[first..last + 1].find(rtl_totals[right.taken[at]]) else 0)
     state = @state(start, left.steps[..taken], right.steps[..right.taken[at]])
     @follow_single(edit right.statements[at], :rtl, state)
@@ -400,6 +434,10 @@ fn Cursor.follow_pair(
   state: State,
   number: Int,
 ) -> Expr? {
+  claim if succeeds {
+    outline_of(ltr) == outline_of(old ltr) and outline_of(rtl) == outline_of(old rtl)
+  }
+
   marks = [ltr.mark, rtl.mark]
   if marks.any(mark => mark is not none) or @is_fixed(rtl) or rtl.flow == :definition {
     @check_whole(ltr, :ltr, state)
@@ -443,6 +481,10 @@ fn Cursor.enters(self, state: State) -> Bool { @enters_all or state.drift is not
 
 // Every way through the statements has to add the same to the drift.
 fn Cursor.follow_bodies(self, edit ltr: Statement, edit rtl: Statement, state: State) -> Expr? {
+  claim if succeeds {
+    outline_of(ltr) == outline_of(old ltr) and outline_of(rtl) == outline_of(old rtl)
+  }
+
   var (ltr_clauses, rtl_clauses) = (take_clauses(edit ltr.body), take_clauses(edit rtl.body))
   inside = match rtl.flow {
     :catches(:to_loop) => State { ..state, at_loop: state.drift }
@@ -466,6 +508,8 @@ fn Cursor.follow_bodies(self, edit ltr: Statement, edit rtl: Statement, state: S
 }
 
 fn Cursor.follow_single(self, edit statement: Statement, direction: Direction, state: State) {
+  claim outline_of(statement) == outline_of(old statement)
+
   @check_whole(statement, direction, state)
   if statement.mark is not none { return }
   @check_unmirrored(statement, direction, state)
