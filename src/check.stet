@@ -11,6 +11,15 @@ import ./words { words }
 
 // Returns the findings in the order of their lines.
 pub fn check(module: Module, vocabulary: Frozen<Vocabulary>) -> List<Finding> {
+  // Every pair is checked, and none of its findings is dropped.
+  claim every scope in module.scopes {
+    every pair in scope.pairs { check_pair(pair: pair) called }
+  }
+
+  claim every check_pair(_, _) returned found {
+    every finding in found { result.has(finding) }
+  }
+
   var naming = Naming(vocabulary)
   naming.fixed.extend(module.fixed_items)
   naming.kept.extend(lone_items(module, naming))
@@ -49,6 +58,11 @@ fn lone_items(module: Module, naming: Naming) -> List<Text> {
 // Takes the reading that finds the least wrong. Of those, it prefers one that asks for the smallest
 // changes, then one that guesses no width, and then one that expects the simplest code.
 fn check_pair(take frame: Frame, pair: Pair) -> List<Finding> {
+  // The findings are all those of one reading, so a pair only passes if some reading has none.
+  claim any reading in (old frame).readings() {
+    result == compare(Frame { ..old frame, reading }, pair.ltr, pair.rtl)
+  }
+
   var outcomes = List<(Bool, List<Finding>)>()
   var tried = Set<List<Action>>()
   actions = all_actions(pair.ltr.statements + pair.rtl.statements)

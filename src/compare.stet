@@ -9,6 +9,7 @@ import ./frame { Frame }
 import ./matching { Matching }
 import ./mirror { mirror }
 import ./order { misplaced, names_used, passed_by_steps, paths }
+import ./outline { outline }
 import ./printing { print_action }
 import ./source { Branch, Direction }
 import ./syntax { Action, Drift, Statement }
@@ -43,7 +44,87 @@ pub fn Finding.expected(self) -> Str {
   }
 }
 
+// Two blocks as they were compared, and what was found, not counting the blocks inside them.
+data Comparison { ltr: Branch, rtl: Branch, matching: Matching, findings: List<Finding> }
+
+// Each statement has a counterpart, or is to be ignored, or is reported.
+spec fn overlooks_nothing(
+  ltr: Branch,
+  rtl: Branch,
+  matching: Matching,
+  findings: [Finding],
+) -> Bool {
+  matching.of_left.size == ltr.statements.size
+    and matching.of_right.size == rtl.statements.size
+    and every index, statement in ltr.statements {
+      matching.of_left[index] is not none
+        or statement.mark == :ignore
+        or findings.any(
+          finding => finding is :missing_from_rtl(report) and report.found.line == statement.line
+        )
+    }
+    and every index, statement in rtl.statements {
+      matching.of_right[index] is not none
+        or statement.mark == :ignore
+        or findings.any(
+          finding => finding is :missing_from_ltr(report) and report.found.line == statement.line
+        )
+    }
+}
+
 pub fn compare(frame: Frame, ltr: Branch, rtl: Branch) -> List<Finding> {
+  // What's found in the blocks is reported, and so is what's found inside them.
+  spec compared_blocks = compare_with_steps(frame, ltr, rtl)
+  claim result == compared_blocks.findings + compare_bodies(frame, compared_blocks)
+
+  outer = compare_with_steps(frame, ltr, rtl)
+  outer.findings + compare_bodies(frame, outer)
+}
+
+fn compare_bodies(frame: Frame, outer: Comparison) -> List<Finding> {
+  // The blocks inside each two counterparts are compared in turn.
+  spec ltr = outer.ltr.statements
+  spec rtl = outer.rtl.statements
+  claim every pair in compared(ltr, rtl, outer.matching) {
+    if compare(frame, body(ltr[pair.0]), body(rtl[pair.1])) returns inner {
+      every finding in inner { result.has(finding) }
+    }
+  }
+
+  var findings = List<Finding>()
+  pairs = compared(outer.ltr.statements, outer.rtl.statements, outer.matching)
+  for at, (left, right) in pairs {
+    invariant every pair in pairs[..at] {
+      if compare(frame, body(ltr[pair.0]), body(rtl[pair.1])) returns inner {
+        every finding in inner { findings.has(finding) }
+      }
+    }
+
+    findings.append(
+      compare(frame, body(outer.ltr.statements[left]), body(outer.rtl.statements[right]))
+    )
+  }
+
+  findings
+}
+
+// Compares two blocks as they're written, or else without those of their steps that add up.
+fn compare_with_steps(frame: Frame, ltr: Branch, rtl: Branch) -> Comparison {
+  // Whichever it is, only steps are left out, and nothing else is overlooked.
+  claim outline(result.ltr.statements) == outline(ltr.statements)
+  claim outline(result.rtl.statements) == outline(rtl.statements)
+  claim overlooks_nothing(result.ltr, result.rtl, result.matching, result.findings)
+  claim every pair in compared(result.ltr.statements, result.rtl.statements, result.matching) {
+    if judge(
+      frame,
+      result.ltr.statements[pair.0],
+      mirror(frame, result.ltr.statements[pair.0].action),
+      result.rtl.statements[pair.1],
+    ) returns some(finding) {
+      result.findings.has(finding)
+    }
+  }
+
   (findings, matching) = compare_outermost(frame, ltr, rtl)
 
   // Beside an empty block, nothing has been split or moved. It's all missing.
@@ -56,17 +137,11 @@ pub fn compare(frame: Frame, ltr: Branch, rtl: Branch) -> List<Finding> {
         Branch { line: rtl.line, statements: rest.1 },
       )
       (remaining, rematched) = compare_outermost(frame, left, right)
-      return remaining + compare_bodies(frame, left, right, rematched)
+      return Comparison { ltr: left, rtl: right, matching: rematched, findings: remaining }
     }
   }
 
-  findings + compare_bodies(frame, ltr, rtl, matching)
-}
-
-fn compare_bodies(frame: Frame, ltr: Branch, rtl: Branch, matching: Matching) -> List<Finding> {
-  compared(ltr.statements, rtl.statements, matching).flat_map(((left, right)) => {
-    compare(frame, body(ltr.statements[left]), body(rtl.statements[right]))
-  })
+  Comparison { ltr, rtl, matching, findings }
 }
 
 // Lists the names whose steps may be behind these findings.
@@ -99,21 +174,18 @@ fn suspects(findings: [Finding], ltr: [Statement], rtl: [Statement]) -> Set<Text
 
 // Compares two blocks, without the blocks inside them.
 fn compare_outermost(frame: Frame, ltr: Branch, rtl: Branch) -> (List<Finding>, Matching) {
-  // Each statement has a counterpart, or is to be ignored, or is reported.
-  claim every index, statement in ltr.statements {
-    result.1.of_left[index] is not none
-      or statement.mark == :ignore
-      or result.0.any(
-        finding => finding is :missing_from_rtl(report) and report.found.line == statement.line
-      )
-  }
+  claim overlooks_nothing(ltr, rtl, result.1, result.0)
 
-  claim every index, statement in rtl.statements {
-    result.1.of_right[index] is not none
-      or statement.mark == :ignore
-      or result.0.any(
-        finding => finding is :missing_from_ltr(report) and report.found.line == statement.line
-      )
+  // Each two counterparts are judged, and what's wrong with them is reported.
+  claim every pair in compared(ltr.statements, rtl.statements, result.1) {
+    if judge(
+      frame,
+      ltr.statements[pair.0],
+      mirror(frame, ltr.statements[pair.0].action),
+      rtl.statements[pair.1],
+    ) returns some(finding) {
+      result.0.has(finding)
+    }
   }
 
   mirrored = ltr.statements.map(statement => mirror(frame, statement.action))
@@ -142,6 +214,8 @@ fn compared(ltr: [Statement], rtl: [Statement], matching: Matching) -> List<(Siz
       result.has((left, right))
     }
   }
+
+  claim every pair in result { pair.0 < ltr.size and matching.of_left[pair.0] == pair.1 }
 
   var pairs = List<(Size, Size)>()
   for left, partner in matching.of_left {
@@ -226,6 +300,11 @@ fn body(statement: Statement) -> Branch {
 fn judge(frame: Frame, ltr: Statement, mirrored: Action, rtl: Statement) -> Finding? {
   // A fixed statement that's the same in both branches is never reported.
   claim if (ltr.mark == :fixed or rtl.mark == :fixed) and ltr.action == rtl.action {
+    result is none
+  }
+
+  // Nor is one that's its own mirror image, as a vertical one is, unless it's between split steps.
+  claim if mirrored == ltr.action and ltr.action == rtl.action and rtl.drifts.is_empty() {
     result is none
   }
 

@@ -7,6 +7,8 @@ import ./variants { is_variant }
 
 // Whether `actual` is right at a line that has these drifts. Without them it would be `mirrored`.
 pub fn fits(frame: Frame, mirrored: Action, actual: Action, drifts: [Drift]) -> Bool {
+  claim if drifts.is_empty() and mirrored == actual { result }
+
   if drifts.is_empty() { return is_variant(frame, mirrored, actual) }
   expected = with_drifts(mirrored, drifts)
   is_variant(frame, expected, actual)

@@ -7,6 +7,8 @@ import ./words { is_word, pieces }
 
 // Whether `actual` is `expected`, or differs from it only in the ways below.
 pub fn is_variant(frame: Frame, expected: Action, actual: Action) -> Bool {
+  claim if expected == actual { result }
+
   action_key(expected) == action_key(actual)
     or is_translation(frame, expected, actual)
     or is_translation(frame, with_vertical_items_swapped(frame, expected), actual)
