@@ -21,10 +21,20 @@ data Options {
 
 Options is cli.Cli { paths as "PATH", table as "-t --table FILE" }
 
+spec fn has_given_up() -> Bool { io.read failed _ or Source.read failed _ }
+
+spec fn has_found_problems() -> Bool {
+  any check(_, _) returned found { not found.is_empty() }
+}
+
 fn main() -> u8 {
   // The code that's checked is never changed or run.
   claim never uses files except [files.read]
   claim never uses programs
+
+  // A run never passes if a file couldn't be read or parsed, or if anything was found.
+  claim if has_given_up() { result == 2 }
+  claim if has_found_problems() { result != 0 }
 
   options = cli.read<Options>("mirror-check") catch e { return cli.report(e) }
   if options.print_table {
@@ -35,6 +45,10 @@ fn main() -> u8 {
   vocabulary = Frozen.of(read_table(options.table) else return 2)
   var totals = Totals {}
   for path in options.paths {
+    invariant totals.unchecked >= 0 and totals.problems >= 0
+    invariant if has_given_up() { totals.unchecked > 0 }
+    invariant if has_found_problems() { totals.problems > 0 }
+
     check_path(path.text(), path.path(), vocabulary, edit totals)
   }
 
@@ -59,11 +73,23 @@ fn read_table(file: cli.File?) -> Vocabulary? {
 }
 
 fn check_path(name: Str, path: Path, table: Frozen<Vocabulary>, edit totals: Totals) {
+  claim totals.unchecked >= old totals.unchecked and totals.problems >= old totals.problems
+  claim if has_given_up() { totals.unchecked > old totals.unchecked }
+  claim if has_found_problems() { totals.problems > old totals.problems }
+
   {
     if io.stat(path)?.kind != :folder { return check_file(name, path, table, edit totals) }
-    entries =
-      io.walk(path, enter: is_searched, on_failure: (_, e) => give_up(e.unquoted(), edit totals))
+    entries = io.walk(path, enter: is_searched, on_failure: (_, e) => {
+      invariant totals.unchecked >= old totals.unchecked and totals.problems >= old totals.problems
+
+      give_up(e.unquoted(), edit totals)
+    })
+
     for entry in entries {
+      invariant totals.unchecked >= old totals.unchecked and totals.problems >= old totals.problems
+      invariant if has_given_up() { totals.unchecked > old totals.unchecked }
+      invariant if has_found_problems() { totals.problems > old totals.problems }
+
       if entry.stat.kind != :folder and entry.name.ends_with(".py") and is_searched(entry.name) {
         check_file("{name.trim_suffix("/")}/{entry.name}", entry.path, table, edit totals)
       }
@@ -79,6 +105,10 @@ fn is_searched(path: Str) -> Bool {
 }
 
 fn check_file(name: Str, path: Path, table: Frozen<Vocabulary>, edit totals: Totals) {
+  claim totals.unchecked >= old totals.unchecked and totals.problems >= old totals.problems
+  claim if has_given_up() { totals.unchecked > old totals.unchecked }
+  claim if has_found_problems() { totals.problems > old totals.problems }
+
   source = io.read(path) catch e { return give_up(e.unquoted(), edit totals) }
   module = Source.read(source, table.directions) catch e {
     place = if e.line is some(line) { "{name}:{line}" } else { "{name}" }

@@ -203,3 +203,13 @@ test "steps that a continue comes between are reported as they're written" with 
     expect check_tabs(skip, skip) == CommandResult { exit_code: 1, stdout }
   })
 }
+
+test "a run that the disk fails never passes for a clean one" with scenarios {
+  with_tool(() => {
+    scenarios.write_file("app/deep/bad.py", bad)
+    var done = CommandResult {}
+    simulate(only: [:error], () => { done = run_command("app") })
+    is_whole = done.stdout.ends_with("4 problems in 3 pairs of branches, in 3 files.\n")
+    expect done.exit_code == if is_whole { 1 } else { 2 }
+  })
+}
