@@ -9,6 +9,11 @@ import ./variants { is_variant }
 pub fn fits(frame: Frame, mirrored: Action, actual: Action, drifts: [Drift]) -> Bool {
   claim if drifts.is_empty() and mirrored == actual { result }
 
+  // Where the cursors are level, and no item has been stepped over, a drift excuses nothing.
+  claim if drifts.all(drift => drift.amount is none and drift.width is none) {
+    result == is_variant(frame, mirrored, actual)
+  }
+
   if drifts.is_empty() { return is_variant(frame, mirrored, actual) }
   expected = with_drifts(mirrored, drifts)
   is_variant(frame, expected, actual)
@@ -17,6 +22,9 @@ pub fn fits(frame: Frame, mirrored: Action, actual: Action, drifts: [Drift]) -> 
 
 // Rewrites right-to-left code for a line that has these drifts.
 pub fn with_drifts(take action: Action, drifts: [Drift]) -> Action {
+  // Where the cursors are level, nothing is allowed for.
+  claim if drifts.all(drift => drift.amount is none) { result == old action }
+
   for drift in drifts {
     if drift.amount is some(amount) { action = shifted(action, drift.cursor, negated(amount)) }
   }
@@ -75,6 +83,8 @@ fn binds(form: Form, path: Expr) -> Bool {
 // An unlabeled argument doesn't say which edge of an item it is. So after a step back by a width, a
 // bare cursor may stand for where it was before that.
 pub fn at_far_edges(frame: Frame, take action: Action, drifts: [Drift]) -> Action {
+  claim if drifts.all(drift => drift.width is none) { result == old action }
+
   for drift in drifts {
     if drift.width is some(width) {
       action = action.map_parts(part => at_far_edge(frame, part, drift.cursor, width))

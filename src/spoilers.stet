@@ -27,6 +27,18 @@ fn Cursor.check_order(self, left: Side, right: Side, matching: Matching) {
 
 // Fails if a statement, without its body, skips or spoils a step that just one branch has taken.
 fn Cursor.check_line(self, statement: Statement, direction: Direction, state: State) {
+  // Where the cursors have drifted apart, nothing may return, or give the cursor another value.
+  claim if state.drift is some(drift) and key(drift) != key(zero) {
+    if statement.flow == :jump(:to_caller) { fails }
+  }
+
+  claim if state.drift is not none and direction == :rtl and statement.also_sets.has(@path) {
+    fails
+  }
+
+  // Where they're level, as they were when the block began, nothing spoils the steps.
+  claim if state.drift is none and state.at_loop is none and state.at_except is none { succeeds }
+
   if statement.flow is :jump(jump) { check_jump(jump, state) }
   @check_effects(statement, direction, state)
 }

@@ -159,6 +159,8 @@ pub fn Expr.walk(self, visit: fn(Expr)) {
 
 // Whether this is `part`, or has it somewhere inside.
 pub fn Expr.contains(self, part: Expr) -> Bool {
+  claim if self == part { result }
+
   self == part or @parts().any(inner => inner.contains(part))
 }
 
