@@ -1,4 +1,6 @@
 // Simplifies expressions, so that two ways of writing the same arithmetic come out as one.
+part proofs/sums
+
 import codec
 import sha256
 import ./printing { precedence, print }
@@ -142,7 +144,23 @@ fn simplify(expr: Expr) -> Expr {
 fn normal_form(parts: [Expr]) -> List<Term> { into_choice(add_up(parts)) }
 
 // Multiplies out a sum, and combines its like terms.
-fn add_up(parts: [Expr]) -> List<Term> { combine(parts.flat_map(part => terms(part)).sorted()) }
+fn add_up(parts: [Expr]) -> List<Term> { total(terms_of_each(parts)) }
+
+fn terms_of_each(parts: [Expr]) -> List<List<Term>> {
+  var sums = List<List<Term>>()
+  for part in parts { sums.push(terms(part)) }
+  sums
+}
+
+fn total(take sums: List<List<Term>>) -> List<Term> { combine(joined(sums).sorted()) }
+
+fn joined(take sums: List<List<Term>>) -> List<Term> {
+  claim result == (old sums).flat_map(sum => sum)
+
+  var all = List<Term>()
+  for sum in take sums { all.append(sum) }
+  all
+}
 
 fn combine(take sorted_terms: List<Term>) -> List<Term> {
   var combined = List<Term>()
