@@ -102,3 +102,13 @@ fn Naming.is_fixed_item(self, expr: Expr) -> Bool {
   if expr is :string(text) { return @fixed.has(text) }
   expr.last_name() is some(name) and @fixed.has(name)
 }
+
+// Keeping or fixing names never stops a second swap from undoing the first.
+pub proof fn swaps_back(naming: Naming, name: Str) {
+  spec opposites = naming.vocabulary.opposites
+  claim if naming.swap_name(name) returns once {
+    if naming.swap_name(once) returns twice {
+      if opposites.swap(opposites.swap(name)) == name { twice == name }
+    }
+  }
+}
