@@ -142,7 +142,8 @@ pub fn Frame.role_of_name(self, context: Str, name: Str) -> Role {
   modifiers = kinds + @kinds(context).last_items(1)
   main =
     kinds.filter(kind => kind is not some(:distance | :shift | :point | :filler)).last() else none
-  if main == :vertical or (main != :position and @has_vertical_axis(name)) { return :vertical }
+  if main == :vertical { return :vertical }
+  if main != :position and kinds.has(:vertical) and @has_vertical_axis(name) { return :vertical }
 
   is_distance = modifiers.has(:distance)
   is_shift = modifiers.has(:shift)
