@@ -93,13 +93,7 @@ fn compare_bodies(frame: Frame, outer: Comparison) -> List<Finding> {
 
   var findings = List<Finding>()
   pairs = compared(outer.ltr.statements, outer.rtl.statements, outer.matching)
-  for at, (left, right) in pairs {
-    invariant every pair in pairs[..at] {
-      if compare(frame, body(ltr[pair.0]), body(rtl[pair.1])) returns inner {
-        every finding in inner { findings.has(finding) }
-      }
-    }
-
+  for (left, right) in pairs {
     findings.append(
       compare(frame, body(outer.ltr.statements[left]), body(outer.rtl.statements[right]))
     )

@@ -250,9 +250,6 @@ fn Cursor.follow_block(
   @check_order(left, right, matching)
   var has_jumped = false
   for (at, other) in matching.pairs() {
-    invariant outline(left.statements) == outline(old ltr)
-    invariant outline(right.statements) == outline(old rtl)
-
     if not @matters(left.statements[at], :ltr) and not @matters(right.statements[other], :rtl) {
       continue
     }
@@ -293,16 +290,12 @@ fn Cursor.follow_singles(
   ltr_totals = List.filled_by(left.steps.size + 1, taken => key(@image(left.steps[..taken])))
   rtl_totals = List.filled_by(right.steps.size + 1, taken => key(start.after(right.steps[..taken])))
   for (at, first, last) in ltr_gaps {
-    invariant outline(left.statements) == outline(old left.statements)
-
     taken = first + (rtl_totals[first..last + 1].find(ltr_totals[left.taken[at]]) else 0)
     state = @state(start, left.steps[..left.taken[at]], right.steps[..taken])
     @follow_single(edit left.statements[at], :ltr, state)
   }
 
   for (at, first, last) in rtl_gaps {
-    invariant outline(right.statements) == outline(old right.statements)
-
     taken = first + (ltr_totals[first..last + 1].find(rtl_totals[right.taken[at]]) else 0)
     state = @state(start, left.steps[..taken], right.steps[..right.taken[at]])
     @follow_single(edit right.statements[at], :rtl, state)

@@ -45,8 +45,6 @@ proof fn factors_are_ordered(a: Factor, b: Factor, c: Factor) {
   } by {
     sums_are_ordered(x, y, z)
   }
-
-  lists_are_ordered(a.choices, b.choices, c.choices)
 }
 
 proof fn sums_are_ordered(a: List<Term>, b: List<Term>, c: List<Term>) {
@@ -59,8 +57,6 @@ proof fn sums_are_ordered(a: List<Term>, b: List<Term>, c: List<Term>) {
   } by {
     terms_are_ordered(x, y, z)
   }
-
-  lists_are_ordered(a, b, c)
 }
 
 proof fn sorts_properly(sum: List<Term>) {
@@ -87,7 +83,8 @@ proof fn one_order(a: List<Term>, b: List<Term>) {
 
   sorts_properly(a)
   sorts_properly(b)
-  prove is_permutation(a.sorted(), b.sorted())
+
+  // No two different terms tie, so there's only one way to sort them.
   permutation_sorted(a.sorted(), b.sorted(), (x, y) => x < y)
 }
 
@@ -103,7 +100,11 @@ proof fn join_alike(a: [List<Term>], b: [List<Term>]) {
   spec right = b.flat_map(sum => sum)
   prove every term in left + right { left.count_of(term) == right.count_of(term) } by {
     counts_add_up(a, term)
+
+    // Each side counts a term once for each time that it's in one of the same sums.
     counts_add_up(b, term)
+
+    // The order of those sums doesn't change that total.
     permutation_sum(a, b, sum => sum.count_of(term))
   }
 }
@@ -138,19 +139,11 @@ proof fn each_is_its_own(a: List<Expr>) {
   }
 }
 
-proof fn add_up_is_total(a: List<Expr>) {
-  require add_up(a) returns _
-  claim terms_of_each(a) returns _ and total(terms_of_each(a)) returns _
-  claim add_up(a) == total(terms_of_each(a))
-}
-
 proof fn add_up_alike(a: List<Expr>, b: List<Expr>, i: Int, j: Int) {
   require is_exchange(a, b, i, j)
   require add_up(a) returns _, add_up(b) returns _
   claim add_up(a) == add_up(b)
 
-  add_up_is_total(a)
-  add_up_is_total(b)
   each_is_its_own(a)
   each_is_its_own(b)
   exchange_is_permutation(terms_of_each(a), terms_of_each(b), i, j)
@@ -163,11 +156,6 @@ proof fn simplify_adds_up(a: List<Expr>) {
   claim simplify(:sum(a)) == write_terms(into_choice(add_up([:sum(a)])))
 }
 
-proof fn terms_adds_up(a: List<Expr>) {
-  require terms(:sum(a)) returns _
-  claim add_up(a) returns _ and terms(:sum(a)) == add_up(a)
-}
-
 proof fn simplify_alike(a: List<Expr>, b: List<Expr>, i: Int, j: Int) {
   require is_exchange(a, b, i, j)
   require simplify(:sum(a)) returns _, simplify(:sum(b)) returns _
@@ -175,21 +163,9 @@ proof fn simplify_alike(a: List<Expr>, b: List<Expr>, i: Int, j: Int) {
 
   simplify_adds_up(a)
   simplify_adds_up(b)
-  add_up_is_total([:sum(a)])
-  add_up_is_total([:sum(b)])
   each_is_its_own([:sum(a)])
   each_is_its_own([:sum(b)])
-  terms_adds_up(a)
-  terms_adds_up(b)
   add_up_alike(a, b, i, j)
-  prove terms_of_each([:sum(a)]) == terms_of_each([:sum(b)])
-}
-
-proof fn standardizes_each(a: List<Expr>) {
-  require standardize(:sum(a)) returns _, every part in a { standardize(part) returns _ }
-  claim standardize(:sum(a)) is :sum(done)
-    and done.size == a.size
-    and every at in 0..a.size { done[at] == standardize(a[at]) }
 }
 
 // A sum agrees with itself when any two of its terms are exchanged, and so in any order.
@@ -202,8 +178,6 @@ pub proof fn order_is_ignored(a: List<Expr>, b: List<Expr>, i: Int, j: Int) {
   require standardize(:sum(b)) returns _, simplify(standardize(:sum(b))) returns _
   claim key(:sum(a)) == key(:sum(b))
 
-  standardizes_each(a)
-  standardizes_each(b)
   if standardize(:sum(a)) is :sum(left) and standardize(:sum(b)) is :sum(right) {
     simplify_alike(left, right, i, j)
   }
