@@ -108,6 +108,7 @@ fn check_file(name: Str, path: Path, table: Frozen<Vocabulary>, edit totals: Tot
   claim totals.unchecked >= old totals.unchecked and totals.problems >= old totals.problems
   claim if has_given_up() { totals.unchecked > old totals.unchecked }
   claim if has_found_problems() { totals.problems > old totals.problems }
+  claim after Source.read(_, _) returned parsed { check(module: parsed) called }
 
   source = io.read(path) catch e { return give_up(e.unquoted(), edit totals) }
   module = Source.read(source, table.directions) catch e {
