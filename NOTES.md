@@ -3,6 +3,9 @@
 ## Open questions
 - **Should a fixed line that reads `x` allow for the steps before it?** It's taken to be written the same in both branches, so `clock.x = x  # mirror: fixed` passes between split steps.
 - **Do `break` and `return` spoil the steps even if nothing reads `x` afterward?** They're taken to, since the code after a pair isn't looked at.
+- **Which edge is a bare `x` in `draw(tab, x)`?** Nothing says, so it may be either after a step back by a width, and is otherwise a point. A wrong edge there goes unnoticed, against rule 9. If the steps are spoiled, the advice treats it as a point, which moves the item if it was a left edge. Writing `x=x`, or a `values:` line in the table, settles it.
+- **May advice on spoiled steps depend on the rest of the report?** It does, because the earlier ticket asks for that very output where a `continue` comes between them. So there rule 6 holds once all of it is done: each expected line written in, each extra step deleted, and the steps put in the English order.
+- **Should two spellings of a value that no name explains always be mirrored alike?** They aren't. `x == last` stays if a branch sets `last`, though `x - last == 0` flips, and `f((a.x if c else left) - left)` is read otherwise once it's simplified. Rule 1 holds for each as it's written, but such a pair may be reported when its branches are exchanged. About one in 10,000 made-up pairs is, so `stet test --for` can come across one.
 
 ## Rules that must always hold
 1. Mirroring twice gives back an equivalent of the original.
@@ -41,6 +44,7 @@ Mirroring:
 - A call that's given a fixed item is fixed as a whole. An item that's placed by a fixed one still goes to the mirror image of its place.
 
 Comparing:
+- A comparison that's used as a number in a position is shown inside `int(…)`.
 - Arithmetic is exact, but `int`, `round` and the rounding of `// 2` are ignored. Products are multiplied out, so each further sum in one doubles its time and memory.
 - A string with Hebrew letters stands for any string that has the same arrows. The expected code shows the English one.
 - `left_icon.y` may be matched by either itself or `right_icon.y`.

@@ -61,18 +61,23 @@ Put one of these at the end of a line, or on the line above it.
 That makes `prev` and `next` opposites, fixes `title`, and names a width that items are placed in. `back back` leaves a word without an opposite, `keep: back_link` leaves one name alone, and `distance: left right` suits a toolkit in which those are distances from the sides, as in CSS.
 
 ## What's proved and what's tested
-Proved, for every input:
-- Whatever the table says, the opposite of a word's opposite is that word.
-- An assignment, `+=` or `-=` to a vertical position or a fixed item is its own mirror image. Telling from a name that it's one of those is only tested.
-- Two matched statements that are the same never disagree if either is marked as fixed.
-- Aligning two blocks gives no statement two counterparts, and one that gets none is listed as missing unless it's marked `ignore`. What follows is only tested: steps that add up to mirror images are taken out, the rest is aligned again, and that list is printed.
-- The Stet code writes no file and starts no program. The Python half runs in a sandbox that's granted no folder.
+Proved, for every run that doesn't panic:
+- **Opposites.** Whatever the table says, the opposite of a word's opposite is that word. If swapping a name's words twice gives it back, no kept or fixed name spoils that.
+- **Sums.** A sum still agrees with itself when any two of its terms are exchanged, and so in any order. That's for a sum taken by itself. One inside a call or a product, and its mirror image, are only tested.
+- **Vertical and fixed.** An assignment, `+=` or `-=` is its own mirror image if its target ends with one of the table's vertical words, or goes through a fixed item, as `self.logo.x` does. The container's own width is left out of the first. Two counterparts that are the same never disagree if either is marked as fixed, or if they're their own mirror image and no split step bears on them. Names such as `y_label` and `logo_x`, and values passed to calls, are only tested.
+- **Horizontal.** A name that ends with a position word, such as `x`, is never taken for a vertical one, and nor is one that has no vertical word. A plain path isn't taken for a fixed one unless one of its names begins with a fixed item's. Splitting a name into words is only tested, and so is how it then flips.
+- **Nothing is overlooked.** Every pair that was found is checked, and gets all the findings of one reading. Nothing but unmarked steps is left out of a comparison, at any depth. Each other statement has one counterpart, or is marked `ignore`, or has its line listed as missing. Unless one of two counterparts is marked `ignore`, they're judged, and the blocks inside them are compared in the same way. That the judgment is right, that the steps which are left out add up, and the printing are only tested.
+- **Split steps.** Where the cursors are level, and no item has been stepped over, a line is judged as if there were no steps. The test that's made of a line between steps refuses a `return` where they've drifted apart. Working out that drift is only tested.
+- **The exit code** is 2 if a file couldn't be read or parsed, and isn't 0 if anything was found. A folder that can't be listed is only tested, on a disk that fails.
+- The Stet code writes no file and starts no program.
+
+Enforced as it runs: the Python half is in a sandbox that's granted no folder.
 
 Only tested, on examples and on generated code:
-- Mirroring twice gives back an equivalent of the original.
-- Sums that differ only in the order of their terms agree, and simplifying keeps a sum's value.
+- Mirroring twice gives back an equivalent of the original, and a branch and its mirror image pass either way round. NOTES.md has the rare exceptions to the second.
+- Simplifying keeps a sum's value.
 - The expected code is the true mirror image. test/geometry.py has Python run it, and measures where the items land.
-- Split or moved steps get no correct loop reported, hide no mistake, and leave the expected code right on its line. test/loops.py has Python run made-up loops to check those three.
-- Finding the branches and the marks, choosing which statements to match, and reporting files that can't be checked.
+- Split or moved steps get no correct loop reported and hide no mistake, with calls and conditions that read `x` between them. Doing all that the report says mends the loop, even where the steps are spoiled or don't add up. test/loops.py has Python run made-up loops to check those three. It lets a bare `x` that's passed to a call be either edge of the item.
+- Finding the branches and the marks, and choosing which statements to match.
 
 [NOTES.md](NOTES.md) has the finer rules.
