@@ -134,6 +134,18 @@ test "a statement that has moved past one that it depends on is found" {
   expect findings("gap = 1\ngap = 2", "gap = 2\ngap = 1") == ["6 out_of_order: gap"]
 }
 
+test "so is one that has moved past any other way of setting a name that it uses" {
+  setter = each("gap *= 2", "gap, n = f()", "for gap in g: f()", "f(gap := 3)", "gap[0] = 2")
+  expect findings("{setter}\npad_left = gap[0]", "pad_right = gap[0]\n{setter}") is [only]
+    and only.starts_with("6 out_of_order: gap")
+}
+
+test "so is one that has moved past what may skip it" {
+  jump = each("if a: return", "if a: continue", "if a: break")
+  (ltr, rtl) = each(("b.pad_left = 1", "b.pad_right = 1"), ("draw('←')", "draw('→')"))
+  expect findings("{ltr}\n{jump}", "{jump}\n{rtl}") == ["7 skipped: "]
+}
+
 test "statements may move where that changes nothing" {
   expect findings("x += 1\nx += 2\nf(x)", "x -= 2\nx -= 1\nf(x)") == []
   expect findings("a.x = 8\na.width = 5", "a.width = 5\na.x = width - a.width - 8") == []
