@@ -1,0 +1,111 @@
+#!/usr/bin/env python3
+"""Checks the verdicts on branches whose statements come in another order, by running them.
+
+Each statement has its true mirror image in the other branch, so only the order can be wrong.
+"""
+import os
+import random
+import re
+import subprocess
+from contextlib import nullcontext
+from itertools import combinations, product
+from types import SimpleNamespace
+
+# For a longer search, set these two and PROGRAM, and run this in an empty folder.
+PAIRS = int(os.environ.get("PAIRS", 2000))
+rng = random.Random(int(os.environ.get("SEED", 1)))
+WIDTH = 1000
+
+MIRRORED = [
+    ("a.x = gap", "a.x = width - a.width - gap"),
+    ("b.x = a.x + a.width", "b.x = a.x - b.width"),
+    ("b.x += count", "b.x -= count"),
+    ("a.pad_left = sizes[0]", "a.pad_right = sizes[0]"),
+    ("if wide: b.pad_left = gap", "if wide: b.pad_right = gap"),
+]
+ALIKE = [
+    "gap = 3",
+    "gap *= 2",
+    "gap //= 3",
+    "gap, count = divmod(47, 6)",
+    "count = gap + 1",
+    "for count in range(3): log(count)",
+    "for gap in range(gap + 2): log(9)",
+    "with held(5) as gap: log(8)",
+    "log(count := 11)",
+    "log(gap)",
+    "log(1)",
+    "sizes[0] = 13",
+    "sizes[first] = 17",
+    "b.y = sizes[first]",
+    "a.y = count",
+    "if hidden: return 0",
+    "if hidden: continue",
+    "if wide: break",
+]
+STATEMENTS = MIRRORED + [(line, line) for line in ALIKE]
+
+
+def outcomes(lines):
+    """Lists what a branch leaves behind, for each way through it."""
+    names = {"width": WIDTH, "held": nullcontext, "first": 0}
+    body = "".join(f"    {line}\n" for line in lines)
+    exec(f"def place(a, b, sizes, log, wide, hidden, gap=20, count=50):\n  for _ in 'a':\n{body}  return gap, count", names)
+    for flags in product([False, True], repeat=2):
+        # The items start in the middle, which is its own mirror image.
+        items = [SimpleNamespace(x=(WIDTH - size) // 2, width=size) for size in (30, 70)]
+        sizes, log = [19], []
+        result = names["place"](*items, sizes, log.append, *flags)
+        yield [vars(item) for item in items], (sizes, sorted(log), result)
+
+
+def mirror_image(item):
+    return {name.replace("left", "right"): value for name, value in item.items()} | {"x": WIDTH - item["x"] - item["width"]}
+
+
+def is_mirror_image(ltr, rtl):
+    return [(list(map(mirror_image, items)), rest) for items, rest in outcomes(ltr)] == list(outcomes(rtl))
+
+
+def source(ltr, rtl):
+    return "\n  ".join(["def place():", "\n    ".join(["if rtl:", *rtl]), "\n    ".join(["else:", *ltr])]) + "\n"
+
+
+def verdicts(pairs):
+    """Says of each pair whether it's reported."""
+    files = [f"{number}.py" for number in range(len(pairs))]
+    for name, pair in zip(files, pairs):
+        with open(name, "w") as file:
+            file.write(source(*pair))
+    done = subprocess.run([os.environ["PROGRAM"], *files], capture_output=True, text=True)
+    assert done.returncode in (0, 1), done.stderr
+    reported = set(re.findall(r"^\d+\.py", done.stdout, re.M))
+    return [name in reported for name in files]
+
+
+def holds(rule, broken):
+    if broken:
+        print(f"{rule}: false of {len(broken)} pairs, such as", min((source(*pair) for pair in broken), key=len), sep="\n")
+    return not broken
+
+
+def shuffled(block):
+    return [ltr for ltr, _ in block], [rtl for _, rtl in rng.sample(block, len(block))]
+
+
+def are_unrelated(block):
+    names = [set(re.findall(r"\b(?:a|b|gap|count|sizes)\b", ltr)) for ltr, _ in block]
+    has_jump = any(re.search("return|continue|break", ltr) for ltr, _ in block)
+    return not has_jump and all(first.isdisjoint(second) for first, second in combinations(names, 2))
+
+
+blocks = [rng.sample(STATEMENTS, rng.randint(2, 4)) for _ in range(PAIRS)]
+right = [shuffled(block) for block in blocks if are_unrelated(block)]
+wrong = [pair for pair in map(shuffled, blocks) if not is_mirror_image(*pair)]
+assert len(right) >= PAIRS // 10 and len(wrong) >= PAIRS // 10
+
+results = [
+    holds("Unrelated statements may be in any order", [pair for pair, found in zip(right, verdicts(right)) if found]),
+    holds("What isn't a mirror image is reported", [pair for pair, found in zip(wrong, verdicts(wrong)) if not found]),
+]
+raise SystemExit(0 if all(results) else 1)
