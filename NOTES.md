@@ -51,7 +51,7 @@ Comparing:
 - A fixed statement is reported if it was mirrored anyway.
 - Statements may be in any order, unless one moves past another that sets a name that it uses. What a call changes isn't followed.
 - A statement that's wrong is also reported for its order, if it would be once it's mended.
-- A step may not move past a `continue`, a `break`, a `return`, or a `raise` that the branch has an `except` for.
+- A statement may not move past a `continue`, a `break`, a `return`, or a `raise` that the branch has an `except` for. Unless it's a step, a variable's assignment that calls nothing may pass a `return`, and two `if`s may trade places if they do the same, or test one thing for two values.
 
 Steps:
 - A variable's steps may be split or moved, whatever stands between them, as long as they add up to mirror images. Every other statement is judged on its own, by the value that the variable has there.

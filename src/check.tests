@@ -146,6 +146,16 @@ test "so is one that has moved past what may skip it" {
   expect findings("{ltr}\n{jump}", "{jump}\n{rtl}") == ["7 skipped: "]
 }
 
+test "a jump or a store that makes no difference may be passed" {
+  (first, second) = each(
+    ("if a: return", "gap = size * 2"),
+    ("if a: continue", "if b: continue"),
+    ("if kind == 1: return 5", "if kind == 2: return 6"),
+    ("pads[a] = 1", "pads[b] = 2"),
+  )
+  expect findings("{first}\n{second}", "{second}\n{first}") == []
+}
+
 test "statements may move where that changes nothing" {
   expect findings("x += 1\nx += 2\nf(x)", "x -= 2\nx -= 1\nf(x)") == []
   expect findings("a.x = 8\na.width = 5", "a.width = 5\na.x = width - a.width - 8") == []

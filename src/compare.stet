@@ -8,7 +8,7 @@ import ./drift {
 import ./frame { Frame }
 import ./matching { Matching }
 import ./mirror { mirror }
-import ./order { misplaced, names_used, passed_by_steps, paths }
+import ./order { misplaced, moved_past_effects, names_used, paths }
 import ./outline { outline }
 import ./printing { print_action }
 import ./source { Branch, Direction }
@@ -24,6 +24,7 @@ pub type Finding =
   | missing_from_rtl(Missing)
   | missing_from_ltr(Missing)
   | out_of_order(ltr: Code, rtl: Code, name: Text)
+  | skipped(ltr: Code, rtl: Code)
 
 pub data Mismatch { ltr: Code, rtl: Code, expected: Text }
 pub data Missing { found: Code, branch_line: Int, expected: Text }
@@ -32,7 +33,7 @@ pub fn Finding.line(self) -> Int {
   match self {
     :not_mirrored(mismatch) | :disagrees(mismatch) => mismatch.rtl.line
     :missing_from_rtl(missing) | :missing_from_ltr(missing) => missing.found.line
-    :out_of_order(_, rtl, _) => rtl.line
+    :out_of_order(_, rtl, _) | :skipped(_, rtl) => rtl.line
   }
 }
 
@@ -41,6 +42,7 @@ pub fn Finding.expected(self) -> Str {
     :not_mirrored(mismatch) | :disagrees(mismatch) => mismatch.expected
     :missing_from_rtl(missing) | :missing_from_ltr(missing) => missing.expected
     :out_of_order(_, _, name) => name
+    :skipped(_, _) => ""
   }
 }
 
@@ -124,7 +126,7 @@ fn compare_with_steps(frame: Frame, ltr: Branch, rtl: Branch) -> Comparison {
   // Beside an empty block, nothing has been split or moved. It's all missing.
   if not findings.is_empty() and not ltr.statements.is_empty() and not rtl.statements.is_empty() {
     names = suspects(findings, ltr.statements, rtl.statements)
-    is_only_moved = findings.all(finding => finding is :out_of_order(_, _, _))
+    is_only_moved = findings.all(finding => finding is :out_of_order(_, _, _) | :skipped(_, _))
     if without_steps(frame, ltr.statements, rtl.statements, names, is_only_moved) is some(rest) {
       (left, right) = (
         Branch { line: ltr.line, statements: rest.0 },
@@ -147,6 +149,7 @@ fn suspects(findings: [Finding], ltr: [Statement], rtl: [Statement]) -> Set<Text
         lines.extend([mismatch.ltr.line, mismatch.rtl.line])
       :missing_from_rtl(missing) | :missing_from_ltr(missing) => _ = lines.add(missing.found.line)
       :out_of_order(_, _, name) => _ = names.add(name)
+      :skipped(_, _) => {}
     }
   }
 
@@ -269,14 +272,22 @@ fn out_of_order(
   opposites = frame.naming.vocabulary.opposites
   shared = misplaced(statements, order).filter(found => {
     names_used(ltr[pairs[found.place].0])
-      .any(name => opposites.fold(name) == opposites.fold(found.name))
+      .any(name => opposites.fold(name) == found.name.map(own => opposites.fold(own)))
   })
 
-  var reported = Set<Text>()
-  (shared + passed_by_steps(statements, order)).filter_map(found => {
+  var reported = Set<Text>(), skipped = Set<Int>()
+  (shared + moved_past_effects(statements, order)).filter_map(found => {
     (left, right) = pairs[found.place]
-    if not reported.add(found.name) { return none }
-    Finding.out_of_order(code(ltr[left]), code(rtl[right]), found.name)
+    match found.name {
+      some(name) => if reported.add(name) {
+        return some(Finding.out_of_order(code(ltr[left]), code(rtl[right]), name))
+      }
+      none => if skipped.add(found.place) {
+        return some(Finding.skipped(code(ltr[left]), code(rtl[right])))
+      }
+    }
+
+    none
   })
 }
 

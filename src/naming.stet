@@ -93,8 +93,7 @@ pub fn Naming.is_fixed(self, expr: Expr) -> Bool {
     :attribute(owner, name) | :entry(owner, name) => @is_fixed_name(name) or @is_fixed(owner)
     :call(callee, arguments) =>
       @is_fixed(callee) or arguments.any(argument => @is_fixed_item(argument.value))
-    :form(form) => form.holes is [list, index, ..] and index.before == "[" and @is_fixed(list.value)
-    else => false
+    else => expr.indexed() is some(list) and @is_fixed(list)
   }
 }
 

@@ -6,8 +6,14 @@ import ./syntax { Expr, Statement, all_actions }
 // order they're always the first few, so the count and the highest place tell them from any others.
 data Writes { count: Int = 0, highest: Int = -1, last_assignment: Int = -1 }
 
-// A right-to-left statement's place, and a name that has another value there than it should.
-pub data Misplaced { place: Int, name: Text }
+fn Writes.add(edit self, place: Int) {
+  @count += 1
+  @highest = max(@highest, place)
+}
+
+// A right-to-left statement's place, and a name that has another value there than it should. With
+// no name, a jump skips the statement in just one branch.
+pub data Misplaced { place: Int, name: Text? }
 
 // `statements` are those of the right-to-left branch, in the order of their counterparts, and
 // `order` lists their places in the order that they really run.
@@ -21,27 +27,71 @@ pub fn misplaced(statements: [Statement], order: [Int]) -> List<Misplaced> {
   })
 }
 
-// Lists the statements that a step has moved past, although they may skip it or change its amount,
-// each with the name that's stepped.
-pub fn passed_by_steps(statements: [Statement], order: [Int]) -> List<Misplaced> {
+// Lists the statements that have moved past a jump, or past what one `also_sets`. For a step, it
+// lists the statement that was passed, with the name that's stepped.
+pub fn moved_past_effects(statements: [Statement], order: [Int]) -> List<Misplaced> {
   var found = List<Misplaced>()
   for turn, place in order {
-    can_skip = not statements[place].jumps().is_empty()
-    changed = statements[place].with_inner().flat_map(inner => inner.also_sets)
-    if not can_skip and changed.is_empty() { continue }
+    passed = statements[place]
+    can_jump = not passed.jumps().is_empty()
+    changed = passed.with_inner().flat_map(inner => inner.also_sets)
+    if not can_jump and changed.is_empty() { continue }
     for other_turn, other in order {
       if (other_turn < turn) == (other < place) { continue }
-      own = statements[other].also_sets  // Such as a loop's variable, which it sets afresh.
-      for inner in statements[other].with_inner() {
-        if inner.action.as_step() is some((target, amount))
-            and (can_skip or changed.any(path => amount.contains(path) and not own.has(path))) {
-          found.push(Misplaced { place, name: key(target) })
-        }
+      moved = statements[other]
+      inputs = changed.filter(path => depends_on(moved, path))
+      steps = moved.with_inner()
+        .filter_map(inner => inner.action.as_step())
+        .filter(((_, amount)) => can_jump or inputs.any(path => amount.contains(path)))
+      if steps is [(target, _), ..] {
+        found.push(Misplaced { place, name: key(target) })
+      } else if inputs is [input, ..] {
+        found.push(Misplaced { place: other, name: key(input) })
+      } else if can_jump and not is_harmless_to_pass(passed, moved) {
+        found.push(Misplaced { place: other, name: none })
       }
     }
   }
 
   found
+}
+
+// Whether the value that a path has before a statement matters to it. It doesn't if the path is
+// just the variable of its loop, or a list that it stores an item in.
+fn depends_on(statement: Statement, path: Expr) -> Bool {
+  var uses = 0
+  for part in statement.action.parts() {
+    part.walk(inner => if inner == path { uses += 1 })
+  }
+
+  is_header = statement.flow == :catches(:to_loop) or not statement.body.is_empty()
+  only_sets = is_header or statement.action.target()?.indexed() is not none
+  if uses == 1 and only_sets and statement.also_sets.has(path) { return false }
+  uses > 0 or statement.body.any(inner => depends_on(inner, path))
+}
+
+// Whether it makes no difference that a statement has moved past one that may jump.
+fn is_harmless_to_pass(passed: Statement, moved: Statement) -> Bool {
+  if moved.action is :assign(:variable(_), value) {
+    return passed.jumps().all(jump => jump == :to_caller) and not has_call(value)
+  }
+
+  are_plain_ifs = [passed, moved].all(statement => {
+    statement.flow == :choice and statement.body.last()?.flow != :clause
+  })
+
+  are_plain_ifs
+    and (all_actions(passed.body) == all_actions(moved.body) or are_cases(passed, moved))
+}
+
+fn has_call(expr: Expr) -> Bool { expr is :call(_, _) or expr.parts().any(has_call) }
+
+// Whether two `if`s test one thing for two values, as `side == LEFT` and `side == RIGHT` do.
+fn are_cases(first: Statement, second: Statement) -> Bool {
+  first.action.parts()[0].parts() is [:compare(subject, :equal, value)]
+    and second.action.parts()[0].parts() is [:compare(other_subject, :equal, other_value)]
+    and subject == other_subject
+    and value != other_value
 }
 
 // For each statement, returns what had been written to each name that it uses.
@@ -60,9 +110,12 @@ fn values_seen(statements: [Statement], order: [Int]) -> List<Map<Text, Writes>>
     }
 
     for target in all_actions([statement]).filter_map(action => action.target()) {
+      if target.indexed() is some(list) and has_constant_index(target) {
+        state.get_or_insert(any_item(list), Writes {}).add(place)
+      }
+
       edit writes = state.get_or_insert(key(target), Writes {})
-      writes.count += 1
-      writes.highest = max(writes.highest, place)
+      writes.add(place)
       if statement.action is not :step(_, _) { writes.last_assignment = place }
     }
   }
@@ -77,6 +130,18 @@ pub fn names_used(statement: Statement) -> List<Text> {
 
 pub fn paths(expr: Expr) -> List<Text> {
   var found = List<Text>()
-  expr.walk(part => if part.last_name() is not none { found.push(key(part)) })
+  expr.walk(part => {
+    if part.last_name() is not none { found.push(key(part)) }
+    if part.indexed() is some(list) {
+      found.push(key(part))
+      if not has_constant_index(part) { found.push(any_item(list)) }
+    }
+  })
+
   found
 }
+
+fn has_constant_index(item: Expr) -> Bool { item.parts() is [_, :number(_)] }
+
+// What rows[i] reads, and what rows[0] is a part of.
+fn any_item(list: Expr) -> Text { "an item of {key(list)}" }

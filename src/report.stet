@@ -13,6 +13,9 @@ pub fn describe(file: Str, finding: Finding) -> List<Text> {
     :out_of_order(ltr, rtl, name) => [
       "{place} this comes in another order, so {name} has another value here",
     ] + both_lines(ltr, rtl)
+    :skipped(ltr, rtl) => [
+      "{place} this comes in another order, so it may be skipped in just one branch",
+    ] + both_lines(ltr, rtl)
   }
 }
 

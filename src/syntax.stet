@@ -89,6 +89,12 @@ pub fn Expr.owner(self) -> Expr? {
   }
 }
 
+// If this is an item of a list, such as rows[i], returns the list.
+pub fn Expr.indexed(self) -> Expr? {
+  :form(Form { holes: [list, index, ..], .. }) = self else return none
+  if index.before == "[" { list.value } else { none }
+}
+
 pub fn Expr.with_last_name(self, name: Str) -> Expr {
   match self {
     :variable(_) => :variable(name)
