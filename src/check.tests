@@ -161,6 +161,12 @@ test "statements may move where that changes nothing" {
   expect findings("a.x = 8\na.width = 5", "a.width = 5\na.x = width - a.width - 8") == []
 }
 
+test "an assignment with several targets reads all its values before it sets any" {
+  expect findings("gap = 2\npad_left = gap", "gap, pad_right = 2, gap") == ["6 out_of_order: gap"]
+  expect findings("x = a.left = x + 5", "x = x - 5\na.right = x - 5") != []
+  expect findings("a.x, x = x, x + a.width", "x, a.x = x - a.width, x - a.width") == []
+}
+
 test "a cursor may step before it places an item, instead of after" {
   (place, size) = each(("item.x = x", "item.width"), ("draw(x=x)", "w"), ("draw(item, x)", "w"))
   ltr = "x = 0\nfor item in items:\n  {place}\n  x += {size} + gap"
