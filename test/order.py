@@ -90,7 +90,16 @@ def holds(rule, broken):
 
 
 def shuffled(block):
-    return [ltr for ltr, _ in block], [rtl for _, rtl in rng.sample(block, len(block))]
+    return joined([ltr for ltr, _ in block]), joined([rtl for _, rtl in rng.sample(block, len(block))])
+
+
+def joined(lines):
+    """May write two assignments in a row as one, which works out both values before it sets either."""
+    at = rng.randrange(len(lines) - 1)
+    first, second = (re.fullmatch(r"(\S+) = (.*)", line) for line in lines[at:at + 2])
+    if first and second and rng.random() < 0.5:
+        lines[at:at + 2] = [f"{first[1]}, {second[1]} = {first[2]}, {second[2]}"]
+    return lines
 
 
 def are_unrelated(block):
