@@ -62,7 +62,7 @@ def also_set(node):
     """Lists what a statement or its header sets, apart from the plain targets of =, += and -=."""
     match node:
         case ast.Assign(targets=targets):
-            skipped = list(targets)
+            skipped = targets + [target for target, _ in reads_first(assignments(node)) or []]
         case ast.AnnAssign(target=target) | ast.AugAssign(target=target, op=ast.Add() | ast.Sub()):
             skipped = [target]
         case _:
@@ -89,10 +89,11 @@ def actions(node, function):
             return []
         case ast.Expr(value=value):
             return [Action.other(expression(value))]
-        case ast.Assign(targets=targets, value=value):
-            return [action for target in targets for action in assignments(target, value)]
+        case ast.Assign():
+            pairs = reads_first(assignments(node)) or assignments(node)
+            return [Action.assign(expression(target), expression(value)) for target, value in pairs]
         case ast.AnnAssign(target=target, value=value):
-            return assignments(target, value)
+            return [Action.assign(expression(target), expression(value))]
         case ast.AugAssign(target=target, op=ast.Add(), value=value):
             return [Action.step(expression(target), expression(value))]
         case ast.AugAssign(target=target, op=ast.Sub(), value=value):
@@ -102,12 +103,37 @@ def actions(node, function):
     return [Action.other(form(without_blocks(node)))]
 
 
-def assignments(target, value):
+def assignments(node):
+    return [pair for target in node.targets for pair in split(target, node.value)]
+
+
+def split(target, value):
     """Splits `x, y = a, b`, so that each value is seen beside its own name."""
     if isinstance(target, ast.Tuple) and isinstance(value, ast.Tuple) and len(target.elts) == len(value.elts):
         if not any(isinstance(item, ast.Starred) for item in target.elts + value.elts):
-            return [action for pair in zip(target.elts, value.elts) for action in assignments(*pair)]
-    return [Action.assign(expression(target), expression(value))]
+            return [inner for pair in zip(target.elts, value.elts) for inner in split(*pair)]
+    return [(target, value)]
+
+
+def reads_first(pairs):
+    """Orders assignments so that none reads what an earlier one set. Returns None for a swap, which can't be."""
+    if len(pairs) == 1:
+        return pairs
+    targets = [place_name(target) for target, _ in pairs]
+    reads = [{place_name(part) for part in ast.walk(value) if hasattr(part, "ctx")} for _, value in pairs]
+    waiting, ordered = list(range(len(pairs))), []
+    while waiting:
+        unread = (at for at in waiting if not any(targets[at] in reads[other] for other in waiting if other != at))
+        if (at := next(unread, None)) is None:
+            return None
+        waiting.remove(at)
+        ordered.append(pairs[at])
+    return ordered
+
+
+def place_name(node):
+    """An item of a list goes by the list's name, since two indexes may be the same."""
+    return ast.unparse(node.value if isinstance(node, ast.Subscript) and not is_string(node.slice) else node)
 
 
 def without_blocks(node):
