@@ -167,6 +167,11 @@ test "an assignment with several targets reads all its values before it sets any
   expect findings("a.x, x = x, x + a.width", "x, a.x = x - a.width, x - a.width") == []
 }
 
+test "an item can't be placed by a width that it's only given afterward" {
+  ltr = each("a.width = 5\na.x = 8", "a.x = 8\na.width = 5")
+  expect findings(ltr, "a.x = width - a.width - 8\na.width = 5") == ["6 too_early: a.width"]
+}
+
 test "a cursor may step before it places an item, instead of after" {
   (place, size) = each(("item.x = x", "item.width"), ("draw(x=x)", "w"), ("draw(item, x)", "w"))
   ltr = "x = 0\nfor item in items:\n  {place}\n  x += {size} + gap"
