@@ -110,6 +110,10 @@ def are_unrelated(block):
 
 blocks = [rng.sample(STATEMENTS, rng.randint(2, 4)) for _ in range(PAIRS)]
 right = [shuffled(block) for block in blocks if are_unrelated(block)]
+
+# These also give an item a new width, before or after it's placed.
+resized = [[MIRRORED[0], ("a.width = 24", "a.width = 24"), rng.choice(STATEMENTS[1:])] for _ in range(PAIRS // 5)]
+blocks += [rng.sample(block, len(block)) for block in resized]
 wrong = [pair for pair in map(shuffled, blocks) if not is_mirror_image(*pair)]
 assert len(right) >= PAIRS // 10 and len(wrong) >= PAIRS // 10
 
