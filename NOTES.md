@@ -51,6 +51,7 @@ Comparing:
 - A fixed statement is reported if it was mirrored anyway.
 - Statements may be in any order, unless one moves past another that sets a name that it uses. What a call changes isn't followed.
 - `a, b = 2, a` counts as `b = a` and then `a = 2`. A swap has no such order, so it counts as its assignments in the order that they're written.
+- `icon.x = width - icon.width - 8` is reported if its block sets `icon.width` afterward and doesn't place the icon again, even where the other branch has that order. That isn't checked of a call, such as `icon.move(…)`.
 - A statement that's wrong is also reported for its order, if it would be once it's mended.
 - A statement may not move past a `continue`, a `break`, a `return`, or a `raise` that the branch has an `except` for. Unless it's a step, a variable's assignment that calls nothing may pass a `return`, and two `if`s may trade places if they do the same, or test one thing for two values.
 

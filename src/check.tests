@@ -172,6 +172,21 @@ test "an item can't be placed by a width that it's only given afterward" {
   expect findings(ltr, "a.x = width - a.width - 8\na.width = 5") == ["6 too_early: a.width"]
 }
 
+test "nor may the next item go by the old width in just one branch" {
+  expect findings(
+    "a.x = 0\nb.x = a.x + a.width\na.width = 5",
+    "a.width = 5\na.x = width - a.width\nb.x = a.x - b.width",
+  ) == ["9 out_of_order: a.width"]
+}
+
+test "a width may be set late if the item is placed again, or both branches go by the old one" {
+  (ltr, rtl) = each(
+    ("a.x = 8\na.width = 5\na.x = 9", "a.x = W - a.width - 8\na.width = 5\na.x = W - a.width - 9"),
+    ("a.x = (W - a.width) / 2\na.width = 5", "a.x = (W - a.width) / 2\na.width = 5"),
+  )
+  expect findings(ltr, rtl) == []
+}
+
 test "a cursor may step before it places an item, instead of after" {
   (place, size) = each(("item.x = x", "item.width"), ("draw(x=x)", "w"), ("draw(item, x)", "w"))
   ltr = "x = 0\nfor item in items:\n  {place}\n  x += {size} + gap"
@@ -302,17 +317,24 @@ test "the mirror image of these has the original for its own mirror image" {
   )
 }
 
+// The icon's width is set first, since the mirror image of an earlier icon.x would need it.
+fn made_up(edit rng: random.Rng, count: Int) -> List<Text> {
+  List
+    .filled_by(count, _ => samples.opening(edit rng) + samples.expression(edit rng, 2))
+    .sorted_by(statement => not statement.starts_with("icon.width"))
+}
+
 test "a branch and its mirror image pass either way round" (seed: u64) {
   set_time_limit(120s)
   var rng = random.new(seed)
-  statements = List.filled_by(3, _ => samples.opening(edit rng) + samples.expression(edit rng, 2))
+  statements = made_up(edit rng, 3)
   expect_round_trip("f()\n" + statements.join("\n"))
 }
 
 test "exchanging the branches doesn't change whether they pass" (seed: u64) {
   set_time_limit(120s)
   var rng = random.new(seed)
-  code = List.filled_by(2, _ => samples.opening(edit rng) + samples.expression(edit rng, 2))
+  code = made_up(edit rng, 2)
   mirrored = advice_for("f()\n" + code.join("\n")).lines().map(line => Text(line))
 
   // One line is left as it was, which is a mistake unless it's its own mirror image.

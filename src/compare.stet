@@ -8,9 +8,9 @@ import ./drift {
 import ./frame { Frame }
 import ./matching { Matching }
 import ./mirror { mirror }
-import ./order { misplaced, moved_past_effects, names_used, paths }
+import ./order { late_width, misplaced, moved_past_effects, names_used, paths, uses }
 import ./outline { outline }
-import ./printing { print_action }
+import ./printing { print, print_action }
 import ./source { Branch, Direction }
 import ./syntax { Action, Drift, Statement }
 import ./variants { is_variant }
@@ -25,6 +25,7 @@ pub type Finding =
   | missing_from_ltr(Missing)
   | out_of_order(ltr: Code, rtl: Code, name: Text)
   | skipped(ltr: Code, rtl: Code)
+  | too_early(ltr: Code, rtl: Code, width: Text)
 
 pub data Mismatch { ltr: Code, rtl: Code, expected: Text }
 pub data Missing { found: Code, branch_line: Int, expected: Text }
@@ -33,7 +34,7 @@ pub fn Finding.line(self) -> Int {
   match self {
     :not_mirrored(mismatch) | :disagrees(mismatch) => mismatch.rtl.line
     :missing_from_rtl(missing) | :missing_from_ltr(missing) => missing.found.line
-    :out_of_order(_, rtl, _) | :skipped(_, rtl) => rtl.line
+    :out_of_order(_, rtl, _) | :skipped(_, rtl) | :too_early(_, rtl, _) => rtl.line
   }
 }
 
@@ -41,7 +42,7 @@ pub fn Finding.expected(self) -> Str {
   match self {
     :not_mirrored(mismatch) | :disagrees(mismatch) => mismatch.expected
     :missing_from_rtl(missing) | :missing_from_ltr(missing) => missing.expected
-    :out_of_order(_, _, name) => name
+    :out_of_order(_, _, name) | :too_early(_, _, name) => name
     :skipped(_, _) => ""
   }
 }
@@ -149,7 +150,7 @@ fn suspects(findings: [Finding], ltr: [Statement], rtl: [Statement]) -> Set<Text
         lines.extend([mismatch.ltr.line, mismatch.rtl.line])
       :missing_from_rtl(missing) | :missing_from_ltr(missing) => _ = lines.add(missing.found.line)
       :out_of_order(_, _, name) => _ = names.add(name)
-      :skipped(_, _) => {}
+      :skipped(_, _) | :too_early(_, _, _) => {}
     }
   }
 
@@ -200,6 +201,7 @@ fn compare_outermost(frame: Frame, ltr: Branch, rtl: Branch) -> (List<Finding>, 
       .map(found => Finding.missing_from_ltr(found))
   )
   findings.append(out_of_order(frame, ltr.statements, mirrored, rtl.statements, matching))
+  findings.append(too_early(frame, ltr.statements, rtl.statements, matching))
   (findings, matching)
 }
 
@@ -269,14 +271,16 @@ fn out_of_order(
     Statement { ..rtl[right], action: mended(frame, ltr[left], rtl[right]) }
   })
 
-  opposites = frame.naming.vocabulary.opposites
-  shared = misplaced(statements, order).filter(found => {
-    names_used(ltr[pairs[found.place].0])
-      .any(name => opposites.fold(name) == found.name.map(own => opposites.fold(own)))
-  })
+  originals = pairs.map(((left, _)) => copy ltr[left])
+  shared = misplaced(statements, order)
+    .filter(found => found.name is some(name) and uses(frame, originals[found.place], name))
+
+  // A name may drop out of the mirror image, as a.width does from that of `b.x = a.x + a.width`.
+  dropped = misplaced(originals, order)
+    .filter(found => found.name is some(name) and not uses(frame, statements[found.place], name))
 
   var reported = Set<Text>(), skipped = Set<Int>()
-  (shared + moved_past_effects(statements, order)).filter_map(found => {
+  (shared + dropped + moved_past_effects(statements, order)).filter_map(found => {
     (left, right) = pairs[found.place]
     match found.name {
       some(name) => if reported.add(name) {
@@ -288,6 +292,18 @@ fn out_of_order(
     }
 
     none
+  })
+}
+
+fn too_early(
+  frame: Frame,
+  ltr: [Statement],
+  rtl: [Statement],
+  matching: Matching,
+) -> List<Finding> {
+  compared(ltr, rtl, matching).filter_map(((left, right)) => {
+    width = try late_width(frame, ltr[left], rtl[right], rtl[right + 1..])
+    Finding.too_early(code(ltr[left]), code(rtl[right]), print(width))
   })
 }
 

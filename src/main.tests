@@ -45,6 +45,37 @@ test "each kind of problem is reported with what was expected" with scenarios {
   })
 }
 
+test "a statement in the wrong place is told why that matters" with scenarios {
+  with_tool(() => {
+    scenarios.write_file(
+      "order.py",
+      """
+        if rtl:
+          a.x = width - a.width
+          a.width = 5
+          if hidden: return
+          draw()
+        else:
+          a.x = 0
+          a.width = 5
+          draw()
+          if hidden: return
+        """,
+    )
+    stdout = """
+      order.py:2: this places an item by a.width, so it has to come after that's set
+        ltr:      a.x = 0  # line 7
+        rtl:      a.x = width - a.width
+      order.py:5: this comes in another order, so it may be skipped in just one branch
+        ltr:      draw()  # line 9
+        rtl:      draw()
+      2 problems in 1 pair of branches, in 1 file.
+
+      """
+    expect run_command("order.py") == CommandResult { exit_code: 1, stdout }
+  })
+}
+
 test "a folder's own Python files are checked" with scenarios {
   with_tool(() => {
     expect run_command("app")

@@ -1,5 +1,6 @@
 // Finds where the order of a block's statements matters, and isn't the same in the two branches.
 import ./algebra { key }
+import ./frame { Frame }
 import ./syntax { Expr, Statement, all_actions }
 
 // Which statements have set a name so far, by their places in the left-to-right order. In that
@@ -94,6 +95,45 @@ fn are_cases(first: Statement, second: Statement) -> Bool {
     and value != other_value
 }
 
+// Finds a width that a right-to-left statement places its item by, but that's only set in the
+// `rest` of the block. The left-to-right `counterpart` needs no width, so it may well come before
+// that.
+pub fn late_width(
+  frame: Frame,
+  counterpart: Statement,
+  rtl: Statement,
+  rest: [Statement],
+) -> Expr? {
+  for inner in rtl.with_inner() {
+    :assign(edge, value) = inner.action else continue
+    if inner.mark is not none or edge.owner() is none { continue }
+    width = frame.width_at(edge) else continue
+    if value.contains(width)
+        and is_set_last(rest, width, edge) == true
+        and not uses(frame, counterpart, key(width)) {
+      return width
+    }
+  }
+
+  none
+}
+
+// Whether `path` is set after `other` is in a block, or none if it sets neither.
+fn is_set_last(block: [Statement], path: Expr, other: Expr) -> Bool? {
+  for statement in reverse block {
+    if statement.flow == :definition { continue }
+    if is_set_last(statement.body, path, other) is some(answer) { return answer }
+    if statement.also_sets.has(path) { return true }
+    match statement.action {
+      :assign(target, _) | :step(target, _) if target == path => return true
+      :assign(target, _) if target == other => return false
+      else => {}
+    }
+  }
+
+  none
+}
+
 // For each statement, returns what had been written to each name that it uses.
 fn values_seen(statements: [Statement], order: [Int]) -> List<Map<Text, Writes>> {
   var seen = List.filled_by(statements.size, _ => Map<Text, Writes>()), state = Map<Text, Writes>()
@@ -121,6 +161,12 @@ fn values_seen(statements: [Statement], order: [Int]) -> List<Map<Text, Writes>>
   }
 
   seen
+}
+
+// Whether a statement uses a name, or its opposite.
+pub fn uses(frame: Frame, statement: Statement, name: Str) -> Bool {
+  opposites = frame.naming.vocabulary.opposites
+  names_used(statement).any(own => opposites.fold(own) == opposites.fold(name))
 }
 
 // Lists the paths that a statement or its body reads or sets.

@@ -16,6 +16,9 @@ pub fn describe(file: Str, finding: Finding) -> List<Text> {
     :skipped(ltr, rtl) => [
       "{place} this comes in another order, so it may be skipped in just one branch",
     ] + both_lines(ltr, rtl)
+    :too_early(ltr, rtl, width) => [
+      "{place} this places an item by {width}, so it has to come after that's set",
+    ] + both_lines(ltr, rtl)
   }
 }
 

@@ -9,7 +9,6 @@ import re
 import subprocess
 from contextlib import nullcontext
 from itertools import combinations, product
-from types import SimpleNamespace
 
 # For a longer search, set these two and PROGRAM, and run this in an empty folder.
 PAIRS = int(os.environ.get("PAIRS", 2000))
@@ -46,17 +45,25 @@ ALIKE = [
 STATEMENTS = MIRRORED + [(line, line) for line in ALIKE]
 
 
+class Item:
+    """Until it's placed it's in the middle, which is its own mirror image whatever its width."""
+
+    def __init__(self, width):
+        self.width = width
+
+    def __getattr__(self, name):
+        return {"x": (WIDTH - self.width) // 2}[name]
+
+
 def outcomes(lines):
     """Lists what a branch leaves behind, for each way through it."""
     names = {"width": WIDTH, "held": nullcontext, "first": 0}
     body = "".join(f"    {line}\n" for line in lines)
     exec(f"def place(a, b, sizes, log, wide, hidden, gap=20, count=50):\n  for _ in 'a':\n{body}  return gap, count", names)
     for flags in product([False, True], repeat=2):
-        # The items start in the middle, which is its own mirror image.
-        items = [SimpleNamespace(x=(WIDTH - size) // 2, width=size) for size in (30, 70)]
-        sizes, log = [19], []
+        items, sizes, log = [Item(30), Item(70)], [19], []
         result = names["place"](*items, sizes, log.append, *flags)
-        yield [vars(item) for item in items], (sizes, sorted(log), result)
+        yield [vars(item) | {"x": item.x} for item in items], (sizes, sorted(log), result)
 
 
 def mirror_image(item):
