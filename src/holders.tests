@@ -1,0 +1,32 @@
+import ./check { check }
+import ./helpers { built_in, paired, read_module }
+
+fn advice(ltr: Str, rtl: Str) -> List<Text> {
+  check(read_module(paired(ltr, rtl)), Frozen.of(built_in)).map(finding => Text(finding.expected()))
+}
+
+test "a value that's kept under any name is mirrored just once on its way to an item" {
+  (ltr, rtl) = each(
+    (
+      "after = icon.right + gap\nlabel.left = after",
+      "after = icon.left - gap\nlabel.right = after",
+    ),
+    (
+      "center = (row.left + row.right) / 2\nicon.x = center - icon.width / 2",
+      "center = (row.left + row.right) / 2\nicon.x = center - icon.width / 2",
+    ),
+    ("room = width - icon.right\nlabel.width = room", "room = icon.left\nlabel.width = room"),
+    ("dx = 2\nstride = dx * 3\nx += stride", "dx = -2\nstride = dx * 3\nx += stride"),
+    ("saved = icon.x\nshake()\nicon.x = saved", "saved = icon.x\nshake()\nicon.x = saved"),
+    (
+      "reach = 0\nfor t in tabs: reach = max(reach, t.right)\nicon.left = reach",
+      "reach = width\nfor t in tabs: reach = min(reach, t.left)\nicon.right = reach",
+    ),
+  )
+  expect advice(ltr, rtl) == []
+}
+
+test "one that's mirrored twice is found" {
+  expect advice("at = a.right\nb.left = at", "at = a.left\nb.right = width - at")
+    == ["b.right = at"]
+}
