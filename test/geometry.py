@@ -44,6 +44,10 @@ def layout():
         lines += [f"{item}.x = {position(known)}", f"{item}.y = {distance(0).replace('margin_', 'top_')} + 1"]
         known += [f"{item}.x", f"({item}.x + {item}.width)"]
         lines += [f"{rng.choice(['x', item + '.x', 'dx'])} {rng.choice('+-')}= {distance()}"]
+    # No word in these names says what they hold.
+    lines += [f"after = {position(known)}", f"saved = {rng.choice(known)}", f"room = width - {rng.choice(known)}"]
+    lines += [f"stride = dx * 2 + {distance()}", "x += stride + room"]
+    known += ["after", "saved"] * 3
     lines += [f"box.left = {position(known)}", f"box.right = box.left + {distance()}"]
     lines += [f"gap_width = box.right - ({position(known)})", f"is_over = {position(known)} < c.x + 0"]
     return lines
