@@ -34,6 +34,7 @@ Mirroring:
 - `icon.x` is the left edge of something `icon.width` wide. `icon_x` is that only if the function uses `icon_width`, and is otherwise a point.
 - An `x` that's passed to a call moves by the `width` beside it, or by that of an item in the call whose width or x the pair uses.
 - Where no name says what a value is, `x + 5` becomes `x - 5`, `b.left - a.right` becomes `a.left - b.right`, and a plain number stays. A `values:` line in the table names a function's arguments.
+- A name that no word explains, and that a function's branches both set and read, goes by what it's set to. `icon.right + gap` makes it a point, `width - icon.right` a distance, `dx * 3` an offset, and `icon.x` that item's left edge.
 - `x == limit` is mirrored like `x < limit`, unless a branch sets `limit`, which may then hold a copy of `x`.
 - An offset such as `dx` that none of the function's branches sets has the same value in both layouts.
 - Some names can be read two ways, and a pair passes if one reading fits all of it. These are whether an unset `start_x` is already mirrored, whether `content_left` is a coordinate and `offset` horizontal, and which width a bare `x` moves by. For that, the pair's four least used widths are tried.

@@ -1,7 +1,8 @@
 // Checks every pair of branches in a file.
 import ./compare { Finding, compare }
-import ./frame { Frame, Surroundings }
+import ./frame { Frame }
 import ./guesses { can_be_left_edge, unset_variables }
+import ./holders { surroundings_of }
 import ./mirror { mirror }
 import ./naming { Naming }
 import ./source { Module, Pair }
@@ -25,7 +26,7 @@ pub fn check(module: Module, vocabulary: Frozen<Vocabulary>) -> List<Finding> {
   naming.kept.extend(lone_items(module, naming))
   var findings = List<Finding>()
   for scope in module.scopes {
-    surroundings = Frozen.of(Surroundings.of(scope, naming))
+    surroundings = surroundings_of(scope, naming)
     for pair in scope.pairs {
       findings.append(check_pair(Frame.of(pair, copy naming, copy surroundings), pair))
     }

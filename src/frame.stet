@@ -31,7 +31,15 @@ pub data Reading {
 }
 
 // What a function's pairs have in common. Paths are folded, so opposites count as one.
-pub data Surroundings { paths: Set<Text>, assigned: Set<Text> }
+pub data Surroundings {
+  paths: Set<Text>,
+  assigned: Set<Text>,
+  holders: Map<HolderKey, Held> = Map(),  // holders.stet fills these in.
+}
+
+// What a name that no word explains is set to, which may depend on the reading.
+pub type Held = distance | offset | point | copy_of(left_edge: Expr)
+pub data HolderKey { name: Text, inputs_move: Bool, hints_count: Bool }
 
 pub data Frame {
   naming: Naming,
@@ -52,7 +60,7 @@ pub fn Surroundings.of(scope: Scope, naming: Naming) -> Surroundings {
   }
 }
 
-fn folded(naming: Naming, path: Expr) -> Text { naming.vocabulary.opposites.fold(key(path)) }
+pub fn folded(naming: Naming, path: Expr) -> Text { naming.vocabulary.opposites.fold(key(path)) }
 
 pub fn Frame.of(pair: Pair, take naming: Naming, surroundings: Frozen<Surroundings>) -> Frame {
   var paths = List<Expr>()
@@ -195,7 +203,25 @@ pub fn Frame.role_of_target(self, path: Expr) -> Role {
   // Unlike arrow_left or Align.LEFT, icon.left is surely a coordinate.
   is_side = @is_coordinate(path) and @kinds(name).last() == some(some(:edge))
   is_measure = @kinds(context).last() is some(some(:distance | :shift))
-  if is_side and not is_measure { :point } else { @role_of_name(context, name) }
+  if is_side and not is_measure { return :point }
+  role = @role_of_name(context, name)
+  if role != :unknown { return role }
+  match @held_in(path) {
+    some(:distance) => :distance
+    some(:offset) => :offset
+    some(:point) => :point
+    some(:copy_of(_)) => :box
+    none => :unknown
+  }
+}
+
+pub fn Frame.held_in(self, path: Expr) -> Held? {
+  if @surroundings.holders.is_empty() { return none }
+  @surroundings.holders.get(@holder_key(folded(@naming, path)))
+}
+
+pub fn Frame.holder_key(self, name: Str) -> HolderKey {
+  HolderKey { name, inputs_move: @reading.inputs_move, hints_count: @reading.hints_count }
 }
 
 // The role of a path that's read. What no branch sets has one value in both layouts, unless it's
@@ -231,6 +257,14 @@ fn Frame.is_coordinate(self, path: Expr) -> Bool {
 
 // The width of the item whose left edge is at this path.
 pub fn Frame.width_at(self, path: Expr) -> Expr? {
+  if @held_in(path) is some(:copy_of(original)) {
+    @width_by_name(original)
+  } else {
+    @width_by_name(path)
+  }
+}
+
+fn Frame.width_by_name(self, path: Expr) -> Expr? {
   if path == :variable("x") {
     return if @reading.x_is_cursor { none } else { @reading.x_width }
   }

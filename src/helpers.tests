@@ -1,4 +1,5 @@
-import ./frame { Frame, Surroundings }
+import ./frame { Frame }
+import ./holders { surroundings_of }
 import ./naming { Naming }
 import ./printing { print_action }
 import ./source { Module, Source }
@@ -41,5 +42,5 @@ pub fn outline(block: [Statement]) -> Text {
 pub fn frame_of(code: Str) -> Frame {
   scope = read_module(paired(code, "pass")).scopes[0]
   naming = Naming { ..Naming(Frozen.of(built_in)), fixed: Set.of(["logo"]) }
-  Frame.of(scope.pairs[0], naming, Frozen.of(Surroundings.of(scope, naming)))
+  Frame.of(scope.pairs[0], naming, surroundings_of(scope, naming))
 }

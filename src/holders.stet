@@ -1,1 +1,105 @@
-// Finds what the names that no word explains hold, such as `edge` in `edge = icon.right + gap`.
+// Finds what the names that no word explains hold, such as `after` in `after = icon.right + gap`.
+//
+// Any role gives a true mirror image, as long as a name has the same one where it's set and where
+// it's read. The choice only decides which of those the other branch is expected to write.
+import ./algebra { key }
+import ./frame { Frame, Held, Surroundings, folded }
+import ./mirror { is_operand, map_operands, nudged, operand_roles }
+import ./naming { Naming }
+import ./printing { print }
+import ./source { Scope }
+import ./syntax { Expr, all_actions, difference }
+
+// A function's surroundings, with its holders filled in for each reading.
+pub fn surroundings_of(scope: Scope, naming: Naming) -> Frozen<Surroundings> {
+  surroundings = Frozen.of(Surroundings.of(scope, naming))
+  pair = scope.pairs.first() else return surroundings
+  var frame = Frame.of(pair, copy naming, surroundings)
+  candidates = unexplained(frame, scope)
+  for reading in frame.readings().filter(reading => reading.x_width is none) {
+    frame.reading = reading
+    for name, values in candidates {
+      held = held_by(frame, values) else continue
+      entry = frame.holder_key(name)
+      frame.surroundings.edit_value(known => { known.holders[entry] = copy held })
+    }
+  }
+
+  frame.surroundings
+}
+
+// Lists the names that the branches both set and read, and that no word explains, with their
+// values.
+fn unexplained(frame: Frame, scope: Scope) -> Map<Text, List<Expr>> {
+  actions = scope.pairs.flat_map(pair => all_actions(pair.ltr.statements + pair.rtl.statements))
+  var values = Map<Text, List<Expr>>(), inputs = Set<Expr>()
+  for action in actions {
+    if action is :assign(target, value) and frame.role_of_target(target) == :unknown {
+      values.get_or_insert(folded(frame.naming, target), []).push(value)
+    }
+
+    for value in action.parts().last_items(1) {
+      value.walk(part => if part.last_name() is not none { _ = inputs.add(part) })
+    }
+  }
+
+  if values.is_empty() { return values }
+  names = Set.of(inputs.map(path => folded(frame.naming, path)))
+  values.retain((name, _) => names.has(name))
+  values
+}
+
+fn held_by(frame: Frame, values: [Expr]) -> Held? {
+  if values.any(value => operand_roles(frame, value).has(:vertical)) { return none }
+  if values is [first, ..]
+      and frame.role_of_value(first) == :box
+      and values.all(value => value == first)
+      and frame.naming.vocabulary.opposites.swap(print(first)) == print(first) {
+    return frame.held_in(first) else Held.copy_of(first)
+  }
+
+  movements = values.map(value => movement(frame, value))
+  if movements.has("-1") { return Held.distance }
+  if movements.has("1") { return Held.point }
+  if values.any(value => is_offset(frame, value)) { Held.offset } else { none }
+}
+
+// How far a value moves when all the positions in it move by one.
+fn movement(frame: Frame, value: Expr) -> Text {
+  if not has_position(frame, value) { return "0" }
+  chosen = with_positions_chosen(frame, value)
+  key(difference(nudged(frame, chosen, [:point, :box]), chosen))
+}
+
+fn has_position(frame: Frame, value: Expr) -> Bool {
+  operand_roles(frame, value).any(role => role is :point | :box)
+}
+
+// Turns max(x, 8) into x, and does the same for a conditional.
+fn with_positions_chosen(frame: Frame, value: Expr) -> Expr {
+  if is_operand(value) { return copy value }
+  choices: List<Expr> = match value.conditional() {
+    some((first, _, second)) => [first, second]
+    none => if value.is_extreme() { value.parts() } else { [] }
+  }
+
+  if choices.first_where(choice => has_position(frame, choice)) is some(choice) {
+    return with_positions_chosen(frame, choice)
+  }
+
+  value.map_parts(part => with_positions_chosen(frame, part))
+}
+
+// Whether a value is made of offsets, and changes when they change their signs.
+fn is_offset(frame: Frame, value: Expr) -> Bool {
+  if not operand_roles(frame, value).has(:offset) or has_position(frame, value) { return false }
+  turned = map_operands(
+    value,
+    condition => condition,
+    operand => {
+      if frame.role_of_value(operand) == :offset { Expr.negative(operand) } else { operand }
+    },
+  )
+
+  key(turned) != key(value)
+}

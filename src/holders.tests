@@ -30,3 +30,7 @@ test "one that's mirrored twice is found" {
   expect advice("at = a.right\nb.left = at", "at = a.left\nb.right = width - at")
     == ["b.right = at"]
 }
+
+test "a name that also holds a vertical position isn't expected to flip it" {
+  expect advice("n = x + 1\nf(n)\nn = y + 1\nf(n)", "n = x - 1\nf(n)\nn = y + 1\nf(n)") == []
+}

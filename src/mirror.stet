@@ -158,21 +158,13 @@ fn unnamed(frame: Frame, value: Expr) -> Expr {
   }
 
   // See how the value follows when all that's horizontal in it moves by one.
-  nudged = key(
-    map_operands(
-      value,
-      condition => condition,
-      operand => {
-        if moving.has(frame.role_of_value(operand)) { plus_one(operand) } else { operand }
-      },
-    )
-  )
+  moved = key(nudged(frame, value, moving))
 
   // It's a distance, such as `right - left`.
-  if nudged == key(value) { return image(frame, value) }
+  if moved == key(value) { return image(frame, value) }
 
   // It's something that can't be told from here, such as `x * zoom`.
-  if nudged != key(plus_one(value)) {
+  if moved != key(plus_one(value)) {
     return mirror_operands(frame, value, operand => alike(frame, operand))
   }
 
@@ -198,6 +190,17 @@ fn depends_on_vertical(frame: Frame, value: Expr) -> Bool {
   )
 
   key(changed) != key(value)
+}
+
+// Adds one to each operand that has one of these roles.
+pub fn nudged(frame: Frame, value: Expr, roles: [Role]) -> Expr {
+  map_operands(
+    value,
+    condition => condition,
+    operand => {
+      if roles.has(frame.role_of_value(operand)) { plus_one(operand) } else { operand }
+    },
+  )
 }
 
 fn plus_one(value: Expr) -> Expr { :sum([value, :number("1")]) }
@@ -334,7 +337,11 @@ fn mirror_operands(frame: Frame, expr: Expr, change: fn(Expr) -> Expr) -> Expr {
   map_operands(expr, condition => unnamed(frame, condition), change)
 }
 
-fn map_operands(expr: Expr, change_condition: fn(Expr) -> Expr, change: fn(Expr) -> Expr) -> Expr {
+pub fn map_operands(
+  expr: Expr,
+  change_condition: fn(Expr) -> Expr,
+  change: fn(Expr) -> Expr,
+) -> Expr {
   if is_operand(expr) { return change(expr) }
   if expr.conditional() is some((first, condition, second)) {
     return conditional_of(
@@ -354,7 +361,7 @@ fn map_operands(expr: Expr, change_condition: fn(Expr) -> Expr, change: fn(Expr)
   expr.map_parts(part => map_operands(part, change_condition, change))
 }
 
-fn operand_roles(frame: Frame, expr: Expr) -> List<Role> {
+pub fn operand_roles(frame: Frame, expr: Expr) -> List<Role> {
   if is_operand(expr) { return [frame.role_of_value(expr)] }
   parts: List<Expr> = if expr.conditional() is some((first, _, second)) {
     [first, second]
