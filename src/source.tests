@@ -98,3 +98,25 @@ test "a block's conditional expressions make one pair" {
     == ["left = 8; f(right=0, up=1 if a else 2) | left = 0; f(right=8, up=1 if a else 2)"]
   expect pairs("a, b = (1, 2) if rtl else (2, 1)") == ["a = 2; b = 1 | a = 1; b = 2"]
 }
+
+test "an arm that only one direction can reach is listed apart, unless it's compared" {
+  (code, line) = each(
+    ("if rtl: r()\nelif wide: w()\nelse: l()", 2),
+    ("if rtl and wide: w()\nelse: l()", 1),
+    ("match lang:\n  case 'he' if wide: w()\n  case 'he': r()\n  case _: l()", 2),
+  )
+  expect read_module(code).unpaired_lines == [line]
+}
+
+test "an elif is the counterpart of the same test inside the other branch" {
+  expect pairs("if rtl:\n  if wide: a()\n  else: b()\nelif wide: c()\nelse: d()")
+    == ["if wide: [c(); else: [d()]] | if wide: [a(); else: [b()]]"]
+}
+
+test "an early exit that skips more than the other branch is part of its own" {
+  code = each(
+    "def f():\n  for t in tabs:\n    if rtl:\n      r()\n      return\n    l()",
+    "def f():\n  with a:\n    if rtl:\n      r()\n      return\n    l()\n  more()",
+  )
+  expect pairs(code) == ["l() | r(); return"]
+}
