@@ -22,7 +22,9 @@
 Finding branches:
 - In a folder, hidden names, site-packages and links to folders are passed over.
 - A branch that only one direction has gets a note, and the run still passes.
-- A test that also asks something else, such as `rtl and wide`, doesn't make a pair. Nor does a conditional expression in the header of a loop or an `if`.
+- So does `if rtl and wide`, and an `elif wide` after `if rtl`. But if that `rtl` branch is just an `if wide`, the `elif` is its counterpart.
+- An early `return` or `continue` that skips more than the other branch is reported as having no counterpart.
+- A conditional expression in the header of a loop or an `if` doesn't make a pair, and gets no note.
 - A block's statements that have `a if rtl else b` in them make one pair together.
 - A file with a branch that's nested more than about 80 levels deep may be refused.
 

@@ -11,6 +11,9 @@ FUNCTIONS = ast.FunctionDef | ast.AsyncFunctionDef
 # One choice of an if or a match statement. The direction is None for its `else`.
 Arm = namedtuple("Arm", "direction line mark nodes")
 
+# A block, the function or module that it's in, and the kind of exit that reaching its end comes to, if any.
+Block = namedtuple("Block", "nodes scope ending")
+
 
 class Finder:
     def __init__(self, tests, marks):
@@ -21,7 +24,7 @@ class Finder:
         self.unpaired_lines = []
 
     def module(self, tree):
-        waiting = [(tree.body, tree)]
+        waiting = [Block(tree.body, tree, None)]
         while waiting:
             waiting += self.search(*waiting.pop())
         scopes = [Scope(pairs, sorted(paths(scope))) for scope, pairs in self.pairs.items()]
@@ -29,24 +32,27 @@ class Finder:
         fixed_items = [item for node in outside for item in self.marks.fixed_items(node)]
         return Module(scopes, sorted(names(tree)), fixed_items, sorted(self.unpaired_lines))
 
-    def search(self, block, scope):
-        """Pairs the branches that start in block, and returns the blocks inside it with their scopes."""
-        self.pair_ifs(block, scope)
+    def search(self, block, scope, ending):
+        """Pairs the branches that start in block, and returns the blocks inside it."""
+        self.pair_ifs(block, scope, ending)
         self.pair_conditionals(block, scope)
         self.pair_functions(block)
         for node in block:
             if isinstance(node, ast.Match):
                 self.pair(self.match_arms(node), scope)
-        return [(inner, node if isinstance(node, FUNCTIONS) else scope) for node in block for inner in blocks(node)]
+        return [
+            Block(inner, node if isinstance(node, FUNCTIONS) else scope, ending_of(inner, node, following))
+            for node, following in zip(block, [*map(bare_exit, block[1:]), ending]) for inner in blocks(node)
+        ]
 
-    def pair_ifs(self, block, scope):
+    def pair_ifs(self, block, scope, ending):
         all_arms = [self.if_arms(node) if isinstance(node, ast.If) else [] for node in block] + [[]]
         for index, node in enumerate(block):
             arms, following = all_arms[index], all_arms[index + 1]
             if len(arms) == len(following) == 1 and arms[0].direction != following[0].direction:
                 arms, all_arms[index + 1] = arms + following, []
             elif len(arms) == 1 and not node.orelse:
-                arms = with_early_exit(arms[0], block[index + 1:])
+                arms = with_early_exit(arms[0], block[index + 1:], ending)
             self.pair(arms, scope)
 
     def pair_conditionals(self, block, scope):
@@ -87,18 +93,30 @@ class Finder:
         for case in node.cases:
             direction = self.tests.of_value(case.pattern)
             is_default = isinstance(case.pattern, ast.MatchAs) and case.pattern.pattern is None
+            arm = Arm(direction, case.pattern.lineno, self.marks.of(case) or self.marks.of(node), case.body)
             if case.guard is None and (direction is not None or is_default and arms):
-                mark = self.marks.of(case) or self.marks.of(node)
-                arms.append(Arm(direction, case.pattern.lineno, mark, case.body))
+                arms.append(arm)
+            elif direction is not None or arms or self.tests.involves_direction(case.guard):
+                self.note([arm])
         return arms
 
     def if_arms(self, node):
-        links = elif_chain(node)
-        arms = [Arm(self.tests.direction(link.test), link.lineno, self.marks.of(link), link.body) for link in links]
-        arms = [arm for arm in arms if arm.direction is not None]
-        if arms and (otherwise := links[-1].orelse):
-            arms.append(Arm(None, otherwise[0].lineno, self.marks.of_else(links[-1].body, otherwise), otherwise))
+        """Lists the arms that may be paired, and notes any others that depend on the direction."""
+        arms = []
+        for link in elif_chain(node):
+            arm = Arm(self.tests.direction(link.test), link.lineno, self.marks.of(link), link.body)
+            if arm.direction is not None:
+                arms.append(arm)
+            elif len(arms) == 1 and is_same_if(arms[0].nodes, link):
+                return arms + [Arm(None, link.lineno, None, [link])]
+            elif (arms or self.tests.involves_direction(link.test)) and self.marks.of(node) is None:
+                self.note([arm])
+        if arms and (otherwise := link.orelse):
+            arms.append(Arm(None, otherwise[0].lineno, self.marks.of_else(link.body, otherwise), otherwise))
         return arms
+
+    def note(self, arms):
+        self.unpaired_lines += [arm.line for arm in arms if arm.mark is None]
 
     def pair(self, arms, scope):
         """Compares each arm with the first one of the other direction, which may be the `else`."""
@@ -107,8 +125,7 @@ class Finder:
         ltr = [arm for arm in arms if arm.direction is LTR] or otherwise
         rtl = [arm for arm in arms if arm.direction is RTL] or otherwise
         if not ltr or not rtl:
-            self.unpaired_lines += [arm.line for arm in arms if arm.mark is None]
-            return
+            return self.note(arms)
         for both in [(ltr[0], arm) for arm in rtl] + [(arm, rtl[0]) for arm in ltr[1:]]:
             if all(arm.mark is not Mark.ignore for arm in both):
                 place = trees.Place(getattr(scope, "name", ""), self.marks, both[0].mark or both[1].mark)
@@ -131,20 +148,43 @@ def elif_chain(node):
     return links
 
 
-def with_early_exit(arm, rest):
+def is_same_if(block, link):
+    """Whether a block is just an `if` with the test of an `elif`, which is then the other branch."""
+    return len(block) == 1 and isinstance(block[0], ast.If) and ast.dump(block[0].test) == ast.dump(link.test)
+
+
+def with_early_exit(arm, rest, ending):
     """If an arm ends by leaving its block, the rest of that block is its `else`."""
-    body, rest = without_exit(arm.nodes), without_exit(rest)
-    if body and rest and isinstance(arm.nodes[-1], ast.Return | ast.Continue):
-        return [arm._replace(nodes=body), Arm(None, rest[0].lineno, None, rest)]
-    return [arm]
+    if not (isinstance(arm.nodes[-1], ast.Return | ast.Continue) and without_exit(arm.nodes) and without_exit(rest)):
+        return [arm]
+    # Where both end up in one place, the exit only serves to skip the other branch.
+    if bare_exit(arm.nodes[-1]) is (bare_exit(rest[-1]) or ending):
+        arm, rest = arm._replace(nodes=without_exit(arm.nodes)), without_exit(rest)
+    return [arm, Arm(None, rest[0].lineno, None, rest)]
+
+
+def bare_exit(node):
+    """Returns the class of a `continue`, or of a `return` with no value."""
+    match node:
+        case ast.Continue() | ast.Return(value=None):
+            return type(node)
+    return None
 
 
 def without_exit(block):
-    """Leaves out a last `return` or `continue` that only serves to skip the other branch."""
-    match block:
-        case [*rest, ast.Continue() | ast.Return(value=None)]:
-            return rest
-    return block
+    return block[:-1] if block and bare_exit(block[-1]) else block
+
+
+def ending_of(block, node, following):
+    """Returns the exit that reaching the end of one of node's blocks comes to, given the one after node."""
+    match node:
+        case ast.FunctionDef() | ast.AsyncFunctionDef():
+            return ast.Return
+        case ast.For() | ast.AsyncFor() | ast.While() if block is node.body:
+            return ast.Continue
+        case ast.Try() | ast.TryStar() if block is node.body and node.orelse:
+            return None
+    return following
 
 
 def blocks(node):

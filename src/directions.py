@@ -40,6 +40,15 @@ class Tests:
                 return self.of_ending(name[:-1] if name and name[-1] in FLAG_ENDINGS else name)
         return None
 
+    def involves_direction(self, test):
+        """Whether a test asks for the direction, if only among other things, as `rtl and wide` does."""
+        match test:
+            case ast.BoolOp(values=parts):
+                return any(map(self.involves_direction, parts))
+            case ast.UnaryOp(op=ast.Not(), operand=operand):
+                return self.involves_direction(operand)
+        return self.direction(test) is not None
+
     def of_equality(self, left, right):
         if isinstance(right, ast.Constant) and isinstance(right.value, bool):
             return self.direction(left) if right.value else opposite(self.direction(left))

@@ -120,3 +120,12 @@ test "an early exit that skips more than the other branch is part of its own" {
   )
   expect pairs(code) == ["l() | r(); return"]
 }
+
+test "one that skips nothing else is left out, at any depth" {
+  code = each(
+    "def f():\n  with a:\n    if rtl:\n      r()\n      return\n    l()",
+    "def f():\n  for t in tabs:\n    if a:\n      if rtl:\n        r()\n        continue\n      l()\n  more()",
+    "def f():\n  if a:\n    if rtl:\n      r()\n      return\n    l()\n    return\n  more()",
+  )
+  expect pairs(code) == ["l() | r()"]
+}
