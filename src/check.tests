@@ -398,3 +398,13 @@ test "an item is fixed by each way of marking it, and so is all that belongs to 
   expect findings_in(paired(code, code) + "{marking}  # mirror: fixed") == []
   expect findings_in(paired(code, code) + marking).size == 1
 }
+
+test "a fixed item or a vertical position stays, however it's assigned" {
+  code = each(
+    "logo.align |= Qt.AlignLeft",
+    "logo.x, logo.y = corner('left')",
+    "top, bottom = span(pad_left)",
+    "row_y[i] = pad_left",
+  )
+  expect findings_in(paired(code, code) + "logo = 1  # mirror: fixed") == []
+}
