@@ -106,3 +106,27 @@ test "no value flips on its way to a vertical position or a fixed item" (seed: u
   action = parse_action(code)
   with_each_reading(code, frame => { expect mirror(frame, action) == action })
 }
+
+test "nor does it in any other kind of assignment" (seed: u64) {
+  var rng = random.new(seed)
+  targets: List<Text> = [
+    "y", "left_icon.top", "row_y[i]", "a.dy[i][0]", "logo.x", "logo[i].pad_left",
+  ]
+  shape = samples.pick(edit rng, [
+    "@ = $",
+    "@ += $",
+    "@ *= $",
+    "@ //= $",
+    "@ |= $",
+    "@, bottom = f($)",
+    "[logo_x, @] = $",
+    "f(y := $)",
+    "for @ in $: pass",
+    "with f($) as @: pass",
+  ])
+  code = shape
+    .replace("@", samples.pick(edit rng, targets))
+    .replace("$", samples.expression(edit rng, 2))
+  action = parse_action(code)
+  with_each_reading(code, frame => { expect (code, mirror(frame, action)) == (code, action) })
+}
