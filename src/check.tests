@@ -127,6 +127,11 @@ test "a vertical position may stay with its item, or go to the opposite one" {
   expect findings_in(paired(ltr, rtl) + "right_icon, right_label") == []
 }
 
+test "so may one that's assigned in another way" {
+  code = each("top, bottom = span($_panel)", "$_y[i] = $_panel.height", "f(row_y[$])")
+  expect findings(code.replace("$", "left"), code.replace("$", each("left", "right"))) == []
+}
+
 test "a statement that has moved past one that it depends on is found" {
   expect findings("x += 5\nf(x)", "f(x)\nx -= 5") == ["6 out_of_order: x"]
   expect findings("x = 0\nx += 5", "x -= 5\nx = width") == ["6 out_of_order: x"]

@@ -35,7 +35,7 @@ pub fn mirror(frame: Frame, action: Action) -> Action {
     if must_stay(frame, target) { result == action }
   }
 
-  if action.target() is some(target) and is_still(frame, target) { return action }
+  if are_still(frame, action.targets()) { return action }
   match action {
     :assign(target, value) => {
       swapped = alike(frame, target)
@@ -65,7 +65,11 @@ fn is_still(frame: Frame, path: Expr) -> Bool {
     if ends_with_kind(frame.naming.vocabulary, name, :position) { not result }
   }
 
-  frame.naming.is_fixed(path) or frame.role_of_target(path) == :vertical
+  frame.naming.is_fixed(path) or frame.role_of_target(path.without_indexes()) == :vertical
+}
+
+fn are_still(frame: Frame, targets: [Expr]) -> Bool {
+  not targets.is_empty() and targets.all(target => is_still(frame, target))
 }
 
 fn named_slot(frame: Frame, context: Str, name: Str, item: Expr?) -> Slot {
@@ -220,6 +224,7 @@ fn alike(frame: Frame, operand: Expr) -> Expr {
     :call(callee, values) => mirror_call(frame, callee, values)
     :group(brackets, items) => :group(brackets, arguments(frame, "", none, items))
     :compare(left, relation, right) => mirror_comparison(frame, left, relation, right)
+    _ if are_still(frame, operand.targets()) => operand
     else => operand.map_parts(part => unnamed(frame, part))
   }
 }

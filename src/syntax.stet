@@ -95,6 +95,31 @@ pub fn Expr.indexed(self) -> Expr? {
   if index.before == "[" { list.value } else { none }
 }
 
+// Returns rows for rows[i][j].
+pub fn Expr.without_indexes(self) -> Expr {
+  claim if self is not :form(_) { result == self }
+
+  if @indexed() is some(list) { list.without_indexes() } else { self }
+}
+
+// Lists the targets of an assignment that's kept as a form, such as `a *= b` or `a := b`, or of
+// the header of a `for` or a `with`.
+pub fn Expr.targets(self) -> List<Expr> {
+  :form(Form { holes: [first, second], .. }) = self else return []
+  target = match (first.before, second.before) {
+    ("with ", " as ") => second.value
+    ("for ", " in ") => first.value
+    ("" | "(", operator) if operator.ends_with("= ") => first.value
+    else => return []
+  }
+
+  target.unpacked()
+}
+
+fn Expr.unpacked(self) -> List<Expr> {
+  if self is :group(_, _) { @parts() } else { [self] }
+}
+
 pub fn Expr.with_last_name(self, name: Str) -> Expr {
   match self {
     :variable(_) => :variable(name)
@@ -202,6 +227,15 @@ pub type Action =
 
 pub fn Action.target(self) -> Expr? {
   if self is :assign(target, _) | :step(target, _) { target } else { none }
+}
+
+// Lists what any kind of assignment stores its value in, such as a and b in `a, b = f()`.
+pub fn Action.targets(self) -> List<Expr> {
+  match self {
+    :assign(target, _) | :step(target, _) => target.unpacked()
+    :other(form) => form.targets()
+    :give(_, _) => []
+  }
 }
 
 // If this adds an amount to its target, as `x += 1` and `x = x + 1` do, returns the two.

@@ -17,13 +17,15 @@ pub fn is_variant(frame: Frame, expected: Action, actual: Action) -> Bool {
 // A vertical position never flips, but the item that it belongs to may be the opposite one. So
 // left_icon.y may either stay, or be right_icon.y.
 pub fn with_vertical_items_swapped(frame: Frame, action: Action) -> Action {
-  is_vertical = action.target() is some(target) and frame.role_of_target(target) == :vertical
+  targets = action.targets()
+  is_vertical = not targets.is_empty()
+    and targets.all(target => frame.role_of_target(target.without_indexes()) == :vertical)
   action.map_parts(part => swap_within(frame, part, is_vertical))
 }
 
 fn swap_within(frame: Frame, expr: Expr, is_inside: Bool) -> Expr {
   if frame.naming.is_fixed(expr) { return expr }
-  is_vertical = is_inside or frame.role_of_target(expr) == :vertical
+  is_vertical = is_inside or frame.role_of_target(expr.without_indexes()) == :vertical
   rest = expr.map_parts(part => swap_within(frame, part, is_vertical))
   if is_vertical and rest is :variable(name) | :attribute(_, name) | :entry(_, name) {
     return rest.with_last_name(frame.naming.swap_name(name))
