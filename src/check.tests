@@ -413,3 +413,9 @@ test "a fixed item or a vertical position stays, however it's assigned" {
   )
   expect findings_in(paired(code, code) + "logo = 1  # mirror: fixed") == []
 }
+
+test "marking one item doesn't hide the mistakes of those beside it" {
+  marking = each("ui.logo.x = 8", "ui.logo = Logo()", "ui['logo'] = Logo()", "self.x = 0", "x = 0")
+  code = paired("ui.icon.x = 8", "ui.icon.x = 8")
+  expect findings_in(code + "{marking}  # mirror: fixed") == findings_in(code)
+}
