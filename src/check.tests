@@ -419,3 +419,29 @@ test "marking one item doesn't hide the mistakes of those beside it" {
   code = paired("ui.icon.x = 8", "ui.icon.x = 8")
   expect findings_in(code + "{marking}  # mirror: fixed") == findings_in(code)
 }
+
+test "a mark fixes its item and no other, whatever the two belong to" {
+  path = each("$", "self.$", "cls.$", "ui.$", "self.bar.$", "ui['$']", "self['$']", "a.b.c.$")
+  (item, other) = each(("clock", "dial"), ("left_clock", "right_clock"))
+  marking =
+    each("@ = Clock()", "@.x = 8", "@.image = load()", "@['side'] = LEFT", "@, n = Clock(), 1")
+  code = each("@.x = 8", "@.hand.left += 1", "@.move(8, 0)", "f(@, x=8)")
+  mark = marking.replace("@", path.replace("$", item)) + "  # mirror: fixed"
+  counts = [item, other].map(name => {
+    line = code.replace("@", path.replace("$", name))
+    findings_in(paired(line, line) + mark).size
+  })
+
+  expect counts == [0, 1]
+}
+
+test "a mark on a position fixes just that one, and not all of its name" {
+  (marked, other) = (each("$", "self.$"), each("icon.$ = 8", "f($=8)", "self.icon.$ += 1"))
+  name = each("x", "dx", "centerx", "margin_left")
+  mark = marked.replace("$", name) + " = 0  # mirror: fixed"
+  counts = ["{marked} = 8", other].map(code => {
+    findings_in(paired(code.replace("$", name), code.replace("$", name)) + mark).size
+  })
+
+  expect counts == [0, 1]
+}
