@@ -44,6 +44,7 @@ Mirroring:
 - An object such as `back_link` keeps its name if the file never names its opposite.
 - In a string with a capitalized word, such as "← Back", only the arrows turn.
 - `True` and `False` trade places under a name such as `rtl` or `flipped`.
+- A mark on `a.b = …` fixes `a.b` if a class makes it, as in `Logo()`, or if the file uses something of it, such as `a.b.x`. Otherwise it fixes `a`. One on `x = …` or `self.x = …` fixes only that, and not every item's x.
 - A call that's given a fixed item is fixed as a whole. An item that's placed by a fixed one still goes to the mirror image of its place.
 
 Comparing:

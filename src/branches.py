@@ -29,7 +29,7 @@ class Finder:
             waiting += self.search(*waiting.pop())
         scopes = [Scope(pairs, sorted(paths(scope))) for scope, pairs in self.pairs.items()]
         outside = [node for node in ast.walk(tree) if node not in self.paired_nodes]
-        fixed_items = [item for node in outside for item in self.marks.fixed_items(node)]
+        fixed_items = self.marks.fixed_items(outside, tree)
         return Module(scopes, sorted(names(tree)), fixed_items, sorted(self.unpaired_lines))
 
     def search(self, block, scope, ending):

@@ -22,7 +22,7 @@ pub fn check(module: Module, vocabulary: Frozen<Vocabulary>) -> List<Finding> {
   }
 
   var naming = Naming(vocabulary)
-  naming.fixed.extend(module.fixed_items)
+  for path in module.fixed_items { naming.fix(path) }
   naming.kept.extend(lone_items(module, naming))
   var findings = List<Finding>()
   for scope in module.scopes {

@@ -4,10 +4,15 @@ import io
 import re
 import tokenize
 from importlib.util import decode_source
+from itertools import takewhile
 
+import trees
 from stet import Mark
 
 COMMENT = re.compile(r"#\s*mirror:\s*(fixed|ignore)\b")
+
+# Stands for any index in a path. A mark on one of a list's items is about them all.
+INDEX = "[]"
 
 
 class Marks:
@@ -42,19 +47,42 @@ class Marks:
         """Returns the mark on the `else` between two blocks."""
         return self.between(before[-1].end_lineno + 1, nodes[0].lineno - 1)
 
-    def fixed_items(self, node):
-        """If node is an assignment that's marked as fixed, names the items that it sets."""
-        if not isinstance(node, ast.Assign | ast.AnnAssign) or self.of(node) is not Mark.fixed:
-            return []
-        return [item for target in getattr(node, "targets", None) or [node.target] for item in items(target)]
+    def fixed_items(self, nodes, tree):
+        """Lists the paths of the items that are set by the assignments among nodes that are marked as fixed."""
+        pairs = [
+            pair
+            for node in nodes if isinstance(node, ast.Assign | ast.AnnAssign) and self.of(node) is Mark.fixed
+            for target in getattr(node, "targets", None) or [node.target]
+            for pair in trees.split(target, node.value)
+        ]
+        owners = owners_in(tree) if pairs else set()
+        return [item for pair in pairs for item in items(*pair, owners)]
 
 
-def items(target):
-    match target:
-        case ast.Name(id=name) | ast.Attribute(value=ast.Name(id="self"), attr=name):
-            return [name]
-        case ast.Attribute(value=owner) | ast.Subscript(value=owner):
-            return items(owner)
-        case ast.Tuple(elts=targets):
-            return [item for each in targets for item in items(each)]
-    return []
+def items(target, value, owners):
+    """`a.b` is an item if a class makes it, or if it's among the `owners` of something. Otherwise `a` is."""
+    if isinstance(target, ast.Tuple | ast.List):
+        return [item for each in target.elts for item in items(each, None, owners)]
+    path = names_along(target)
+    is_made = isinstance(value, ast.Call) and any(name[:1].isupper() for name in names_along(value.func)[-1:])
+    is_item = is_made or path in owners or path[:-1] in [(), ("self",), ("cls",)]
+    item = list(takewhile(lambda name: name != INDEX, path if is_item else path[:-1]))
+    return [item] if item else []
+
+
+def names_along(node):
+    """Returns the names in a path such as self.rows[i]["logo"], or none if it isn't one."""
+    names = []
+    while isinstance(node, ast.Attribute | ast.Subscript):
+        names.append(node.attr if isinstance(node, ast.Attribute) else key_of(node.slice))
+        node = node.value
+    return (node.id, *reversed(names)) if isinstance(node, ast.Name) else ()
+
+
+def key_of(index):
+    return trees.valid_text(index.value) if trees.is_string(index) else INDEX
+
+
+def owners_in(tree):
+    """Returns the paths that something belongs to, such as ui.logo if there's a ui.logo.x."""
+    return {names_along(node.value) for node in ast.walk(tree) if isinstance(node, ast.Attribute)}

@@ -16,7 +16,7 @@ data Slot { name: Text, role: Role, item: Expr?, width: Expr? }
 
 // Whether a path ends with a vertical word, or goes through a fixed item.
 pub spec fn must_stay(frame: Frame, path: Expr) -> Bool {
-  goes_through(path, frame.naming.fixed)
+  goes_through(path, frame.naming)
     or (path != frame.container
       and path.last_name() is some(name)
       and ends_with_kind(frame.naming.vocabulary, name, :vertical))
@@ -61,7 +61,7 @@ pub fn mirror(frame: Frame, action: Action) -> Action {
 
 fn is_still(frame: Frame, path: Expr) -> Bool {
   // A path that ends with x is never let off, unless it has a name that begins with a fixed item's.
-  claim if path.last_name() is some(name) and is_clear_of(path, frame.naming.fixed) {
+  claim if path.last_name() is some(name) and is_clear_of(path, frame.naming) {
     if ends_with_kind(frame.naming.vocabulary, name, :position) { not result }
   }
 
@@ -216,7 +216,7 @@ fn alike(frame: Frame, operand: Expr) -> Expr {
   }
 
   if is_still(frame, operand) { return operand }
-  match operand {
+  swapped: Expr = match operand {
     :string(text) => :string(frame.naming.swap_string(text))
     :variable(name) => :variable(frame.naming.swap_name(name))
     :attribute(owner, name) => :attribute(unnamed(frame, owner), frame.naming.swap_name(name))
@@ -227,6 +227,9 @@ fn alike(frame: Frame, operand: Expr) -> Expr {
     _ if are_still(frame, operand.targets()) => operand
     else => operand.map_parts(part => unnamed(frame, part))
   }
+
+  // What's fixed wouldn't be swapped back, so its opposite keeps its name too.
+  if frame.naming.is_fixed_part(swapped) { operand } else { swapped }
 }
 
 fn mirror_call(frame: Frame, callee: Expr, values: [Argument]) -> Expr {

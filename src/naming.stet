@@ -5,10 +5,31 @@ import ./vocabulary { Vocabulary }
 import ./words { capitalized, is_capitalized, is_word, pieces, words }
 
 // The table, with what one file adds to it.
-pub data Naming { vocabulary: Frozen<Vocabulary>, kept: Set<Text>, fixed: Set<Text> }
+pub data Naming {
+  vocabulary: Frozen<Vocabulary>,
+  kept: Set<Text>,
+  fixed: Set<Text>,  // These are fixed whatever they belong to.
+  fixed_parts: List<Part> = [],
+}
+
+// A name that's only fixed under one owner, as logo is in bar.logo, or under none.
+pub data Part { owner: Text?, name: Text }
 
 pub fn Naming.new(vocabulary: Frozen<Vocabulary>) -> Naming {
   Naming { vocabulary, kept: vocabulary.kept, fixed: vocabulary.fixed }
+}
+
+// Fixes the item at a path. Many items have an x, so that's only fixed where it's marked.
+pub fn Naming.fix(edit self, path: [Text]) {
+  [.., name] = path else panic("a path has a name")
+  owner: Text? = path.get(path.size - 2)
+  is_measure = @is_side(name)
+    and words(name).any(word => @vocabulary.kind(word) is some(:position | :edge | :offset))
+  if owner is none | some("self" | "cls") and not is_measure {
+    _ = @fixed.add(name)
+  } else {
+    @fixed_parts.push(Part { owner, name })
+  }
 }
 
 // A name keeps its words if either it or its opposite has to, so that swapping twice undoes it.
@@ -62,35 +83,45 @@ pub fn Naming.is_fixed_name(self, name: Str) -> Bool {
   })
 }
 
-// Whether a path such as self.logo.x or items["logo"].x goes through one of these items. Only
-// claims use this, so that they don't share a slip with the code below.
-pub spec fn goes_through(path: Expr, items: Set<Text>) -> Bool {
+// Whether a path such as self.logo.x or items["logo"].x goes through a fixed item. Only claims use
+// this, so that they don't share a slip with the code below.
+pub spec fn goes_through(path: Expr, naming: Naming) -> Bool {
   match path {
-    :variable(name) => items.has(name)
-    :attribute(owner, name) | :entry(owner, name) => items.has(name) or goes_through(owner, items)
-    :call(callee, _) => goes_through(callee, items)
+    :variable(name) => naming.fixed.has(name)
+      or naming.fixed_parts.any(part => part.name == name and part.owner is none)
+    :attribute(owner, name) | :entry(owner, name) => naming.fixed.has(name)
+      or goes_through(owner, naming)
+      or (owner is :variable(before) | :attribute(_, before) | :entry(_, before)
+        and naming.fixed_parts.any(part => part.name == name and part.owner == before))
+    :call(callee, _) => goes_through(callee, naming)
     else => false
   }
 }
 
-// Whether this is a plain path, none of whose names so much as begins with one of these items.
-pub spec fn is_clear_of(path: Expr, items: Set<Text>) -> Bool {
+// Whether this is a plain path, none of whose names so much as begins with a fixed item's.
+pub spec fn is_clear_of(path: Expr, naming: Naming) -> Bool {
   match path {
-    :variable(name) => not items.any(item => name.starts_with(item))
+    :variable(name) => is_clear_name(name, naming)
     :attribute(owner, name) | :entry(owner, name) =>
-      not items.any(item => name.starts_with(item)) and is_clear_of(owner, items)
+      is_clear_name(name, naming) and is_clear_of(owner, naming)
     else => false
   }
+}
+
+spec fn is_clear_name(name: Str, naming: Naming) -> Bool {
+  not naming.fixed.any(item => name.starts_with(item))
+    and not naming.fixed_parts.any(part => part.name == name)
 }
 
 // Whether this is a fixed item, something that belongs to one, or a call that's given one.
 pub fn Naming.is_fixed(self, expr: Expr) -> Bool {
-  claim if goes_through(expr, @fixed) { result }
-  claim if is_clear_of(expr, @fixed) { not result }
+  claim if goes_through(expr, self) { result }
+  claim if is_clear_of(expr, self) { not result }
 
   match expr {
-    :variable(name) => @is_fixed_name(name)
-    :attribute(owner, name) | :entry(owner, name) => @is_fixed_name(name) or @is_fixed(owner)
+    :variable(name) => @is_fixed_name(name) or @is_fixed_part(expr)
+    :attribute(owner, name) | :entry(owner, name) =>
+      @is_fixed_name(name) or @is_fixed_part(expr) or @is_fixed(owner)
     :call(callee, arguments) =>
       @is_fixed(callee) or arguments.any(argument => @is_fixed_item(argument.value))
     else => expr.indexed() is some(list) and @is_fixed(list)
@@ -99,7 +130,18 @@ pub fn Naming.is_fixed(self, expr: Expr) -> Bool {
 
 fn Naming.is_fixed_item(self, expr: Expr) -> Bool {
   if expr is :string(text) { return @fixed.has(text) }
-  expr.last_name() is some(name) and @fixed.has(name)
+  @is_fixed_part(expr) or (expr.last_name() is some(name) and @fixed.has(name))
+}
+
+pub fn Naming.is_fixed_part(self, path: Expr) -> Bool {
+  match path {
+    :variable(name) => @fixed_parts.any(part => part.name == name and part.owner is none)
+    :attribute(owner, name) | :entry(owner, name) => owner is :variable(before)
+        | :attribute(_, before)
+        | :entry(_, before)
+      and @fixed_parts.any(part => part.name == name and part.owner == before)
+    else => false
+  }
 }
 
 // Keeping or fixing names never stops a second swap from undoing the first.

@@ -15,9 +15,9 @@ pub data Scope { pairs: List<Pair>, paths: List<Text> }
 
 pub data Module {
   scopes: List<Scope>,
-  names: List<Text>,          // Every name in the file.
-  fixed_items: List<Text>,    // Those that a comment outside the branches marks.
-  unpaired_lines: List<Int>,  // Where only one direction has a branch.
+  names: List<Text>,              // Every name in the file.
+  fixed_items: List<List<Text>>,  // The paths of those that a comment outside the branches marks.
+  unpaired_lines: List<Int>,      // Where only one direction has a branch.
 }
 
 pub data Unreadable { line: Int?, message: Text }
