@@ -445,3 +445,10 @@ test "a mark on a position fixes just that one, and not all of its name" {
 
   expect counts == [0, 1]
 }
+
+test "a mark on an else, or above a decorator, is about that statement" {
+  code = "if a: f()\nelse:  # mirror: fixed\n  pad_left = 1"
+  expect findings(code, code) == []
+  helper = "# mirror: ignore\n@cache\ndef f(): pass\npad_left = 1"
+  expect findings(helper, "pad_left = 1") == ["8 not_mirrored: pad_right = 1"]
+}
