@@ -452,3 +452,36 @@ test "a mark on an else, or above a decorator, is about that statement" {
   helper = "# mirror: ignore\n@cache\ndef f(): pass\npad_left = 1"
   expect findings(helper, "pad_left = 1") == ["8 not_mirrored: pad_right = 1"]
 }
+
+test "a mark on any header, or above it, covers what's inside it and nothing else" {
+  shape = each(
+    "$if a:",
+    "$for a in b:",
+    "$while a:",
+    "$with a:",
+    "$def f():",
+    "$@cache\ndef f():",
+    "@cache\n$def f():",
+    "$@data\nclass A:",
+    "if a: f()\n$elif b:",
+    "if a: f()\n$else:",
+    "for a in b: f()\n$else:",
+    "try: f()\n$except E:",
+    "try: f()\nexcept E: g()\n$else:",
+    "try: f()\nexcept E: g()\n$finally:",
+  )
+  (mark, is_above) = (each("fixed", "ignore"), each(false, true))
+  header = shape.lines().map(line => match line.strip_prefix("$") {
+    some(code) => if is_above { "# mirror: {mark}\n{code}" } else { "{code}  # mirror: {mark}" }
+    none => Text(line)
+  })
+
+  rest = "\n  pad_left = 1\ndx = 1"
+  expect findings(header.join("\n") + rest, shape.replace("$", "") + rest) is [only]
+    and only.ends_with("dx = -1")
+}
+
+test "an elif or an else that's to be ignored needs no counterpart" {
+  clause = each("elif b:$\n  g()", "elif b: g()$", "else:$\n  g()", "else: g()$")
+  expect findings("if a: f()", "if a: f()\n" + clause.replace("$", "  # mirror: ignore")) == []
+}
