@@ -18,12 +18,15 @@ INDEX = "[]"
 class Marks:
     def __init__(self, source):
         self.by_line = {}
+        self.clause_lines = set()
         text = decode_source(source)
         if not COMMENT.search(text):
             return
         above = None
         for token in tokenize.generate_tokens(io.StringIO(text).readline):
             line, column = token.start
+            if token.string in ("else", "elif", "finally") and not token.line[:column].strip():
+                self.clause_lines.add(line)
             if token.type == tokenize.COMMENT:
                 if found := COMMENT.search(token.string):
                     if token.line[:column].strip():
@@ -39,13 +42,18 @@ class Marks:
 
     def of(self, node):
         """Returns the mark on a statement, or on the header of a compound one."""
-        start = getattr(node, "pattern", node).lineno
-        inside = getattr(node, "body", None) or [case.pattern for case in getattr(node, "cases", [])]
-        return self.between(start, max(start, inside[0].lineno - 1) if inside else node.end_lineno)
+        inside = getattr(node, "body", None) or getattr(node, "cases", None)
+        last = max(getattr(node, "pattern", node).lineno, first_line(inside[0]) - 1) if inside else node.end_lineno
+        return self.between(first_line(node), last)
 
     def of_else(self, before, nodes):
         """Returns the mark on the `else` between two blocks."""
-        return self.between(before[-1].end_lineno + 1, nodes[0].lineno - 1)
+        return self.between(before[-1].end_lineno + 1, first_line(nodes[0]) - 1)
+
+    def of_clause(self, before, nodes):
+        """The same for an `else`, `elif` or `finally` inside a branch, which may share its statement's line."""
+        shares_line = nodes[0].lineno in self.clause_lines
+        return self.of(nodes[0]) if shares_line else self.of_else(before, nodes)
 
     def fixed_items(self, nodes, tree):
         """Lists the paths of the items that are set by the assignments among nodes that are marked as fixed."""
@@ -57,6 +65,10 @@ class Marks:
         ]
         owners = owners_in(tree) if pairs else set()
         return [item for pair in pairs for item in items(*pair, owners)]
+
+
+def first_line(node):
+    return min(part.lineno for part in [getattr(node, "pattern", node), *getattr(node, "decorator_list", [])])
 
 
 def items(target, value, owners):

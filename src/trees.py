@@ -152,10 +152,13 @@ def body(node, place):
     handlers = getattr(node, "handlers", [])
     statements = block(getattr(node, "body", []), place._replace(is_caught=place.is_caught or bool(handlers)))
     statements += block(handlers + getattr(node, "cases", []), place)
+    before = handlers or getattr(node, "body", [])
     for field, word in (("orelse", "else:"), ("finalbody", "finally:")):
         if nodes := getattr(node, field, []):
             clause = Action.other(Expr.form(Form([], word, Precedence.atom, False)))
-            statements.append(Statement(nodes[0].lineno, clause, place.mark, Flow.clause, [], block(nodes, place)))
+            inside = place._replace(mark=place.marks.of_clause(before, nodes) or place.mark)
+            statements.append(Statement(nodes[0].lineno, clause, inside.mark, Flow.clause, [], block(nodes, inside)))
+            before = nodes
     return statements
 
 
