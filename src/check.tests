@@ -485,3 +485,8 @@ test "an elif or an else that's to be ignored needs no counterpart" {
   clause = each("elif b:$\n  g()", "elif b: g()$", "else:$\n  g()", "else: g()$")
   expect findings("if a: f()", "if a: f()\n" + clause.replace("$", "  # mirror: ignore")) == []
 }
+
+test "a rectangle's lower corner is mirrored as its upper one is" {
+  expect findings("a.bottomleft = (8, 9)", "a.bottomright = (8, 9)")
+    == ["5 disagrees: a.bottomright = (width - 8, 9)"]
+}
