@@ -490,3 +490,17 @@ test "a rectangle's lower corner is mirrored as its upper one is" {
   expect findings("a.bottomleft = (8, 9)", "a.bottomright = (8, 9)")
     == ["5 disagrees: a.bottomright = (width - 8, 9)"]
 }
+
+test "each of a rectangle's nine points goes to its mirror image, however it's spelled" {
+  (row, between) = (each("top", "mid", "bottom"), each("", "_"))
+  middle = if row == "mid" { "center" } else { "mid{row}" }
+  (ltr, rtl) = if each(true, false) {
+    (middle, middle)
+  } else {
+    ("{row}{between}left", "{row}{between}right")
+  }
+
+  code = each("a.$ = (@, 9)", "a.get_rect($=(@, 9))")
+  expect advice_for(code.replace("$", ltr).replace("@", "8"))
+    == code.replace("$", rtl).replace("@", "width - 8")
+}
