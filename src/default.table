@@ -64,6 +64,14 @@ values: position x y
 values: offset dx dy
 values: padx pad_left pad_right
 values: topleft left_edge top
+values: top_left left_edge top
+values: midleft left_edge centery
+values: mid_left left_edge centery
+values: bottomleft left_edge bottom
+values: bottom_left left_edge bottom
+values: midtop center_x top
+values: center center_x centery
+values: midbottom center_x bottom
 
 # Names that keep their words, along with their opposites.
 keep: rtl is_rtl _is_rtl isRtl isRTL IS_RTL use_rtl set_rtl setRtl
