@@ -504,3 +504,8 @@ test "each of a rectangle's nine points goes to its mirror image, however it's s
   expect advice_for(code.replace("$", ltr).replace("@", "8"))
     == code.replace("$", rtl).replace("@", "width - 8")
 }
+
+test "a style's margin is mirrored even if its font has a capital" {
+  code = `style("font-family: Arial; margin-left: 8px")`
+  expect findings(code, code) == ["5 not_mirrored: {code.replace("left", "right")}"]
+}
