@@ -34,3 +34,23 @@ test "what only resembles or mentions a fixed item isn't" {
   code = each("logout.x", "logo_caption.x", "logox", "draw(label, logo.width)")
   expect not naming().is_fixed(parse(code))
 }
+
+test "a style's declaration is swapped whatever is around it, and a sentence there isn't" {
+  declaration = each("margin-left: 8px", "text-align:left", "float: left")
+  around = each(
+    "font-family: Arial; $",
+    "$; font: 12px Noto Sans",
+    "Button \{ $ }",
+    "Button \{\n  font: David\n  $\n}",
+    `<p style="$">Now Turn left; then go back</p>`,
+    "content: 'Go back'; $",
+  )
+  expect naming().swap_string(around.replace("$", declaration))
+    == around.replace("$", declaration.replace("left", "right"))
+}
+
+test "swapping a string twice gives it back" (parts: List<u8>) {
+  samples = ["left", "Left", "back", "margin-", "Arial", "w", "←", " ", ":", ";", "\{", "\""]
+  text = parts.map(part => samples[part % 12]).join("")
+  expect naming().swap_string(naming().swap_string(text)) == text
+}
