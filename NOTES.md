@@ -42,7 +42,7 @@ Mirroring:
 - Some names can be read two ways, and a pair passes if one reading fits all of it. These are whether an unset `start_x` is already mirrored, whether `content_left` is a coordinate and `offset` horizontal, and which width a bare `x` moves by. For that, the pair's four least used widths are tried.
 - A bare `x` isn't the left edge of an item if it's read after that item or its width has changed, as when it's set before a loop over the items. Nor is a width guessed if the advice would then use it before it's set, or outside its loop.
 - An object such as `back_link` keeps its name if the file never names its opposite.
-- In a string with a capitalized word, such as "← Back", only the arrows turn.
+- In a string with a capitalized word, such as "← Back", only the arrows turn. Each of a style's declarations, such as `margin-left: 8px`, is judged by itself.
 - `True` and `False` trade places under a name such as `rtl` or `flipped`.
 - A mark on `a.b = …` fixes `a.b` if a class makes it, as in `Logo()`, or if the file uses something of it, such as `a.b.x`. Otherwise it fixes `a`. One on `x = …` or `self.x = …` fixes only that, and not every item's x.
 - A call that's given a fixed item is fixed as a whole. An item that's placed by a fixed one still goes to the mirror image of its place.

@@ -53,13 +53,40 @@ pub fn Naming.swap_string(self, text: Str) -> Text {
   swapped = if whole.of(text) != text {
     whole.of(text)
   } else {
-    parts = pieces(text)
-      .map(piece => if has_prose and is_word(piece) { Text(piece) } else { opposites.of(piece) })
+    parts = sections(text).flat_map(section => {
+      keeps_words = if is_declaration(section) { is_prose(section) } else { has_prose }
+      pieces(section).map(piece => if keeps_words and is_word(piece) {
+        Text(piece)
+      } else {
+        opposites.of(piece)
+      })
+    })
+
     joined = parts.join("")
     if whole.of(joined) == joined { joined } else { Text(text) }
   }
 
   if @fixed.has(text) or @fixed.has(swapped) { text } else { swapped }
+}
+
+// Cuts a string after each character that a style's declaration may follow.
+fn sections(text: Str) -> List<Str> {
+  var found = List<Str>(), start = 0
+  for at, byte in text.bytes {
+    if byte is ';' | '{' | '"' | '\n' {
+      found.push(text[start..at + 1])
+      start = at + 1
+    }
+  }
+
+  found.push(text[start..])
+  found
+}
+
+// Whether it begins as `margin-left: 8px` does.
+fn is_declaration(section: Str) -> Bool {
+  (property, value) = section.cut(':')
+  value is not none and property.words().count() == 1 and property == unicode.lower(property)
 }
 
 // Whether it has a capitalized word that isn't part of a longer name.
