@@ -509,3 +509,10 @@ test "a style's margin is mirrored even if its font has a capital" {
   code = `style("font-family: Arial; margin-left: 8px")`
   expect findings(code, code) == ["5 not_mirrored: {code.replace("left", "right")}"]
 }
+
+test "a call that lays something out is mirrored, even if it returns the next y" {
+  code = `y = draw(label, x=8, y=y, align="left")`
+  mirrored = `y = draw(label, x=width - 8, y=y, align="right")`
+  expect findings(code, code) == ["5 not_mirrored: {mirrored}"]
+  expect findings(code, mirrored) == []
+}
