@@ -130,3 +130,32 @@ test "nor does it in any other kind of assignment" (seed: u64) {
   action = parse_action(code)
   with_each_reading(code, frame => { expect (code, mirror(frame, action)) == (code, action) })
 }
+
+test "a call or an arrow has one mirror image, whether or not it's beside something vertical" {
+  code = each(
+    "draw(label, x=8, y=y)",
+    "text(dx=2)",
+    "row(margin_left=gap)",
+    `Frame(side="left")`,
+    "Label(align=Qt.AlignLeft)",
+    `Button("← Back")`,
+    "canvas.move_to(8, y)",
+    "label.set_x(8)",
+    "draw(pos=(8, y))",
+    `style({"margin-left": 8})`,
+  )
+  around = each(
+    "y = $",
+    "y += $ + left_icon.height",
+    "bottom = wrap($)",
+    "(top, bottom) = $",
+    "bar(bottom=$)",
+    "f(y + $)",
+    "f(y + $ > height)",
+    "f((y := $))",
+  )
+  expect mirrored(code) != code
+  expect mirrored(around.replace("$", code)) == around.replace("$", mirrored(code))
+}
+
+expect mirrored(`y_axis_side = "left"`) == `y_axis_side = "right"`
