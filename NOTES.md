@@ -32,6 +32,7 @@ Mirroring:
 - The left-to-right branch is taken to be right.
 - The container is the first of the table's widths that the pair uses, or else that its function uses, or else `width`.
 - A name with `y` in it, such as `y_label`, is vertical unless it goes on to say otherwise, as `y_axis_x` and `y_axis_margin_left` do. One that ends with a vertical word always is, even `x_top`.
+- In a vertical value, an arrow still turns, and so does a call that's given something horizontal by name, as in `y = draw(label, x=8)` or `top = Frame(side=LEFT)`. So does a value that's just a string, as in `y_axis_side = "left"`.
 - `icon.left` is a coordinate, unless the table says otherwise.
 - `icon.x` is the left edge of something `icon.width` wide. `icon_x` is that only if the function uses `icon_width`, and is otherwise a point.
 - An `x` that's passed to a call moves by the `width` beside it, or by that of an item in the call whose width or x the pair uses.

@@ -64,7 +64,7 @@ That makes `prev` and `next` opposites, fixes `title`, and names a width that it
 Proved, for every run that doesn't panic:
 - **Opposites.** Whatever the table says, the opposite of a word's opposite is that word. If swapping a name's words twice gives it back, no kept or fixed name spoils that.
 - **Sums.** A sum still agrees with itself when any two of its terms are exchanged, and so in any order. That's for a sum taken by itself. One inside a call or a product, and its mirror image, are only tested.
-- **Vertical and fixed.** An assignment, `+=` or `-=` is its own mirror image if its target ends with one of the table's vertical words, or goes through a fixed item, as `self.logo.x` does. The container's own width is left out of the first. Two counterparts that are the same never disagree if either is marked as fixed, or if they're their own mirror image and no split step bears on them. Names such as `y_label` and `logo_x`, and values passed to calls, are only tested.
+- **Vertical and fixed.** An assignment, `+=` or `-=` is its own mirror image if its target goes through a fixed item, as `self.logo.x` does. So is one whose target ends with one of the table's vertical words, and isn't the container's width, if its value is made of just names, numbers and operators. Two counterparts that are the same never disagree if either is marked as fixed, or if they're their own mirror image and no split step bears on them. Names such as `y_label` and `logo_x`, and values passed to calls, are only tested.
 - **Horizontal.** A name that ends with a position word, such as `x`, is never taken for a vertical one, and nor is one that has no vertical word. A plain path isn't taken for a fixed one unless one of its names begins with a fixed item's. Splitting a name into words is only tested, and so is how it then flips.
 - **Nothing is overlooked.** Every pair that was found is checked, and gets all the findings of one reading. Nothing but unmarked steps is left out of a comparison, at any depth. Each other statement has one counterpart, or is marked `ignore`, or has its line listed as missing. Unless one of two counterparts is marked `ignore`, they're judged, and the blocks inside them are compared in the same way. That the judgment is right, that the steps which are left out add up, and the printing are only tested.
 - **Split steps.** Where the cursors are level, and no item has been stepped over, a line is judged as if there were no steps. The test that's made of a line between steps refuses a `return` where they've drifted apart. Working out that drift is only tested.

@@ -272,7 +272,7 @@ test "a vertical or fixed statement that's the same in both branches is never re
   var rng = random.new(seed)
   shape =
     samples.pick(edit rng, ["left_icon.y = $", "top -= $", "logo.x = $", "x = $  # mirror: fixed"])
-  still = shape.replace("$", samples.expression(edit rng, 2))
+  still = shape.replace("$", samples.still_value(edit rng, shape, 2))
   code = paired("{still}\n{samples.statement(edit rng)}", "{still}\n{samples.statement(edit rng)}")
   found = check(read_module(code + "logo = right_icon  # mirror: fixed"), Frozen.of(built_in))
   expect (code, found.any(finding => finding.line() is 3 | 6)) == (code, false)
@@ -515,4 +515,5 @@ test "a call that lays something out is mirrored, even if it returns the next y"
   mirrored = `y = draw(label, x=width - 8, y=y, align="right")`
   expect findings(code, code) == ["5 not_mirrored: {mirrored}"]
   expect findings(code, mirrored) == []
+  expect findings("top = Frame(side=LEFT)", "top = Frame(side=LEFT)").size == 1
 }

@@ -4,38 +4,54 @@
 // of each position that it reads, and the negative in place of each offset. That gives its *image*:
 // the same number, worked out from the other layout. The place where the value is stored then turns
 // the number round in the same way. Nothing is simplified here.
+part sideways
+
 import ./algebra { key }
 import ./frame { Frame, Role, ends_with_kind }
 import ./naming { goes_through, is_clear_of }
 import ./syntax {
   Action, Argument, Expr, Relation, call_of, conditional_of, difference, map_values, negated,
 }
+import ./words { is_capitalized, is_word, pieces }
 
 // A place where a value is stored. `item` is what it belongs to, already mirrored.
 data Slot { name: Text, role: Role, item: Expr?, width: Expr? }
 
-// Whether a path ends with a vertical word, or goes through a fixed item.
-pub spec fn must_stay(frame: Frame, path: Expr) -> Bool {
-  goes_through(path, frame.naming)
-    or (path != frame.container
-      and path.last_name() is some(name)
-      and ends_with_kind(frame.naming.vocabulary, name, :vertical))
+// Whether a path ends with a vertical word.
+pub spec fn ends_vertical(frame: Frame, path: Expr) -> Bool {
+  path != frame.container
+    and path.last_name() is some(name)
+    and ends_with_kind(frame.naming.vocabulary, name, :vertical)
 }
 
 pub fn mirror(frame: Frame, action: Action) -> Action {
-  // Nothing flips in a statement that sets a vertical position or a fixed item.
-  claim if action is :assign(target, _) | :step(target, _) {
-    if frame.role_of_target(target) == :vertical or frame.naming.is_fixed(target) {
+  // Nothing flips in a statement that sets a fixed item, or in the sum that gives a vertical
+  // position.
+  claim if action is :assign(target, value) | :step(target, value) {
+    if frame.naming.is_fixed(target)
+        or (frame.role_of_target(target) == :vertical and is_plain_value(value)) {
       result == action
     }
   }
 
   // The same, going by just the table and the words of the name.
-  claim if action is :assign(target, _) | :step(target, _) {
-    if must_stay(frame, target) { result == action }
+  claim if action is :assign(target, value) | :step(target, value) {
+    if goes_through(target, frame.naming)
+        or (ends_vertical(frame, target) and is_plain_value(value)) {
+      result == action
+    }
   }
 
-  if are_still(frame, action.targets()) { return action }
+  targets = action.targets()
+  if are_still(frame, targets) {
+    return match action {
+      _ if targets.any(target => frame.naming.is_fixed(target)) => action
+      :assign(target, value) => :assign(target, within_vertical(frame, value))
+      :step(target, amount) => :step(target, within_vertical(frame, amount))
+      else => action.map_parts(form => within_vertical(frame, form))
+    }
+  }
+
   match action {
     :assign(target, value) => {
       swapped = alike(frame, target)
@@ -84,9 +100,13 @@ fn named_slot(frame: Frame, context: Str, name: Str, item: Expr?) -> Slot {
 
 // Mirrors a value that's stored in a slot.
 fn store(frame: Frame, slot: Slot, value: Expr) -> Expr {
-  claim if slot.role == :vertical or frame.naming.is_fixed_name(slot.name) { result == value }
+  claim if frame.naming.is_fixed_name(slot.name)
+      or (slot.role == :vertical and is_plain_value(value)) {
+    result == value
+  }
 
-  if slot.role == :vertical or frame.naming.is_fixed_name(slot.name) { return value }
+  if frame.naming.is_fixed_name(slot.name) { return value }
+  if slot.role == :vertical { return within_vertical(frame, value) }
   if value.conditional() is some((first, condition, second)) {
     return conditional_of(
       store(frame, slot, first),
@@ -155,7 +175,10 @@ fn image(frame: Frame, value: Expr) -> Expr {
 fn unnamed(frame: Frame, value: Expr) -> Expr {
   if is_operand(value) { return alike(frame, value) }
   roles = operand_roles(frame, value)
-  if roles.has(:vertical) and depends_on_vertical(frame, value) { return value }
+  if roles.has(:vertical) and depends_on_vertical(frame, value) {
+    return within_vertical(frame, value)
+  }
+
   moving: List<Role> = if roles.has(:point) or roles.has(:box) { [:point, :box] } else { [:offset] }
   if not roles.any(role => moving.has(role)) {
     return mirror_operands(frame, value, operand => alike(frame, operand))
@@ -224,7 +247,7 @@ fn alike(frame: Frame, operand: Expr) -> Expr {
     :call(callee, values) => mirror_call(frame, callee, values)
     :group(brackets, items) => :group(brackets, arguments(frame, "", none, items))
     :compare(left, relation, right) => mirror_comparison(frame, left, relation, right)
-    _ if are_still(frame, operand.targets()) => operand
+    _ if are_still(frame, operand.targets()) => mirror(frame, :other(operand)).parts()[0]
     else => operand.map_parts(part => unnamed(frame, part))
   }
 
@@ -236,20 +259,24 @@ fn mirror_call(frame: Frame, callee: Expr, values: [Argument]) -> Expr {
   name = callee.last_name() else ""
   swapped = unnamed(frame, callee)
 
-  // A setter's name says what its value is, as in icon.set_x(8).
-  if values is [only] and only.is_plain() and name.starts_with("set") {
+  if is_setter(name, values) {
     slot = named_slot(frame, swapped.owner()?.last_name() else "", name, swapped.owner())
-    return :call(swapped, [Argument { label: none, value: store(frame, slot, only.value) }])
+    return :call(swapped, [Argument { label: none, value: store(frame, slot, values[0].value) }])
   }
 
   :call(swapped, arguments(frame, name, swapped.owner(), values))
+}
+
+// A setter's name says what its value is, as in icon.set_x(8).
+fn is_setter(name: Str, values: [Argument]) -> Bool {
+  values is [only] and only.is_plain() and name.starts_with("set")
 }
 
 // Mirrors the values that are passed to a function, or held by a tuple, a list or a dict, which is
 // called `context`.
 fn arguments(frame: Frame, context: Str, owner: Expr?, values: [Argument]) -> List<Argument> {
   implied = implied_names(frame, context, values)
-  names = List.filled_by(values.size, index => values[index].label else implied.get(index) else "")
+  names = value_names(frame, context, values)
 
   // An x is that of the width beside it, or else of an item that's passed, or of the owner.
   items = values.filter_map(argument => {
@@ -289,6 +316,12 @@ fn arguments(frame: Frame, context: Str, owner: Expr?, values: [Argument]) -> Li
   mirrored
 }
 
+// Each value's label, or else the table's name for it, or else nothing.
+fn value_names(frame: Frame, context: Str, values: [Argument]) -> List<Text> {
+  implied = implied_names(frame, context, values)
+  List.filled_by(values.size, index => values[index].label else implied.get(index) else "")
+}
+
 // The table's names for the unlabeled values, if it has just as many. Opposites share an entry.
 fn implied_names(frame: Frame, context: Str, values: [Argument]) -> List<Text> {
   (name, opposite) = (Text(context), frame.naming.swap_name(context))
@@ -307,7 +340,7 @@ fn implied_names(frame: Frame, context: Str, values: [Argument]) -> List<Text> {
 fn mirror_comparison(frame: Frame, left: Expr, relation: Relation, right: Expr) -> Expr {
   roles = operand_roles(frame, difference(left, right))
   if roles.has(:vertical) and [left, right].any(side => depends_on_vertical(frame, side)) {
-    return :compare(left, relation, right)
+    return :compare(within_vertical(frame, left), relation, within_vertical(frame, right))
   }
 
   if relation is :equal | :unequal and may_not_be_numbers(frame, left, right) {

@@ -102,7 +102,7 @@ test "no value flips on its way to a vertical position or a fixed item" (seed: u
   var rng = random.new(seed)
   shape =
     samples.pick(edit rng, ["y = $", "icon.top -= $", "draw(y=$)", "logo.x = $", "draw(logo, x=$)"])
-  code = shape.replace("$", samples.expression(edit rng, 3))
+  code = shape.replace("$", samples.still_value(edit rng, shape, 3))
   action = parse_action(code)
   with_each_reading(code, frame => { expect mirror(frame, action) == action })
 }
@@ -124,9 +124,8 @@ test "nor does it in any other kind of assignment" (seed: u64) {
     "for @ in $: pass",
     "with f($) as @: pass",
   ])
-  code = shape
-    .replace("@", samples.pick(edit rng, targets))
-    .replace("$", samples.expression(edit rng, 2))
+  start = shape.replace("@", samples.pick(edit rng, targets))
+  code = start.replace("$", samples.still_value(edit rng, start, 2))
   action = parse_action(code)
   with_each_reading(code, frame => { expect (code, mirror(frame, action)) == (code, action) })
 }

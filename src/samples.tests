@@ -57,6 +57,17 @@ pub fn expression(edit rng: Rng, depth: Int) -> Text {
   code
 }
 
+// A value for a fixed or a vertical statement. A vertical one's isn't a string, and has no arrow
+// and nothing that's given a horizontal value by name, since those aren't part of the position.
+pub fn still_value(edit rng: Rng, statement: Str, depth: Int) -> Text {
+  signs = ["←", "draw(", "Rect(", "move(", "set_x(", "pad(", "Margins(", "\{"]
+  loop {
+    code = expression(edit rng, depth)
+    if statement.contains("logo") or statement.contains("fixed") { return code }
+    if not code.starts_with("'") and not signs.any(sign => code.contains(sign)) { return code }
+  }
+}
+
 // Returns the start of a statement, which an expression completes.
 pub fn opening(edit rng: Rng) -> Text {
   target = pick(edit rng, paths)
