@@ -517,3 +517,8 @@ test "a call that lays something out is mirrored, even if it returns the next y"
   expect findings(code, mirrored) == []
   expect findings("top = Frame(side=LEFT)", "top = Frame(side=LEFT)").size == 1
 }
+
+test "a position that's chosen from twenty doesn't take minutes to check" {
+  code = "x = " + List.filled_by(20, n => "{n * 7} if kind == {n} else ").join("") + "0"
+  expect findings(code, code).size == 1
+}
