@@ -522,3 +522,19 @@ test "a position that's chosen from twenty doesn't take minutes to check" {
   code = "x = " + List.filled_by(20, n => "{n * 7} if kind == {n} else ").join("") + "0"
   expect findings(code, code).size == 1
 }
+
+test "a choice that's nested in any of its parts is checked quickly, and exactly" {
+  shape = each(
+    "@ if c@ else $",
+    "($) if c@ else @",
+    "@ if ($) else a@",
+    "a@ + 2 * (b@ if c@ else $)",
+    "max(a@, @ if c@ else $)",
+    "min(a@, @ - ($))",
+  )
+  var value = "gap"
+  for n in 0..20 { value = shape.replace("@", "{n}").replace("$", value) }
+  once = advice_for("a.left = {value}")
+  expect findings("a.left = {value}", once) == []
+  expect findings("a.left = {value}", once.replace("gap", "(gap + 1)")).size == 1
+}
