@@ -50,7 +50,7 @@ Mirroring:
 
 Comparing:
 - A comparison that's used as a number in a position is shown inside `int(…)`.
-- Arithmetic is exact, but `int`, `round` and the rounding of `// 2` are ignored. Products are multiplied out, so each further sum in one doubles its time and memory.
+- Arithmetic is exact, but `int`, `round` and the rounding of `// 2` are ignored. Products are multiplied out, so each further sum in one doubles its time and memory. A conditional whose arms differ by more than 64 terms isn't, so a variable factor can't be moved into its arms.
 - A string with Hebrew letters stands for any string that has the same arrows. The expected code shows the English one.
 - `left_icon.y` may be matched by either itself or `right_icon.y`.
 - A fixed statement is reported if it was mirrored anyway.

@@ -82,7 +82,7 @@ fn standardize(expr: Expr) -> Expr {
   if expr.conditional() is some((first, condition, second)) {
     indicator = conditional_of(:number("1"), simplify(standardize(condition)), :number("0"))
     (chosen, otherwise) = (add_up([standardize(first)]), add_up([standardize(second)]))
-    change = multiply(chosen + negate(otherwise), [opaque(indicator)])
+    change = multiply(bundled(total([chosen, negate(otherwise)])), [opaque(indicator)])
     return write_terms(combine((otherwise + change).sorted()))
   }
 
@@ -95,6 +95,16 @@ fn standardize(expr: Expr) -> Expr {
   }
 
   expr.map_parts(standardize)
+}
+
+// Makes one term of a long sum, or else each arm of a conditional would double the number of terms.
+// The sum's multiples all get the same factor.
+fn bundled(take sum: List<Term>) -> List<Term> {
+  if sum.size <= 64 { return sum }
+  scale = copy sum[0].coefficient
+  inverse = scale.inverse() else panic("a combined term isn't 0")
+  scaled = multiply(sum, [Term { factors: [], coefficient: inverse }])
+  [Term { ..opaque(write_terms(scaled)), coefficient: scale }]
 }
 
 // Returns `base + scale * max(…)`, where each term's coefficient in the choices is 0 at its lowest,
