@@ -158,3 +158,9 @@ test "a call or an arrow has one mirror image, whether or not it's beside someth
 }
 
 expect mirrored(`y_axis_side = "left"`) == `y_axis_side = "right"`
+
+test "a value that's a call's x isn't also the item that it places" {
+  frame = frame_of("move(start, 0)\nf(start.width)")
+  expect print_action(tidy_action(mirror(frame, parse_action("move(start, 0)"))))
+    == "move(width - start, 0)"
+}
