@@ -164,3 +164,12 @@ test "a value that's a call's x isn't also the item that it places" {
   expect print_action(tidy_action(mirror(frame, parse_action("move(start, 0)"))))
     == "move(width - start, 0)"
 }
+
+test "mirroring twice gives a call back, wherever an item is among its values" {
+  shape =
+    each("Rect(1, 2, 3, 0)", "move(1, 2)", "label.move(1, 2)", "f(1, 2, x=3)", "f(1, x=2, w=3)")
+  var code = Text(shape)
+  for place in ["1", "2", "3"] { code = code.replace(place, each("icon", "8", "a < b")) }
+  (frame, action) = (frame_of("{code}\nf(icon.width, label.width)"), parse_action(code))
+  expect action_key(mirror(frame, mirror(frame, action))) == action_key(action)
+}
