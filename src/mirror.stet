@@ -279,7 +279,7 @@ fn arguments(frame: Frame, context: Str, owner: Expr?, values: [Argument]) -> Li
   names = value_names(frame, context, values)
 
   // An x is that of the width beside it, or else of an item that's passed, or of the owner.
-  items = values.filter_map(argument => {
+  items = values[implied.size..].filter_map(argument => {
     is_item = argument.label is none and argument.value is :variable(_) | :attribute(_, _)
     if is_item { alike(frame, argument.value) } else { none }
   })
