@@ -538,3 +538,10 @@ test "a choice that's nested in any of its parts is checked quickly, and exactly
   expect findings("a.left = {value}", once) == []
   expect findings("a.left = {value}", once.replace("gap", "(gap + 1)")).size == 1
 }
+
+test "two loops that have one header may trade places" {
+  expect findings(
+    "for t in tabs: t.pad_left = 1\nfor t in tabs: t.y = 2",
+    "for t in tabs: t.y = 2\nfor t in tabs: t.pad_right = 1",
+  ) == []
+}
