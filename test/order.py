@@ -38,6 +38,10 @@ ALIKE = [
     "sizes[first] = 17",
     "b.y = sizes[first]",
     "a.y = count",
+    "if wide: log(2)",
+    "if wide: a.y = 1",
+    "for n in range(2): log(3)",
+    "for n in range(2): log(n + 4)",
     "if hidden: return 0",
     "if hidden: continue",
     "if wide: break",
