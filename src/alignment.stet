@@ -2,7 +2,8 @@
 import ./algebra { action_key, key }
 import ./frame { Frame }
 import ./matching { Matching }
-import ./syntax { Action, Statement }
+import ./mirror { mirror }
+import ./syntax { Action, Statement, all_actions }
 import ./variants { with_vertical_items_swapped, wordless_key }
 
 pub fn align(frame: Frame, ltr: [Statement], mirrored: [Action], rtl: [Statement]) -> Matching {
@@ -29,6 +30,10 @@ pub fn align_rest(
   keys = rtl.map(statement => action_key(statement.action))
   matching.join_by(at => key_if_fixed(ltr[at]), at => keys[at])
   matching.join_by(at => action_key(ltr[at].action), at => key_if_fixed(rtl[at]))
+  matching.join_by(
+    at => key_with_body(ltr[at], action => mirror(frame, action)),
+    at => key_with_body(rtl[at], action => action),
+  )
   matching.join_by(at => action_key(mirrored[at]), at => keys[at])
   matching.join_by(
     at => action_key(with_vertical_items_swapped(frame, mirrored[at])),
@@ -46,6 +51,12 @@ pub fn align_rest(
 
 fn key_if_fixed(statement: Statement) -> Text? {
   if statement.mark == :fixed { action_key(statement.action) } else { none }
+}
+
+// Tells apart compound statements that have one header.
+fn key_with_body(statement: Statement, change: fn(Action) -> Action) -> Text? {
+  if statement.body.is_empty() { return none }
+  all_actions([statement]).map(action => action_key(change(action))).sorted().join("\n")
 }
 
 // What a statement sets or calls, or else what kind of statement it is.
