@@ -115,6 +115,16 @@ test "a table adds opposites, and a mistake in it stops the run" with scenarios 
   })
 }
 
+test "a table may name a call's item as well as its x" with scenarios {
+  with_tool(() => {
+    scenarios.write_file("put.table", "values: put item x y")
+    scenarios.write_file("put.py", "if rtl: put(a, width - a.width - 8, 0)\nelse: put(a, 8, 0)")
+    expect run_command("--table put.table put.py").exit_code == 0
+    scenarios.write_file("put.py", "if rtl: put(a, width - 8, a.width)\nelse: put(a, 8, a.width)")
+    expect run_command("--table put.table put.py").exit_code == 1
+  })
+}
+
 // The Hebrew loop steps back by a tab's width, places it, and then steps past the gap. The English
 // one places it and takes one step. Each has these lines after the one that places it.
 fn check_tabs(rtl: [Str], ltr: [Str]) -> CommandResult {

@@ -279,10 +279,13 @@ fn arguments(frame: Frame, context: Str, owner: Expr?, values: [Argument]) -> Li
   names = value_names(frame, context, values)
 
   // An x is that of the width beside it, or else of an item that's passed, or of the owner.
-  items = values[implied.size..].filter_map(argument => {
-    is_item = argument.label is none and argument.value is :variable(_) | :attribute(_, _)
-    if is_item { alike(frame, argument.value) } else { none }
-  })
+  var items = List<Expr>()
+  for index, argument in values {
+    is_path = argument.label is none and argument.value is :variable(_) | :attribute(_, _)
+    if is_path and frame.role_of_name(context, names[index]) == :unknown {
+      items.push(alike(frame, argument.value))
+    }
+  }
 
   item = items.first_where(candidate => frame.width_of(candidate) is not none) else owner
   width_at = names.find_where(name => name == "width" or name == "w")
