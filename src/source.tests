@@ -129,3 +129,8 @@ test "one that skips nothing else is left out, at any depth" {
   )
   expect pairs(code) == ["l() | r()"]
 }
+
+test "a private function isn't the counterpart of a public one" {
+  expect pairs("def _f_ltr(): a()\ndef _f_rtl(): b()\ndef f_ltr(): c()\ndef f_rtl(): d()")
+    == ["a() | b()", "c() | d()"]
+}
