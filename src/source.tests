@@ -134,3 +134,11 @@ test "a private function isn't the counterpart of a public one" {
   expect pairs("def _f_ltr(): a()\ndef _f_rtl(): b()\ndef f_ltr(): c()\ndef f_rtl(): d()")
     == ["a() | b()", "c() | d()"]
 }
+
+test "each function is paired with just the one whose name differs only by its direction" {
+  names = ["row_$", "_row_$", "__row_$", "row1_$", "row_$_again", "$_rows"]
+  (first, second) = (names[each(0..6)], names[each(0..6)])
+  if first == second { return }
+  code = "def {first}(): a()\ndef {second}(): b()\n"
+  expect pairs(code.replace("$", "ltr") + code.replace("$", "rtl")) == ["a() | a()", "b() | b()"]
+}
