@@ -83,8 +83,10 @@ class Finder:
         for node in block:
             if isinstance(node, FUNCTIONS) and (found := self.tests.split_name(node.name)):
                 direction, rest = found
-                by_name.setdefault(rest, []).append(Arm(direction, node.lineno, self.marks.of(node), node.body))
-        for rest, arms in by_name.items():
+                underscores = len(node.name) - len(node.name.lstrip("_"))
+                arm = Arm(direction, node.lineno, self.marks.of(node), node.body)
+                by_name.setdefault((underscores, rest), []).append(arm)
+        for (_, rest), arms in by_name.items():
             if rest != "is" and {arm.direction for arm in arms} == {LTR, RTL}:
                 self.pair(arms, joint_scope(rest, arms))
 
