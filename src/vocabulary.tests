@@ -46,3 +46,8 @@ test "swapping a name twice gives it back" (parts: List<u8>) {
   opposites = Vocabulary.default().opposites
   expect opposites.swap(opposites.swap(name)) == name
 }
+
+test "quoted strings that differ in case each have their own opposite" {
+  strings = with_table(`"Prev" "Next"` + "\n" + `"prev" "next"`).whole_strings
+  expect strings.of("Prev") == "Next" and strings.of("prev") == "next"
+}
