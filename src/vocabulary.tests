@@ -51,3 +51,28 @@ test "quoted strings that differ in case each have their own opposite" {
   strings = with_table(`"Prev" "Next"` + "\n" + `"prev" "next"`).whole_strings
   expect strings.of("Prev") == "Next" and strings.of("prev") == "next"
 }
+
+test "a second line is refused just when it would undo the first" {
+  spellings = ["prev", "Prev", "PREV", `"prev"`, `"Prev"`, `"PREV"`]
+  (first, second) = (spellings[each(0..6)], spellings[each(0..6)])
+  lines = [(first, "next"), (second, "last")].map(((word, partner)) => {
+    if word.starts_with("\"") { "{word} \"{partner}\"" } else { "{word} {partner}" }
+  })
+
+  before = with_table(lines[0])
+  var after = copy before
+  after.add(lines[1])
+  word = first.replace("\"", "")
+  partners = [before, after].map(table => {
+    if first == word { table.opposites.of(word) } else { table.whole_strings.of(word) }
+  })
+
+  is_refused = {
+    _ = with_table(lines.join("\n"))
+    false
+  } catch _ {
+    true
+  }
+
+  expect is_refused == (partners[0] != partners[1])
+}
