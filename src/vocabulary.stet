@@ -46,12 +46,12 @@ pub fn Vocabulary.add(edit self, text: Str) {
       [heading, ..] if heading.strip_suffix(":") is some(name) => @add_list(name, fields[1..])
       [first, second] => {
         for word in fields {
-          if paired.has(unicode.lower(word)) {
+          if paired.has(as_matched(word)) {
             fail Mistake { message: "{word} already has an opposite" }
           }
         }
 
-        paired.extend(fields.map(unicode.lower))
+        paired.extend(fields.map(as_matched))
         @add_opposites(first, second)
       }
       else => fail Mistake { message: "expected two opposites, or a heading such as fixed:" }
@@ -129,6 +129,11 @@ fn spellings(word: Str) -> List<Text> {
   }
 
   found
+}
+
+// A word matches in any case, and a quoted string only as it's written.
+fn as_matched(field: Str) -> Text {
+  if unquoted(field) is none { unicode.lower(field) } else { field }
 }
 
 fn unquoted(field: Str) -> Str? { (try field.strip_prefix("\"")).strip_suffix("\"") }
