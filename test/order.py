@@ -49,14 +49,23 @@ ALIKE = [
 STATEMENTS = MIRRORED + [(line, line) for line in ALIKE]
 
 
+class Unknowable(Exception):
+    """Nothing says which of an item's two widths the code before the branches placed it by."""
+
+
 class Item:
-    """Until it's placed it's in the middle, which is its own mirror image whatever its width."""
+    """Until it's placed it's in the middle, which is its own mirror image."""
 
     def __init__(self, width):
-        self.width = width
+        self.width = self.first_width = width
 
     def __getattr__(self, name):
-        return {"x": (WIDTH - self.width) // 2}[name]
+        if self.width != self.first_width:
+            raise Unknowable
+        return self.fields()[name]
+
+    def fields(self):
+        return {"x": (WIDTH - self.width) // 2} | vars(self)
 
 
 def outcomes(lines):
@@ -67,15 +76,18 @@ def outcomes(lines):
     for flags in product([False, True], repeat=2):
         items, sizes, log = [Item(30), Item(70)], [19], []
         result = names["place"](*items, sizes, log.append, *flags)
-        yield [vars(item) | {"x": item.x} for item in items], (sizes, sorted(log), result)
+        yield [item.fields() for item in items], (sizes, sorted(log), result)
 
 
 def mirror_image(item):
     return {name.replace("left", "right"): value for name, value in item.items()} | {"x": WIDTH - item["x"] - item["width"]}
 
 
-def is_mirror_image(ltr, rtl):
-    return [(list(map(mirror_image, items)), rest) for items, rest in outcomes(ltr)] == list(outcomes(rtl))
+def is_wrong(ltr, rtl):
+    try:
+        return [(list(map(mirror_image, items)), rest) for items, rest in outcomes(ltr)] != list(outcomes(rtl))
+    except Unknowable:
+        return False
 
 
 def source(ltr, rtl):
@@ -125,7 +137,7 @@ right = [shuffled(block) for block in blocks if are_unrelated(block)]
 # These also give an item a new width, before or after it's placed.
 resized = [[MIRRORED[0], ("a.width = 24", "a.width = 24"), rng.choice(STATEMENTS[1:])] for _ in range(PAIRS // 5)]
 blocks += [rng.sample(block, len(block)) for block in resized]
-wrong = [pair for pair in map(shuffled, blocks) if not is_mirror_image(*pair)]
+wrong = [pair for pair in map(shuffled, blocks) if is_wrong(*pair)]
 assert len(right) >= PAIRS // 10 and len(wrong) >= PAIRS // 10
 
 results = [
