@@ -50,7 +50,10 @@ fn unexplained(frame: Frame, scope: Scope) -> Map<Text, List<Expr>> {
 }
 
 fn held_by(frame: Frame, values: [Expr]) -> Held? {
-  if values.any(value => operand_roles(frame, value).has(:vertical)) { return none }
+  if values.any(value => is_text(value) or operand_roles(frame, value).has(:vertical)) {
+    return none
+  }
+
   if values is [first, ..]
       and frame.role_of_value(first) == :box
       and values.all(value => value == first)
@@ -62,6 +65,10 @@ fn held_by(frame: Frame, values: [Expr]) -> Held? {
   if movements.has("-1") { return Held.distance }
   if movements.has("1") { return Held.point }
   if values.any(value => is_offset(frame, value)) { Held.offset } else { none }
+}
+
+fn is_text(value: Expr) -> Bool {
+  value is :string(_) or (value.is_arithmetic() and value.parts().any(is_text))
 }
 
 // How far a value moves when all the positions in it move by one.

@@ -34,3 +34,8 @@ test "one that's mirrored twice is found" {
 test "a name that also holds a vertical position isn't expected to flip it" {
   expect advice("n = x + 1\nf(n)\nn = y + 1\nf(n)", "n = x - 1\nf(n)\nn = y + 1\nf(n)") == []
 }
+
+test "nor is one that also holds text expected to do arithmetic on it" {
+  code = `shown = "(" + f(shown) + ")"`
+  expect advice("shown = a.right\n{code}", "shown = a.left\n{code}") == []
+}
