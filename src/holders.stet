@@ -61,7 +61,7 @@ fn held_by(frame: Frame, values: [Expr]) -> Held? {
     return frame.held_in(first) else Held.copy_of(first)
   }
 
-  movements = values.map(value => movement(frame, value))
+  movements = values.flat_map(value => movements_of(frame, value))
   if movements.has("-1") { return Held.distance }
   if movements.has("1") { return Held.point }
   if values.any(value => is_offset(frame, value)) { Held.offset } else { none }
@@ -71,30 +71,43 @@ fn is_text(value: Expr) -> Bool {
   value is :string(_) or (value.is_arithmetic() and value.parts().any(is_text))
 }
 
-// How far a value moves when all the positions in it move by one.
-fn movement(frame: Frame, value: Expr) -> Text {
-  if not has_position(frame, value) { return "0" }
-  chosen = with_positions_chosen(frame, value)
-  key(difference(nudged(frame, chosen, [:point, :box]), chosen))
+// How far a value may move when all the positions in it move by one.
+fn movements_of(frame: Frame, value: Expr) -> List<Text> {
+  if not has_position(frame, value) { return [] }
+  var most_choices = 1
+  value.walk(part => {
+    most_choices = max(most_choices, moving_choices(frame, part).size)
+  })
+
+  List.filled_by(most_choices, turn => {
+    chosen = with_choices_made(frame, value, turn)
+    key(difference(nudged(frame, chosen, [:point, :box]), chosen))
+  })
 }
 
 fn has_position(frame: Frame, value: Expr) -> Bool {
   operand_roles(frame, value).any(role => role is :point | :box)
 }
 
-// Turns max(x, 8) into x, and does the same for a conditional.
-fn with_positions_chosen(frame: Frame, value: Expr) -> Expr {
-  if is_operand(value) { return copy value }
+// Lists what a min, a max or a conditional chooses among, apart from what has no position in it.
+fn moving_choices(frame: Frame, value: Expr) -> List<Expr> {
   choices: List<Expr> = match value.conditional() {
     some((first, _, second)) => [first, second]
     none => if value.is_extreme() { value.parts() } else { [] }
   }
 
-  if choices.first_where(choice => has_position(frame, choice)) is some(choice) {
-    return with_positions_chosen(frame, choice)
+  choices.filter(choice => has_position(frame, choice))
+}
+
+// Makes max(a.x, b.x, 8) into a.x on one turn, and b.x on the next.
+fn with_choices_made(frame: Frame, value: Expr, turn: Int) -> Expr {
+  if is_operand(value) { return copy value }
+  choices = moving_choices(frame, value)
+  if choices.is_empty() {
+    return value.map_parts(part => with_choices_made(frame, part, turn))
   }
 
-  value.map_parts(part => with_positions_chosen(frame, part))
+  with_choices_made(frame, choices[turn % choices.size], turn)
 }
 
 // Whether a value is made of offsets, and changes when they change their signs.

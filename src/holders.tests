@@ -39,3 +39,8 @@ test "nor is one that also holds text expected to do arithmetic on it" {
   code = `shown = "(" + f(shown) + ")"`
   expect advice("shown = a.right\n{code}", "shown = a.left\n{code}") == []
 }
+
+test "what a name holds doesn't depend on the order of a min's values" {
+  expect advice("n = min(a.left, width - b.right)\nf(n)", "n = min(b.left, width - a.right)\nf(n)")
+    == []
+}
