@@ -161,6 +161,13 @@ test "a jump or a store that makes no difference may be passed" {
   expect findings("{first}\n{second}", "{second}\n{first}") == []
 }
 
+test "cases that return may come in any order" {
+  expect findings(
+    "match side:\n  case 'left': return 1\n  case 'right': return 2",
+    "match side:\n  case 'left': return 2\n  case 'right': return 1",
+  ) == []
+}
+
 test "statements may move where that changes nothing" {
   expect findings("x += 1\nx += 2\nf(x)", "x -= 2\nx -= 1\nf(x)") == []
   expect findings("a.x = 8\na.width = 5", "a.width = 5\na.x = width - a.width - 8") == []

@@ -73,6 +73,7 @@ fn depends_on(statement: Statement, path: Expr) -> Bool {
 
 // Whether it makes no difference that a statement has moved past one that may jump.
 fn is_harmless_to_pass(passed: Statement, moved: Statement) -> Bool {
+  if moved.flow == :clause { return true }  // One `case` doesn't run after another.
   if moved.action is :assign(:variable(_), value) {
     return passed.jumps().all(jump => jump == :to_caller) and not has_call(value)
   }
