@@ -5,7 +5,14 @@
 - **Do `break` and `return` spoil the steps even if nothing reads `x` afterward?** They're taken to, since the code after a pair isn't looked at.
 - **Which edge is a bare `x` in `draw(tab, x)`?** Nothing says, so it may be either after a step back by a width, and is otherwise a point. A wrong edge there goes unnoticed, against rule 9. If the steps are spoiled, the advice treats it as a point, which moves the item if it was a left edge. Writing `x=x`, or a `values:` line in the table, settles it.
 - **May advice on spoiled steps depend on the rest of the report?** It does, because the earlier ticket asks for that very output where a `continue` comes between them. So there rule 6 holds once all of it is done: each expected line written in, each extra step deleted, and the steps put in the English order.
-- **Should two spellings of a value that no name explains always be mirrored alike?** They aren't. `x == last` stays if a branch sets `last`, though `x - last == 0` flips, and `f((a.x if c else left) - left)` is read otherwise once it's simplified. Rule 1 holds for each as it's written, but such a pair may be reported when its branches are exchanged. About one in 10,000 made-up pairs is, so `stet test --for` can come across one.
+- **Should two spellings of a value that no name explains always be mirrored alike?** They aren't. `x == last` stays if a branch sets `last` to something that isn't a position, though `x - last == 0` flips, and `f((a.x if c else left) - left)` is read otherwise once it's simplified. Such a pair may be reported when its branches are exchanged. About one in 10,000 made-up pairs is, so `stet test --for` can come across one.
+- **Should a line that can't be told from its names get a note?** It's guessed at, against rule 6. Copies of `icon.x *= 2`, `col_x[i] = 8` and `for x in range(8, 99)` pass. `x = draw(text, x)` is told to be `x = width - draw(text, x)`, and `f(width - icon.right)` to be `f(width - icon.left)`. `z = x * zoom` is then read as a distance, and `icon.set_x(width - 8)` passes if the pair never mentions the icon's width. A note would be honest, but common.
+- **Should a y that's worked out from x allow for the mirror?** It's taken to be written the same, so a copy of `y = 4 if x > 100 else 0` passes, though it gives another y.
+- **Does `draw(icon)` use `icon.x`?** It's taken not to, so drawing an item before it's placed passes. Otherwise `row.add(icon)` couldn't move either.
+- **Should the defaults of `place_ltr` and `place_rtl` be compared?** They aren't, so `arrow="←"` in both passes. Comparing them would report `x=0` in both, even where the body mirrors it.
+- **Should the functions `margin_left` and `margin_right` be each other's counterparts?** They aren't, so `return 0 if rtl else 8` in one is reported, though the other makes up for it.
+- **May an ignored statement stand in for any like it?** It may, so an extra `if debug:  # mirror: ignore` hides a missing `if selected:`. Otherwise both of two lines that differ would need the mark.
+- **Does `if item.rtl != self.rtl` choose a layout?** It's taken to, so `if self.rtl != was_rtl` with an `else` is compared too, and needs an `ignore`.
 
 ## Rules that must always hold
 1. Mirroring twice gives back an equivalent of the original.
@@ -38,7 +45,7 @@ Mirroring:
 - An `x` that's passed to a call moves by the `width` beside it, or by that of an item in the call whose width or x the pair uses.
 - Where no name says what a value is, `x + 5` becomes `x - 5`, `b.left - a.right` becomes `a.left - b.right`, and a plain number stays. A `values:` line in the table names a function's arguments.
 - A name that no word explains, and that a function's branches both set and read, goes by what it's set to. `icon.right + gap` makes it a point, `width - icon.right` a distance, `dx * 3` an offset, and `icon.x` that item's left edge.
-- `x == limit` is mirrored like `x < limit`, unless a branch sets `limit`, which may then hold a copy of `x`.
+- `x == limit` is mirrored like `x < limit`, unless a branch sets `limit` to something unknown, which may be a copy of `x`.
 - An offset such as `dx` that none of the function's branches sets has the same value in both layouts.
 - Some names can be read two ways, and a pair passes if one reading fits all of it. These are whether an unset `start_x` is already mirrored, whether `content_left` is a coordinate and `offset` horizontal, and which width a bare `x` moves by. For that, the pair's four least used widths are tried.
 - A bare `x` isn't the left edge of an item if it's read after that item or its width has changed, as when it's set before a loop over the items. Nor is a width guessed if the advice would then use it before it's set, or outside its loop.

@@ -63,10 +63,10 @@ That makes `prev` and `next` opposites, fixes `title`, and names a width that it
 ## What's proved and what's tested
 Proved, for every run that doesn't panic:
 - **Opposites.** Whatever the table says, the opposite of a word's opposite is that word. If swapping a name's words twice gives it back, no kept or fixed name spoils that.
-- **Sums.** A sum still agrees with itself when any two of its terms are exchanged, and so in any order. That's for a sum taken by itself. One inside a call or a product, and its mirror image, are only tested.
-- **Vertical and fixed.** An assignment, `+=` or `-=` is its own mirror image if its target goes through a fixed item, as `self.logo.x` does. So is one whose target ends with one of the table's vertical words, and isn't the container's width, if its value is made of just names, numbers and operators. Two counterparts that are the same never disagree if either is marked as fixed, or if they're their own mirror image and no split step bears on them. Names such as `y_label` and `logo_x`, and values passed to calls, are only tested.
+- **Sums.** A sum still agrees with itself when any two of its terms are exchanged, and so in any order. That's for a sum taken by itself, and doesn't say that different sums disagree. One inside a call or a product, and its mirror image, are only tested.
+- **Vertical and fixed.** An assignment, `+=` or `-=` is its own mirror image if its target goes through a fixed item, as `self.logo.x` does. So is one whose target ends with one of the table's vertical words, and isn't the container's width, if its value is made of just names, numbers and operators. Two counterparts that are the same never disagree if either is marked as fixed, or if they're their own mirror image and no split step bears on them. Names such as `y_label` and `logo_x`, other kinds of assignment, values passed to calls, and which item a mark fixes are only tested.
 - **Horizontal.** A name that ends with a position word, such as `x`, is never taken for a vertical one, and nor is one that has no vertical word. A plain path isn't taken for a fixed one unless one of its names begins with a fixed item's. Splitting a name into words is only tested, and so is how it then flips.
-- **Nothing is overlooked.** Every pair that was found is checked, and gets all the findings of one reading. Nothing but unmarked steps is left out of a comparison, at any depth. Each other statement has one counterpart, or is marked `ignore`, or has its line listed as missing. Unless one of two counterparts is marked `ignore`, they're judged, and the blocks inside them are compared in the same way. That the judgment is right, that the steps which are left out add up, and the printing are only tested.
+- **Nothing is overlooked.** Every pair that was found is checked, and gets all the findings of one reading. Nothing but unmarked steps is left out of a comparison, at any depth. Each other statement has one counterpart, or is marked `ignore`, or has its line listed as missing. Unless one of two counterparts is marked `ignore`, they're judged, and the blocks inside them are compared in the same way. That the judgment is right, that the steps which are left out add up, the statements' order and the printing are only tested.
 - **Split steps.** Where the cursors are level, and no item has been stepped over, a line is judged as if there were no steps. The test that's made of a line between steps refuses a `return` where they've drifted apart. Working out that drift is only tested.
 - **The exit code** is 2 if a file couldn't be read or parsed, and isn't 0 if anything was found. A folder that can't be listed is only tested, on a disk that fails.
 - The Stet code writes no file and starts no program.
@@ -76,8 +76,10 @@ Enforced as it runs: the Python half is in a sandbox that's granted no folder.
 Only tested, on examples and on generated code:
 - Mirroring twice gives back an equivalent of the original, and a branch and its mirror image pass either way round. NOTES.md has the rare exceptions to the second.
 - Simplifying keeps a sum's value.
-- The expected code is the true mirror image. test/geometry.py has Python run it, and measures where the items land.
+- The expected code is the true mirror image. test/geometry.py has Python run it, and measures where the items land. NOTES.md lists the lines whose names don't say enough for that.
 - Split or moved steps get no correct loop reported and hide no mistake, with calls and conditions that read `x` between them. Doing all that the report says mends the loop, even where the steps are spoiled or don't add up. test/loops.py has Python run made-up loops to check those three. It lets a bare `x` that's passed to a call be either edge of the item.
-- Finding the branches and the marks, and choosing which statements to match.
+- A statement that has moved is reported if that changes the layout, apart from what calls do. test/order.py has Python run shuffled branches.
+- An arm or an early exit that only one direction takes is compared or gets a note. test/choices.py has Python run both directions.
+- Recognizing a test of the direction, finding the marks, and choosing which statements to match.
 
 [NOTES.md](NOTES.md) has the finer rules.
