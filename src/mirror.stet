@@ -45,10 +45,9 @@ pub fn mirror(frame: Frame, action: Action) -> Action {
   targets = action.targets()
   if are_still(frame, targets) {
     return match action {
-      _ if targets.any(target => frame.naming.is_fixed(target)) => action
-      :assign(target, value) => :assign(target, within_vertical(frame, value))
-      :step(target, amount) => :step(target, within_vertical(frame, amount))
-      else => action.map_parts(form => within_vertical(frame, form))
+      :assign(target, value) => :assign(target, stored_in_still(frame, targets, value))
+      :step(target, amount) => :step(target, stored_in_still(frame, targets, amount))
+      else => action.map_parts(form => stored_in_still(frame, targets, form))
     }
   }
 
@@ -86,6 +85,15 @@ fn is_still(frame: Frame, path: Expr) -> Bool {
 
 fn are_still(frame: Frame, targets: [Expr]) -> Bool {
   not targets.is_empty() and targets.all(target => is_still(frame, target))
+}
+
+// Mirrors a value whose targets are all fixed or vertical.
+fn stored_in_still(frame: Frame, targets: [Expr], value: Expr) -> Expr {
+  if targets.any(target => frame.naming.is_fixed(target)) {
+    value
+  } else {
+    within_vertical(frame, value)
+  }
 }
 
 fn named_slot(frame: Frame, context: Str, name: Str, item: Expr?) -> Slot {
@@ -247,7 +255,7 @@ fn alike(frame: Frame, operand: Expr) -> Expr {
     :call(callee, values) => mirror_call(frame, callee, values)
     :group(brackets, items) => :group(brackets, arguments(frame, "", none, items))
     :compare(left, relation, right) => mirror_comparison(frame, left, relation, right)
-    _ if are_still(frame, operand.targets()) => mirror(frame, :other(operand)).parts()[0]
+    _ if are_still(frame, operand.targets()) => stored_in_still(frame, operand.targets(), operand)
     else => operand.map_parts(part => unnamed(frame, part))
   }
 
