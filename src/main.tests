@@ -127,7 +127,7 @@ test "a table may name a call's item as well as its x" with scenarios {
 
 // The Hebrew loop steps back by a tab's width, places it, and then steps past the gap. The English
 // one places it and takes one step. Each has these lines after the one that places it.
-fn check_tabs(rtl: [Str], ltr: [Str]) -> CommandResult {
+fn check_tabs(rtl: [Str], ltr: [Str], after: Str = "") -> CommandResult {
   code = """
     def place(self, tabs, gap):
         if self.is_rtl:
@@ -141,10 +141,9 @@ fn check_tabs(rtl: [Str], ltr: [Str]) -> CommandResult {
             for tab in tabs:
                 tab.x = x
     {in_loop(ltr)}            x += tab.width + gap
-
+        {after}
     """
-  scenarios.write_file("tabs.py", code)
-  run_command("tabs.py")
+  check_code(code)
 }
 
 fn in_loop(lines: [Str]) -> Text { lines.map(line => "            {line}\n").join("") }
@@ -252,5 +251,52 @@ test "a run that the disk fails never passes for a clean one" with scenarios {
     simulate(only: [:error], () => { done = run_command("app") })
     is_whole = done.stdout.ends_with("4 problems in 3 pairs of branches, in 3 files.\n")
     expect done.exit_code == if is_whole { 1 } else { 2 }
+  })
+}
+
+const until_full = """
+  def until_full(self, tabs, gap):
+      if self.is_rtl:
+          x = self.width
+          for tab in tabs:
+              x -= tab.width
+              if x < 0:
+                  break
+              tab.x = x
+              x -= gap
+      else:
+          x = 0
+          for tab in tabs:
+              if x + tab.width > self.width:
+                  break
+              tab.x = x
+              x += tab.width + gap
+
+  """
+
+fn check_code(code: Str) -> CommandResult {
+  scenarios.write_file("tabs.py", code)
+  run_command("tabs.py")
+}
+
+test "a row that stops early is only reported for its mistakes" with scenarios {
+  with_tool(() => {
+    all_fit = until_full.replace("break", "return False") + "    return True\n"
+    expect check_code(until_full) == CommandResult { stdout: clean }
+    expect check_code(all_fit) == CommandResult { stdout: clean }
+    expect check_code(until_full.replace("x < 0", "x < 8")) == one_problem("""
+      tabs.py:6: the branches disagree
+        ltr:      if x + tab.width > self.width:  # line 13
+        rtl:      if x < 8:
+        expected: if x < 0:
+      """)
+  })
+}
+
+test "a break only spoils the steps if x is read afterward" with scenarios {
+  with_tool(() => {
+    (stop, skip) = (["if tab.last:", "    break"], ["if tab.last:", "    continue"])
+    expect check_tabs(stop, stop, after: "self.update()") == CommandResult { stdout: clean }
+    expect check_tabs(stop, stop, after: "self.caret.center_x = x") == check_tabs(skip, skip)
   })
 }
