@@ -1,0 +1,134 @@
+#!/usr/bin/env python3
+"""Checks the verdicts on loops that jump out between their steps, by running them.
+
+Each loop is right in itself, and has made-up code around it that may read x or set it afresh. Python
+takes many ways through the function, which should be reported just if one of them isn't mirrored.
+"""
+import os
+import random
+import re
+import subprocess
+from contextlib import nullcontext, suppress
+from textwrap import indent
+from types import SimpleNamespace
+
+# For a longer search, set these two and PROGRAM, and run this in an empty folder.
+FUNCTIONS = int(os.environ.get("FUNCTIONS", 400))
+rng = random.Random(int(os.environ.get("SEED", 1)))
+WAYS = 500
+WIDTH = 1000
+
+LTR = "for tab in tabs:\n  tab.x = x\n  if tab.is_last():\n    {}\n  x += tab.width + gap\n"
+RTL = "for tab in tabs:\n  x -= tab.width\n  tab.x = x\n  if tab.is_last():\n    {}\n  x -= gap\n"
+AFRESH = "x = page.centerx\n"
+PLAIN = [AFRESH, AFRESH, "page.mark(x)\n", "page.mark(x)\n", "names = [x for x in 'ab']\n", "key = lambda x: x\n"]
+COMPOUND = [
+    ["if page.chance():"],
+    ["if page.chance():", "else:"],
+    ["if page.chance():", "elif page.chance():", "else:"],
+    ["for row in page.rows():"],
+    ["for row in page.rows():", "else:"],
+    ["while page.chance():"],
+    ["with lock:"],
+    ["with suppress(Trouble):"],
+    ["try:", "except Trouble:"],
+    ["try:", "except Trouble:", "else:"],
+    ["try:", "finally:"],
+]
+
+
+class Trouble(Exception):
+    pass
+
+
+class Page:
+    """Makes a run's choices, and logs its marks as the left-to-right layout would have them."""
+
+    def __init__(self, rtl, seed):
+        self.rtl, self.random, self.marks = rtl, random.Random(seed).random, []
+
+    def chance(self):
+        return self.random() < 0.5
+
+    def rows(self):
+        return range(int(self.random() * 3))
+
+    def mark(self, x):
+        self.marks.append(WIDTH - x if self.rtl else x)
+
+    @property
+    def centerx(self):
+        if self.random() < 0.2:
+            raise Trouble
+        return WIDTH // 2
+
+
+def arm(header, body):
+    return f"{header}\n{indent(body, '  ')}"
+
+
+def exits_in(header, exits):
+    return ["return", "break", "continue"] if header.startswith(("for", "while")) else exits
+
+
+def filler(depth, exits):
+    draw = rng.random()
+    if draw < 0.3 and depth:
+        return "".join(arm(header, filler(depth - 1, exits_in(header, exits))) for header in rng.choice(COMPOUND))
+    return arm("if page.chance():", rng.choice(exits) + "\n") if draw > 0.85 else rng.choice(PLAIN)
+
+
+def around(middle, depth, exits):
+    """Puts code before and after `middle`, and nests it."""
+    if depth:
+        first, *others = rng.choice(COMPOUND)
+        middle = arm(first, around(middle, depth - 1, exits_in(first, exits)))
+        middle += "".join(arm(header, filler(1, exits)) for header in others)
+    return rng.choice(["", AFRESH, filler(1, exits)]) + middle + "".join(filler(1, exits) for _ in range(rng.randrange(3)))
+
+
+def function():
+    branch, jump = around("@\n", rng.randrange(2), ["return"]), rng.choice(["break", "break", "return"])
+    ltr, rtl = (filled(branch, loop.format(jump)) for loop in (LTR, RTL))
+    pair = arm("if rtl:", rtl) + arm(rng.choice(["else:", "if not rtl:"]), ltr)
+    return arm("def place(rtl, page, tabs, gap, x):", filled(around("@\n", rng.randrange(2), ["return"]), pair))
+
+
+def filled(code, middle):
+    return re.sub(r"( *)@\n", lambda found: indent(middle, found[1]), code)
+
+
+def is_mirrored(code):
+    names = {"lock": nullcontext(), "suppress": suppress, "Trouble": Trouble}
+    exec(code.replace("tab.x = x", "page.mark(x + tab.width / 2)"), names)
+
+    def marks(rtl, seed):
+        page = Page(rtl, seed)
+        with suppress(Trouble):
+            names["place"](rtl, page, [SimpleNamespace(width=30, is_last=page.chance)] * 3, 7, WIDTH // 2)
+        return page.marks
+
+    return all(marks(False, seed) == marks(True, seed) for seed in range(WAYS))
+
+
+def holds(rule, broken):
+    if broken:
+        print(f"{rule}: false of {len(broken)} functions, such as", min(broken, key=len), sep="\n")
+    return not broken
+
+
+functions = [function() for _ in range(FUNCTIONS)]
+for number, code in enumerate(functions):
+    with open(f"{number}.py", "w") as file:
+        file.write(code)
+done = subprocess.run([os.environ["PROGRAM"], "."], capture_output=True, text=True)
+assert done.returncode in (0, 1), done.stderr
+
+reported = {functions[int(number)] for number in re.findall(r"^\./(\d+)\.py:", done.stdout, re.M)}
+wrong = {code for code in functions if not is_mirrored(code)}
+assert FUNCTIONS // 5 <= len(wrong) <= FUNCTIONS * 4 // 5, len(wrong)
+results = [
+    holds("A correct loop isn't reported for its jump", reported - wrong),
+    holds("A jump never hides a mistake", wrong - reported),
+]
+raise SystemExit(0 if all(results) else 1)
