@@ -4,12 +4,12 @@ from collections import namedtuple
 
 import trees
 from directions import LTR, RTL
+from liveness import Jumps
 from stet import Branch, Mark, Module, Pair, Scope
+from trees import FUNCTIONS
 
-FUNCTIONS = ast.FunctionDef | ast.AsyncFunctionDef
-
-# One choice of an if or a match statement. The direction is None for its `else`.
-Arm = namedtuple("Arm", "direction line mark nodes")
+# One choice of an if or a match statement, or a whole function. The direction is None for an `else`.
+Arm = namedtuple("Arm", "direction line mark nodes function", defaults=[None])
 
 # A block, the function or module that it's in, and the kind of exit that reaching its end comes to, if any.
 Block = namedtuple("Block", "nodes scope ending")
@@ -19,6 +19,7 @@ class Finder:
     def __init__(self, tests, marks):
         self.tests = tests
         self.marks = marks
+        self.jumps = Jumps(tests)
         self.paired_nodes = set()
         self.pairs = {}  # By the function or module that they're in.
         self.unpaired_lines = []
@@ -84,7 +85,7 @@ class Finder:
             if isinstance(node, FUNCTIONS) and (found := self.tests.split_name(node.name)):
                 direction, rest = found
                 underscores = len(node.name) - len(node.name.lstrip("_"))
-                arm = Arm(direction, node.lineno, self.marks.of(node), node.body)
+                arm = Arm(direction, node.lineno, self.marks.of(node), node.body, node)
                 by_name.setdefault((underscores, rest), []).append(arm)
         for (_, rest), arms in by_name.items():
             if rest != "is" and {arm.direction for arm in arms} == {LTR, RTL}:
@@ -105,7 +106,7 @@ class Finder:
     def if_arms(self, node):
         """Lists the arms that may be paired, and notes any others that depend on the direction."""
         arms = []
-        for link in elif_chain(node):
+        for link in trees.elif_chain(node):
             arm = Arm(self.tests.direction(link.test), link.lineno, self.marks.of(link), link.body)
             if arm.direction is not None:
                 arms.append(arm)
@@ -130,24 +131,18 @@ class Finder:
             return self.note(arms)
         for both in [(ltr[0], arm) for arm in rtl] + [(arm, rtl[0]) for arm in ltr[1:]]:
             if all(arm.mark is not Mark.ignore for arm in both):
-                place = trees.Place(getattr(scope, "name", ""), self.marks, both[0].mark or both[1].mark)
-                branches = [Branch(arm.line, trees.block(arm.nodes, place)) for arm in both]
+                branches = [self.branch(arm, scope, both[0].mark or both[1].mark) for arm in both]
                 self.pairs.setdefault(scope, []).append(Pair(*branches))
+
+    def branch(self, arm, scope, mark):
+        place = trees.Place(getattr(scope, "name", ""), arm.function or scope, self.jumps, self.marks, mark)
+        return Branch(arm.line, trees.block(arm.nodes, place))
 
 
 def joint_scope(name, arms):
     scope = ast.Module([node for arm in arms for node in arm.nodes], [])
     scope.name = name
     return scope
-
-
-def elif_chain(node):
-    links = [node]
-    while len(links[-1].orelse) == 1 and isinstance(link := links[-1].orelse[0], ast.If):
-        if link.col_offset != node.col_offset:  # It's an `if` inside an `else`.
-            break
-        links.append(link)
-    return links
 
 
 def is_same_if(block, link):
@@ -191,7 +186,7 @@ def ending_of(block, node, following):
 
 def blocks(node):
     if isinstance(node, ast.If):
-        links = elif_chain(node)
+        links = trees.elif_chain(node)
         return [link.body for link in links] + [links[-1].orelse]
     clauses = getattr(node, "handlers", []) + getattr(node, "cases", [])
     return [getattr(node, field, []) for field in ("body", "orelse", "finalbody")] + [each.body for each in clauses]

@@ -227,11 +227,11 @@ test "a step that has moved past what may skip it, or changes its amount, is fou
     "if (i := f()): pass",
   )
   (ltr, rtl) = each(("x += $", "x -= $"), ("if b: x += $", "if b: x -= $"))
-  found = findings(
+  code = paired(
     "{ltr}\n{between}".replace("$", "row[i].width"),
     "{between}\n{rtl}".replace("$", "row[i].width"),
   )
-  expect found == ["{5 + between.lines().size} out_of_order: x"]
+  expect findings_in(code + "  global x") == ["{5 + between.lines().size} out_of_order: x"]
 }
 
 test "a step may move past what only looks as if it could" {

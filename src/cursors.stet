@@ -39,6 +39,8 @@ data State {
   width: Expr? = none,      // That of the item which the right-to-left cursor has stepped over.
   at_loop: Expr? = none,    // The drift that the enclosing loop began with.
   at_except: Expr? = none,  // The same for a `try`.
+  // Whether a block that ends in a jump has steps that don't add up, and that no line allows for.
+  has_stray_step: Bool = false,
 }
 
 // A block with its steps set apart. `taken` counts those before each statement, and before its end.
@@ -254,7 +256,13 @@ fn Cursor.follow_block(
       continue
     }
 
-    state = @state(start, left.steps[..left.taken[at]], right.steps[..right.taken[other]])
+    var state = @state(start, left.steps[..left.taken[at]], right.steps[..right.taken[other]])
+    if right.statements[other].always_jumps() and not state.has_drift(start.drift) {
+      is_allowed_for = matching.pairs()
+        .any(pair => @allows_for(left.statements[pair.0], right.statements[pair.1], state))
+      if not is_allowed_for { state.has_stray_step = true }
+    }
+
     match @follow_pair(edit left.statements[at], edit right.statements[other], state, at) {
       none => has_jumped = true
       some(gain) if is_zero(gain) => {}
@@ -326,6 +334,8 @@ fn Cursor.image(self, steps: [Expr]) -> Expr { @mirrored(:step(@ltr_path, :sum(s
 fn Cursor.gain(self, ltr_steps: [Expr], rtl_steps: [Expr]) -> Expr {
   difference(:sum(rtl_steps), @image(ltr_steps))
 }
+
+fn State.has_drift(self, amount: Expr?) -> Bool { key(@drift else zero) == key(amount else zero) }
 
 // What the drift would be if only the right-to-left branch took some steps.
 fn State.after(self, steps: [Expr]) -> Expr { :sum([@drift else zero] + steps) }

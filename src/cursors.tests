@@ -6,16 +6,22 @@ fn in_loop(start: Str, body: Str) -> Text {
 }
 
 // Compares two loops' bodies. Writes each finding as the code that it's about, and what's expected.
-fn findings(ltr: Str, rtl: Str) -> List<Text> {
-  code = paired(in_loop("0", ltr), in_loop("width", rtl)) + "logo = 1  # mirror: fixed"
+// The function ends with `after`.
+fn findings(ltr: Str, rtl: Str, after: Str = "done(x)") -> List<Text> {
+  ending = after.lines().map(line => "  {line}\n").join("")
+  code = paired(in_loop("0", ltr), in_loop("width", rtl)) + ending + "logo = 1  # mirror: fixed"
   check(read_module(code), Frozen.of(built_in)).map(finding => {
     "{code.lines()[finding.line() - 1].trim()} => {finding.expected()}"
   })
 }
 
 // Puts code between the steps of a row of tabs.
-fn between(ltr: Str, rtl: Str) -> List<Text> {
-  findings("tab.x = x\n{ltr}\nx += tab.width + gap", "x -= tab.width\ntab.x = x\n{rtl}\nx -= gap")
+fn between(ltr: Str, rtl: Str, after: Str = "done(x)") -> List<Text> {
+  findings(
+    "tab.x = x\n{ltr}\nx += tab.width + gap",
+    "x -= tab.width\ntab.x = x\n{rtl}\nx -= gap",
+    after,
+  )
 }
 
 fn is_spoiled(found: [Text]) -> Bool { found.has("tab.x = x => tab.x = x - tab.width") }
@@ -26,6 +32,7 @@ test "these don't spoil the steps that they stand between" {
     "assert tab",
     "yield tab",
     "if a: raise E",
+    "if a: return",
     "try:\n  if a: raise E\nexcept E: f()\nfinally: g()",
     "while a:\n  if b: continue\n  break",
     "match a:\n  case 1: f()",
@@ -44,7 +51,7 @@ test "these spoil the steps that they stand between" {
   code = each(
     "if a: continue",
     "if a: break",
-    "if a: return",
+    "try:\n  if a: return\nfinally: done(x)",
     "if a: continue  # mirror: ignore",
     "for a in b: pass\nelse: continue",
     "x = f()",
@@ -247,4 +254,76 @@ test "rounding, min and max are arithmetic, and not calls that take either edge"
   expect between("end_x = int(x)", "end_x = int(x)")
     == ["end_x = int(x) => end_x = width - int(width - tab.width - x)"]
   expect between("end_x = max(x, 0)", "end_x = min(x, width)").size == 1
+}
+
+test "a break spoils nothing if what follows doesn't read what it leaves" {
+  after = each(
+    "pass",
+    "x = 5\ndone(x)",
+    "a, x = f()\ndone(x)",
+    "for x in a: done(x)",
+    "with a as x: done(x)",
+    "match a:\n  case 1: x = 1\n  case _: x = 2\ndone(x)",
+    "while True:\n  x = f()\n  if a: break\ndone(x)",
+    "def key(x): return x",
+    "x = 5\nlater(lambda: x)",
+    "done(tab.x, x=1)",
+  )
+  code = "if any(f(x - x) for dot in dots): break"
+  expect between(code, code, after) == []
+}
+
+test "it does if that may be read" {
+  after = each(
+    "return x",
+    "x += 1",
+    "x = f(x)",
+    "x: int\ndone(x)",
+    "a and (x := 5)\ndone(x)",
+    "for x in a: pass\ndone(x)",
+    "match a:\n  case 1: x = 1\ndone(x)",
+    "done([x for x in f(x)])",
+    "def late(): return x",
+    "done(f'\{x}')",
+    "done(**locals())",
+    "global x",
+    "nonlocal x",
+  )
+  expect is_spoiled(between("if a: break", "if a: break", after))
+}
+
+test "a cursor that outlives the function is read after any jump" {
+  jump = each("if a: break", "if a: return")
+  (start, x) = each(("pass", "self.pen_x"), ("pass", "pen['x_pos']"), ("later(lambda: x)", "x"))
+  expect findings("{start}\n{jump}\n{x} += 1", "{start}\n{x} -= 1\n{jump}", after: "pass").size == 1
+}
+
+test "a continue spoils nothing if each round sets the cursor afresh" {
+  ltr = "x = 8\ntab.x = x\nif a: continue\nx += tab.width\ndot.left = x"
+  rtl = "x = width - 8\nx -= tab.width\ntab.x = x\nif a: continue\ndot.right = x"
+  expect findings(ltr, rtl, after: "pass") == []
+  expect findings(ltr, rtl) != []
+}
+
+test "what's returned between the steps is judged by its drift" {
+  expect between("if a: return x", "if a: return x + tab.width") == []
+  expect between("if a: return x", "if a: return x") == ["if a: return x => return x + tab.width"]
+}
+
+test "a step may move past a jump after which nothing reads it" {
+  (jump, step) = (each("if a: break", "if a: return"), each("x $= 1", "if b: x $= 1"))
+  (ltr, rtl) = ("{step}\n{jump}".replace("$", "+"), "{jump}\n{step}".replace("$", "-"))
+  expect findings(ltr, rtl, after: "pass") == [] and between(ltr, rtl, after: "pass") == []
+}
+
+test "a jump doesn't excuse a wrong step on the way to it" {
+  jump = each("break", "return", "dot.y = 1\n  break", "if b: return 1\n  else: return 2")
+  code = "if a:\n  x += 1\n  {jump}"
+  expect between(code, code, after: "pass").has("x += 1 => x -= 1")
+}
+
+test "but a last item needn't be stepped past" {
+  (ltr, rtl) =
+    ("if a:\n  more.x = x\n  break", "if a:\n  x -= more.width\n  more.x = x + tab.width\n  break")
+  expect between(ltr, rtl, after: "pass") == []
 }

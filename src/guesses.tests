@@ -12,6 +12,7 @@ test "a row that stops when it's full isn't told to start at a tab that it doesn
       if x + tab.width > self.width: break
       tab.x = x
       x += tab.width + gap
+    done(x)
     """
   rtl = """
     x = self.width
@@ -20,6 +21,7 @@ test "a row that stops when it's full isn't told to start at a tab that it doesn
       if x < 0: break
       tab.x = x
       x -= gap
+    done(x)
     """
   expect advice(ltr, rtl)
     == ["x -= tab.width + gap", "if x - tab.width < 0:", "x", "tab.x = x - tab.width", "x += gap"]

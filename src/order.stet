@@ -41,14 +41,15 @@ pub fn moved_past_effects(statements: [Statement], order: [Int]) -> List<Misplac
       if (other_turn < turn) == (other < place) { continue }
       moved = statements[other]
       inputs = changed.filter(path => depends_on(moved, path))
+      is_skipped = can_jump and not is_unread_after(moved, passed)
       steps = moved.with_inner()
         .filter_map(inner => inner.action.as_step())
-        .filter(((_, amount)) => can_jump or inputs.any(path => amount.contains(path)))
+        .filter(((_, amount)) => is_skipped or inputs.any(path => amount.contains(path)))
       if steps is [(target, _), ..] {
         found.push(Misplaced { place, name: key(target) })
       } else if inputs is [input, ..] {
         found.push(Misplaced { place: other, name: key(input) })
-      } else if can_jump and not is_harmless_to_pass(passed, moved) {
+      } else if is_skipped and not is_harmless_to_pass(passed, moved) {
         found.push(Misplaced { place: other, name: none })
       }
     }
@@ -69,6 +70,15 @@ fn depends_on(statement: Statement, path: Expr) -> Bool {
   only_sets = is_header or statement.action.target()?.indexed() is not none
   if uses == 1 and only_sets and statement.also_sets.has(path) { return false }
   uses > 0 or statement.body.any(inner => depends_on(inner, path))
+}
+
+// Whether all that a statement does is to take steps that nothing reads after another has jumped.
+fn is_unread_after(statement: Statement, jumping: Statement) -> Bool {
+  if not statement.also_sets.is_empty() { return false }
+  if statement.action.as_step() is some((target, _)) { return jumping.jumps(target).is_empty() }
+  statement.flow is :choice | :clause
+    and not statement.action.parts().any(has_call)
+    and statement.body.all(inner => is_unread_after(inner, jumping))
 }
 
 // Whether it makes no difference that a statement has moved past one that may jump.

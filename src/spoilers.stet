@@ -27,9 +27,12 @@ fn Cursor.check_order(self, left: Side, right: Side, matching: Matching) {
 
 // Fails if a statement, without its body, skips or spoils a step that just one branch has taken.
 fn Cursor.check_line(self, statement: Statement, direction: Direction, state: State) {
-  // Where the cursors have drifted apart, nothing may return, or give the cursor another value.
+  spec is_unread = @path_in(direction) is :variable(name) and statement.unread_after.has(name)
+
+  // Where the cursors have drifted apart, nothing may return if the cursor can be read afterward,
+  // or give it another value.
   claim if state.drift is some(drift) and key(drift) != key(zero) {
-    if statement.flow == :jump(:to_caller) { fails }
+    if statement.flow == :jump(:to_caller) and not is_unread { fails }
   }
 
   claim if state.drift is not none and direction == :rtl and statement.also_sets.has(@path) {
@@ -39,13 +42,34 @@ fn Cursor.check_line(self, statement: Statement, direction: Direction, state: St
   // Where they're level, as they were when the block began, nothing spoils the steps.
   claim if state.drift is none and state.at_loop is none and state.at_except is none { succeeds }
 
-  if statement.flow is :jump(jump) { check_jump(jump, state) }
+  // Nor does a jump after which nothing reads the cursor, unless a stray step comes before it.
+  claim if statement.flow is :jump(_) and is_unread and not state.has_stray_step {
+    if statement.sets().is_empty() { succeeds }
+  }
+
+  if statement.flow is :jump(_) { @check_jumps(statement, direction, state) }
   @check_effects(statement, direction, state)
 }
 
 fn Cursor.check_whole(self, statement: Statement, direction: Direction, state: State) {
-  for jump in statement.jumps() { check_jump(jump, state) }
+  @check_jumps(statement, direction, state)
   for inner in statement.with_inner() { @check_effects(inner, direction, state) }
+}
+
+fn Cursor.check_jumps(self, statement: Statement, direction: Direction, state: State) {
+  jumps = if state.has_stray_step {
+    statement.jumps()
+  } else {
+    statement.jumps(@path_in(direction))
+  }
+
+  for jump in jumps { check_jump(jump, state) }
+}
+
+// Whether two counterparts read the cursor, and are right for this drift.
+fn Cursor.allows_for(self, ltr: Statement, rtl: Statement, state: State) -> Bool {
+  rtl.drifts.any(drift => drift.cursor == @path and state.has_drift(drift.amount))
+    and fits(@frame, mirror(@frame, ltr.action), rtl.action, rtl.drifts)
 }
 
 fn check_jump(jump: Jump, state: State) {
@@ -55,7 +79,7 @@ fn check_jump(jump: Jump, state: State) {
     :to_caller => none
   }
 
-  if key(state.drift else zero) != key(needed else zero) { fail Spoiled {} }
+  if not state.has_drift(needed) { fail Spoiled {} }
 }
 
 fn Cursor.check_effects(self, statement: Statement, direction: Direction, state: State) {
@@ -149,7 +173,7 @@ fn Cursor.sets(self, statement: Statement, direction: Direction) -> List<Expr> {
 
 // Whether the drift makes any difference to a statement.
 fn Cursor.is_sensitive(self, statement: Statement, direction: Direction) -> Bool {
-  not statement.jumps().is_empty()
+  not statement.jumps(@path_in(direction)).is_empty()
     or @uses(statement, direction)
     or statement.with_inner().any(inner => {
       @hands_over(inner, direction)
@@ -158,6 +182,7 @@ fn Cursor.is_sensitive(self, statement: Statement, direction: Direction) -> Bool
 }
 
 fn Cursor.matters(self, statement: Statement, direction: Direction) -> Bool {
-  @is_sensitive(statement, direction)
+  not statement.jumps().is_empty()
+    or @is_sensitive(statement, direction)
     or statement.with_inner().any(inner => @is_step(inner, direction))
 }

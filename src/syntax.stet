@@ -297,6 +297,8 @@ pub data Statement {
   flow: Flow,
   also_sets: List<Expr>,  // Besides its action's target, as a `for`, an `as` or a `*=` does.
   body: List<Statement>,
+  // After a jump, nothing reads these stepped variables before they're set afresh.
+  unread_after: List<Text> = [],
   // cursors.stet fills these in when it takes a cursor's steps out of the block.
   pair: Text? = none,  // Its counterpart has the same, and no other statement beside them does.
   drifts: List<Drift> = [],
@@ -313,14 +315,27 @@ pub fn Statement.sets(self) -> List<Expr> {
   paths
 }
 
-// Lists the ways in which a statement may skip what follows it.
-pub fn Statement.jumps(self) -> List<Jump> {
+// Lists the ways in which a statement may skip what follows it. Given a path, it lists just those
+// after which that may be read.
+pub fn Statement.jumps(self, before_reading: Expr? = none) -> List<Jump> {
   match @flow {
+    :jump(_) if before_reading is some(:variable(name)) and @unread_after.has(name) => []
     :jump(jump) => [jump]
     :definition => []
     :straight | :choice | :catches(_) | :clause => @body.flat_map(inner => {
-      inner.jumps().filter(jump => @flow != :catches(jump) or inner.flow == :clause)
+      inner.jumps(before_reading).filter(jump => @flow != :catches(jump) or inner.flow == :clause)
     })
+  }
+}
+
+// Whether what follows a statement never runs.
+pub fn Statement.always_jumps(self) -> Bool {
+  jumping = @body.filter_map(inner => if inner.always_jumps() { some(inner.flow) } else { none })
+  match @flow {
+    :jump(_) => true
+    :straight | :clause => jumping.any(flow => flow != :clause)
+    :choice => jumping.has(:clause) and jumping.size > 1
+    :catches(_) | :definition => false
   }
 }
 

@@ -7,6 +7,9 @@ from decimal import Decimal
 
 from stet import Action, Argument, Brackets, Expr, Flow, Form, Hole, Jump, Precedence, Relation, Statement
 
+FUNCTIONS = ast.FunctionDef | ast.AsyncFunctionDef
+LOOPS = ast.For | ast.AsyncFor | ast.While
+
 RELATIONS = {
     ast.Lt: Relation.less,
     ast.LtE: Relation.at_most,
@@ -19,9 +22,9 @@ RELATIONS = {
 # Stands for a hole while a form is printed. Source code can't contain it.
 HOLE = "\0"
 
-# Where a block is: the name of its function, the file's marks, the mark that covers the block, and
-# whether the branch has an `except` for what the block raises.
-Place = namedtuple("Place", "function marks mark is_caught", defaults=[False])
+# Where a block is: the name and the node of its function, the file's jumps and marks, the mark that
+# covers the block, and whether the branch has an `except` for what the block raises.
+Place = namedtuple("Place", "function scope jumps marks mark is_caught", defaults=[False])
 
 
 def block(nodes, place):
@@ -30,8 +33,9 @@ def block(nodes, place):
     for node in nodes:
         inside = place._replace(mark=place.marks.of(node) or place.mark)
         line = getattr(node, "pattern", node).lineno
+        unread = place.jumps.unread_after(node, place.scope)
         statements += [
-            Statement(line, action, inside.mark, flow(node, place), also_set(node), body(node, inside))
+            Statement(line, action, inside.mark, flow(node, place), also_set(node), body(node, inside), unread)
             for action in actions(node, place.function)
         ]
     return statements
@@ -136,6 +140,15 @@ def place_name(node):
     return ast.unparse(node.value if isinstance(node, ast.Subscript) and not is_string(node.slice) else node)
 
 
+def elif_chain(node):
+    links = [node]
+    while len(links[-1].orelse) == 1 and isinstance(link := links[-1].orelse[0], ast.If):
+        if link.col_offset != node.col_offset:  # It's an `if` inside an `else`.
+            break
+        links.append(link)
+    return links
+
+
 def without_blocks(node):
     if not hasattr(node, "body") and not hasattr(node, "cases"):
         return node
@@ -147,8 +160,8 @@ def without_blocks(node):
 
 
 def body(node, place):
-    if isinstance(node, ast.FunctionDef | ast.AsyncFunctionDef):
-        place = place._replace(function=node.name)
+    if isinstance(node, FUNCTIONS):
+        place = place._replace(function=node.name, scope=node)
     handlers = getattr(node, "handlers", [])
     statements = block(getattr(node, "body", []), place._replace(is_caught=place.is_caught or bool(handlers)))
     statements += block(handlers + getattr(node, "cases", []), place)

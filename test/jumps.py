@@ -15,13 +15,12 @@ from types import SimpleNamespace
 # For a longer search, set these two and PROGRAM, and run this in an empty folder.
 FUNCTIONS = int(os.environ.get("FUNCTIONS", 400))
 rng = random.Random(int(os.environ.get("SEED", 1)))
-WAYS = 500
 WIDTH = 1000
 
 LTR = "for tab in tabs:\n  tab.x = x\n  if tab.is_last():\n    {}\n  x += tab.width + gap\n"
 RTL = "for tab in tabs:\n  x -= tab.width\n  tab.x = x\n  if tab.is_last():\n    {}\n  x -= gap\n"
 AFRESH = "x = page.centerx\n"
-PLAIN = [AFRESH, AFRESH, "page.mark(x)\n", "page.mark(x)\n", "names = [x for x in 'ab']\n", "key = lambda x: x\n"]
+PLAIN = [AFRESH, "page.mark(x)\n"] * 2 + ["names = [x for x in page.rows()]\n", "sorted(page.rows(), key=lambda x: x)\n"]
 COMPOUND = [
     ["if page.chance():"],
     ["if page.chance():", "else:"],
@@ -30,9 +29,9 @@ COMPOUND = [
     ["for row in page.rows():", "else:"],
     ["while page.chance():"],
     ["with lock:"],
-    ["with suppress(Trouble):"],
-    ["try:", "except Trouble:"],
-    ["try:", "except Trouble:", "else:"],
+    ["with suppress(page.caught()):"],
+    ["try:", "except page.caught():"],
+    ["try:", "except page.caught():", "else:"],
     ["try:", "finally:"],
 ]
 
@@ -42,25 +41,40 @@ class Trouble(Exception):
 
 
 class Page:
-    """Makes a run's choices, and logs its marks as the left-to-right layout would have them."""
+    """Makes a run's choices, and logs its marks as the left-to-right layout would have them.
+
+    Whatever the code around the loop asks of it may raise.
+    """
 
     def __init__(self, rtl, seed):
         self.rtl, self.random, self.marks = rtl, random.Random(seed).random, []
 
-    def chance(self):
+    def log(self, x):
+        self.marks.append(WIDTH - x if self.rtl else x)
+
+    def toss(self):
         return self.random() < 0.5
 
+    def risk(self, answer):
+        if self.random() < 0.1:
+            raise Trouble
+        return answer
+
+    def caught(self):
+        return Trouble if self.random() < 0.8 else ()
+
+    def chance(self):
+        return self.risk(self.toss())
+
     def rows(self):
-        return range(int(self.random() * 3))
+        return self.risk(range(self.toss() + self.toss()))
 
     def mark(self, x):
-        self.marks.append(WIDTH - x if self.rtl else x)
+        self.risk(self.log(x))
 
     @property
     def centerx(self):
-        if self.random() < 0.2:
-            raise Trouble
-        return WIDTH // 2
+        return self.risk(WIDTH // 2)
 
 
 def arm(header, body):
@@ -98,17 +112,17 @@ def filled(code, middle):
     return re.sub(r"( *)@\n", lambda found: indent(middle, found[1]), code)
 
 
-def is_mirrored(code):
+def is_mirrored(code, ways):
     names = {"lock": nullcontext(), "suppress": suppress, "Trouble": Trouble}
-    exec(code.replace("tab.x = x", "page.mark(x + tab.width / 2)"), names)
+    exec(code.replace("tab.x = x", "page.log(x + tab.width / 2)"), names)
 
     def marks(rtl, seed):
         page = Page(rtl, seed)
         with suppress(Trouble):
-            names["place"](rtl, page, [SimpleNamespace(width=30, is_last=page.chance)] * 3, 7, WIDTH // 2)
+            names["place"](rtl, page, [SimpleNamespace(width=30, is_last=page.toss)] * 3, 7, WIDTH // 2)
         return page.marks
 
-    return all(marks(False, seed) == marks(True, seed) for seed in range(WAYS))
+    return all(marks(False, seed) == marks(True, seed) for seed in range(ways))
 
 
 def holds(rule, broken):
@@ -125,7 +139,8 @@ done = subprocess.run([os.environ["PROGRAM"], "."], capture_output=True, text=Tr
 assert done.returncode in (0, 1), done.stderr
 
 reported = {functions[int(number)] for number in re.findall(r"^\./(\d+)\.py:", done.stdout, re.M)}
-wrong = {code for code in functions if not is_mirrored(code)}
+# Some ways are rare, so it looks longer before it calls a report false.
+wrong = {code for code in functions if not is_mirrored(code, 20_000 if code in reported else 500)}
 assert FUNCTIONS // 5 <= len(wrong) <= FUNCTIONS * 4 // 5, len(wrong)
 results = [
     holds("A correct loop isn't reported for its jump", reported - wrong),

@@ -218,7 +218,7 @@ def mirror_images(thing, field, value, either_edge):
     return [(thing.name, field, WIDTH - value - size) for size in sizes]
 
 
-def is_mirror_image(ltr, rtl, either_edge=False):
+def is_mirror_image(ltr, rtl, either_edge=False, reads_end=True):
     """`either_edge` allows that a call which is given a bare x doesn't say which edge of the tab that is."""
     for seed in range(6):
         (left, left_end), (right, right_end) = run(ltr, seed), run(rtl, seed)
@@ -226,27 +226,29 @@ def is_mirror_image(ltr, rtl, either_edge=False):
             return False
         if any((thing.name, *rest) not in mirror_images(*entry, either_edge) for entry, (thing, *rest) in zip(left, right)):
             return False
-        if right_end != WIDTH - left_end:
+        if reads_end and right_end != WIDTH - left_end:
             return False
     return True
 
 
-def source(ltr, rtl):
-    return "\n".join(["def place(tabs, gap):", *indented(["if rtl:", *indented(rtl), "else:", *indented(ltr)]), ""])
+def source(ltr, rtl, reads_end=True):
+    pair = ["if rtl:", *indented(rtl), "else:", *indented(ltr)]
+    body = ["try:", *indented(pair), "finally:", "  end.append(x)" if reads_end else "  pass"]
+    return "\n".join(["def place(tabs, gap):", *indented(body), ""])
 
 
-def reports(pairs):
+def reports(pairs, reads_end):
     """For each pair, lists its problems."""
     for number, pair in enumerate(pairs):
         with open(f"{number}.py", "w") as file:
-            file.write(source(*pair))
+            file.write(source(*pair, reads_end))
     files = [f"{number}.py" for number in range(len(pairs))]
     done = subprocess.run([os.environ["PROGRAM"], *files], capture_output=True, text=True)
     assert done.returncode in (0, 1), done.stderr
     found = [[] for _ in pairs]
     for number, line, quotes in re.findall(r"^(\d+)\.py:(\d+):.*\n((?:  .*\n)+)", done.stdout, re.M):
         quotes = dict(re.findall(r"  (\w+): +(.*)", quotes))
-        places = [int(each) - 3 for each in [line, *re.findall(r"# line (\d+)$", quotes.get("ltr", ""))]]
+        places = [int(each) - 4 for each in [line, *re.findall(r"# line (\d+)$", quotes.get("ltr", ""))]]
         size = len(pairs[int(number)][1])
         place = next((each for each in places if each < size), None)
         ltr_place = next((each - size - 1 for each in places if each > size), None)
@@ -254,9 +256,9 @@ def reports(pairs):
     return found
 
 
-def check(cases, rules):
+def check(cases, rules, reads_end=True):
     """Each case is a pair, and then whatever else the rules need."""
-    reported = list(zip(cases, reports([case[:2] for case in cases])))
+    reported = list(zip(cases, reports([case[:2] for case in cases], reads_end)))
     all_hold = True
     for rule, holds in rules.items():
         if broken := [(case, found) for case, found in reported if not holds(found, *case)]:
@@ -394,5 +396,9 @@ verdicts = [
         "What isn't a mirror image is reported": is_not_hidden,
         "The advice mends steps that are spoiled or don't add up": is_mended,
     }),
+    check(spoiled, {
+        "A jump hides nothing where x isn't read at the end":
+            lambda found, *pair: found or is_mirror_image(*pair, either_edge=True, reads_end=False),
+    }, reads_end=False),
 ]
 raise SystemExit(0 if all(verdicts) else 1)
