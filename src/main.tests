@@ -300,3 +300,17 @@ test "a break only spoils the steps if x is read afterward" with scenarios {
     expect check_tabs(stop, stop, after: "self.caret.center_x = x") == check_tabs(skip, skip)
   })
 }
+
+test "a separator at the wrong edge of a tab is found" with scenarios {
+  with_tool(() => {
+    ltr = ["draw_separator(x)", "draw(tab, x)"]
+    expect check_tabs(["draw_separator(x + tab.width)", "draw(tab, x)"], ltr)
+      == CommandResult { stdout: clean }
+    expect check_tabs(ltr, ltr) == one_problem("""
+      tabs.py:7: this wasn't mirrored
+        ltr:      draw_separator(x)  # line 14
+        rtl:      draw_separator(x)
+        expected: draw_separator(x + tab.width)
+      """)
+  })
+}
