@@ -19,6 +19,7 @@ PAIRS = int(os.environ.get("PAIRS", 200))
 rng = random.Random(int(os.environ.get("SEED", 1)))
 WIDTH = 1000
 
+PLACE_TAB = "tab.x = x"
 AMOUNTS = ["tab.width", "gap", "3", "tab.pad", "2 * gap"]
 HEADERS = ["if tab.is{n}:", "for dot in range(tab.is{n} + 1):", "with lock:"]
 
@@ -72,6 +73,7 @@ class Maker:
 
     def __init__(self, spoiled):
         self.spoiled = spoiled
+        self.places_tab = rng.random() < 0.5
         self.count = 0
         self.wrong = {}
 
@@ -128,14 +130,16 @@ class Maker:
     def reader(self, shapes, back):
         """Its wrong line forgets the steps that just one branch has taken, if that makes it wrong."""
         left, right = (shape.format(n=self.count, item=f"tab.item{self.count}", x="{}") for shape in shapes)
-        # After a step back by a width, a bare x that's passed to a call may be either edge.
-        is_bare = shapes[1].startswith("spot")
+        # After a step back by a width, a bare x may be either edge, unless the loop assigns tab.x.
+        is_bare = shapes[1].startswith("spot") and not self.places_tab
         excused = [0, value_of("+ tab.width")] if is_bare else [0]
         self.wrong[right.format(f"x{back}")] = right.format(f"x{back} + gap" if value_of(back) in excused else "x")
         return left, right.format(f"x{back}")
 
     def pair(self):
         ltr, rtl = self.block(0, "")
+        if self.places_tab:
+            ltr, rtl = [PLACE_TAB] + ltr, [f"{PLACE_TAB} - tab.width"] + rtl
         loop = ["for tab in tabs:"]
         return ["x = 0"] + loop + indented(ltr), ["x = width"] + loop + indented(rtl)
 
@@ -211,20 +215,21 @@ def compiled(lines):
     return compile(tree, "loop", "exec")
 
 
-def mirror_images(thing, field, value, either_edge):
+def mirror_images(thing, field, value, open_fields):
     if field not in ("x", "point", "bare x", "bare point"):
         return [(thing.name, field.replace("left", "right") if field.startswith("margin") else field, value)]
-    sizes = [0, thing.width] if either_edge and "bare" in field else [0] if "point" in field else [thing.width]
+    sizes = [0, thing.width] if field in open_fields else [0] if "point" in field else [thing.width]
     return [(thing.name, field, WIDTH - value - size) for size in sizes]
 
 
 def is_mirror_image(ltr, rtl, either_edge=False, reads_end=True):
     """`either_edge` allows that a call which is given a bare x doesn't say which edge of the tab that is."""
+    open_fields = [] if not either_edge else ["bare x"] if PLACE_TAB in map(str.strip, ltr) else ["bare x", "bare point"]
     for seed in range(6):
         (left, left_end), (right, right_end) = run(ltr, seed), run(rtl, seed)
         if len(left) != len(right):
             return False
-        if any((thing.name, *rest) not in mirror_images(*entry, either_edge) for entry, (thing, *rest) in zip(left, right)):
+        if any((thing.name, *rest) not in mirror_images(*entry, open_fields) for entry, (thing, *rest) in zip(left, right)):
             return False
         if reads_end and right_end != WIDTH - left_end:
             return False

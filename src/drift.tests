@@ -1,0 +1,74 @@
+import ./check { check }
+import ./helpers { built_in, paired, read_module }
+
+fn advice(code: Str) -> List<Text> {
+  check(read_module(code), Frozen.of(built_in)).map(finding => Text(finding.expected()))
+}
+
+fn in_loops(ltr: Str, rtl: Str) -> Text {
+  paired(
+    "for tab in tabs:\n{ltr}".replace("\n", "\n  "),
+    "for tab in tabs:\n{rtl}".replace("\n", "\n  "),
+  )
+}
+
+test "however a loop assigns its item's place, only a call that mentions the item may take its left edge" {
+  // At each $, x is the tab's left edge in both branches.
+  (ltr, rtl, size) = each(
+    ("tab.x = x\n$\nx += @", "x -= @\ntab.x = x\n$", "tab.width"),
+    ("$\ntab.left = x\nx += @", "x -= @\n$\ntab.right = x + @", "tab.width"),
+    ("tab.left = x\n$\nx += @", "x -= @\ntab.right = x + @\n$", "w"),
+    ("tab.rect.x = x\n$\nx += @", "x -= @\ntab.rect.x = x\n$", "tab.rect.width"),
+    ("if a: tab.x = x\nif b: $\nx += @", "x -= @\nif a: tab.x = x\nif b: $", "tab.width"),
+    (
+      "tab.x = x\nif a:\n  $\n  x += @ + 1",
+      "tab.x = x - @\nif a:\n  x -= @\n  $\n  x -= 1",
+      "tab.width",
+    ),
+    ("x = tab.slot\ntab.x = x\n$", "x = width - tab.slot - @\ntab.x = x\n$", "tab.width"),
+  )
+  call = each(
+    "line(x)",
+    "self.line(x, 0)",
+    "a = Line(x)",
+    "draw(tab, x)",
+    "tab.draw(x)",
+    "draw(tab.icon, x)",
+  )
+  (left, right) = (ltr.replace("@", size).replace("$", call), rtl.replace("@", size))
+  for_copy = advice(in_loops(left, right.replace("$", call)))
+  if call.contains("tab") {
+    expect for_copy == []
+  } else {
+    mended = call.replace("x", "x + {size}")
+    expect for_copy == [mended] and advice(in_loops(left, right.replace("$", mended))) == []
+  }
+}
+
+test "the loop may be around the branches" {
+  code = """
+    for tab in tabs:
+      if rtl: x -= tab.width; tab.x = x; line(x); x -= gap
+      else: tab.x = x; line(x); x += tab.width + gap
+    """
+  expect advice(code) == ["line(x + tab.width)"]
+}
+
+test "a bare x may be either edge if the loop doesn't assign its item's place" {
+  (ltr, rtl) = each(
+    ("tab.move(x, 0)", "tab.move(x, 0)"),
+    ("tab.y = 4", "tab.y = 4"),
+    ("dot.left = x", "dot.right = x + tab.width"),
+  )
+  start = "for tab in tabs: tab.x = tab.x\nfor tab in tabs:"
+  expect advice(
+    paired("{start} {ltr}; line(x); x += tab.width", "{start} x -= tab.width; {rtl}; line(x)")
+  ) == []
+}
+
+test "nor is what's vertical or fixed told to change its bare x" {
+  code =
+    each("tab.y = curve(x)", "draw(tab, y=curve(x))", "a = f(logo, x)", "f(x)  # mirror: fixed")
+  loops = in_loops("tab.x = x\n{code}\nx += tab.width", "x -= tab.width\ntab.x = x\n{code}")
+  expect advice(loops + "logo = 1  # mirror: fixed") == []
+}
