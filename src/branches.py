@@ -5,8 +5,8 @@ from collections import namedtuple
 import trees
 from directions import LTR, RTL
 from liveness import Jumps
-from stet import Branch, Mark, Module, Pair, Scope
-from trees import FUNCTIONS
+from stet import Branch, Loop, Mark, Module, Pair, Scope
+from trees import FUNCTIONS, LOOPS
 
 # One choice of an if or a match statement, or a whole function. The direction is None for an `else`.
 Arm = namedtuple("Arm", "direction line mark nodes function", defaults=[None])
@@ -28,7 +28,7 @@ class Finder:
         waiting = [Block(tree.body, tree, None)]
         while waiting:
             waiting += self.search(*waiting.pop())
-        scopes = [Scope(pairs, sorted(paths(scope))) for scope, pairs in self.pairs.items()]
+        scopes = [Scope(pairs, sorted(paths(scope)), loops(scope)) for scope, pairs in self.pairs.items()]
         outside = [node for node in ast.walk(tree) if node not in self.paired_nodes]
         fixed_items = self.marks.fixed_items(outside, tree)
         return Module(scopes, sorted(names(tree)), fixed_items, sorted(self.unpaired_lines))
@@ -195,6 +195,14 @@ def blocks(node):
 def names(tree):
     fields = {ast.Name: "id", ast.Attribute: "attr", ast.arg: "arg"}
     return {getattr(node, fields[type(node)]) for node in ast.walk(tree) if type(node) in fields}
+
+
+def loops(scope):
+    return [Loop(node.lineno, node.end_lineno, sorted(variables_set(node))) for node in ast.walk(scope) if isinstance(node, LOOPS)]
+
+
+def variables_set(tree):
+    return {node.id for node in ast.walk(tree) if isinstance(node, ast.Name) and isinstance(node.ctx, ast.Store)}
 
 
 def paths(scope):

@@ -349,7 +349,13 @@ fn advice(frame: Frame, ltr: Statement, mirrored: Action, rtl: Statement) -> Tex
     return shown(mirrored, ltr.action, [])
   }
 
-  shown(with_drifts(mirrored, rtl.drifts), ltr.action, rtl.drifts)
+  // The mirror image of f(int(x)) is f(-int(-x)), which is the same but for its spelling.
+  is_same_call = mirrored is :other(:call(_, _)) and action_key(mirrored) == action_key(ltr.action)
+  shown(
+    with_drifts(if is_same_call { ltr.action } else { mirrored }, rtl.drifts),
+    ltr.action,
+    rtl.drifts,
+  )
 }
 
 fn missing(frame: Frame, found: Statement, direction: Direction, branch_line: Int) -> Missing {

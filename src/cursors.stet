@@ -12,6 +12,7 @@ import ./frame { Frame, is_width }
 import ./matching { Matching }
 import ./mirror { mirror }
 import ./outline { is_plain_step, outline, outline_of }
+import ./placements { placed_items }
 import ./source { Direction }
 import ./syntax { Action, Drift, Expr, Jump, Statement, all_actions, difference }
 import ./variants { with_vertical_items_swapped, wordless_key }
@@ -423,7 +424,8 @@ fn Cursor.before_steps(self, right: Side, at: Int, start: State, is_far: Bool) -
   steps = right.steps[..right.taken[at]]
   if is_far {
     width = last_width(steps) else start.width
-    action = at_far_edges(@frame, action, [Drift { cursor: @path, amount: none, width }])
+    placed = placed_items(@frame, width, right.statements[at].line)
+    action = at_far_edges(@frame, action, [Drift { cursor: @path, amount: none, width, placed }])
   }
 
   shifted(action, @path, start.after(steps))
@@ -452,7 +454,7 @@ fn Cursor.follow_pair(
   if reads(ltr.action, @ltr_path) or reads(rtl.action, @path) {
     name = "{key(@path)} {number}"
     (ltr.pair, rtl.pair) = (name, name)
-    rtl.drifts.push(@drift(state))
+    rtl.drifts.push(@drift(state, rtl.line))
   }
 
   mirrored = mirror(@frame, ltr.action)
@@ -466,8 +468,15 @@ fn Cursor.follow_pair(
   }
 
   if not is_right {
-    // Such as f(x), where it's plainer to say that it comes in another order.
-    is_copy = ltr.action == rtl.action and fits(@frame, mirrored, rtl.action, [])
+    // Such as f(x), where it's plainer to say that it comes in another order, unless x is just
+    // at the wrong edge of an item.
+    is_copy = ltr.action == rtl.action
+      and fits(@frame, mirrored, rtl.action, [])
+      and not fits(@frame, mirrored, rtl.action, rtl.drifts.map(drift => Drift {
+        ..drift,
+        placed: [],
+      }))
+
     if is_copy and @is_only_moved and state.drift is not none { fail Spoiled {} }
     @check_unmirrored(ltr, :ltr, state)
     @check_unmirrored(rtl, :rtl, state)
@@ -520,12 +529,13 @@ fn Cursor.follow_single(self, edit statement: Statement, direction: Direction, s
   if has_steps and (@enters(state) or statement.body.is_empty()) { fail Spoiled {} }
 
   if @is_read_by(statement, direction) and not @is_fixed(statement) {
-    statement.drifts.push(@drift(state))
+    statement.drifts.push(@drift(state, statement.line))
   }
 }
 
-fn Cursor.drift(self, state: State) -> Drift {
+fn Cursor.drift(self, state: State, line: Int) -> Drift {
   // What's expected is written with the left-to-right name, so a drift couldn't be put into it.
   if @swaps_items and @path != @ltr_path and state.drift is not none { fail Spoiled {} }
-  Drift { cursor: @path, amount: state.drift, width: state.width }
+  placed = placed_items(@frame, state.width, line)
+  Drift { cursor: @path, amount: state.drift, width: state.width, placed }
 }

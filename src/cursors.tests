@@ -119,7 +119,10 @@ test "a missing counterpart is right for the place where it's missing" {
 
 test "a bare x that's passed to a call may be either edge of the item" {
   expect between("if a: draw(tab, x)", "if a: draw(tab, x)") == []
-  expect between("draw(x, 'left')", "draw(x, 'left')") == [`draw(x, 'left') => draw(x, "right")`]
+  expect between("draw(tab, x, 'left')", "draw(tab, x, 'left')")
+    == [`draw(tab, x, 'left') => draw(tab, x, "right")`]
+  expect between("draw(x, 'left')", "draw(x, 'left')")
+    == [`draw(x, 'left') => draw(x + tab.width, "right")`]
   expect between("draw(tab, x)", "pass") == ["draw(tab, x) => draw(tab, x)"]
   expect between("pass", "draw(tab, x)") == ["draw(tab, x) => draw(tab, x)"]
   expect between("mark(x)", "pass") == ["mark(x) => mark(x + tab.width)"]
@@ -250,7 +253,8 @@ test "wrong steps further in don't spoil those that they don't stand between" {
 }
 
 test "rounding, min and max are arithmetic, and not calls that take either edge" {
-  expect between("draw(int(x))", "draw(int(x))") == []
+  expect between("draw(tab, int(x))", "draw(tab, int(x))") == []
+  expect between("draw(int(x))", "draw(int(x))") == ["draw(int(x)) => draw(int(x + tab.width))"]
   expect between("end_x = int(x)", "end_x = int(x)")
     == ["end_x = int(x) => end_x = width - int(width - tab.width - x)"]
   expect between("end_x = max(x, 0)", "end_x = min(x, width)").size == 1

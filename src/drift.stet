@@ -1,7 +1,7 @@
 // Allows for a cursor that isn't at the mirror image of the other branch's, as it's between steps.
 import ./algebra { key }
 import ./frame { Frame }
-import ./mirror { is_operand, mirror }
+import ./mirror { are_still, is_operand, mirror, value_names }
 import ./syntax { Action, Argument, Drift, Expr, Form, difference, negated }
 import ./variants { is_variant }
 
@@ -81,26 +81,43 @@ fn binds(form: Form, path: Expr) -> Bool {
 }
 
 // An unlabeled argument doesn't say which edge of an item it is. So after a step back by a width, a
-// bare cursor may stand for where it was before that.
+// bare cursor may stand for where it was before that, unless the item is placed already and the
+// call doesn't mention it.
 pub fn at_far_edges(frame: Frame, take action: Action, drifts: [Drift]) -> Action {
   claim if drifts.all(drift => drift.width is none) { result == old action }
 
   for drift in drifts {
     if drift.width is some(width) {
-      action = action.map_parts(part => at_far_edge(frame, part, drift.cursor, width))
+      placed: List<Expr> = if are_still(frame, action.targets()) { [] } else { drift.placed }
+      action = action.map_parts(part => at_far_edge(frame, part, drift.cursor, width, placed))
     }
   }
 
   action
 }
 
-fn at_far_edge(frame: Frame, expr: Expr, cursor: Expr, width: Expr) -> Expr {
-  rest = expr.map_parts(part => at_far_edge(frame, part, cursor, width))
+fn at_far_edge(frame: Frame, expr: Expr, cursor: Expr, width: Expr, placed: [Expr]) -> Expr {
+  if not placed.is_empty() and frame.naming.is_fixed(expr) {
+    return at_far_edge(frame, expr, cursor, width, [])
+  }
+
+  rest = expr.map_parts(part => {
+    at_far_edge(
+      frame,
+      part,
+      cursor,
+      width,
+      if is_vertical_in(frame, part, expr) { [] } else { placed },
+    )
+  })
+
   :call(callee, arguments) = rest else return rest
   if not is_operand(expr) or not expr.contains(cursor) { return rest }
+  if not placed.is_empty() and not placed.any(item => expr.contains(item)) { return rest }
 
   // Where mirroring takes a width off, as in icon.move(x, y), the edge is known after all.
-  :other(:call(_, images)) = mirror(frame, :other(expr)) else panic("a call is mirrored to a call")
+  :other(:call(_, images)) =
+    mirror(frame, :other(copy expr)) else panic("a call is mirrored to a call")
   image = mirror(frame, :other(copy cursor)).parts()[0]
   :call(callee, List.filled_by(arguments.size, at => {
     (label, value) = (arguments[at].label, arguments[at].value)
@@ -108,6 +125,13 @@ fn at_far_edge(frame: Frame, expr: Expr, cursor: Expr, width: Expr) -> Expr {
     if not is_bare or key(images[at].value) != key(image) { return arguments[at] }
     Argument { label: none, value: :sum([copy cursor, copy width]) }
   }))
+}
+
+fn is_vertical_in(frame: Frame, value: Expr, outer: Expr) -> Bool {
+  (:call(_, values) | :group(_, values)) = outer else return false
+  context = if outer is :call(callee, _) { callee.last_name() else "" } else { "" }
+  at = values.find_where(argument => argument.value == value) else return false
+  frame.role_of_name(context, value_names(frame, context, values)[at]) == :vertical
 }
 
 // Whether right-to-left code is best left with its bare cursor, since that's right as it is, and

@@ -19,6 +19,8 @@ test "however a loop assigns its item's place, only a call that mentions the ite
     ("$\ntab.left = x\nx += @", "x -= @\n$\ntab.right = x + @", "tab.width"),
     ("tab.left = x\n$\nx += @", "x -= @\ntab.right = x + @\n$", "w"),
     ("tab.rect.x = x\n$\nx += @", "x -= @\ntab.rect.x = x\n$", "tab.rect.width"),
+    ("tab.pos.x = x\n$\nx += @", "x -= @\ntab.pos.x = x + @\n$", "tab.width"),
+    ("tab.pos = (x, 0)\n$\nx += @", "x -= @\ntab.pos = (x, 0)\n$", "tab.width"),
     ("if a: tab.x = x\nif b: $\nx += @", "x -= @\nif a: tab.x = x\nif b: $", "tab.width"),
     (
       "tab.x = x\nif a:\n  $\n  x += @ + 1",
@@ -41,7 +43,8 @@ test "however a loop assigns its item's place, only a call that mentions the ite
     expect for_copy == []
   } else {
     mended = call.replace("x", "x + {size}")
-    expect for_copy == [mended] and advice(in_loops(left, right.replace("$", mended))) == []
+    expect for_copy.map(line => line.replace("{size} + x", "x + {size}")) == [mended]
+    expect advice(in_loops(left, right.replace("$", mended))) == []
   }
 }
 
@@ -58,6 +61,7 @@ test "a bare x may be either edge if the loop doesn't assign its item's place" {
   (ltr, rtl) = each(
     ("tab.move(x, 0)", "tab.move(x, 0)"),
     ("tab.y = 4", "tab.y = 4"),
+    ("tab.dot.left = x", "tab.dot.right = x + tab.width"),
     ("dot.left = x", "dot.right = x + tab.width"),
   )
   start = "for tab in tabs: tab.x = tab.x\nfor tab in tabs:"
@@ -71,4 +75,12 @@ test "nor is what's vertical or fixed told to change its bare x" {
     each("tab.y = curve(x)", "draw(tab, y=curve(x))", "a = f(logo, x)", "f(x)  # mirror: fixed")
   loops = in_loops("tab.x = x\n{code}\nx += tab.width", "x -= tab.width\ntab.x = x\n{code}")
   expect advice(loops + "logo = 1  # mirror: fixed") == []
+}
+
+test "a point beside an x that's a left edge has a mirror image that gives it back" {
+  (a, b) = each(("x", "x + tab.width"), ("x - 5", "x + tab.width + 5"))
+  (ltr, rtl) = each((a, b), (b, a))
+  expect advice(
+    in_loops("x = 8\ntab.x = x\nline({ltr})", "x = width - tab.width - 8\ntab.x = x\nline({rtl})")
+  ) == []
 }

@@ -1,8 +1,9 @@
 // Works out what each name in a pair of branches measures, and so how it's mirrored.
 import ./algebra { key }
 import ./naming { Naming }
+import ./placements { Placement, placements_in }
 import ./printing { print }
-import ./source { Pair, Scope }
+import ./source { Loop, Pair, Scope }
 import ./syntax { Expr, all_actions }
 import ./vocabulary { Kind, Vocabulary }
 import ./words { capitalized, is_capitalized, pieces, words }
@@ -34,6 +35,7 @@ pub data Reading {
 pub data Surroundings {
   paths: Set<Text>,
   assigned: Set<Text>,
+  loops: List<Loop>,
   holders: Map<HolderKey, Held> = Map(),  // holders.stet fills these in.
 }
 
@@ -47,6 +49,7 @@ pub data Frame {
   container: Expr,
   mentioned: Set<Text>,  // The pair's own paths, folded.
   widths: List<Expr>,    // Those that x_width could be.
+  placements: List<Placement> = [],
   reading: Reading = Reading {},
 }
 
@@ -57,6 +60,7 @@ pub fn Surroundings.of(scope: Scope, naming: Naming) -> Surroundings {
     assigned: Set.of(
       actions.filter_map(action => action.target()).map(target => folded(naming, target))
     ),
+    loops: scope.loops,
   }
 }
 
@@ -86,7 +90,10 @@ pub fn Frame.of(pair: Pair, take naming: Naming, surroundings: Frozen<Surroundin
   for width in widths { uses.increment(print(width)) }
   widths.sort_by(width => (uses[print(width)], print(width)))
   widths.dedup()
-  Frame { naming, surroundings, container, mentioned, widths }
+  var frame = Frame { naming, surroundings, container, mentioned, widths }
+  frame.placements =
+    placements_in(frame, pair.ltr.statements) + placements_in(frame, pair.rtl.statements)
+  frame
 }
 
 pub fn is_width(path: Expr) -> Bool {

@@ -9,6 +9,7 @@ part sideways
 import ./algebra { key }
 import ./frame { Frame, Role, ends_with_kind }
 import ./naming { goes_through, is_clear_of }
+import ./placements { placed_items }
 import ./syntax {
   Action, Argument, Expr, Relation, call_of, conditional_of, difference, map_values, negated,
 }
@@ -83,7 +84,7 @@ fn is_still(frame: Frame, path: Expr) -> Bool {
   frame.naming.is_fixed(path) or frame.role_of_target(path.without_indexes()) == :vertical
 }
 
-fn are_still(frame: Frame, targets: [Expr]) -> Bool {
+pub fn are_still(frame: Frame, targets: [Expr]) -> Bool {
   not targets.is_empty() and targets.all(target => is_still(frame, target))
 }
 
@@ -266,13 +267,35 @@ fn alike(frame: Frame, operand: Expr) -> Expr {
 fn mirror_call(frame: Frame, callee: Expr, values: [Argument]) -> Expr {
   name = callee.last_name() else ""
   swapped = unnamed(frame, callee)
+  points = unnamed_points(frame, callee, values)
 
   if is_setter(name, values) {
-    slot = named_slot(frame, swapped.owner()?.last_name() else "", name, swapped.owner())
+    var slot = named_slot(frame, swapped.owner()?.last_name() else "", name, swapped.owner())
+    if slot.role == :unknown and not points.is_empty() { slot.role = :point }
     return :call(swapped, [Argument { label: none, value: store(frame, slot, values[0].value) }])
   }
 
-  :call(swapped, arguments(frame, name, swapped.owner(), values))
+  :call(swapped, arguments(frame, name, swapped.owner(), values, points))
+}
+
+// If x is the left edge of an item that a loop places, and a call doesn't mention that item, lists
+// its values that are x, or some way from it.
+fn unnamed_points(frame: Frame, callee: Expr, values: [Argument]) -> List<Expr> {
+  x = Expr.variable("x")
+  if frame.placements.is_empty() or frame.reading.x_width is none { return [] }
+  items = placed_items(frame, frame.width_at(x), none)
+  if items.is_empty() { return [] }
+  points = values
+    .filter(argument => argument.label is none)
+    .map(argument => argument.value)
+    .filter(value => {
+      operand_roles(frame, value).filter(role => role is :vertical | :point | :box) == [:box]
+        and value.contains(x)
+        and key(nudged(frame, value, [:box])) == key(plus_one(value))
+    })
+
+  others = [callee] + values.map(argument => argument.value).filter(value => not points.has(value))
+  if others.any(other => items.any(item => other.contains(item))) { [] } else { points }
 }
 
 // A setter's name says what its value is, as in icon.set_x(8).
@@ -281,8 +304,14 @@ fn is_setter(name: Str, values: [Argument]) -> Bool {
 }
 
 // Mirrors the values that are passed to a function, or held by a tuple, a list or a dict, which is
-// called `context`.
-fn arguments(frame: Frame, context: Str, owner: Expr?, values: [Argument]) -> List<Argument> {
+// called `context`. Those among `points` are known to be points, though they have no name.
+fn arguments(
+  frame: Frame,
+  context: Str,
+  owner: Expr?,
+  values: [Argument],
+  points: [Expr] = [],
+) -> List<Argument> {
   implied = implied_names(frame, context, values)
   names = value_names(frame, context, values)
 
@@ -313,6 +342,7 @@ fn arguments(frame: Frame, context: Str, owner: Expr?, values: [Argument]) -> Li
     }) else index
 
     var slot = named_slot(frame, context, names[from], item)
+    if slot.role == :unknown and points.has(values[from].value) { slot.role = :point }
     if slot.role == :box and width is not none { slot.width = copy width }
     mirrored.push(Argument {
       label: argument.label.map(label => if slot.role == :vertical {
@@ -328,7 +358,7 @@ fn arguments(frame: Frame, context: Str, owner: Expr?, values: [Argument]) -> Li
 }
 
 // Each value's label, or else the table's name for it, or else nothing.
-fn value_names(frame: Frame, context: Str, values: [Argument]) -> List<Text> {
+pub fn value_names(frame: Frame, context: Str, values: [Argument]) -> List<Text> {
   implied = implied_names(frame, context, values)
   List.filled_by(values.size, index => values[index].label else implied.get(index) else "")
 }

@@ -10,8 +10,12 @@ pub data Directions { ltr: List<Text>, rtl: List<Text> }
 pub data Branch { line: Int, statements: List<Statement> }
 pub data Pair { ltr: Branch, rtl: Branch }
 
-// The pairs in one function, and every dotted name that it uses, such as self.width.
-pub data Scope { pairs: List<Pair>, paths: List<Text> }
+// The variables are those that it sets, in its header or its body.
+pub data Loop { first_line: Int, last_line: Int, variables: List<Text> }
+
+// The pairs in one function, every dotted name that it uses, such as self.width, and its loops,
+// outermost first.
+pub data Scope { pairs: List<Pair>, paths: List<Text>, loops: List<Loop> }
 
 pub data Module {
   scopes: List<Scope>,

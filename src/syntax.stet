@@ -305,8 +305,9 @@ pub data Statement {
 }
 
 // How far a right-to-left cursor is from the mirror image of the other, if at all, and the
-// width of any item that it has just stepped back over.
-pub data Drift { cursor: Expr, amount: Expr?, width: Expr? }
+// width of any item that it has just stepped back over. If the loop places that by assignment, it's
+// among `placed`.
+pub data Drift { cursor: Expr, amount: Expr?, width: Expr?, placed: List<Expr> }
 
 // Lists what a statement sets, without its body.
 pub fn Statement.sets(self) -> List<Expr> {
