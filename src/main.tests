@@ -314,3 +314,39 @@ test "a separator at the wrong edge of a tab is found" with scenarios {
       """)
   })
 }
+
+test "a call that takes x and returns the next one is mirrored by itself" with scenarios {
+  with_tool(() => {
+    code = """
+      def heading(self, words):
+          if self.is_rtl:
+              x = self.width - 8
+              for word in words:
+                  x = draw_ltr(word, x)
+          else:
+              x = 8
+              for word in words:
+                  x = draw_ltr(word, x)
+
+      def body(self, words):
+          if self.is_rtl:
+              x = self.width - 8
+              for word in words:
+                  x = draw_rtl(word, x)
+          else:
+              x = 8
+              for word in words:
+                  x = draw_ltr(word, x)
+      """
+    stdout = """
+      text.py:5: this wasn't mirrored
+        ltr:      x = draw_ltr(word, x)  # line 9
+        rtl:      x = draw_ltr(word, x)
+        expected: x = draw_rtl(word, x)
+      1 problem in 2 pairs of branches, in 1 file.
+
+      """
+    scenarios.write_file("text.py", code)
+    expect run_command("text.py") == CommandResult { exit_code: 1, stdout }
+  })
+}
