@@ -552,3 +552,32 @@ test "two loops that have one header may trade places" {
     "for t in tabs: t.y = 2\nfor t in tabs: t.pad_right = 1",
   ) == []
 }
+
+test "a position that's set to a call that it's passed to has just the call mirrored" {
+  (ltr, rtl) = each(("x", "x"), ("self.pen_x", "self.pen_x"), ("a.x", "a.x"), ("a.left", "a.right"))
+  call = each(
+    "f($)",
+    "self.draw_ltr('←', $ + 2)",
+    "draw(x=$, side=LEFT)",
+    "draw(pos=($, y))",
+    "f(g($))",
+  ).replace("$", ltr)
+  start = "{ltr} = 0\n"
+  expect advice_for("{start}{ltr} = {call}").lines()[1]
+    == "{rtl} = {advice_for(start + call).lines()[1]}"
+  expect_round_trip(
+    "{ltr} = " + each("$", "width - $", "width - a.width - $", "int($)", "$ + 1").replace("$", call)
+  )
+}
+
+test "a call that's arithmetic, or that isn't given the position, is mirrored with it" {
+  (code, expected) = each(
+    ("x = max(x, 8)", "x = min(width - 8, x)"),
+    ("x = abs(x)", "x = width - abs(x)"),
+    ("x = math.floor(x)", "x = width - math.floor(x)"),
+    ("x = f(start_x)", "x = width - f(start_x)"),
+    ("x = f(lambda x: x)", "x = width - f(lambda x: x)"),
+    ("dx = f(dx)", "dx = -f(dx)"),
+  )
+  expect advice_for(code) == expected
+}

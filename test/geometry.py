@@ -44,6 +44,10 @@ def layout():
         lines += [f"{item}.x = {position(known)}", f"{item}.y = {distance(0).replace('margin_', 'top_')} + 1"]
         known += [f"{item}.x", f"({item}.x + {item}.width)"]
         lines += [f"{rng.choice(['x', item + '.x', 'dx'])} {rng.choice('+-')}= {distance()}"]
+    # These calls are given a position, and return one that's further on.
+    for name in rng.sample(["x", "a.x", "b.x"], 2):
+        values = rng.choice(["{}, {}", "{} + gap, {}", "onward_ltr({}, 3), {}", "start={}, by={}"])
+        lines += [f"{name} = onward_ltr({values.format(name, distance())})"]
     # No word in these names says what they hold.
     lines += [f"after = {position(known)}", f"saved = {rng.choice(known)}", f"room = width - {rng.choice(known)}"]
     lines += [f"stride = dx * 2 + {distance()}", "x += stride + room"]
@@ -57,6 +61,7 @@ def run(lines, sizes):
     names = dict(zip(["width", "gap", "count", "top_left", "top_right"], sizes))
     names |= {item: SimpleNamespace(width=size) for item, size in zip(["a", "b", "c", "box"], sizes[5:])}
     names |= {"name": "ba", "initial": "d", "measure": lambda text: int(text, 16) % 97}
+    names |= {"onward_ltr": lambda start, by: start + by, "onward_rtl": lambda start, by: start - by}
     # Numbers become fractions, so that the comparison is exact.
     code = re.sub(r"\d+(\.\d+)?", r'F("\g<0>")', "\n".join(lines))
     exec(code, {"F": Fraction}, names)
