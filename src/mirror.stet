@@ -4,9 +4,10 @@
 // of each position that it reads, and the negative in place of each offset. That gives its *image*:
 // the same number, worked out from the other layout. The place where the value is stored then turns
 // the number round in the same way. Nothing is simplified here.
-part sideways
+part onward, sideways
 
 import ./algebra { key }
+import ./drift { replaced }
 import ./frame { Frame, Role, ends_with_kind }
 import ./naming { goes_through, is_clear_of }
 import ./placements { placed_items }
@@ -60,6 +61,10 @@ pub fn mirror(frame: Frame, action: Action) -> Action {
         role: frame.role_of_target(target),
         item: swapped.owner(),
         width: frame.width_at(swapped),
+      }
+
+      if slot.role is :point | :box and is_passed_onward(frame, target, value) {
+        return :assign(swapped, mirror_operands(frame, value, operand => alike(frame, operand)))
       }
 
       :assign(swapped, store(frame, slot, value))
@@ -444,12 +449,16 @@ pub fn map_operands(
 }
 
 pub fn operand_roles(frame: Frame, expr: Expr) -> List<Role> {
-  if is_operand(expr) { return [frame.role_of_value(expr)] }
+  operands(expr).map(operand => frame.role_of_value(operand))
+}
+
+fn operands(expr: Expr) -> List<Expr> {
+  if is_operand(expr) { return [copy expr] }
   parts: List<Expr> = if expr.conditional() is some((first, _, second)) {
     [first, second]
   } else {
     expr.parts()
   }
 
-  parts.flat_map(part => operand_roles(frame, part))
+  parts.flat_map(operands)
 }

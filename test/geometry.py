@@ -44,10 +44,6 @@ def layout():
         lines += [f"{item}.x = {position(known)}", f"{item}.y = {distance(0).replace('margin_', 'top_')} + 1"]
         known += [f"{item}.x", f"({item}.x + {item}.width)"]
         lines += [f"{rng.choice(['x', item + '.x', 'dx'])} {rng.choice('+-')}= {distance()}"]
-    # These calls are given a position, and return one that's further on.
-    for name in rng.sample(["x", "a.x", "b.x"], 2):
-        values = rng.choice(["{}, {}", "{} + gap, {}", "onward_ltr({}, 3), {}", "start={}, by={}"])
-        lines += [f"{name} = onward_ltr({values.format(name, distance())})"]
     # No word in these names says what they hold.
     lines += [f"after = {position(known)}", f"saved = {rng.choice(known)}", f"room = width - {rng.choice(known)}"]
     lines += [f"stride = dx * 2 + {distance()}", "x += stride + room"]
@@ -55,6 +51,12 @@ def layout():
     lines += [f"box.left = {position(known)}", f"box.right = box.left + {distance()}"]
     lines += [f"gap_width = box.right - ({position(known)})", f"is_over = {position(known)} < c.x + 0"]
     return lines
+
+
+def passed_onward(name):
+    """The call is given a position, and returns one that's further on."""
+    values = rng.choice(["{}, {}", "{} + gap, {}", "onward_ltr({}, 3), {}", "start={}, by={}"])
+    return f"{name} = onward_ltr({values.format(name, distance())})"
 
 
 def run(lines, sizes):
@@ -75,27 +77,35 @@ def write(branches):
     return subprocess.run([os.environ["PROGRAM"], "layouts.py"], capture_output=True, text=True)
 
 
-layouts = [layout() for _ in range(LAYOUTS)]
-advice = re.findall(r"^  expected: (.*)$", write((ltr, ["pass"]) for ltr in layouts).stdout, re.M)
-size = len(layouts[0])
-assert len(advice) == LAYOUTS * size, len(advice)
-branches = [(ltr, advice[number * size:][:size]) for number, ltr in enumerate(layouts)]
+def checked(layouts):
+    """Returns each layout with its advice, once that has been run."""
+    advice = re.findall(r"^  expected: (.*)$", write((ltr, ["pass"]) for ltr in layouts).stdout, re.M)
+    size = len(layouts[0])
+    assert len(advice) == LAYOUTS * size, len(advice)
+    branches = [(ltr, advice[number * size:][:size]) for number, ltr in enumerate(layouts)]
 
-for ltr, rtl in branches:
-    sizes = [Fraction(rng.randrange(1, 500)) for _ in range(9)]
-    left, right = run(ltr, sizes), run(rtl, sizes)
-    both = "\n".join(f"{a:70} {b}" for a, b in zip(ltr, rtl))
-    for item in "abc":
-        ours, theirs = getattr(left, item), getattr(right, item)
-        assert theirs.x + theirs.width == left.width - ours.x and theirs.y == ours.y, both
-    assert (right.box.left, right.box.right) == (left.width - left.box.right, left.width - left.box.left), both
-    assert (right.x, right.dx) == (left.width - left.x, -left.dx), both
-    assert (right.gap_width, right.is_over) == (left.gap_width, left.is_over), both
+    for ltr, rtl in branches:
+        sizes = [Fraction(rng.randrange(1, 500)) for _ in range(9)]
+        left, right = run(ltr, sizes), run(rtl, sizes)
+        both = "\n".join(f"{a:70} {b}" for a, b in zip(ltr, rtl))
+        for item in "abc":
+            ours, theirs = getattr(left, item), getattr(right, item)
+            assert theirs.x + theirs.width == left.width - ours.x and theirs.y == ours.y, both
+        assert (right.box.left, right.box.right) == (left.width - left.box.right, left.width - left.box.left), both
+        assert (right.x, right.dx) == (left.width - left.x, -left.dx), both
+        assert (right.gap_width, right.is_over) == (left.gap_width, left.is_over), both
 
-# The program accepts its own advice, and notices when one statement of each layout is a pixel out.
-mended = write(branches)
-assert mended.returncode == 0, mended.stdout
+    # The program accepts its own advice.
+    mended = write(branches)
+    assert mended.returncode == 0, mended.stdout
+    return branches
+
+
+# It notices when one statement of each layout is a pixel out.
+branches = checked([layout() for _ in range(LAYOUTS)])
 for _, rtl in branches:
-    rtl[rng.randrange(size)] += " + 1"
+    rtl[rng.randrange(len(rtl))] += " + 1"
 spoiled = write(branches)
 assert spoiled.stdout.splitlines()[-1].startswith(f"{LAYOUTS} problems"), spoiled.stdout
+
+checked([layout() + [passed_onward(name) for name in ("x", "a.x")] for _ in range(LAYOUTS)])
