@@ -350,3 +350,31 @@ test "a call that takes x and returns the next one is mirrored by itself" with s
     expect run_command("text.py") == CommandResult { exit_code: 1, stdout }
   })
 }
+
+test "an element of a list of positions is mirrored" with scenarios {
+  with_tool(() => {
+    code = """
+      def columns(self, col_x, row_y, icon):
+          if self.is_rtl:
+              col_x[0] = self.width - 8
+              col_x[1] = 120
+              row_y[0] = 4
+              icon.x = col_x[0] - icon.width
+          else:
+              col_x[0] = 8
+              col_x[1] = 120
+              row_y[0] = 4
+              icon.x = col_x[0]
+      """
+    stdout = """
+      grid.py:4: this wasn't mirrored
+        ltr:      col_x[1] = 120  # line 9
+        rtl:      col_x[1] = 120
+        expected: col_x[1] = self.width - 120
+      1 problem in 1 pair of branches, in 1 file.
+
+      """
+    scenarios.write_file("grid.py", code)
+    expect run_command("grid.py") == CommandResult { exit_code: 1, stdout }
+  })
+}
