@@ -581,3 +581,38 @@ test "a call that's arithmetic, or that isn't given the position, is mirrored wi
   )
   expect advice_for(code) == expected
 }
+
+test "an element of a list of positions is mirrored as any point is, wherever it stands" {
+  element = each("col_x[i]", "self.col_x[0]", "colX[i][j]", "col_cx[i + 1]", "y_axis_x[i]")
+  code = each(
+    "$ = 8",
+    "$ += gap",
+    "a.x = $",
+    "gap = $ - a.right",
+    "f($ + 5)",
+    "f(x=$)",
+    "f($ < 8)",
+    "y = $",
+  )
+  told = advice_for(code.replace("$", element)).replace(element, "col_center_x")
+  expect findings(code.replace("$", "col_center_x"), told) == []
+}
+
+test "one that a branch has set, in any way, isn't mirrored again where it's read" {
+  setter = each("col_x[0] = $", "col_x = [$]", "col_x.append($)")
+  (ltr, rtl) = (setter.replace("$", "8") + "\na.left = col_x[i]", setter.replace("$", "width - 8"))
+  expect findings(ltr, "{rtl}\na.right = col_x[i]") == []
+  expect findings(ltr, "{rtl}\na.right = width - col_x[i]") == ["7 disagrees: a.right = col_x[i]"]
+}
+
+test "a slice, or an element of another kind of list, isn't a point" {
+  code = each(
+    "col_x[1:] = a",
+    "scale_x[i] = 2",
+    "margin_x[i] = 8",
+    "x_labels[i] = 8",
+    "x_y[i] = 8",
+    "logo_x[i] = 8",
+  )
+  expect findings_in(paired(code, code) + "logo = 1  # mirror: fixed") == []
+}

@@ -59,9 +59,22 @@ def passed_onward(name):
     return f"{name} = onward_ltr({values.format(name, distance())})"
 
 
+def through_list():
+    """Keeps a position in a list on its way to an item."""
+    name, known = rng.choice(["col_x", "box.stop_x", "tickX"]), ["x", "a.x", "box.right"]
+    element = f"{name}[{rng.choice(['last', 'len(initial)'])}]"
+    return [
+        f"{name} = [{position(known)}]",
+        f"{name}.append({position(known + [f'{name}[first]'] * 3)})",
+        rng.choice([f"{name}[last] = {position(known + [element])}", f"{name}[last] += {distance()}"]),
+        f"c.x = {element} + {distance()}",
+    ]
+
+
 def run(lines, sizes):
     names = dict(zip(["width", "gap", "count", "top_left", "top_right"], sizes))
     names |= {item: SimpleNamespace(width=size) for item, size in zip(["a", "b", "c", "box"], sizes[5:])}
+    names |= {"first": 0, "last": 1}
     names |= {"name": "ba", "initial": "d", "measure": lambda text: int(text, 16) % 97}
     names |= {"onward_ltr": lambda start, by: start + by, "onward_rtl": lambda start, by: start - by}
     # Numbers become fractions, so that the comparison is exact.
@@ -109,3 +122,4 @@ spoiled = write(branches)
 assert spoiled.stdout.splitlines()[-1].startswith(f"{LAYOUTS} problems"), spoiled.stdout
 
 checked([layout() + [passed_onward(name) for name in ("x", "a.x")] for _ in range(LAYOUTS)])
+checked([layout() + through_list() for _ in range(LAYOUTS)])
