@@ -594,8 +594,8 @@ test "an element of a list of positions is mirrored as any point is, wherever it
     "f($ < 8)",
     "y = $",
   )
-  told = advice_for(code.replace("$", element)).replace(element, "col_center_x")
-  expect findings(code.replace("$", "col_center_x"), told) == []
+  told = advice_for(code.replace("$", element)).replace(element, "start_x")
+  expect findings(code.replace("$", "start_x"), told) == []
 }
 
 test "one that a branch has set, in any way, isn't mirrored again where it's read" {

@@ -4,7 +4,7 @@ import ./naming { Naming }
 import ./placements { Placement, placements_in }
 import ./printing { print }
 import ./source { Loop, Pair, Scope }
-import ./syntax { Expr, all_actions }
+import ./syntax { Action, Expr, all_actions }
 import ./vocabulary { Kind, Vocabulary }
 import ./words { capitalized, is_capitalized, pieces, words }
 
@@ -35,6 +35,7 @@ pub data Reading {
 pub data Surroundings {
   paths: Set<Text>,
   assigned: Set<Text>,
+  filled: Set<Text>,  // The lists that have an element set.
   loops: List<Loop>,
   holders: Map<HolderKey, Held> = Map(),  // holders.stet fills these in.
 }
@@ -60,8 +61,14 @@ pub fn Surroundings.of(scope: Scope, naming: Naming) -> Surroundings {
     assigned: Set.of(
       actions.filter_map(action => action.target()).map(target => folded(naming, target))
     ),
+    filled: Set.of(actions.filter_map(filled_list).map(list => folded(naming, list))),
     loops: scope.loops,
   }
+}
+
+fn filled_list(action: Action) -> Expr? {
+  if action is :other(call) { return call.appended_to()?.without_indexes() }
+  action.target()?.indexed()?.without_indexes()
 }
 
 pub fn folded(naming: Naming, path: Expr) -> Text { naming.vocabulary.opposites.fold(key(path)) }
@@ -203,6 +210,7 @@ pub fn Frame.role_of_target(self, path: Expr) -> Role {
       and words(name).any(word => @naming.vocabulary.kind(word) == :vertical)
   }
 
+  if path.is_element() and @holds_points(path) { return :point }
   name = path.last_name() else return :unknown
   if path == @container { return :distance }
   context = context_of(path)
@@ -222,6 +230,14 @@ pub fn Frame.role_of_target(self, path: Expr) -> Role {
   }
 }
 
+// Whether a list's elements are points, as col_x's are. Those of scale_x aren't.
+pub fn Frame.holds_points(self, list: Expr) -> Bool {
+  named = list.without_indexes()
+  name = named.last_name() else return false
+  @kinds(name).last() == some(some(:position))
+    and @role_of_name(context_of(named), name) is :point | :box
+}
+
 pub fn Frame.held_in(self, path: Expr) -> Held? {
   if @surroundings.holders.is_empty() { return none }
   @surroundings.holders.get(@holder_key(folded(@naming, path)))
@@ -238,8 +254,10 @@ pub fn Frame.role_of_value(self, path: Expr) -> Role {
   if role is not (:offset | :point | :box) { return role }
   if @naming.is_fixed(path) { return :distance }
 
-  kinds = @kinds(context_of(path)).last_items(1) + @kinds(path.last_name() else "")
-  if kinds.has(:point) or @is_assigned(path) { return role }
+  named = path.without_indexes()
+  kinds = @kinds(context_of(named)).last_items(1) + @kinds(named.last_name() else "")
+  if kinds.has(:point) or @is_assigned(named) { return role }
+  if path.is_element() and @surroundings.filled.has(folded(@naming, named)) { return role }
   if role != :offset and (@reading.inputs_move or @is_coordinate(path)) { role } else { :distance }
 }
 

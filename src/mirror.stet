@@ -67,6 +67,10 @@ pub fn mirror(frame: Frame, action: Action) -> Action {
         return :assign(swapped, mirror_operands(frame, value, operand => alike(frame, operand)))
       }
 
+      if value is :group(:list, items) and frame.holds_points(target) {
+        return :assign(swapped, :group(:list, as_points(frame, items)))
+      }
+
       :assign(swapped, store(frame, slot, value))
     }
     :step(target, amount) => :step(alike(frame, target), match frame.role_of_target(target) {
@@ -144,6 +148,21 @@ fn store(frame: Frame, slot: Slot, value: Expr) -> Expr {
     :distance => image(frame, value)
     :vertical | :unknown => unnamed(frame, value)
   }
+}
+
+// Mirrors what's put in a list such as col_x.
+fn as_points(frame: Frame, items: [Argument]) -> List<Argument> {
+  items.map(item => {
+    if item.value is :group(:list, row) {
+      return Argument { label: none, value: :group(:list, as_points(frame, row)) }
+    }
+
+    role: Role = if item.is_plain() { :point } else { :unknown }
+    Argument {
+      label: none,
+      value: store(frame, Slot { name: "", role, item: none, width: none }, item.value),
+    }
+  })
 }
 
 // The mirror image of `dx = -(a < b)` has to look like a number too, or it wouldn't be turned back.
@@ -258,6 +277,8 @@ fn alike(frame: Frame, operand: Expr) -> Expr {
     :variable(name) => :variable(frame.naming.swap_name(name))
     :attribute(owner, name) => :attribute(unnamed(frame, owner), frame.naming.swap_name(name))
     :entry(owner, name) => :entry(unnamed(frame, owner), frame.naming.swap_name(name))
+    :call(callee, values) if operand.appended_to() is some(list) and frame.holds_points(list) =>
+      :call(alike(frame, callee), as_points(frame, values))
     :call(callee, values) => mirror_call(frame, callee, values)
     :group(brackets, items) => :group(brackets, arguments(frame, "", none, items))
     :compare(left, relation, right) => mirror_comparison(frame, left, relation, right)

@@ -6,6 +6,7 @@ const paths: List<Text> = [
   "mouse.x", "content_left", "dx", "shadow.offset_x", "offset", "margin_left", "padding.right",
   "style['left']", "gap", "width", "w", "icon.width", "right_icon_width", "y", "left_panel.top",
   "logo.x", "logo_x", "total", "back_button.x", "items[i].x", "pos", "padx", "topleft", "flip",
+  "col_x[i]",
 ]
 
 const literals: List<Text> = [

@@ -95,6 +95,16 @@ pub fn Expr.indexed(self) -> Expr? {
   if index.before == "[" { list.value } else { none }
 }
 
+// Whether this is one item of a list, and not a slice.
+pub fn Expr.is_element(self) -> Bool {
+  self is :form(Form { holes: [_, index], end: "]", .. }) and index.before == "["
+}
+
+// If this is rows.append(row), returns the list.
+pub fn Expr.appended_to(self) -> Expr? {
+  if self is :call(:attribute(list, "append"), [only]) and only.is_plain() { list } else { none }
+}
+
 // Returns rows for rows[i][j].
 pub fn Expr.without_indexes(self) -> Expr {
   claim if self is not :form(_) { result == self }
