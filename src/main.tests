@@ -378,3 +378,27 @@ test "an element of a list of positions is mirrored" with scenarios {
     expect run_command("grid.py") == CommandResult { exit_code: 1, stdout }
   })
 }
+
+test "an arrow that's the default of both functions is found" with scenarios {
+  with_tool(() => {
+    code = """
+      def place_ltr(self, arrow="←", side="left", x=0):
+          self.icon.text = arrow
+          self.icon.pack(side=side)
+
+      def place_rtl(self, arrow="←", side="right", x=0):
+          self.icon.text = arrow
+          self.icon.pack(side=side)
+      """
+    stdout = """
+      bar.py:5: this wasn't mirrored
+        ltr:      arrow = "←"  # line 1
+        rtl:      arrow = "←"
+        expected: arrow = "→"
+      1 problem in 1 pair of branches, in 1 file.
+
+      """
+    scenarios.write_file("bar.py", code)
+    expect run_command("bar.py") == CommandResult { exit_code: 1, stdout }
+  })
+}
