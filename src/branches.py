@@ -136,7 +136,8 @@ class Finder:
 
     def branch(self, arm, scope, mark):
         place = trees.Place(getattr(scope, "name", ""), arm.function or scope, self.jumps, self.marks, mark)
-        return Branch(arm.line, trees.block(arm.nodes, place))
+        defaults = trees.defaults(arm.function, mark) if arm.function else []
+        return Branch(arm.line, trees.block(arm.nodes, place), defaults)
 
 
 def joint_scope(name, arms):

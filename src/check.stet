@@ -1,5 +1,6 @@
 // Checks every pair of branches in a file.
 import ./compare { Finding, compare }
+import ./defaults { with_defaults }
 import ./frame { Frame }
 import ./guesses { can_be_left_edge, unset_variables }
 import ./holders { surroundings_of }
@@ -14,7 +15,11 @@ import ./words { words }
 pub fn check(module: Module, vocabulary: Frozen<Vocabulary>) -> List<Finding> {
   // Every pair is checked, and none of its findings is dropped.
   claim every scope in module.scopes {
-    every pair in scope.pairs { check_pair(pair: pair) called }
+    every pair in scope.pairs {
+      any with_defaults(pair: given) returned whole {
+        given == pair and check_pair(pair: whole) called
+      }
+    }
   }
 
   claim every check_pair(_, _) returned found {
@@ -28,7 +33,8 @@ pub fn check(module: Module, vocabulary: Frozen<Vocabulary>) -> List<Finding> {
   for scope in module.scopes {
     surroundings = surroundings_of(scope, naming)
     for pair in scope.pairs {
-      findings.append(check_pair(Frame.of(pair, copy naming, copy surroundings), pair))
+      whole = with_defaults(pair, naming)
+      findings.append(check_pair(Frame.of(whole, copy naming, copy surroundings), whole))
     }
   }
 
@@ -39,7 +45,7 @@ pub fn check(module: Module, vocabulary: Frozen<Vocabulary>) -> List<Finding> {
 // in both layouts.
 fn lone_items(module: Module, naming: Naming) -> List<Text> {
   names = Set.of(module.names)
-  pairs = module.scopes.flat_map(scope => scope.pairs)
+  pairs = module.scopes.flat_map(scope => scope.pairs.map(pair => with_defaults(pair, naming)))
   var items = List<Text>()
   for action in pairs.flat_map(pair => all_actions(pair.ltr.statements + pair.rtl.statements)) {
     for part in action.parts() {

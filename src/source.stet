@@ -7,7 +7,8 @@ pub type Direction = ltr | rtl
 // The names and strings that stand for each direction in a test, such as rtl and hebrew.
 pub data Directions { ltr: List<Text>, rtl: List<Text> }
 
-pub data Branch { line: Int, statements: List<Statement> }
+// If it's a whole function, its parameters' defaults are listed as assignments on its first line.
+pub data Branch { line: Int, statements: List<Statement>, defaults: List<Statement> = [] }
 pub data Pair { ltr: Branch, rtl: Branch }
 
 // The variables are those that it sets, in its header or its body.

@@ -41,6 +41,16 @@ def block(nodes, place):
     return statements
 
 
+def defaults(function, mark):
+    args = function.args
+    positional = (args.posonlyargs + args.args)[::-1]
+    pairs = [*zip(positional, args.defaults[::-1])][::-1] + [*zip(args.kwonlyargs, args.kw_defaults)]
+    return [
+        Statement(function.lineno, Action.assign(Expr.variable(name.arg), expression(value)), mark, Flow.straight, [], [])
+        for name, value in pairs if value is not None
+    ]
+
+
 def flow(node, place):
     match node:
         case ast.If():

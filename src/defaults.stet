@@ -1,0 +1,52 @@
+// Chooses which defaults of two functions, such as place_ltr and place_rtl, are compared.
+import ./matching { Matching }
+import ./naming { Naming }
+import ./source { Branch, Pair }
+import ./syntax { Expr, Statement }
+import ./vocabulary { Vocabulary }
+
+// Puts the defaults that both functions have before their bodies, if either one has a direction.
+pub fn with_defaults(pair: Pair, naming: Naming) -> Pair {
+  // Nothing of the bodies is lost.
+  claim result.ltr.statements.last_items(pair.ltr.statements.size) == pair.ltr.statements
+  claim result.rtl.statements.last_items(pair.rtl.statements.size) == pair.rtl.statements
+
+  (ltr, rtl) = (pair.ltr.defaults, pair.rtl.defaults)
+  var matching = Matching(ltr.size, rtl.size)
+  matching.join_by(at => naming.swap_name(parameter(ltr[at])), at => parameter(rtl[at]))
+  matching.join_by(at => parameter(ltr[at]), at => parameter(rtl[at]))
+  chosen = matching.pairs().filter(((left, right)) => {
+    [ltr[left], rtl[right]].any(
+      default => has_direction(default.action.parts()[1], naming.vocabulary)
+    )
+  })
+
+  Pair {
+    ltr: Branch {
+      line: pair.ltr.line,
+      statements: chosen.map(at => copy ltr[at.0]) + pair.ltr.statements,
+    },
+    rtl: Branch {
+      line: pair.rtl.line,
+      statements: chosen.map(at => copy rtl[at.1]) + pair.rtl.statements,
+    },
+  }
+}
+
+fn parameter(default: Statement) -> Text {
+  :assign(:variable(name), _) = default.action else panic("a default sets its parameter")
+  name
+}
+
+// Whether a value has an arrow or an opposite word anywhere in it.
+fn has_direction(value: Expr, vocabulary: Vocabulary) -> Bool {
+  if value is :string(text) and vocabulary.whole_strings.of(text) != text { return true }
+  texts: List<Text> = match value {
+    :string(text) | :variable(text) | :attribute(_, text) | :entry(_, text) => [text]
+    :call(_, values) | :group(_, values) => values.filter_map(argument => argument.label)
+    else => []
+  }
+
+  texts.any(text => vocabulary.opposites.swap(text) != text)
+    or value.parts().any(part => has_direction(part, vocabulary))
+}
