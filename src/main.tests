@@ -402,3 +402,29 @@ test "an arrow that's the default of both functions is found" with scenarios {
     expect run_command("bar.py") == CommandResult { exit_code: 1, stdout }
   })
 }
+
+test "a position that's scaled, or counted by a range, gets a note" with scenarios {
+  with_tool(() => {
+    code = """
+      def ruler(self, icon):
+          if self.is_rtl:
+              icon.x *= 2
+              icon.y *= 2
+              for x in range(self.width - 8, self.width - 99, -10):
+                  tick(x)
+          else:
+              icon.x *= 2
+              icon.y *= 2
+              for x in range(8, 99, 10):
+                  tick(x)
+      """
+    stdout = """
+      ruler.py:3: note: there's no telling how this position is mirrored, so it wasn't compared
+      ruler.py:5: note: there's no telling how this position is mirrored, so it wasn't compared
+      0 problems in 1 pair of branches, in 1 file.
+
+      """
+    scenarios.write_file("ruler.py", code)
+    expect run_command("ruler.py") == CommandResult { stdout }
+  })
+}
