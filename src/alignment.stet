@@ -4,6 +4,7 @@ import ./frame { Frame }
 import ./matching { Matching }
 import ./mirror { mirror }
 import ./syntax { Action, Statement, all_actions }
+import ./unjudged { is_unjudged, judged_part }
 import ./variants { with_vertical_items_swapped, wordless_key }
 
 pub fn align(frame: Frame, ltr: [Statement], mirrored: [Action], rtl: [Statement]) -> Matching {
@@ -31,10 +32,14 @@ pub fn align_rest(
   matching.join_by(at => key_if_fixed(ltr[at]), at => keys[at])
   matching.join_by(at => action_key(ltr[at].action), at => key_if_fixed(rtl[at]))
   matching.join_by(
-    at => key_with_body(ltr[at], action => mirror(frame, action)),
-    at => key_with_body(rtl[at], action => action),
+    at => key_with_body(ltr[at], action => judged_part(frame, mirror(frame, action))),
+    at => key_with_body(rtl[at], action => judged_part(frame, action)),
   )
   matching.join_by(at => action_key(mirrored[at]), at => keys[at])
+  matching.join_by(
+    at => key_if_unjudged(frame, mirrored[at]),
+    at => key_if_unjudged(frame, rtl[at].action),
+  )
   matching.join_by(
     at => action_key(with_vertical_items_swapped(frame, mirrored[at])),
     at => keys[at],
@@ -51,6 +56,10 @@ pub fn align_rest(
 
 fn key_if_fixed(statement: Statement) -> Text? {
   if statement.mark == :fixed { action_key(statement.action) } else { none }
+}
+
+fn key_if_unjudged(frame: Frame, action: Action) -> Text? {
+  if is_unjudged(frame, action) { action_key(judged_part(frame, action)) } else { none }
 }
 
 // Tells apart compound statements that have one header.

@@ -8,6 +8,7 @@ import ./mirror { mirror }
 import ./naming { Naming }
 import ./source { Module, Pair }
 import ./syntax { Action, Expr, all_actions }
+import ./unjudged { judged_part }
 import ./vocabulary { Vocabulary }
 import ./words { words }
 
@@ -79,16 +80,16 @@ fn check_pair(take frame: Frame, pair: Pair) -> List<Finding> {
     if left_edge_of is some(width) and not can_be_left_edge(pair.rtl.statements, width) { continue }
 
     // Most readings make no difference to a pair, and mirroring is much quicker than comparing.
-    if not tried.add(actions.map(action => mirror(frame, action))) { continue }
+    if not tried.add(actions.map(action => judged_part(frame, mirror(frame, action)))) { continue }
     findings = compare(frame, pair.ltr, pair.rtl)
-    if findings.is_empty() { return [] }
+    if not findings.any(finding => finding.is_problem()) { return findings }
     if reading.x_width is some(width) and needs_unset(findings, pair, width) { continue }
     outcomes.push((reading.x_width is not none, findings))
   }
 
   best = outcomes.min_by(((is_guess, findings)) => {
     (
-      findings.size,
+      findings.count(finding => finding.is_problem()),
       findings.sum(words_to_change),
       is_guess,
       findings.sum(finding => finding.expected().size),

@@ -13,6 +13,7 @@ import ./outline { outline }
 import ./printing { print, print_action }
 import ./source { Branch, Direction }
 import ./syntax { Action, Drift, Statement }
+import ./unjudged { cannot_compare, is_unjudged }
 import ./variants { is_variant }
 
 pub data Code { line: Int, text: Text }
@@ -26,15 +27,19 @@ pub type Finding =
   | out_of_order(ltr: Code, rtl: Code, name: Text)
   | skipped(ltr: Code, rtl: Code)
   | too_early(ltr: Code, rtl: Code, width: Text)
+  | unjudged(line: Int)  // This is only a note.
 
 pub data Mismatch { ltr: Code, rtl: Code, expected: Text }
 pub data Missing { found: Code, branch_line: Int, expected: Text }
+
+pub fn Finding.is_problem(self) -> Bool { self is not :unjudged(_) }
 
 pub fn Finding.line(self) -> Int {
   match self {
     :not_mirrored(mismatch) | :disagrees(mismatch) => mismatch.rtl.line
     :missing_from_rtl(missing) | :missing_from_ltr(missing) => missing.found.line
     :out_of_order(_, rtl, _) | :skipped(_, rtl) | :too_early(_, rtl, _) => rtl.line
+    :unjudged(line) => line
   }
 }
 
@@ -43,7 +48,7 @@ pub fn Finding.expected(self) -> Str {
     :not_mirrored(mismatch) | :disagrees(mismatch) => mismatch.expected
     :missing_from_rtl(missing) | :missing_from_ltr(missing) => missing.expected
     :out_of_order(_, _, name) | :too_early(_, _, name) => name
-    :skipped(_, _) => ""
+    :skipped(_, _) | :unjudged(_) => ""
   }
 }
 
@@ -123,11 +128,12 @@ fn compare_with_steps(frame: Frame, ltr: Branch, rtl: Branch) -> Comparison {
   }
 
   (findings, matching) = compare_outermost(frame, ltr, rtl)
+  problems = findings.filter(finding => finding.is_problem())
 
   // Beside an empty block, nothing has been split or moved. It's all missing.
-  if not findings.is_empty() and not ltr.statements.is_empty() and not rtl.statements.is_empty() {
-    names = suspects(findings, ltr.statements, rtl.statements)
-    is_only_moved = findings.all(finding => finding is :out_of_order(_, _, _) | :skipped(_, _))
+  if not problems.is_empty() and not ltr.statements.is_empty() and not rtl.statements.is_empty() {
+    names = suspects(problems, ltr.statements, rtl.statements)
+    is_only_moved = problems.all(finding => finding is :out_of_order(_, _, _) | :skipped(_, _))
     if without_steps(frame, ltr.statements, rtl.statements, names, is_only_moved) is some(rest) {
       (left, right) = (
         Branch { line: ltr.line, statements: rest.0 },
@@ -150,7 +156,7 @@ fn suspects(findings: [Finding], ltr: [Statement], rtl: [Statement]) -> Set<Text
         lines.extend([mismatch.ltr.line, mismatch.rtl.line])
       :missing_from_rtl(missing) | :missing_from_ltr(missing) => _ = lines.add(missing.found.line)
       :out_of_order(_, _, name) => _ = names.add(name)
-      :skipped(_, _) | :too_early(_, _, _) => {}
+      :skipped(_, _) | :too_early(_, _, _) | :unjudged(_) => {}
     }
   }
 
@@ -267,7 +273,10 @@ fn out_of_order(
 
   // A wrong statement counts as what it should be, since that has to be right where it stands.
   statements = pairs.map(((left, right)) => {
-    if judge(frame, ltr[left], mirrored[left], rtl[right]) is none { return copy rtl[right] }
+    if judge(frame, ltr[left], mirrored[left], rtl[right]) is none | some(:unjudged(_)) {
+      return copy rtl[right]
+    }
+
     Statement { ..rtl[right], action: mended(frame, ltr[left], rtl[right]) }
   })
 
@@ -325,13 +334,25 @@ fn judge(frame: Frame, ltr: Statement, mirrored: Action, rtl: Statement) -> Find
   }
 
   // Nor is one that's its own mirror image, as a vertical one is, unless it's between split steps.
+  // It may get a note, if it can't be judged.
   claim if mirrored == ltr.action and ltr.action == rtl.action and rtl.drifts.is_empty() {
-    result is none
+    result is none or (is_unjudged(frame, rtl.action) and result is some(:unjudged(_)))
+  }
+
+  // One that can't be judged never passes in silence, unless it's marked.
+  claim if is_unjudged(frame, rtl.action) and ltr.mark != :fixed and rtl.mark != :fixed {
+    result is not none
   }
 
   is_fixed = ltr.mark == :fixed or rtl.mark == :fixed
   if is_fixed and is_variant(frame, ltr.action, rtl.action) { return none }
-  if not is_fixed and fits(frame, mirrored, rtl.action, rtl.drifts) { return none }
+  if not is_fixed {
+    if cannot_compare(frame, mirrored, rtl.action) { return :unjudged(rtl.line) }
+    if not is_unjudged(frame, rtl.action) and fits(frame, mirrored, rtl.action, rtl.drifts) {
+      return none
+    }
+  }
+
   expected = if is_fixed { print_action(ltr.action) } else { advice(frame, ltr, mirrored, rtl) }
   mismatch = Mismatch { ltr: code(ltr), rtl: code(rtl), expected }
   if action_key(rtl.action) == action_key(ltr.action) {

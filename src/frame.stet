@@ -5,6 +5,7 @@ import ./placements { Placement, placements_in }
 import ./printing { print }
 import ./source { Loop, Pair, Scope }
 import ./syntax { Action, Expr, all_actions }
+import ./unjudged { counted }
 import ./vocabulary { Kind, Vocabulary }
 import ./words { capitalized, is_capitalized, pieces, words }
 
@@ -56,14 +57,26 @@ pub data Frame {
 
 pub fn Surroundings.of(scope: Scope, naming: Naming) -> Surroundings {
   actions = scope.pairs.flat_map(pair => all_actions(pair.ltr.statements + pair.rtl.statements))
+  targets = actions.filter_map(action => action.target())
+    + scope.pairs.flat_map(pair => counted_apart(pair, naming))
   Surroundings {
     paths: Set.of(scope.paths.map(path => naming.vocabulary.opposites.fold(path))),
-    assigned: Set.of(
-      actions.filter_map(action => action.target()).map(target => folded(naming, target))
-    ),
+    assigned: Set.of(targets.map(target => folded(naming, target))),
     filled: Set.of(actions.filter_map(filled_list).map(list => folded(naming, list))),
     loops: scope.loops,
   }
+}
+
+// Lists the variables of the loops whose range isn't the same in both branches.
+fn counted_apart(pair: Pair, naming: Naming) -> List<Expr> {
+  loops = all_actions(pair.ltr.statements).filter(action => not counted(action).is_empty())
+  if loops.is_empty() { return [] }
+  shared = Set.of(
+    all_actions(pair.rtl.statements)
+      .filter(action => not counted(action).is_empty())
+      .map(action => folded(naming, action.parts()[0]))
+  )
+  loops.filter(action => not shared.has(folded(naming, action.parts()[0]))).flat_map(counted)
 }
 
 fn filled_list(action: Action) -> Expr? {

@@ -24,7 +24,7 @@ Options is cli.Cli { paths as "PATH", table as "-t --table FILE" }
 spec fn has_given_up() -> Bool { io.read failed _ or Source.read failed _ }
 
 spec fn has_found_problems() -> Bool {
-  any check(_, _) returned found { not found.is_empty() }
+  any check(_, _) returned found { found.any(finding => finding is not :unjudged(_)) }
 }
 
 fn main() -> u8 {
@@ -32,7 +32,7 @@ fn main() -> u8 {
   claim never uses files except [files.read]
   claim never uses programs
 
-  // A run never passes if a file couldn't be read or parsed, or if anything was found.
+  // A run never passes if a file couldn't be read or parsed, or if a problem was found.
   claim if has_given_up() { result == 2 }
   claim if has_found_problems() { result != 0 }
 
@@ -119,9 +119,8 @@ fn check_file(name: Str, path: Path, table: Frozen<Vocabulary>, edit totals: Tot
   findings = check(module, table)
   totals.files += 1
   totals.pairs += module.scopes.sum(scope => scope.pairs.size)
-  totals.problems += findings.size
-  lines = findings.flat_map(finding => report.describe(name, finding))
-    + module.unpaired_lines.map(line => report.unpaired(name, line))
+  totals.problems += findings.count(finding => finding.is_problem())
+  lines = report.of_file(name, findings, module.unpaired_lines)
   for line in lines { Console.print(printf.replace_control_chars(line)) }
 }
 

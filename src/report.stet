@@ -3,7 +3,18 @@ import ./compare { Code, Finding, Mismatch, Missing }
 
 pub data Totals { files: Int = 0, pairs: Int = 0, problems: Int = 0, unchecked: Int = 0 }
 
-pub fn describe(file: Str, finding: Finding) -> List<Text> {
+// A file's problems come first, and then its notes.
+pub fn of_file(file: Str, findings: [Finding], unpaired_lines: [Int]) -> List<Text> {
+  var notes = findings
+    .filter(finding => not finding.is_problem())
+    .map(note => (note.line(), describe(file, note)[0]))
+  notes.dedup()  // A line may be in several pairs.
+  notes.append(unpaired_lines.map(line => (line, unpaired(file, line))))
+  findings.filter(finding => finding.is_problem()).flat_map(problem => describe(file, problem))
+    + notes.sorted().map(note => note.1)
+}
+
+fn describe(file: Str, finding: Finding) -> List<Text> {
   place = "{file}:{finding.line()}:"
   match finding {
     :not_mirrored(mismatch) => mismatch_lines("{place} this wasn't mirrored", mismatch)
@@ -19,6 +30,9 @@ pub fn describe(file: Str, finding: Finding) -> List<Text> {
     :too_early(ltr, rtl, width) => [
       "{place} this places an item by {width}, so it has to come after that's set",
     ] + both_lines(ltr, rtl)
+    :unjudged(_) => [
+      "{place} note: there's no telling how this position is mirrored, so it wasn't compared",
+    ]
   }
 }
 
@@ -38,7 +52,7 @@ fn missing_lines(place: Str, direction: Str, missing: Missing) -> List<Text> {
   ]
 }
 
-pub fn unpaired(file: Str, line: Int) -> Text {
+fn unpaired(file: Str, line: Int) -> Text {
   "{file}:{line}: note: only one direction has a branch here, so it wasn't compared"
 }
 
