@@ -44,3 +44,15 @@ for n in range(200):
     print(f"  item{n}.x = x\n  x += item{n}.width + gap")
 END
 expect 1 row.py '1 problem in 1 pair of branches, in 1 file.'
+
+# One odd line is answered, or its file refused, within 10 seconds.
+for line in \
+  '"icon.x = " + "f(" * 20 + "a" + ").x" * 20' \
+  '"f(width=" * 24 + "a" + ")" * 24 + "; dx = 1"' \
+  '"margin_left = " + " * ".join(f"(a{n} + b{n})" for n in range(18))'
+do
+  python3 -c "line = $line; print(f'if rtl: {line}\nelse: {line}')" > odd.py
+  code=0
+  timeout 10 "$PROGRAM" odd.py > out 2> errors || code=$?
+  test "$code" = 1 || test "$code" = 2
+done
