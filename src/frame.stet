@@ -50,6 +50,7 @@ pub data Frame {
   surroundings: Frozen<Surroundings>,
   container: Expr,
   mentioned: Set<Text>,  // The pair's own paths, folded.
+  measured: Set<Text>,   // The owners of those that may be a width or an x.
   widths: List<Expr>,    // Those that x_width could be.
   placements: List<Placement> = [],
   reading: Reading = Reading {},
@@ -95,6 +96,8 @@ pub fn Frame.of(pair: Pair, take naming: Naming, surroundings: Frozen<Surroundin
   }
 
   mentioned = Set.of(paths.map(path => folded(naming, path)))
+  measures = paths.filter(path => is_width(path) or path.last_name() is some("x" | "get_x"))
+  measured = Set.of(measures.filter_map(path => path.owner()).map(owner => folded(naming, owner)))
   container = choose_container(naming, mentioned, surroundings)
   container.walk(expr => if expr.last_name() is some(name) { _ = naming.kept.add(name) })
 
@@ -110,7 +113,7 @@ pub fn Frame.of(pair: Pair, take naming: Naming, surroundings: Frozen<Surroundin
   for width in widths { uses.increment(print(width)) }
   widths.sort_by(width => (uses[print(width)], print(width)))
   widths.dedup()
-  var frame = Frame { naming, surroundings, container, mentioned, widths }
+  var frame = Frame { naming, surroundings, container, mentioned, measured, widths }
   frame.placements =
     placements_in(frame, pair.ltr.statements) + placements_in(frame, pair.rtl.statements)
   frame
@@ -327,6 +330,7 @@ fn Frame.width_by_name(self, path: Expr) -> Expr? {
 // The width of an item that a call places, if the pair uses that or the item's x. The two count
 // the same, since mirroring an x brings in the width that's spelled like it.
 pub fn Frame.width_of(self, item: Expr) -> Expr? {
+  if not @measured.has(folded(@naming, item)) { return none }
   spellings: List<Expr> = [
     :call(:attribute(item, "width"), []),
     :call(:attribute(item, "x"), []),

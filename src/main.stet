@@ -5,6 +5,7 @@ import cli
 import io
 import printf
 import system
+import ./bulk { oversized_line }
 import ./check { check }
 import ./report { Totals }
 import ./source { Source }
@@ -21,7 +22,9 @@ data Options {
 
 Options is cli.Cli { paths as "PATH", table as "-t --table FILE" }
 
-spec fn has_given_up() -> Bool { io.read failed _ or Source.read failed _ }
+spec fn has_given_up() -> Bool {
+  io.read failed _ or Source.read failed _ or oversized_line returned some(_)
+}
 
 spec fn has_found_problems() -> Bool {
   any check(_, _) returned found { found.any(finding => finding is not :unjudged(_)) }
@@ -32,7 +35,8 @@ fn main() -> u8 {
   claim never uses files except [files.read]
   claim never uses programs
 
-  // A run never passes if a file couldn't be read or parsed, or if a problem was found.
+  // A run never passes if a file couldn't be read or parsed, or was refused, or if a problem was
+  // found.
   claim if has_given_up() { result == 2 }
   claim if has_found_problems() { result != 0 }
 
@@ -108,12 +112,18 @@ fn check_file(name: Str, path: Path, table: Frozen<Vocabulary>, edit totals: Tot
   claim totals.unchecked >= old totals.unchecked and totals.problems >= old totals.problems
   claim if has_given_up() { totals.unchecked > old totals.unchecked }
   claim if has_found_problems() { totals.problems > old totals.problems }
-  claim after Source.read(_, _) returned parsed { check(module: parsed) called }
+  claim after Source.read(_, _) returned parsed {
+    check(module: parsed) called or oversized_line(module: parsed) returned some(_)
+  }
 
   source = io.read(path) catch e { return give_up(e.unquoted(), edit totals) }
   module = Source.read(source, table.directions) catch e {
     place = if e.line is some(line) { "{name}:{line}" } else { "{name}" }
     return give_up("{place}: {e.message}", edit totals)
+  }
+
+  if oversized_line(module, table) is some(line) {
+    return give_up("{name}:{line}: this line is too large once it's multiplied out", edit totals)
   }
 
   findings = check(module, table)

@@ -428,3 +428,14 @@ test "a position that's scaled, or counted by a range, gets a note" with scenari
     expect run_command("ruler.py") == CommandResult { stdout }
   })
 }
+
+test "a line that's too large has its file refused, and no other" with scenarios {
+  with_tool(() => {
+    scenarios.write_file("odd.py", "if rtl: f()\nelse: gap = 1" + " * (a + b)".repeat(18))
+    expect run_command("odd.py app/good.py") == CommandResult {
+      exit_code: 2,
+      stdout: "0 problems in 1 pair of branches, in 1 file. 1 more couldn't be checked.\n",
+      stderr: "mirror-check: odd.py:2: this line is too large once it's multiplied out\n",
+    }
+  })
+}

@@ -107,13 +107,9 @@ fn stored_in_still(frame: Frame, targets: [Expr], value: Expr) -> Expr {
 }
 
 fn named_slot(frame: Frame, context: Str, name: Str, item: Expr?) -> Slot {
-  width = if item is some(placed) { frame.width_of(placed) } else { none }
-  Slot {
-    name,
-    role: frame.role_of_name(context, name),
-    item,
-    width: width else frame.reading.x_width,
-  }
+  role = frame.role_of_name(context, name)
+  width = if role == :box and item is some(placed) { frame.width_of(placed) } else { none }
+  Slot { name, role, item, width: width else frame.reading.x_width }
 }
 
 // Mirrors a value that's stored in a slot.
@@ -342,17 +338,18 @@ fn arguments(
   names = value_names(frame, context, values)
 
   // An x is that of the width beside it, or else of an item that's passed, or of the owner.
-  var items = List<Expr>()
+  var items = Map<Int, Expr>()
   for index, argument in values {
     is_path = argument.label is none and argument.value is :variable(_) | :attribute(_, _)
     if is_path and frame.role_of_name(context, names[index]) == :unknown {
-      items.push(alike(frame, argument.value))
+      items[index] = alike(frame, argument.value)
     }
   }
 
-  item = items.first_where(candidate => frame.width_of(candidate) is not none) else owner
+  item = items.values().first_where(candidate => frame.width_of(candidate) is not none) else owner
+  has_x = names.any(name => frame.role_of_name(context, name) == :box)
   width_at = names.find_where(name => name == "width" or name == "w")
-  width = if width_at is some(at) and may_be_number(values[at].value) {
+  width = if has_x and width_at is some(at) and may_be_number(values[at].value) {
     image(frame, values[at].value)
   } else {
     none
@@ -376,7 +373,11 @@ fn arguments(
       } else {
         frame.naming.swap_name(label)
       }),
-      value: store(frame, slot, values[from].value),
+      value: match items.get(from) {
+        // Mirroring an item again would double the work at each level of f(f(…).view).
+        some(done) if done is :attribute(_, _) and not frame.naming.is_fixed_name(slot.name) => done
+        else => store(frame, slot, values[from].value)
+      },
     })
   }
 

@@ -19,6 +19,9 @@ RELATIONS = {
     ast.NotEq: Relation.unequal,
 }
 
+# The middle of `a < b < c` is written out twice, so each level of those doubles the tree.
+MAX_CHAIN_DEPTH = 6
+
 # Stands for a hole while a form is printed. Source code can't contain it.
 HOLE = "\0"
 
@@ -226,6 +229,8 @@ def expression(node):
         case ast.UnaryOp(op=ast.UAdd(), operand=operand):
             return expression(operand)
         case ast.Compare(ops=operators) if all(type(operator) in RELATIONS for operator in operators):
+            if len(operators) > 1 and chain_depth(node) > MAX_CHAIN_DEPTH:
+                raise RecursionError
             sides = [expression(side) for side in [node.left, *node.comparators]]
             links = [Expr.compare(a, RELATIONS[type(op)], b) for a, op, b in zip(sides, operators, sides[1:])]
             return links[0] if len(links) == 1 else unordered(" and ", links, Precedence.both)
@@ -237,6 +242,15 @@ def expression(node):
             template = Expr.string(valid_text(format_template(node, values)))
             return Expr.call(Expr.attribute(template, "format"), unlabeled(values))
     return form(node)
+
+
+def chain_depth(node):
+    """Counts how deeply comparisons such as `a < b < c` are nested in each other's middles."""
+    depth, level = -1, {node}
+    while level:
+        inside = {inner for each in level for inner in ast.walk(each) if isinstance(inner, ast.Compare)}
+        depth, level = depth + 1, {middle for inner in inside for middle in inner.comparators[:-1]}
+    return depth
 
 
 def is_string(node):

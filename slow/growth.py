@@ -8,8 +8,8 @@ import os
 import random
 import subprocess
 
-# For a longer search, set these two and PROGRAM, and run this in an empty folder.
-MIXTURES = int(os.environ.get("MIXTURES", 10))
+# Set PROGRAM, and run this in an empty folder. For a longer search, set these two as well.
+MIXTURES = int(os.environ.get("MIXTURES", 40))
 rng = random.Random(int(os.environ.get("SEED", 1)))
 SECONDS = 10
 MAX_COUNT = 128
@@ -35,6 +35,7 @@ SHAPES = [
     "f(a@ if c@ else $)",
     "(a@.x if $ else b@)",
     "(a@.x if c@ else $)",
+    "(@ if c@ else $)",
     "min(a@.x, @ - ($))",
     "abs(a@.x - ($))",
     "(a@.x < ($))",
@@ -44,14 +45,15 @@ STATEMENTS = ["icon.x = $", "margin_left = $", "draw($)", "x = f(x, $)", "x += $
 
 
 def is_answered(statement, shapes, count):
-    line = "a"
+    line = "x"
     for number in range(count):
         line = shapes[number % len(shapes)].replace("@", str(number)).replace("$", line)
     held = [f"held{number} = a{number}.x" for number in range(count) if f"held{number}" in line]
-    # The widths give the pair as many readings as it can have.
-    branch = "; ".join([*held, "x = p.width + q.width + r.width + s.width", statement.replace("$", line)])
+    # It's slowest between split steps, and with widths that give the pair many readings.
+    start, line = "; ".join([*held, "x = p.width + q.width + r.width + s.width"]), statement.replace("$", line)
     with open("odd.py", "w") as file:
-        file.write(f"if rtl: {branch}\nelse: {branch}\n")
+        file.write(f"if rtl:\n  {start}\n  for tab in tabs: x -= tab.width; tab.x = x; {line}; x -= gap\n")
+        file.write(f"else:\n  {start}\n  for tab in tabs: tab.x = x; {line}; x += tab.width + gap\n")
     try:
         done = subprocess.run([os.environ["PROGRAM"], "odd.py"], capture_output=True, text=True, timeout=SECONDS)
     except subprocess.TimeoutExpired:

@@ -1,0 +1,124 @@
+// Finds a line that would take too long to check, without doing the work.
+//
+// Multiplying out a product repeats its factors, and mirroring repeats an item or a width. Where
+// those are nested, each level multiplies the size of the line.
+import ./defaults { with_defaults }
+import ./frame { Frame, Reading, Surroundings }
+import ./mirror { value_names }
+import ./naming { Naming }
+import ./source { Module }
+import ./syntax { Argument, Expr, Statement, all_actions }
+import ./vocabulary { Vocabulary }
+
+// A line's cost is the size that it grows to, times the depth of its calls and conditions. A line
+// that's just long may cost more, as long as that's within `max_growth` times its written size.
+const max_cost = 10_000.0
+const max_growth = 10.0
+
+// How many terms a value may have once it's mirrored and multiplied out, and how many names and
+// numbers in all. These are floats, since they can be astronomical.
+data Bulk { terms: F64, size: F64 }
+
+// Any of the names in `assigned` may hold a position.
+data Gauge { frame: read Frame, assigned: Set<Text> }
+
+pub fn oversized_line(module: Module, vocabulary: Frozen<Vocabulary>) -> Int? {
+  // Making a pair's own frame is part of the work, so this one just reads names.
+  frame = Frame {
+    naming: Naming(vocabulary),
+    surroundings: Frozen.of(Surroundings {
+      paths: Set(),
+      assigned: Set(),
+      filled: Set(),
+      loops: [],
+    }),
+    container: :variable("width"),
+    mentioned: Set(),
+    measured: Set(),
+    widths: [],
+    reading: Reading { hints_count: true },
+  }
+
+  var lines = List<Int>()
+  for scope in module.scopes {
+    pairs = scope.pairs.map(pair => with_defaults(pair, frame.naming))
+    block = pairs.flat_map(pair => pair.ltr.statements + pair.rtl.statements)
+    var assigned = Set<Text>()
+    for action in all_actions(block) {
+      if action is :assign(target, _) and target.last_name() is some(name) {
+        _ = assigned.add(name)
+      }
+    }
+
+    lines.append(Gauge { frame, assigned }.oversized_lines(block))
+  }
+
+  lines.min()
+}
+
+fn Gauge.oversized_lines(self, block: [Statement]) -> List<Int> {
+  block.flat_map(statement => {
+    is_oversized = statement.action.parts().any(part => {
+      cost = @bulk(part).size * F64(max(depth(part), 1))
+      cost > max_cost and cost > max_growth * written_size(part)
+    })
+
+    if is_oversized { [statement.line] } else { @oversized_lines(statement.body) }
+  })
+}
+
+// What's inside a call or a condition is simplified again for each one that's around it, and twice
+// for a min or a max.
+fn depth(expr: Expr) -> Int {
+  var depths = expr.parts().map(depth)
+  if expr.conditional() is not none { depths[1] += 1 }
+  (depths.max() else 0) + (if expr is :call(_, _) { 1 } else { 0 })
+}
+
+fn written_size(expr: Expr) -> F64 { 1.0 + expr.parts().sum(written_size) }
+
+fn Gauge.bulk(self, expr: Expr) -> Bulk {
+  if expr.unrounded() is some(exact) { return @bulk(exact) }
+  parts = expr.parts().map(part => @bulk(part))
+  total = Bulk { terms: parts.sum(part => part.terms), size: parts.sum(part => part.size) }
+  match expr {
+    :sum(_) | :negative(_) => total
+    :product(_, _) => times(parts[0], parts[1])
+    :quotient(_, _) => times(parts[0], Bulk { terms: 1.0, size: parts[1].size })
+    _ if expr.is_extreme() => total
+    _ if expr.conditional() is not none => conditional(parts[0], parts[1], parts[2])
+    :call(callee, values) =>
+      @operand(expr, total.size + @repeated_width(callee.last_name() else "", values, parts[1..]))
+    :group(_, items) => @operand(expr, total.size + 1.0 + @repeated_width("", items, parts))
+    else => @operand(expr, total.size + 1.0)
+  }
+}
+
+fn times(left: Bulk, right: Bulk) -> Bulk {
+  Bulk { terms: left.terms * right.terms, size: left.size * right.terms + right.size * left.terms }
+}
+
+// It's worked out as `second + (first - second) * condition`, unless that difference is long.
+fn conditional(first: Bulk, condition: Bulk, second: Bulk) -> Bulk {
+  both = Bulk { terms: first.terms + second.terms, size: first.size + second.size + condition.size }
+  if both.terms > 128.0 { return both }
+
+  // A long condition is repeated as its hash.
+  repeats = second.size + both.terms * condition.size.clamp(0.0, 20.0)
+  Bulk { terms: both.terms + second.terms, size: both.size + repeats }
+}
+
+// A point becomes `width - a.left`, and a left edge `width - a.width - a.x`.
+fn Gauge.operand(self, expr: Expr, size: F64) -> Bulk {
+  role = @frame.role_of_target(expr)
+  may_be_edge = role == :unknown and expr.last_name() is some(name) and @assigned.has(name)
+  if role == :box or may_be_edge { return Bulk { terms: 3.0, size: 2.0 * size + 1.0 } }
+  if role == :point { Bulk { terms: 2.0, size: size + 1.0 } } else { Bulk { terms: 1.0, size } }
+}
+
+// A width among some values is repeated in each x beside it.
+fn Gauge.repeated_width(self, context: Str, values: [Argument], bulks: [Bulk]) -> F64 {
+  names = value_names(@frame, context, values)
+  at = names.find_where(name => name == "width" or name == "w") else return 0.0
+  bulks[at].size * F64(names.count(name => @frame.role_of_name(context, name) == :box))
+}
