@@ -56,3 +56,9 @@ do
   timeout 10 "$PROGRAM" odd.py > out 2> errors || code=$?
   test "$code" = 1 || test "$code" = 2
 done
+
+# A report that's lost doesn't look like one that was written.
+code=0
+"$PROGRAM" app > /dev/full 2> errors || code=$?
+test "$code" = 2
+grep -q 'output was lost' errors
