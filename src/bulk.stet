@@ -15,6 +15,9 @@ import ./vocabulary { Vocabulary }
 const max_cost = 10_000.0
 const max_growth = 10.0
 
+// How deeply conditionals, mins and maxes may be nested. Each reworks all those inside it.
+const max_choices = 32
+
 // How many terms a value may have once it's mirrored and multiplied out, and how many names and
 // numbers in all. These are floats, since they can be astronomical.
 data Bulk { terms: F64, size: F64 }
@@ -60,19 +63,23 @@ fn Gauge.oversized_lines(self, block: [Statement]) -> List<Int> {
   block.flat_map(statement => {
     is_oversized = statement.action.parts().any(part => {
       cost = @bulk(part).size * F64(max(depth(part), 1))
-      cost > max_cost and cost > max_growth * written_size(part)
+      (cost > max_cost and cost > max_growth * written_size(part)) or choices(part) > max_choices
     })
 
     if is_oversized { [statement.line] } else { @oversized_lines(statement.body) }
   })
 }
 
-// What's inside a call or a condition is simplified again for each one that's around it, and twice
-// for a min or a max.
+// What's inside a call or a condition is simplified again for each one that's around it.
 fn depth(expr: Expr) -> Int {
   var depths = expr.parts().map(depth)
   if expr.conditional() is not none { depths[1] += 1 }
   (depths.max() else 0) + (if expr is :call(_, _) { 1 } else { 0 })
+}
+
+fn choices(expr: Expr) -> Int {
+  is_choice = expr.is_extreme() or expr.conditional() is not none
+  (expr.parts().map(choices).max() else 0) + (if is_choice { 1 } else { 0 })
 }
 
 fn written_size(expr: Expr) -> F64 { 1.0 + expr.parts().sum(written_size) }

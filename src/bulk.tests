@@ -8,16 +8,16 @@ fn repeated(count: Size, shape: Str, between: Str) -> Text {
   List.filled_by(count, n => shape.replace("@", "{n}")).join(between)
 }
 
-// README.md gives these two.
+// README.md gives these.
 expect oversized("pad_left = " + repeated(9, "(a@ + b@)", " * ")) is none
 expect oversized("pad_left = " + repeated(10, "(a@ + b@)", " * ")) == 6
+expect oversized("x = {repeated(33, "@ if kind == @ else ", "")}0") == 6
 
 test "a line that's just long or deep isn't refused" {
   code = each(
     "x = " + repeated(200, "a@.x", " + "),
     "points = [{repeated(5000, "a@.x", ", ")}]",
-    "x = {repeated(40, "@ if kind == @ else ", "")}0",
-    "f(g(x={repeated(10, "a@.x + @ if kind == @ else ", "")}0))",
+    "f(g(x={repeated(32, "a@.x + @ if kind == @ else ", "")}0))",
     "style" + repeated(40, ".add(@)", ""),
     "f(width=".repeat(24) + "a" + ")".repeat(24),
     "x = f(g(h({repeated(4, "3 * (1 - t) * (1 - t) * (1 - t) * (p@.x + gap)", " + ")})))",
