@@ -40,10 +40,16 @@ fn main() -> u8 {
   claim if has_given_up() { result == 2 }
   claim if has_found_problems() { result != 0 }
 
-  options = cli.read<Options>("mirror-check") catch e { return cli.report(e) }
+  // Output that's lost is never taken for a verdict.
+  claim if io.write_stdout failed _ { result == 2 }
+
+  options = cli.read<Options>("mirror-check", prints_help: false) catch e {
+    if e.reason != :help { return cli.report(e) }
+    return if print(e.help.map(line => "{line}\n").join("")) { 0 } else { 2 }
+  }
+
   if options.print_table {
-    for line in default_table.utf8_lossy().lines() { Console.print(line) }
-    return 0
+    return if print(default_table) { 0 } else { 2 }
   }
 
   vocabulary = Frozen.of(read_table(options.table) else return 2)
@@ -52,11 +58,12 @@ fn main() -> u8 {
     invariant totals.unchecked >= 0 and totals.problems >= 0
     invariant if has_given_up() { totals.unchecked > 0 }
     invariant if has_found_problems() { totals.problems > 0 }
+    invariant if io.write_stdout failed _ { totals.is_output_lost }
 
     check_path(path.text(), path.path(), vocabulary, edit totals)
   }
 
-  Console.print(report.summary(totals))
+  if totals.is_output_lost or not print("{report.summary(totals)}\n") { return 2 }
   if totals.unchecked > 0 { 2 } else if totals.problems > 0 { 1 } else { 0 }
 }
 
@@ -80,6 +87,7 @@ fn check_path(name: Str, path: Path, table: Frozen<Vocabulary>, edit totals: Tot
   claim totals.unchecked >= old totals.unchecked and totals.problems >= old totals.problems
   claim if has_given_up() { totals.unchecked > old totals.unchecked }
   claim if has_found_problems() { totals.problems > old totals.problems }
+  claim if old totals.is_output_lost or io.write_stdout failed _ { totals.is_output_lost }
 
   {
     if io.stat(path)?.kind != :folder { return check_file(name, path, table, edit totals) }
@@ -93,6 +101,7 @@ fn check_path(name: Str, path: Path, table: Frozen<Vocabulary>, edit totals: Tot
       invariant totals.unchecked >= old totals.unchecked and totals.problems >= old totals.problems
       invariant if has_given_up() { totals.unchecked > old totals.unchecked }
       invariant if has_found_problems() { totals.problems > old totals.problems }
+      invariant if old totals.is_output_lost or io.write_stdout failed _ { totals.is_output_lost }
 
       if entry.stat.kind != :folder and entry.name.ends_with(".py") and is_searched(entry.name) {
         check_file("{name.trim_suffix("/")}/{entry.name}", entry.path, table, edit totals)
@@ -112,10 +121,12 @@ fn check_file(name: Str, path: Path, table: Frozen<Vocabulary>, edit totals: Tot
   claim totals.unchecked >= old totals.unchecked and totals.problems >= old totals.problems
   claim if has_given_up() { totals.unchecked > old totals.unchecked }
   claim if has_found_problems() { totals.problems > old totals.problems }
+  claim if old totals.is_output_lost or io.write_stdout failed _ { totals.is_output_lost }
   claim after Source.read(_, _) returned parsed {
     check(module: parsed) called or oversized_line(module: parsed) returned some(_)
   }
 
+  if totals.is_output_lost { return }
   source = io.read(path) catch e { return give_up(e.unquoted(), edit totals) }
   module = Source.read(source, table.directions) catch e {
     place = if e.line is some(line) { "{name}:{line}" } else { "{name}" }
@@ -131,7 +142,21 @@ fn check_file(name: Str, path: Path, table: Frozen<Vocabulary>, edit totals: Tot
   totals.pairs += module.scopes.sum(scope => scope.pairs.size)
   totals.problems += findings.count(finding => finding.is_problem())
   lines = report.of_file(name, findings, module.unpaired_lines)
-  for line in lines { Console.print(printf.replace_control_chars(line)) }
+  text = lines.map(line => "{printf.replace_control_chars(line)}\n").join("")
+  totals.is_output_lost = not print(text)
+}
+
+// Returns whether it was all written.
+fn print(text: [u8]) -> Bool {
+  claim if io.write_stdout failed _ { not result }
+  claim after io.write_stdout(_) failed _ { complain called }
+
+  io.write_stdout(text) catch e {
+    complain("output was lost: {e.unquoted()}")
+    return false
+  }
+
+  true
 }
 
 fn give_up(message: Str, edit totals: Totals) {

@@ -1,7 +1,13 @@
 // Words the findings for people.
 import ./compare { Code, Finding, Mismatch, Missing }
 
-pub data Totals { files: Int = 0, pairs: Int = 0, problems: Int = 0, unchecked: Int = 0 }
+pub data Totals {
+  files: Int = 0,
+  pairs: Int = 0,
+  problems: Int = 0,
+  unchecked: Int = 0,
+  is_output_lost: Bool = false,
+}
 
 // A file's problems come first, and then its notes.
 pub fn of_file(file: Str, findings: [Finding], unpaired_lines: [Int]) -> List<Text> {

@@ -23,11 +23,15 @@ def closed_pipe():
 
 
 def room_for_part():
+    size = 1 << 32  # The limit covers the sandbox's shared memory too, so the file begins with a hole.
+
     def limit():
         signal.signal(signal.SIGXFSZ, signal.SIG_IGN)
-        resource.setrlimit(resource.RLIMIT_FSIZE, (20, 20))
+        resource.setrlimit(resource.RLIMIT_FSIZE, (size, size))
 
-    return {"stdout": open("out", "w"), "preexec_fn": limit}
+    out = open("out", "w")
+    out.seek(size - 20)
+    return {"stdout": out, "preexec_fn": limit}
 
 
 for loss in (full_disk, closed_pipe, room_for_part):
