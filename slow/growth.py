@@ -36,6 +36,7 @@ SHAPES = [
     "(a@.x if $ else b@)",
     "(a@.x if c@ else $)",
     "(@ if c@ else $)",
+    "max(a@, @ if c@ else $)",
     "min(a@.x, @ - ($))",
     "abs(a@.x - ($))",
     "(a@.x < ($))",

@@ -10,12 +10,12 @@ import ./source { Module }
 import ./syntax { Argument, Expr, Statement, all_actions }
 import ./vocabulary { Vocabulary }
 
-// A line's cost is the size that it grows to, times the depth of its calls and conditions. A line
+// A line's cost is the size that it grows to, times the depth of its calls. A line
 // that's just long may cost more, as long as that's within `max_growth` times its written size.
 const max_cost = 10_000.0
 const max_growth = 10.0
 
-// How deeply conditionals, mins and maxes may be nested. Each reworks all those inside it.
+// How deeply conditionals may be nested, or mins and maxes. Each reworks all those inside it.
 const max_choices = 32
 
 // How many terms a value may have once it's mirrored and multiplied out, and how many names and
@@ -61,25 +61,22 @@ pub fn oversized_line(module: Module, vocabulary: Frozen<Vocabulary>) -> Int? {
 
 fn Gauge.oversized_lines(self, block: [Statement]) -> List<Int> {
   block.flat_map(statement => {
-    is_oversized = statement.action.parts().any(part => {
-      cost = @bulk(part).size * F64(max(depth(part), 1))
-      (cost > max_cost and cost > max_growth * written_size(part)) or choices(part) > max_choices
-    })
-
+    is_oversized = statement.action.parts().any(part => @is_oversized(part))
     if is_oversized { [statement.line] } else { @oversized_lines(statement.body) }
   })
 }
 
-// What's inside a call or a condition is simplified again for each one that's around it.
-fn depth(expr: Expr) -> Int {
-  var depths = expr.parts().map(depth)
-  if expr.conditional() is not none { depths[1] += 1 }
-  (depths.max() else 0) + (if expr is :call(_, _) { 1 } else { 0 })
+fn Gauge.is_oversized(self, expr: Expr) -> Bool {
+  // What's inside a call is simplified again for each one that's around it.
+  cost = @bulk(expr).size * F64(max(nesting(expr, part => part is :call(_, _)), 1))
+  (cost > max_cost and cost > max_growth * written_size(expr))
+    or nesting(expr, part => part.conditional() is not none) > max_choices
+    or nesting(expr, part => part.is_extreme()) > max_choices
 }
 
-fn choices(expr: Expr) -> Int {
-  is_choice = expr.is_extreme() or expr.conditional() is not none
-  (expr.parts().map(choices).max() else 0) + (if is_choice { 1 } else { 0 })
+fn nesting(expr: Expr, counts: fn(Expr) -> Bool) -> Int {
+  (expr.parts().map(part => nesting(part, counts)).max() else 0)
+    + (if counts(expr) { 1 } else { 0 })
 }
 
 fn written_size(expr: Expr) -> F64 { 1.0 + expr.parts().sum(written_size) }
