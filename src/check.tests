@@ -599,7 +599,13 @@ test "an element of a list of positions is mirrored as any point is, wherever it
 }
 
 test "one that a branch has set, in any way, isn't mirrored again where it's read" {
-  setter = each("col_x[0] = $", "col_x = [$]", "col_x.append($)")
+  setter = each(
+    "col_x[0] = $",
+    "col_x = [$]",
+    "col_x = [$] * n",
+    "col_x = [$ for n in r]",
+    "col_x.append($)",
+  )
   (ltr, rtl) = (setter.replace("$", "8") + "\na.left = col_x[i]", setter.replace("$", "width - 8"))
   expect findings(ltr, "{rtl}\na.right = col_x[i]") == []
   expect findings(ltr, "{rtl}\na.right = width - col_x[i]") == ["7 disagrees: a.right = col_x[i]"]

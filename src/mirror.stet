@@ -12,7 +12,7 @@ import ./frame { Frame, Role, ends_with_kind }
 import ./naming { goes_through, is_clear_of }
 import ./placements { placed_items }
 import ./syntax {
-  Action, Argument, Expr, Relation, call_of, conditional_of, difference, map_values, negated,
+  Action, Argument, Expr, Form, Relation, call_of, conditional_of, difference, map_values, negated,
 }
 import ./words { is_capitalized, is_word, pieces }
 
@@ -67,8 +67,10 @@ pub fn mirror(frame: Frame, action: Action) -> Action {
         return :assign(swapped, mirror_operands(frame, value, operand => alike(frame, operand)))
       }
 
-      if value is :group(:list, items) and frame.holds_points(target) {
-        return :assign(swapped, :group(:list, as_points(frame, items)))
+      if value is :group(_, _) | :product(_, _) | :form(_)
+          and frame.holds_points(target)
+          and list_of_points(frame, value) is some(list) {
+        return :assign(swapped, list)
       }
 
       :assign(swapped, store(frame, slot, value))
@@ -146,19 +148,28 @@ fn store(frame: Frame, slot: Slot, value: Expr) -> Expr {
   }
 }
 
-// Mirrors what's put in a list such as col_x.
-fn as_points(frame: Frame, items: [Argument]) -> List<Argument> {
-  items.map(item => {
-    if item.value is :group(:list, row) {
-      return Argument { label: none, value: :group(:list, as_points(frame, row)) }
-    }
+// Mirrors a value that spells out the elements of a list such as col_x.
+fn list_of_points(frame: Frame, value: Expr) -> Expr? {
+  match value {
+    :group(:list, items) => Expr.group(:list, map_values(items, item => as_point(frame, item)))
+    :product(list, count) => Expr.product(try list_of_points(frame, list), unnamed(frame, count))
+    :form(form) if form.holes is [first, _, ..] and first.before == "[" => {
+      var holes = copy form.holes
+      for at, edit hole in holes {
+        hole.value = if at == 0 { as_point(frame, hole.value) } else { unnamed(frame, hole.value) }
+      }
 
-    role: Role = if item.is_plain() { :point } else { :unknown }
-    Argument {
-      label: none,
-      value: store(frame, Slot { name: "", role, item: none, width: none }, item.value),
+      Expr.form(Form { ..form, holes })
     }
-  })
+    else => none
+  }
+}
+
+fn as_point(frame: Frame, value: Expr) -> Expr {
+  argument = Argument { label: none, value: copy value }
+  role: Role = if argument.is_plain() { :point } else { :unknown }
+  list_of_points(frame, value)
+    else store(frame, Slot { name: "", role, item: none, width: none }, value)
 }
 
 // The mirror image of `dx = -(a < b)` has to look like a number too, or it wouldn't be turned back.
@@ -274,7 +285,7 @@ fn alike(frame: Frame, operand: Expr) -> Expr {
     :attribute(owner, name) => :attribute(unnamed(frame, owner), frame.naming.swap_name(name))
     :entry(owner, name) => :entry(unnamed(frame, owner), frame.naming.swap_name(name))
     :call(callee, values) if operand.appended_to() is some(list) and frame.holds_points(list) =>
-      :call(alike(frame, callee), as_points(frame, values))
+      :call(alike(frame, callee), map_values(values, value => as_point(frame, value)))
     :call(callee, values) => mirror_call(frame, callee, values)
     :group(brackets, items) => :group(brackets, arguments(frame, "", none, items))
     :compare(left, relation, right) => mirror_comparison(frame, left, relation, right)
