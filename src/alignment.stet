@@ -4,7 +4,7 @@ import ./frame { Frame }
 import ./matching { Matching }
 import ./mirror { mirror }
 import ./syntax { Action, Statement, all_actions }
-import ./unjudged { is_unjudged, judged_part }
+import ./unjudged { is_unjudged, judged_part, without_value }
 import ./variants { with_vertical_items_swapped, wordless_key }
 
 pub fn align(frame: Frame, ltr: [Statement], mirrored: [Action], rtl: [Statement]) -> Matching {
@@ -36,9 +36,10 @@ pub fn align_rest(
     at => key_with_body(rtl[at], action => judged_part(frame, action)),
   )
   matching.join_by(at => action_key(mirrored[at]), at => keys[at])
+  has_unjudged = mirrored.any(action => is_unjudged(frame, action))
   matching.join_by(
     at => key_if_unjudged(frame, mirrored[at]),
-    at => key_if_unjudged(frame, rtl[at].action),
+    at => if has_unjudged { some(action_key(without_value(rtl[at].action))) } else { none },
   )
   matching.join_by(
     at => action_key(with_vertical_items_swapped(frame, mirrored[at])),
@@ -59,7 +60,7 @@ fn key_if_fixed(statement: Statement) -> Text? {
 }
 
 fn key_if_unjudged(frame: Frame, action: Action) -> Text? {
-  if is_unjudged(frame, action) { action_key(judged_part(frame, action)) } else { none }
+  if is_unjudged(frame, action) { action_key(without_value(action)) } else { none }
 }
 
 // Tells apart compound statements that have one header.

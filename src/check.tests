@@ -694,6 +694,8 @@ test "anything else that's set in those ways is compared, and so is what's fixed
 test "such a line hides nothing around it or inside it, and may move as others do" {
   ruler = "for x in range(width - 8, width - 99, -10): "
   (ltr, rtl, expected) = each(
+    ("a.x *= 2", "a.x = 2 * a.x + a.width - width", (1, 0)),
+    ("a.x *= 2", "a.x = 2", (0, 2)),
     ("a.x *= 2", "a.x *= 3  # mirror: ignore", (0, 0)),
     ("a.x *= 2\nb.x *= 3\ngap *= 4", "gap *= 5\nb.x /= 6\na.x *= 7", (2, 1)),
     ("a.x *= 2\nf(a.x)", "f(a.x)\na.x *= 3", (1, 1)),

@@ -25,7 +25,14 @@ pub fn judged_part(frame: Frame, action: Action) -> Action {
   if is_unjudged(frame, action) { without_value(action) } else { action }
 }
 
-fn without_value(action: Action) -> Action {
+// The true mirror image of `a.x *= 2` can only be written as `a.x = …`, so that counts as the same.
+pub fn without_value(action: Action) -> Action {
+  if action is :assign(position, value)
+      and value.contains(position)
+      and action.step_of(position) is none {
+    return :other(call_of("#", [position]))
+  }
+
   :other(:form(Form { holes: [target, _], .. })) = action else return action
   :other(call_of("{target.before}#", [target.value]))
 }
