@@ -91,12 +91,10 @@ fn check_path(name: Str, path: Path, table: Frozen<Vocabulary>, edit totals: Tot
 
   {
     if io.stat(path)?.kind != :folder { return check_file(name, path, table, edit totals) }
-    entries = io.walk(path, enter: is_searched, on_failure: (_, e) => {
-      invariant totals.unchecked >= old totals.unchecked and totals.problems >= old totals.problems
-
-      give_up(e.unquoted(), edit totals)
-    })
-
+    var failures = List<Text>()
+    entries = io.walk(path, enter: is_searched, on_failure: (_, e) => failures.push(e.unquoted()))
+    for message in failures { complain(message) }
+    totals.unchecked += failures.size
     for entry in entries {
       invariant totals.unchecked >= old totals.unchecked and totals.problems >= old totals.problems
       invariant if has_given_up() { totals.unchecked > old totals.unchecked }

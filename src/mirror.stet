@@ -12,7 +12,8 @@ import ./frame { Frame, Role, ends_with_kind }
 import ./naming { goes_through, is_clear_of }
 import ./placements { placed_items }
 import ./syntax {
-  Action, Argument, Expr, Form, Relation, call_of, conditional_of, difference, map_values, negated,
+  Action, Argument, Expr, Form, Hole, Relation, call_of, conditional_of, difference, map_values,
+  negated,
 }
 import ./words { is_capitalized, is_word, pieces }
 
@@ -31,7 +32,9 @@ pub fn mirror(frame: Frame, action: Action) -> Action {
   // position.
   claim if action is :assign(target, value) | :step(target, value) {
     if frame.naming.is_fixed(target)
-        or (frame.role_of_target(target) == :vertical and is_plain_value(value)) {
+        or (target is not :form(_)
+          and frame.role_of_target(target) == :vertical
+          and is_plain_value(value)) {
       result == action
     }
   }
@@ -154,12 +157,11 @@ fn list_of_points(frame: Frame, value: Expr) -> Expr? {
     :group(:list, items) => Expr.group(:list, map_values(items, item => as_point(frame, item)))
     :product(list, count) => Expr.product(try list_of_points(frame, list), unnamed(frame, count))
     :form(form) if form.holes is [first, _, ..] and first.before == "[" => {
-      var holes = copy form.holes
-      for at, edit hole in holes {
-        hole.value = if at == 0 { as_point(frame, hole.value) } else { unnamed(frame, hole.value) }
-      }
-
-      Expr.form(Form { ..form, holes })
+      rest = form.holes[1..].map(hole => Hole { ..hole, value: unnamed(frame, hole.value) })
+      Expr.form(Form {
+        ..form,
+        holes: [Hole { ..first, value: as_point(frame, first.value) }] + rest,
+      })
     }
     else => none
   }
@@ -274,7 +276,8 @@ fn plus_one(value: Expr) -> Expr { :sum([value, :number("1")]) }
 
 // Returns the other layout's counterpart of an operand, such as icon.right for icon.left.
 fn alike(frame: Frame, operand: Expr) -> Expr {
-  claim if frame.role_of_target(operand) == :vertical or frame.naming.is_fixed(operand) {
+  claim if (operand is not :form(_) and frame.role_of_target(operand) == :vertical)
+      or frame.naming.is_fixed(operand) {
     result == operand
   }
 
