@@ -20,10 +20,10 @@ examples/toolbar.py:22: this has no counterpart in the right-to-left branch at l
   expected: title.margin_left = 12
 3 problems in 2 pairs of branches, in 1 file.
 ```
-Give it any number of files or folders. It exits with 0 if all is well, 1 if it found problems, and 2 if something couldn't be checked.
+Give it any number of files or folders. It exits with 0 if all is well, 1 if it found problems, and 2 if something couldn't be checked or its output was lost. Notes don't change that.
 
 ## What it compares
-A pair is two branches that are chosen by a test such as `self.is_rtl`, `direction == "ltr"` or `lang == "he"`. They can be the arms of an `if` or a `match`, two `if`s in a row, an early return and what follows it, `a if rtl else b`, or functions such as `place_ltr` and `place_rtl`.
+A pair is two branches that are chosen by a test such as `self.is_rtl`, `direction == "ltr"` or `lang == "he"`. They can be the arms of an `if` or a `match`, two `if`s in a row, an early return and what follows it, `a if rtl else b`, or functions such as `place_ltr` and `place_rtl`. Two such functions' defaults are compared too, where either has an arrow or an opposite word.
 
 Names say how each value is mirrored.
 
@@ -32,6 +32,8 @@ Names say how each value is mirrored.
 | Opposite words and arrows | `margin_left = 8` | `margin_right = 8` |
 | An item's left edge | `icon.x = 8` | `icon.x = width - icon.width - 8` |
 | A side | `icon.left = row.left + 8` | `icon.right = row.right - 8` |
+| An element of a list of positions | `col_x[i] = 8` | `col_x[i] = width - 8` |
+| A call that returns the next position | `x = draw_ltr(word, x)` | `x = draw_rtl(word, x)` |
 | A step | `x += gap` | `x -= gap` |
 | An offset | `shadow.offset_x = 2` | `shadow.offset_x = -2` |
 | Anything vertical | `icon.y = top + 4` | `icon.y = top + 4` |
@@ -46,6 +48,28 @@ for tab in tabs:             for tab in tabs:
     x += tab.width + gap             line.x = x + tab.width - line.width
                                  x -= gap
 ```
+
+A `break` or a `return` may come between the steps, unless `x` may be read afterward, before it's set afresh. A cursor that outlives the function, such as `self.x`, counts as read.
+
+Where a loop places its item by assignment, as these do, a bare `x` in a call that doesn't mention the item is a point. So beside `tab.x = x`, `draw_separator(x)` has to become `draw_separator(x + tab.width)`.
+
+A position that's set by `*=`, `/=`, `//=` or `%=`, or by a loop over `range`, can't be judged, and gets a note. It still needs a counterpart, and the loop's body is still compared.
+
+## Mistakes that can pass
+- A bare `x` at the wrong edge, in a call that mentions the item, in a vertical value, or where no loop places the item by assignment. Writing `x=x`, or a `values:` line in the table, settles which edge it is.
+- A fixed line that reads `x` between split steps.
+- A copy of a y that's worked out from x, such as `y = 4 if x > 100 else 0`.
+- A line that its names don't explain, such as `z = x * zoom`, or `icon.set_x(width - 8)` if the pair never mentions the icon's width.
+- `draw(icon)` before the icon is placed.
+- A missing statement, if the other branch has an ignored one like it. An extra `if debug:  # mirror: ignore` hides a missing `if selected:`.
+- A default that has no arrow or opposite word, such as `x=0`.
+
+## Limits on a line
+A file is refused, with exit code 2, if a line of a pair:
+- has more than 32 conditional expressions nested or chained, or as many `min`s and `max`es nested, or
+- costs more than 10,000, and more than ten times its written size. Its cost is an estimate of how many names and numbers it has once it's mirrored and multiplied out, times the depth of its calls.
+
+So a margin may be a product of nine sums such as `(a + b)`, but not of ten. Code that's nested more than about 80 levels deep may be refused too.
 
 ## Marking code
 Put one of these at the end of a line, or on the line above it.
@@ -66,18 +90,20 @@ Proved, for every run that doesn't panic:
 - **Sums.** A sum still agrees with itself when any two of its terms are exchanged, and so in any order. That's for a sum taken by itself, and doesn't say that different sums disagree. One inside a call or a product, and its mirror image, are only tested.
 - **Vertical and fixed.** An assignment, `+=` or `-=` is its own mirror image if its target goes through a fixed item, as `self.logo.x` does. So is one whose target ends with one of the table's vertical words, and isn't the container's width, if its value is made of just names, numbers and operators. Two counterparts that are the same never disagree if either is marked as fixed, or if they're their own mirror image and no split step bears on them. Names such as `y_label` and `logo_x`, other kinds of assignment, values passed to calls, and which item a mark fixes are only tested.
 - **Horizontal.** A name that ends with a position word, such as `x`, is never taken for a vertical one, and nor is one that has no vertical word. A plain path isn't taken for a fixed one unless one of its names begins with a fixed item's. Splitting a name into words is only tested, and so is how it then flips.
-- **Nothing is overlooked.** Every pair that was found is checked, and gets all the findings of one reading. Nothing but unmarked steps is left out of a comparison, at any depth. Each other statement has one counterpart, or is marked `ignore`, or has its line listed as missing. Unless one of two counterparts is marked `ignore`, they're judged, and the blocks inside them are compared in the same way. That the judgment is right, that the steps which are left out add up, the statements' order and the printing are only tested.
-- **Split steps.** Where the cursors are level, and no item has been stepped over, a line is judged as if there were no steps. The test that's made of a line between steps refuses a `return` where they've drifted apart. Working out that drift is only tested.
-- **The exit code** is 2 if a file couldn't be read or parsed, and isn't 0 if anything was found. A folder that can't be listed is only tested, on a disk that fails.
+- **Nothing is overlooked.** Unless its file is refused, every pair that was found is checked, and gets all the findings of one reading. Nothing but unmarked steps is left out of a comparison, at any depth. Each other statement has one counterpart, or is marked `ignore`, or has its line listed as missing. Unless one of two counterparts is marked `ignore`, they're judged, and the blocks inside them are compared in the same way. An unmarked right-to-left line that's known to be beyond judging gets a note or is reported. Recognizing such a line, choosing the defaults to compare, that the judgment is right, that the steps which are left out add up, the statements' order and the printing are only tested.
+- **Split steps.** Where the cursors are level, and no item has been stepped over, a line is judged as if there were no steps. The test that's made of a line between steps refuses a `return` where they've drifted apart, unless the cursor was found to be unread after it. It accepts a jump after which the cursor is unread, unless a stray step comes before it. Working out the drift, the stray steps and what's unread is only tested.
+- **The exit code** is 2 if a file couldn't be read or parsed, or had a line over the limits, or if a write to standard output failed. It isn't 0 if a problem was found. A folder that can't be listed is only tested, on a disk that fails, and so is passing with just notes.
 - The Stet code writes no file and starts no program.
 
 Enforced as it runs: the Python half is in a sandbox that's granted no folder.
 
 Only tested, on examples and on generated code:
-- Mirroring twice gives back an equivalent of the original, and a branch and its mirror image pass either way round. NOTES.md has the rare exceptions to the second.
+- Mirroring twice gives back an equivalent of the original, and a branch and its mirror image pass either way round. About one in 10,000 made-up pairs doesn't, as NOTES.md says.
 - Simplifying keeps a sum's value.
 - The expected code is the true mirror image. test/geometry.py has Python run it, and measures where the items land. NOTES.md lists the lines whose names don't say enough for that.
-- Split or moved steps get no correct loop reported and hide no mistake, with calls and conditions that read `x` between them. Doing all that the report says mends the loop, even where the steps are spoiled or don't add up. test/loops.py has Python run made-up loops to check those three. It lets a bare `x` that's passed to a call be either edge of the item.
+- Split or moved steps get no correct loop reported and hide no mistake, with calls and conditions that read `x` between them. Doing all that the report says mends the loop, even where the steps are spoiled or don't add up. test/loops.py has Python run made-up loops to check those three. It lets a bare `x` that's passed to a call be either edge of the item, where the rule above does.
+- A loop that jumps out is reported just if that changes the layout. test/jumps.py has Python run made-up code around such loops.
+- A line within the limits is answered within 10 seconds. slow/growth.py grows lines of many shapes until they're refused. It takes minutes, so it's run by hand.
 - A statement that has moved is reported if that changes the layout, apart from what calls do. test/order.py has Python run shuffled branches.
 - An arm or an early exit that only one direction takes is compared or gets a note. test/choices.py has Python run both directions.
 - Recognizing a test of the direction, finding the marks, and choosing which statements to match.
