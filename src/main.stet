@@ -55,6 +55,7 @@ fn main() -> u8 {
   vocabulary = Frozen.of(read_table(options.table) else return 2)
   var totals = Totals {}
   for path in options.paths {
+    // The totals remember each thing that decides the exit code.
     invariant totals.unchecked >= 0 and totals.problems >= 0
     invariant if has_given_up() { totals.unchecked > 0 }
     invariant if has_found_problems() { totals.problems > 0 }
