@@ -1,29 +1,30 @@
 # Notes
 
 ## Open questions
-- **Does a variable at the top of a module outlive its loop?** It's taken to, like a `global`, since another file may import it. So a `break` there still spoils split steps.
-- **Is a bare `x` in `tab.y = curve(x)` a point?** It may still be either edge, since rule 3 outranks the rule for separators. So `y = draw_separator(x, y)` passes at the wrong edge.
-- **Are the elements of `scale_x`, `margin_x` and `offset_x` points?** Their names end with a position word, but aren't positions, so they're compared as values that no name explains.
-- **Should `x = draw(word, x) + gap` have just its call and its step mirrored?** It isn't "just a call", so it's still told to be `x = width - draw(word, x) - gap`, against rule 6.
+- **Which default does a call replace, when several call its function?** The last, unless it's the mirror image of an earlier one. Otherwise two `row.add(…)` calls could never both be mended.
+- **Does a margin that's set by a call have to be undone?** It's taken not to, so `set_margin_right(12)` is enough after `set_margin_left(12)`.
+- **Does an override's `return`, `del` or `import` get a note?** The ticket names only assignments, steps and calls, but it does, by rule 11.
 
 ## Rules that must always hold
 1. Mirroring twice gives back an equivalent of the original.
 2. Sums that differ only in the order of their terms always agree.
 3. A vertical position is never expected to flip.
 4. An item that's marked as fixed is never expected to flip.
-5. No statement is overlooked: each has one counterpart in the other branch, or is reported.
+5. No statement of two branches is overlooked: each has one counterpart in the other, or is reported.
 6. The expression that's shown is the true mirror image, and is right on the line that it's shown for, so writing it in mends the layout.
 7. A file that couldn't be checked never passes as clean, and the code that's checked is never run or changed.
 8. A loop that puts everything at its mirror image isn't reported just because its steps are split or moved.
 9. Splitting or moving steps never hides a mistake.
 10. A correct loop isn't reported for a jump after which nothing reads its cursor, and a jump never hides a mistake.
-11. Each line of a pair is compared, reported, marked or given a note.
+11. Each line of a pair is compared, reported, marked or given a note. In an override, that leaves out helpers, and the headers and jumps of its own blocks.
 12. Output that's lost never passes for a verdict.
+13. Apart from helpers, marks and notes, an override passes just if it leaves each default at its mirror image, whether by a new value, a flip or a swap.
+14. Writing all of the report's expected lines into an override mends the layout.
 
 ## Other rules
 Finding branches:
 - In a folder, hidden names, site-packages and links to folders are passed over.
-- A branch that only one direction has gets a note, and the run still passes.
+- A branch that only one direction has gets a note, and the run still passes, unless it's an override that makes a pair.
 - So does `if rtl and wide`, and an `elif wide` after `if rtl`. But if that `rtl` branch is just an `if wide`, the `elif` is its counterpart.
 - An early `return` or `continue` that skips more than the other branch is reported as having no counterpart.
 - A conditional expression in the header of a loop or an `if` doesn't make a pair, and gets no note.
@@ -38,14 +39,15 @@ Mirroring:
 - The container is the first of the table's widths that the pair uses, or else that its function uses, or else `width`.
 - A name with `y` in it, such as `y_label`, is vertical unless it goes on to say otherwise, as `y_axis_x` and `y_axis_margin_left` do. One that ends with a vertical word always is, even `x_top`.
 - In a vertical value, an arrow still turns, and so does a call that's given something horizontal by name, as in `y = draw(label, x=8)` or `top = Frame(side=LEFT)`. So does a value that's just a string, as in `y_axis_side = "left"`.
-- A y that's worked out from x is written the same in both branches.
+- A y that's worked out from x is written the same in both branches. A bare `x` in it may be either edge of an item, as in `tab.y = curve(x)`.
 - `icon.left` is a coordinate, unless the table says otherwise.
 - `icon.x` is the left edge of something `icon.width` wide. `icon_x` is that only if the function uses `icon_width`, and is otherwise a point.
 - An `x` that's passed to a call moves by the `width` beside it, or by that of an item in the call whose width or x the pair uses.
 - Where no name says what a value is, `x + 5` becomes `x - 5`, `b.left - a.right` becomes `a.left - b.right`, and a plain number stays. A `values:` line in the table names a function's arguments.
 - Other lines that names don't explain are guessed at, with no note. `f(width - icon.right)` is told to be `f(width - icon.left)`, `z = x * zoom` is read as a distance, and `icon.set_x(width - 8)` passes if the pair never mentions the icon's width.
 - A call counts as given a position if any of its values depends on that, as in `x = draw(word, x + 2)`. `x = width - f(x)` has just its call mirrored too. The arithmetic functions are `abs`, `ceil`, `float`, `floor`, `int`, `max`, `min`, `pow`, `round`, `sum`, `trunc` and those of `math`.
-- An element of `col_x` is also set by `col_x.append(8)`, `col_x = [8]`, `[8] * n` or a comprehension. A slice isn't an element, and nor is `col_x["name"]`.
+- A step after such a call turns round, so `x = draw_ltr(word, x) + gap` becomes `x = draw_rtl(word, x) - gap`, and `x = width - f(x) + gap` likewise. Beside another position or another such call, as in `x = x + f(x)`, the call is a distance.
+- An element of `col_x` is also set by `col_x.append(8)`, `col_x = [8]`, `[8] * n` or a comprehension. A slice isn't an element, and nor is `col_x["name"]`. The elements of `scale_x`, `margin_x` and `offset_x` aren't points.
 - A name that no word explains, and that a function's branches both set and read, goes by what it's set to. `icon.right + gap` makes it a point, `width - icon.right` a distance, `dx * 3` an offset, and `icon.x` that item's left edge.
 - Two spellings of a value that no name explains may be mirrored differently, as `x == last` and `x - last == 0` are. Such a pair may be reported when its branches are exchanged, and `stet test --for` can come across one.
 - `x == limit` is mirrored like `x < limit`, unless a branch sets `limit` to something unknown, which may be a copy of `x`.
@@ -79,7 +81,7 @@ Steps:
 - `x = x - gap` is a step too. So is one of an attribute such as `pen.x`, though a call that's given `pen` then spoils the steps that it stands between.
 - A step may move into a `with`, or into the arms of an `if` that both branches have.
 - Steps are spoiled by a jump that skips a step in just one branch, if the variable may be read afterward. So they are by a statement that sets the variable without allowing for them, or changes the amount of a step that just one branch has taken. Steps that are spoiled, or that don't add up, are compared as they're written. Wrong steps in an inner block spoil only the steps that it stands between.
-- That goes for a `continue` and a caught `raise` as for a `break` or a `return`. A later step counts as a read, and so does a closure that may have been made by then. Any statement in a `try` may reach its `except`. What's returned is judged like any other line.
+- That goes for a `continue` and a caught `raise` as for a `break` or a `return`. A later step counts as a read, and so does a closure that may have been made by then. Any statement in a `try` may reach its `except`. What's returned is judged like any other line. A variable at the top of a module counts as read, like a `global`.
 - A jump doesn't excuse the steps of its own block. They have to add up or bring the branches level, unless the block is inside one with split steps and has a line that rightly allows for them.
 - A fixed line that reads `x` is written the same in both branches, whatever steps come before it.
 - If `x` steps by `gap`, and `gap` has steps of its own in that block, only one of the two may have them split.
@@ -88,3 +90,14 @@ Steps:
 - Advice on spoiled steps holds once all of the report is done: each expected line written in, each extra step deleted, and the steps put in the English order.
 - A missing counterpart is shown for the place right after that of the statement before it. If the steps that follow there bring the branches level, it's shown for where they do.
 - If nothing but its order is wrong with a block, a statement that needs no mirroring, such as `f(x)` or a fixed one, is reported as coming in another order. A fixed statement that reads a vertical cursor spoils the steps that it stands between, and so does a `def` that reads any.
+
+Overrides:
+- An override is an `if` that tests just the direction, and has no `elif` and no counterpart. Its defaults are the assignments, steps and calls above it in its block, back to the nearest statement of another kind. They're taken to be right, whichever direction it's for.
+- Overrides for one direction with only defaults between them go together. They make one pair if they replace a default or have a flip.
+- An assignment or step replaces a default that sets the same thing, or its opposite. A call replaces the last default that calls the same function, or its opposite, and needs mirroring. It may leave out named values that need none.
+- A line reads values as they stand there. A wrong value is reported at the line that last sets it, and what's rightly placed by it isn't.
+- A default that isn't replaced, and so isn't left at its mirror image, has no counterpart. A local variable that another line of the pair reads is a helper, and needn't be replaced.
+- Where a distance has a nonzero default on one side and none on the other, the override has to give that first side another value. The advice is 0. A coordinate needs no undoing.
+- A flip sets a horizontal position or offset by subtracting or negating its own old value. It's judged even with no default, and the advice is the right flip. An override with a block in it has no defaults, and its flips are judged at any depth.
+- A line that neither replaces nor flips gets a note. So does one that passes a thing's own value through a lookup, or a call that isn't arithmetic, and its default counts as replaced.
+- `fixed` on a default fixes its item in the whole file. `ignore` on a default, or on what replaces it, skips both, and on an `if` line, the pair.
