@@ -570,6 +570,28 @@ test "a position that's set to a call that it's passed to has just the call mirr
   )
 }
 
+test "a step after such a call turns round" {
+  (code, expected) = each(
+    ("x = draw_ltr(word, x) + gap", "x = draw_rtl(word, x) - gap"),
+    ("x = 2 + draw_ltr(word, x) - pad_left", "x = draw_rtl(word, x) + pad_right - 2"),
+    ("a.x = f(a.x) + gap", "a.x = f(a.x) - gap"),
+    ("a.left = f(a.left) + c.left - b.right", "a.right = c.right + f(a.right) - b.left"),
+    ("x = width - f(x) - gap", "x = gap + width - f(x)"),
+  )
+  expect advice_for(code) == expected
+  expect_round_trip(code)
+}
+
+test "beside another position, or another such call, it's a distance" {
+  (code, expected) = each(
+    ("x = x + f(x)", "x = x - f(x)"),
+    ("x = a.right + f(x) + gap", "x = a.left - f(x) - gap"),
+    ("x = f(x) + g(x)", "x = width - f(x) - g(x)"),
+    ("x = 2 * f(x)", "x = width - 2 * f(x)"),
+  )
+  expect advice_for(code) == expected
+}
+
 test "a call that's arithmetic, or that isn't given the position, is mirrored with it" {
   (code, expected) = each(
     ("x = max(x, 8)", "x = min(width - 8, x)"),

@@ -70,6 +70,10 @@ pub fn mirror(frame: Frame, action: Action) -> Action {
         return :assign(swapped, mirror_operands(frame, value, operand => alike(frame, operand)))
       }
 
+      if slot.role is :point | :box and stepped_onward(frame, target, value) is some(stepped) {
+        return :assign(swapped, stepped)
+      }
+
       if value is :group(_, _) | :product(_, _) | :form(_)
           and frame.holds_points(target)
           and list_of_points(frame, value) is some(list) {
@@ -263,11 +267,15 @@ fn depends_on_vertical(frame: Frame, value: Expr) -> Bool {
 
 // Adds one to each operand that has one of these roles.
 pub fn nudged(frame: Frame, value: Expr, roles: [Role]) -> Expr {
+  nudged_where(value, operand => roles.has(frame.role_of_value(operand)))
+}
+
+fn nudged_where(value: Expr, moves: fn(Expr) -> Bool) -> Expr {
   map_operands(
     value,
     condition => condition,
     operand => {
-      if roles.has(frame.role_of_value(operand)) { plus_one(operand) } else { operand }
+      if moves(operand) { plus_one(operand) } else { operand }
     },
   )
 }

@@ -84,6 +84,18 @@ test "mirroring twice gives back an equivalent of the original" (seed: u64) {
   )
 }
 
+test "so it does whatever is added to a call that returns the next position" (seed: u64) {
+  set_time_limit(120s)
+  var rng = random.new(seed)
+  start = samples.pick(edit rng, ["@ = f(@) + ", "@ = -f(@) + ", "@ = f(@) + g(@) - g(@) - "])
+  code = start.replace("@", samples.pick(edit rng, ["x", "icon.x", "icon.left"]))
+    + samples.expression(edit rng, 2)
+  action = parse_action(code)
+  with_each_reading(code, frame => {
+    expect (code, action_key(mirror(frame, mirror(frame, action)))) == (code, action_key(action))
+  })
+}
+
 test "sums that differ only in order have mirror images that agree" (seed: u64) {
   set_time_limit(120s)
   var rng = random.new(seed)

@@ -123,3 +123,4 @@ assert spoiled.stdout.splitlines()[-1].startswith(f"{LAYOUTS} problems"), spoile
 
 checked([layout() + [passed_onward(name) for name in ("x", "a.x")] for _ in range(LAYOUTS)])
 checked([layout() + through_list() for _ in range(LAYOUTS)])
+checked([layout() + [f"{passed_onward(name)} + {distance()}" for name in ("x", "a.x")] for _ in range(LAYOUTS)])
