@@ -1,2 +1,2 @@
 # Only Python's standard library is needed.
-# files: src/branches.py src/directions.py src/liveness.py src/marks.py src/trees.py
+# files: src/branches.py src/directions.py src/liveness.py src/marks.py src/overrides.py src/trees.py

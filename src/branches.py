@@ -5,7 +5,8 @@ from collections import namedtuple
 import trees
 from directions import LTR, RTL
 from liveness import Jumps
-from stet import Branch, Loop, Mark, Module, Pair, Scope
+from overrides import gather, local_variables
+from stet import Branch, Default, Direction, Layout, Loop, Mark, Module, Override, Pair, Scope
 from trees import FUNCTIONS, LOOPS
 
 # One choice of an if or a match statement, or a whole function. The direction is None for an `else`.
@@ -22,16 +23,22 @@ class Finder:
         self.jumps = Jumps(tests)
         self.paired_nodes = set()
         self.pairs = {}  # By the function or module that they're in.
+        self.layouts = {}  # Likewise.
         self.unpaired_lines = []
 
     def module(self, tree):
         waiting = [Block(tree.body, tree, None)]
         while waiting:
             waiting += self.search(*waiting.pop())
-        scopes = [Scope(pairs, sorted(paths(scope)), loops(scope)) for scope, pairs in self.pairs.items()]
+        scopes = [self.scope(node) for node in self.pairs | self.layouts]
         outside = [node for node in ast.walk(tree) if node not in self.paired_nodes]
         fixed_items = self.marks.fixed_items(outside, tree)
         return Module(scopes, sorted(names(tree)), fixed_items, sorted(self.unpaired_lines))
+
+    def scope(self, node):
+        layouts = sorted(self.layouts.get(node, []), key=lambda layout: layout.overrides[0].line)
+        variables = sorted(local_variables(node)) if layouts else []
+        return Scope(self.pairs.get(node, []), sorted(paths(node)), loops(node), layouts, variables)
 
     def search(self, block, scope, ending):
         """Pairs the branches that start in block, and returns the blocks inside it."""
@@ -48,13 +55,31 @@ class Finder:
 
     def pair_ifs(self, block, scope, ending):
         all_arms = [self.if_arms(node) if isinstance(node, ast.If) else [] for node in block] + [[]]
+        overrides = {}
         for index, node in enumerate(block):
             arms, following = all_arms[index], all_arms[index + 1]
             if len(arms) == len(following) == 1 and arms[0].direction != following[0].direction:
                 arms, all_arms[index + 1] = arms + following, []
             elif len(arms) == 1 and not node.orelse:
                 arms = with_early_exit(arms[0], block[index + 1:], ending)
+                if len(arms) == 1:
+                    overrides[node] = arms[0]
             self.pair(arms, scope)
+        for run in gather(block, overrides) if overrides else []:
+            direction = Direction.rtl if run[0].arm.direction is RTL else Direction.ltr
+            self.layouts.setdefault(scope, []).append(Layout(direction, [self.override(*found, scope) for found in run]))
+
+    def override(self, arm, test, nodes, scope):
+        place = self.place(arm, scope, Mark.fixed if arm.mark is Mark.fixed else None)
+        defaults, tested = [], paths(test)
+        for node in nodes:
+            is_chosen = any(map(self.chooses, ast.walk(node)))
+            # What the `if` tests decides the direction, and so isn't mirrored.
+            decides = any(path(target) in tested for target in getattr(node, "targets", [getattr(node, "target", None)]))
+            written = self.chosen(node, not arm.direction) if is_chosen else node
+            statements = trees.block([written], place._replace(mark=Mark.fixed) if decides else place)
+            defaults += [Default(statement, is_chosen) for statement in statements]
+        return Override(arm.line, arm.mark is Mark.ignore, defaults, trees.block(arm.nodes, place))
 
     def pair_conditionals(self, block, scope):
         """Makes one pair of the statements that have `a if rtl else b` in them, since one may mirror another."""
@@ -134,8 +159,11 @@ class Finder:
                 branches = [self.branch(arm, scope, both[0].mark or both[1].mark) for arm in both]
                 self.pairs.setdefault(scope, []).append(Pair(*branches))
 
+    def place(self, arm, scope, mark):
+        return trees.Place(getattr(scope, "name", ""), arm.function or scope, self.jumps, self.marks, mark)
+
     def branch(self, arm, scope, mark):
-        place = trees.Place(getattr(scope, "name", ""), arm.function or scope, self.jumps, self.marks, mark)
+        place = self.place(arm, scope, mark)
         defaults = trees.defaults(arm.function, mark) if arm.function else []
         return Branch(arm.line, trees.block(arm.nodes, place), defaults)
 

@@ -29,6 +29,9 @@ def read(source, directions):
     for pair in (pair for scope in module.scopes for pair in scope.pairs):
         if depth(pair) > MAX_DEPTH:
             raise Unreadable(min(pair.ltr.line, pair.rtl.line), TOO_DEEP)
+    for override in (each for scope in module.scopes for layout in scope.layouts for each in layout.overrides):
+        if depth(override) >= MAX_DEPTH:
+            raise Unreadable(override.line, TOO_DEEP)
     return module
 
 

@@ -11,18 +11,43 @@ pub data Directions { ltr: List<Text>, rtl: List<Text> }
 pub data Branch { line: Int, statements: List<Statement>, defaults: List<Statement> = [] }
 pub data Pair { ltr: Branch, rtl: Branch }
 
+// If it has `a if rtl else b` in it, the choice is made for the defaults' direction.
+pub data Default { statement: Statement, is_chosen: Bool }
+
+// An `if` that tests just the direction and has no counterpart, with the defaults right above it.
+pub data Override {
+  line: Int,
+  is_ignored: Bool,
+  defaults: List<Default>,
+  statements: List<Statement>,
+}
+
+// The overrides that go together, and the direction that they're for.
+pub data Layout { direction: Direction, overrides: List<Override> }
+
+// Lists the defaults and the overrides' statements, in order.
+pub fn Layout.statements(self) -> List<Statement> {
+  @overrides.flat_map(each => each.defaults.map(default => default.statement) + each.statements)
+}
+
 // The variables are those that it sets, in its header or its body.
 pub data Loop { first_line: Int, last_line: Int, variables: List<Text> }
 
 // The pairs in one function, every dotted name that it uses, such as self.width, and its loops,
 // outermost first.
-pub data Scope { pairs: List<Pair>, paths: List<Text>, loops: List<Loop> }
+pub data Scope {
+  pairs: List<Pair>,
+  paths: List<Text>,
+  loops: List<Loop>,
+  layouts: List<Layout>,  // In the order of their lines.
+  locals: List<Text>,     // Only listed if it has a layout.
+}
 
 pub data Module {
   scopes: List<Scope>,
   names: List<Text>,              // Every name in the file.
   fixed_items: List<List<Text>>,  // The paths of those that a comment outside the branches marks.
-  unpaired_lines: List<Int>,      // Where only one direction has a branch.
+  unpaired_lines: List<Int>,      // Where only one direction has a branch, even an override.
 }
 
 pub data Unreadable { line: Int?, message: Text }

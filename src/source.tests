@@ -57,7 +57,7 @@ test "branches are found in any block" {
 
 test "a branch that has no other is listed apart" {
   found = read_module("def f():\n  if rtl: r()\n  both()\n  if ltr: return\n  r()")
-  expect found.scopes.is_empty() and found.unpaired_lines == [2, 4]
+  expect found.scopes.all(scope => scope.pairs.is_empty()) and found.unpaired_lines == [2, 4]
 }
 
 test "source is decoded as Python would" {
@@ -141,4 +141,51 @@ test "each function is paired with just the one whose name differs only by its d
   if first == second { return }
   code = "def {first}(): a()\ndef {second}(): b()\n"
   expect pairs(code.replace("$", "ltr") + code.replace("$", "rtl")) == ["a() | a()", "b() | b()"]
+}
+
+// Writes each layout as its direction, and then each override as "defaults > statements".
+fn layouts(code: Str) -> List<Text> {
+  read_module(code).scopes.flat_map(scope => scope.layouts).map(layout => {
+    overrides = layout.overrides.map(override => {
+      "{outline(override.defaults.map(default => default.statement))} > {outline(override.statements)}"
+    })
+
+    "{layout.direction}: {overrides.join(" | ")}"
+  })
+}
+
+test "an override's defaults go back to the nearest statement of another kind" {
+  other = each("for i in r: f()", "if wide: f()", "import os", "assert a", "if rtl: r()\nelse: l()")
+  expect layouts("z = 0\n{other}\na = 1\nb: int = 2\nb *= 3\nf()\nif rtl: r()\nc = 4")
+    == ["rtl: a = 1; b = 2; b *= 3; f() > r()"]
+}
+
+test "overrides go together if they're for one direction, with only defaults between them" {
+  start = "a()\nif rtl: r()\nb()\n"
+  expect layouts(start + "if rtl: s()\nif rtl: t()") == ["rtl: a() > r() | b() > s() |  > t()"]
+  expect layouts(start + "if ltr: s()") == ["rtl: a() > r()", "ltr: b() > s()"]
+  expect layouts(start + "del c\nif rtl: s()") == ["rtl: a() > r()", "rtl:  > s()"]
+}
+
+test "an override with a block in it has no defaults" {
+  expect layouts("if rtl: r()\nb()\nif rtl:\n  with c: s()")
+    == ["rtl:  > r()", "rtl:  > with c: [s()]"]
+}
+
+test "an if that has a counterpart, or that tests something else too, isn't an override" {
+  code = each(
+    "if rtl: r()\nif ltr: l()",
+    "if rtl:\n  r()\n  return\nl()",
+    "if rtl and wide: r()",
+    "if rtl: r()\nelif wide: w()",
+    "if wide: w()\nelif rtl: r()",
+  )
+  expect layouts("a()\n{code}") == []
+}
+
+expect layouts("a = 1 if rtl else 2\nif rtl: r()") == ["rtl: a = 2 > r()"]
+
+test "a variable that outlives its function isn't local" {
+  expect read_module("def f():\n  global b\n  a = b = 1\n  if rtl: r()").scopes[0].locals == ["a"]
+  expect read_module("a = 1\nif rtl: r()").scopes[0].locals == []
 }

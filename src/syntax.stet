@@ -309,6 +309,8 @@ pub data Statement {
   body: List<Statement>,
   // After a jump, nothing reads these stepped variables before they're set afresh.
   unread_after: List<Text> = [],
+  // Whether it's made at once with the one before it, as in `a, b = b, a`.
+  is_joined: Bool = false,
   // cursors.stet fills these in when it takes a cursor's steps out of the block.
   pair: Text? = none,  // Its counterpart has the same, and no other statement beside them does.
   drifts: List<Drift> = [],

@@ -38,8 +38,8 @@ def block(nodes, place):
         line = getattr(node, "pattern", node).lineno
         unread = place.jumps.unread_after(node, place.scope)
         statements += [
-            Statement(line, action, inside.mark, flow(node, place), also_set(node), body(node, inside), unread)
-            for action in actions(node, place.function)
+            Statement(line, action, inside.mark, flow(node, place), also_set(node), body(node, inside), unread, at > 0)
+            for at, action in enumerate(actions(node, place.function))
         ]
     return statements
 
