@@ -44,3 +44,8 @@ pub fn frame_of(code: Str) -> Frame {
   naming = Naming { ..Naming(Frozen.of(built_in)), fixed: Set.of(["logo"]) }
   Frame.of(scope.pairs[0], naming, surroundings_of(scope, naming))
 }
+
+// The defaults start on line 2.
+pub fn overridden(defaults: Str, override: Str) -> Text {
+  "def place():\n{indented(defaults)}\n    if is_rtl:\n{indented(indented(override))}\n"
+}

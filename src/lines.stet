@@ -1,0 +1,171 @@
+// Lists a layout's lines in the order that they run, each with what it sets and how.
+import ./algebra { key }
+import ./drift { replaced }
+import ./fingerprint { fingerprint }
+import ./mirror { is_arithmetic_function }
+import ./source { Layout }
+import ./syntax { Action, Expr, Form, Hole, Statement }
+
+// What a line does with the old value of the thing that it sets.
+pub type OldValue =
+  | dropped
+  | built_on
+  | negated
+  | passed_on  // Through a lookup, or a call that isn't arithmetic.
+
+pub data Line {
+  statement: Statement,
+  action: Action,  // The statement's, but with `a *= b` and its like written out.
+  thing: Text?,    // The key of what it sets.
+  old_value: OldValue = :dropped,
+  is_default: Bool = false,
+  is_chosen: Bool = false,
+  if_line: Int = 0,
+}
+
+pub fn lines_of(layout: Layout) -> List<Line> {
+  var lines = List<Line>()
+  for override in layout.overrides {
+    for default in override.defaults {
+      line = Line.of(default.statement)
+      lines.push(Line {
+        ..line,
+        is_default: true,
+        is_chosen: default.is_chosen,
+        if_line: override.line,
+      })
+    }
+
+    lines.append(override.statements.map(each => Line { ..Line.of(each), if_line: override.line }))
+  }
+
+  with_old_values(unpacked(lines))
+}
+
+// The same for a block inside an override.
+pub fn inner_lines(block: [Statement]) -> List<Line> {
+  with_old_values(unpacked(block.map(statement => Line.of(statement))))
+}
+
+fn Line.of(statement: Statement) -> Line {
+  action = written_out(statement.action) else statement.action
+  Line { statement, action, thing: action.target().map(key) }
+}
+
+// What an action leaves in its target, or else its one expression.
+pub fn new_value(action: Action) -> Expr {
+  match action {
+    :step(target, amount) => :sum([target, amount])
+    :assign(_, value) | :give(_, value) | :other(value) => value
+  }
+}
+
+fn written_out(action: Action) -> Action? {
+  :other(:form(Form { holes: [left, right], .. })) = action else return none
+  if not left.before.is_empty() { return none }
+  operator = try right.before.strip_suffix("= ")
+  holes: List<Hole> = [left, Hole { ..right, before: "{operator} " }]
+  Action.assign(left.value, match operator {
+    " *" => :product(left.value, right.value)
+    " /" => :quotient(left.value, right.value)
+    else => :form(Form {
+      holes: holes.map(hole => Hole { ..hole, precedence: :atom }),
+      end: "",
+      precedence: :bits,
+      is_unordered: operator == " |",
+    })
+  })
+}
+
+// `x, y = corner` sets one thing, unless another line sets x by itself. Then it's `x = corner[0]`
+// and `y = corner[1]`.
+fn unpacked(take lines: List<Line>) -> List<Line> {
+  things = Set.of(lines.filter_map(line => line.thing))
+  lines.flat_map(line => {
+    :assign(:group(_, targets), value) = line.action else return [copy line]
+    if not targets.all(target => target.is_plain())
+        or not targets.any(target => things.has(key(target.value))) {
+      return [copy line]
+    }
+
+    List.filled_by(targets.size, at => Line {
+      ..line,
+      statement: Statement { ..line.statement, is_joined: line.statement.is_joined or at > 0 },
+      action: :assign(targets[at].value, element(value, at)),
+      thing: key(targets[at].value),
+    })
+  })
+}
+
+fn element(list: Expr, index: Int) -> Expr {
+  holes: List<Hole> = [
+    Hole { before: "", value: list, precedence: :atom },
+    Hole { before: "[", value: :number("{index}"), precedence: :loose },
+  ]
+  :form(Form { holes, end: "]", precedence: :atom, is_unordered: false })
+}
+
+// The old value may come through a variable of the override's own, as in `old = x; x = -old`.
+fn with_old_values(take lines: List<Line>) -> List<Line> {
+  defaults = Set.of(lines.filter_map(line => if line.is_default { line.thing } else { none }))
+  var saved = Map<Expr, Expr>()
+  for edit line in lines {
+    target = line.action.target() else continue
+    value = new_value(line.action)
+    line.old_value = old_value_in(with_saved(value, target, saved), target)
+    if target is :variable(name) and not defaults.has(name) and not value.contains(target) {
+      saved[target] = value
+    }
+  }
+
+  lines
+}
+
+fn with_saved(value: Expr, target: Expr, saved: Map<Expr, Expr>) -> Expr {
+  if value == target { return copy value }
+  saved.get(value) else value.map_parts(part => with_saved(part, target, saved))
+}
+
+fn old_value_in(value: Expr, target: Expr) -> OldValue {
+  found = uses(value, target, :built_on)
+  if found.is_empty() { return :dropped }
+  if found.has(:passed_on) { return :passed_on }
+  if not found.has(:built_on) { return :negated }
+
+  // It's both added and subtracted in `x += width - 2 * x`, and in `x += (goal - x) / 2`.
+  after_one_more = Expr.sum([replaced(value, target, :sum([target, :number("1")])), :number("1")])
+  if fingerprint(after_one_more, []) == fingerprint(value, []) { :negated } else { :built_on }
+}
+
+// Lists how a value uses a path, if the value as a whole is used in this `way`.
+fn uses(value: Expr, path: Expr, way: OldValue) -> List<OldValue> {
+  if value == path { return [way] }
+  match value {
+    :negative(inner) => uses(inner, path, way.times(-1))
+    :product(left, right) | :quotient(left, right) =>
+      uses(left, path, way.times(sign(right))) + uses(right, path, way.times(sign(left)))
+    _ if value.conditional() is some((first, _, second)) =>
+      uses(first, path, way) + uses(second, path, way)
+    else => {
+      is_opaque = match value {
+        :call(callee, _) => not is_arithmetic_function(callee)
+        :form(form) => form.end.ends_with("]")
+        else => value.owner() is not none
+      }
+
+      value.parts().flat_map(part => uses(part, path, if is_opaque { :passed_on } else { way }))
+    }
+  }
+}
+
+fn sign(factor: Expr) -> Int {
+  if factor is :negative(_) { -1 } else { 1 }
+}
+
+fn OldValue.times(self, sign: Int) -> OldValue {
+  match self {
+    :built_on if sign < 0 => :negated
+    :negated if sign < 0 => :built_on
+    else => self
+  }
+}
