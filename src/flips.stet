@@ -1,0 +1,53 @@
+// Works out where a position or an offset has to go, from where it is now.
+import ./frame { Frame }
+import ./mirror { mirror }
+import ./syntax { Expr, difference }
+
+// What the other layout sets in place of a path.
+pub fn opposite(frame: Frame, path: Expr) -> Expr {
+  mirror(frame, :assign(path, :variable("None"))).parts()[0]
+}
+
+// What the opposite of a position or an offset should be, if the one at `path` has this value.
+pub fn turned(frame: Frame, path: Expr, value: Expr) -> Expr? {
+  if frame.naming.is_fixed(path) { return none }
+  match frame.role_of_target(path) {
+    :offset => Expr.negative(value)
+    :box if frame.width_at(opposite(frame, path)) is some(width) =>
+      Expr.sum([frame.container, :negative(width), :negative(value)])
+    :box | :point => difference(frame.container, value)
+    :vertical | :distance | :unknown => none
+  }
+}
+
+// The value that flips a path. One side can only be flipped if it's known how far off the other is.
+pub fn right_flip(frame: Frame, path: Expr) -> Expr? {
+  image = try turned(frame, path, path)
+  named = frame.kinds(path.last_name() else "").filter(kind => kind != :filler)
+  if named.last() != some(some(:edge)) { return image }
+  Expr.sum([image, try distance_between(frame, opposite(frame, path), path)])
+}
+
+// How many halves of an item's width a coordinate is from its left edge.
+table halves(name: Str) -> Int? {
+  "x" or "left"                   => 0
+  "cx" or "centerx" or "center_x" => 1
+  "right"                         => 2
+  else                            => none
+}
+
+// If this is one of an item's coordinates, as icon.x and icon.right are, returns the item.
+pub fn placed_item(frame: Frame, path: Expr) -> Expr? {
+  (:attribute(item, name) | :entry(item, name)) = path else return none
+  _ = try halves(name)
+  if frame.role_of_target(path) is :point | :box { item } else { none }
+}
+
+// How far it is from one of an item's coordinates to another.
+pub fn distance_between(frame: Frame, from: Expr, to: Expr) -> Expr? {
+  if (try placed_item(frame, from)) != (try placed_item(frame, to)) { return none }
+  width = try frame.width_at(from.with_last_name("x"))
+  count = (try halves(try to.last_name())) - (try halves(try from.last_name()))
+  size = Expr.quotient(:product(:number("{count.abs()}"), width), :number("2"))
+  if count < 0 { Expr.negative(size) } else { size }
+}
