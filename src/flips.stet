@@ -1,7 +1,17 @@
 // Works out where a position or an offset has to go, from where it is now.
 import ./frame { Frame }
+import ./lines { Line }
 import ./mirror { mirror }
 import ./syntax { Expr, difference }
+
+// Whether an override's line sets a position or an offset by subtracting or negating its old value.
+pub fn is_flip(frame: Frame, line: Line) -> Bool {
+  not line.is_default
+    and line.old_value == :negated
+    and line.statement.mark != :fixed
+    and line.action.target() is some(target)
+    and right_flip(frame, target) is not none
+}
 
 // What the other layout sets in place of a path.
 pub fn opposite(frame: Frame, path: Expr) -> Expr {
@@ -23,9 +33,13 @@ pub fn turned(frame: Frame, path: Expr, value: Expr) -> Expr? {
 // The value that flips a path. One side can only be flipped if it's known how far off the other is.
 pub fn right_flip(frame: Frame, path: Expr) -> Expr? {
   image = try turned(frame, path, path)
-  named = frame.kinds(path.last_name() else "").filter(kind => kind != :filler)
-  if named.last() != some(some(:edge)) { return image }
+  if not is_edge(frame, path.last_name() else "") { return image }
   Expr.sum([image, try distance_between(frame, opposite(frame, path), path)])
+}
+
+// Whether a name is that of a side, as left and right_edge are.
+pub fn is_edge(frame: Frame, name: Str) -> Bool {
+  frame.kinds(name).last_where(kind => kind != :filler) == some(some(:edge))
 }
 
 // How many halves of an item's width a coordinate is from its left edge.

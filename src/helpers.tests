@@ -2,6 +2,7 @@ import ./frame { Frame }
 import ./holders { surroundings_of }
 import ./naming { Naming }
 import ./printing { print_action }
+import ./script { Script, prepare }
 import ./source { Module, Source }
 import ./syntax { Action, Expr, Statement }
 import ./vocabulary { Vocabulary }
@@ -48,4 +49,11 @@ pub fn frame_of(code: Str) -> Frame {
 // The defaults start on line 2.
 pub fn overridden(defaults: Str, override: Str) -> Text {
   "def place():\n{indented(defaults)}\n    if is_rtl:\n{indented(indented(override))}\n"
+}
+
+// Here too, logo is fixed.
+pub fn script_of(defaults: Str, override: Str) -> (Frame, Script) {
+  scope = read_module(overridden(defaults, override)).scopes[0]
+  naming = Naming { ..Naming(Frozen.of(built_in)), fixed: Set.of(["logo"]) }
+  prepare(scope.layouts[0], naming, surroundings_of(scope, naming), Set.of(scope.locals))
 }

@@ -8,14 +8,19 @@ import ./mirror { is_operand, map_operands, nudged, operand_roles }
 import ./naming { Naming }
 import ./printing { print }
 import ./source { Scope }
-import ./syntax { Expr, all_actions, difference }
+import ./syntax { Action, Expr, all_actions, difference }
 
 // A function's surroundings, with its holders filled in for each reading.
 pub fn surroundings_of(scope: Scope, naming: Naming) -> Frozen<Surroundings> {
   surroundings = Frozen.of(Surroundings.of(scope, naming))
   pair = scope.pairs.first() else return surroundings
-  var frame = Frame.of(pair, copy naming, surroundings)
-  candidates = unexplained(frame, scope)
+  actions = scope.pairs.flat_map(each => all_actions(each.ltr.statements + each.rtl.statements))
+  with_holders(Frame.of(pair, copy naming, surroundings), actions)
+}
+
+// A frame's surroundings, with the holders among these actions.
+pub fn with_holders(take frame: Frame, actions: [Action]) -> Frozen<Surroundings> {
+  candidates = unexplained(frame, actions)
   for reading in frame.readings().filter(reading => reading.x_width is none) {
     frame.reading = reading
     for name, values in candidates {
@@ -30,8 +35,7 @@ pub fn surroundings_of(scope: Scope, naming: Naming) -> Frozen<Surroundings> {
 
 // Lists the names that the branches both set and read, and that no word explains, with their
 // values.
-fn unexplained(frame: Frame, scope: Scope) -> Map<Text, List<Expr>> {
-  actions = scope.pairs.flat_map(pair => all_actions(pair.ltr.statements + pair.rtl.statements))
+fn unexplained(frame: Frame, actions: [Action]) -> Map<Text, List<Expr>> {
   var values = Map<Text, List<Expr>>(), inputs = Set<Expr>()
   for action in actions {
     if action is :assign(target, value) and frame.role_of_target(target) == :unknown {

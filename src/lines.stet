@@ -47,6 +47,17 @@ pub fn inner_lines(block: [Statement]) -> List<Line> {
   with_old_values(unpacked(block.map(statement => Line.of(statement))))
 }
 
+// Lists the places of the lines, with those that are made at once together.
+pub fn at_once(lines: [Line]) -> List<List<Size>> {
+  var groups = List<List<Size>>()
+  for at, line in lines {
+    if not line.statement.is_joined { groups.push([]) }
+    groups[groups.size - 1].push(at)
+  }
+
+  groups
+}
+
 fn Line.of(statement: Statement) -> Line {
   action = written_out(statement.action) else statement.action
   Line { statement, action, thing: action.target().map(key) }

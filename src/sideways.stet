@@ -84,3 +84,25 @@ fn is_horizontal(frame: Frame, context: Str, name: Str, value: Expr) -> Bool {
     else => false
   }
 }
+
+// Whether a value that's stored in a place with this role is left as a vertical one is.
+pub fn is_vertical_value(frame: Frame, role: Role, value: Expr) -> Bool {
+  role == :vertical
+    or (role == :unknown
+      and operand_roles(frame, value).has(:vertical)
+      and depends_on_vertical(frame, value))
+}
+
+// The same for each of the values that are passed to a function, or held by a group, called
+// `context`.
+pub fn are_vertical(frame: Frame, context: Str, values: [Argument]) -> List<Bool> {
+  names: List<Text> = if is_setter(context, values) {
+    [context]
+  } else {
+    value_names(frame, context, values)
+  }
+
+  List.filled_by(values.size, at => {
+    is_vertical_value(frame, frame.role_of_name(context, names[at]), values[at].value)
+  })
+}

@@ -25,7 +25,7 @@ pub data Stored { path: Expr, value: Expr, previous: Expr, wording: Expr? }
 
 // What the symbols stand for. All the runs of a layout share one, so their values can be compared.
 pub type Values {
-  frame: read Frame,
+  pub readonly frame: Frame,
   stored: List<Stored> = [],
   fingerprints: List<Fingerprint> = [],
   overridden: Set<Text> = Set(),  // The things that both a default and an override set.

@@ -1,0 +1,188 @@
+// Works out the value that an override should leave for each default, by running the branch that
+// would mirror the defaults line for line.
+import ./algebra { key }
+import ./flips { is_flip, opposite, turned }
+import ./frame { Frame, is_width }
+import ./lines { Line, at_once, new_value }
+import ./mirror { are_still, are_vertical, is_sideways, is_vertical_value, mirror }
+import ./script { Script }
+import ./syntax { Action, Argument, Expr }
+import ./values { State, Values }
+
+pub data Goal {
+  mirrored: Action,  // The default's mirror image, as that branch would write it.
+  wanted: Expr,      // The value that it stores, or its call.
+  needs_mirroring: Bool,
+}
+
+// Both go by the place of a line.
+pub data Goals {
+  of_default: Map<Int, Goal> = Map(),
+  // What the line, or its mirror image, is taken to leave in its target.
+  held: Map<Int, Expr> = Map(),
+}
+
+// The defaults and their mirror images, run side by side.
+data Runs {
+  frame: read Frame,
+  original: State = State {},
+  // An item is mirrored by the width that it ends up with, so this has those from the start.
+  mirrored: State,
+  widths: State = State {},  // The mirrored widths, as they've been set so far.
+  set_widths: Set<Text>,
+}
+
+pub fn goals_of(frame: Frame, script: Script, edit values: Values) -> Goals {
+  set_widths = Set.of(script.lines.filter_map(line => {
+    target = try line.action.target()
+    if line.is_default and (is_width(target) or target == frame.container) {
+      line.thing
+    } else {
+      none
+    }
+  }))
+
+  var first = Runs { frame, mirrored: State {}, set_widths }
+  goals = first.run(script, edit values)
+  if set_widths.is_empty() { return goals }
+  var second = Runs { frame, mirrored: first.widths, set_widths }
+  second.run(script, edit values)
+}
+
+fn Runs.run(edit self, script: Script, edit values: Values) -> Goals {
+  lines = script.lines
+
+  // Whoever flips a value takes it to be unmirrored, whatever it was worked out from.
+  trusts_flips = not @frame.reading.inputs_move and script.mirrored_inputs.is_empty()
+  flipped = Set.of(lines.filter_map(line => if trusts_flips and is_flip(@frame, line) {
+    line.thing
+  } else {
+    none
+  }))
+
+  for path in unmirrored_inputs(@frame, script, flipped) {
+    image = turned(@frame, path, values.record(State {}, path, path)) else continue
+    values.set(edit @mirrored, opposite(@frame, path), values.of(@mirrored, image))
+  }
+
+  var goals = Goals {}
+  for group in at_once(lines) {
+    if not lines[group[0]].is_default {
+      for at in group {
+        goals.held[at] = values.of(@mirrored, lines[at].action.target() else continue)
+      }
+
+      continue
+    }
+
+    originals = group.map(at => values.of(@original, new_value(lines[at].action)))
+    for index, at in group {
+      is_flipped = lines[at].thing is some(thing) and flipped.has(thing)
+      goals.of_default[at] = @goal(lines[at], originals[index], is_flipped, edit values)
+    }
+
+    for index, at in group {
+      goals.held[at] =
+        @store(lines[at], originals[index], goals.of_default[at], edit values) else continue
+    }
+  }
+
+  goals
+}
+
+// Lists the things that a layout sets, and that start out the same in both directions.
+fn unmirrored_inputs(frame: Frame, script: Script, flipped: Set<Text>) -> List<Expr> {
+  defaults =
+    Set.of(script.lines.filter_map(line => if line.is_default { line.thing } else { none }))
+  script.lines.filter_map(line => {
+    thing = try line.thing
+    is_unmirrored = flipped.has(thing)
+      or (script.helpers.has(thing) and not script.mirrored_inputs.has(thing))
+      or (not defaults.has(thing) and is_flip(frame, line))
+    if is_unmirrored { line.action.target() } else { none }
+  })
+}
+
+fn Runs.goal(self, line: Line, original: Expr, is_flipped: Bool, edit values: Values) -> Goal {
+  target = line.action.target()
+  if line.statement.mark == :fixed or (target is some(path) and @frame.naming.is_fixed(path)) {
+    return Goal { mirrored: line.action, wanted: original, needs_mirroring: false }
+  }
+
+  mirrored = mirror(@frame, line.action)
+  var code = new_value(mirrored)
+  if is_flipped and target is some(path) {
+    code =
+      turned(@frame, path, values.record(@original, path, original)) else panic("it has a flip")
+  } else if not @set_widths.is_empty() {
+    code = new_value(mirror(@frame, match line.action {
+      :step(path, amount) if not @set_widths.has(key(path)) =>
+        :step(path, @with_widths_so_far(amount, edit values))
+      :assign(path, _) | :step(path, _) =>
+        :assign(path, @with_widths_so_far(new_value(line.action), edit values))
+      else => line.action.map_parts(call => @with_widths_so_far(call, edit values))
+    }))
+  }
+
+  role = target.map(path => @frame.role_of_target(path)) else :unknown
+  wanted = if is_vertical_value(@frame, role, code) or are_still(@frame, line.action.targets()) {
+    @vertical_value(values, code)
+  } else {
+    @value(values, code, target?.last_name() else "")
+  }
+
+  needs_mirroring = mirrored.target() != target or not values.are_equal(wanted, original)
+  Goal { mirrored, wanted, needs_mirroring }
+}
+
+// Puts a symbol in place of each width that a default reads, to tell it from those that mirroring
+// adds.
+fn Runs.with_widths_so_far(self, code: Expr, edit values: Values) -> Expr {
+  if code.last_name() is none or not @set_widths.has(key(code)) {
+    return code.map_parts(part => @with_widths_so_far(part, edit values))
+  }
+
+  width = opposite(@frame, code)
+  values.record(@widths, width, values.of(@widths, width))
+}
+
+fn Runs.store(edit self, line: Line, original: Expr, goal: Goal, edit values: Values) -> Expr? {
+  (target, other) = (try line.action.target(), try goal.mirrored.target())
+  values.set(edit @original, target, original)
+
+  // What `y = draw(x=8)` returns is the same, once the call is mirrored.
+  held = if are_still(@frame, line.action.targets()) { original } else { goal.wanted }
+  edit state = if @set_widths.has(key(target)) { @widths } else { @mirrored }
+  values.set(edit state, other, held)
+  held
+}
+
+// The value of mirrored code. Its fixed and vertical parts read what the defaults themselves do.
+fn Runs.value(self, values: Values, code: Expr, context: Str = "") -> Expr {
+  if @frame.naming.is_fixed(code) { return values.of(@original, code) }
+  match code {
+    :call(callee, arguments) =>
+      :call(@value(values, callee), @arguments(values, callee.last_name() else "", arguments))
+    :group(brackets, items) => :group(brackets, @arguments(values, context, items))
+    else => values.read(@mirrored, code, part => @value(values, part))
+  }
+}
+
+fn Runs.arguments(self, values: Values, context: Str, arguments: [Argument]) -> List<Argument> {
+  vertical = are_vertical(@frame, context, arguments)
+  List.filled_by(arguments.size, at => {
+    (label, code) = (arguments[at].label, arguments[at].value)
+    value = if vertical[at] {
+      @vertical_value(values, code)
+    } else {
+      @value(values, code, label else "")
+    }
+
+    Argument { label, value }
+  })
+}
+
+fn Runs.vertical_value(self, values: Values, code: Expr) -> Expr {
+  if is_sideways(@frame, code) { return @value(values, code) }
+  values.read(@original, code, part => @vertical_value(values, part))
+}

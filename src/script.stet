@@ -1,0 +1,100 @@
+// Works out what's known of a layout before it runs, whichever way its names are read.
+import ./algebra { key }
+import ./flips { is_edge, is_flip, opposite }
+import ./frame { Frame, Surroundings, folded }
+import ./holders { with_holders }
+import ./lines { Line, inner_lines, lines_of, new_value }
+import ./naming { Naming }
+import ./source { Branch, Direction, Layout, Pair }
+import ./syntax { Statement, all_actions }
+
+pub data Script {
+  direction: Direction,  // That of the overrides.
+  lines: List<Line>,
+  helpers: Set<Text>,  // Just those that aren't replaced.
+  // The positions and offsets that the defaults take from the function's other branches.
+  mirrored_inputs: Set<Text>,
+}
+
+pub fn prepare(
+  layout: Layout,
+  naming: Naming,
+  surroundings: Frozen<Surroundings>,
+  locals: Set<Text>,
+) -> (Frame, Script) {
+  lines = lines_of(layout)
+  statements = lines.map(line => Statement { ..line.statement, action: line.action })
+  pair = Pair { ltr: Branch { line: 0, statements }, rtl: Branch { line: 0, statements: [] } }
+  var frame = Frame.of(pair, copy naming, copy surroundings)
+  inputs = mirrored_inputs(frame, lines)
+  var known = copy surroundings, kept = copy naming
+  for line in with_inner(lines) {
+    target = line.action.target() else continue
+    if not line.is_default and not is_flip(frame, line) { continue }
+    known.edit_value(paths => { _ = paths.assigned.add(folded(naming, target)) })
+
+    // A left_icon that's flipped goes to the other side, and doesn't trade places with right_icon.
+    if not line.is_default {
+      target.walk(part => if part.last_name() is some(name) and not is_edge(frame, name) {
+        _ = kept.kept.add(name)
+      })
+    }
+  }
+
+  frame = Frame.of(pair, kept, known)
+  frame.surroundings = with_holders(copy frame, all_actions(statements))
+  script = Script {
+    direction: layout.direction,
+    helpers: helpers(frame, lines, locals),
+    lines,
+    mirrored_inputs: inputs,
+  }
+
+  (frame, script)
+}
+
+pub fn with_inner(lines: [Line]) -> List<Line> {
+  lines.flat_map(line => [line] + with_inner(inner_lines(line.statement.body)))
+}
+
+fn mirrored_inputs(frame: Frame, lines: [Line]) -> Set<Text> {
+  var found = Set<Text>(), set_so_far = Set<Text>()
+  for line in lines {
+    if not line.is_default { continue }
+    new_value(line.action).walk(part => {
+      if frame.role_of_target(part) is :offset | :point | :box
+          and frame.is_assigned(part)
+          and not set_so_far.has(key(part)) {
+        _ = found.add(key(part))
+      }
+    })
+
+    if line.thing is some(thing) { _ = set_so_far.add(thing) }
+  }
+
+  found
+}
+
+// Lists the local variables that another line reads. A variable's own steps don't count.
+fn helpers(frame: Frame, lines: [Line], locals: Set<Text>) -> Set<Text> {
+  var inputs = Set<Text>(), replaced = Set<Text>()
+  for line in with_inner(lines) {
+    targets = line.action.targets()
+    for part in line.action.parts() {
+      part.walk(inner => if inner is :variable(name) and not targets.has(inner) {
+        _ = inputs.add(name)
+      })
+    }
+
+    if not line.is_default and line.action.target() is some(target) {
+      replaced.extend([key(target), key(opposite(frame, target))])
+    }
+  }
+
+  Set.of(lines.filter_map(line => {
+    thing = try line.thing
+    names = line.action.targets().map(key)
+    is_helper = names.all(name => locals.has(name)) and names.any(name => inputs.has(name))
+    if is_helper and not replaced.has(thing) { some(thing) } else { none }
+  }))
+}
