@@ -59,6 +59,10 @@ pub fn oversized_line(module: Module, vocabulary: Frozen<Vocabulary>) -> Int? {
   lines.min()
 }
 
+pub fn is_oversized(frame: Frame, code: Expr) -> Bool {
+  Gauge { frame, assigned: Set() }.is_oversized(code)
+}
+
 fn Gauge.oversized_lines(self, block: [Statement]) -> List<Int> {
   block.flat_map(statement => {
     is_oversized = statement.action.parts().any(part => @is_oversized(part))

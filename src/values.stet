@@ -134,6 +134,10 @@ pub fn Values.are_equal(self, left: Expr, right: Expr) -> Bool {
   @fingerprint(left) == @fingerprint(right)
 }
 
+pub fn Values.comes_to(self, state: State, code: Expr, value: Expr) -> Bool {
+  @are_equal(@of(state, code), value)
+}
+
 // Whether `actual` is the value that's wanted, or that value in Hebrew.
 pub fn Values.agree(self, wanted: Expr, actual: Expr) -> Bool {
   @are_equal(wanted, actual)

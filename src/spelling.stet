@@ -1,0 +1,82 @@
+// Writes a value as code that's right on the line that it's shown for.
+import ./algebra { key }
+import ./bulk { is_oversized }
+import ./drift { replaced }
+import ./flips { opposite, turned }
+import ./syntax { Expr, difference }
+import ./values { State, Values }
+
+// How many earlier lines may be written out in one expression. Each could double its size.
+const max_lines = 32
+
+data Speller { values: read Values, state: read State, may_flip: Bool, lines_left: Int = max_lines }
+
+// Returns none if something that the value needs has been overwritten.
+pub fn spelled(values: Values, state: State, value: Expr, may_flip: Bool) -> Expr? {
+  // The code is worked out again, so it's never shown unless it has the value.
+  claim if result is some(code) { values.comes_to(state, code, value) }
+
+  var speller = Speller { values, state, may_flip }
+  code = speller.spell(value)
+  if values.comes_to(state, code, value) and not is_oversized(values.frame, code) {
+    code
+  } else {
+    none
+  }
+}
+
+fn Speller.spell(edit self, value: Expr) -> Expr {
+  stored = @values.meaning(value) else {
+    if value.last_name() is none or @has(value, value) {
+      return value.map_parts(part => @spell(part))
+    }
+
+    return @undone(value, value) else @holder(value) else value.map_parts(part => @spell(part))
+  }
+
+  other = opposite(@values.frame, stored.path)
+  var names: List<Expr> = [stored.path, other]
+  if @may_flip and turned(@values.frame, other, other) is some(image) { names.push(image) }
+  if names.first_where(name => @has(name, value)) is some(name) { return name }
+  if not @takes_line() { return stored.path }
+  code = @spell(stored.value)
+  if @has(code, value) { code } else { @undone(stored.path, value) else code }
+}
+
+fn Speller.has(self, code: Expr, value: Expr) -> Bool { @values.comes_to(@state, code, value) }
+
+fn Speller.takes_line(edit self) -> Bool {
+  @lines_left -= 1
+  @lines_left >= 0
+}
+
+// Gets back to a value that a path had, by undoing the steps and flips that it has taken since.
+fn Speller.undone(edit self, path: Expr, value: Expr) -> Expr? {
+  var code = copy path, held: Expr = try @state.things.get(key(path))
+  while not @values.are_equal(held, value) {
+    stored = copy try @values.meaning(held)
+    if not @takes_line() { return none }
+    rest = replaced(stored.value, stored.previous, :number("0"))
+    if @values.are_equal(difference(held, rest), stored.previous) {
+      code = difference(code, @spell(rest))
+    } else if @values.are_equal(difference(rest, held), stored.previous) {
+      code = difference(@spell(rest), code)
+    } else {
+      return none
+    }
+
+    held = stored.previous
+  }
+
+  code
+}
+
+// Finds anything that holds a copy of a value.
+fn Speller.holder(self, value: Expr) -> Expr? {
+  wanted = @values.fingerprint(value)
+  for _, held in @state.things {
+    if @values.fingerprint(held) == wanted { return @values.meaning(held)?.path }
+  }
+
+  none
+}
