@@ -7,7 +7,7 @@ import ./holders { surroundings_of }
 import ./mirror { mirror }
 import ./naming { Naming }
 import ./source { Module, Pair }
-import ./syntax { Action, Expr, all_actions }
+import ./syntax { Action, Expr, Statement, all_actions }
 import ./unjudged { judged_part }
 import ./vocabulary { Vocabulary }
 import ./words { words }
@@ -29,7 +29,9 @@ pub fn check(module: Module, vocabulary: Frozen<Vocabulary>) -> List<Finding> {
 
   var naming = Naming(vocabulary)
   for path in module.fixed_items { naming.fix(path) }
-  naming.kept.extend(lone_items(module, naming))
+  pairs = module.scopes.flat_map(scope => scope.pairs.map(pair => with_defaults(pair, naming)))
+  statements = pairs.flat_map(pair => pair.ltr.statements + pair.rtl.statements)
+  naming.kept.extend(lone_items(module, naming, statements))
   var findings = List<Finding>()
   for scope in module.scopes {
     surroundings = surroundings_of(scope, naming)
@@ -44,11 +46,10 @@ pub fn check(module: Module, vocabulary: Frozen<Vocabulary>) -> List<Finding> {
 
 // Lists the objects, such as back_link, that the file has no opposite of. They're the same object
 // in both layouts.
-fn lone_items(module: Module, naming: Naming) -> List<Text> {
+pub fn lone_items(module: Module, naming: Naming, statements: [Statement]) -> List<Text> {
   names = Set.of(module.names)
-  pairs = module.scopes.flat_map(scope => scope.pairs.map(pair => with_defaults(pair, naming)))
   var items = List<Text>()
-  for action in pairs.flat_map(pair => all_actions(pair.ltr.statements + pair.rtl.statements)) {
+  for action in all_actions(statements) {
     for part in action.parts() {
       part.walk(expr => {
         if expr is :attribute(:variable(item) | :attribute(_, item), _)
@@ -106,8 +107,8 @@ fn needs_unset(findings: [Finding], pair: Pair, width: Expr) -> Bool {
   })
 }
 
-fn words_to_change(finding: Finding) -> Int {
+pub fn words_to_change(finding: Finding) -> Int {
   (:not_mirrored(mismatch) | :disagrees(mismatch)) = finding else return 0
-  (found, expected) = (Set.of(words(mismatch.rtl.text)), Set.of(words(mismatch.expected)))
+  (found, expected) = (Set.of(words(mismatch.found().text)), Set.of(words(mismatch.expected)))
   found.difference(expected).size + expected.difference(found).size
 }

@@ -18,7 +18,7 @@ import ./variants { is_variant }
 
 pub data Code { line: Int, text: Text }
 
-// `expected` is always what the other branch, or the right-to-left one of the two, should say.
+// `expected` is always what the other branch, or the one of the two that's judged, should say.
 pub type Finding =
   | not_mirrored(Mismatch)
   | disagrees(Mismatch)
@@ -27,19 +27,24 @@ pub type Finding =
   | out_of_order(ltr: Code, rtl: Code, name: Text)
   | skipped(ltr: Code, rtl: Code)
   | too_early(ltr: Code, rtl: Code, width: Text)
-  | unjudged(line: Int)  // This is only a note.
+  | unjudged(line: Int)   // This is only a note.
+  | one_sided(line: Int)  // So is this.
 
-pub data Mismatch { ltr: Code, rtl: Code, expected: Text }
+pub data Mismatch { ltr: Code, rtl: Code, expected: Text, judged: Direction = :rtl }
 pub data Missing { found: Code, branch_line: Int, expected: Text }
 
-pub fn Finding.is_problem(self) -> Bool { self is not :unjudged(_) }
+pub fn Mismatch.found(self) -> Code {
+  if @judged == :rtl { @rtl } else { @ltr }
+}
+
+pub fn Finding.is_problem(self) -> Bool { self is not (:unjudged(_) | :one_sided(_)) }
 
 pub fn Finding.line(self) -> Int {
   match self {
-    :not_mirrored(mismatch) | :disagrees(mismatch) => mismatch.rtl.line
+    :not_mirrored(mismatch) | :disagrees(mismatch) => mismatch.found().line
     :missing_from_rtl(missing) | :missing_from_ltr(missing) => missing.found.line
     :out_of_order(_, rtl, _) | :skipped(_, rtl) | :too_early(_, rtl, _) => rtl.line
-    :unjudged(line) => line
+    :unjudged(line) | :one_sided(line) => line
   }
 }
 
@@ -48,7 +53,7 @@ pub fn Finding.expected(self) -> Str {
     :not_mirrored(mismatch) | :disagrees(mismatch) => mismatch.expected
     :missing_from_rtl(missing) | :missing_from_ltr(missing) => missing.expected
     :out_of_order(_, _, name) | :too_early(_, _, name) => name
-    :skipped(_, _) | :unjudged(_) => ""
+    :skipped(_, _) | :unjudged(_) | :one_sided(_) => ""
   }
 }
 
@@ -156,7 +161,7 @@ fn suspects(findings: [Finding], ltr: [Statement], rtl: [Statement]) -> Set<Text
         lines.extend([mismatch.ltr.line, mismatch.rtl.line])
       :missing_from_rtl(missing) | :missing_from_ltr(missing) => _ = lines.add(missing.found.line)
       :out_of_order(_, _, name) => _ = names.add(name)
-      :skipped(_, _) | :too_early(_, _, _) | :unjudged(_) => {}
+      :skipped(_, _) | :too_early(_, _, _) | :unjudged(_) | :one_sided(_) => {}
     }
   }
 
@@ -393,12 +398,12 @@ fn missing(frame: Frame, found: Statement, direction: Direction, branch_line: In
   Missing { found: code(found), branch_line, expected: shown(expected, found.action, found.drifts) }
 }
 
-fn code(statement: Statement) -> Code {
+pub fn code(statement: Statement) -> Code {
   Code { line: statement.line, text: print_action(statement.action) }
 }
 
 // What's its own mirror image is shown as the author wrote it.
-fn shown(expected: Action, original: Action, drifts: [Drift]) -> Text {
+pub fn shown(expected: Action, original: Action, drifts: [Drift]) -> Text {
   if action_key(expected) == action_key(original) { return print_action(original) }
   print_action(tidy_action(expected).map_parts(part => cursors_first(part, drifts)))
 }

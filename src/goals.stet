@@ -3,7 +3,7 @@
 import ./algebra { key }
 import ./flips { is_flip, opposite, turned }
 import ./frame { Frame, is_width }
-import ./lines { Line, at_once, new_value }
+import ./lines { Line, at_once, new_value, things_of }
 import ./mirror { are_still, are_vertical, is_sideways, is_vertical_value, mirror }
 import ./script { Script }
 import ./syntax { Action, Argument, Expr }
@@ -17,9 +17,9 @@ pub data Goal {
 
 // Both go by the place of a line.
 pub data Goals {
-  of_default: Map<Int, Goal> = Map(),
+  of_default: Map<Size, Goal> = Map(),
   // What the line, or its mirror image, is taken to leave in its target.
-  held: Map<Int, Expr> = Map(),
+  held: Map<Size, Expr> = Map(),
 }
 
 // The defaults and their mirror images, run side by side.
@@ -33,14 +33,11 @@ data Runs {
 }
 
 pub fn goals_of(frame: Frame, script: Script, edit values: Values) -> Goals {
-  set_widths = Set.of(script.lines.filter_map(line => {
-    target = try line.action.target()
-    if line.is_default and (is_width(target) or target == frame.container) {
-      line.thing
-    } else {
-      none
-    }
-  }))
+  set_widths = things_of(script.lines, line => {
+    line.is_default
+      and line.action.target() is some(target)
+      and (is_width(target) or target == frame.container)
+  })
 
   var first = Runs { frame, mirrored: State {}, set_widths }
   goals = first.run(script, edit values)
@@ -54,12 +51,7 @@ fn Runs.run(edit self, script: Script, edit values: Values) -> Goals {
 
   // Whoever flips a value takes it to be unmirrored, whatever it was worked out from.
   trusts_flips = not @frame.reading.inputs_move and script.mirrored_inputs.is_empty()
-  flipped = Set.of(lines.filter_map(line => if trusts_flips and is_flip(@frame, line) {
-    line.thing
-  } else {
-    none
-  }))
-
+  flipped = things_of(lines, line => trusts_flips and is_flip(@frame, line))
   for path in unmirrored_inputs(@frame, script, flipped) {
     image = turned(@frame, path, values.record(State {}, path, path)) else continue
     values.set(edit @mirrored, opposite(@frame, path), values.of(@mirrored, image))
@@ -92,12 +84,14 @@ fn Runs.run(edit self, script: Script, edit values: Values) -> Goals {
 
 // Lists the things that a layout sets, and that start out the same in both directions.
 fn unmirrored_inputs(frame: Frame, script: Script, flipped: Set<Text>) -> List<Expr> {
-  defaults =
-    Set.of(script.lines.filter_map(line => if line.is_default { line.thing } else { none }))
+  defaults = things_of(script.lines, line => line.is_default)
+  overridden = things_of(script.lines, line => not line.is_default)
   script.lines.filter_map(line => {
     thing = try line.thing
     is_unmirrored = flipped.has(thing)
-      or (script.helpers.has(thing) and not script.mirrored_inputs.has(thing))
+      or (script.helpers.has(thing)
+        and not overridden.has(thing)
+        and not script.mirrored_inputs.has(thing))
       or (not defaults.has(thing) and is_flip(frame, line))
     if is_unmirrored { line.action.target() } else { none }
   })

@@ -47,6 +47,11 @@ pub fn inner_lines(block: [Statement]) -> List<Line> {
   with_old_values(unpacked(block.map(statement => Line.of(statement))))
 }
 
+// What some of the lines set.
+pub fn things_of(lines: [Line], counts: fn(Line) -> Bool) -> Set<Text> {
+  Set.of(lines.filter_map(line => if counts(line) { line.thing } else { none }))
+}
+
 // Lists the places of the lines, with those that are made at once together.
 pub fn at_once(lines: [Line]) -> List<List<Size>> {
   var groups = List<List<Size>>()
@@ -118,7 +123,7 @@ fn element(list: Expr, index: Int) -> Expr {
 
 // The old value may come through a variable of the override's own, as in `old = x; x = -old`.
 fn with_old_values(take lines: List<Line>) -> List<Line> {
-  defaults = Set.of(lines.filter_map(line => if line.is_default { line.thing } else { none }))
+  defaults = things_of(lines, line => line.is_default)
   var saved = Map<Expr, Expr>()
   for edit line in lines {
     target = line.action.target() else continue

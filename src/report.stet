@@ -39,6 +39,7 @@ fn describe(file: Str, finding: Finding) -> List<Text> {
     :unjudged(_) => [
       "{place} note: there's no telling how this position is mirrored, so it wasn't compared",
     ]
+    :one_sided(_) => ["{place} note: only one direction has this line, so it wasn't compared"]
   }
 }
 

@@ -11,7 +11,7 @@ import ./syntax { Statement, all_actions }
 pub data Script {
   direction: Direction,  // That of the overrides.
   lines: List<Line>,
-  helpers: Set<Text>,  // Just those that aren't replaced.
+  helpers: Set<Text>,  // Just those whose last default isn't replaced.
   // The positions and offsets that the defaults take from the function's other branches.
   mirrored_inputs: Set<Text>,
 }
@@ -86,7 +86,10 @@ fn helpers(frame: Frame, lines: [Line], locals: Set<Text>) -> Set<Text> {
       })
     }
 
-    if not line.is_default and line.action.target() is some(target) {
+    target = line.action.target() else continue
+    if line.is_default {
+      _ = replaced.swap_remove(key(target))
+    } else {
       replaced.extend([key(target), key(opposite(frame, target))])
     }
   }

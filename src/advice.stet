@@ -1,0 +1,37 @@
+// Chooses the line that an override is told to have.
+import ./algebra { key, tidy }
+import ./drift { replaced }
+import ./flips { turned }
+import ./goals { Goal }
+import ./lines { Line, new_value }
+import ./mirror { are_still }
+import ./printing { print }
+import ./spelling { spelled }
+import ./syntax { Action, Expr, difference }
+import ./values { State, Values }
+
+// Returns a line that leaves a default's mirror image, where things stand as in `state`, or none if
+// it needs a value that has been overwritten.
+pub fn mending_line(values: Values, state: State, default: Line, goal: Goal) -> Action? {
+  if values.comes_to(state, new_value(goal.mirrored), goal.wanted) { return goal.mirrored }
+  may_flip = not are_still(values.frame, default.action.targets())
+  code = try (spelled(values, state, goal.wanted, may_flip)
+    else from_default(values, state, default, goal))
+  target = goal.mirrored.target() else return Action.other(code)
+  if default.action is :step(_, _) { step_to(target, code) } else { Action.assign(target, code) }
+}
+
+// Works out the mirror image from the value that the default left.
+fn from_default(values: Values, state: State, default: Line, goal: Goal) -> Expr? {
+  target = try default.action.target()
+  code = turned(values.frame, target, target) else target
+  if values.comes_to(state, code, goal.wanted) { code } else { none }
+}
+
+// Writes an assignment as a step, if it is one.
+pub fn step_to(target: Expr, code: Expr) -> Action {
+  amount = replaced(code, target, :number("0"))
+  if key(amount) != key(difference(code, target)) { return :assign(target, code) }
+  goes_back = print(tidy(amount)).starts_with("-")
+  :step(target, if goes_back { :negative(:negative(amount)) } else { :sum([amount, :number("0")]) })
+}

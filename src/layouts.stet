@@ -1,0 +1,70 @@
+// Checks every layout in a file that's written once and then overridden.
+import ./check { lone_items, words_to_change }
+import ./compare { Finding }
+import ./frame { Frame, folded }
+import ./guesses { can_be_left_edge }
+import ./holders { surroundings_of }
+import ./mirror { mirror }
+import ./naming { Naming }
+import ./script { Script, prepare, with_inner }
+import ./source { Layout, Module }
+import ./syntax { Action, all_actions }
+import ./trial { problems, try_layout }
+import ./vocabulary { Vocabulary }
+
+// What was found in a layout that makes a pair.
+pub data Verdict { if_lines: List<Int>, findings: List<Finding> }
+
+pub fn check_layouts(module: Module, vocabulary: Frozen<Vocabulary>) -> List<Verdict> {
+  var verdicts = List<Verdict>(), naming = Naming(vocabulary)
+  statements =
+    module.scopes.flat_map(scope => scope.layouts.flat_map(layout => layout.statements()))
+  if statements.is_empty() { return verdicts }
+  for path in module.fixed_items { naming.fix(path) }
+  naming.kept.extend(lone_items(module, naming, statements))
+  for scope in module.scopes {
+    if scope.layouts.is_empty() { continue }
+    locals = Set.of(scope.locals)
+    var surroundings = surroundings_of(scope, naming)
+    for layout in scope.layouts {
+      (frame, script) = prepare(layout, naming, surroundings, locals)
+      findings = check_layout(frame, layout, script) else continue
+      verdicts.push(Verdict { if_lines: layout.overrides.map(each => each.line), findings })
+
+      // What it has overridden is mirrored already in the layouts that follow.
+      actions = layout.overrides.flat_map(each => all_actions(each.statements))
+      things = actions.filter_map(action => action.target()).map(target => folded(naming, target))
+      surroundings.edit_value(known => known.assigned.extend(things))
+    }
+  }
+
+  verdicts
+}
+
+// Chooses among the readings that make a pair, as `check_pair` does.
+fn check_layout(take frame: Frame, layout: Layout, script: Script) -> List<Finding>? {
+  var outcomes = List<(Bool, List<Finding>)>(), tried = Set<List<Action>>()
+  (statements, lines) = (layout.statements(), with_inner(script.lines))
+  for reading in frame.readings() {
+    frame.reading = reading
+    if frame.width_at(:variable("x")) is some(width) and not can_be_left_edge(statements, width) {
+      continue
+    }
+
+    if not tried.add(lines.map(line => mirror(frame, line.action))) { continue }
+    findings = try_layout(frame, script) else continue
+    if findings.is_empty() { return findings }
+    outcomes.push((reading.x_width is not none, findings))
+  }
+
+  best = outcomes.min_by(((is_guess, findings)) => {
+    (
+      (problems(findings), findings.size),
+      findings.sum(words_to_change),
+      is_guess,
+      findings.sum(finding => finding.expected().size),
+    )
+  })
+
+  best?.1
+}

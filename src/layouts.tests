@@ -1,0 +1,110 @@
+import ./helpers { built_in, overridden, read_module }
+
+// Writes each finding as its line, its kind and what it expected, or returns none if there's no
+// pair.
+fn findings_in(code: Str) -> List<Text>? {
+  verdicts = check_layouts(read_module(code), Frozen.of(built_in))
+  if verdicts.is_empty() { return none }
+  verdicts
+    .flat_map(verdict => verdict.findings)
+    .sorted_by(finding => finding.line())
+    .map(finding => "{finding.line()} {"{finding}".cut('(').0}: {finding.expected()}")
+}
+
+fn findings(defaults: Str, override: Str) -> List<Text> {
+  findings_in(overridden(defaults, override)) else ["no pair"]
+}
+
+test "these overrides leave each default at its mirror image" {
+  (defaults, override) = each(
+    ("a.x = 8\na.y = 4\nb.x = (width - b.width) // 2", "a.x = width - 8 - a.width"),
+    ("a.x = 8", "a.x = 5\na.x += width - a.width - 13"),
+    ("a.x = 8\nb.x = a.x + 5", "b.x = W - a.x - 5 - b.width\na.x = W - a.width - 8"),
+    ("a.left = 8\nb.left = a.right + gap", "a.right = W - 8\nb.right = a.left - gap"),
+    ("a.left = 8", "a.left = W - 8 - a.width"),
+    ("a.x = 8\na.width = 20", "a.x = W - a.width - 8"),
+    ("a.cx = 2 * max(b, c)", "a.cx = min(W - 2 * b, W - 2 * c)"),
+    ("a.cx = start_x + 8", "a.cx = start_x - 8"),
+    ("a.cx = start_x + 8", "a.cx = W - start_x - 8"),
+    ("x = 8\na.x = x", "x = W - a.width - 8\na.x = x"),
+    ("x += gap", "x -= 2 * gap"),
+    ("pad_left = 1\npad_right = 2", "pad_left, pad_right = pad_right, pad_left"),
+    ("name = '← Back'\na.text = name", "a.text = 'חזרה →'"),
+    ("offset = 2", "offset = -2"),
+    ("x, y = corner('left')", "x, y = corner('right')"),
+    ("side = 'right' if rtl else 'left'\na.side = side\ndx = 1", "dx = -1"),
+    ("is_rtl = lang == 'he'\ndx = 1", "dx = -1"),
+  )
+  expect findings(defaults, override) == []
+}
+
+test "a wrong value is reported where it's last set, and what's rightly placed by it isn't" {
+  defaults = "a.cx = 8\nb.cx = a.cx + 5"
+  expect findings(defaults, "a.cx = 1\na.cx = 8\nb.cx = a.cx - 5")
+    == ["6 not_mirrored: a.cx = width - 8"]
+  expect findings(
+    defaults,
+    each("b.cx = a.cx - 5", "b.cx = a.cx\nb.cx -= 5", "b.cx = width - a.cx\nb.cx -= 5"),
+  ) == ["2 missing_from_rtl: a.cx = width - 8"]
+}
+
+test "a line that only makes up for a wrong one is reported too, or mending that would spoil it" {
+  expect findings("a.cx = 8\nb.cx = a.cx + 5", "a.cx = width - 9\nb.cx = a.cx - 4")
+    == ["5 disagrees: a.cx = width - 8", "6 disagrees: b.cx = a.cx - 5"]
+}
+
+test "the advice reads values as they stand on its line" {
+  expect findings("a.cx = 8\nb.cx = a.cx + 5", "b.cx = a.cx - 5\na.cx = width - 8")
+    == ["5 disagrees: b.cx = width - a.cx - 5"]
+  expect findings("x += gap", "x -= gap") == ["4 disagrees: x -= 2 * gap"]
+  expect findings("x -= gap", "x += gap") == ["4 disagrees: x += 2 * gap"]
+  expect findings("a.left = 8", "a.left = 8") == ["4 not_mirrored: a.right = width - 8"]
+  expect findings("a.gap = 2 * n", "n = a.gap = 0\na.gap = 2 * n")[1]
+    == "5 not_mirrored: a.gap = 2 * n  # with the values that it reads at line 2, mirrored"
+}
+
+test "a default is forgotten if the override moves what it was worked out from" {
+  expect findings("a.cx = 8\nb.cx = a.cx", "a.cx = width - 8")
+    == ["3 missing_from_rtl: b.cx = a.cx"]
+}
+
+test "only a local variable that another line reads is a helper" {
+  expect findings("x = 8\na.cx = x", "a.cx = width - x") == []
+  expect findings("x = 8\nif is_rtl: x = width - 8\nx = 9\na.cx = x", "a.cx = width - x") == []
+  expect findings("global x\nx = 8\na.cx = x", "a.cx = width - x")
+    == ["3 missing_from_rtl: x = width - 8"]
+  expect findings("x = 8\nx += 4\ndx = 1", "dx = -1") == ["3 missing_from_rtl: x = width - 12"]
+}
+
+test "a line that replaces nothing gets a note, and is still followed" {
+  expect findings(
+    "pad_left = 1\npad_right = 2",
+    "was = pad_left\npad_left = pad_right\npad_right = was",
+  ) == ["5 one_sided: "]
+  expect findings("a.x = 8", "{each("a.width", "width")} = f()\na.x = width - a.width - 8")
+    == ["4 one_sided: "]
+  expect findings("a.x = 8", each("b.x = 8", "b.x = f(b.x)", "f()", "return")) == ["no pair"]
+}
+
+test "so does one that passes a value on, and its default counts as replaced" {
+  expect findings("a.cx = 8\nb.cx = a.cx + 5", "a.cx = f(a.cx)\na.cx += 1\nb.cx = a.cx - 5")
+    == ["5 one_sided: "]
+  expect findings("a.cx = 8", "a.cx = f(a.cx)\na.cx = 9")
+    == ["4 one_sided: ", "5 disagrees: a.cx = width - 8"]
+}
+
+test "a vertical position keeps its value, or goes to the opposite item" {
+  expect findings("x = 8\na.y = x", "x = width - 8") == []
+  expect findings("x = 8\na.y = x", "x = width - 8\na.y = x") == ["6 not_mirrored: a.y = 8"]
+  expect findings("y = 8", "y = height - y") == ["4 disagrees: y = 8"]
+  expect findings("left_a.y = 1", "right_a.y = 1") == []
+  expect findings("left_a.y = 1", "right_a.y = 2") == ["4 disagrees: left_a.y = 1"]
+  expect findings("left_a.y = 1\nright_a.y = 2", "left_a.y, right_a.y = right_a.y, left_a.y") == []
+}
+
+test "a default between two overrides reads what the first has left" {
+  start = "a.cx = 8\nif is_rtl: a.cx = width - 8; gap = 2\nb.cx = a.cx\nb.gap = gap\n"
+  expect findings(start + "dx = 1", "dx = -1") == ["3 one_sided: "]
+  expect findings(start + "a.cx += 4\ndx = 1", "dx = -1")
+    == ["3 one_sided: ", "6 missing_from_rtl: a.cx = width - 12"]
+}

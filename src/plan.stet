@@ -1,0 +1,183 @@
+// Decides which of an override's lines is judged by which default, and which defaults have none.
+import ./algebra { action_key, key }
+import ./flips { placed_item }
+import ./frame { Frame, is_width }
+import ./goals { Goal }
+import ./lines { Line, new_value }
+import ./order { paths }
+import ./syntax { Expr }
+import ./variants { with_vertical_items_swapped }
+
+// What's done with the value that an override's line sets.
+pub type Task =
+  | follow
+  | drop
+  | trust                        // It's taken to be the mirror image.
+  | judge(defaults: List<Size>)  // It has to mirror the first, or else one of the others.
+
+// A default that needs another line if it isn't left right, and the place that this has to come
+// after.
+pub data Owed { default: Size, after: Size }
+
+// Lines and defaults go by their places.
+pub data Plan {
+  tasks: List<Task>,
+  noted: Set<Size> = Set(),
+  unreplaced: List<Owed> = [],
+  is_pair: Bool = false,
+}
+
+// The last line that sets each thing.
+data Setters {
+  defaults: Map<Text, Size> = Map(),
+  images: Map<Text, Size> = Map(),  // The defaults whose mirror images do.
+  overrides: Map<Text, Size> = Map(),
+  movers: Map<Text, Size> = Map(),  // The overrides' lines again, by `moved_with`.
+}
+
+pub fn plan(frame: Frame, lines: [Line], goals: Map<Size, Goal>, helpers: Set<Text>) -> Plan {
+  var result = Plan { tasks: List.filled(lines.size, Task.follow) }
+  result.find_replacements(frame, lines, goals)
+  result.drop_noted_inputs(frame, lines, goals)
+  setters = Setters.of(frame, lines, goals)
+  for at, goal in goals {
+    target = goal.mirrored.target() else continue
+    if setters.images[key(target)] == at { result.settle(frame, lines, setters, at, goal, helpers) }
+  }
+
+  result
+}
+
+fn Setters.of(frame: Frame, lines: [Line], goals: Map<Size, Goal>) -> Setters {
+  var setters = Setters {}
+  for at, line in lines {
+    (some(thing), some(target)) = (line.thing, line.action.target()) else continue
+    if goals.get(at) is some(goal) {
+      setters.defaults[thing] = at
+      setters.images[key(goal.mirrored.parts()[0])] = at
+    } else {
+      setters.overrides[thing] = at
+      setters.movers[moved_with(frame, target)] = at
+    }
+  }
+
+  setters
+}
+
+// The things that move together have the same one of these, as icon.left and icon.right do.
+pub fn moved_with(frame: Frame, path: Expr) -> Text {
+  key(if placed_item(frame, path) is none { path } else { path.with_last_name("x") })
+}
+
+pub fn inputs(frame: Frame, code: Expr) -> List<Text> {
+  var found = List<Text>()
+  code.walk(part => if part.last_name() is not none or part.is_element() {
+    found.push(moved_with(frame, part))
+  })
+
+  found
+}
+
+fn Plan.find_replacements(edit self, frame: Frame, lines: [Line], goals: Map<Size, Goal>) {
+  var replaceable = Set<Text>(), unknown = Set<Text>()
+  for at, line in lines {
+    thing = line.thing else {
+      if not line.is_default { _ = @noted.add(at) }
+      continue
+    }
+
+    if line.is_default or line.old_value == :dropped { _ = unknown.swap_remove(thing) }
+    if goals.get(at) is some(goal) {
+      replaceable.extend([thing, key(goal.mirrored.parts()[0]), other_item(frame, line)])
+      continue
+    }
+
+    if line.old_value == :passed_on { _ = unknown.add(thing) }
+    if line.old_value == :passed_on or not replaceable.has(thing) { _ = @noted.add(at) }
+    if replaceable.has(thing) {
+      @is_pair = true
+      if unknown.has(thing) { @tasks[at] = :trust }
+    }
+  }
+}
+
+// Returns right_icon.y for left_icon.y, and for anything that isn't vertical, the thing itself.
+fn other_item(frame: Frame, line: Line) -> Text {
+  key(with_vertical_items_swapped(frame, line.action).parts()[0])
+}
+
+// A width that only one direction sets is still the one to mirror by. Nor is a later default wrong
+// for reading something that has a note.
+fn Plan.drop_noted_inputs(edit self, frame: Frame, lines: [Line], goals: Map<Size, Goal>) {
+  if @noted.is_empty() { return }
+  var last_reader = Map<Text, Size>()
+  for at, goal in goals {
+    for path in paths(new_value(goal.mirrored)) + paths(new_value(lines[at].action)) {
+      last_reader[path] = at
+    }
+  }
+
+  for at in @noted {
+    target = lines[at].action.target() else continue
+    reader = last_reader.get(key(target)) else continue
+    if @tasks[at] == :follow and (reader > at or is_width(target) or target == frame.container) {
+      @tasks[at] = :drop
+    }
+  }
+}
+
+// Finds the line that leaves a default's mirror image.
+fn Plan.settle(
+  edit self,
+  frame: Frame,
+  lines: [Line],
+  setters: Setters,
+  default: Size,
+  goal: Goal,
+  helpers: Set<Text>,
+) {
+  line = lines[default]
+  (thing, image) = (key(line.action.parts()[0]), key(goal.mirrored.parts()[0]))
+  after = max(default, setters.defaults.get(image) else default)
+  other = other_item(frame, line)
+  if not setters.images.has(other)
+      and other != thing
+      and setters.override_of(other, after) is some(at) {
+    @judge(at, [default])
+  }
+
+  if setters.override_of(image, after) is some(at) {
+    // Two items' vertical positions may trade places.
+    if other != thing
+        and setters.overrides.has(other)
+        and setters.images.get(other) is some(second) {
+      return @judge(at, [default, second])
+    }
+
+    return @judge(at, [default])
+  }
+
+  // The override may have set the default's own side instead.
+  if not setters.images.has(thing) and setters.override_of(thing, after) is some(at) {
+    return @judge(at, [default])
+  }
+
+  if not line.is_chosen and not helpers.has(thing) {
+    @unreplaced.push(setters.owed(frame, default, goal, after))
+  }
+}
+
+fn Plan.judge(edit self, at: Size, defaults: [Size]) {
+  if @tasks[at] != :trust { @tasks[at] = :judge(defaults) }
+}
+
+fn Setters.override_of(self, thing: Text, after: Size) -> Size? {
+  at = try @overrides.get(thing)
+  if at > after { at } else { none }
+}
+
+// A missing line waits for what it's worked out from.
+fn Setters.owed(self, frame: Frame, default: Size, goal: Goal, after: Size) -> Owed {
+  moves = inputs(frame, new_value(goal.mirrored)).filter_map(input => @movers.get(input))
+  Owed { default, after: max(after, moves.max() else after) }
+}

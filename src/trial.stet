@@ -1,0 +1,191 @@
+// Runs a layout in its overrides' direction, and reports the values that it's wrongly left with.
+//
+// Each mistake is mended as it's found. So what's rightly placed by a wrong value comes out right,
+// and each expected line is right once the others have been written in.
+import ./advice { mending_line }
+import ./algebra { action_key }
+import ./compare { Finding, Mismatch, Missing, code, shown }
+import ./flips { distance_between }
+import ./frame { Frame }
+import ./goals { Goals, goals_of }
+import ./lines { Line, at_once, new_value }
+import ./mirror { are_still }
+import ./plan { Owed, Plan, Task, inputs, moved_with, plan }
+import ./script { Script }
+import ./syntax { Action, Expr }
+import ./values { State, Values }
+import ./variants { is_variant }
+
+data Trial {
+  script: read Script,
+  goals: read Goals,
+  values: Values,
+  // Whether a missing line goes before the first that's placed by it. If not, they all go at the
+  // end.
+  mends_early: Bool,
+  state: State = State {},
+  left: Map<Size, Expr> = Map(),           // The value that each default has come to.
+  waiting: Map<Text, List<Owed>> = Map(),  // By what their mirror images move.
+  settled: Set<Size> = Set(),
+  findings: List<Finding> = [],
+}
+
+// Returns none if the layout makes no pair, as the frame reads it.
+pub fn try_layout(frame: Frame, script: Script) -> List<Finding>? {
+  var values = Values(frame, script.lines)
+  goals = goals_of(frame, script, edit values)
+  steps = plan(frame, script.lines, goals.of_default, script.helpers)
+  if not steps.is_pair { return none }
+  var early = Trial { script, goals, values, mends_early: true }
+  early.run(script.lines, steps)
+  if problems(early.findings) == 0 or steps.unreplaced.is_empty() { return early.findings }
+  var late = Trial { script, goals, values, mends_early: false }
+  late.run(script.lines, steps)
+  if problems(late.findings) < problems(early.findings) { late.findings } else { early.findings }
+}
+
+pub fn problems(findings: [Finding]) -> Int { findings.count(finding => finding.is_problem()) }
+
+fn Trial.run(edit self, lines: [Line], steps: Plan) {
+  for owed in steps.unreplaced {
+    target = @goals.of_default[owed.default].mirrored.target() else continue
+    @waiting.get_or_insert(moved_with(@values.frame, target), []).push(owed)
+  }
+
+  for group in at_once(lines) {
+    for at in group {
+      if @mends_early and not lines[at].is_default { @mend_inputs(lines[at], at, steps.tasks[at]) }
+      if steps.noted.has(at) { @findings.push(:one_sided(lines[at].statement.line)) }
+    }
+
+    for (target, value) in group.filter_map(at => @effect(lines[at], at, steps.tasks[at])) {
+      @values.set(edit @state, target, value)
+    }
+
+    last = group[group.size - 1]
+    if last + 1 == lines.size or (@mends_early and lines[last + 1].if_line != lines[last].if_line) {
+      for owed in steps.unreplaced {
+        if owed.after <= last { @mend(owed.default, last) }
+      }
+    }
+  }
+}
+
+// Returns what a line sets once it's mended, and the value.
+fn Trial.effect(edit self, line: Line, at: Size, task: Task) -> (Expr, Expr)? {
+  value = @values.of(@state, new_value(line.action))
+  if line.is_default {
+    @left[at] = value
+    goal = @goals.of_default[at]
+
+    // What's vertical or fixed is never forgotten, whatever it's worked out from.
+    is_still = line.statement.mark == :fixed or are_still(@values.frame, line.action.targets())
+    if line.is_chosen or (is_still and not goal.needs_mirroring and line.old_value == :dropped) {
+      return @mended(at)
+    }
+  }
+
+  match task {
+    :follow => (try line.action.target(), value)
+    :drop => none
+    :trust => (try line.action.target(), try @goals.held.get(at))
+    :judge(defaults) => {
+      if not defaults.any(default => @is_right(line, value, default)) { @report(line, defaults[0]) }
+      @mended(defaults[0])
+    }
+  }
+}
+
+fn Trial.mended(self, default: Size) -> (Expr, Expr)? {
+  (try @goals.of_default[default].mirrored.target(), @goals.held[default])
+}
+
+// Whether a line leaves a default's mirror image by setting its own target to this value.
+fn Trial.is_right(self, line: Line, take value: Expr, default: Size) -> Bool {
+  goal = @goals.of_default[default]
+  if (line.action.target(), goal.mirrored.target()) is (some(own), some(image))
+      and not @values.are_equal(own, image)
+      and not are_still(@values.frame, [own]) {
+    distance = distance_between(@values.frame, own, image) else return false
+    value = :sum([value, @values.of(@state, distance)])
+  }
+
+  match @script.direction {
+    :rtl => @values.agree(goal.wanted, value)
+    :ltr => @values.agree(value, goal.wanted)
+  }
+}
+
+fn Trial.report(edit self, line: Line, default: Size) {
+  original = @script.lines[default].statement
+  advice = @advice(default)
+
+  // Keys allow for a few spellings that fingerprints don't.
+  if advice is some(action) and is_variant(@values.frame, action, line.action) { return }
+  (ltr, rtl) = match @script.direction {
+    :rtl => (code(original), code(line.statement))
+    :ltr => (code(line.statement), code(original))
+  }
+
+  mismatch = Mismatch { ltr, rtl, expected: @worded(advice, default), judged: @script.direction }
+  is_copy = action_key(original.action) == action_key(line.statement.action)
+  @findings.push(if is_copy { :not_mirrored(mismatch) } else { :disagrees(mismatch) })
+}
+
+fn Trial.advice(self, default: Size) -> Action? {
+  mending_line(@values, @state, @script.lines[default], @goals.of_default[default])
+}
+
+fn Trial.worded(self, advice: Action?, default: Size) -> Text {
+  original = @script.lines[default].statement
+  if advice is some(action) { return shown(action, original.action, []) }
+  mirrored = shown(@goals.of_default[default].mirrored, original.action, [])
+  "{mirrored}  # with the values that it reads at line {original.line}, mirrored"
+}
+
+// Writes in the missing lines that this one should be placed by, unless it's right without them.
+fn Trial.mend_inputs(edit self, line: Line, at: Size, task: Task) {
+  if @waiting.is_empty() { return }
+  written = new_value(line.action)
+  match task {
+    :follow => @mend_before(written, at)
+    :drop | :trust => {}
+    :judge(defaults) => if not @is_right(line, @values.of(@state, written), defaults[0]) {
+      @mend_before(written, at)
+      @mend_before(new_value(@goals.of_default[defaults[0]].mirrored), at)
+    }
+  }
+}
+
+fn Trial.mend_before(edit self, reader: Expr, at: Size) {
+  for input in inputs(@values.frame, reader) {
+    for owed in copy (@waiting.get(input) else continue) {
+      if owed.after >= at or not @settled.add(owed.default) { continue }
+      @mend_before(new_value(@goals.of_default[owed.default].mirrored), at)
+      @write_in(owed.default, at)
+    }
+  }
+}
+
+fn Trial.mend(edit self, default: Size, at: Size) {
+  if @settled.add(default) { @write_in(default, at) }
+}
+
+// Reports a default that isn't at its mirror image by this line, and puts it there.
+fn Trial.write_in(edit self, default: Size, at: Size) {
+  goal = @goals.of_default[default]
+  value = goal.mirrored.target().map(target => @values.of(@state, target)) else @left[default]
+  if @values.are_equal(value, goal.wanted) { return }
+  missing = Missing {
+    found: code(@script.lines[default].statement),
+    branch_line: @script.lines[at].if_line,
+    expected: @worded(@advice(default), default),
+  }
+
+  @findings.push(match @script.direction {
+    :rtl => :missing_from_rtl(missing)
+    :ltr => :missing_from_ltr(missing)
+  })
+
+  if @mended(default) is some((target, held)) { @values.set(edit @state, target, held) }
+}
