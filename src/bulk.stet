@@ -4,6 +4,7 @@
 // those are nested, each level multiplies the size of the line.
 import ./defaults { with_defaults }
 import ./frame { Frame, Reading, Surroundings }
+import ./lines { may_make_pair }
 import ./mirror { value_names }
 import ./naming { Naming }
 import ./source { Module }
@@ -45,18 +46,23 @@ pub fn oversized_line(module: Module, vocabulary: Frozen<Vocabulary>) -> Int? {
   var lines = List<Int>()
   for scope in module.scopes {
     pairs = scope.pairs.map(pair => with_defaults(pair, frame.naming))
-    block = pairs.flat_map(pair => pair.ltr.statements + pair.rtl.statements)
-    var assigned = Set<Text>()
-    for action in all_actions(block) {
-      if action is :assign(target, _) and target.last_name() is some(name) {
-        _ = assigned.add(name)
-      }
-    }
-
-    lines.append(Gauge { frame, assigned }.oversized_lines(block))
+    lines.append(
+      oversized_among(frame, pairs.flat_map(pair => pair.ltr.statements + pair.rtl.statements))
+    )
+    layouts = scope.layouts.filter(layout => may_make_pair(layout, frame.naming))
+    lines.append(oversized_among(frame, layouts.flat_map(layout => layout.statements())))
   }
 
   lines.min()
+}
+
+fn oversized_among(frame: Frame, block: [Statement]) -> List<Int> {
+  var assigned = Set<Text>()
+  for action in all_actions(block) {
+    if action is :assign(target, _) and target.last_name() is some(name) { _ = assigned.add(name) }
+  }
+
+  Gauge { frame, assigned }.oversized_lines(block)
 }
 
 pub fn is_oversized(frame: Frame, code: Expr) -> Bool {

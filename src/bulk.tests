@@ -1,4 +1,4 @@
-import ./helpers { built_in, paired, read_module }
+import ./helpers { built_in, overridden, paired, read_module }
 
 fn oversized(code: Str) -> Int? {
   oversized_line(read_module(paired("f()", "if a:\n  {code}")), Frozen.of(built_in))
@@ -23,4 +23,12 @@ test "a line that's just long or deep isn't refused" {
     "x = f(g(h({repeated(4, "3 * (1 - t) * (1 - t) * (1 - t) * (p@.x + gap)", " + ")})))",
   )
   expect oversized(code) is none
+}
+
+test "a default has the same limits, unless its override has nothing to do with it" {
+  default = "pad_left = " + repeated(10, "(a@ + b@)", " * ")
+  lines = ["pad_right = 1", "f()"].map(
+    override => oversized_line(read_module(overridden(default, override)), Frozen.of(built_in))
+  )
+  expect lines == [some(2), none]
 }

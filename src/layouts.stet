@@ -4,6 +4,7 @@ import ./compare { Finding }
 import ./frame { Frame, folded }
 import ./guesses { can_be_left_edge }
 import ./holders { surroundings_of }
+import ./lines { may_make_pair }
 import ./mirror { mirror }
 import ./naming { Naming }
 import ./script { Script, prepare, with_inner }
@@ -12,14 +13,14 @@ import ./syntax { Action, all_actions }
 import ./trial { problems, try_layout }
 import ./vocabulary { Vocabulary }
 
-// What was found in a layout that makes a pair.
-pub data Verdict { if_lines: List<Int>, findings: List<Finding> }
+// The layouts that make pairs, and what was found in them.
+pub data Checked { pairs: Int = 0, if_lines: Set<Int> = Set(), findings: List<Finding> = [] }
 
-pub fn check_layouts(module: Module, vocabulary: Frozen<Vocabulary>) -> List<Verdict> {
-  var verdicts = List<Verdict>(), naming = Naming(vocabulary)
+pub fn check_layouts(module: Module, vocabulary: Frozen<Vocabulary>) -> Checked {
+  var checked = Checked {}, naming = Naming(vocabulary)
   statements =
     module.scopes.flat_map(scope => scope.layouts.flat_map(layout => layout.statements()))
-  if statements.is_empty() { return verdicts }
+  if statements.is_empty() { return checked }
   for path in module.fixed_items { naming.fix(path) }
   naming.kept.extend(lone_items(module, naming, statements))
   for scope in module.scopes {
@@ -27,9 +28,12 @@ pub fn check_layouts(module: Module, vocabulary: Frozen<Vocabulary>) -> List<Ver
     locals = Set.of(scope.locals)
     var surroundings = surroundings_of(scope, naming)
     for layout in scope.layouts {
+      if not may_make_pair(layout, naming) { continue }
       (frame, script) = prepare(layout, naming, surroundings, locals)
       findings = check_layout(frame, layout, script) else continue
-      verdicts.push(Verdict { if_lines: layout.overrides.map(each => each.line), findings })
+      checked.if_lines.extend(layout.overrides.map(each => each.line))
+      checked.pairs += 1
+      checked.findings.append(findings)
 
       // What it has overridden is mirrored already in the layouts that follow.
       actions = layout.overrides.flat_map(each => all_actions(each.statements))
@@ -38,7 +42,7 @@ pub fn check_layouts(module: Module, vocabulary: Frozen<Vocabulary>) -> List<Ver
     }
   }
 
-  verdicts
+  checked
 }
 
 // Chooses among the readings that make a pair, as `check_pair` does.

@@ -3,10 +3,9 @@ import ./helpers { built_in, overridden, read_module }
 // Writes each finding as its line, its kind and what it expected, or returns none if there's no
 // pair.
 fn findings_in(code: Str) -> List<Text>? {
-  verdicts = check_layouts(read_module(code), Frozen.of(built_in))
-  if verdicts.is_empty() { return none }
-  verdicts
-    .flat_map(verdict => verdict.findings)
+  checked = check_layouts(read_module(code), Frozen.of(built_in))
+  if checked.pairs == 0 { return none }
+  checked.findings
     .sorted_by(finding => finding.line())
     .map(finding => "{finding.line()} {"{finding}".cut('(').0}: {finding.expected()}")
 }

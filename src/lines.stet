@@ -3,8 +3,9 @@ import ./algebra { key }
 import ./drift { replaced }
 import ./fingerprint { fingerprint }
 import ./mirror { is_arithmetic_function }
+import ./naming { Naming }
 import ./source { Layout }
-import ./syntax { Action, Expr, Form, Hole, Statement }
+import ./syntax { Action, Expr, Form, Hole, Statement, all_actions }
 
 // What a line does with the old value of the thing that it sets.
 pub type OldValue =
@@ -21,6 +22,26 @@ pub data Line {
   is_default: Bool = false,
   is_chosen: Bool = false,
   if_line: Int = 0,
+}
+
+// A quick test, which is safe on lines of any size. A layout that fails it isn't checked or
+// refused.
+pub fn may_make_pair(layout: Layout, naming: Naming) -> Bool {
+  var names = Set<Text>()
+  for override in layout.overrides {
+    for default in override.defaults { names.extend(subjects(default.statement.action, naming)) }
+    for action in all_actions(override.statements) {
+      if subjects(action, naming).any(name => names.has(name)) { return true }
+    }
+  }
+
+  false
+}
+
+// The last names of what a statement sets or calls, with opposites made the same.
+fn subjects(action: Action, naming: Naming) -> List<Text> {
+  paths: List<Expr> = if action is :other(:call(callee, _)) { [callee] } else { action.targets() }
+  paths.map(path => naming.vocabulary.opposites.fold(path.without_indexes().last_name() else ""))
 }
 
 pub fn lines_of(layout: Layout) -> List<Line> {

@@ -7,6 +7,7 @@ import printf
 import system
 import ./bulk { oversized_line }
 import ./check { check }
+import ./layouts { check_layouts }
 import ./report { Totals }
 import ./source { Source }
 import ./vocabulary { Vocabulary, default_table }
@@ -27,7 +28,12 @@ spec fn has_given_up() -> Bool {
 }
 
 spec fn has_found_problems() -> Bool {
-  any check(_, _) returned found { found.any(finding => finding is not :unjudged(_)) }
+  any check(_, _) returned found {
+    found.any(finding => finding is not (:unjudged(_) | :one_sided(_)))
+  }
+    or any check_layouts(_, _) returned checked {
+      checked.findings.any(finding => finding is not (:unjudged(_) | :one_sided(_)))
+    }
 }
 
 fn main() -> u8 {
@@ -122,7 +128,8 @@ fn check_file(name: Str, path: Path, table: Frozen<Vocabulary>, edit totals: Tot
   claim if has_found_problems() { totals.problems > old totals.problems }
   claim if old totals.is_output_lost or io.write_stdout failed _ { totals.is_output_lost }
   claim after Source.read(_, _) returned parsed {
-    check(module: parsed) called or oversized_line(module: parsed) returned some(_)
+    (check(module: parsed) called and check_layouts(module: parsed) called)
+      or oversized_line(module: parsed) returned some(_)
   }
 
   if totals.is_output_lost { return }
@@ -136,11 +143,13 @@ fn check_file(name: Str, path: Path, table: Frozen<Vocabulary>, edit totals: Tot
     return give_up("{name}:{line}: this line is too large once it's multiplied out", edit totals)
   }
 
-  findings = check(module, table)
+  layouts = check_layouts(module, table)
+  findings = check(module, table) + layouts.findings
   totals.files += 1
-  totals.pairs += module.scopes.sum(scope => scope.pairs.size)
+  totals.pairs += module.scopes.sum(scope => scope.pairs.size) + layouts.pairs
   totals.problems += findings.count(finding => finding.is_problem())
-  lines = report.of_file(name, findings, module.unpaired_lines)
+  unpaired_lines = module.unpaired_lines.filter(line => not layouts.if_lines.has(line))
+  lines = report.of_file(name, findings.sorted_by(finding => finding.line()), unpaired_lines)
   text = lines.map(line => "{printf.replace_control_chars(line)}\n").join("")
   totals.is_output_lost = not print(text)
 }

@@ -439,3 +439,56 @@ test "a line that's too large has its file refused, and no other" with scenarios
     }
   })
 }
+
+test "an override's forgotten arrow and wrong position are found" with scenarios {
+  with_tool(() => {
+    code = """
+      def header(self, icon, title, gap):
+          icon.x = 8
+          icon.y = 4
+          icon.image = "arrow_back.png"
+          title.x = icon.x + icon.width + gap
+          if self.is_rtl:
+              icon.x = self.width - 8
+              title.x = icon.x - gap - title.width
+      """
+    stdout = """
+      header.py:4: this has no counterpart in the right-to-left branch at line 6
+        found:    icon.image = "arrow_back.png"
+        expected: icon.image = "arrow_forward.png"
+      header.py:7: the branches disagree
+        ltr:      icon.x = 8  # line 2
+        rtl:      icon.x = self.width - 8
+        expected: icon.x = self.width - icon.width - 8
+      2 problems in 1 pair of branches, in 1 file.
+
+      """
+    scenarios.write_file("header.py", code)
+    expect run_command("header.py") == CommandResult { exit_code: 1, stdout }
+  })
+}
+
+test "an override for left to right is judged by its defaults too" with scenarios {
+  with_tool(() => {
+    code = """
+      def header(self, icon):
+          icon.x = self.width - icon.width - 8
+          icon.arrow = "→"
+          if not self.is_rtl:
+              icon.x = 9
+      """
+    stdout = """
+      hebrew_first.py:3: this has no counterpart in the left-to-right branch at line 4
+        found:    icon.arrow = "→"
+        expected: icon.arrow = "←"
+      hebrew_first.py:5: the branches disagree
+        rtl:      icon.x = self.width - icon.width - 8  # line 2
+        ltr:      icon.x = 9
+        expected: icon.x = 8
+      2 problems in 1 pair of branches, in 1 file.
+
+      """
+    scenarios.write_file("hebrew_first.py", code)
+    expect run_command("hebrew_first.py") == CommandResult { exit_code: 1, stdout }
+  })
+}

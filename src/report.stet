@@ -44,7 +44,13 @@ fn describe(file: Str, finding: Finding) -> List<Text> {
 }
 
 fn mismatch_lines(title: Str, mismatch: Mismatch) -> List<Text> {
-  [Text(title)] + both_lines(mismatch.ltr, mismatch.rtl) + ["  expected: {mismatch.expected}"]
+  (ltr, rtl) = (mismatch.ltr, mismatch.rtl)
+  both: List<Text> = match mismatch.judged {
+    :rtl => both_lines(ltr, rtl)
+    :ltr => ["  rtl:      {rtl.text}  # line {rtl.line}", "  ltr:      {ltr.text}"]
+  }
+
+  [Text(title)] + both + ["  expected: {mismatch.expected}"]
 }
 
 fn both_lines(ltr: Code, rtl: Code) -> List<Text> {

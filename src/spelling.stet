@@ -58,9 +58,9 @@ fn Speller.undone(edit self, path: Expr, value: Expr) -> Expr? {
     if not @takes_line() { return none }
     rest = replaced(stored.value, stored.previous, :number("0"))
     if @values.are_equal(difference(held, rest), stored.previous) {
-      code = difference(code, @spell(rest))
+      code = :sum([code, :negative(@spell(rest))])
     } else if @values.are_equal(difference(rest, held), stored.previous) {
-      code = difference(@spell(rest), code)
+      code = :sum([@spell(rest), :negative(code)])
     } else {
       return none
     }

@@ -101,8 +101,9 @@ fn Trial.mended(self, default: Size) -> (Expr, Expr)? {
 }
 
 // Whether a line leaves a default's mirror image by setting its own target to this value.
-fn Trial.is_right(self, line: Line, take value: Expr, default: Size) -> Bool {
+fn Trial.is_right(self, line: Line, stored: Expr, default: Size) -> Bool {
   goal = @goals.of_default[default]
+  var value = copy stored
   if (line.action.target(), goal.mirrored.target()) is (some(own), some(image))
       and not @values.are_equal(own, image)
       and not are_still(@values.frame, [own]) {
