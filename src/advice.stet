@@ -28,8 +28,13 @@ fn from_default(values: Values, state: State, default: Line, goal: Goal) -> Expr
   if values.comes_to(state, code, goal.wanted) { code } else { none }
 }
 
+// Returns the last line of a flip that has to end at this value.
+pub fn flip_ending(values: Values, state: State, target: Expr, wanted: Expr) -> Action? {
+  step_to(target, try spelled(values, state, wanted, true))
+}
+
 // Writes an assignment as a step, if it is one.
-pub fn step_to(target: Expr, code: Expr) -> Action {
+fn step_to(target: Expr, code: Expr) -> Action {
   amount = replaced(code, target, :number("0"))
   if key(amount) != key(difference(code, target)) { return :assign(target, code) }
   goes_back = print(tidy(amount)).starts_with("-")

@@ -108,7 +108,12 @@ fn needs_unset(findings: [Finding], pair: Pair, width: Expr) -> Bool {
 }
 
 pub fn words_to_change(finding: Finding) -> Int {
-  (:not_mirrored(mismatch) | :disagrees(mismatch)) = finding else return 0
-  (found, expected) = (Set.of(words(mismatch.found().text)), Set.of(words(mismatch.expected)))
+  line = match finding {
+    :not_mirrored(mismatch) | :disagrees(mismatch) => mismatch.found()
+    :wrong_flip(flip, _) => flip
+    else => return 0
+  }
+
+  (found, expected) = (Set.of(words(line.text)), Set.of(words(finding.expected())))
   found.difference(expected).size + expected.difference(found).size
 }

@@ -27,6 +27,7 @@ pub type Finding =
   | out_of_order(ltr: Code, rtl: Code, name: Text)
   | skipped(ltr: Code, rtl: Code)
   | too_early(ltr: Code, rtl: Code, width: Text)
+  | wrong_flip(found: Code, expected: Text)
   | unjudged(line: Int)   // This is only a note.
   | one_sided(line: Int)  // So is this.
 
@@ -44,6 +45,7 @@ pub fn Finding.line(self) -> Int {
     :not_mirrored(mismatch) | :disagrees(mismatch) => mismatch.found().line
     :missing_from_rtl(missing) | :missing_from_ltr(missing) => missing.found.line
     :out_of_order(_, rtl, _) | :skipped(_, rtl) | :too_early(_, rtl, _) => rtl.line
+    :wrong_flip(found, _) => found.line
     :unjudged(line) | :one_sided(line) => line
   }
 }
@@ -53,6 +55,7 @@ pub fn Finding.expected(self) -> Str {
     :not_mirrored(mismatch) | :disagrees(mismatch) => mismatch.expected
     :missing_from_rtl(missing) | :missing_from_ltr(missing) => missing.expected
     :out_of_order(_, _, name) | :too_early(_, _, name) => name
+    :wrong_flip(_, expected) => expected
     :skipped(_, _) | :unjudged(_) | :one_sided(_) => ""
   }
 }
@@ -161,7 +164,7 @@ fn suspects(findings: [Finding], ltr: [Statement], rtl: [Statement]) -> Set<Text
         lines.extend([mismatch.ltr.line, mismatch.rtl.line])
       :missing_from_rtl(missing) | :missing_from_ltr(missing) => _ = lines.add(missing.found.line)
       :out_of_order(_, _, name) => _ = names.add(name)
-      :skipped(_, _) | :too_early(_, _, _) | :unjudged(_) | :one_sided(_) => {}
+      :skipped(_, _) | :too_early(_, _, _) | :wrong_flip(_, _) | :unjudged(_) | :one_sided(_) => {}
     }
   }
 

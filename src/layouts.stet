@@ -1,6 +1,7 @@
 // Checks every layout in a file that's written once and then overridden.
 import ./check { lone_items, words_to_change }
 import ./compare { Finding }
+import ./flips { is_flip }
 import ./frame { Frame, folded }
 import ./guesses { can_be_left_edge }
 import ./holders { surroundings_of }
@@ -45,9 +46,10 @@ pub fn check_layouts(module: Module, vocabulary: Frozen<Vocabulary>) -> Checked 
   checked
 }
 
-// Chooses among the readings that make a pair, as `check_pair` does.
+// Chooses among the readings that make a pair, as `check_pair` does. It prefers one that has fewer
+// notes, and one in which a wrong flip just needs putting right.
 fn check_layout(take frame: Frame, layout: Layout, script: Script) -> List<Finding>? {
-  var outcomes = List<(Bool, List<Finding>)>(), tried = Set<List<Action>>()
+  var outcomes = List<(Bool, List<Finding>)>(), tried = Set<(Bool, List<Action>)>()
   (statements, lines) = (layout.statements(), with_inner(script.lines))
   for reading in frame.readings() {
     frame.reading = reading
@@ -55,7 +57,8 @@ fn check_layout(take frame: Frame, layout: Layout, script: Script) -> List<Findi
       continue
     }
 
-    if not tried.add(lines.map(line => mirror(frame, line.action))) { continue }
+    trusts_flips = not reading.inputs_move and lines.any(line => is_flip(frame, line))
+    if not tried.add((trusts_flips, lines.map(line => mirror(frame, line.action)))) { continue }
     findings = try_layout(frame, script) else continue
     if findings.is_empty() { return findings }
     outcomes.push((reading.x_width is not none, findings))
@@ -63,7 +66,7 @@ fn check_layout(take frame: Frame, layout: Layout, script: Script) -> List<Findi
 
   best = outcomes.min_by(((is_guess, findings)) => {
     (
-      (problems(findings), findings.size),
+      (problems(findings), findings.size, -findings.count(finding => finding is :wrong_flip(_, _))),
       findings.sum(words_to_change),
       is_guess,
       findings.sum(finding => finding.expected().size),

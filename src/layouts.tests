@@ -11,7 +11,7 @@ fn findings_in(code: Str) -> List<Text>? {
 }
 
 fn findings(defaults: Str, override: Str) -> List<Text> {
-  findings_in(overridden(defaults, override)) else ["no pair"]
+  findings_in(overridden(defaults, override) + "logo = 1  # mirror: fixed") else ["no pair"]
 }
 
 test "these overrides leave each default at its mirror image" {
@@ -106,4 +106,51 @@ test "a default between two overrides reads what the first has left" {
   expect findings(start + "dx = 1", "dx = -1") == ["3 one_sided: "]
   expect findings(start + "a.cx += 4\ndx = 1", "dx = -1")
     == ["3 one_sided: ", "6 missing_from_rtl: a.cx = width - 12"]
+}
+
+test "a right flip passes, whatever its default was worked out from, and with none" {
+  value = each("8", "start_x + 8", "row.right", "self.margin_left", "max(mouse.x, 0)", "$ + 1")
+  (thing, flip) = each(
+    ("a.x", "$ = W - $ - a.width"),
+    ("a.x", "$ += a.width\n$ = W - $"),
+    ("x", "$ = W - $\n$ -= a.width"),
+    ("a.left", "$ = W - $ - a.width"),
+    ("left_a.x", "$ = W - $ - left_a.width"),
+    ("col_x[i]", "$ = W - $"),
+    ("dx", "$ *= -1"),
+    ("offset", "$ = -$"),
+  )
+  default = each("$ = {value}", "right_a.y = 1")
+  expect findings(default.replace("$", thing), flip.replace("$", thing)) == []
+}
+
+test "a wrong flip is told the right one, and what's rightly placed by it passes" {
+  defaults = each("a.x = 8", "a.x = row.right", "f()") + "\nb.cx = a.x"
+  expect findings(defaults, "a.x = W - a.x\nb.cx = a.x + a.width")
+    == ["5 wrong_flip: a.x = W - a.width - a.x"]
+}
+
+test "a flip that takes several lines is mended at its last" {
+  expect findings("f()", "a.x = W - a.x\na.x += a.width") == ["5 wrong_flip: a.x -= a.width"]
+  expect findings("dx = 2", "dx = -dx\ndx = -dx") == ["5 disagrees: dx = -2"]
+}
+
+test "flipping what the function has mirrored already is found" {
+  start = each(
+    "if is_rtl: x = W - 8\nelse: x = 8",
+    "x = 8\nif is_rtl: x = W - x",
+    "if is_rtl: x = W - x\nassert x",
+  )
+  expect findings("{start}\na.cx = x", "a.cx = W - a.cx") == ["6 disagrees: a.cx = x"]
+}
+
+test "flips are judged at any depth, and a block's other lines get notes" {
+  block = "w = W\nfor a in b:\n  if a.hidden: continue\n  else: a.cx = $ - a.cx\n  f()\nif c: break"
+  notes: List<Text> = ["4 one_sided: ", "8 one_sided: ", "9 one_sided: "]
+  expect findings("dx = 1", block.replace("$", "w")) == notes
+  expect findings("dx = 1", block.replace("$", "8"))[1] == "7 wrong_flip: a.cx = W - a.cx"
+}
+
+test "what's vertical, fixed or a distance has no flip" {
+  expect findings("f()", each("y = H - y", "logo.x = W - logo.x", "gap = -gap")) == ["no pair"]
 }

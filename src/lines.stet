@@ -22,6 +22,7 @@ pub data Line {
   is_default: Bool = false,
   is_chosen: Bool = false,
   if_line: Int = 0,
+  is_in_loop: Bool = false,  // One of the override's own.
 }
 
 // A quick test, which is safe on lines of any size. A layout that fails it isn't checked or
@@ -31,12 +32,18 @@ pub fn may_make_pair(layout: Layout, naming: Naming) -> Bool {
   for override in layout.overrides {
     for default in override.defaults { names.extend(subjects(default.statement.action, naming)) }
     for action in all_actions(override.statements) {
-      if subjects(action, naming).any(name => names.has(name)) { return true }
+      if subjects(action, naming).any(name => names.has(name)) or may_flip(action) { return true }
     }
   }
 
   false
 }
+
+fn may_flip(action: Action) -> Bool {
+  not action.targets().is_empty() and action.parts().any(has_minus)
+}
+
+fn has_minus(code: Expr) -> Bool { code is :negative(_) or code.parts().any(has_minus) }
 
 // The last names of what a statement sets or calls, with opposites made the same.
 fn subjects(action: Action, naming: Naming) -> List<Text> {
@@ -63,9 +70,10 @@ pub fn lines_of(layout: Layout) -> List<Line> {
   with_old_values(unpacked(lines))
 }
 
-// The same for a block inside an override.
-pub fn inner_lines(block: [Statement]) -> List<Line> {
-  with_old_values(unpacked(block.map(statement => Line.of(statement))))
+// The same for the block under a line.
+pub fn Line.inner(self) -> List<Line> {
+  is_in_loop = @is_in_loop or @statement.flow == :catches(:to_loop)
+  with_old_values(unpacked(@statement.body.map(each => Line { ..Line.of(each), is_in_loop })))
 }
 
 // What some of the lines set.

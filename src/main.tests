@@ -492,3 +492,102 @@ test "an override for left to right is judged by its defaults too" with scenario
     expect run_command("hebrew_first.py") == CommandResult { exit_code: 1, stdout }
   })
 }
+
+test "a new value, a flip and a swap all pass" with scenarios {
+  with_tool(() => {
+    code = """
+      def header(self, icon, title, gap):
+          icon.x = 8
+          icon.y = 4
+          icon.image = "arrow_back.png"
+          title.text = "Settings"
+          title.x = icon.x + icon.width + gap
+          if self.is_rtl:
+              icon.x = self.width - icon.width - 8
+              title.x = self.width - title.x - title.width
+              title.text = "הגדרות"
+          title.margin_left = 12
+          title.margin_right = 4
+          title.offset_x = 2
+          if self.is_rtl:
+              icon.image = "arrow_forward.png"
+              title.margin_left, title.margin_right = title.margin_right, title.margin_left
+              title.offset_x *= -1
+
+      def strip(self, tabs, gap):
+          x = 0
+          for tab in tabs:
+              tab.x = x
+              x += tab.width + gap
+              if self.is_rtl:
+                  tab.x = self.width - tab.x
+                  tab.x -= tab.width
+      """
+    stdout = """
+      0 problems in 2 pairs of branches, in 1 file.
+
+      """
+    scenarios.write_file("good.py", code)
+    expect run_command("good.py") == CommandResult { stdout }
+  })
+}
+
+test "a default that's worked out from a flipped one is forgotten, and a helper isn't"
+    with scenarios {
+  with_tool(() => {
+    code = """
+      def caret(self, text):
+          x = 8
+          self.caret_x = x + 4
+          align = "left"
+          if self.is_rtl:
+              x = self.width - x
+          draw(text, x, align)
+
+      def badge(self, icon):
+          x = 8
+          icon.x = x
+          if self.is_rtl:
+              icon.x = self.width - x - icon.width
+      """
+    stdout = """
+      caret.py:3: this has no counterpart in the right-to-left branch at line 5
+        found:    self.caret_x = x + 4
+        expected: self.caret_x = x - 4
+      caret.py:4: this has no counterpart in the right-to-left branch at line 5
+        found:    align = "left"
+        expected: align = "right"
+      2 problems in 2 pairs of branches, in 1 file.
+
+      """
+    scenarios.write_file("caret.py", code)
+    expect run_command("caret.py") == CommandResult { exit_code: 1, stdout }
+  })
+}
+
+test "a flip is judged even with no default" with scenarios {
+  with_tool(() => {
+    code = """
+      def flip_all(self, items):
+          self.title.x = 8
+          if self.is_rtl:
+              for item in items:
+                  item.x = self.width - item.x
+
+      def to_screen(self, x, dx):
+          if self.is_rtl:
+              x = self.width - x
+              dx = -dx
+          return x + dx
+      """
+    stdout = """
+      flips.py:5: this doesn't flip to the mirror image
+        found:    item.x = self.width - item.x
+        expected: item.x = self.width - item.width - item.x
+      1 problem in 2 pairs of branches, in 1 file.
+
+      """
+    scenarios.write_file("flips.py", code)
+    expect run_command("flips.py") == CommandResult { exit_code: 1, stdout }
+  })
+}

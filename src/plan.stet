@@ -1,6 +1,6 @@
 // Decides which of an override's lines is judged by which default, and which defaults have none.
-import ./algebra { action_key, key }
-import ./flips { placed_item }
+import ./algebra { key }
+import ./flips { is_flip, placed_item }
 import ./frame { Frame, is_width }
 import ./goals { Goal }
 import ./lines { Line, new_value }
@@ -24,7 +24,8 @@ pub data Plan {
   tasks: List<Task>,
   noted: Set<Size> = Set(),
   unreplaced: List<Owed> = [],
-  is_pair: Bool = false,
+  flips: Map<Size, Size> = Map(),  // The last line of each flip that has no default, and its first.
+  replaces: Bool = false,          // Whether any line replaces a default.
 }
 
 // The last line that sets each thing.
@@ -79,13 +80,15 @@ pub fn inputs(frame: Frame, code: Expr) -> List<Text> {
 }
 
 fn Plan.find_replacements(edit self, frame: Frame, lines: [Line], goals: Map<Size, Goal>) {
-  var replaceable = Set<Text>(), unknown = Set<Text>()
+  var replaceable = Set<Text>(), unknown = Set<Text>(), updates = Map<Text, List<Size>>()
   for at, line in lines {
     thing = line.thing else {
-      if not line.is_default { _ = @noted.add(at) }
+      if not line.is_default and not only_steers(line) { _ = @noted.add(at) }
       continue
     }
 
+    is_update = not line.is_default and line.old_value is :built_on | :negated
+    if not is_update and updates.swap_remove(thing) is some(run) { @find_flip(frame, lines, run) }
     if line.is_default or line.old_value == :dropped { _ = unknown.swap_remove(thing) }
     if goals.get(at) is some(goal) {
       replaceable.extend([thing, key(goal.mirrored.parts()[0]), other_item(frame, line)])
@@ -95,10 +98,29 @@ fn Plan.find_replacements(edit self, frame: Frame, lines: [Line], goals: Map<Siz
     if line.old_value == :passed_on { _ = unknown.add(thing) }
     if line.old_value == :passed_on or not replaceable.has(thing) { _ = @noted.add(at) }
     if replaceable.has(thing) {
-      @is_pair = true
+      @replaces = true
       if unknown.has(thing) { @tasks[at] = :trust }
     }
+
+    if is_update and (unknown.has(thing) or not replaceable.has(thing)) {
+      updates.get_or_insert(thing, []).push(at)
+    }
   }
+
+  for _, run in updates { @find_flip(frame, lines, run) }
+}
+
+// Whether a line is the header of a block in an override, or a jump that stays inside the override.
+fn only_steers(line: Line) -> Bool {
+  not line.statement.body.is_empty() or (line.is_in_loop and line.statement.flow == :jump(:to_loop))
+}
+
+// A flip with no default is judged together with the steps around it.
+fn Plan.find_flip(edit self, frame: Frame, lines: [Line], run: [Size]) {
+  if not run.any(at => is_flip(frame, lines[at])) { return }
+  for at in run { _ = @noted.swap_remove(at) }
+  for at in run[..run.size - 1] { @tasks[at] = :follow }
+  @flips[run[run.size - 1]] = run[0]
 }
 
 // Returns right_icon.y for left_icon.y, and for anything that isn't vertical, the thing itself.

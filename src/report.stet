@@ -36,6 +36,8 @@ fn describe(file: Str, finding: Finding) -> List<Text> {
     :too_early(ltr, rtl, width) => [
       "{place} this places an item by {width}, so it has to come after that's set",
     ] + both_lines(ltr, rtl)
+    :wrong_flip(found, expected) =>
+      found_lines("{place} this doesn't flip to the mirror image", found, expected)
     :unjudged(_) => [
       "{place} note: there's no telling how this position is mirrored, so it wasn't compared",
     ]
@@ -58,11 +60,12 @@ fn both_lines(ltr: Code, rtl: Code) -> List<Text> {
 }
 
 fn missing_lines(place: Str, direction: Str, missing: Missing) -> List<Text> {
-  [
-    "{place} this has no counterpart in the {direction} branch at line {missing.branch_line}",
-    "  found:    {missing.found.text}",
-    "  expected: {missing.expected}",
-  ]
+  title = "{place} this has no counterpart in the {direction} branch at line {missing.branch_line}"
+  found_lines(title, missing.found, missing.expected)
+}
+
+fn found_lines(title: Str, found: Code, expected: Str) -> List<Text> {
+  [title, "  found:    {found.text}", "  expected: {expected}"]
 }
 
 fn unpaired(file: Str, line: Int) -> Text {

@@ -3,7 +3,7 @@ import ./algebra { key }
 import ./flips { is_edge, is_flip, opposite }
 import ./frame { Frame, Surroundings, folded }
 import ./holders { with_holders }
-import ./lines { Line, inner_lines, lines_of, new_value }
+import ./lines { Line, lines_of, new_value }
 import ./naming { Naming }
 import ./source { Branch, Direction, Layout, Pair }
 import ./syntax { Statement, all_actions }
@@ -54,7 +54,7 @@ pub fn prepare(
 }
 
 pub fn with_inner(lines: [Line]) -> List<Line> {
-  lines.flat_map(line => [line] + with_inner(inner_lines(line.statement.body)))
+  lines.flat_map(line => [line] + with_inner(line.inner()))
 }
 
 fn mirrored_inputs(frame: Frame, lines: [Line]) -> Set<Text> {

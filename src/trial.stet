@@ -2,16 +2,17 @@
 //
 // Each mistake is mended as it's found. So what's rightly placed by a wrong value comes out right,
 // and each expected line is right once the others have been written in.
-import ./advice { mending_line }
-import ./algebra { action_key }
+import ./advice { flip_ending, mending_line }
+import ./algebra { action_key, key }
 import ./compare { Finding, Mismatch, Missing, code, shown }
-import ./flips { distance_between }
+import ./drift { replaced }
+import ./flips { distance_between, is_flip, right_flip }
 import ./frame { Frame }
 import ./goals { Goals, goals_of }
 import ./lines { Line, at_once, new_value }
 import ./mirror { are_still }
 import ./plan { Owed, Plan, Task, inputs, moved_with, plan }
-import ./script { Script }
+import ./script { Script, with_inner }
 import ./syntax { Action, Expr }
 import ./values { State, Values }
 import ./variants { is_variant }
@@ -35,7 +36,10 @@ pub fn try_layout(frame: Frame, script: Script) -> List<Finding>? {
   var values = Values(frame, script.lines)
   goals = goals_of(frame, script, edit values)
   steps = plan(frame, script.lines, goals.of_default, script.helpers)
-  if not steps.is_pair { return none }
+  if not steps.replaces and not with_inner(script.lines).any(line => is_flip(frame, line)) {
+    return none
+  }
+
   var early = Trial { script, goals, values, mends_early: true }
   early.run(script.lines, steps)
   if problems(early.findings) == 0 or steps.unreplaced.is_empty() { return early.findings }
@@ -52,14 +56,23 @@ fn Trial.run(edit self, lines: [Line], steps: Plan) {
     @waiting.get_or_insert(moved_with(@values.frame, target), []).push(owed)
   }
 
+  var old_values = Map<Size, Expr>()
   for group in at_once(lines) {
     for at in group {
       if @mends_early and not lines[at].is_default { @mend_inputs(lines[at], at, steps.tasks[at]) }
       if steps.noted.has(at) { @findings.push(:one_sided(lines[at].statement.line)) }
+      if not lines[at].statement.body.is_empty() { @run_block(lines[at].inner()) }
+      old_values[at] = @values.of(@state, lines[at].action.target() else continue)
+      if steps.flips.get(at) is some(first) { @judge_flip(lines[at], old_values[first]) }
     }
 
     for (target, value) in group.filter_map(at => @effect(lines[at], at, steps.tasks[at])) {
       @values.set(edit @state, target, value)
+    }
+
+    for at in group {
+      first = steps.flips.get(at) else continue
+      if steps.tasks[at] == :follow { @mend_flip(lines[at], old_values[first]) }
     }
 
     last = group[group.size - 1]
@@ -69,6 +82,38 @@ fn Trial.run(edit self, lines: [Line], steps: Plan) {
       }
     }
   }
+}
+
+// A block may run any number of times, so there's no telling what it leaves.
+fn Trial.run_block(edit self, lines: [Line]) {
+  @run(lines, plan(@values.frame, lines, Map(), Set()))
+  for line in lines { _ = @state.things.swap_remove(line.thing else continue) }
+}
+
+// The right flip of a line's target, and the value that it would give from this old one.
+fn Trial.flip_from(self, line: Line, old_value: Expr) -> (Action, Expr) {
+  target = line.action.parts()[0]
+  flip = right_flip(@values.frame, target) else panic("what's flipped has a flip")
+  stand_in = Expr.variable("#")
+  wanted = replaced(@values.of(@state, replaced(flip, target, stand_in)), stand_in, old_value)
+  (:assign(target, flip), wanted)
+}
+
+fn Trial.judge_flip(edit self, line: Line, old_value: Expr) {
+  (flip, wanted) = @flip_from(line, old_value)
+  if @values.comes_to(@state, new_value(line.action), wanted) { return }
+  is_whole = @values.comes_to(@state, new_value(flip), wanted)
+  ending = if is_whole { none } else { flip_ending(@values, @state, flip.parts()[0], wanted) }
+  @report_flip(line, ending else flip)
+}
+
+fn Trial.mend_flip(edit self, line: Line, old_value: Expr) {
+  (flip, wanted) = @flip_from(line, old_value)
+  @values.set(edit @state, flip.parts()[0], wanted)
+}
+
+fn Trial.report_flip(edit self, line: Line, expected: Action) {
+  @findings.push(:wrong_flip(code(line.statement), shown(expected, line.statement.action, [])))
 }
 
 // Returns what a line sets once it's mended, and the value.
@@ -118,6 +163,11 @@ fn Trial.is_right(self, line: Line, stored: Expr, default: Size) -> Bool {
 }
 
 fn Trial.report(edit self, line: Line, default: Size) {
+  if is_flip(@values.frame, line) {
+    (flip, value) = @flip_from(line, @values.of(@state, line.action.parts()[0]))
+    if @is_right(line, value, default) { return @report_flip(line, flip) }
+  }
+
   original = @script.lines[default].statement
   advice = @advice(default)
 
@@ -153,6 +203,7 @@ fn Trial.mend_inputs(edit self, line: Line, at: Size, task: Task) {
     :drop | :trust => {}
     :judge(defaults) => if not @is_right(line, @values.of(@state, written), defaults[0]) {
       @mend_before(written, at)
+      if is_flip(@values.frame, line) { return }
       @mend_before(new_value(@goals.of_default[defaults[0]].mirrored), at)
     }
   }
