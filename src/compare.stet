@@ -27,6 +27,7 @@ pub type Finding =
   | out_of_order(ltr: Code, rtl: Code, name: Text)
   | skipped(ltr: Code, rtl: Code)
   | too_early(ltr: Code, rtl: Code, width: Text)
+  | not_undone(Direction, Missing)
   | wrong_flip(found: Code, expected: Text)
   | unjudged(line: Int)   // This is only a note.
   | one_sided(line: Int)  // So is this.
@@ -43,7 +44,8 @@ pub fn Finding.is_problem(self) -> Bool { self is not (:unjudged(_) | :one_sided
 pub fn Finding.line(self) -> Int {
   match self {
     :not_mirrored(mismatch) | :disagrees(mismatch) => mismatch.found().line
-    :missing_from_rtl(missing) | :missing_from_ltr(missing) => missing.found.line
+    :missing_from_rtl(missing) | :missing_from_ltr(missing) | :not_undone(_, missing) =>
+      missing.found.line
     :out_of_order(_, rtl, _) | :skipped(_, rtl) | :too_early(_, rtl, _) => rtl.line
     :wrong_flip(found, _) => found.line
     :unjudged(line) | :one_sided(line) => line
@@ -53,7 +55,8 @@ pub fn Finding.line(self) -> Int {
 pub fn Finding.expected(self) -> Str {
   match self {
     :not_mirrored(mismatch) | :disagrees(mismatch) => mismatch.expected
-    :missing_from_rtl(missing) | :missing_from_ltr(missing) => missing.expected
+    :missing_from_rtl(missing) | :missing_from_ltr(missing) | :not_undone(_, missing) =>
+      missing.expected
     :out_of_order(_, _, name) | :too_early(_, _, name) => name
     :wrong_flip(_, expected) => expected
     :skipped(_, _) | :unjudged(_) | :one_sided(_) => ""
@@ -164,7 +167,12 @@ fn suspects(findings: [Finding], ltr: [Statement], rtl: [Statement]) -> Set<Text
         lines.extend([mismatch.ltr.line, mismatch.rtl.line])
       :missing_from_rtl(missing) | :missing_from_ltr(missing) => _ = lines.add(missing.found.line)
       :out_of_order(_, _, name) => _ = names.add(name)
-      :skipped(_, _) | :too_early(_, _, _) | :wrong_flip(_, _) | :unjudged(_) | :one_sided(_) => {}
+      :skipped(_, _)
+        | :too_early(_, _, _)
+        | :not_undone(_, _)
+        | :wrong_flip(_, _)
+        | :unjudged(_)
+        | :one_sided(_) => {}
     }
   }
 

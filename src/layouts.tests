@@ -154,3 +154,31 @@ test "flips are judged at any depth, and a block's other lines get notes" {
 test "what's vertical, fixed or a distance has no flip" {
   expect findings("f()", each("y = H - y", "logo.x = W - logo.x", "gap = -gap")) == ["no pair"]
 }
+
+test "a margin on one side has to be set on the other, and undone" {
+  (moved, undone) = ("2 missing_from_rtl: pad_right = 12", "2 not_undone: pad_left = 0")
+  expect findings("pad_left = 12\ndx = 1", "dx = -1") == [moved, undone]
+  expect findings("pad_left = 12", "pad_left = 0") == [moved]
+  expect findings(
+    "a.pad_left = 12",
+    each("a.pad_right = a.pad_left", "a.pad_left = a.pad_right = 12"),
+  ) == ["2 not_undone: a.pad_left = 0"]
+  expect findings("pad_left = 12", "pad_left = 12") == [undone, "4 not_mirrored: pad_right = 12"]
+}
+
+test "any other value undoes it, and some need no undoing" {
+  (defaults, override) = each(
+    ("pad_left = 12", "pad_right = 12\npad_left = gap"),
+    ("pad_left = 12", "pad_left, pad_right = pad_right, pad_left"),
+    ("gap = 0\npad_left = gap", "pad_right = 0"),
+    ("pad_left = 12\npad_right = 12\ndx = 1", "dx = -1"),
+    ("left_a.width = 12", "right_a.width = 12"),
+    ("pad_left = 12\na.cx = pad_left", "a.cx = width - pad_left"),
+  )
+  expect findings(defaults, override) == []
+}
+
+test "half a swap is one problem" {
+  expect findings("pad_left = 1\npad_right = 2", "pad_left = pad_right")
+    == ["2 missing_from_rtl: pad_right = 1"]
+}

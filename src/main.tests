@@ -591,3 +591,42 @@ test "a flip is judged even with no default" with scenarios {
     expect run_command("flips.py") == CommandResult { exit_code: 1, stdout }
   })
 }
+
+test "a margin stays until it's undone" with scenarios {
+  with_tool(() => {
+    code = """
+      def left_over(self, box):
+          box.margin_left = 12
+          if self.is_rtl:
+              box.margin_right = 12
+
+      def half_swapped(self, box):
+          box.margin_left = 12
+          box.margin_right = 4
+          if self.is_rtl:
+              box.margin_left = box.margin_right
+              box.margin_right = box.margin_left
+
+      def undone(self, box, icon):
+          box.margin_left = 12
+          icon.left = 8
+          if self.is_rtl:
+              box.margin_left = 0
+              box.margin_right = 12
+              icon.right = self.width - 8
+      """
+    stdout = """
+      margins.py:2: this isn't undone in the right-to-left branch at line 3
+        found:    box.margin_left = 12
+        expected: box.margin_left = 0
+      margins.py:11: the branches disagree
+        ltr:      box.margin_left = 12  # line 7
+        rtl:      box.margin_right = box.margin_left
+        expected: box.margin_right = 12
+      2 problems in 3 pairs of branches, in 1 file.
+
+      """
+    scenarios.write_file("margins.py", code)
+    expect run_command("margins.py") == CommandResult { exit_code: 1, stdout }
+  })
+}

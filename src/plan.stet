@@ -1,5 +1,5 @@
 // Decides which of an override's lines is judged by which default, and which defaults have none.
-import ./algebra { key }
+import ./algebra { action_key, key }
 import ./flips { is_flip, placed_item }
 import ./frame { Frame, is_width }
 import ./goals { Goal }
@@ -17,13 +17,14 @@ pub type Task =
 
 // A default that needs another line if it isn't left right, and the place that this has to come
 // after.
-pub data Owed { default: Size, after: Size }
+pub data Owed { default: Size, after: Size, debt: Debt }
+pub type Debt = counterpart | undoing
 
 // Lines and defaults go by their places.
 pub data Plan {
   tasks: List<Task>,
   noted: Set<Size> = Set(),
-  unreplaced: List<Owed> = [],
+  owed: List<Owed> = [],
   flips: Map<Size, Size> = Map(),  // The last line of each flip that has no default, and its first.
   replaces: Bool = false,          // Whether any line replaces a default.
 }
@@ -43,7 +44,18 @@ pub fn plan(frame: Frame, lines: [Line], goals: Map<Size, Goal>, helpers: Set<Te
   setters = Setters.of(frame, lines, goals)
   for at, goal in goals {
     target = goal.mirrored.target() else continue
-    if setters.images[key(target)] == at { result.settle(frame, lines, setters, at, goal, helpers) }
+    if setters.images[key(target)] != at { continue }
+    replacement = result.choose_judged(frame, lines, setters, at, goal)
+    is_let_off = lines[at].is_chosen or helpers.has(key(lines[at].action.parts()[0]))
+    if is_let_off or (replacement is some(last) and result.tasks[last] == :trust) { continue }
+    after = setters.last_bearing_on(frame, lines[at], at, goal)
+    if replacement is none {
+      result.owed.push(Owed { default: at, after, debt: :counterpart })
+    }
+
+    if setters.needs_undoing(frame, lines[at], goal) {
+      result.owed.push(Owed { default: at, after, debt: :undoing })
+    }
   }
 
   result
@@ -148,45 +160,42 @@ fn Plan.drop_noted_inputs(edit self, frame: Frame, lines: [Line], goals: Map<Siz
   }
 }
 
-// Finds the line that leaves a default's mirror image.
-fn Plan.settle(
+// Finds the line that has to leave a default's mirror image.
+fn Plan.choose_judged(
   edit self,
   frame: Frame,
   lines: [Line],
   setters: Setters,
   default: Size,
   goal: Goal,
-  helpers: Set<Text>,
-) {
+) -> Size? {
   line = lines[default]
   (thing, image) = (key(line.action.parts()[0]), key(goal.mirrored.parts()[0]))
   after = max(default, setters.defaults.get(image) else default)
+
+  // A vertical position may go to the opposite item, or the two items' may trade places.
+  var defaults: List<Size> = [default]
   other = other_item(frame, line)
-  if not setters.images.has(other)
-      and other != thing
-      and setters.override_of(other, after) is some(at) {
-    @judge(at, [default])
-  }
-
-  if setters.override_of(image, after) is some(at) {
-    // Two items' vertical positions may trade places.
-    if other != thing
-        and setters.overrides.has(other)
-        and setters.images.get(other) is some(second) {
-      return @judge(at, [default, second])
+  if other != thing and setters.override_of(other, after) is some(at) {
+    if setters.images.get(other) is some(second) {
+      defaults.push(second)
+    } else {
+      @judge(at, defaults)
     }
-
-    return @judge(at, [default])
   }
 
-  // The override may have set the default's own side instead.
-  if not setters.images.has(thing) and setters.override_of(thing, after) is some(at) {
-    return @judge(at, [default])
+  last = setters.override_of(image, after) else {
+    // The override may have set the default's own side instead. If that undoes it, it has to stay.
+    own = try setters.override_of(thing, after)
+    is_undoing = setters.needs_undoing(frame, line, goal)
+      and @tasks[own] != :trust
+      and action_key(lines[own].action) != action_key(line.action)
+    if setters.images.has(thing) or is_undoing { return none }
+    own
   }
 
-  if not line.is_chosen and not helpers.has(thing) {
-    @unreplaced.push(setters.owed(frame, default, goal, after))
-  }
+  @judge(last, defaults)
+  last
 }
 
 fn Plan.judge(edit self, at: Size, defaults: [Size]) {
@@ -198,8 +207,24 @@ fn Setters.override_of(self, thing: Text, after: Size) -> Size? {
   if at > after { at } else { none }
 }
 
-// A missing line waits for what it's worked out from.
-fn Setters.owed(self, frame: Frame, default: Size, goal: Goal, after: Size) -> Owed {
-  moves = inputs(frame, new_value(goal.mirrored)).filter_map(input => @movers.get(input))
-  Owed { default, after: max(after, moves.max() else after) }
+// Whether a default is a distance on one side, such as margin_left, and the other side has none.
+fn Setters.needs_undoing(self, frame: Frame, default: Line, goal: Goal) -> Bool {
+  (own, image) = (default.action.parts()[0], goal.mirrored.parts()[0])
+  has_side = own.last_name() != image.last_name()
+    or (own.owner()?.last_name() is some(name) and frame.naming.is_side(name))
+  has_side and frame.role_of_target(own) == :distance and not @defaults.has(key(image))
+}
+
+// A missing line waits for the last that sets either side, or moves what it's worked out from.
+fn Setters.last_bearing_on(self, frame: Frame, default: Line, at: Size, goal: Goal) -> Size {
+  var last = at
+  for input in inputs(frame, new_value(goal.mirrored)) {
+    last = max(last, @movers.get(input) else at)
+  }
+
+  for side in [default.action, goal.mirrored].filter_map(action => action.target()).map(key) {
+    last = max(last, max(@defaults.get(side) else at, @overrides.get(side) else at))
+  }
+
+  last
 }

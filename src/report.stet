@@ -1,5 +1,6 @@
 // Words the findings for people.
 import ./compare { Code, Finding, Mismatch, Missing }
+import ./source { Direction }
 
 pub data Totals {
   files: Int = 0,
@@ -25,8 +26,10 @@ fn describe(file: Str, finding: Finding) -> List<Text> {
   match finding {
     :not_mirrored(mismatch) => mismatch_lines("{place} this wasn't mirrored", mismatch)
     :disagrees(mismatch) => mismatch_lines("{place} the branches disagree", mismatch)
-    :missing_from_rtl(missing) => missing_lines(place, "right-to-left", missing)
-    :missing_from_ltr(missing) => missing_lines(place, "left-to-right", missing)
+    :missing_from_rtl(missing) => missing_lines("{place} this has no counterpart", :rtl, missing)
+    :missing_from_ltr(missing) => missing_lines("{place} this has no counterpart", :ltr, missing)
+    :not_undone(direction, missing) =>
+      missing_lines("{place} this isn't undone", direction, missing)
     :out_of_order(ltr, rtl, name) => [
       "{place} this comes in another order, so {name} has another value here",
     ] + both_lines(ltr, rtl)
@@ -59,8 +62,9 @@ fn both_lines(ltr: Code, rtl: Code) -> List<Text> {
   ["  ltr:      {ltr.text}  # line {ltr.line}", "  rtl:      {rtl.text}"]
 }
 
-fn missing_lines(place: Str, direction: Str, missing: Missing) -> List<Text> {
-  title = "{place} this has no counterpart in the {direction} branch at line {missing.branch_line}"
+fn missing_lines(problem: Str, direction: Direction, missing: Missing) -> List<Text> {
+  name = if direction == :rtl { "right-to-left" } else { "left-to-right" }
+  title = "{problem} in the {name} branch at line {missing.branch_line}"
   found_lines(title, missing.found, missing.expected)
 }
 

@@ -12,10 +12,21 @@ import ./goals { Goals, goals_of }
 import ./lines { Line, at_once, new_value }
 import ./mirror { are_still }
 import ./plan { Owed, Plan, Task, inputs, moved_with, plan }
+import ./printing { print }
 import ./script { Script, with_inner }
 import ./syntax { Action, Expr }
 import ./values { State, Values }
 import ./variants { is_variant }
+
+const no_distances: List<Expr> = [
+  :number("0"),
+  :variable("None"),
+  :variable("False"),
+  :string(""),
+  :string("0"),
+  :string("0px"),
+  :string("none"),
+]
 
 data Trial {
   script: read Script,
@@ -27,7 +38,7 @@ data Trial {
   state: State = State {},
   left: Map<Size, Expr> = Map(),           // The value that each default has come to.
   waiting: Map<Text, List<Owed>> = Map(),  // By what their mirror images move.
-  settled: Set<Size> = Set(),
+  settled: Set<Owed> = Set(),
   findings: List<Finding> = [],
 }
 
@@ -42,7 +53,7 @@ pub fn try_layout(frame: Frame, script: Script) -> List<Finding>? {
 
   var early = Trial { script, goals, values, mends_early: true }
   early.run(script.lines, steps)
-  if problems(early.findings) == 0 or steps.unreplaced.is_empty() { return early.findings }
+  if problems(early.findings) == 0 or steps.owed.is_empty() { return early.findings }
   var late = Trial { script, goals, values, mends_early: false }
   late.run(script.lines, steps)
   if problems(late.findings) < problems(early.findings) { late.findings } else { early.findings }
@@ -51,7 +62,8 @@ pub fn try_layout(frame: Frame, script: Script) -> List<Finding>? {
 pub fn problems(findings: [Finding]) -> Int { findings.count(finding => finding.is_problem()) }
 
 fn Trial.run(edit self, lines: [Line], steps: Plan) {
-  for owed in steps.unreplaced {
+  for owed in steps.owed {
+    if owed.debt == :undoing { continue }
     target = @goals.of_default[owed.default].mirrored.target() else continue
     @waiting.get_or_insert(moved_with(@values.frame, target), []).push(owed)
   }
@@ -77,8 +89,8 @@ fn Trial.run(edit self, lines: [Line], steps: Plan) {
 
     last = group[group.size - 1]
     if last + 1 == lines.size or (@mends_early and lines[last + 1].if_line != lines[last].if_line) {
-      for owed in steps.unreplaced {
-        if owed.after <= last { @mend(owed.default, last) }
+      for owed in steps.owed {
+        if owed.after <= last { @mend(owed, last) }
       }
     }
   }
@@ -212,15 +224,36 @@ fn Trial.mend_inputs(edit self, line: Line, at: Size, task: Task) {
 fn Trial.mend_before(edit self, reader: Expr, at: Size) {
   for input in inputs(@values.frame, reader) {
     for owed in copy (@waiting.get(input) else continue) {
-      if owed.after >= at or not @settled.add(owed.default) { continue }
+      if owed.after >= at or not @settled.add(owed) { continue }
       @mend_before(new_value(@goals.of_default[owed.default].mirrored), at)
       @write_in(owed.default, at)
     }
   }
 }
 
-fn Trial.mend(edit self, default: Size, at: Size) {
-  if @settled.add(default) { @write_in(default, at) }
+fn Trial.mend(edit self, owed: Owed, at: Size) {
+  if not @settled.add(owed) { return }
+  match owed.debt {
+    :counterpart => @write_in(owed.default, at)
+    :undoing => @undo(owed.default, at)
+  }
+}
+
+// Reports a distance that still has its default at this line, and takes it away.
+fn Trial.undo(edit self, default: Size, at: Size) {
+  (target, value) = (@script.lines[default].action.parts()[0], @left[default])
+  if not @values.comes_to(@state, target, value) { return }
+  if no_distances.any(nothing => @values.are_equal(value, nothing)) { return }
+  @findings.push(:not_undone(@script.direction, @missing(default, at, "{print(target)} = 0")))
+  @values.set(edit @state, target, :number("0"))
+}
+
+fn Trial.missing(self, default: Size, at: Size, expected: Str) -> Missing {
+  Missing {
+    found: code(@script.lines[default].statement),
+    branch_line: @script.lines[at].if_line,
+    expected,
+  }
 }
 
 // Reports a default that isn't at its mirror image by this line, and puts it there.
@@ -228,12 +261,7 @@ fn Trial.write_in(edit self, default: Size, at: Size) {
   goal = @goals.of_default[default]
   value = goal.mirrored.target().map(target => @values.of(@state, target)) else @left[default]
   if @values.are_equal(value, goal.wanted) { return }
-  missing = Missing {
-    found: code(@script.lines[default].statement),
-    branch_line: @script.lines[at].if_line,
-    expected: @worded(@advice(default), default),
-  }
-
+  missing = @missing(default, at, @worded(@advice(default), default))
   @findings.push(match @script.direction {
     :rtl => :missing_from_rtl(missing)
     :ltr => :missing_from_ltr(missing)
