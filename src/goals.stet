@@ -12,6 +12,7 @@ import ./values { State, Values }
 pub data Goal {
   mirrored: Action,  // The default's mirror image, as that branch would write it.
   wanted: Expr,      // The value that it stores, or its call.
+  original: Expr,    // The same for the default itself.
   needs_mirroring: Bool,
 }
 
@@ -100,7 +101,7 @@ fn unmirrored_inputs(frame: Frame, script: Script, flipped: Set<Text>) -> List<E
 fn Runs.goal(self, line: Line, original: Expr, is_flipped: Bool, edit values: Values) -> Goal {
   target = line.action.target()
   if line.statement.mark == :fixed or (target is some(path) and @frame.naming.is_fixed(path)) {
-    return Goal { mirrored: line.action, wanted: original, needs_mirroring: false }
+    return Goal { mirrored: line.action, wanted: original, original, needs_mirroring: false }
   }
 
   mirrored = mirror(@frame, line.action)
@@ -126,7 +127,7 @@ fn Runs.goal(self, line: Line, original: Expr, is_flipped: Bool, edit values: Va
   }
 
   needs_mirroring = mirrored.target() != target or not values.are_equal(wanted, original)
-  Goal { mirrored, wanted, needs_mirroring }
+  Goal { mirrored, wanted, original, needs_mirroring }
 }
 
 // Puts a symbol in place of each width that a default reads, to tell it from those that mirroring

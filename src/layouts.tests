@@ -182,3 +182,45 @@ test "half a swap is one problem" {
   expect findings("pad_left = 1\npad_right = 2", "pad_left = pad_right")
     == ["2 missing_from_rtl: pad_right = 1"]
 }
+
+test "these calls replace their defaults" {
+  (defaults, override) = each(
+    ("draw_ltr(a)", "draw_rtl(a)"),
+    ("x = 8\ndraw(a, x)", "draw(a, W - x)"),
+    ("side = 'left'\npack(side=side, y=2)", "pack(side='right')"),
+    ("x = 8\nf(x=x)", "x = W - x\nf(x=x)"),
+    ("f(pad_left=1, top=2)", "f(pad_left=0, pad_right=1)"),
+    ("f(a, side=LEFT, n=1)\nf(b, side=LEFT, n=2)", "f(b, side=RIGHT)\nf(a, side=RIGHT)"),
+    (
+      "f('Name', side='left')\nf('Age', side='right')",
+      "f('גיל', side='left')\nf('שם', side='right')",
+    ),
+    ("f(dx=1)", "f(dx=2)\nf(dx=-1)"),
+    ("set_pad_left(4)\nset_pad_right(4)\nf(dx=1)", "f(dx=-1)"),
+  )
+  expect findings(defaults, override) == []
+}
+
+test "a call may leave out only named values that need no mirroring, and may change none" {
+  call = each("f(a, dx=-1)", "f(dx=-1, side=RIGHT)", "f(a, dx=-1, side=RIGHT, n=3)")
+  expect findings("f(a, dx=1, side=LEFT, n=2)", call)
+    == ["4 disagrees: f(a, dx=-1, side=RIGHT, n=2)"]
+}
+
+test "a call replaces the last default that needs it, unless it mirrors an earlier one" {
+  defaults = "f(a, dx=1)\nf(b, dx=2)\nf(c)"
+  expect findings(defaults, "f(c)")
+    == ["2 missing_from_rtl: f(a, dx=-1)", "6 disagrees: f(b, dx=-2)"]
+  expect findings(defaults, "f(a, dx=-1)") == ["3 missing_from_rtl: f(b, dx=-2)"]
+  expect findings("f(c)", "f(d)") == ["no pair"]
+}
+
+test "one call too many is judged if it sets the same, and otherwise gets a note" {
+  expect findings("f(a, dx=1)", "f(a, dx=-1)\nf(a, dx=1)") == ["5 not_mirrored: f(a, dx=-1)"]
+  expect findings("f(a, dx=1)", "f(a, dx=-1)\n" + each("f(b, dx=1)", "f(a, font=1)"))
+    == ["5 one_sided: "]
+}
+
+test "a call has to be made again if the override moves what it was given" {
+  expect findings("x = 8\ndraw(a, x)", "x = W - x") == ["3 missing_from_rtl: draw(a, x)"]
+}

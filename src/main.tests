@@ -630,3 +630,37 @@ test "a margin stays until it's undone" with scenarios {
     expect run_command("margins.py") == CommandResult { exit_code: 1, stdout }
   })
 }
+
+test "a call replaces a default, and may leave out what needs no mirroring" with scenarios {
+  with_tool(() => {
+    code = """
+      def row(self, label, title, icon):
+          label.config(text="Name", anchor="w")
+          label.config(state="normal")
+          title.setAlignment(Qt.AlignLeft)
+          icon.move(8, 4)
+          if self.is_rtl:
+              label.config(anchor="e")
+              icon.move(self.width - icon.width - 8, 4)
+
+      def line(self, words, gap):
+          if self.is_rtl:
+              x = self.width
+              for word in words:
+                  x = draw_rtl(word, x) - gap
+          else:
+              x = 0
+              for word in words:
+                  x = draw_ltr(word, x) + gap
+      """
+    stdout = """
+      calls.py:4: this has no counterpart in the right-to-left branch at line 6
+        found:    title.setAlignment(Qt.AlignLeft)
+        expected: title.setAlignment(Qt.AlignRight)
+      1 problem in 2 pairs of branches, in 1 file.
+
+      """
+    scenarios.write_file("calls.py", code)
+    expect run_command("calls.py") == CommandResult { exit_code: 1, stdout }
+  })
+}

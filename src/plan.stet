@@ -1,5 +1,6 @@
 // Decides which of an override's lines is judged by which default, and which defaults have none.
 import ./algebra { action_key, key }
+import ./calls { Calls }
 import ./flips { is_flip, placed_item }
 import ./frame { Frame, is_width }
 import ./goals { Goal }
@@ -37,16 +38,27 @@ data Setters {
   movers: Map<Text, Size> = Map(),  // The overrides' lines again, by `moved_with`.
 }
 
-pub fn plan(frame: Frame, lines: [Line], goals: Map<Size, Goal>, helpers: Set<Text>) -> Plan {
+pub fn plan(
+  frame: Frame,
+  lines: [Line],
+  goals: Map<Size, Goal>,
+  calls: Calls,
+  helpers: Set<Text>,
+) -> Plan {
   var result = Plan { tasks: List.filled(lines.size, Task.follow) }
   result.find_replacements(frame, lines, goals)
+  result.add_calls(calls)
   result.drop_noted_inputs(frame, lines, goals)
   setters = Setters.of(frame, lines, goals)
   for at, goal in goals {
-    target = goal.mirrored.target() else continue
-    if setters.images[key(target)] != at { continue }
-    replacement = result.choose_judged(frame, lines, setters, at, goal)
-    is_let_off = lines[at].is_chosen or helpers.has(key(lines[at].action.parts()[0]))
+    replacement = match goal.mirrored.target() {
+      some(target) if setters.images[key(target)] == at =>
+        result.choose_judged(frame, lines, setters, at, goal)
+      none if calls.forgotten.has(at) => none
+      else => continue
+    }
+
+    is_let_off = lines[at].is_chosen or (lines[at].thing is some(thing) and helpers.has(thing))
     if is_let_off or (replacement is some(last) and result.tasks[last] == :trust) { continue }
     after = setters.last_bearing_on(frame, lines[at], at, goal)
     if replacement is none {
@@ -133,6 +145,16 @@ fn Plan.find_flip(edit self, frame: Frame, lines: [Line], run: [Size]) {
   for at in run { _ = @noted.swap_remove(at) }
   for at in run[..run.size - 1] { @tasks[at] = :follow }
   @flips[run[run.size - 1]] = run[0]
+}
+
+// Of the calls that replace one default, the last is judged.
+fn Plan.add_calls(edit self, calls: Calls) {
+  var judged = Set<Size>()
+  for at in reverse calls.replaced.keys().sorted() {
+    @replaces = true
+    _ = @noted.swap_remove(at)
+    if judged.add(calls.replaced[at]) { @judge(at, [calls.replaced[at]]) }
+  }
 }
 
 // Returns right_icon.y for left_icon.y, and for anything that isn't vertical, the thing itself.

@@ -4,6 +4,7 @@
 // and each expected line is right once the others have been written in.
 import ./advice { flip_ending, mending_line }
 import ./algebra { action_key, key }
+import ./calls { Calls, comparable, match_calls }
 import ./compare { Finding, Mismatch, Missing, code, shown }
 import ./drift { replaced }
 import ./flips { distance_between, is_flip, right_flip }
@@ -46,7 +47,8 @@ data Trial {
 pub fn try_layout(frame: Frame, script: Script) -> List<Finding>? {
   var values = Values(frame, script.lines)
   goals = goals_of(frame, script, edit values)
-  steps = plan(frame, script.lines, goals.of_default, script.helpers)
+  calls = match_calls(edit values, script.lines, goals.of_default)
+  steps = plan(frame, script.lines, goals.of_default, calls, script.helpers)
   if not steps.replaces and not with_inner(script.lines).any(line => is_flip(frame, line)) {
     return none
   }
@@ -98,7 +100,7 @@ fn Trial.run(edit self, lines: [Line], steps: Plan) {
 
 // A block may run any number of times, so there's no telling what it leaves.
 fn Trial.run_block(edit self, lines: [Line]) {
-  @run(lines, plan(@values.frame, lines, Map(), Set()))
+  @run(lines, plan(@values.frame, lines, Map(), Calls {}, Set()))
   for line in lines { _ = @state.things.swap_remove(line.thing else continue) }
 }
 
@@ -168,9 +170,15 @@ fn Trial.is_right(self, line: Line, stored: Expr, default: Size) -> Bool {
     value = :sum([value, @values.of(@state, distance)])
   }
 
+  (wanted, actual) = if line.thing is none {
+    comparable(@values, goal, goal.wanted, value)
+  } else {
+    (goal.wanted, value)
+  }
+
   match @script.direction {
-    :rtl => @values.agree(goal.wanted, value)
-    :ltr => @values.agree(value, goal.wanted)
+    :rtl => @values.agree(wanted, actual)
+    :ltr => @values.agree(actual, wanted)
   }
 }
 
