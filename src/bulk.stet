@@ -49,7 +49,9 @@ pub fn oversized_line(module: Module, vocabulary: Frozen<Vocabulary>) -> Int? {
     lines.append(
       oversized_among(frame, pairs.flat_map(pair => pair.ltr.statements + pair.rtl.statements))
     )
-    layouts = scope.layouts.filter(layout => may_make_pair(layout, frame.naming))
+    layouts = scope.layouts.filter(
+      layout => not layout.is_ignored() and may_make_pair(layout, frame.naming)
+    )
     lines.append(oversized_among(frame, layouts.flat_map(layout => layout.statements())))
   }
 

@@ -132,9 +132,10 @@ fn turning_labels(values: Values, goal: Goal) -> List<Text> {
   })
 }
 
-// Leaves out of a default's `image` the named values that need no mirroring and that a call doesn't
-// give. From the call, it leaves out any that only undo the default's, as pad_left=0 does.
-pub fn comparable(values: Values, goal: Goal, image: Expr, call: Expr) -> (Expr, Expr) {
+// Leaves out of a default's mirror image the named values that need no mirroring and that a call
+// doesn't give. From the call, it leaves out any that only undo the default's, as pad_left=0 does.
+pub fn comparable(values: Values, goal: Goal, call: Expr) -> (Expr, Expr) {
+  image = goal.wanted
   needed = turning_labels(values, goal)
   (
     with_only(image, label => needed.has(label) or named(call, label) is not none),
@@ -147,13 +148,13 @@ pub fn comparable(values: Values, goal: Goal, image: Expr, call: Expr) -> (Expr,
 
 // Whether a call differs from a default's mirror image only in values that need mirroring.
 fn sets_the_same(values: Values, goal: Goal, call: Expr) -> Bool {
-  (image, actual) = comparable(values, goal, goal.wanted, call)
+  (image, actual) = comparable(values, goal, call)
   (wanted, given, originals) = (arguments(image), arguments(actual), arguments(goal.original))
   if wanted.size != given.size { return false }
   for at, argument in wanted {
     (own, original) = match argument.label {
       some(label) => (named(actual, label), named(goal.original, label))
-      none => (some(given[at].value), some(originals[at].value))
+      none => (some(copy given[at].value), some(copy originals[at].value))
     }
 
     is_still = original is some(value) and values.are_equal(value, argument.value)

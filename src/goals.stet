@@ -16,6 +16,10 @@ pub data Goal {
   needs_mirroring: Bool,
 }
 
+pub fn Goal.fixed(default: Line, original: Expr) -> Goal {
+  Goal { mirrored: default.action, wanted: original, original, needs_mirroring: false }
+}
+
 // Both go by the place of a line.
 pub data Goals {
   of_default: Map<Size, Goal> = Map(),
@@ -101,7 +105,7 @@ fn unmirrored_inputs(frame: Frame, script: Script, flipped: Set<Text>) -> List<E
 fn Runs.goal(self, line: Line, original: Expr, is_flipped: Bool, edit values: Values) -> Goal {
   target = line.action.target()
   if line.statement.mark == :fixed or (target is some(path) and @frame.naming.is_fixed(path)) {
-    return Goal { mirrored: line.action, wanted: original, original, needs_mirroring: false }
+    return Goal.fixed(line, original)
   }
 
   mirrored = mirror(@frame, line.action)

@@ -5,16 +5,16 @@ import ./flips { is_flip }
 import ./frame { Frame, folded }
 import ./guesses { can_be_left_edge }
 import ./holders { surroundings_of }
-import ./lines { may_make_pair }
+import ./lines { may_make_pair, with_inner }
 import ./mirror { mirror }
 import ./naming { Naming }
-import ./script { Script, prepare, with_inner }
+import ./script { Script, prepare }
 import ./source { Layout, Module }
 import ./syntax { Action, all_actions }
 import ./trial { problems, try_layout }
 import ./vocabulary { Vocabulary }
 
-// The layouts that make pairs, and what was found in them.
+// The layouts that make pairs, and what was found in them. `if_lines` has the ignored ones too.
 pub data Checked { pairs: Int = 0, if_lines: Set<Int> = Set(), findings: List<Finding> = [] }
 
 pub fn check_layouts(module: Module, vocabulary: Frozen<Vocabulary>) -> Checked {
@@ -30,9 +30,15 @@ pub fn check_layouts(module: Module, vocabulary: Frozen<Vocabulary>) -> Checked 
     var surroundings = surroundings_of(scope, naming)
     for layout in scope.layouts {
       if not may_make_pair(layout, naming) { continue }
+      if_lines = layout.overrides.map(each => each.line)
+      if layout.is_ignored() {
+        checked.if_lines.extend(if_lines)
+        continue
+      }
+
       (frame, script) = prepare(layout, naming, surroundings, locals)
       findings = check_layout(frame, layout, script) else continue
-      checked.if_lines.extend(layout.overrides.map(each => each.line))
+      checked.if_lines.extend(if_lines)
       checked.pairs += 1
       checked.findings.append(findings)
 

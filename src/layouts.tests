@@ -224,3 +224,41 @@ test "one call too many is judged if it sets the same, and otherwise gets a note
 test "a call has to be made again if the override moves what it was given" {
   expect findings("x = 8\ndraw(a, x)", "x = W - x") == ["3 missing_from_rtl: draw(a, x)"]
 }
+
+test "ignore on a default, or on what replaces it, skips both and nothing else" {
+  (default, line) = each(
+    ("pad_left = 1", "pad_left = 2"),
+    ("pad_left = 1", "pad_right = 2"),
+    ("a.x = 8", "a.x = -a.x"),
+    ("f(dx=1)", "f(dx=2)"),
+    ("a = '←'", "a = f(a)"),
+  )
+  (first, second) = each(("  # mirror: ignore", ""), ("", "  # mirror: ignore"))
+  found = findings("{default}{first}\ndx = 1", "{line}{second}")
+  expect found == ["3 missing_from_rtl: dx = -1"]
+}
+
+test "a flip or a lone line that's ignored gets no note" {
+  expect findings("f()", "a.x = -a.x  # mirror: ignore\ng()  # mirror: ignore") == []
+}
+
+test "a line may be placed by something that's ignored, but isn't told to be" {
+  defaults = "a.cx = 8  # mirror: ignore\nb.cx = a.cx + 5"
+  expect findings(defaults, each("b.cx = a.cx - 5", "b.cx = W - b.cx")) == []
+  expect findings(defaults, "b.cx = W") == ["5 disagrees: b.cx = W - a.cx - 5"]
+}
+
+test "ignore on an if skips its whole pair" {
+  expect findings("dx = 1\nif is_rtl: f()  # mirror: ignore", "dx = 2") == ["no pair"]
+}
+
+test "a default is fixed by a mark on it, on what replaces it, or on the if" {
+  mark = "  # mirror: fixed"
+  expect findings("a.x = 8{mark}\na.side = LEFT\ndx = 1", "dx = -1") == []
+  expect findings("a.x = 8{mark}", "a.x = W - a.x - a.width") == ["4 disagrees: a.x = 8"]
+  code = each("pad_left = 1", "f(dx=1)")
+  expect findings(code, code + mark) == []
+  expect findings(code, code.replace("left", "right").replace("=1", "=-1") + mark)
+    == ["4 disagrees: {code}"]
+  expect findings_in("a.x = 8\ndx = 1\nif rtl:{mark}\n  a.x = 8") == some([])
+}

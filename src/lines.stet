@@ -76,6 +76,12 @@ pub fn Line.inner(self) -> List<Line> {
   with_old_values(unpacked(@statement.body.map(each => Line { ..Line.of(each), is_in_loop })))
 }
 
+pub fn with_inner(lines: [Line]) -> List<Line> {
+  lines.flat_map(line => [line] + with_inner(line.inner()))
+}
+
+pub fn Line.is_ignored(self) -> Bool { @statement.mark == :ignore }
+
 // What some of the lines set.
 pub fn things_of(lines: [Line], counts: fn(Line) -> Bool) -> Set<Text> {
   Set.of(lines.filter_map(line => if counts(line) { line.thing } else { none }))

@@ -664,3 +664,34 @@ test "a call replaces a default, and may leave out what needs no mirroring" with
     expect run_command("calls.py") == CommandResult { exit_code: 1, stdout }
   })
 }
+
+test "marks skip defaults, and a line that only one direction has gets a note" with scenarios {
+  with_tool(() => {
+    code = """
+      def label(self, logo, clock, icon, item):
+          logo.x = 200  # mirror: fixed
+          clock.align = "left"  # mirror: ignore
+          text = item.name
+          icon.x = 8
+          if self.is_rtl:
+              icon.x = self.width - icon.width - 8
+              text = get_display(text)
+              self.font = "David"
+          return text
+
+      def start(self, icon):
+          icon.x = 8
+          if self.is_rtl:
+              load_fonts()
+      """
+    stdout = """
+      notes.py:8: note: only one direction has this line, so it wasn't compared
+      notes.py:9: note: only one direction has this line, so it wasn't compared
+      notes.py:14: note: only one direction has a branch here, so it wasn't compared
+      0 problems in 1 pair of branches, in 1 file.
+
+      """
+    scenarios.write_file("notes.py", code)
+    expect run_command("notes.py") == CommandResult { stdout }
+  })
+}

@@ -4,7 +4,7 @@ import ./calls { Calls }
 import ./flips { is_flip, placed_item }
 import ./frame { Frame, is_width }
 import ./goals { Goal }
-import ./lines { Line, new_value }
+import ./lines { Line, new_value, with_inner }
 import ./order { paths }
 import ./syntax { Expr }
 import ./variants { with_vertical_items_swapped }
@@ -19,14 +19,17 @@ pub type Task =
 // A default that needs another line if it isn't left right, and the place that this has to come
 // after.
 pub data Owed { default: Size, after: Size, debt: Debt }
-pub type Debt = counterpart | undoing
+pub type Debt = counterpart | undoing | waived
+
+// A flip that has no default, which may take several lines.
+pub data Flip { first: Size, is_ignored: Bool }
 
 // Lines and defaults go by their places.
 pub data Plan {
   tasks: List<Task>,
   noted: Set<Size> = Set(),
   owed: List<Owed> = [],
-  flips: Map<Size, Size> = Map(),  // The last line of each flip that has no default, and its first.
+  flips: Map<Size, Flip> = Map(),  // By their last lines.
   replaces: Bool = false,          // Whether any line replaces a default.
 }
 
@@ -36,6 +39,8 @@ data Setters {
   images: Map<Text, Size> = Map(),  // The defaults whose mirror images do.
   overrides: Map<Text, Size> = Map(),
   movers: Map<Text, Size> = Map(),  // The overrides' lines again, by `moved_with`.
+  ignored_defaults: Set<Text> = Set(),
+  ignored: Set<Text> = Set(),  // What an override sets on a marked line, or inside a block.
 }
 
 pub fn plan(
@@ -47,15 +52,28 @@ pub fn plan(
 ) -> Plan {
   var result = Plan { tasks: List.filled(lines.size, Task.follow) }
   result.find_replacements(frame, lines, goals)
-  result.add_calls(calls)
+  judged_calls = result.add_calls(calls)
   result.drop_noted_inputs(frame, lines, goals)
   setters = Setters.of(frame, lines, goals)
   for at, goal in goals {
     replacement = match goal.mirrored.target() {
       some(target) if setters.images[key(target)] == at =>
         result.choose_judged(frame, lines, setters, at, goal)
-      none if calls.forgotten.has(at) => none
+      none if judged_calls.has(at) or calls.forgotten.has(at) => judged_calls.get(at)
       else => continue
+    }
+
+    if setters.ignores(lines[at], goal)
+        or (replacement is some(marked) and lines[marked].is_ignored()) {
+      match replacement {
+        some(last) => {
+          result.tasks[last] = :trust
+          _ = result.noted.swap_remove(last)
+        }
+        none => result.owed.push(Owed { default: at, after: at, debt: :waived })
+      }
+
+      continue
     }
 
     is_let_off = lines[at].is_chosen or (lines[at].thing is some(thing) and helpers.has(thing))
@@ -76,11 +94,15 @@ pub fn plan(
 fn Setters.of(frame: Frame, lines: [Line], goals: Map<Size, Goal>) -> Setters {
   var setters = Setters {}
   for at, line in lines {
+    setters.ignored.extend(with_inner(line.inner()).filter_map(inner => inner.thing))
     (some(thing), some(target)) = (line.thing, line.action.target()) else continue
     if goals.get(at) is some(goal) {
       setters.defaults[thing] = at
       setters.images[key(goal.mirrored.parts()[0])] = at
+      if line.old_value == :dropped { _ = setters.ignored_defaults.swap_remove(thing) }
+      if line.is_ignored() { _ = setters.ignored_defaults.add(thing) }
     } else {
+      if line.is_ignored() { _ = setters.ignored.add(thing) }
       setters.overrides[thing] = at
       setters.movers[moved_with(frame, target)] = at
     }
@@ -115,7 +137,11 @@ fn Plan.find_replacements(edit self, frame: Frame, lines: [Line], goals: Map<Siz
     if not is_update and updates.swap_remove(thing) is some(run) { @find_flip(frame, lines, run) }
     if line.is_default or line.old_value == :dropped { _ = unknown.swap_remove(thing) }
     if goals.get(at) is some(goal) {
-      replaceable.extend([thing, key(goal.mirrored.parts()[0]), other_item(frame, line)])
+      replaceable.extend([
+        key(goal.mirrored.parts()[0]),
+        wrong_side(frame, line),
+        other_item(frame, line),
+      ])
       continue
     }
 
@@ -144,17 +170,29 @@ fn Plan.find_flip(edit self, frame: Frame, lines: [Line], run: [Size]) {
   if not run.any(at => is_flip(frame, lines[at])) { return }
   for at in run { _ = @noted.swap_remove(at) }
   for at in run[..run.size - 1] { @tasks[at] = :follow }
-  @flips[run[run.size - 1]] = run[0]
+  @flips[run[run.size - 1]] = Flip {
+    first: run[0],
+    is_ignored: run.any(at => lines[at].is_ignored()),
+  }
 }
 
-// Of the calls that replace one default, the last is judged.
-fn Plan.add_calls(edit self, calls: Calls) {
-  var judged = Set<Size>()
+// Of the calls that replace one default, the last is judged. Returns those, by their defaults.
+fn Plan.add_calls(edit self, calls: Calls) -> Map<Size, Size> {
+  var judged = Map<Size, Size>()
   for at in reverse calls.replaced.keys().sorted() {
     @replaces = true
     _ = @noted.swap_remove(at)
-    if judged.add(calls.replaced[at]) { @judge(at, [calls.replaced[at]]) }
+    if judged.get_or_insert(calls.replaced[at], at) == at { @judge(at, [calls.replaced[at]]) }
   }
+
+  judged
+}
+
+// The side that a default's mirror image isn't on. That's its own, unless it's fixed.
+fn wrong_side(frame: Frame, default: Line) -> Text {
+  own = default.action.parts()[0]
+  if default.statement.mark != :fixed and not frame.naming.is_fixed(own) { return key(own) }
+  key(own.with_last_name(frame.naming.vocabulary.opposites.swap(own.last_name() else "")))
 }
 
 // Returns right_icon.y for left_icon.y, and for anything that isn't vertical, the thing itself.
@@ -207,12 +245,13 @@ fn Plan.choose_judged(
   }
 
   last = setters.override_of(image, after) else {
-    // The override may have set the default's own side instead. If that undoes it, it has to stay.
-    own = try setters.override_of(thing, after)
+    // The override may have set the wrong side instead. If that undoes it, it has to stay.
+    side = wrong_side(frame, line)
+    own = try setters.override_of(side, after)
     is_undoing = setters.needs_undoing(frame, line, goal)
       and @tasks[own] != :trust
       and action_key(lines[own].action) != action_key(line.action)
-    if setters.images.has(thing) or is_undoing { return none }
+    if setters.images.has(side) or is_undoing { return none }
     own
   }
 
@@ -222,6 +261,11 @@ fn Plan.choose_judged(
 
 fn Plan.judge(edit self, at: Size, defaults: [Size]) {
   if @tasks[at] != :trust { @tasks[at] = :judge(defaults) }
+}
+
+fn Setters.ignores(self, default: Line, goal: Goal) -> Bool {
+  thing = default.thing else return default.is_ignored()
+  @ignored_defaults.has(thing) or @ignored.has(thing) or @ignored.has(key(goal.mirrored.parts()[0]))
 }
 
 fn Setters.override_of(self, thing: Text, after: Size) -> Size? {

@@ -3,7 +3,7 @@ import ./algebra { key }
 import ./flips { is_edge, is_flip, opposite }
 import ./frame { Frame, Surroundings, folded }
 import ./holders { with_holders }
-import ./lines { Line, lines_of, new_value }
+import ./lines { Line, lines_of, new_value, things_of, with_inner }
 import ./naming { Naming }
 import ./source { Branch, Direction, Layout, Pair }
 import ./syntax { Statement, all_actions }
@@ -22,7 +22,7 @@ pub fn prepare(
   surroundings: Frozen<Surroundings>,
   locals: Set<Text>,
 ) -> (Frame, Script) {
-  lines = lines_of(layout)
+  lines = with_fixed_defaults(lines_of(layout), naming)
   statements = lines.map(line => Statement { ..line.statement, action: line.action })
   pair = Pair { ltr: Branch { line: 0, statements }, rtl: Branch { line: 0, statements: [] } }
   var frame = Frame.of(pair, copy naming, copy surroundings)
@@ -53,8 +53,21 @@ pub fn prepare(
   (frame, script)
 }
 
-pub fn with_inner(lines: [Line]) -> List<Line> {
-  lines.flat_map(line => [line] + with_inner(line.inner()))
+// A line that's marked as fixed says so of the default that it replaces too.
+fn with_fixed_defaults(take lines: List<Line>, naming: Naming) -> List<Line> {
+  opposites = naming.vocabulary.opposites
+  defaults = things_of(lines, line => line.is_default)
+  fixed = Set.of(
+    things_of(lines, line => not line.is_default and line.statement.mark == :fixed)
+      .map(thing => if defaults.has(thing) { thing } else { opposites.swap(thing) })
+  )
+  for edit line in lines {
+    if line.statement.mark is none and line.thing is some(thing) and fixed.has(thing) {
+      line.statement.mark = :fixed
+    }
+  }
+
+  lines
 }
 
 fn mirrored_inputs(frame: Frame, lines: [Line]) -> Set<Text> {

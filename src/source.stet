@@ -25,6 +25,8 @@ pub data Override {
 // The overrides that go together, and the direction that they're for.
 pub data Layout { direction: Direction, overrides: List<Override> }
 
+pub fn Layout.is_ignored(self) -> Bool { @overrides.any(each => each.is_ignored) }
+
 // Lists the defaults and the overrides' statements, in order.
 pub fn Layout.statements(self) -> List<Statement> {
   @overrides.flat_map(each => each.defaults.map(default => default.statement) + each.statements)

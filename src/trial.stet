@@ -9,12 +9,12 @@ import ./compare { Finding, Mismatch, Missing, code, shown }
 import ./drift { replaced }
 import ./flips { distance_between, is_flip, right_flip }
 import ./frame { Frame }
-import ./goals { Goals, goals_of }
-import ./lines { Line, at_once, new_value }
+import ./goals { Goal, Goals, goals_of }
+import ./lines { Line, at_once, new_value, with_inner }
 import ./mirror { are_still }
 import ./plan { Owed, Plan, Task, inputs, moved_with, plan }
 import ./printing { print }
-import ./script { Script, with_inner }
+import ./script { Script }
 import ./syntax { Action, Expr }
 import ./values { State, Values }
 import ./variants { is_variant }
@@ -46,8 +46,14 @@ data Trial {
 // Returns none if the layout makes no pair, as the frame reads it.
 pub fn try_layout(frame: Frame, script: Script) -> List<Finding>? {
   var values = Values(frame, script.lines)
-  goals = goals_of(frame, script, edit values)
+  var goals = goals_of(frame, script, edit values)
   calls = match_calls(edit values, script.lines, goals.of_default)
+  for at, default in calls.replaced {
+    if script.lines[at].statement.mark != :fixed { continue }
+    goals.of_default[default] =
+      Goal.fixed(script.lines[default], goals.of_default[default].original)
+  }
+
   steps = plan(frame, script.lines, goals.of_default, calls, script.helpers)
   if not steps.replaces and not with_inner(script.lines).any(line => is_flip(frame, line)) {
     return none
@@ -74,10 +80,15 @@ fn Trial.run(edit self, lines: [Line], steps: Plan) {
   for group in at_once(lines) {
     for at in group {
       if @mends_early and not lines[at].is_default { @mend_inputs(lines[at], at, steps.tasks[at]) }
-      if steps.noted.has(at) { @findings.push(:one_sided(lines[at].statement.line)) }
+      if steps.noted.has(at) and not lines[at].is_ignored() {
+        @findings.push(:one_sided(lines[at].statement.line))
+      }
+
       if not lines[at].statement.body.is_empty() { @run_block(lines[at].inner()) }
       old_values[at] = @values.of(@state, lines[at].action.target() else continue)
-      if steps.flips.get(at) is some(first) { @judge_flip(lines[at], old_values[first]) }
+      if steps.flips.get(at) is some(flip) and not flip.is_ignored {
+        @judge_flip(lines[at], old_values[flip.first])
+      }
     }
 
     for (target, value) in group.filter_map(at => @effect(lines[at], at, steps.tasks[at])) {
@@ -85,14 +96,14 @@ fn Trial.run(edit self, lines: [Line], steps: Plan) {
     }
 
     for at in group {
-      first = steps.flips.get(at) else continue
-      if steps.tasks[at] == :follow { @mend_flip(lines[at], old_values[first]) }
+      flip = steps.flips.get(at) else continue
+      if steps.tasks[at] == :follow { @mend_flip(lines[at], old_values[flip.first]) }
     }
 
     last = group[group.size - 1]
     if last + 1 == lines.size or (@mends_early and lines[last + 1].if_line != lines[last].if_line) {
       for owed in steps.owed {
-        if owed.after <= last { @mend(owed, last) }
+        if owed.after <= last and owed.debt != :waived and @settled.add(owed) { @mend(owed, last) }
       }
     }
   }
@@ -171,9 +182,9 @@ fn Trial.is_right(self, line: Line, stored: Expr, default: Size) -> Bool {
   }
 
   (wanted, actual) = if line.thing is none {
-    comparable(@values, goal, goal.wanted, value)
+    comparable(@values, goal, value)
   } else {
-    (goal.wanted, value)
+    (copy goal.wanted, value)
   }
 
   match @script.direction {
@@ -219,31 +230,35 @@ fn Trial.mend_inputs(edit self, line: Line, at: Size, task: Task) {
   if @waiting.is_empty() { return }
   written = new_value(line.action)
   match task {
-    :follow => @mend_before(written, at)
+    :follow => @mend_before(written, at, is_written: true)
     :drop | :trust => {}
     :judge(defaults) => if not @is_right(line, @values.of(@state, written), defaults[0]) {
-      @mend_before(written, at)
+      @mend_before(written, at, is_written: true)
       if is_flip(@values.frame, line) { return }
       @mend_before(new_value(@goals.of_default[defaults[0]].mirrored), at)
     }
   }
 }
 
-fn Trial.mend_before(edit self, reader: Expr, at: Size) {
+// A line may be placed by something that's ignored, but the advice never is.
+fn Trial.mend_before(edit self, reader: Expr, at: Size, is_written: Bool = false) {
   for input in inputs(@values.frame, reader) {
     for owed in copy (@waiting.get(input) else continue) {
-      if owed.after >= at or not @settled.add(owed) { continue }
+      if owed.after >= at or (owed.debt == :waived and not is_written) or not @settled.add(owed) {
+        continue
+      }
+
       @mend_before(new_value(@goals.of_default[owed.default].mirrored), at)
-      @write_in(owed.default, at)
+      @mend(owed, at)
     }
   }
 }
 
 fn Trial.mend(edit self, owed: Owed, at: Size) {
-  if not @settled.add(owed) { return }
   match owed.debt {
     :counterpart => @write_in(owed.default, at)
     :undoing => @undo(owed.default, at)
+    :waived => @put_right(owed.default)
   }
 }
 
@@ -275,5 +290,9 @@ fn Trial.write_in(edit self, default: Size, at: Size) {
     :ltr => :missing_from_ltr(missing)
   })
 
+  @put_right(default)
+}
+
+fn Trial.put_right(edit self, default: Size) {
   if @mended(default) is some((target, held)) { @values.set(edit @state, target, held) }
 }
