@@ -104,9 +104,7 @@ fn unmirrored_inputs(frame: Frame, script: Script, flipped: Set<Text>) -> List<E
 
 fn Runs.goal(self, line: Line, original: Expr, is_flipped: Bool, edit values: Values) -> Goal {
   target = line.action.target()
-  if line.statement.mark == :fixed or (target is some(path) and @frame.naming.is_fixed(path)) {
-    return Goal.fixed(line, original)
-  }
+  if line.is_fixed(@frame.naming) { return Goal.fixed(line, original) }
 
   mirrored = mirror(@frame, line.action)
   var code = new_value(mirrored)

@@ -95,6 +95,8 @@ test "so does one that passes a value on, and its default counts as replaced" {
 test "a vertical position keeps its value, or goes to the opposite item" {
   expect findings("x = 8\na.y = x", "x = width - 8") == []
   expect findings("x = 8\na.y = x", "x = width - 8\na.y = x") == ["6 not_mirrored: a.y = 8"]
+  expect findings("x = 8\nif is_rtl: x = width - 8\na.y = x\nlogo.x = x\ndx = 1", "dx = -1")
+    == ["4 missing_from_rtl: a.y = 8"]
   expect findings("y = 8", "y = height - y") == ["4 disagrees: y = 8"]
   expect findings("left_a.y = 1", "right_a.y = 1") == []
   expect findings("left_a.y = 1", "right_a.y = 2") == ["4 disagrees: left_a.y = 1"]

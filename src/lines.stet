@@ -80,6 +80,10 @@ pub fn with_inner(lines: [Line]) -> List<Line> {
   lines.flat_map(line => [line] + with_inner(line.inner()))
 }
 
+pub fn Line.is_fixed(self, naming: Naming) -> Bool {
+  @statement.mark == :fixed or (@action.target() is some(target) and naming.is_fixed(target))
+}
+
 pub fn Line.is_ignored(self) -> Bool { @statement.mark == :ignore }
 
 // What some of the lines set.

@@ -191,7 +191,7 @@ fn Plan.add_calls(edit self, calls: Calls) -> Map<Size, Size> {
 // The side that a default's mirror image isn't on. That's its own, unless it's fixed.
 fn wrong_side(frame: Frame, default: Line) -> Text {
   own = default.action.parts()[0]
-  if default.statement.mark != :fixed and not frame.naming.is_fixed(own) { return key(own) }
+  if not default.is_fixed(frame.naming) { return key(own) }
   key(own.with_last_name(frame.naming.vocabulary.opposites.swap(own.last_name() else "")))
 }
 

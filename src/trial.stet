@@ -146,11 +146,9 @@ fn Trial.effect(edit self, line: Line, at: Size, task: Task) -> (Expr, Expr)? {
   value = @values.of(@state, new_value(line.action))
   if line.is_default {
     @left[at] = value
-    goal = @goals.of_default[at]
 
-    // What's vertical or fixed is never forgotten, whatever it's worked out from.
-    is_still = line.statement.mark == :fixed or are_still(@values.frame, line.action.targets())
-    if line.is_chosen or (is_still and not goal.needs_mirroring and line.old_value == :dropped) {
+    // What's fixed is never forgotten, whatever it's worked out from.
+    if line.is_chosen or (line.is_fixed(@values.frame.naming) and line.old_value == :dropped) {
       return @mended(at)
     }
   }
