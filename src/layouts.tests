@@ -264,3 +264,15 @@ test "a default is fixed by a mark on it, on what replaces it, or on the if" {
     == ["4 disagrees: {code}"]
   expect findings_in("a.x = 8\ndx = 1\nif rtl:{mark}\n  a.x = 8") == some([])
 }
+
+test "a wrong value that a later default overwrites is reported only if something was placed by it" {
+  start = "x = 8\nif is_rtl: x = W - 9\n"
+  expect findings(start + "a.cx = x\nx = 40", "x = W - 40") == ["3 disagrees: x = W - 8"]
+  expect findings(start + "x = 40", "x = W - 40") == []
+}
+
+test "an item that's moved again by its first side is judged there, unless that only clears it" {
+  expect findings("a.left = 8", "a.right = W - 8\na.left {each("=", "+=")} 3")
+    == ["5 disagrees: a.right = W - 8"]
+  expect findings("a.left = 8", "a.right = W - 8\na.left = {each("None", "0")}") == []
+}

@@ -1,13 +1,24 @@
 // Decides which of an override's lines is judged by which default, and which defaults have none.
 import ./algebra { action_key, key }
 import ./calls { Calls }
-import ./flips { is_flip, placed_item }
+import ./flips { distance_between, is_flip, placed_item }
 import ./frame { Frame, is_width }
 import ./goals { Goal }
 import ./lines { Line, new_value, with_inner }
 import ./order { paths }
 import ./syntax { Expr }
 import ./variants { with_vertical_items_swapped }
+
+// The ways to write that a side has no margin.
+pub const no_distances: List<Expr> = [
+  :number("0"),
+  :variable("None"),
+  :variable("False"),
+  :string(""),
+  :string("0"),
+  :string("0px"),
+  :string("none"),
+]
 
 // What's done with the value that an override's line sets.
 pub type Task =
@@ -29,6 +40,8 @@ pub data Plan {
   tasks: List<Task>,
   noted: Set<Size> = Set(),
   owed: List<Owed> = [],
+  // The lines whose values a later default overwrites, each with the default that it replaced.
+  interim: Map<Size, Size> = Map(),
   flips: Map<Size, Flip> = Map(),  // By their last lines.
   replaces: Bool = false,          // Whether any line replaces a default.
 }
@@ -39,6 +52,7 @@ data Setters {
   images: Map<Text, Size> = Map(),  // The defaults whose mirror images do.
   overrides: Map<Text, Size> = Map(),
   movers: Map<Text, Size> = Map(),  // The overrides' lines again, by `moved_with`.
+  interim: Map<Size, Size> = Map(),
   ignored_defaults: Set<Text> = Set(),
   ignored: Set<Text> = Set(),  // What an override sets on a marked line, or inside a block.
 }
@@ -55,6 +69,7 @@ pub fn plan(
   judged_calls = result.add_calls(calls)
   result.drop_noted_inputs(frame, lines, goals)
   setters = Setters.of(frame, lines, goals)
+  result.interim = setters.interim
   for at, goal in goals {
     replacement = match goal.mirrored.target() {
       some(target) if setters.images[key(target)] == at =>
@@ -97,6 +112,12 @@ fn Setters.of(frame: Frame, lines: [Line], goals: Map<Size, Goal>) -> Setters {
     setters.ignored.extend(with_inner(line.inner()).filter_map(inner => inner.thing))
     (some(thing), some(target)) = (line.thing, line.action.target()) else continue
     if goals.get(at) is some(goal) {
+      if setters.images.get(thing) is some(earlier)
+          and not lines[earlier].is_ignored()
+          and setters.override_of(thing, earlier) is some(replacement) {
+        setters.interim[replacement] = earlier
+      }
+
       setters.defaults[thing] = at
       setters.images[key(goal.mirrored.parts()[0])] = at
       if line.old_value == :dropped { _ = setters.ignored_defaults.swap_remove(thing) }
@@ -244,15 +265,24 @@ fn Plan.choose_judged(
     }
   }
 
-  last = setters.override_of(image, after) else {
+  side = wrong_side(frame, line)
+  var last = setters.override_of(image, after) else {
     // The override may have set the wrong side instead. If that undoes it, it has to stay.
-    side = wrong_side(frame, line)
     own = try setters.override_of(side, after)
     is_undoing = setters.needs_undoing(frame, line, goal)
       and @tasks[own] != :trust
       and action_key(lines[own].action) != action_key(line.action)
     if setters.images.has(side) or is_undoing { return none }
     own
+  }
+
+  // Setting icon.left after icon.right moves the icon again.
+  if not setters.images.has(side)
+      and setters.override_of(side, last) is some(later)
+      and distance_between(frame, lines[later].action.parts()[0], goal.mirrored.parts()[0])
+        is not none
+      and not no_distances.has(new_value(lines[later].action)) {
+    last = later
   }
 
   @judge(last, defaults)

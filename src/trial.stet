@@ -3,7 +3,7 @@
 // Each mistake is mended as it's found. So what's rightly placed by a wrong value comes out right,
 // and each expected line is right once the others have been written in.
 import ./advice { flip_ending, mending_line }
-import ./algebra { action_key, key }
+import ./algebra { action_key }
 import ./calls { Calls, comparable, match_calls }
 import ./compare { Finding, Mismatch, Missing, code, shown }
 import ./drift { replaced }
@@ -12,29 +12,19 @@ import ./frame { Frame }
 import ./goals { Goal, Goals, goals_of }
 import ./lines { Line, at_once, new_value, with_inner }
 import ./mirror { are_still }
-import ./plan { Owed, Plan, Task, inputs, moved_with, plan }
+import ./plan { Owed, Plan, Task, inputs, moved_with, no_distances, plan }
 import ./printing { print }
 import ./script { Script }
 import ./syntax { Action, Expr }
 import ./values { State, Values }
 import ./variants { is_variant }
 
-const no_distances: List<Expr> = [
-  :number("0"),
-  :variable("None"),
-  :variable("False"),
-  :string(""),
-  :string("0"),
-  :string("0px"),
-  :string("none"),
-]
-
 data Trial {
   script: read Script,
   goals: read Goals,
   values: Values,
-  // Whether a missing line goes before the first that's placed by it. If not, they all go at the
-  // end.
+  // Whether a value is mended before the first line that's placed by it. If not, only the values
+  // that the layout ends with are.
   mends_early: Bool,
   state: State = State {},
   left: Map<Size, Expr> = Map(),           // The value that each default has come to.
@@ -61,7 +51,10 @@ pub fn try_layout(frame: Frame, script: Script) -> List<Finding>? {
 
   var early = Trial { script, goals, values, mends_early: true }
   early.run(script.lines, steps)
-  if problems(early.findings) == 0 or steps.owed.is_empty() { return early.findings }
+  if problems(early.findings) == 0 or (steps.owed.is_empty() and steps.interim.is_empty()) {
+    return early.findings
+  }
+
   var late = Trial { script, goals, values, mends_early: false }
   late.run(script.lines, steps)
   if problems(late.findings) < problems(early.findings) { late.findings } else { early.findings }
@@ -79,7 +72,7 @@ fn Trial.run(edit self, lines: [Line], steps: Plan) {
   var old_values = Map<Size, Expr>()
   for group in at_once(lines) {
     for at in group {
-      if @mends_early and not lines[at].is_default { @mend_inputs(lines[at], at, steps.tasks[at]) }
+      if @mends_early and not lines[at].is_default { @mend_inputs(lines[at], at, @task(steps, at)) }
       if steps.noted.has(at) and not lines[at].is_ignored() {
         @findings.push(:one_sided(lines[at].statement.line))
       }
@@ -91,7 +84,7 @@ fn Trial.run(edit self, lines: [Line], steps: Plan) {
       }
     }
 
-    for (target, value) in group.filter_map(at => @effect(lines[at], at, steps.tasks[at])) {
+    for (target, value) in group.filter_map(at => @effect(lines[at], at, @task(steps, at))) {
       @values.set(edit @state, target, value)
     }
 
@@ -107,6 +100,14 @@ fn Trial.run(edit self, lines: [Line], steps: Plan) {
       }
     }
   }
+}
+
+fn Trial.task(self, steps: Plan, at: Size) -> Task {
+  if @mends_early and steps.tasks[at] == :follow and steps.interim.get(at) is some(default) {
+    return :judge([default])
+  }
+
+  steps.tasks[at]
 }
 
 // A block may run any number of times, so there's no telling what it leaves.
