@@ -1,6 +1,6 @@
 // Works out where a position or an offset has to go, from where it is now.
 import ./frame { Frame }
-import ./lines { Line }
+import ./lines { Line, new_value }
 import ./mirror { mirror }
 import ./syntax { Expr, difference }
 
@@ -11,6 +11,26 @@ pub fn is_flip(frame: Frame, line: Line) -> Bool {
     and line.statement.mark != :fixed
     and line.action.target() is some(target)
     and right_flip(frame, target) is not none
+}
+
+// If a line flips something, or takes it from the other side as a swap does, returns that.
+pub fn turned_over(frame: Frame, line: Line) -> Expr? {
+  target = try line.action.target()
+  if is_flip(frame, line) { return target }
+  other = opposite(frame, target)
+  if not line.is_default and other != target and new_value(line.action).contains(other) {
+    other
+  } else {
+    none
+  }
+}
+
+// Whether an override's line puts a position or an offset somewhere else, other than by a step.
+pub fn is_move(frame: Frame, line: Line) -> Bool {
+  not line.is_default
+    and line.old_value != :built_on
+    and line.action.target() is some(target)
+    and turned(frame, target, target) is not none
 }
 
 // What the other layout sets in place of a path.

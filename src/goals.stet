@@ -1,7 +1,7 @@
 // Works out the value that an override should leave for each default, by running the branch that
 // would mirror the defaults line for line.
 import ./algebra { key }
-import ./flips { is_flip, opposite, turned }
+import ./flips { is_flip, is_move, opposite, turned, turned_over }
 import ./frame { Frame, is_width }
 import ./lines { Line, at_once, new_value, things_of }
 import ./mirror { are_still, are_vertical, is_sideways, is_vertical_value, mirror }
@@ -54,9 +54,14 @@ pub fn goals_of(frame: Frame, script: Script, edit values: Values) -> Goals {
 fn Runs.run(edit self, script: Script, edit values: Values) -> Goals {
   lines = script.lines
 
-  // Whoever flips a value takes it to be unmirrored, whatever it was worked out from.
+  // Whoever flips or swaps a value takes it to be unmirrored, whatever it was worked out from.
   trusts_flips = not @frame.reading.inputs_move and script.mirrored_inputs.is_empty()
-  flipped = things_of(lines, line => trusts_flips and is_flip(@frame, line))
+  flipped = Set.of(lines.filter_map(line => if trusts_flips {
+    turned_over(@frame, line).map(key)
+  } else {
+    none
+  }))
+
   for path in unmirrored_inputs(@frame, script, flipped) {
     image = turned(@frame, path, values.record(State {}, path, path)) else continue
     values.set(edit @mirrored, opposite(@frame, path), values.of(@mirrored, image))
@@ -93,11 +98,14 @@ fn unmirrored_inputs(frame: Frame, script: Script, flipped: Set<Text>) -> List<E
   overridden = things_of(script.lines, line => not line.is_default)
   script.lines.filter_map(line => {
     thing = try line.thing
-    is_unmirrored = flipped.has(thing)
-      or (script.helpers.has(thing)
-        and not overridden.has(thing)
-        and not script.mirrored_inputs.has(thing))
-      or (not defaults.has(thing) and is_flip(frame, line))
+    is_own = not script.mirrored_inputs.has(thing)
+    is_unmirrored = if defaults.has(thing) {
+      flipped.has(thing) or (is_own and script.helpers.has(thing) and not overridden.has(thing))
+    } else {
+      not defaults.has(key(opposite(frame, line.action.parts()[0])))
+        and (is_flip(frame, line) or (is_own and is_move(frame, line)))
+    }
+
     if is_unmirrored { line.action.target() } else { none }
   })
 }
@@ -108,9 +116,12 @@ fn Runs.goal(self, line: Line, original: Expr, is_flipped: Bool, edit values: Va
 
   mirrored = mirror(@frame, line.action)
   var code = new_value(mirrored)
-  if is_flipped and target is some(path) {
-    code =
-      turned(@frame, path, values.record(@original, path, original)) else panic("it has a flip")
+  role = target.map(path => @frame.role_of_target(path)) else :unknown
+  is_number =
+    role is not (:unknown | :vertical) and values.wording(original) is not some(:string(_))
+  if is_flipped and is_number and target is some(path) {
+    unmirrored = values.record(@original, path, original)
+    code = turned(@frame, path, unmirrored) else unmirrored
   } else if not @set_widths.is_empty() {
     code = new_value(mirror(@frame, match line.action {
       :step(path, amount) if not @set_widths.has(key(path)) =>
@@ -121,7 +132,6 @@ fn Runs.goal(self, line: Line, original: Expr, is_flipped: Bool, edit values: Va
     }))
   }
 
-  role = target.map(path => @frame.role_of_target(path)) else :unknown
   wanted = if is_vertical_value(@frame, role, code) or are_still(@frame, line.action.targets()) {
     @vertical_value(values, code)
   } else {

@@ -1,8 +1,8 @@
 // Checks every layout in a file that's written once and then overridden.
 import ./check { lone_items, words_to_change }
 import ./compare { Finding }
-import ./flips { is_flip }
-import ./frame { Frame, folded }
+import ./flips { turned_over }
+import ./frame { Frame, Reading, folded }
 import ./guesses { can_be_left_edge }
 import ./holders { surroundings_of }
 import ./lines { may_make_pair, with_inner }
@@ -53,9 +53,10 @@ pub fn check_layouts(module: Module, vocabulary: Frozen<Vocabulary>) -> Checked 
 }
 
 // Chooses among the readings that make a pair, as `check_pair` does. It prefers one that has fewer
-// notes, and one in which a wrong flip just needs putting right.
+// notes, one in which a wrong flip just needs putting right, and at a tie, one that takes no input
+// to be mirrored already.
 fn check_layout(take frame: Frame, layout: Layout, script: Script) -> List<Finding>? {
-  var outcomes = List<(Bool, List<Finding>)>(), tried = Set<(Bool, List<Action>)>()
+  var outcomes = List<(Reading, List<Finding>)>(), tried = Set<(Bool, List<Action>)>()
   (statements, lines) = (layout.statements(), with_inner(script.lines))
   for reading in frame.readings() {
     frame.reading = reading
@@ -63,18 +64,19 @@ fn check_layout(take frame: Frame, layout: Layout, script: Script) -> List<Findi
       continue
     }
 
-    trusts_flips = not reading.inputs_move and lines.any(line => is_flip(frame, line))
+    trusts_flips =
+      not reading.inputs_move and lines.any(line => turned_over(frame, line) is not none)
     if not tried.add((trusts_flips, lines.map(line => mirror(frame, line.action)))) { continue }
     findings = try_layout(frame, script) else continue
     if findings.is_empty() { return findings }
-    outcomes.push((reading.x_width is not none, findings))
+    outcomes.push((reading, findings))
   }
 
-  best = outcomes.min_by(((is_guess, findings)) => {
+  best = outcomes.min_by(((reading, findings)) => {
     (
       (problems(findings), findings.size, -findings.count(finding => finding is :wrong_flip(_, _))),
       findings.sum(words_to_change),
-      is_guess,
+      (reading.x_width is not none, reading.inputs_move),
       findings.sum(finding => finding.expected().size),
     )
   })

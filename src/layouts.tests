@@ -276,3 +276,29 @@ test "an item that's moved again by its first side is judged there, unless that 
     == ["5 disagrees: a.right = W - 8"]
   expect findings("a.left = 8", "a.right = W - 8\na.left = {each("None", "0")}") == []
 }
+
+test "what a line with a note moves or passes on is taken to be mirrored by it" {
+  line = each("x = W - 8", "x = f(x)")
+  expect findings("a.cx = x + 4", "{line}\na.cx = x - 4") == ["4 one_sided: "]
+  expect findings("a.cx = x", "{line}\ndx = -dx")
+    == ["2 missing_from_rtl: a.cx = x", "4 one_sided: "]
+  expect findings("a.text = text", "text = f(text)\na.text = text") == ["4 one_sided: "]
+}
+
+test "a swap passes whatever its numbers were worked out from, but its arrows have to turn" {
+  swap = "a.pad_left, a.pad_right = a.pad_right, a.pad_left"
+  expect findings("a.pad_left = left\na.pad_right = right", swap) == []
+  expect findings("a.pad_left = '←'\na.pad_right = 1", swap) == [`5 disagrees: a.pad_right = "→"`]
+}
+
+test "an item may be placed by an element of a list, whether or not that's replaced" {
+  expect findings("col_x = [8]\na.cx = col_x[0]", "a.cx = W - col_x[0]") == []
+  setter = each("col_x = [$]", "col_x[0] = $")
+  (defaults, line) = (setter.replace("$", "8") + "\na.cx = col_x[0]", setter.replace("$", "W - 8"))
+  expect findings(defaults, "{line}\na.cx = col_x[0]") == []
+  expect findings(defaults, "{line}\na.cx = W - col_x[0]") == ["6 disagrees: a.cx = col_x[0]"]
+}
+
+test "a forgotten position is told to mirror an x that nothing has" {
+  expect findings("a.x = x", "dx = -dx") == ["2 missing_from_rtl: a.x = width - a.width - x"]
+}

@@ -1,7 +1,7 @@
 // Decides which of an override's lines is judged by which default, and which defaults have none.
 import ./algebra { action_key, key }
 import ./calls { Calls }
-import ./flips { distance_between, is_flip, placed_item }
+import ./flips { distance_between, is_flip, is_move, placed_item }
 import ./frame { Frame, is_width }
 import ./goals { Goal }
 import ./lines { Line, new_value, with_inner }
@@ -67,7 +67,7 @@ pub fn plan(
   var result = Plan { tasks: List.filled(lines.size, Task.follow) }
   result.find_replacements(frame, lines, goals)
   judged_calls = result.add_calls(calls)
-  result.drop_noted_inputs(frame, lines, goals)
+  result.allow_for_notes(frame, lines, goals)
   setters = Setters.of(frame, lines, goals)
   result.interim = setters.interim
   for at, goal in goals {
@@ -221,9 +221,10 @@ fn other_item(frame: Frame, line: Line) -> Text {
   key(with_vertical_items_swapped(frame, line.action).parts()[0])
 }
 
-// A width that only one direction sets is still the one to mirror by. Nor is a later default wrong
-// for reading something that has a note.
-fn Plan.drop_noted_inputs(edit self, frame: Frame, lines: [Line], goals: Map<Size, Goal>) {
+// A line with a note may set something that a default reads. If it moves that or passes it on, it's
+// taken to mirror it. A width that it sets is still the one to mirror by, and a later default isn't
+// wrong for reading what it sets.
+fn Plan.allow_for_notes(edit self, frame: Frame, lines: [Line], goals: Map<Size, Goal>) {
   if @noted.is_empty() { return }
   var last_reader = Map<Text, Size>()
   for at, goal in goals {
@@ -235,7 +236,10 @@ fn Plan.drop_noted_inputs(edit self, frame: Frame, lines: [Line], goals: Map<Siz
   for at in @noted {
     target = lines[at].action.target() else continue
     reader = last_reader.get(key(target)) else continue
-    if @tasks[at] == :follow and (reader > at or is_width(target) or target == frame.container) {
+    if @tasks[at] != :follow { continue }
+    if lines[at].old_value == :passed_on or is_move(frame, lines[at]) {
+      @tasks[at] = :trust
+    } else if reader > at or is_width(target) or target == frame.container {
       @tasks[at] = :drop
     }
   }

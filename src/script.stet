@@ -1,12 +1,12 @@
 // Works out what's known of a layout before it runs, whichever way its names are read.
 import ./algebra { key }
-import ./flips { is_edge, is_flip, opposite }
+import ./flips { is_edge, is_flip, is_move, opposite }
 import ./frame { Frame, Surroundings, folded }
 import ./holders { with_holders }
 import ./lines { Line, lines_of, new_value, things_of, with_inner }
 import ./naming { Naming }
 import ./source { Branch, Direction, Layout, Pair }
-import ./syntax { Statement, all_actions }
+import ./syntax { Form, Hole, Statement, all_actions }
 
 pub data Script {
   direction: Direction,  // That of the overrides.
@@ -27,14 +27,26 @@ pub fn prepare(
   pair = Pair { ltr: Branch { line: 0, statements }, rtl: Branch { line: 0, statements: [] } }
   var frame = Frame.of(pair, copy naming, copy surroundings)
   inputs = mirrored_inputs(frame, lines)
+  unreplaced = helpers(frame, lines, locals)
   var known = copy surroundings, kept = copy naming
   for line in with_inner(lines) {
     target = line.action.target() else continue
-    if not line.is_default and not is_flip(frame, line) { continue }
-    known.edit_value(paths => { _ = paths.assigned.add(folded(naming, target)) })
+    if not line.is_default and not is_move(frame, line) { continue }
+
+    // A list's elements are known by their spelling, so those of a helper stay as they were.
+    is_list = new_value(line.action) is :group(:list, _)
+      | :product(:group(:list, _), _)
+      | :form(Form { holes: [Hole { before: "[", .. }, ..], .. })
+    if is_list and unreplaced.has(key(target)) { continue }
+    known.edit_value(paths => {
+      _ = paths.assigned.add(folded(naming, target))
+      if target.is_element() {
+        _ = paths.filled.add(folded(naming, target.without_indexes()))
+      }
+    })
 
     // A left_icon that's flipped goes to the other side, and doesn't trade places with right_icon.
-    if not line.is_default {
+    if is_flip(frame, line) {
       target.walk(part => if part.last_name() is some(name) and not is_edge(frame, name) {
         _ = kept.kept.add(name)
       })
@@ -45,7 +57,7 @@ pub fn prepare(
   frame.surroundings = with_holders(copy frame, all_actions(statements))
   script = Script {
     direction: layout.direction,
-    helpers: helpers(frame, lines, locals),
+    helpers: unreplaced,
     lines,
     mirrored_inputs: inputs,
   }
