@@ -63,7 +63,7 @@ class Finder:
             elif len(arms) == 1 and not node.orelse:
                 arms = with_early_exit(arms[0], block[index + 1:], ending)
                 if len(arms) == 1:
-                    overrides[node] = arms[0]
+                    overrides[node] = without_idle_exit(arms[0], block[index + 1:index + 2], ending)
             self.pair(arms, scope)
         for run in gather(block, overrides) if overrides else []:
             direction = Direction.rtl if run[0].arm.direction is RTL else Direction.ltr
@@ -187,6 +187,12 @@ def with_early_exit(arm, rest, ending):
     if bare_exit(arm.nodes[-1]) is (bare_exit(rest[-1]) or ending):
         arm, rest = arm._replace(nodes=without_exit(arm.nodes)), without_exit(rest)
     return [arm, Arm(None, rest[0].lineno, None, rest)]
+
+
+def without_idle_exit(arm, following, ending):
+    """Leaves out an exit that skips nothing."""
+    is_idle = bare_exit(arm.nodes[-1]) is (bare_exit(following[0]) if following else ending)
+    return arm._replace(nodes=without_exit(arm.nodes)) if is_idle else arm
 
 
 def bare_exit(node):

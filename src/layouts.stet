@@ -27,7 +27,7 @@ pub fn check_layouts(module: Module, vocabulary: Frozen<Vocabulary>) -> Checked 
   for scope in module.scopes {
     if scope.layouts.is_empty() { continue }
     locals = Set.of(scope.locals)
-    var surroundings = surroundings_of(scope, naming)
+    var surroundings = surroundings_of(scope, naming), reported = Set<Finding>()
     for layout in scope.layouts {
       if not may_make_pair(layout, naming) { continue }
       if_lines = layout.overrides.map(each => each.line)
@@ -40,7 +40,10 @@ pub fn check_layouts(module: Module, vocabulary: Frozen<Vocabulary>) -> Checked 
       findings = check_layout(frame, layout, script) else continue
       checked.if_lines.extend(if_lines)
       checked.pairs += 1
-      checked.findings.append(findings)
+
+      // An override inside another has had its flips judged already.
+      checked.findings.append(findings.filter(finding => not reported.has(finding)))
+      reported.extend(findings)
 
       // What it has overridden is mirrored already in the layouts that follow.
       actions = layout.overrides.flat_map(each => all_actions(each.statements))
@@ -72,7 +75,7 @@ fn check_layout(take frame: Frame, layout: Layout, script: Script) -> List<Findi
     outcomes.push((reading, findings))
   }
 
-  best = outcomes.min_by(((reading, findings)) => {
+  best = try outcomes.min_by(((reading, findings)) => {
     (
       (problems(findings), findings.size, -findings.count(finding => finding is :wrong_flip(_, _))),
       findings.sum(words_to_change),
@@ -81,5 +84,5 @@ fn check_layout(take frame: Frame, layout: Layout, script: Script) -> List<Findi
     )
   })
 
-  best?.1
+  best.1
 }

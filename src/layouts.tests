@@ -1,4 +1,6 @@
+import random
 import ./helpers { built_in, overridden, read_module }
+import ./samples
 
 // Writes each finding as its line, its kind and what it expected, or returns none if there's no
 // pair.
@@ -301,4 +303,49 @@ test "an item may be placed by an element of a list, whether or not that's repla
 
 test "a forgotten position is told to mirror an x that nothing has" {
   expect findings("a.x = x", "dx = -dx") == ["2 missing_from_rtl: a.x = width - a.width - x"]
+}
+
+expect findings("dx = 1", "dx = -1\nreturn") == []
+expect findings("f()", "if a.is_rtl: dx = 1 - dx") == ["4 wrong_flip: dx = -dx"]
+
+fn problems_in(defaults: Str, override: Str) -> List<Finding> {
+  module = read_module(overridden(defaults, override) + "logo = 1  # mirror: fixed")
+  check_layouts(module, Frozen.of(built_in)).findings.filter(finding => finding.is_problem())
+}
+
+test "the lines that any forgotten default is told to have are accepted" (seed: u64) {
+  set_time_limit(120s)
+  var rng = random.new(seed)
+  default = samples.opening(edit rng) + samples.expression(edit rng, 2)
+  advice = problems_in(default, "vx = -vx").map(finding => "{finding.expected()}\n").join("")
+  expect (default, advice, problems_in(default, advice + "vx = -vx")) == (default, advice, [])
+}
+
+test "the order of a default's terms never changes the verdict on any override" (seed: u64) {
+  set_time_limit(120s)
+  var rng = random.new(seed)
+  start = "{samples.statement(edit rng)}\n{samples.opening(edit rng)}"
+  var terms =
+    List.filled_by(3, _ => samples.pick(edit rng, ["+", "-"]) + samples.expression(edit rng, 1))
+  override = List.filled_by(3, _ => samples.statement(edit rng) + "\n").join("") + "vx = -vx"
+  (default, count) = (start + terms.join(" "), problems_in(start + terms.join(" "), override).size)
+  rng.shuffle(edit terms)
+  expect (default, override, problems_in(start + terms.join(" "), override).size)
+    == (default, override, count)
+}
+
+test "a vertical or fixed default is never forgotten, whatever is moved around it" (seed: u64) {
+  set_time_limit(120s)
+  var rng = random.new(seed)
+  shape = samples.pick(edit rng, [
+    "left_a.y = $",
+    "top -= $",
+    "logo.cx = $",
+    "f(y=$)",
+    "a.x = $  # mirror: fixed",
+  ])
+  still = shape.replace("$", samples.still_value(edit rng, shape, 2))
+  defaults = "x = 8; icon.left = 9; {samples.statement(edit rng)}\n{still}"
+  found = problems_in(defaults, "x = width - x\n{samples.statement(edit rng)}")
+  expect (defaults, found.filter(finding => finding.line() == 3)) == (defaults, [])
 }
