@@ -43,9 +43,14 @@ SHAPES = [
     "(a@ < ($) < b@)",
 ]
 STATEMENTS = ["icon.x = $", "margin_left = $", "draw($)", "x = f(x, $)", "x += $"]
+PAIRS = [
+    "if rtl:\n  {start}\n  for tab in tabs: x -= tab.width; tab.x = x; {line}; x -= gap\n"
+    "else:\n  {start}\n  for tab in tabs: tab.x = x; {line}; x += tab.width + gap\n",
+    "{start}\ntab.x = x; {line}\nif rtl: x = width - x; {line}\n",
+]
 
 
-def is_answered(statement, shapes, count):
+def is_answered(pair, statement, shapes, count):
     line = "x"
     for number in range(count):
         line = shapes[number % len(shapes)].replace("@", str(number)).replace("$", line)
@@ -53,8 +58,7 @@ def is_answered(statement, shapes, count):
     # It's slowest between split steps, and with widths that give the pair many readings.
     start, line = "; ".join([*held, "x = p.width + q.width + r.width + s.width"]), statement.replace("$", line)
     with open("odd.py", "w") as file:
-        file.write(f"if rtl:\n  {start}\n  for tab in tabs: x -= tab.width; tab.x = x; {line}; x -= gap\n")
-        file.write(f"else:\n  {start}\n  for tab in tabs: tab.x = x; {line}; x += tab.width + gap\n")
+        file.write(pair.format(start=start, line=line))
     try:
         done = subprocess.run([os.environ["PROGRAM"], "odd.py"], capture_output=True, text=True, timeout=SECONDS)
     except subprocess.TimeoutExpired:
@@ -63,15 +67,16 @@ def is_answered(statement, shapes, count):
     return done.returncode == 1
 
 
-def grow(statement, shapes):
+def grow(pair, statement, shapes):
     answered, refused = 0, MAX_COUNT
     while refused - answered > 1:
         count = (answered + refused) // 2
-        answered, refused = (count, refused) if is_answered(statement, shapes, count) else (answered, count)
+        answered, refused = (count, refused) if is_answered(pair, statement, shapes, count) else (answered, count)
     assert answered >= 4, f"{statement} is refused with just {refused} of {shapes}"
 
 
-for shape in SHAPES:
-    grow(STATEMENTS[0], [shape])
-for _ in range(MIXTURES):
-    grow(rng.choice(STATEMENTS), rng.choices(SHAPES, k=rng.randint(2, 3)))
+for pair in PAIRS:
+    for shape in SHAPES:
+        grow(pair, STATEMENTS[0], [shape])
+    for _ in range(MIXTURES):
+        grow(pair, rng.choice(STATEMENTS), rng.choices(SHAPES, k=rng.randint(2, 3)))

@@ -27,9 +27,8 @@ pub fn spelled(values: Values, state: State, value: Expr, may_flip: Bool) -> Exp
 
 fn Speller.spell(edit self, value: Expr) -> Expr {
   stored = @values.meaning(value) else {
-    if value.last_name() is none or @has(value, value) {
-      return value.map_parts(part => @spell(part))
-    }
+    is_path = value.last_name() is not none or value.is_element()
+    if not is_path or @has(value, value) { return value.map_parts(part => @spell(part)) }
 
     return @undone(value, value) else @holder(value) else value.map_parts(part => @spell(part))
   }

@@ -26,6 +26,7 @@ test "a name is used as it stands, whether or not it has been mirrored" {
 test "what nothing holds is written out, or got back" {
   expect advice("side = 'left'\npack(side=side)", "f()") == `pack(side="right")`
   expect advice("a.x += gap", "a.x += 1") == "a.x - 2 * gap - 1"
+  expect advice("col_x[i] += gap", "f()") == "col_x[i] - 2 * gap"
   expect advice("a.pad_left = gap", "gap = 0") == "a.pad_left"
 }
 

@@ -45,6 +45,17 @@ for n in range(200):
 END
 expect 1 row.py '1 problem in 1 pair of branches, in 1 file.'
 
+# 2,000 defaults that are each placed by the last, and a value that's squared 60 times. One flip is wrong.
+python3 - > chain.py <<'END'
+print("gap = gap * gap + 1\n" * 60 + "item0.x = 8")
+for n in range(2000):
+    print(f"item{n + 1}.x = item{n}.x + item{n}.width + gap")
+print("if rtl:")
+for n in range(2001):
+    print(f"  item{n}.x = width - item{n}.x - item{n}.width{' + 1' * (n == 100)}")
+END
+expect 1 chain.py '1 problem in 1 pair of branches, in 1 file.'
+
 # One odd line is answered, or its file refused, within 10 seconds.
 for line in \
   '"icon.x = " + "f(" * 20 + "a" + ").x" * 20' \
