@@ -100,6 +100,13 @@ pub fn Expr.is_element(self) -> Bool {
   self is :form(Form { holes: [_, index], end: "]", .. }) and index.before == "["
 }
 
+// Whether this is an item or a slice of a list.
+pub fn Expr.is_subscript(self) -> Bool {
+  self is :form(Form { holes: [list, ..], end, .. })
+    and list.before.is_empty()
+    and end.ends_with("]")
+}
+
 // If this is rows.append(row), returns the list.
 pub fn Expr.appended_to(self) -> Expr? {
   if self is :call(:attribute(list, "append"), [only]) and only.is_plain() { list } else { none }

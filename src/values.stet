@@ -95,14 +95,9 @@ pub fn Values.read(self, state: State, code: Expr, value_of: fn(Expr) -> Expr) -
 
 // Setting one of an item's coordinates moves the others.
 fn Values.held(self, state: State, path: Expr) -> Expr? {
-  if path is not (:variable(_)
-      | :attribute(_, _)
-      | :entry(_, _)
-      | :group(_, _)
-      | :form(Form { holes: [_, ..], .. })) {
-    return none
-  }
-
+  can_be_set =
+    path is :variable(_) | :attribute(_, _) | :entry(_, _) | :group(_, _) or path.is_subscript()
+  if not can_be_set { return none }
   if placed_item(@frame, path) is some(item)
       and state.placed_by.get(key(item)) is some(last)
       and last.last_name() != path.last_name()
