@@ -5,7 +5,7 @@
 // a large prime. Two different values have about one chance in 10^18 of coming out the same.
 import sha256
 import ./algebra { key }
-import ./syntax { Expr, difference }
+import ./syntax { Expr }
 
 const prime = 1_000_000_000_000_007_243
 
@@ -25,7 +25,7 @@ pub fn fingerprint(expr: Expr, symbols: [Fingerprint]) -> Fingerprint {
   if symbol_number(expr) is some(number) { return symbols[number] }
   if expr.unrounded() is some(exact) { return fingerprint(exact, symbols) }
   if expr is :compare(left, relation, right) {
-    excess = fingerprint(difference(left, right), symbols)
+    excess = plus(fingerprint(left, symbols), negative(fingerprint(right, symbols)))
     return match relation {
       :less | :at_most => hash("{excess} {relation}")
       :greater | :at_least => hash("{negative(excess)} {relation.reversed()}")

@@ -144,14 +144,13 @@ pub fn Values.agree(self, wanted: Expr, actual: Expr) -> Bool {
 // If a value has strings, returns it with a fingerprint in place of each part that has none.
 pub fn Values.wording(self, value: Expr) -> Expr? {
   if @meaning(value) is some(stored) { return stored.wording }
-  var has_strings = value is :string(_)
-  result = value.map_parts(part => {
-    inner = @wording(part) else return Expr.variable("{@fingerprint(part)}")
-    has_strings = true
-    inner
-  })
+  if not @has_strings(value) { return none }
+  value.map_parts(part => @wording(part) else Expr.variable("{@fingerprint(part)}"))
+}
 
-  if has_strings { result } else { none }
+fn Values.has_strings(self, value: Expr) -> Bool {
+  if @meaning(value) is some(stored) { return stored.wording is not none }
+  value is :string(_) or value.parts().any(part => @has_strings(part))
 }
 
 // Without a limit, it could double at each line.
