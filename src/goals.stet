@@ -5,6 +5,7 @@ import ./flips { is_flip, is_move, opposite, turned, turned_over }
 import ./frame { Frame, is_width }
 import ./lines { Line, at_once, new_value, things_of }
 import ./mirror { are_still, are_vertical, is_sideways, is_vertical_value, mirror }
+import ./naming { goes_through }
 import ./script { Script }
 import ./syntax { Action, Argument, Expr }
 import ./values { State, Values }
@@ -111,6 +112,12 @@ fn unmirrored_inputs(frame: Frame, script: Script, flipped: Set<Text>) -> List<E
 }
 
 fn Runs.goal(self, line: Line, original: Expr, is_flipped: Bool, edit values: Values) -> Goal {
+  // A default that's marked as fixed, or that sets a fixed item, only has to keep its own value.
+  claim if line.statement.mark == :fixed
+      or (line.action is :assign(item, _) | :step(item, _) and goes_through(item, @frame.naming)) {
+    result.mirrored == line.action and result.wanted == original
+  }
+
   target = line.action.target()
   if line.is_fixed(@frame.naming) { return Goal.fixed(line, original) }
 

@@ -246,6 +246,8 @@ test "a flip or a lone line that's ignored gets no note" {
   expect findings("f()", "a.x = -a.x  # mirror: ignore\ng()  # mirror: ignore") == []
 }
 
+expect findings("f()", "dx = -dx\ndx += 1  # mirror: fixed") == ["5 one_sided: "]
+
 test "a line may be placed by something that's ignored, but isn't told to be" {
   defaults = "a.cx = 8  # mirror: ignore\nb.cx = a.cx + 5"
   expect findings(defaults, each("b.cx = a.cx - 5", "b.cx = W - b.cx")) == []

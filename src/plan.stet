@@ -154,7 +154,9 @@ fn Plan.find_replacements(edit self, frame: Frame, lines: [Line], goals: Map<Siz
       continue
     }
 
-    is_update = not line.is_default and line.old_value is :built_on | :negated
+    is_update = not line.is_default
+      and line.statement.mark != :fixed
+      and line.old_value is :built_on | :negated
     if not is_update and updates.swap_remove(thing) is some(run) { @find_flip(frame, lines, run) }
     if line.is_default or line.old_value == :dropped { _ = unknown.swap_remove(thing) }
     if goals.get(at) is some(goal) {

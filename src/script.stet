@@ -74,7 +74,10 @@ fn with_fixed_defaults(take lines: List<Line>, naming: Naming) -> List<Line> {
       .map(thing => if defaults.has(thing) { thing } else { opposites.swap(thing) })
   )
   for edit line in lines {
-    if line.statement.mark is none and line.thing is some(thing) and fixed.has(thing) {
+    if line.is_default
+        and line.statement.mark is none
+        and line.thing is some(thing)
+        and fixed.has(thing) {
       line.statement.mark = :fixed
     }
   }
