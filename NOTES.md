@@ -4,6 +4,7 @@
 - **Which default does a call replace, when several call its function?** The last, unless it's the mirror image of an earlier one. Otherwise two `row.add(…)` calls could never both be mended.
 - **Does a margin that's set by a call have to be undone?** It's taken not to, so `set_margin_right(12)` is enough after `set_margin_left(12)`.
 - **Does an override's `return`, `del` or `import` get a note?** The ticket names only assignments, steps and calls, but it does, by rule 11.
+- **What's expected when the defaults have overwritten a value that the mirror image needs?** After `x = draw_ltr(word, x)`, no line in the override can get the old `x` back, so rules 6 and 14 can't hold. It's still reported, and the expected line ends with a comment that says which line's values it needs.
 
 ## Rules that must always hold
 1. Mirroring twice gives back an equivalent of the original.
@@ -101,3 +102,15 @@ Overrides:
 - A flip sets a horizontal position or offset by subtracting or negating its own old value. It's judged even with no default, and the advice is the right flip. An override with a block in it has no defaults, and its flips are judged at any depth.
 - A line that neither replaces nor flips gets a note. So does one that passes a thing's own value through a lookup, or a call that isn't arithmetic, and its default counts as replaced.
 - `fixed` on a default fixes its item in the whole file. `ignore` on a default, or on what replaces it, skips both, and on an `if` line, the pair.
+- `fixed` on an override's line, or on its `if`, says that the default is the same in both directions. So is a default that the `if` tests, such as `self.is_rtl = lang == "he"`.
+- A default that has `a if rtl else b` in it is compared in its own pair, and is taken to be mirrored already.
+- A variable's own steps don't make it a helper. One at the top of a module, or a `global`, is never one.
+- A thing is known by its spelling. An item's `x`, `left`, `centerx` and `right` move together, unless two of them have defaults. So `icon.left = width - icon.left - icon.width` is a right flip.
+- A flip with no default is judged together with the steps around it. A flip that the right flip wouldn't mend is told a value instead.
+- A flip or a swap may take its value to be unmirrored, whatever that was worked out from, unless a default reads a position that the function's other pairs set. A `left_icon` that's flipped doesn't trade places with `right_icon`.
+- An item is mirrored by the width that it ends up with.
+- A line with a note that moves something, or passes it on, is taken to mirror it. Any other is followed, as `was = margin_left` is in a swap.
+- A missing line belongs to the first override that comes after its default, and after the moves that it's worked out from, or to the last if that finds less wrong. A line that only makes up for a mistake is reported with it.
+- A forgotten margin is two problems, since it's neither set on the other side nor undone. `None`, `False`, `""`, `"0"`, `"0px"` and `"none"` count as no margin.
+- Each call replaces a different default. One that's left over replaces the last again if it differs only in what needs mirroring, and otherwise gets a note. A call may add a named value that undoes the default's, such as `pad_left=0`.
+- A file isn't refused for the size of an override's lines, if that has no name in common with what its defaults set or call, and no minus in an assignment.

@@ -34,6 +34,7 @@ Names say how each value is mirrored.
 | A side | `icon.left = row.left + 8` | `icon.right = row.right - 8` |
 | An element of a list of positions | `col_x[i] = 8` | `col_x[i] = width - 8` |
 | A call that returns the next position | `x = draw_ltr(word, x)` | `x = draw_rtl(word, x)` |
+| The same, and a step | `x = draw_ltr(word, x) + gap` | `x = draw_rtl(word, x) - gap` |
 | A step | `x += gap` | `x -= gap` |
 | An offset | `shadow.offset_x = 2` | `shadow.offset_x = -2` |
 | Anything vertical | `icon.y = top + 4` | `icon.y = top + 4` |
@@ -55,6 +56,35 @@ Where a loop places its item by assignment, as these do, a bare `x` in a call th
 
 A position that's set by `*=`, `/=`, `//=` or `%=`, or by a loop over `range`, can't be judged, and gets a note. It still needs a counterpart, and the loop's body is still compared.
 
+## Overrides
+A layout may be written once, and then changed by an `if` that has no `else`. The assignments, steps and calls just above that are its defaults, and it has to leave each at its mirror image. A new value, a flip or a swap will do.
+
+```python
+icon.x = 8
+icon.image = "arrow_back.png"
+title.x = icon.x + icon.width + gap
+title.margin_left = 12
+if self.is_rtl:
+    icon.x = self.width - icon.width - 8
+    title.x = self.width - title.x
+    title.margin_right = 12
+```
+```text
+header.py:2: this has no counterpart in the right-to-left branch at line 5
+  found:    icon.image = "arrow_back.png"
+  expected: icon.image = "arrow_forward.png"
+header.py:4: this isn't undone in the right-to-left branch at line 5
+  found:    title.margin_left = 12
+  expected: title.margin_left = 0
+header.py:7: this doesn't flip to the mirror image
+  found:    title.x = self.width - title.x
+  expected: title.x = self.width - title.width - title.x
+3 problems in 1 pair of branches, in 1 file.
+```
+Add the missing lines at the end of the override, in the report's order. If one of its lines is placed by a missing one, put that before it.
+
+A local variable that another line reads is a helper, and needn't be replaced. A flip is judged even with no default, or inside a loop. Any other line that replaces nothing gets a note, and so does one like `text = get_display(text)`. An `if` that neither replaces nor flips anything isn't a pair, and just gets a note.
+
 ## Mistakes that can pass
 - A bare `x` at the wrong edge, in a call that mentions the item, in a vertical value, or where no loop places the item by assignment. Writing `x=x`, or a `values:` line in the table, settles which edge it is.
 - A fixed line that reads `x` between split steps.
@@ -62,7 +92,18 @@ A position that's set by `*=`, `/=`, `//=` or `%=`, or by a loop over `range`, c
 - A line that its names don't explain, such as `z = x * zoom`, or `icon.set_x(width - 8)` if the pair never mentions the icon's width.
 - `draw(icon)` before the icon is placed.
 - A missing statement, if the other branch has an ignored one like it. An extra `if debug:  # mirror: ignore` hides a missing `if selected:`.
-- A default that has no arrow or opposite word, such as `x=0`.
+- A parameter's default that has no arrow or opposite word, such as `x=0`.
+
+In an override, so can these:
+- Anything on a line that gets a note, or in a value that goes through one, as in `x = snap(x)`.
+- Every forgotten default, if the override replaces and flips nothing, or has a loop or another block in it. So can one that's above a statement of another kind.
+- A helper that's also used after the override. That includes `icon = Icon("back.png")`, if the next line sets `icon.x`.
+- A forgotten `caret_x = x`, where the pair doesn't set `x`, since that may be mirrored already.
+- A flip of something that was mirrored already, such as the pointer's position, or an item that an earlier loop has flipped.
+- A margin that's set by a call and isn't undone, and two mirrored calls in the wrong order. What a call changes isn't followed.
+- A default whose spelling is used again for something else, such as `label.x` after another `label = Label()`, or `col_x[i]` after `i += 1`.
+- A default that has `a if rtl else b` in it, and is worked out from something that the override then moves.
+- `icon.left = 0` after `icon.right` is set, which is taken to clear that side.
 
 ## Limits on a line
 A file is refused, with exit code 2, if a line of a pair:
@@ -73,8 +114,8 @@ So a margin may be a product of nine sums such as `(a + b)`, but not of ten. Cod
 
 ## Marking code
 Put one of these at the end of a line, or on the line above it.
-- `# mirror: fixed` in a branch says that the statement is the same in both. On an assignment outside the branches, it fixes that item in the whole file.
-- `# mirror: ignore` skips a statement that's meant to differ, or on the `if` line, the whole pair.
+- `# mirror: fixed` in a branch says that the statement is the same in both. On an assignment outside the branches, such as an override's default, it fixes that item in the whole file.
+- `# mirror: ignore` skips a statement that's meant to differ, or on the `if` line, the whole pair. On a default, or on what replaces it, it skips both.
 
 ## The table
 `tmp/main --print-table` prints the built-in table, with comments on each part. A table of your own adds to it and overrides it:
@@ -90,18 +131,20 @@ Proved, for every run that doesn't panic:
 - **Sums.** A sum still agrees with itself when any two of its terms are exchanged, and so in any order. That's for a sum taken by itself, and doesn't say that different sums disagree. One inside a call or a product, and its mirror image, are only tested.
 - **Vertical and fixed.** An assignment, `+=` or `-=` is its own mirror image if its target goes through a fixed item, as `self.logo.x` does. So is one whose target ends with one of the table's vertical words, and isn't the container's width, if its value is made of just names, numbers and operators. Two counterparts that are the same never disagree if either is marked as fixed, or if they're their own mirror image and no split step bears on them. Names such as `y_label` and `logo_x`, other kinds of assignment, values passed to calls, and which item a mark fixes are only tested.
 - **Horizontal.** A name that ends with a position word, such as `x`, is never taken for a vertical one, and nor is one that has no vertical word. A plain path isn't taken for a fixed one unless one of its names begins with a fixed item's. Splitting a name into words is only tested, and so is how it then flips.
-- **Nothing is overlooked.** Unless its file is refused, every pair that was found is checked, and gets all the findings of one reading. Nothing but unmarked steps is left out of a comparison, at any depth. Each other statement has one counterpart, or is marked `ignore`, or has its line listed as missing. Unless one of two counterparts is marked `ignore`, they're judged, and the blocks inside them are compared in the same way. An unmarked right-to-left line that's known to be beyond judging gets a note or is reported. Recognizing such a line, choosing the defaults to compare, that the judgment is right, that the steps which are left out add up, the statements' order and the printing are only tested.
+- **Nothing is overlooked.** Unless its file is refused, every pair of two written branches that was found is checked, and gets all the findings of one reading. Nothing but unmarked steps is left out of a comparison, at any depth. Each other statement has one counterpart, or is marked `ignore`, or has its line listed as missing. Unless one of two counterparts is marked `ignore`, they're judged, and the blocks inside them are compared in the same way. An unmarked right-to-left line that's known to be beyond judging gets a note or is reported. Recognizing such a line, choosing the defaults to compare, that the judgment is right, that the steps which are left out add up, the statements' order and the printing are only tested.
 - **Split steps.** Where the cursors are level, and no item has been stepped over, a line is judged as if there were no steps. The test that's made of a line between steps refuses a `return` where they've drifted apart, unless the cursor was found to be unread after it. It accepts a jump after which the cursor is unread, unless a stray step comes before it. Working out the drift, the stray steps and what's unread is only tested.
+- **Overrides.** The value that's wanted for a default is its own, if it's marked as fixed or sets a fixed item. The rest of an override's check is only tested.
 - **The exit code** is 2 if a file couldn't be read or parsed, or had a line over the limits, or if a write to standard output failed. It isn't 0 if a problem was found. A folder that can't be listed is only tested, on a disk that fails, and so is passing with just notes.
 - The Stet code writes no file and starts no program.
 
-Enforced as it runs: the Python half is in a sandbox that's granted no folder.
+Enforced as it runs: the Python half is in a sandbox that's granted no folder. Where an override's expected value has to be written out from earlier lines, it's worked out again before it's used.
 
 Only tested, on examples and on generated code:
 - Mirroring twice gives back an equivalent of the original, and a branch and its mirror image pass either way round. About one in 10,000 made-up pairs doesn't, as NOTES.md says.
 - Simplifying keeps a sum's value.
 - The expected code is the true mirror image. test/geometry.py has Python run it, and measures where the items land. NOTES.md lists the lines whose names don't say enough for that.
 - Split or moved steps get no correct loop reported and hide no mistake, with calls and conditions that read `x` between them. Doing all that the report says mends the loop, even where the steps are spoiled or don't add up. test/loops.py has Python run made-up loops to check those three. It lets a bare `x` that's passed to a call be either edge of the item, where the rule above does.
+- An override passes just if it leaves each default at its mirror image, and the expected lines mend it. test/overrides.py has Python run made-up assignments, steps, flips and swaps, and looks for a place in the override for each missing line. Calls, helpers, marks and notes are tested on examples. NOTES.md says when no expected line can mend it.
 - A loop that jumps out is reported just if that changes the layout. test/jumps.py has Python run made-up code around such loops.
 - A line within the limits is answered within 10 seconds. slow/growth.py grows lines of many shapes until they're refused. It takes minutes, so it's run by hand.
 - A statement that has moved is reported if that changes the layout, apart from what calls do. test/order.py has Python run shuffled branches.
