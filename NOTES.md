@@ -33,7 +33,7 @@ Finding branches:
 - `if item.rtl != self.rtl` is taken to choose a layout, so `if self.rtl != was_rtl` with an `else` needs an `ignore`.
 - The functions `margin_left` and `margin_right` aren't counterparts, so `return 0 if rtl else 8` in one is reported, though the other makes up for it.
 - A default's counterpart is that of the opposite parameter, or else of the same one. It's reported at the first line of its `def`.
-- A file with a branch that's nested more than about 80 levels deep may be refused. So is one with more than six comparisons such as `a < b < c` in each other's middles.
+- A file with a branch, an override or a default that's nested more than about 80 levels deep may be refused. So is one with more than six comparisons such as `a < b < c` in each other's middles.
 
 Mirroring:
 - The left-to-right branch is taken to be right.
