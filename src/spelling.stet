@@ -49,17 +49,20 @@ fn Speller.takes_line(edit self) -> Bool {
   @lines_left >= 0
 }
 
-// Gets back to a value that a path had, by undoing the steps and flips that it has taken since.
+// Gets back to a value that a path had, by undoing the steps, flips and scaling since.
 fn Speller.undone(edit self, path: Expr, value: Expr) -> Expr? {
   var code = copy path, held: Expr = try @state.things.get(key(path))
   while not @values.are_equal(held, value) {
     stored = copy try @values.meaning(held)
     if not @takes_line() { return none }
     rest = replaced(stored.value, stored.previous, :number("0"))
+    scale = difference(replaced(stored.value, stored.previous, :number("1")), rest)
     if @values.are_equal(difference(held, rest), stored.previous) {
       code = :sum([code, :negative(@spell(rest))])
     } else if @values.are_equal(difference(rest, held), stored.previous) {
       code = :sum([@spell(rest), :negative(code)])
+    } else if @values.are_equal(:quotient(difference(held, rest), scale), stored.previous) {
+      code = :quotient(:sum([code, :negative(@spell(rest))]), @spell(scale))
     } else {
       return none
     }

@@ -30,10 +30,12 @@ pub type Values {
   fingerprints: List<Fingerprint> = [],
   overridden: Set<Text> = Set(),  // The things that both a default and an override set.
   stretched: Set<Text> = Set(),   // The items that have defaults for two of their coordinates.
+  // The coordinate that each item's first default sets. The others start out measured from it.
+  anchors: Map<Text, Expr> = Map(),
 }
 
 pub fn Values.new(frame: Frame, lines: [Line]) -> Values {
-  var values = Values { frame }, defaults = Set<Text>(), coordinates = Map<Text, Text>()
+  var values = Values { frame }, defaults = Set<Text>()
   for line in lines {
     (some(thing), some(target)) = (line.thing, line.action.target()) else continue
     if not line.is_default {
@@ -43,7 +45,9 @@ pub fn Values.new(frame: Frame, lines: [Line]) -> Values {
 
     _ = defaults.add(thing)
     item = key(placed_item(frame, target) else continue)
-    if coordinates.get_or_insert(item, thing) != thing { _ = values.stretched.add(item) }
+    if values.anchors.get_or_insert(item, target).last_name() != target.last_name() {
+      _ = values.stretched.add(item)
+    }
   }
 
   values
@@ -99,11 +103,11 @@ fn Values.held(self, state: State, path: Expr) -> Expr? {
     path is :variable(_) | :attribute(_, _) | :entry(_, _) | :group(_, _) or path.is_subscript()
   if not can_be_set { return none }
   if placed_item(@frame, path) is some(item)
-      and state.placed_by.get(key(item)) is some(last)
+      and not @stretched.has(key(item))
+      and (state.placed_by.get(key(item)) else @anchors.get(key(item))) is some(last)
       and last.last_name() != path.last_name()
-      and state.things.get(key(last)) is some(position)
       and distance_between(@frame, last, path) is some(distance) {
-    return Expr.sum([position, distance])
+    return Expr.sum([state.things.get(key(last)) else last, distance])
   }
 
   state.things.get(key(path))
