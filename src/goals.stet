@@ -54,10 +54,7 @@ pub fn goals_of(frame: Frame, script: Script, edit values: Values) -> Goals {
 
 fn Runs.run(edit self, script: Script, edit values: Values) -> Goals {
   lines = script.lines
-
-  // Whoever flips or swaps a value takes it to be unmirrored, whatever it was worked out from.
-  trusts_flips = not @frame.reading.inputs_move and script.mirrored_inputs.is_empty()
-  flipped = Set.of(lines.filter_map(line => if trusts_flips {
+  flipped = Set.of(lines.filter_map(line => if script.trusts_flips {
     turned_over(@frame, line).map(key)
   } else {
     none

@@ -1,9 +1,9 @@
 import ./helpers { parse, script_of }
 
 // Whether the last default's mirror image has this value.
-fn wants(defaults: Str, value: Str, override: Str = "f()", inputs_move: Bool = true) -> Bool {
+fn wants(defaults: Str, value: Str, override: Str = "f()", trusts_flips: Bool = false) -> Bool {
   var (frame, script) = script_of(defaults, override)
-  frame.reading.inputs_move = inputs_move
+  script.trusts_flips = trusts_flips
   var values = Values(frame, script.lines)
   goals = goals_of(frame, script, edit values).of_default.values()
   values.are_equal(goals[goals.size - 1].wanted, parse(value))
@@ -40,6 +40,6 @@ test "a helper, or something that's flipped, isn't mirrored to begin with" {
     "a.cx = row.left",
     "width - row.left",
     override: "a.cx = width - a.cx",
-    inputs_move: false,
+    trusts_flips: true,
   )
 }

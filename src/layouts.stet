@@ -58,7 +58,7 @@ pub fn check_layouts(module: Module, vocabulary: Frozen<Vocabulary>) -> Checked 
 // Chooses among the readings that make a pair, as `check_pair` does. It prefers one that has fewer
 // notes, one in which a wrong flip just needs putting right, and at a tie, one that takes no input
 // to be mirrored already.
-fn check_layout(take frame: Frame, layout: Layout, script: Script) -> List<Finding>? {
+fn check_layout(take frame: Frame, layout: Layout, take script: Script) -> List<Finding>? {
   var outcomes = List<(Reading, List<Finding>)>(), tried = Set<(Bool, List<Action>)>()
   (statements, lines) = (layout.statements(), with_inner(script.lines))
   for reading in frame.readings() {
@@ -67,12 +67,17 @@ fn check_layout(take frame: Frame, layout: Layout, script: Script) -> List<Findi
       continue
     }
 
-    trusts_flips =
-      not reading.inputs_move and lines.any(line => turned_over(frame, line) is not none)
-    if not tried.add((trusts_flips, lines.map(line => mirror(frame, line.action)))) { continue }
-    findings = try_layout(frame, script) else continue
-    if findings.is_empty() { return findings }
-    outcomes.push((reading, findings))
+    mirrored = lines.map(line => mirror(frame, line.action))
+    may_trust = not reading.inputs_move
+      and script.mirrored_inputs.is_empty()
+      and lines.any(line => turned_over(frame, line) is not none)
+    for trusts_flips in [may_trust, false] {
+      if not tried.add((trusts_flips, copy mirrored)) { continue }
+      script.trusts_flips = trusts_flips
+      findings = try_layout(frame, script) else continue
+      if findings.is_empty() { return findings }
+      outcomes.push((reading, findings))
+    }
   }
 
   best = try outcomes.min_by(((reading, findings)) => {

@@ -31,6 +31,7 @@ test "these overrides leave each default at its mirror image" {
     ("x += gap", "x -= 2 * gap"),
     ("a.left += 4", "a.left -= 8"),
     ("a.left += 4", "a.right -= 8"),
+    ("a.right -= start_x", "a.left = a.right + 2 * start_x - a.width"),
     ("pad_left = 1\npad_right = 2", "pad_left, pad_right = pad_right, pad_left"),
     ("name = '← Back'\na.text = name", "a.text = 'חזרה →'"),
     ("offset = 2", "offset = -2"),

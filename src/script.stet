@@ -14,6 +14,9 @@ pub data Script {
   helpers: Set<Text>,  // Just those whose last default isn't replaced.
   // The positions and offsets that the defaults take from the function's other branches.
   mirrored_inputs: Set<Text>,
+  // Whether what's flipped or swapped is taken to be unmirrored, whatever it was worked out from.
+  // Like a reading, it's tried both ways.
+  trusts_flips: Bool = false,
 }
 
 pub fn prepare(
