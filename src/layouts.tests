@@ -332,8 +332,8 @@ test "the lines that any forgotten default is told to have are accepted" (seed: 
 
   // No line can undo a default such as `x = max(x, 0)`. NOTES.md has the question.
   if advice.contains("# with the values") {
-    action = parse_action(advice)
-    if action.parts()[1].contains(action.parts()[0]) { return }
+    actions = [parse_action(default), parse_action(advice)]
+    if actions.any(action => action.parts()[1].contains(action.parts()[0])) { return }
   }
 
   expect (default, advice, problems_in(default, advice + "vx = -vx")) == (default, advice, [])
