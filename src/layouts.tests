@@ -1,5 +1,6 @@
 import random
-import ./helpers { built_in, overridden, parse_action, read_module }
+import ./helpers { built_in, frame_of, overridden, parse_action, read_module }
+import ./plan { inputs, moved_with }
 import ./samples
 
 // Writes each finding as its line, its kind and what it expected, or returns none if there's no
@@ -333,7 +334,12 @@ test "the lines that any forgotten default is told to have are accepted" (seed: 
   // No line can undo a default such as `x = max(x, 0)`. NOTES.md has the question.
   if advice.contains("# with the values") {
     actions = [parse_action(default), parse_action(advice)]
-    if actions.any(action => action.parts()[1].contains(action.parts()[0])) { return }
+    frame = frame_of(default)
+    if actions.any(
+      action => inputs(frame, action.parts()[1]).has(moved_with(frame, action.parts()[0]))
+    ) {
+      return
+    }
   }
 
   expect (default, advice, problems_in(default, advice + "vx = -vx")) == (default, advice, [])
