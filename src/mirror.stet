@@ -195,6 +195,11 @@ fn may_be_number(value: Expr) -> Bool {
     | :group(_, _))
 }
 
+fn may_be_group(value: Expr) -> Bool {
+  (first, _, second) = value.conditional() else return value is :group(_, _)
+  may_be_group(first) or may_be_group(second)
+}
+
 // A flag whose name is swapped, from use_ltr to use_rtl, has been turned round already.
 fn is_flag(frame: Frame, name: Str) -> Bool {
   frame.kinds(name).has(:flag) and frame.naming.swap_name(name) == name
@@ -371,7 +376,10 @@ fn arguments(
   item = items.values().first_where(candidate => frame.width_of(candidate) is not none) else owner
   has_x = names.any(name => frame.role_of_name(context, name) == :box)
   width_at = names.find_where(name => name == "width" or name == "w")
-  width = if has_x and width_at is some(at) and may_be_number(values[at].value) {
+  width = if has_x
+      and width_at is some(at)
+      and may_be_number(values[at].value)
+      and not may_be_group(values[at].value) {
     image(frame, values[at].value)
   } else {
     none

@@ -185,3 +185,9 @@ test "mirroring twice gives a call back, wherever an item is among its values" {
   (frame, action) = (frame_of("{code}\nf(icon.width, label.width)"), parse_action(code))
   expect action_key(mirror(frame, mirror(frame, action))) == action_key(action)
 }
+
+test "mirroring twice gives a call back, even if its width may be a dict" {
+  code = "Rect(8, 0, a if c else \{'x': 1}, 0)"
+  (frame, action) = (frame_of(code), parse_action(code))
+  expect action_key(mirror(frame, mirror(frame, action))) == action_key(action)
+}
