@@ -1,10 +1,8 @@
 # Notes
 
 ## Open questions
-- **Which default does a call replace, when several call its function?** The last, unless it's the mirror image of an earlier one. Otherwise two `row.add(…)` calls could never both be mended.
-- **Does a margin that's set by a call have to be undone?** It's taken not to, so `set_margin_right(12)` is enough after `set_margin_left(12)`.
-- **Does an override's `return`, `del` or `import` get a note?** The ticket names only assignments, steps and calls, but it does, by rule 11.
-- **What's expected when the defaults have overwritten a value that the mirror image needs?** After `x = draw_ltr(word, x)`, no line in the override can get the old `x` back, so rules 6 and 14 can't hold. It's still reported, and the expected line ends with a comment that says which line's values it needs.
+- **Are four values that aren't sides exchanged too?** The ticket says any declaration of four, but then `box-shadow: 0 2px 4px black` would be told to be `0 black 4px 2px`, against rules 3 and 6. So those are compared as they're written, apart from their words. A shadow's horizontal offset isn't negated.
+- **How is `border-radius` mirrored?** Its four values are corners, so exchanging the second and the fourth would break rule 6. Each trades with the corner beside it, and `1px 2px 3px 4px` becomes `2px 1px 4px 3px`.
 
 ## Rules that must always hold
 1. Mirroring twice gives back an equivalent of the original.
@@ -21,6 +19,9 @@
 12. Output that's lost never passes for a verdict.
 13. Apart from helpers, marks and notes, an override passes just if it leaves each default at its mirror image, whether by a new value, a flip or a swap.
 14. Writing all of the report's expected lines into an override mends the layout.
+15. A `padding` or a `margin` with four plain values passes just if its left and right have traded places.
+
+Rules 6 and 14 have one exception. Where the defaults have overwritten a value that the mirror image needs, as `x = draw_ltr(word, x)` does, no line in the override can get it back. That's still reported, and the expected line ends with a comment that says which line's values it needs.
 
 ## Other rules
 Finding branches:
@@ -39,7 +40,7 @@ Mirroring:
 - The left-to-right branch is taken to be right.
 - The container is the first of the table's widths that the pair uses, or else that its function uses, or else `width`.
 - A name with `y` in it, such as `y_label`, is vertical unless it goes on to say otherwise, as `y_axis_x` and `y_axis_margin_left` do. One that ends with a vertical word always is, even `x_top`.
-- In a vertical value, an arrow still turns, and so does a call that's given something horizontal by name, as in `y = draw(label, x=8)` or `top = Frame(side=LEFT)`. So does a value that's just a string, as in `y_axis_side = "left"`.
+- In a vertical value, an arrow or a style's four values still turn, and so does a call that's given something horizontal by name, as in `y = draw(label, x=8)` or `top = Frame(side=LEFT)`. So does a value that's just a string, as in `y_axis_side = "left"`.
 - A y that's worked out from x is written the same in both branches. A bare `x` in it may be either edge of an item, as in `tab.y = curve(x)`.
 - `icon.left` is a coordinate, unless the table says otherwise.
 - `icon.x` is the left edge of something `icon.width` wide. `icon_x` is that only if the function uses `icon_width`, and is otherwise a point.
@@ -61,10 +62,18 @@ Mirroring:
 - A mark on `a.b = …` fixes `a.b` if a class makes it, as in `Logo()`, or if the file uses something of it, such as `a.b.x`. Otherwise it fixes `a`. One on `x = …` or `self.x = …` fixes only that, and not every item's x.
 - A call that's given a fixed item is fixed as a whole. An item that's placed by a fixed one still goes to the mirror image of its place.
 
+Styles:
+- Four values are sides if their property ends with `padding`, `margin`, `inset`, `outset` or `slice`, or is the `width`, `style` or `color` of a `border` or an `outline`, in any case. So are four lengths under another name, as in `--gutter: 0 12px 0 4px`, if one is in `px`, `em`, `rem` or `pt`. A `radius` gives corners. A shadow's, a grid's and a dash pattern's are neither.
+- A property begins its string or its line, or follows a `;`, a brace, a quote or a placeholder. Its values end at a `;`, a `}`, a quote, the end of the string, or a line that begins another declaration. A `/* comment */` counts as white space.
+- Values that are parted by a comma or a slash aren't four values. Nor is a sentence with three plain words or more, as in "margin: must not be negative".
+- `$gap` is a placeholder too, and `10%` isn't. One in another declaration makes no difference.
+- Each string is read by itself, so a declaration that's joined by `+` goes by the values in its first part.
+- Opposite words inside the four values turn, even beside a capitalized one.
+
 Comparing:
 - A comparison that's used as a number in a position is shown inside `int(…)`.
 - Arithmetic is exact, but `int`, `round` and the rounding of `// 2` are ignored. Products are multiplied out, up to README.md's limit. A conditional whose arms differ by more than 64 terms isn't, so a variable factor can't be moved into its arms.
-- A string with Hebrew letters stands for any string that has the same arrows. The expected code shows the English one.
+- A string with Hebrew letters stands for any string that has the same arrows, and the same declarations of four sides or corners. The expected code shows the English one.
 - `left_icon.y` may be matched by either itself or `right_icon.y`.
 - A fixed statement is reported if it was mirrored anyway.
 - An ignored statement may stand in for any like it.
@@ -95,12 +104,12 @@ Steps:
 Overrides:
 - An override is an `if` that tests just the direction, and has no `elif` and no counterpart. Its defaults are the assignments, steps and calls above it in its block, back to the nearest statement of another kind. They're taken to be right, whichever direction it's for.
 - Overrides for one direction with only defaults between them go together. They make one pair if they replace a default or have a flip.
-- An assignment or step replaces a default that sets the same thing, or its opposite. A call replaces the last default that calls the same function, or its opposite, and needs mirroring. It may leave out named values that need none.
+- An assignment or step replaces a default that sets the same thing, or its opposite. A call replaces the last default that calls the same function, or its opposite, and needs mirroring, unless it's the mirror image of an earlier one. It may leave out named values that need none.
 - A line reads values as they stand there. A wrong value is reported at the line that last sets it, and what's rightly placed by it isn't.
 - A default that isn't replaced, and so isn't left at its mirror image, has no counterpart. A local variable that another line of the pair reads is a helper, and needn't be replaced.
-- Where a distance has a nonzero default on one side and none on the other, the override has to give that first side another value. The advice is 0. A coordinate needs no undoing.
+- Where a distance has a nonzero default on one side and none on the other, the override has to give that first side another value. The advice is 0. A coordinate needs no undoing, and nor does a margin that's set by a call.
 - A flip sets a horizontal position or offset by subtracting or negating its own old value. It's judged even with no default, and the advice is the right flip. An override with a block in it has no defaults, and its flips are judged at any depth.
-- A line that neither replaces nor flips gets a note. So does one that passes a thing's own value through a lookup, or a call that isn't arithmetic, and its default counts as replaced.
+- A line that neither replaces nor flips gets a note, even a `return`, a `del` or an `import`. So does one that passes a thing's own value through a lookup, or a call that isn't arithmetic, and its default counts as replaced.
 - `fixed` on a default fixes its item in the whole file. `ignore` on a default, or on what replaces it, skips both, and on an `if` line, the pair.
 - `fixed` on an override's line, or on its `if`, says that the default is the same in both directions. So is a default that the `if` tests, such as `self.is_rtl = lang == "he"`.
 - A default that has `a if rtl else b` in it is compared in its own pair, and is taken to be mirrored already.
