@@ -695,3 +695,167 @@ test "marks skip defaults, and a line that only one direction has gets a note" w
     expect run_command("notes.py") == CommandResult { stdout }
   })
 }
+
+test "a style whose left and right have traded places passes" with scenarios {
+  with_tool(() => {
+    code = """
+      def row(self):
+          if self.is_rtl:
+              self.setStyleSheet("padding: 0 4px 0 12px")
+          else:
+              self.setStyleSheet("padding: 0 12px 0 4px")
+
+      def card(self):
+          if self.is_rtl:
+              self.setStyleSheet("QFrame \{ border-width: 1px 4px 3px 2px; border-color: red gray blue green; text-align: right; }")
+          else:
+              self.setStyleSheet("QFrame \{ border-width: 1px 2px 3px 4px; border-color: red green blue gray; text-align: left; }")
+
+      def even(self):
+          if self.is_rtl:
+              self.setStyleSheet("margin: 2px 8px 6px 8px")
+          else:
+              self.setStyleSheet("margin: 2px 8px 6px 8px")
+      """
+    stdout = """
+      0 problems in 3 pairs of branches, in 1 file.
+
+      """
+    scenarios.write_file("good.py", code)
+    expect run_command("good.py") == CommandResult { stdout }
+  })
+}
+
+test "a style's four values that were copied are reported" with scenarios {
+  with_tool(() => {
+    code = """
+      def row(self):
+          if self.is_rtl:
+              self.setStyleSheet("padding: 0 12px 0 4px")
+          else:
+              self.setStyleSheet("padding: 0 12px 0 4px")
+      """
+    stdout = """
+      copy.py:3: this wasn't mirrored
+        ltr:      self.setStyleSheet("padding: 0 12px 0 4px")  # line 5
+        rtl:      self.setStyleSheet("padding: 0 12px 0 4px")
+        expected: self.setStyleSheet("padding: 0 4px 0 12px")
+      1 problem in 1 pair of branches, in 1 file.
+
+      """
+    scenarios.write_file("copy.py", code)
+    expect run_command("copy.py") == CommandResult { exit_code: 1, stdout }
+  })
+}
+
+test "the expected style keeps its spacing, and its words turn" with scenarios {
+  with_tool(() => {
+    code = """
+      def label(self):
+          if self.is_rtl:
+              self.setStyleSheet("QLabel \{text-align: right; margin:1px  2px 3px -4px;color: red}")
+          else:
+              self.setStyleSheet("QLabel \{text-align: left; margin:1px  2px 3px -4px;color: red}")
+      """
+    stdout = """
+      half.py:3: the branches disagree
+        ltr:      self.setStyleSheet("QLabel \{text-align: left; margin:1px  2px 3px -4px;color: red}")  # line 5
+        rtl:      self.setStyleSheet("QLabel \{text-align: right; margin:1px  2px 3px -4px;color: red}")
+        expected: self.setStyleSheet("QLabel \{text-align: right; margin:1px  -4px 3px 2px;color: red}")
+      1 problem in 1 pair of branches, in 1 file.
+
+      """
+    scenarios.write_file("half.py", code)
+    expect run_command("half.py") == CommandResult { exit_code: 1, stdout }
+  })
+}
+
+test "what's in parentheses is one value, and !important stays last" with scenarios {
+  with_tool(() => {
+    code = """
+      def box(self):
+          if self.is_rtl:
+              self.setStyleSheet("margin: 0 calc(1em + 2px) 0 auto !important; border-color: red rgb(0, 0, 0) red blue")
+          else:
+              self.setStyleSheet("margin: 0 calc(1em + 2px) 0 auto !important; border-color: red rgb(0, 0, 0) red blue")
+      """
+    stdout = """
+      whole.py:3: this wasn't mirrored
+        ltr:      self.setStyleSheet("margin: 0 calc(1em + 2px) 0 auto !important; border-color: red rgb(0, 0, 0) red blue")  # line 5
+        rtl:      self.setStyleSheet("margin: 0 calc(1em + 2px) 0 auto !important; border-color: red rgb(0, 0, 0) red blue")
+        expected: self.setStyleSheet("margin: 0 auto 0 calc(1em + 2px) !important; border-color: red blue red rgb(0, 0, 0)")
+      1 problem in 1 pair of branches, in 1 file.
+
+      """
+    scenarios.write_file("whole.py", code)
+    expect run_command("whole.py") == CommandResult { exit_code: 1, stdout }
+  })
+}
+
+test "an override has to replace a style's four values" with scenarios {
+  with_tool(() => {
+    code = """
+      def forgot(self, label):
+          label.css = "padding: 0 12px 0 4px"
+          label.align = "left"
+          if self.is_rtl:
+              label.align = "right"
+
+      def replaced(self, label):
+          label.setStyleSheet('''
+              QLabel \{
+                  padding: 0 12px 0 4px;
+              }''')
+          if self.is_rtl:
+              label.setStyleSheet('''
+              QLabel \{
+                  padding: 0 4px 0 12px;
+              }''')
+      """
+    stdout = """
+      override.py:2: this has no counterpart in the right-to-left branch at line 4
+        found:    label.css = "padding: 0 12px 0 4px"
+        expected: label.css = "padding: 0 4px 0 12px"
+      1 problem in 2 pairs of branches, in 1 file.
+
+      """
+    scenarios.write_file("override.py", code)
+    expect run_command("override.py") == CommandResult { exit_code: 1, stdout }
+  })
+}
+
+test "other counts, placeholders and bare values are compared as written" with scenarios {
+  with_tool(() => {
+    code = """
+      def few(self):
+          if self.is_rtl:
+              self.setStyleSheet("margin: 1px 2px 3px; padding: 4px 8px; border: 1px solid red")
+          else:
+              self.setStyleSheet("margin: 1px 2px 3px; padding: 4px 8px; border: 1px solid red")
+
+      def field(self):
+          if self.is_rtl:
+              self.setStyleSheet(f"padding: 0 \{gap}px 0 4px")
+          else:
+              self.setStyleSheet(f"padding: 0 \{gap}px 0 4px")
+
+      def percent(self):
+          if self.is_rtl:
+              self.setStyleSheet("padding: 0 %dpx 0 4px" % gap)
+          else:
+              self.setStyleSheet("padding: 0 %dpx 0 4px" % gap)
+
+      def bare(self):
+          if self.is_rtl:
+              self.frame.configure(padding="3 3 12 6")
+          else:
+              self.frame.configure(padding="3 3 12 6")
+      """
+    stdout = """
+      0 problems in 4 pairs of branches, in 1 file.
+
+      """
+    scenarios.write_file("same.py", code)
+    expect run_command("same.py") == CommandResult { stdout }
+  })
+}

@@ -1,5 +1,6 @@
 // Decides which names and strings change in a mirror, and which items are fixed.
 import unicode
+import ./styles { with_values_exchanged }
 import ./syntax { Expr }
 import ./vocabulary { Vocabulary }
 import ./words { capitalized, is_capitalized, is_word, pieces, words }
@@ -47,19 +48,17 @@ pub fn Naming.is_side(self, name: Str) -> Bool {
 
 // In a sentence only the arrows turn, since "Back" still means back.
 pub fn Naming.swap_string(self, text: Str) -> Text {
-  opposites = @vocabulary.opposites
   whole = @vocabulary.whole_strings
-  has_prose = is_prose(text)
   swapped = if whole.of(text) != text {
     whole.of(text)
   } else {
-    parts = sections(text).flat_map(section => {
-      keeps_words = if is_declaration(section) { is_prose(section) } else { has_prose }
-      pieces(section).map(piece => if keeps_words and is_word(piece) {
-        Text(piece)
-      } else {
-        opposites.of(piece)
-      })
+    // Values that move have no say in what's prose, or a second swap might not undo the first.
+    stretches = with_values_exchanged(text)
+    has_prose = stretches.any(stretch => not stretch.is_value and is_prose(stretch.text))
+    parts = stretches.map(stretch => if stretch.is_value {
+      @vocabulary.opposites.swap(stretch.text)
+    } else {
+      @swap_sections(stretch.text, has_prose)
     })
 
     joined = parts.join("")
@@ -67,6 +66,19 @@ pub fn Naming.swap_string(self, text: Str) -> Text {
   }
 
   if @fixed.has(text) or @fixed.has(swapped) { text } else { swapped }
+}
+
+fn Naming.swap_sections(self, text: Str, has_prose: Bool) -> Text {
+  parts = sections(text).flat_map(section => {
+    keeps_words = if is_declaration(section) { is_prose(section) } else { has_prose }
+    pieces(section).map(piece => if keeps_words and is_word(piece) {
+      Text(piece)
+    } else {
+      @vocabulary.opposites.of(piece)
+    })
+  })
+
+  parts.join("")
 }
 
 // Cuts a string after each character that a style's declaration may follow.

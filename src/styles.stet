@@ -1,0 +1,155 @@
+// Finds a style's declarations that give four values at once, as `padding: 0 12px 0 4px` does.
+import unicode
+import ./words { is_word, words }
+
+// How a property's name ends, if it gives a length for each side, or a border for each.
+const side_lengths: List<Text> = [
+  "padding", "paddings", "margin", "margins", "inset", "insets", "outset", "slice",
+]
+
+const border_parts: List<Text> = ["width", "style", "color"]
+
+// A name, a value or a punctuation mark, and where it starts in its string.
+data Token { text: Text, start: Size, begins_line: Bool }
+
+// The values are the top, the right, the bottom and the left.
+data Declaration { property: Text, values: List<Token> } where values.size == 4
+
+// A part of a string, which is either one of four values or all that's between two of those.
+pub data Stretch { text: Text, is_value: Bool }
+
+// Cuts up a string, and puts each of four values in the place of the one across from it.
+pub fn with_values_exchanged(text: Str) -> List<Stretch> {
+  var stretches = List<Stretch>(), done = 0
+  for declaration in declarations(text) {
+    mirrored = declaration.mirrored()
+    for place, value in declaration.values {
+      stretches.push(Stretch { text: text[done..value.start], is_value: false })
+      stretches.push(Stretch { text: mirrored[place].text, is_value: true })
+      done = value.end()
+    }
+  }
+
+  stretches.push(Stretch { text: text[done..], is_value: false })
+  stretches
+}
+
+fn Declaration.mirrored(self) -> List<Token> { [0, 3, 2, 1].map(place => copy @values[place]) }
+
+fn declarations(text: Str) -> List<Declaration> {
+  if not text.has(':') { return [] }
+  tokens = tokens_of(text)
+  var found = List<Declaration>()
+  for at, property in tokens {
+    if at + 6 > tokens.size or tokens[at + 1].text != ":" { continue }
+    values = tokens[at + 2..at + 6]
+    if is_property(property, tokens.get(at - 1))
+        and values.all(value => is_plain_value(value.text))
+        and ends_declaration(tokens[at + 6..])
+        and gives_sides(words(property.text), values) {
+      found.push(Declaration { property: unicode.lower(property.text), values })
+    }
+  }
+
+  found
+}
+
+// Other properties' values aren't sides, as in `font: bold 12px Noto Sans`.
+fn gives_sides(name: [Text], values: [Token]) -> Bool {
+  last = name.last() else return false
+  if border_parts.has(last) and (name.has("border") or name.has("outline")) { return true }
+  side_lengths.has(last) and not is_sentence(values)
+}
+
+fn is_sentence(values: [Token]) -> Bool {
+  values.count(value => is_word(value.text) and value.text.lower_ascii() != "auto") >= 3
+}
+
+fn is_property(token: Token, before: read Token?) -> Bool {
+  is_name =
+    token.text.char_list().all(char => unicode.is_letter(char) or char is '0'..='9' | '-' | '_')
+  previous = before else return is_name
+
+  // In `{prefix}-margin`, the name goes on from a placeholder.
+  if previous.end() == token.start and previous.text == "}" and token.text.starts_with("-") {
+    return false
+  }
+
+  is_name
+    and (token.begins_line
+      or previous.text is ";" | "\{" | "}" | "\"" | "'"
+      or has_placeholder(previous.text))
+}
+
+// An opening brace doesn't end one, since it begins a placeholder or follows a selector.
+fn ends_declaration(rest: [Token]) -> Bool {
+  is_important =
+    rest is [mark, word, ..] and mark.text == "!" and word.text.lower_ascii() == "important"
+  match if is_important { rest[2..] } else { rest } {
+    [] => true
+    [property, colon, ..] if property.begins_line and colon.text == ":" => true
+    [next, ..] => next.text is ";" | "}" | "\"" | "'"
+  }
+}
+
+// One that's cut short, as in `"margin: 0 0 0 -" + gap`, isn't plain either.
+fn is_plain_value(text: Str) -> Bool {
+  text.char_list().last() is some(last)
+    and (unicode.is_letter(last) or last is '0'..='9' | '%' | ')')
+    and text.count("(") == text.count(")")
+    and not has_placeholder(text)
+}
+
+// Finds one such as %d or $gap. One in braces is several tokens, so it's never taken for a value.
+fn has_placeholder(text: Str) -> Bool {
+  bytes = text.replace("%%", "%").into_bytes()
+  for at, byte in bytes {
+    if byte == '$' or (byte == '%' and not is_percent_sign(bytes, at)) { return true }
+  }
+
+  false
+}
+
+fn is_percent_sign(bytes: [u8], at: Size) -> Bool {
+  bytes.get(at - 1) is some('0'..='9')
+    and bytes.get(at + 1) is not some('a'..='z' | 'A'..='Z' | '0'..='9' | '(' | '.')
+}
+
+fn Token.end(self) -> Int { @start + @text.size }
+
+// Leaves out white space and comments.
+fn tokens_of(text: Str) -> List<Token> {
+  // A comment has to be closed, since "image/*" doesn't begin one.
+  last_close = text.cut_last_text("*/")
+  comments_end = if last_close.1 is none { 0 } else { last_close.0.size }
+  var tokens = List<Token>(), at = 0, begins_line = true
+  while at < text.size {
+    if text[at].is_space() {
+      if text[at] == '\n' { begins_line = true }
+      at += 1
+    } else if at + 2 <= comments_end and text[at..].starts_with("/*") {
+      at += text[at + 2..].cut_text("*/").0.size + 4
+    } else {
+      size = token_size(text[at..])
+      tokens.push(Token { text: text[at..at + size], start: at, begins_line })
+      at += size
+      begins_line = false
+    }
+  }
+
+  tokens
+}
+
+// The size of the token that some text begins with. What's in parentheses stays together.
+fn token_size(text: Str) -> Size {
+  var depth = 0
+  for at, byte in text.bytes {
+    is_break = byte is ';' | '{' | '}' | '"' | '\''
+      or (depth == 0 and (byte.is_space() or byte is ':' | '!' | ',' | '/' | ')'))
+    if is_break { return max(at, 1) }
+    if byte == '(' { depth += 1 }
+    if byte == ')' { depth -= 1 }
+  }
+
+  text.size
+}

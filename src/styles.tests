@@ -1,0 +1,97 @@
+fn exchanged(text: Str) -> Text { with_values_exchanged(text).map(part => part.text).join("") }
+
+test "the second and the fourth value are exchanged, and the rest stays as it's written" {
+  // Each @ is the right or the left.
+  shape = each(
+    "padding: 0 @ 0 @",
+    "margin:1px  @\t3px @ ;color: red",
+    "MARGIN : auto @ auto @ !important",
+    "margin: 0 @ 0 @! IMPORTANT;",
+    "QLabel::item:hover\{padding:0 @ 0 @}",
+    "a \{\r\n  padding:\r\n    0 @\r\n    0 @\r\n}",
+    "font: David\npadding: 0 @ 0 @\ncolor: red",
+    "a \{ /* it's; wide */ padding: 0 /* top */ @ 0 @/* end */ }",
+    `<input accept="image/*" style="padding: 0 @ 0 @">`,
+    `note: (<b style='padding: 0 @ 0 @'>שלום</b>)`,
+    `a {{ color: {}; padding: 0 @ 0 @}}`,
+    `{base}padding: 0 @ 0 @; width: %dpx`,
+    "%s padding: 0 @ 0 @",
+  )
+  (right, left) = each(
+    ("12px", "-4.5em"),
+    ("10%", "5%%"),
+    ("auto", "0"),
+    ("calc((100% - 2px) / 2)", "var(--a, 1px)"),
+  )
+  expect exchanged(shape.replace_first("@", right).replace("@", left))
+    == shape.replace_first("@", left).replace("@", right)
+}
+
+test "each property that gives four sides has them exchanged" {
+  property = each(
+    "inset",
+    "scroll-margin",
+    "scroll-padding",
+    "border-width",
+    "border-image-slice",
+    "border-image-width",
+    "border-image-outset",
+    "-fx-padding",
+    "--card-margin",
+  )
+  expect exchanged("{property}: 1 2 3 4") == "{property}: 1 4 3 2"
+}
+
+test "a border's values may be words" {
+  expect exchanged("border-style: none solid none dotted; border-color: red #fff red @accent")
+    == "border-style: none dotted none solid; border-color: red @accent red #fff"
+  gradient = "qlineargradient(\nx1: 0, y1: 0,\nstop: 0 red)"
+  expect exchanged("border-color: red {gradient} red blue")
+    == "border-color: red blue red {gradient}"
+}
+
+test "other counts, placeholders and values with no property are left alone" {
+  text = each(
+    "margin: 1px 2px 3px",
+    "margin: 1px 2px 3px !important",
+    "margin: 1px 2px 3px\ncolor: red",
+    "margin: 1px 2px 3px 4px 5px",
+    "margin: 1px 2px 3px 4px\n5px",
+    "margin: 1px calc(2px + 3px)",
+    "margin: 1px 2px 3px calc(4px",
+    "margin: 1px 2px 3px -",
+    "padding: 1, 2, 3, 4",
+    "3 3 12 6",
+    "/* margin: 1px 2px 3px 4px; */",
+    `margin: 0 {gap}px 0 4px`,
+    `margin: 0 2px 0 4{}`,
+    `margin: 0 2px 0 4px {rest}`,
+    `margin: 0 calc(1px + {}px) 0 4px`,
+    `{prefix}-margin: 0 2px 0 4px`,
+    "%s-margin: 0 2px 0 4px",
+    "margin: %dpx 2px 0 4px",
+    "margin: 0 1%dpx 0 4px",
+    "margin: 0 %(gap)s 0 4px",
+    "margin: 0 %.1f%% 0 4px",
+    "margin: 0 $gap 0 4px",
+  )
+  expect exchanged(text) == text
+}
+
+test "four values that aren't sides are left alone, and so is a sentence" {
+  text = each(
+    "box-shadow: 0 2px 4px black",
+    "box-shadow: 0 2px 4px 1px",
+    "font: bold 12px Noto Sans",
+    "transition: opacity 1s ease 2s",
+    "background-position: left 10px top 20px",
+    "grid-template-rows: 10px 20px 30px 40px",
+    "stroke-dasharray: 1px 2px 3px 4px",
+    "error: could not open it",
+    "style: bold red on white",
+    "scores: 1 2 3 4",
+    "margin: must not be negative",
+    "Profit margin: 10% 12% 9% 14%",
+  )
+  expect exchanged(text) == text
+}
