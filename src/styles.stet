@@ -9,11 +9,19 @@ const side_lengths: List<Text> = [
 
 const border_parts: List<Text> = ["width", "style", "color"]
 
+// Words of the properties whose four lengths are neither sides nor corners.
+const other_lengths: List<Text> = ["shadow", "grid", "columns", "rows", "dasharray"]
+
+const units: List<Text> = ["px", "em", "rem", "pt"]
+const number_chars = ascii_set("0123456789+-.")
+
+// Both go clockwise, from the top or from the top left.
+type Shape = sides | corners
+
 // A name, a value or a punctuation mark, and where it starts in its string.
 data Token { text: Text, start: Size, begins_line: Bool }
 
-// The values are the top, the right, the bottom and the left.
-data Declaration { property: Text, values: List<Token> } where values.size == 4
+data Declaration { property: Text, shape: Shape, values: List<Token> } where values.size == 4
 
 // A part of a string, which is either one of four values or all that's between two of those.
 pub data Stretch { text: Text, is_value: Bool }
@@ -34,7 +42,20 @@ pub fn with_values_exchanged(text: Str) -> List<Stretch> {
   stretches
 }
 
-fn Declaration.mirrored(self) -> List<Token> { [0, 3, 2, 1].map(place => copy @values[place]) }
+fn Declaration.mirrored(self) -> List<Token> {
+  // The top and the bottom stay, and the right and the left trade places.
+  claim if @shape == :sides { result == [@values[0], @values[3], @values[2], @values[1]] }
+
+  // Each corner trades with the one beside it, and never with one above or below.
+  claim if @shape == :corners { result == [@values[1], @values[0], @values[3], @values[2]] }
+
+  places = match @shape {
+    :sides => [0, 3, 2, 1]
+    :corners => [1, 0, 3, 2]
+  }
+
+  places.map(place => copy @values[place])
+}
 
 fn declarations(text: Str) -> List<Declaration> {
   if not text.has(':') { return [] }
@@ -46,19 +67,30 @@ fn declarations(text: Str) -> List<Declaration> {
     if is_property(property, tokens.get(at - 1))
         and values.all(value => is_plain_value(value.text))
         and ends_declaration(tokens[at + 6..])
-        and gives_sides(words(property.text), values) {
-      found.push(Declaration { property: unicode.lower(property.text), values })
+        and shape_of(words(property.text), values) is some(shape) {
+      found.push(Declaration { property: unicode.lower(property.text), shape, values })
     }
   }
 
   found
 }
 
-// Other properties' values aren't sides, as in `font: bold 12px Noto Sans`.
-fn gives_sides(name: [Text], values: [Token]) -> Bool {
-  last = name.last() else return false
-  if border_parts.has(last) and (name.has("border") or name.has("outline")) { return true }
-  side_lengths.has(last) and not is_sentence(values)
+// Returns none if the values aren't an item's edges, as in `font: bold 12px Noto Sans`.
+fn shape_of(name: [Text], values: [Token]) -> Shape? {
+  last = try name.last()
+  if name.any(word => other_lengths.has(word)) { return none }
+  if border_parts.has(last) and (name.has("border") or name.has("outline")) { return :sides }
+  if is_sentence(values) { return none }
+  if side_lengths.has(last) { return :sides }
+  if name.has("radius") { return :corners }
+  if are_lengths(values) { :sides } else { none }
+}
+
+// It takes a unit to tell them from other numbers, as in "scores: 1 2 3 4".
+fn are_lengths(values: [Token]) -> Bool {
+  rests = values.map(value => value.text.trim_start_chars(number_chars).lower_ascii())
+  rests.any(rest => units.has(rest))
+    and rests.all(rest => units.has(rest) or rest is "" | "%" | "auto" or rest.starts_with("calc("))
 }
 
 fn is_sentence(values: [Token]) -> Bool {

@@ -50,6 +50,18 @@ test "a border's values may be words" {
     == "border-color: red blue red {gradient}"
 }
 
+test "four lengths under any other name are sides too" {
+  property = each("--gutter", "spacing", "border")
+  expect exchanged("{property}: 0 -1.5em auto calc(1px + 2%)")
+    == "{property}: 0 calc(1px + 2%) auto -1.5em"
+}
+
+test "a radius gives corners, and each trades with the one beside it" {
+  property = each("border-radius", "-moz-outline-radius", "--radius-large")
+  expect exchanged("{property}: 1px 2px 3px 4px") == "{property}: 2px 1px 4px 3px"
+  expect exchanged("{property}: 4px 4px 0 0") == "{property}: 4px 4px 0 0"
+}
+
 test "other counts, placeholders and values with no property are left alone" {
   text = each(
     "margin: 1px 2px 3px",
@@ -61,6 +73,8 @@ test "other counts, placeholders and values with no property are left alone" {
     "margin: 1px 2px 3px calc(4px",
     "margin: 1px 2px 3px -",
     "padding: 1, 2, 3, 4",
+    "border-radius: 1px 2px / 3px",
+    "border-radius: 1px 2px/3px 4px 5px",
     "3 3 12 6",
     "/* margin: 1px 2px 3px 4px; */",
     `margin: 0 {gap}px 0 4px`,
@@ -82,6 +96,9 @@ test "four values that aren't sides are left alone, and so is a sentence" {
   text = each(
     "box-shadow: 0 2px 4px black",
     "box-shadow: 0 2px 4px 1px",
+    "--shadow-inset: 0 2px 4px black",
+    "--raised: 0 2px 4px black",
+    "--tracks: 1px 2px 1fr 2fr",
     "font: bold 12px Noto Sans",
     "transition: opacity 1s ease 2s",
     "background-position: left 10px top 20px",
