@@ -729,3 +729,39 @@ test "such a line hides nothing around it or inside it, and may move as others d
   )
   expect notes_and_problems(ltr, rtl.replace("$", ruler)) == expected
 }
+
+test "a style's four values have to trade places wherever its string is" {
+  line = each(
+    `top = Bar("$")`,
+    `self.css_top = "$"`,
+    `style("$" + top_border)`,
+    `y = draw(label, style="$")`,
+    `bottom = Bar(style="$; color: {}".format(color))`,
+    `style("$; color: %s" % color)`,
+    `return {"css": "$"}`,
+  )
+  ltr = line.replace("$", "padding: 0 12px 0 4px")
+  rtl = line.replace("$", "padding: 0 4px 0 12px")
+  expect findings(ltr, rtl) == []
+  expect findings(ltr, ltr) == ["5 not_mirrored: {rtl}"]
+}
+
+test "so they do in a parameter's default" {
+  code = "def row_ltr(css='margin: 0 1px 0 2px'): f(css)\ndef row_rtl(css='margin: $'): f(css)"
+  expect findings_in(code.replace("$", "0 2px 0 1px")) == []
+  expect findings_in(code.replace("$", "0 1px 0 2px"))
+    == [`2 not_mirrored: css = "margin: 0 2px 0 1px"`]
+}
+
+test "so they do in a string that's translated" {
+  ltr = `f("<p style='padding: 0 1px 0 2px; margin: 0 3px 0 4px'>Hello</p>")`
+  rtl = `f("<p style='margin: 0 4px 0 3px; padding: $'>שלום</p>")`
+  expect findings(ltr, rtl.replace("$", "0 2px 0 1px")) == []
+  expect findings(ltr, rtl.replace("$", each("0 1px 0 2px", "0 1px")))
+    == [`5 disagrees: f("<p style='padding: 0 2px 0 1px; margin: 0 4px 0 3px'>Hello</p>")`]
+}
+
+test "a fixed style keeps its four values" {
+  code = each("f('margin: 0 1px 0 2px')  # mirror: fixed", "logo.css = 'margin: 0 1px 0 2px'")
+  expect findings_in(paired(code, code) + "logo = 1  # mirror: fixed") == []
+}

@@ -2,6 +2,7 @@
 import ./matching { Matching }
 import ./naming { Naming }
 import ./source { Branch, Pair }
+import ./styles { has_four_values }
 import ./syntax { Expr, Statement }
 import ./vocabulary { Vocabulary }
 
@@ -38,9 +39,13 @@ fn parameter(default: Statement) -> Text {
   name
 }
 
-// Whether a value has an arrow or an opposite word anywhere in it.
+// Whether a value has an arrow, an opposite word or a style's four values anywhere in it.
 fn has_direction(value: Expr, vocabulary: Vocabulary) -> Bool {
-  if value is :string(text) and vocabulary.whole_strings.of(text) != text { return true }
+  if value is :string(text)
+      and (vocabulary.whole_strings.of(text) != text or has_four_values(text)) {
+    return true
+  }
+
   texts: List<Text> = match value {
     :string(text) | :variable(text) | :attribute(_, text) | :entry(_, text) => [text]
     :call(_, values) | :group(_, values) => values.filter_map(argument => argument.label)

@@ -373,3 +373,22 @@ test "a vertical or fixed default is never forgotten, whatever is moved around i
   found = problems_in(defaults, "x = width - x\n{samples.statement(edit rng)}")
   expect (defaults, found.filter(finding => finding.line() == 3)) == (defaults, [])
 }
+
+test "an override has to exchange a style's four values" {
+  line = each(`a.css = "$"`, `a.setStyleSheet("$")`, `self.top = Bar("$")`)
+  default = line.replace("$", "padding: 0 12px 0 4px")
+  image = line.replace("$", "padding: 0 4px 0 12px")
+  defaults = "{default}\ndx = 1"
+  expect findings(defaults, "{image}\ndx = -1") == []
+  expect findings(defaults, "{default}\ndx = -1") == ["5 not_mirrored: {image}"]
+  expect findings(defaults, "dx = -1") == ["2 missing_from_rtl: {image}"]
+  expect findings(defaults.replace("12px", "4px"), "dx = -1") == []
+}
+
+test "so does one that translates the string" {
+  default = `a.setText("<p style='margin: 0 1px 0 2px'>Hello")`
+  override = `a.setText("<p style='margin: $'>שלום")`
+  expect findings(default, override.replace("$", "0 2px 0 1px")) == []
+  expect findings(default, override.replace("$", "0 1px 0 2px"))
+    == [`4 disagrees: a.setText("<p style='margin: 0 2px 0 1px'>Hello")`]
+}

@@ -11,6 +11,7 @@ import ./drift { replaced }
 import ./frame { Frame, Role, ends_with_kind }
 import ./naming { goes_through, is_clear_of }
 import ./placements { placed_items }
+import ./styles { has_four_values }
 import ./syntax {
   Action, Argument, Expr, Form, Hole, Relation, call_of, conditional_of, difference, map_values,
   negated,

@@ -43,9 +43,11 @@ fn turn_sideways(frame: Frame, value: Expr) -> Expr {
   })
 }
 
-// Whether this is a string with an arrow, or a call or a dict that has a horizontal value by name.
+// Whether this is a string with an arrow or a style's four values, or a call or a dict that has a
+// horizontal value by name.
 pub fn is_sideways(frame: Frame, value: Expr) -> Bool {
   match value {
+    :string(text) | :call(:attribute(:string(text), "format"), _) if has_four_values(text) => true
     :string(text) => pieces(text)
       .any(piece => not is_word(piece) and frame.naming.vocabulary.opposites.of(piece) != piece)
     :call(callee, values) => {

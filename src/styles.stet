@@ -42,6 +42,16 @@ pub fn with_values_exchanged(text: Str) -> List<Stretch> {
   stretches
 }
 
+pub fn has_four_values(text: Str) -> Bool { not declarations(text).is_empty() }
+
+// Writes out just the declarations of four values, in the order of their properties.
+pub fn only_four_values(text: Str) -> Text {
+  declarations(text)
+    .sorted_by(found => found.property[..])
+    .map(found => "{found.property}: {found.values.map(value => value.text).join(" ")};")
+    .join("")
+}
+
 fn Declaration.mirrored(self) -> List<Token> {
   // The top and the bottom stay, and the right and the left trade places.
   claim if @shape == :sides { result == [@values[0], @values[3], @values[2], @values[1]] }

@@ -3,6 +3,7 @@ import unicode
 import ./algebra { action_key }
 import ./frame { Frame }
 import ./mirror { is_sideways }
+import ./styles { only_four_values }
 import ./syntax { Action, Expr }
 import ./words { is_word, pieces }
 
@@ -36,7 +37,8 @@ fn swap_within(frame: Frame, expr: Expr, is_inside: Bool) -> Expr {
   rest
 }
 
-// Whether they agree, given that a string in Hebrew stands for any that has the same arrows.
+// Whether they agree, given that a string in Hebrew stands for any that has the same arrows,
+// and the same styles of four values.
 fn is_translation(frame: Frame, expected: Action, actual: Action) -> Bool {
   var untranslated = Set<Text>()
   for part in actual.parts() {
@@ -45,25 +47,25 @@ fn is_translation(frame: Frame, expected: Action, actual: Action) -> Bool {
     })
   }
 
-  action_key(expected.map_parts(part => only_arrows(frame, part, untranslated)))
-    == action_key(actual.map_parts(part => only_arrows(frame, part, untranslated)))
+  action_key(expected.map_parts(part => without_wording(frame, part, untranslated)))
+    == action_key(actual.map_parts(part => without_wording(frame, part, untranslated)))
 }
 
 // A statement and its translation have the same one of these, though others may too.
 pub fn wordless_key(frame: Frame, action: Action) -> Text {
-  action_key(action.map_parts(part => only_arrows(frame, part, Set())))
+  action_key(action.map_parts(part => without_wording(frame, part, Set())))
 }
 
 fn is_hebrew(text: Str) -> Bool {
   text.char_list().any(char => unicode.script(char) == :hebrew)
 }
 
-// Leaves just the arrows of each string that isn't one of `kept`. The letter that's put before them
-// keeps the result apart from those.
-fn only_arrows(frame: Frame, expr: Expr, kept: Set<Text>) -> Expr {
-  :string(text) = expr else return expr.map_parts(part => only_arrows(frame, part, kept))
+// Leaves just the arrows and the four values of each string that isn't one of `kept`. The letter
+// that's put before them keeps the result apart from those.
+fn without_wording(frame: Frame, expr: Expr, kept: Set<Text>) -> Expr {
+  :string(text) = expr else return expr.map_parts(part => without_wording(frame, part, kept))
   if kept.has(text) { return expr }
   opposites = frame.naming.vocabulary.opposites
   arrows = pieces(text).filter(piece => not is_word(piece) and opposites.of(piece) != piece)
-  :string("א" + arrows.sorted().join(""))
+  :string("א" + arrows.sorted().join("") + only_four_values(text))
 }
