@@ -10,7 +10,16 @@ const paths: List<Text> = [
 ]
 
 const literals: List<Text> = [
-  "0", "8", "0.5", "'left'", "'← Back'", "'w'", "True", "icon.x()", "icon",
+  "0",
+  "8",
+  "0.5",
+  "'left'",
+  "'← Back'",
+  "'w'",
+  "True",
+  "icon.x()",
+  "icon",
+  "'margin: 0 1px 0 2px'",
 ]
 
 // Each $ is a smaller expression.
@@ -58,10 +67,11 @@ pub fn expression(edit rng: Rng, depth: Int) -> Text {
   code
 }
 
-// A value for a fixed or a vertical statement. A vertical one's isn't a string, and has no arrow
-// and nothing that's given a horizontal value by name, since those aren't part of the position.
+// A value for a fixed or a vertical statement. A vertical one's isn't a string, and has no arrow,
+// no style and nothing that's given a horizontal value by name, since those aren't part of the
+// position.
 pub fn still_value(edit rng: Rng, statement: Str, depth: Int) -> Text {
-  signs = ["←", "draw(", "Rect(", "move(", "set_x(", "pad(", "Margins(", "\{"]
+  signs = ["←", "margin:", "draw(", "Rect(", "move(", "set_x(", "pad(", "Margins(", "\{"]
   loop {
     code = expression(edit rng, depth)
     if statement.contains("logo") or statement.contains("fixed") { return code }
