@@ -23,13 +23,15 @@ examples/toolbar.py:22: this has no counterpart in the right-to-left branch at l
 Give it any number of files or folders. It exits with 0 if all is well, 1 if it found problems, and 2 if something couldn't be checked or its output was lost. Notes don't change that.
 
 ## What it compares
-A pair is two branches that are chosen by a test such as `self.is_rtl`, `direction == "ltr"` or `lang == "he"`. They can be the arms of an `if` or a `match`, two `if`s in a row, an early return and what follows it, `a if rtl else b`, or functions such as `place_ltr` and `place_rtl`. Two such functions' defaults are compared too, where either has an arrow or an opposite word.
+A pair is two branches that are chosen by a test such as `self.is_rtl`, `direction == "ltr"` or `lang == "he"`. They can be the arms of an `if` or a `match`, two `if`s in a row, an early return and what follows it, `a if rtl else b`, or functions such as `place_ltr` and `place_rtl`. Two such functions' defaults are compared too, where either has an arrow, an opposite word or a style's four values.
 
 Names say how each value is mirrored.
 
 | | Left to right | Right to left |
 |-|-|-|
 | Opposite words and arrows | `margin_left = 8` | `margin_right = 8` |
+| A style's four sides | `"padding: 0 12px 0 4px"` | `"padding: 0 4px 0 12px"` |
+| A style's four corners | `"border-radius: 8px 0 0 4px"` | `"border-radius: 0 8px 4px 0"` |
 | An item's left edge | `icon.x = 8` | `icon.x = width - icon.width - 8` |
 | A side | `icon.left = row.left + 8` | `icon.right = row.right - 8` |
 | An element of a list of positions | `col_x[i] = 8` | `col_x[i] = width - 8` |
@@ -38,6 +40,8 @@ Names say how each value is mirrored.
 | A step | `x += gap` | `x -= gap` |
 | An offset | `shadow.offset_x = 2` | `shadow.offset_x = -2` |
 | Anything vertical | `icon.y = top + 4` | `icon.y = top + 4` |
+
+A style's four values are its top, right, bottom and left, so the second and the fourth trade places. That goes for `padding`, `margin`, `border-width`, `border-color` and the rest, anywhere in a string. `calc(1em + 2px)` is one value, and `!important` stays last. Four values that are neither sides nor corners stay where they are, as in `font: bold 12px Noto Sans`.
 
 Steps may be split or moved, as long as they add up to mirror images. These loops agree, and each line between the steps is judged by the value that `x` has there.
 
@@ -92,7 +96,10 @@ A local variable that another line reads is a helper, and needn't be replaced. A
 - A line that its names don't explain, such as `z = x * zoom`, or `icon.set_x(width - 8)` if the pair never mentions the icon's width.
 - `draw(icon)` before the icon is placed.
 - A missing statement, if the other branch has an ignored one like it. An extra `if debug:  # mirror: ignore` hides a missing `if selected:`.
-- A parameter's default that has no arrow or opposite word, such as `x=0`.
+- A parameter's default that has no arrow, opposite word or style of four values, such as `x=0`.
+- A copy of a declaration that has a placeholder, such as `padding: 0 {gap}px 0 4px` or `padding: 0 %dpx 0 4px`, or of values that have no property in their string, such as `"3 3 12 6"`.
+- A copy of a shadow, such as `box-shadow: 2px 2px 4px black`.
+- A style whose string is used by a method other than `format`, in a vertical value, as in `top = Bar("padding: 0 12px 0 4px".strip())`.
 
 In an override, so can these:
 - Anything on a line that gets a note, or in a value that goes through one, as in `x = snap(x)`.
@@ -131,6 +138,7 @@ Proved, for every run that doesn't panic:
 - **Sums.** A sum still agrees with itself when any two of its terms are exchanged, and so in any order. That's for a sum taken by itself, and doesn't say that different sums disagree. One inside a call or a product, and its mirror image, are only tested.
 - **Vertical and fixed.** An assignment, `+=` or `-=` is its own mirror image if its target goes through a fixed item, as `self.logo.x` does. So is one whose target ends with one of the table's vertical words, and isn't the container's width, if its value is made of just names, numbers and operators. Two counterparts that are the same never disagree if either is marked as fixed, or if they're their own mirror image and no split step bears on them. Names such as `y_label` and `logo_x`, other kinds of assignment, values passed to calls, and which item a mark fixes are only tested.
 - **Horizontal.** A name that ends with a position word, such as `x`, is never taken for a vertical one, and nor is one that has no vertical word. A plain path isn't taken for a fixed one unless one of its names begins with a fixed item's. Splitting a name into words is only tested, and so is how it then flips.
+- **Four values.** In the mirror image of four sides, the top and the bottom stay, and the left and the right trade places. Each of four corners trades with the one beside it. Finding the declarations, telling sides from corners and from other values, and writing them back into the string are only tested.
 - **Nothing is overlooked.** Unless its file is refused, every pair of two written branches that was found is checked, and gets all the findings of one reading. Nothing but unmarked steps is left out of a comparison, at any depth. Each other statement has one counterpart, or is marked `ignore`, or has its line listed as missing. Unless one of two counterparts is marked `ignore`, they're judged, and the blocks inside them are compared in the same way. An unmarked right-to-left line that's known to be beyond judging gets a note or is reported. Recognizing such a line, choosing the defaults to compare, that the judgment is right, that the steps which are left out add up, the statements' order and the printing are only tested.
 - **Split steps.** Where the cursors are level, and no item has been stepped over, a line is judged as if there were no steps. The test that's made of a line between steps refuses a `return` where they've drifted apart, unless the cursor was found to be unread after it. It accepts a jump after which the cursor is unread, unless a stray step comes before it. Working out the drift, the stray steps and what's unread is only tested.
 - **Overrides.** The value that's wanted for a default is its own, if it's marked as fixed or sets a fixed item. The rest of an override's check is only tested.
@@ -145,6 +153,7 @@ Only tested, on examples and on generated code:
 - The expected code is the true mirror image. test/geometry.py has Python run it, and measures where the items land. NOTES.md lists the lines whose names don't say enough for that.
 - Split or moved steps get no correct loop reported and hide no mistake, with calls and conditions that read `x` between them. Doing all that the report says mends the loop, even where the steps are spoiled or don't add up. test/loops.py has Python run made-up loops to check those three. It lets a bare `x` that's passed to a call be either edge of the item, where the rule above does.
 - An override passes just if it leaves each default at its mirror image, and the expected lines mend it. test/overrides.py has Python run made-up assignments, steps, flips and swaps, and looks for a place in the override for each missing line. Calls, helpers, marks and notes are tested on examples. NOTES.md says when no expected line can mend it.
+- A `padding` or a `margin` with four plain values passes just if its left and right have traded places, and the expected code keeps the rest of the string. test/styles.py checks that on made-up style sheets.
 - A loop that jumps out is reported just if that changes the layout. test/jumps.py has Python run made-up code around such loops.
 - A line within the limits is answered within 10 seconds. slow/growth.py grows lines of many shapes until they're refused. It takes minutes, so it's run by hand.
 - A statement that has moved is reported if that changes the layout, apart from what calls do. test/order.py has Python run shuffled branches.
