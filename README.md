@@ -133,16 +133,23 @@ Put one of these at the end of a line, or on the line above it.
 That makes `prev` and `next` opposites, fixes `title`, and names a width that items are placed in. `back back` leaves a word without an opposite, `keep: back_link` leaves one name alone, and `distance: left right` suits a toolkit in which those are distances from the sides, as in CSS.
 
 ## What's proved and what's tested
-Proved, for every run that doesn't panic:
-- **Opposites.** Whatever the table says, the opposite of a word's opposite is that word. If swapping a name's words twice gives it back, no kept or fixed name spoils that.
-- **Sums.** A sum still agrees with itself when any two of its terms are exchanged, and so in any order. That's for a sum taken by itself, and doesn't say that different sums disagree. One inside a call or a product, and its mirror image, are only tested.
-- **Vertical and fixed.** An assignment, `+=` or `-=` is its own mirror image if its target goes through a fixed item, as `self.logo.x` does. So is one whose target ends with one of the table's vertical words, and isn't the container's width, if its value is made of just names, numbers and operators. Two counterparts that are the same never disagree if either is marked as fixed, or if they're their own mirror image and no split step bears on them. Names such as `y_label` and `logo_x`, other kinds of assignment, values passed to calls, and which item a mark fixes are only tested.
-- **Horizontal.** A name that ends with a position word, such as `x`, is never taken for a vertical one, and nor is one that has no vertical word. A plain path isn't taken for a fixed one unless one of its names begins with a fixed item's. Splitting a name into words is only tested, and so is how it then flips.
+The proofs cover the Stet code, in every run that doesn't panic. They start from what the Python half hands over, so reading the code, and finding its pairs and marks, are only tested. So are the printed report and **whether the expected code is the true mirror image**. [REVIEWS.md](REVIEWS.md) has cases where it isn't.
+
+Proved:
+- **Opposites.** Whatever the table says, the opposite of a word's opposite is that word. Keeping or fixing a name never stops a second swap of its words from undoing the first. Swapping the words in a name or a string is otherwise only tested.
+- **Sums.** A sum simplifies to the same thing whatever the order of its terms. That's for a sum by itself. One inside a call or a product is only tested, and so are a sum's mirror image and telling different sums apart.
+- **Vertical.** Mirroring doesn't change an assignment, `+=` or `-=` to a name that ends with a vertical word, such as `icon.y`, if its value has just names, numbers and operators. That leaves out the container's width. Other names, such as `y_label`, and values that are passed to calls are only tested.
+- **Fixed.** Mirroring doesn't change an assignment, `+=` or `-=` to a fixed item or a part of one, such as `self.logo.x`. Names such as `logo_x`, and which item a mark fixes, are only tested.
+- **Lines that stay the same.** A line that's the same in both branches never disagrees with its counterpart if either is marked `fixed`. Nor does it if mirroring doesn't change it, unless it's between split steps.
+- **Horizontal.** A name is never taken for vertical if it ends with a position word, such as `x`, or has no vertical word. A path such as `row.icon.x` is never taken for fixed unless one of its names begins with a fixed item's. Splitting a name into words is only tested.
 - **Four values.** In the mirror image of four sides, the top and the bottom stay, and the left and the right trade places. Each of four corners trades with the one beside it. Finding the declarations, telling sides from corners and from other values, and writing them back into the string are only tested.
-- **Nothing is overlooked.** Unless its file is refused, every pair of two written branches that was found is checked, and gets all the findings of one reading. Nothing but unmarked steps is left out of a comparison, at any depth. Each other statement has one counterpart, or is marked `ignore`, or has its line listed as missing. Unless one of two counterparts is marked `ignore`, they're judged, and the blocks inside them are compared in the same way. An unmarked right-to-left line that's known to be beyond judging gets a note or is reported. Recognizing such a line, choosing the defaults to compare, that the judgment is right, that the steps which are left out add up, the statements' order and the printing are only tested.
-- **Split steps.** Where the cursors are level, and no item has been stepped over, a line is judged as if there were no steps. The test that's made of a line between steps refuses a `return` where they've drifted apart, unless the cursor was found to be unread after it. It accepts a jump after which the cursor is unread, unless a stray step comes before it. Working out the drift, the stray steps and what's unread is only tested.
-- **Overrides.** The value that's wanted for a default is its own, if it's marked as fixed or sets a fixed item. The rest of an override's check is only tested.
-- **The exit code** is 2 if a file couldn't be read or parsed, or had a line over the limits, or if a write to standard output failed. It isn't 0 if a problem was found. A folder that can't be listed is only tested, on a disk that fails, and so is passing with just notes.
+- **Nothing is overlooked in two branches.** Unless its file is refused, each pair that was found is checked. If its names can be read in several ways, it gets all the findings of one of them.
+  - At any depth, each statement has one counterpart, or is marked `ignore`, or is listed as missing. Only unmarked steps, such as `x += gap`, may be set aside. That those add up is only tested.
+  - Each two counterparts are judged, unless either is marked `ignore`. Whether the judgment is right, the statements' order and the choice of parameters' defaults to compare are only tested.
+  - A right-to-left line that's found to be beyond judging gets a note or is reported, unless it or its counterpart is marked. Finding such lines is only tested.
+- **Split steps.** Where `x` is at mirror images in the two branches, and hasn't just stepped over an item, a line is judged as if there were no steps. Where it isn't at mirror images, the check of a line refuses a `return` if `x` may be read afterward. That check accepts a jump after which `x` is unread, unless a stray step comes before it. Working out where `x` is, which steps are stray and what's read, and giving each line that check, are only tested.
+- **Overrides.** A default that's marked `fixed`, or that sets a fixed item, is expected to keep its own value. The rest of an override's check is only tested, including that no default is overlooked.
+- **The exit code** is 2 if reading or parsing a Python file failed, if one had a line over the limits, or if a write to standard output failed. It isn't 0 if a problem was found. The proof leaves out a path that can't be looked up, a folder that can't be listed, a bad table, which of a folder's files are checked, and that a run with just notes passes.
 - The Stet code writes no file and starts no program.
 
 Enforced as it runs: the Python half is in a sandbox that's granted no folder. Where an override's expected value has to be written out from earlier lines, it's worked out again before it's used.
