@@ -45,3 +45,64 @@ These follow from the rules or the table as they're written, but could hurt. Non
 - `if lang in RTL_LANGUAGES`, `if getattr(self, "rtl", False)` and `if self.rtl == 1` aren't taken for tests of the direction, so their branches aren't compared. `if lang == "he" or lang == "ar"` isn't compared either, but gets a note.
 - One nested `if` in an override turns off the check of all its defaults. That gets a note, and the run passes.
 - A mark on `self.title` in one class fixes `self.title` in every other class of the file.
+
+## 2027-01-08, at c916d91
+I looked where the review above didn't, with about 450 small cases: the order of statements, loops with split steps, marks, the names of items and constants, anchors, the choice of container, and tables. I also tried pipes, odd file names and line endings, and found no panic or hang. The slowest run took 26 s, on 2,000 lines with a marked step and 400 wrong ones. I tried few jumps, and didn't check README.md's proved list again.
+
+Unless it says otherwise, an input is the `else` branch of `if self.is_rtl:`, and what passes gets no note. The wrong advice in 2, 3 and 5 to 10 passes once it's written in. Numbers are for a width of 400.
+
+### Bugs, worst first
+1. **An item that's placed before the one that it goes by passes.**
+   - Input: `icon.left = 8` and then `title.left = icon.right + 4`. The other branch has `title.right = icon.left - 4` first, and then `icon.right = width - 8`.
+   - Right: it's reported, since README.md says that a statement that has moved is, if that changes the layout. When Python runs it, with an icon 24 wide that starts at 0, the title ends at -4 and not at 364.
+   - Seen: it passes. So does `title.top = icon.bottom + 4` moved before `icon.top = 8`. The same mistake is reported in an override, or if both lines say `icon.x`.
+2. **An item called `w` isn't mirrored.**
+   - Input: `w.x = 8`, or `w.x += 8` inside `for w in widgets:`.
+   - Right: `w.x = width - w.width - 8` and `w.x -= 8`, as in README.md's table.
+   - Seen: the copy passes, and the right line is told to go back to it. An override may forget `w.x = 8` too. In README.md's loop with `w` for `tab`, the right `w.x = x` is told to be `w.x = width - w.width - x`.
+   - Copies of `focus_border.x = 8`, `volume_scale.x = 8` and `touch_pad.x = 8` pass as well. `week_start.x = 8` is told to be `width - 8`, without its own width.
+3. **A correct loop that draws at `(x, y)` is reported, and the wrong one passes.**
+   - Input: `x = 8`, and a loop over `tabs` with `screen.blit(t.image, (x, y))` and `x += t.width + gap`.
+   - Right: `x -= t.width`, the same call, and `x -= gap` pass, by rule 8. They do if the call is `screen.blit(t.image, x, y)`.
+   - Seen: it's told to draw at `(x + t.width, y)`, so each tab is off by its width, and the first starts at 392. `(x - t.width, y)` before a whole step is refused too. Pillow's `draw.text((x, y), t)` and `out.append((t, x))` go the same way.
+4. **A comment that only contains a mark switches the check off.**
+   - Input: `icon.x = 8` and `title.x = 40`. The other branch is a copy, and ends with the commented-out line `# debug()  # mirror: ignore`.
+   - Right: two problems. No code is marked, and README.md puts a mark for the whole pair on the `if` line.
+   - Seen: it passes, as "0 pairs". So does a pair under `# To skip a line, end it with "# mirror: ignore".` A commented-out `# logo.x = 8  # mirror: fixed` lets the next line's copy pass.
+5. **An item beside one that's marked `fixed` in a branch is sent off the screen.**
+   - Input: `logo.x = 8  # mirror: fixed` and `title.x = logo.x + logo.width`.
+   - Right: `title.x = width - logo.x - logo.width - title.width`, since NOTES.md says that it still goes to the mirror image of its place. That's 242 for a logo 50 wide and a title 100 wide, and it passes if the mark is outside the branches.
+   - Seen: it's told to be `title.x = logo.x - title.width`, which is -92.
+6. **A name is turned into an opposite that doesn't exist, or that nothing reads.**
+   - Input: `icon.x = LEFT_PAD`, in a file that sets `LEFT_PAD = 8` and has no `RIGHT_PAD`.
+   - Right: `icon.x = width - icon.width - LEFT_PAD` passes (rule 6).
+   - Seen: it's told to use `RIGHT_PAD`, which would raise NameError. `self.time_left` and `self.on_back` go the same way.
+   - Also, `back_icon = "arrow_forward.png" if self.is_rtl else "arrow_back.png"` is right, with `b.image = back_icon` after it. It's told to set `forward_icon`, and so is the same in an `if` or an override.
+7. **An anchor and a width are both allowed for, so the item is off by its width.**
+   - Input: Tk's `icon.place(x=8, anchor="w", width=40)`.
+   - Right: `icon.place(x=width - 8, anchor="e", width=40)`, whose right edge is at 392 (rule 6).
+   - Seen: that's told to have `x=width - 48` with `anchor="e"`, which ends at 352. With `x=100, anchor="center"`, the right `width - 100` is told to be `width - 140`.
+8. **Unpacking a box is told to exchange its sides.**
+   - Input: Pillow's `left, top, right, bottom = font.getbbox(text)` and `label.width = right - left`.
+   - Right: the copy passes, since the text is as wide in both directions.
+   - Seen: it's told to be `(right, top, left, bottom) = font.getbbox(text)`, which makes the width negative.
+9. **A side is turned, but the rest of its line isn't.**
+   - Input: Qt's `r.moveLeft(8)`, and `first = min(kids, key=lambda k: k.left)`.
+   - Right: `r.moveRight(width - 8)`, as for `setLeft`, and `max(kids, key=lambda k: k.right)` (rule 6).
+   - Seen: both are reported. The advice is `r.moveRight(8)`, which is at the left of the screen, and `min(kids, key=lambda k: k.right)`, which picks the last item and not the first.
+10. **Calls that have nothing to do with positions are mirrored.** `name.center(20, "*")` is told to be `name.center(width - 20, "*")`, and `shutil.move(src, dst)` to be `shutil.move(width - src, dst)`. Both are the same in each direction.
+11. **Bug 1 of the review above isn't just about calls.** For `a.left = b.topright[0] + 4`, the right `a.right = b.topleft[0] - 4` is told to be `width - b.topleft[0] - 4`. The right mirror images of `(b.left + c.left + d.left) // 3` and `saved or b.right + 4` are told to be taken from `width` too.
+
+### For the owner to decide
+These follow from the rules or the table as they're written, but could hurt.
+- With `--table a --table b`, the first table is dropped with no warning, so a forgotten `"prev"` that it would catch passes.
+- The container can be the wrong width. After `width = t.sizeHint().width()`, `t.setGeometry(8, y, width, 20)` is told to start at `-8`, which passes. One `screen.width > 600` in a pair gets a right `self.width - icon.width - 8` reported.
+- The right `icon.right = width - 8` for `icon.x = 8` is two problems in a pair. As an override's only line, it gets a note, and a forgotten arrow above it passes.
+- A right override is reported line by line if an unrelated `if not self.is_rtl:` follows it, since the two are taken for a pair.
+- `a.text = last + first` passes for `a.text = first + last`, and `labels + icons` for `icons + labels`, since they're taken for sums.
+- The broken swap `a.right = b.right` and then `b.right = a.right` passes for `a.left, b.left = b.left, a.left`. The right `b.right, a.right = a.right, b.right` is reported.
+- A call that's given a fixed item hides all its other values, as in a copy of `Row(logo, Title(x=40), align="left")`. A mark on one line of a call covers the whole call.
+- In these, the copy passes, and the right mirror image is told to go back to the copy: `Rect((8, 4), (40, 9))`, `QRectF(8, 4, 40, 9)`, `QMargins(8, 0, 4, 0)`, `t.move(QPoint(8, 4))`, `t.pos[0] = 8`, `[t.x, t.y] = [8, 4]`, `grid(column=0)`, `for x in (8, 48, 88):` and `"‹"`.
+- `img.get_rect(left=8)` is told to be `right=8`, and `place(relx=0.1, anchor="w")` just to change its anchor. Both then pass, at the left of the screen.
+- `a.dpi_x = 96` is told to be `width - 96`, and curses' `stdscr.move(y, x)` to be `move(width - y, x)`, which flips a row.
+- These make no pair and get no note: classes such as `LtrLayout` and `RtlLayout`, `place` beside `place_rtl`, `match self.is_rtl:` with `case True:`, and `{"ltr": …, "rtl": …}`. A folder with no `.py` file passes too.
