@@ -859,3 +859,68 @@ test "other counts, placeholders and bare values are compared as written" with s
     expect run_command("same.py") == CommandResult { stdout }
   })
 }
+
+test "an item called w is mirrored, and so is any whose x and width are used" with scenarios {
+  with_tool(() => {
+    code = """
+      def copied(self, width):
+          if self.is_rtl:
+              w.x = 8
+              for w in widgets:
+                  w.x += 8
+          else:
+              w.x = 8
+              for w in widgets:
+                  w.x += 8
+
+      def row(self, width):
+          if self.is_rtl:
+              x = width - 8
+              for w in tabs:
+                  x -= w.width
+                  w.x = x
+                  x -= gap
+          else:
+              x = 8
+              for w in tabs:
+                  w.x = x
+                  x += w.width + gap
+
+      def items(self, width):
+          if self.is_rtl:
+              w.right = width - 8
+              focus_border.x = width - focus_border.width - 8
+              week_start.x = width - week_start.width - 8
+          else:
+              w.left = 8
+              focus_border.x = 8
+              week_start.x = 8
+
+      def others(self, width):
+          if self.is_rtl:
+              shadow_offset.x = -2
+              icon_size.x = 16
+              el.style.right = 8
+              el.style.width = 40
+          else:
+              shadow_offset.x = 2
+              icon_size.x = 16
+              el.style.left = 8
+              el.style.width = 40
+      """
+    stdout = """
+      names.py:3: this wasn't mirrored
+        ltr:      w.x = 8  # line 7
+        rtl:      w.x = 8
+        expected: w.x = width - w.width - 8
+      names.py:5: this wasn't mirrored
+        ltr:      w.x += 8  # line 9
+        rtl:      w.x += 8
+        expected: w.x -= 8
+      2 problems in 4 pairs of branches, in 1 file.
+
+      """
+    scenarios.write_file("names.py", code)
+    expect run_command("names.py") == CommandResult { exit_code: 1, stdout }
+  })
+}
