@@ -1,5 +1,7 @@
+import ./check { check }
 import ./frame { Frame }
 import ./holders { surroundings_of }
+import ./layouts { check_layouts }
 import ./naming { Naming }
 import ./printing { print_action }
 import ./script { Script, prepare }
@@ -56,4 +58,11 @@ pub fn script_of(defaults: Str, override: Str) -> (Frame, Script) {
   scope = read_module(overridden(defaults, override)).scopes[0]
   naming = Naming { ..Naming(Frozen.of(built_in)), fixed: Set.of(["logo"]) }
   prepare(scope.layouts[0], naming, surroundings_of(scope, naming), Set.of(scope.locals))
+}
+
+// Lists what a file's pairs are told, and then its overrides.
+pub fn advice_on(code: Str) -> List<Text> {
+  (module, table) = (read_module(code), Frozen.of(built_in))
+  (check(module, table) + check_layouts(module, table).findings)
+    .map(finding => Text(finding.expected()))
 }
