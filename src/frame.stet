@@ -1,5 +1,6 @@
 // Works out what each name in a pair of branches measures, and so how it's mirrored.
 import ./algebra { key }
+import ./items { items_among }
 import ./naming { Naming }
 import ./placements { Placement, placements_in }
 import ./printing { print }
@@ -38,6 +39,7 @@ pub data Surroundings {
   assigned: Set<Text>,
   filled: Set<Text>,  // The lists that have an element set.
   loops: List<Loop>,
+  items: Set<Text> = Set(),               // Just those whose names could be taken for measures.
   holders: Map<HolderKey, Held> = Map(),  // holders.stet fills these in.
 }
 
@@ -49,9 +51,10 @@ pub data Frame {
   naming: Naming,
   surroundings: Frozen<Surroundings>,
   container: Expr,
-  mentioned: Set<Text>,  // The pair's own paths, folded.
-  measured: Set<Text>,   // The owners of those that may be a width or an x.
-  widths: List<Expr>,    // Those that x_width could be.
+  mentioned: Set<Text>,      // The pair's own paths, folded.
+  measured: Set<Text>,       // The owners of those that may be a width or an x.
+  widths: List<Expr>,        // Those that x_width could be.
+  items: Set<Text> = Set(),  // As in Surroundings, with the pair's own.
   placements: List<Placement> = [],
   reading: Reading = Reading {},
 }
@@ -60,8 +63,10 @@ pub fn Surroundings.of(scope: Scope, naming: Naming) -> Surroundings {
   actions = scope.pairs.flat_map(pair => all_actions(pair.ltr.statements + pair.rtl.statements))
   targets = actions.filter_map(action => action.target())
     + scope.pairs.flat_map(pair => counted_apart(pair, naming))
+  paths = Set.of(scope.paths.map(path => naming.vocabulary.opposites.fold(path)))
   Surroundings {
-    paths: Set.of(scope.paths.map(path => naming.vocabulary.opposites.fold(path))),
+    items: items_among(paths, naming.vocabulary),
+    paths,
     assigned: Set.of(targets.map(target => folded(naming, target))),
     filled: Set.of(actions.filter_map(filled_list).map(list => folded(naming, list))),
     loops: scope.loops,
@@ -88,23 +93,32 @@ fn filled_list(action: Action) -> Expr? {
 pub fn folded(naming: Naming, path: Expr) -> Text { naming.vocabulary.opposites.fold(key(path)) }
 
 pub fn Frame.of(pair: Pair, take naming: Naming, surroundings: Frozen<Surroundings>) -> Frame {
-  var paths = List<Expr>()
+  var paths = List<Expr>(), numbers = Set<Expr>()
   for action in all_actions(pair.rtl.statements + pair.ltr.statements) {
     for part in action.parts() {
-      part.walk(expr => if expr.last_name() is not none { paths.push(expr) })
+      part.walk(expr => {
+        if expr.last_name() is not none { paths.push(expr) }
+        if expr.is_arithmetic() { numbers.extend(expr.parts().filter(is_width)) }
+      })
     }
   }
 
   mentioned = Set.of(paths.map(path => folded(naming, path)))
+
+  // A w that the pair does arithmetic on is a width, even if it's an item on another line.
+  items = items_among(mentioned, naming.vocabulary)
+    .union(surroundings.items)
+    .difference(Set.of(numbers.map(path => folded(naming, path))))
   measures = paths.filter(path => is_width(path) or path.last_name() is some("x" | "get_x"))
   measured = Set.of(measures.filter_map(path => path.owner()).map(owner => folded(naming, owner)))
   container = choose_container(naming, mentioned, surroundings)
   container.walk(expr => if expr.last_name() is some(name) { _ = naming.kept.add(name) })
 
+  var frame = Frame { naming, surroundings, container, mentioned, measured, widths: [], items }
   var widths = paths.filter(path => {
-    is_width(path)
-      and path != container
-      and naming.vocabulary.opposites.swap(print(path)) == print(path)
+    frame.holds_width(path)
+      and path != frame.container
+      and frame.naming.vocabulary.opposites.swap(print(path)) == print(path)
   })
 
   // The order mustn't depend on how the sums are written. A width that's hardly used but to mirror
@@ -113,7 +127,7 @@ pub fn Frame.of(pair: Pair, take naming: Naming, surroundings: Frozen<Surroundin
   for width in widths { uses.increment(print(width)) }
   widths.sort_by(width => (uses[print(width)], print(width)))
   widths.dedup()
-  var frame = Frame { naming, surroundings, container, mentioned, measured, widths }
+  frame.widths = widths
   frame.placements =
     placements_in(frame, pair.ltr.statements) + placements_in(frame, pair.rtl.statements)
   frame
@@ -121,6 +135,14 @@ pub fn Frame.of(pair: Pair, take naming: Naming, surroundings: Frozen<Surroundin
 
 pub fn is_width(path: Expr) -> Bool {
   words(path.last_name() else "").last() is some("width" | "w")
+}
+
+// The same, but an item called w isn't one.
+pub fn Frame.holds_width(self, path: Expr) -> Bool { is_width(path) and not @is_item(path) }
+
+// Whether this is an item, though its name could be taken for a measure.
+pub fn Frame.is_item(self, path: Expr) -> Bool {
+  not @items.is_empty() and @items.has(folded(@naming, path))
 }
 
 fn choose_container(naming: Naming, mentioned: Set<Text>, surroundings: Surroundings) -> Expr {
@@ -229,7 +251,7 @@ pub fn Frame.role_of_target(self, path: Expr) -> Role {
   if path.is_element() and @holds_points(path) { return :point }
   name = path.last_name() else return :unknown
   if path == @container { return :distance }
-  context = context_of(path)
+  context = @context_of(path)
 
   // Unlike arrow_left or Align.LEFT, icon.left is surely a coordinate.
   is_side = @is_coordinate(path) and @kinds(name).last() == some(some(:edge))
@@ -251,7 +273,7 @@ pub fn Frame.holds_points(self, list: Expr) -> Bool {
   named = list.without_indexes()
   name = named.last_name() else return false
   @kinds(name).last() == some(some(:position))
-    and @role_of_name(context_of(named), name) is :point | :box
+    and @role_of_name(@context_of(named), name) is :point | :box
 }
 
 pub fn Frame.held_in(self, path: Expr) -> Held? {
@@ -271,7 +293,7 @@ pub fn Frame.role_of_value(self, path: Expr) -> Role {
   if @naming.is_fixed(path) { return :distance }
 
   named = path.without_indexes()
-  kinds = @kinds(context_of(named)).last_items(1) + @kinds(named.last_name() else "")
+  kinds = @kinds(@context_of(named)).last_items(1) + @kinds(named.last_name() else "")
   if kinds.has(:point) or @is_assigned(named) { return role }
   if path.is_element() and @surroundings.filled.has(folded(@naming, named)) { return role }
   if role != :offset and (@reading.inputs_move or @is_coordinate(path)) { role } else { :distance }
@@ -282,9 +304,11 @@ pub fn Frame.is_assigned(self, path: Expr) -> Bool {
   @surroundings.assigned.has(folded(@naming, path))
 }
 
-fn context_of(path: Expr) -> Text {
+// The name of a path's owner, which may say what's measured, as in offset.x. An item's doesn't.
+pub fn Frame.context_of(self, path: Expr) -> Text {
   owner = path.owner() else return ""
-  owner.last_name() else ""
+  name = owner.last_name() else ""
+  if name == "w" or @is_item(owner) { "" } else { name }
 }
 
 // Whether this is an object's own x or side, as in icon.x or rect.get_left().
@@ -292,7 +316,7 @@ fn Frame.is_coordinate(self, path: Expr) -> Bool {
   name = path.last_name() else return false
   path.owner() is not none
     and not is_capitalized(name)
-    and not is_capitalized(context_of(path))
+    and not is_capitalized(@context_of(path))
     and @kinds(name).filter(kind => kind != :filler) is [some(:position | :edge)]
 }
 
@@ -312,9 +336,13 @@ fn Frame.width_by_name(self, path: Expr) -> Expr? {
 
   name = try path.last_name()
   if @is_coordinate(path) {
-    if @kinds(context_of(path)).last() == some(some(:filler)) { return none }  // As in pos.x.
+    if @kinds(@context_of(path)).last() == some(some(:filler)) { return none }  // As in pos.x.
     short = path.with_last_name(try width_name(name, "w"))
-    return if @is_used(short) { short } else { path.with_last_name(try width_name(name, "width")) }
+    return if @is_used(short) and @holds_width(short) {
+      short
+    } else {
+      path.with_last_name(try width_name(name, "width"))
+    }
   }
 
   ["width", "w"]
@@ -342,7 +370,7 @@ pub fn Frame.width_of(self, item: Expr) -> Expr? {
   ]
   found = try spellings
     .filter_map(path => {
-      if not @is_mentioned(path) {
+      if not @is_mentioned(path) or @is_item(path) {
         none
       } else if is_width(path) {
         copy path

@@ -2,7 +2,7 @@
 // would mirror the defaults line for line.
 import ./algebra { key }
 import ./flips { is_flip, is_move, opposite, turned, turned_over }
-import ./frame { Frame, is_width }
+import ./frame { Frame }
 import ./lines { Line, at_once, new_value, things_of }
 import ./mirror { are_still, are_vertical, is_sideways, is_vertical_value, mirror }
 import ./naming { goes_through }
@@ -42,7 +42,7 @@ pub fn goals_of(frame: Frame, script: Script, edit values: Values) -> Goals {
   set_widths = things_of(script.lines, line => {
     line.is_default
       and line.action.target() is some(target)
-      and (is_width(target) or target == frame.container)
+      and (frame.holds_width(target) or target == frame.container)
   })
 
   var first = Runs { frame, mirrored: State {}, set_widths }

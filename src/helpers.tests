@@ -63,6 +63,7 @@ pub fn script_of(defaults: Str, override: Str) -> (Frame, Script) {
 // Lists what a file's pairs are told, and then its overrides.
 pub fn advice_on(code: Str) -> List<Text> {
   (module, table) = (read_module(code), Frozen.of(built_in))
-  (check(module, table) + check_layouts(module, table).findings)
-    .map(finding => Text(finding.expected()))
+  (check(module, table) + check_layouts(module, table).findings).map(
+    finding => Text(finding.expected())
+  )
 }

@@ -320,7 +320,7 @@ fn mirror_call(frame: Frame, callee: Expr, values: [Argument]) -> Expr {
   points = unnamed_points(frame, callee, values)
 
   if is_setter(name, values) {
-    var slot = named_slot(frame, swapped.owner()?.last_name() else "", name, swapped.owner())
+    var slot = named_slot(frame, frame.context_of(swapped), name, swapped.owner())
     if slot.role == :unknown and not points.is_empty() { slot.role = :point }
     return :call(swapped, [Argument { label: none, value: store(frame, slot, values[0].value) }])
   }

@@ -65,8 +65,11 @@ pub fn Naming.swap_string(self, text: Str) -> Text {
     if whole.of(joined) == joined { joined } else { Text(text) }
   }
 
-  if @fixed.has(text) or @fixed.has(swapped) { text } else { swapped }
+  if @is_fixed_string(text) or @is_fixed_string(swapped) { text } else { swapped }
 }
+
+// "w" means west, even where an item called w is fixed.
+fn Naming.is_fixed_string(self, text: Str) -> Bool { text != "w" and @fixed.has(text) }
 
 fn Naming.swap_sections(self, text: Str, has_prose: Bool) -> Text {
   parts = sections(text).flat_map(section => {
@@ -168,7 +171,7 @@ pub fn Naming.is_fixed(self, expr: Expr) -> Bool {
 }
 
 fn Naming.is_fixed_item(self, expr: Expr) -> Bool {
-  if expr is :string(text) { return @fixed.has(text) }
+  if expr is :string(text) { return @is_fixed_string(text) }
   @is_fixed_part(expr) or (expr.last_name() is some(name) and @fixed.has(name))
 }
 

@@ -44,7 +44,7 @@ fn placement_by(frame: Frame, statement: Statement) -> Placement? {
 // Returns tab for tab.x, and for tab.pos.x.
 fn item_of(frame: Frame, edge: Expr) -> Expr? {
   owner = try edge.owner()
-  if frame.kinds(owner.last_name() else "") is [some(:filler)] { owner.owner() } else { owner }
+  if frame.kinds(frame.context_of(edge)) is [some(:filler)] { owner.owner() } else { owner }
 }
 
 fn sets_position(frame: Frame, target: Expr, value: Expr) -> Bool {

@@ -2,7 +2,7 @@
 import ./algebra { action_key, key }
 import ./calls { Calls }
 import ./flips { distance_between, is_flip, is_move, placed_item }
-import ./frame { Frame, is_width }
+import ./frame { Frame }
 import ./goals { Goal }
 import ./lines { Line, new_value, with_inner }
 import ./order { paths }
@@ -241,7 +241,7 @@ fn Plan.allow_for_notes(edit self, frame: Frame, lines: [Line], goals: Map<Size,
     if @tasks[at] != :follow { continue }
     if lines[at].old_value == :passed_on or is_move(frame, lines[at]) {
       @tasks[at] = :trust
-    } else if reader > at or is_width(target) or target == frame.container {
+    } else if reader > at or frame.holds_width(target) or target == frame.container {
       @tasks[at] = :drop
     }
   }

@@ -1,0 +1,24 @@
+// Finds the items whose names could be taken for measures, as those of w and focus_border could.
+import ./vocabulary { Vocabulary }
+import ./words { words }
+
+// What an item's width may be called.
+pub const width_names: List<Text> = ["w", "width", "get_width", "getWidth"]
+
+// Given the paths that some code uses, returns each w that's before a dot, and any other such name
+// that has both an x and a width.
+pub fn items_among(paths: Set<Text>, vocabulary: Vocabulary) -> Set<Text> {
+  var items = Set<Text>()
+  for path in paths {
+    (owner, some(name)) = path.cut_last('.') else continue
+    is_item = owner == "w"
+      or owner.ends_with(".w")
+      or (width_names.any(width => paths.has("{owner}.{width}"))
+        and words(name).map(word => vocabulary.kind(word)).filter(kind => kind != :filler)
+          is [some(:position)]
+        and vocabulary.kind(words(owner).last() else "") is not none)
+    if is_item { _ = items.add(owner) }
+  }
+
+  items
+}
