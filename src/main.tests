@@ -924,3 +924,107 @@ test "an item called w is mirrored, and so is any whose x and width are used" wi
     expect run_command("names.py") == CommandResult { exit_code: 1, stdout }
   })
 }
+
+test "a position stays one through rounding, a choice, an average or a call" with scenarios {
+  with_tool(() => {
+    code = """
+      def rounded(self, width):
+          if self.is_rtl:
+              icon.right = math.floor(label.left - 4)
+          else:
+              icon.left = math.ceil(label.right + 4)
+
+      def floated(self, width):
+          if self.is_rtl:
+              icon.right = float(label.left - 4)
+          else:
+              icon.left = float(label.right + 4)
+
+      def after_all(self, width):
+          if self.is_rtl:
+              icon.right = min(k.left for k in kids) - 4
+          else:
+              icon.left = max(k.right for k in kids) + 4
+
+      def after_both(self, width):
+          if self.is_rtl:
+              icon.right = min([a.left, b.left]) - 4
+          else:
+              icon.left = max([a.right, b.right]) + 4
+
+      def corner(self, width):
+          if self.is_rtl:
+              icon.right = b.topleft[0] - 4
+          else:
+              icon.left = b.topright[0] + 4
+
+      def average(self, width):
+          if self.is_rtl:
+              icon.right = (b.right + c.right + d.right) // 3
+          else:
+              icon.left = (b.left + c.left + d.left) // 3
+
+      def either(self, width):
+          if self.is_rtl:
+              icon.right = a.left or b.left - 4
+          else:
+              icon.left = a.right or b.right + 4
+
+      def between(self, width):
+          if self.is_rtl:
+              icon.right = lerp(a.left, b.left, t)
+          else:
+              icon.left = lerp(a.right, b.right, t)
+
+      def distance(self, width):
+          if self.is_rtl:
+              icon.right = width - math.ceil(gap / 2)
+          else:
+              icon.left = math.ceil(gap / 2)
+
+      def widest(self, width):
+          if self.is_rtl:
+              icon.right = width - max(k.width for k in kids)
+          else:
+              icon.left = max(k.width for k in kids)
+      """
+    stdout = """
+      0 problems in 10 pairs of branches, in 1 file.
+
+      """
+    scenarios.write_file("once.py", code)
+    expect run_command("once.py") == CommandResult { stdout }
+  })
+}
+
+test "a position that's mirrored twice is reported" with scenarios {
+  with_tool(() => {
+    code = """
+      def corner(self, width):
+          if self.is_rtl:
+              icon.right = width - b.topleft[0] - 4
+          else:
+              icon.left = b.topright[0] + 4
+
+      def between(self, width):
+          if self.is_rtl:
+              icon.right = width - lerp(a.left, b.left, t)
+          else:
+              icon.left = lerp(a.right, b.right, t)
+      """
+    stdout = """
+      twice.py:3: the branches disagree
+        ltr:      icon.left = b.topright[0] + 4  # line 5
+        rtl:      icon.right = width - b.topleft[0] - 4
+        expected: icon.right = b.topleft[0] - 4
+      twice.py:9: the branches disagree
+        ltr:      icon.left = lerp(a.right, b.right, t)  # line 11
+        rtl:      icon.right = width - lerp(a.left, b.left, t)
+        expected: icon.right = lerp(a.left, b.left, t)
+      2 problems in 2 pairs of branches, in 1 file.
+
+      """
+    scenarios.write_file("twice.py", code)
+    expect run_command("twice.py") == CommandResult { exit_code: 1, stdout }
+  })
+}
