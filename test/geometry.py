@@ -4,11 +4,13 @@
 It makes up left-to-right layouts, and has the program say what their empty right-to-left branches
 should hold. Python then runs both branches, and every item has to land at its mirror image.
 """
+import math
 import os
 import random
 import re
 import subprocess
 from fractions import Fraction
+from statistics import mean
 from types import SimpleNamespace
 
 LAYOUTS = 100
@@ -71,15 +73,58 @@ def through_list():
     ]
 
 
+# Each $ is a position, and each @ is one that goes by k.
+WRAPPERS = [
+    "math.ceil($)", "math.floor($ + gap / 3)", "math.ceil(($ + width) / 2)", "float($)",
+    "($ or $)", "(unset or $)", "(no_indent or $)", "(gap or $)",
+    "($ + $ + $) // 3", "sum([$, $]) / 2", "sum(@ for k in (a, b)) // len(name)", "mean([$, $, 8])",
+    "max([$, $])", "min(($, gap))", "max([$] + [@ for k in (a, b)])", "min(@ for k in (a, b))",
+    "max((@ for k in (a, b) if k.x > gap), default=8)",
+]
+
+
+def wrapped(depth):
+    if depth == 0:
+        return rng.choice(["x", "a.x", "(b.x + b.width)", "box.right", "box.topright[0]", "box.midleft[0]"])
+    shape = rng.choice([each for each in WRAPPERS if depth == 2 or "width" not in each])
+    shape = shape.replace("@", rng.choice(["k.x", "k.x + k.width + gap"]))
+    return re.sub(r"\$", lambda _: wrapped(rng.randrange(depth)), shape)
+
+
+def through_wrappers():
+    """Uses wrapped positions for a distance, in a test, in a name that says nothing, and to place an item."""
+    return [
+        f"gap_width = {rng.choice(['width', 'box.right'])} - {wrapped(2)} + math.ceil(width - a.x)",
+        f"is_over = {wrapped(2)} < {wrapped(1)}",
+        f"spot = {wrapped(1)}",
+        f"stops = [{wrapped(1)}, {wrapped(0)}]",
+        f"c.x = {rng.choice([wrapped(2), wrapped(2), 'spot', 'max(stops)'])}{rng.choice(['', ' + gap'])}",
+    ]
+
+
+def through_call():
+    """lerp returns a point, and apart a distance."""
+    call = f"lerp({wrapped(1)}, {wrapped(0)}, count)"
+    shapes = ["{}", "{} + gap", "width - {}", "math.floor({})", "max({}, a.x)", "lerp({}, b.x, share=3)"]
+    return [f"c.x = {rng.choice(shapes + ['a.x + apart(box.left, box.right)']).format(call)}"]
+
+
+class Item(SimpleNamespace):
+    topleft = midleft = property(lambda self: {0: self.left})
+    topright = midright = property(lambda self: {0: self.right})
+
+
 def run(lines, sizes):
     names = dict(zip(["width", "gap", "count", "top_left", "top_right"], sizes))
-    names |= {item: SimpleNamespace(width=size) for item, size in zip(["a", "b", "c", "box"], sizes[5:])}
+    names |= {item: Item(width=size) for item, size in zip(["a", "b", "c", "box"], sizes[5:])}
     names |= {"first": 0, "last": 1}
     names |= {"name": "ba", "initial": "d", "measure": lambda text: int(text, 16) % 97}
     names |= {"onward_ltr": lambda start, by: start + by, "onward_rtl": lambda start, by: start - by}
-    # Numbers become fractions, so that the comparison is exact.
-    code = re.sub(r"\d+(\.\d+)?", r'F("\g<0>")', "\n".join(lines))
-    exec(code, {"F": Fraction}, names)
+    names |= {"math": math, "mean": mean, "float": Fraction, "F": Fraction, "unset": None, "no_indent": 0}
+    names |= {"lerp": lambda start, end, share: start + (end - start) * share, "apart": lambda a, b: abs(a - b)}
+    # Numbers become fractions, and // doesn't round, so that the comparison is exact.
+    code = re.sub(r"\d+(\.\d+)?", r'F("\g<0>")', "\n".join(lines)).replace("//", "/")
+    exec(code, names)
     return SimpleNamespace(**names)
 
 
@@ -124,3 +169,5 @@ assert spoiled.stdout.splitlines()[-1].startswith(f"{LAYOUTS} problems"), spoile
 checked([layout() + [passed_onward(name) for name in ("x", "a.x")] for _ in range(LAYOUTS)])
 checked([layout() + through_list() for _ in range(LAYOUTS)])
 checked([layout() + [f"{passed_onward(name)} + {distance()}" for name in ("x", "a.x")] for _ in range(LAYOUTS)])
+checked([layout() + through_wrappers() for _ in range(LAYOUTS)])
+checked([layout() + through_call() for _ in range(LAYOUTS)])
