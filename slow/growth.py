@@ -40,6 +40,17 @@ SHAPES = [
     "min(a@.x, @ - ($))",
     "abs(a@.x - ($))",
     "(a@.x < ($))",
+    "math.ceil($ + @)",
+    "$ * float(a@.x)",
+    "$ * f(a@.x)",
+    "max([a@.x, $])",
+    "min($ for k in kids)",
+    "(a@.x or $)",
+    "(($) or @)",
+    "(a@.x - ($) or b@.x)",
+    "(($) + a@.x + b@.x) // 3",
+    "lerp(a@.x, $, t)",
+    "floor(f($))",
     "(a@ < ($) < b@)",
 ]
 STATEMENTS = ["icon.x = $", "margin_left = $", "draw($)", "x = f(x, $)", "x += $"]

@@ -9,6 +9,7 @@ import ./syntax {
   Action, Argument, Expr, Form, Hole, Precedence, Relation, call_of, conditional_of, difference,
   map_values, negated,
 }
+import ./wrappers { wrapper }
 
 // Anything that isn't arithmetic, known by its simplified text.
 data Factor {
@@ -49,7 +50,11 @@ pub fn tidy_action(action: Action) -> Action {
 // Simplifies each piece of arithmetic that gets shorter by it, and leaves the rest as written.
 pub fn tidy(expr: Expr) -> Expr {
   joins = expr is :sum(parts) and parts.any(part => part is :string(_) | :group(_, _))
-  if expr.is_arithmetic() and not joins { shorten(sealed(expr)) } else { expr.map_parts(tidy) }
+  if expr.is_arithmetic() and not joins and wrapper(expr) is none {
+    shorten(sealed(expr))
+  } else {
+    expr.map_parts(tidy)
+  }
 }
 
 // Hides what's inside each operand from `simplify`, which takes everything for a number. It would
@@ -57,6 +62,7 @@ pub fn tidy(expr: Expr) -> Expr {
 fn sealed(expr: Expr) -> Expr {
   match expr {
     :number(_) => expr
+    _ if wrapper(expr) is not none => as_text(expr)
     :call(callee, choices) if expr.is_extreme() => :call(callee, map_values(choices, sealed))
 
     // A divisor stays whole, since a / (b * c) has another key than a / b / c if c is a sum.

@@ -3,13 +3,14 @@
 // Multiplying out a product repeats its factors, and mirroring repeats an item or a width. Where
 // those are nested, each level multiplies the size of the line.
 import ./defaults { with_defaults }
-import ./frame { Frame, Reading, Surroundings }
+import ./frame { Frame, Reading, Role, Surroundings }
 import ./lines { may_make_pair }
 import ./mirror { value_names }
 import ./naming { Naming }
 import ./source { Module }
 import ./syntax { Argument, Expr, Statement, all_actions }
 import ./vocabulary { Vocabulary }
+import ./wrappers { wrapper }
 
 // A line's cost is the size that it grows to, times the depth of its calls. A line
 // that's just long may cost more, as long as that's within `max_growth` times its written size.
@@ -80,7 +81,8 @@ fn Gauge.oversized_lines(self, block: [Statement]) -> List<Int> {
 
 fn Gauge.is_oversized(self, expr: Expr) -> Bool {
   // What's inside a call is simplified again for each one that's around it.
-  cost = @bulk(expr).size * F64(max(nesting(expr, part => part is :call(_, _)), 1))
+  cost = @bulk(expr).size
+    * F64(max(nesting(expr, part => part is :call(_, _) or @wraps_position(part)), 1))
   (cost > max_cost and cost > max_growth * written_size(expr))
     or nesting(expr, part => part.conditional() is not none) > max_choices
     or nesting(expr, part => part.is_extreme()) > max_choices
@@ -126,10 +128,31 @@ fn conditional(first: Bulk, condition: Bulk, second: Bulk) -> Bulk {
 
 // A point becomes `width - a.left`, and a left edge `width - a.width - a.x`.
 fn Gauge.operand(self, expr: Expr, size: F64) -> Bulk {
-  role = @frame.role_of_target(expr)
-  may_be_edge = role == :unknown and expr.last_name() is some(name) and @assigned.has(name)
-  if role == :box or may_be_edge { return Bulk { terms: 3.0, size: 2.0 * size + 1.0 } }
+  if @wraps_position(expr) {
+    // `gap or a.left` becomes `width - gap if gap else a.right`.
+    return Bulk { terms: 3.0, size: if wrapper(expr) == :either { 2.0 * size } else { size + 4.0 } }
+  }
+
+  role = @role(expr)
+  if role == :box { return Bulk { terms: 3.0, size: 2.0 * size + 1.0 } }
   if role == :point { Bulk { terms: 2.0, size: size + 1.0 } } else { Bulk { terms: 1.0, size } }
+}
+
+fn Gauge.role(self, expr: Expr) -> Role {
+  role = @frame.role_in_tuple(expr) else @frame.role_of_target(expr)
+  if role == :unknown and expr.last_name() is some(name) and @assigned.has(name) {
+    :box
+  } else {
+    role
+  }
+}
+
+fn Gauge.wraps_position(self, expr: Expr) -> Bool {
+  wrapper(expr) is not none and @has_position(expr)
+}
+
+fn Gauge.has_position(self, expr: Expr) -> Bool {
+  @role(expr) is :point | :box or expr.parts().any(part => @has_position(part))
 }
 
 // A width among some values is repeated in each x beside it.

@@ -592,12 +592,12 @@ test "beside another position, or another such call, it's a distance" {
   expect advice_for(code) == expected
 }
 
-test "a call that's arithmetic, or that isn't given the position, is mirrored with it" {
+test "a call that's arithmetic, or that isn't given a position, is mirrored with it" {
   (code, expected) = each(
     ("x = max(x, 8)", "x = min(width - 8, x)"),
     ("x = abs(x)", "x = width - abs(x)"),
-    ("x = math.floor(x)", "x = width - math.floor(x)"),
-    ("x = f(start_x)", "x = width - f(start_x)"),
+    ("x = math.sqrt(x)", "x = width - math.sqrt(x)"),
+    ("x = f(gap)", "x = width - f(gap)"),
     ("x = f(lambda x: x)", "x = width - f(lambda x: x)"),
     ("dx = f(dx)", "dx = -f(dx)"),
   )

@@ -14,7 +14,7 @@ import ./mirror { mirror }
 import ./outline { is_plain_step, outline, outline_of }
 import ./placements { placed_items }
 import ./source { Direction }
-import ./syntax { Action, Drift, Expr, Jump, Statement, all_actions, difference }
+import ./syntax { Action, Drift, Expr, Jump, Statement, all_actions, difference, each_term }
 import ./variants { with_vertical_items_swapped, wordless_key }
 
 // The steps don't add up, or something between them spoils them.
@@ -379,14 +379,6 @@ fn last_width(steps: [Expr]) -> Expr? {
   }
 
   found
-}
-
-fn each_term(sum: Expr, sign: Int, visit: fn(Expr, Int)) {
-  match sum {
-    :sum(terms) => for term in terms { each_term(term, sign, visit) }
-    :negative(inner) => each_term(inner, -sign, visit)
-    else => visit(sum, sign)
-  }
 }
 
 // Statements that read the cursor are matched first, by what they'd be if no step had been taken.

@@ -1,6 +1,7 @@
 // Works out what each name in a pair of branches measures, and so how it's mirrored.
 import ./algebra { key }
 import ./items { items_among }
+import ./mirror { wraps_position }
 import ./naming { Naming }
 import ./placements { Placement, placements_in }
 import ./printing { print }
@@ -44,7 +45,7 @@ pub data Surroundings {
 }
 
 // What a name that no word explains is set to, which may depend on the reading.
-pub type Held = distance | offset | point | copy_of(left_edge: Expr)
+pub type Held = distance | offset | point | points | copy_of(left_edge: Expr)
 pub data HolderKey { name: Text, inputs_move: Bool, hints_count: Bool }
 
 pub data Frame {
@@ -264,7 +265,7 @@ pub fn Frame.role_of_target(self, path: Expr) -> Role {
     some(:offset) => :offset
     some(:point) => :point
     some(:copy_of(_)) => :box
-    none => :unknown
+    some(:points) | none => :unknown
   }
 }
 
@@ -272,6 +273,7 @@ pub fn Frame.role_of_target(self, path: Expr) -> Role {
 pub fn Frame.holds_points(self, list: Expr) -> Bool {
   named = list.without_indexes()
   name = named.last_name() else return false
+  if @held_in(named) == :points { return true }
   @kinds(name).last() == some(some(:position))
     and @role_of_name(@context_of(named), name) is :point | :box
 }
@@ -288,7 +290,11 @@ pub fn Frame.holder_key(self, name: Str) -> HolderKey {
 // The role of a path that's read. What no branch sets has one value in both layouts, unless it's
 // where an object or the pointer is.
 pub fn Frame.role_of_value(self, path: Expr) -> Role {
-  role = @role_of_target(path)
+  if wraps_position(self, path) {
+    return if @naming.is_fixed(path) { :distance } else { :point }
+  }
+
+  role = @role_in_tuple(path) else @role_of_target(path)
   if role is not (:offset | :point | :box) { return role }
   if @naming.is_fixed(path) { return :distance }
 
@@ -297,6 +303,16 @@ pub fn Frame.role_of_value(self, path: Expr) -> Role {
   if kinds.has(:point) or @is_assigned(named) { return role }
   if path.is_element() and @surroundings.filled.has(folded(@naming, named)) { return role }
   if role != :offset and (@reading.inputs_move or @is_coordinate(path)) { role } else { :distance }
+}
+
+// The role of an element such as b.topright[0], if the table names it as a position.
+pub fn Frame.role_in_tuple(self, path: Expr) -> Role? {
+  if not path.is_element() { return none }
+  [tuple, :number(index)] = path.parts() else return none
+  context = try tuple.last_name()
+  names = try @naming.names_of_values(context)
+  role = @role_of_name(@context_of(tuple), try names.get(try index.to_int()))
+  if role is :point | :box { role } else { none }
 }
 
 // Whether one of the function's branches sets a path, or its opposite.
@@ -311,8 +327,9 @@ pub fn Frame.context_of(self, path: Expr) -> Text {
   if name == "w" or @is_item(owner) { "" } else { name }
 }
 
-// Whether this is an object's own x or side, as in icon.x or rect.get_left().
+// Whether this is an object's own x or side, as in icon.x, rect.get_left() or rect.topleft[0].
 fn Frame.is_coordinate(self, path: Expr) -> Bool {
+  if @role_in_tuple(path) is not none { return path.without_indexes().owner() is not none }
   name = path.last_name() else return false
   path.owner() is not none
     and not is_capitalized(name)
@@ -334,6 +351,7 @@ fn Frame.width_by_name(self, path: Expr) -> Expr? {
     return if @reading.x_is_cursor { none } else { @reading.x_width }
   }
 
+  if @role_in_tuple(path) == :box { return @width_of(try path.without_indexes().owner()) }
   name = try path.last_name()
   if @is_coordinate(path) {
     if @kinds(@context_of(path)).last() == some(some(:filler)) { return none }  // As in pos.x.

@@ -4,11 +4,12 @@
 // it's read. The choice only decides which of those the other branch is expected to write.
 import ./algebra { key }
 import ./frame { Frame, Held, Surroundings, folded }
-import ./mirror { is_operand, map_operands, nudged, operand_roles }
+import ./mirror { is_position, map_operands, movements_of, operand_roles }
 import ./naming { Naming }
 import ./printing { print }
 import ./source { Scope }
-import ./syntax { Action, Expr, all_actions, difference }
+import ./syntax { Action, Expr, all_actions }
+import ./wrappers { is_spelled_out, named_list, wrapped }
 
 // A function's surroundings, with its holders filled in for each reading.
 pub fn surroundings_of(scope: Scope, naming: Naming) -> Frozen<Surroundings> {
@@ -20,9 +21,15 @@ pub fn surroundings_of(scope: Scope, naming: Naming) -> Frozen<Surroundings> {
 
 // A frame's surroundings, with the holders among these actions.
 pub fn with_holders(take frame: Frame, actions: [Action]) -> Frozen<Surroundings> {
-  candidates = unexplained(frame, actions)
+  (candidates, lists) = (unexplained(frame, actions), wrapped_lists(frame, actions))
   for reading in frame.readings().filter(reading => reading.x_width is none) {
     frame.reading = reading
+    for name, elements in lists {
+      if not elements.any(value => is_position(frame, value)) { continue }
+      entry = frame.holder_key(name)
+      frame.surroundings.edit_value(known => { known.holders[entry] = :points })
+    }
+
     for name, values in candidates {
       held = held_by(frame, values) else continue
       entry = frame.holder_key(name)
@@ -53,6 +60,32 @@ fn unexplained(frame: Frame, actions: [Action]) -> Map<Text, List<Expr>> {
   values
 }
 
+// Finds the lists whose min, max or average the branches take, with the elements that they put in.
+fn wrapped_lists(frame: Frame, actions: [Action]) -> Map<Text, List<Expr>> {
+  var lists = Map<Text, List<Expr>>()
+  for action in actions {
+    for part in action.parts() {
+      part.walk(
+        expr => if named_list(expr) is some(list) and frame.role_of_target(list) == :unknown {
+          lists[folded(frame.naming, list)] = []
+        }
+      )
+    }
+  }
+
+  for action in actions {
+    (list, added) = match action {
+      :assign(target, value) if is_spelled_out(value) => (copy target, wrapped(value))
+      :other(call) if call.appended_to() is some(target) => (target, copy call.parts()[1..])
+      else => continue
+    }
+
+    if edit lists.get(folded(frame.naming, list)) is some(elements) { elements.append(added) }
+  }
+
+  lists
+}
+
 fn held_by(frame: Frame, values: [Expr]) -> Held? {
   if values.any(value => is_text(value) or operand_roles(frame, value).has(:vertical)) {
     return none
@@ -75,43 +108,8 @@ fn is_text(value: Expr) -> Bool {
   value is :string(_) or (value.is_arithmetic() and value.parts().any(is_text))
 }
 
-// How far a value may move when all the positions in it move by one.
-fn movements_of(frame: Frame, value: Expr) -> List<Text> {
-  if not has_position(frame, value) { return [] }
-  var most_choices = 1
-  value.walk(part => {
-    most_choices = max(most_choices, moving_choices(frame, part).size)
-  })
-
-  List.filled_by(most_choices, turn => {
-    chosen = with_choices_made(frame, value, turn)
-    key(difference(nudged(frame, chosen, [:point, :box]), chosen))
-  })
-}
-
 fn has_position(frame: Frame, value: Expr) -> Bool {
   operand_roles(frame, value).any(role => role is :point | :box)
-}
-
-// Lists what a min, a max or a conditional chooses among, apart from what has no position in it.
-fn moving_choices(frame: Frame, value: Expr) -> List<Expr> {
-  choices: List<Expr> = match value.conditional() {
-    some((first, _, second)) => [first, second]
-    none => if value.is_extreme() { value.parts() } else { [] }
-  }
-
-  choices.filter(choice => has_position(frame, choice))
-}
-
-// Makes max(a.x, b.x, 8) into a.x on one turn, and b.x on the next.
-fn with_choices_made(frame: Frame, value: Expr, turn: Int) -> Expr {
-  if is_operand(value) { return copy value }
-  choices = moving_choices(frame, value)
-  if choices.is_empty() {
-    return value.map_parts(part => with_choices_made(frame, part, turn))
-  }
-
-  with_choices_made(frame, choices[turn % choices.size], turn)
 }
 
 // Whether a value is made of offsets, and changes when they change their signs.

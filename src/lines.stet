@@ -5,7 +5,7 @@ import ./fingerprint { fingerprint }
 import ./mirror { is_arithmetic_function }
 import ./naming { Naming }
 import ./source { Layout }
-import ./syntax { Action, Expr, Form, Hole, Statement, all_actions }
+import ./syntax { Action, Expr, Form, Hole, Statement, all_actions, element }
 
 // What a line does with the old value of the thing that it sets.
 pub type OldValue =
@@ -150,14 +150,6 @@ fn unpacked(take lines: List<Line>) -> List<Line> {
       thing: key(targets[at].value),
     })
   })
-}
-
-fn element(list: Expr, index: Int) -> Expr {
-  holes: List<Hole> = [
-    Hole { before: "", value: list, precedence: :atom },
-    Hole { before: "[", value: :number("{index}"), precedence: :loose },
-  ]
-  :form(Form { holes, end: "]", precedence: :atom, is_unordered: false })
 }
 
 // The old value may come through a variable of the override's own, as in `old = x; x = -old`.

@@ -4,22 +4,31 @@
 // of each position that it reads, and the negative in place of each offset. That gives its *image*:
 // the same number, worked out from the other layout. The place where the value is stored then turns
 // the number round in the same way. Nothing is simplified here.
-part onward, sideways
+part onward, sideways, through
 
 import ./algebra { key }
 import ./drift { replaced }
 import ./frame { Frame, Role, ends_with_kind }
+import ./movement { movement, movements, shift, ways }
 import ./naming { goes_through, is_clear_of }
 import ./placements { placed_items }
 import ./styles { has_four_values }
 import ./syntax {
-  Action, Argument, Expr, Form, Hole, Relation, call_of, conditional_of, difference, map_values,
-  negated,
+  Action, Argument, Expr, Form, Hole, Relation, call_of, conditional_of, difference, each_term,
+  element, map_values, negated,
 }
 import ./words { is_capitalized, is_word, pieces }
+import ./wrappers { map_wrapped, named_list, traded, wrapped, wrapper }
 
 // A place where a value is stored. `item` is what it belongs to, already mirrored.
-data Slot { name: Text, role: Role, item: Expr?, width: Expr? }
+data Slot {
+  name: Text,
+  role: Role,
+  item: Expr?,
+  width: Expr?,
+  passed_width: Expr? = none,  // As it's written, if it's passed beside the value.
+  points: List<Expr> = [],     // If the value is a group, those in it that are known to be points.
+}
 
 // Whether a path ends with a vertical word.
 pub spec fn ends_vertical(frame: Frame, path: Expr) -> Bool {
@@ -143,14 +152,16 @@ fn store(frame: Frame, slot: Slot, value: Expr) -> Expr {
     :variable("True") if is_flag(frame, slot.name) => return :variable("False")
     :variable("False") if is_flag(frame, slot.name) => return :variable("True")
     :group(brackets, items) =>
-      return :group(brackets, arguments(frame, slot.name, slot.item, items))
+      return :group(brackets, arguments(frame, slot.name, slot.item, items, slot.points))
+    :form(form) if slot.role == :box and falls_back_on_position(frame, value) =>
+      return store_either(frame, form, slot.width)
     else => if not may_be_number(value) { return alike(frame, value) }
   }
 
   match slot.role {
     :offset => as_number(negated(image(frame, value)))
-    :point => as_number(reflect(frame, image(frame, value), none))
-    :box => as_number(reflect(frame, image(frame, value), slot.width))
+    :point => as_number(reflect(frame, position_image(frame, value, none), none))
+    :box => as_number(reflect(frame, position_image(frame, value, slot.passed_width), slot.width))
     :distance => image(frame, value)
     :vertical | :unknown => unnamed(frame, value)
   }
@@ -213,6 +224,7 @@ fn reflect(frame: Frame, position: Expr, width: Expr?) -> Expr {
 
 fn image(frame: Frame, value: Expr) -> Expr {
   mirror_operands(frame, value, operand => {
+    if wraps_movement(frame, operand) { return point_image(frame, operand) }
     swapped = alike(frame, operand)
     match frame.role_of_value(operand) {
       :offset => Expr.negative(swapped)
@@ -260,11 +272,13 @@ fn unnamed(frame: Frame, value: Expr) -> Expr {
 
 // A term that cancels doesn't count, since the advice leaves it out.
 fn depends_on_vertical(frame: Frame, value: Expr) -> Bool {
+  vertical = operands(value).filter(operand => frame.role_of_target(operand) == :vertical)
+  if vertical.is_empty() { return false }
   changed = map_operands(
     value,
     condition => condition,
     operand => {
-      if frame.role_of_value(operand) == :vertical { call_of("#", [operand]) } else { operand }
+      if vertical.has(operand) { call_of("#", [operand]) } else { operand }
     },
   )
 
@@ -301,9 +315,18 @@ fn alike(frame: Frame, operand: Expr) -> Expr {
     :variable(name) => :variable(frame.naming.swap_name(name))
     :attribute(owner, name) => :attribute(unnamed(frame, owner), frame.naming.swap_name(name))
     :entry(owner, name) => :entry(unnamed(frame, owner), frame.naming.swap_name(name))
+    // An `or` that sets no position may be just a test.
+    _ if wrapper(operand) != :either and wraps_position(frame, operand) => turned_wrapper(
+      frame,
+      operand,
+      value => {
+        if is_position(frame, value) { unnamed(frame, value) } else { as_point(frame, value) }
+      },
+    )
     :call(callee, values) if operand.appended_to() is some(list) and frame.holds_points(list) =>
       :call(alike(frame, callee), map_values(values, value => as_point(frame, value)))
-    :call(callee, values) => mirror_call(frame, callee, values)
+    :call(callee, values) =>
+      mirror_call(frame, callee, values, unnamed_points(frame, callee, values))
     :group(brackets, items) => :group(brackets, arguments(frame, "", none, items))
     :compare(left, relation, right) => mirror_comparison(frame, left, relation, right)
     _ if are_still(frame, operand.targets()) => stored_in_still(frame, operand.targets(), operand)
@@ -314,11 +337,9 @@ fn alike(frame: Frame, operand: Expr) -> Expr {
   if frame.naming.is_fixed_part(swapped) { operand } else { swapped }
 }
 
-fn mirror_call(frame: Frame, callee: Expr, values: [Argument]) -> Expr {
+fn mirror_call(frame: Frame, callee: Expr, values: [Argument], points: [Expr]) -> Expr {
   name = callee.last_name() else ""
   swapped = unnamed(frame, callee)
-  points = unnamed_points(frame, callee, values)
-
   if is_setter(name, values) {
     var slot = named_slot(frame, frame.context_of(swapped), name, swapped.owner())
     if slot.role == :unknown and not points.is_empty() { slot.role = :point }
@@ -369,7 +390,9 @@ fn arguments(
   var items = Map<Int, Expr>()
   for index, argument in values {
     is_path = argument.label is none and argument.value is :variable(_) | :attribute(_, _)
-    if is_path and frame.role_of_name(context, names[index]) == :unknown {
+    if is_path
+        and not points.has(argument.value)
+        and frame.role_of_name(context, names[index]) == :unknown {
       items[index] = alike(frame, argument.value)
     }
   }
@@ -397,7 +420,12 @@ fn arguments(
 
     var slot = named_slot(frame, context, names[from], item)
     if slot.role == :unknown and points.has(values[from].value) { slot.role = :point }
-    if slot.role == :box and width is not none { slot.width = copy width }
+    if values[from].value is :group(_, _) { slot.points = points }
+    if slot.role == :box and width is not none {
+      slot.width = copy width
+      slot.passed_width = width_at.map(at => copy values[at].value)
+    }
+
     mirrored.push(Argument {
       label: argument.label.map(label => if slot.role == :vertical {
         Text(label)
@@ -421,16 +449,9 @@ pub fn value_names(frame: Frame, context: Str, values: [Argument]) -> List<Text>
   List.filled_by(values.size, index => values[index].label else implied.get(index) else "")
 }
 
-// The table's names for the unlabeled values, if it has just as many. Opposites share an entry.
+// The table's names for the unlabeled values, if it has just as many.
 fn implied_names(frame: Frame, context: Str, values: [Argument]) -> List<Text> {
-  (name, opposite) = (Text(context), frame.naming.swap_name(context))
-  table = frame.naming.vocabulary.value_names
-  names = (if name < opposite {
-    table.get(name) else table.get(opposite)
-  } else {
-    table.get(opposite) else table.get(name)
-  }) else return []
-
+  names = frame.naming.names_of_values(context) else return []
   is_match = values.count(value => value.label is none) == names.size
     and values[..names.size].all(value => value.is_plain())
   if is_match { names } else { [] }
@@ -467,6 +488,7 @@ fn may_not_be_numbers(frame: Frame, left: Expr, right: Expr) -> Bool {
 
 // Whether this is something that arithmetic works on, and not arithmetic itself.
 pub fn is_operand(expr: Expr) -> Bool {
+  if wrapper(expr) is not none { return true }
   not expr.is_arithmetic()
     and not expr.is_extreme()
     and expr.unrounded() is none

@@ -41,6 +41,17 @@ pub fn Naming.swap_name(self, name: Str) -> Text {
 
 fn Naming.is_kept(self, name: Str) -> Bool { @kept.has(name) or @is_fixed_name(name) }
 
+// The table's names for the values of a function or a tuple. Opposites share an entry.
+pub fn Naming.names_of_values(self, context: Str) -> List<Text>? {
+  (name, opposite) = (Text(context), @swap_name(context))
+  table = @vocabulary.value_names
+  if name < opposite {
+    table.get(name) else table.get(opposite)
+  } else {
+    table.get(opposite) else table.get(name)
+  }
+}
+
 // Whether this names a side of something, as border_left does, and not an object.
 pub fn Naming.is_side(self, name: Str) -> Bool {
   words(name).all(word => @vocabulary.kind(word) is not none)

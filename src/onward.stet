@@ -25,8 +25,8 @@ fn stepped_onward(frame: Frame, position: Expr, value: Expr) -> Expr? {
   unmoved = key(value)
   for is_mirrored in [true, false] {
     moved = nudged_where(value, operand => {
-      frame.role_of_target(operand) is :point | :box
-        and is_mirrored == (frame.role_of_value(operand) != :distance)
+      if frame.role_of_value(operand) is :point | :box { return is_mirrored }
+      not is_mirrored and frame.role_of_target(operand) is :point | :box
     })
 
     if key(moved) != unmoved { return none }

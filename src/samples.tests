@@ -18,6 +18,7 @@ const literals: List<Text> = [
   "'w'",
   "True",
   "icon.x()",
+  "row.topright[0]",
   "icon",
   "'margin: 0 1px 0 2px'",
 ]
@@ -35,6 +36,13 @@ const shapes: List<Text> = [
   "($ % $)",
   "int($)",
   "abs($)",
+  "math.ceil($)",
+  "float($)",
+  "(row.left or $)",
+  "(($ + $ + $) // 3)",
+  "(sum([$, $]) / 2)",
+  "max([$, $])",
+  "min($ for k in kids)",
   "min($, $)",
   "max($, $)",
   "($ < $)",

@@ -67,6 +67,23 @@ pub fn call_of(function: Str, values: [Expr]) -> Expr {
   :call(:variable(function), values.map(value => Argument { label: none, value }))
 }
 
+pub fn element(list: Expr, index: Int) -> Expr {
+  holes: List<Hole> = [
+    Hole { before: "", value: list, precedence: :atom },
+    Hole { before: "[", value: :number("{index}"), precedence: :loose },
+  ]
+  :form(Form { holes, end: "]", precedence: :atom, is_unordered: false })
+}
+
+// Visits a sum's terms at any depth, each with its sign.
+pub fn each_term(sum: Expr, sign: Int, visit: fn(Expr, Int)) {
+  match sum {
+    :sum(terms) => for term in terms { each_term(term, sign, visit) }
+    :negative(inner) => each_term(inner, -sign, visit)
+    else => visit(sum, sign)
+  }
+}
+
 pub fn Expr.is_arithmetic(self) -> Bool {
   self is :sum(_) | :negative(_) | :product(_, _) | :quotient(_, _)
 }

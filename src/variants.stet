@@ -2,10 +2,11 @@
 import unicode
 import ./algebra { action_key }
 import ./frame { Frame }
-import ./mirror { is_sideways }
+import ./mirror { gathered, is_sideways }
 import ./styles { only_four_values }
 import ./syntax { Action, Expr }
 import ./words { is_word, pieces }
+import ./wrappers { wrapper }
 
 // Whether `actual` is `expected`, or differs from it only in the ways below.
 pub fn is_variant(frame: Frame, expected: Action, actual: Action) -> Bool {
@@ -14,7 +15,20 @@ pub fn is_variant(frame: Frame, expected: Action, actual: Action) -> Bool {
   action_key(expected) == action_key(actual)
     or is_translation(frame, expected, actual)
     or is_translation(frame, with_vertical_items_swapped(frame, expected), actual)
+    or is_regrouped(frame, expected, actual)
 }
+
+// What's added to a wrapped position may be written inside the wrapper or outside it.
+fn is_regrouped(frame: Frame, expected: Action, actual: Action) -> Bool {
+  actual.parts().any(has_wrapper)
+    and is_translation(
+      frame,
+      expected.map_parts(part => gathered(frame, part)),
+      actual.map_parts(part => gathered(frame, part)),
+    )
+}
+
+fn has_wrapper(expr: Expr) -> Bool { wrapper(expr) is not none or expr.parts().any(has_wrapper) }
 
 // A vertical position never flips, but the item that it belongs to may be the opposite one. So
 // left_icon.y may either stay, or be right_icon.y.
