@@ -1028,3 +1028,95 @@ test "a position that's mirrored twice is reported" with scenarios {
     expect run_command("twice.py") == CommandResult { exit_code: 1, stdout }
   })
 }
+
+test "a loop may draw at (x, y), and before its step" with scenarios {
+  with_tool(() => {
+    code = """
+      def wrong_start(self, width):
+          if self.is_rtl:
+              x = 8
+              for t in tabs:
+                  x -= t.width
+                  screen.blit(t.image, (x, y))
+                  x -= gap
+          else:
+              x = 8
+              for t in tabs:
+                  screen.blit(t.image, (x, y))
+                  x += t.width + gap
+
+      def blit(self, width):
+          if self.is_rtl:
+              x = width - 8
+              for t in tabs:
+                  x -= t.width
+                  screen.blit(t.image, (x, y))
+                  x -= gap
+          else:
+              x = 8
+              for t in tabs:
+                  screen.blit(t.image, (x, y))
+                  x += t.width + gap
+
+      def text(self, width):
+          if self.is_rtl:
+              x = width - 8
+              for t in tabs:
+                  x -= t.width
+                  draw.text((x, y), t)
+                  x -= gap
+          else:
+              x = 8
+              for t in tabs:
+                  draw.text((x, y), t)
+                  x += t.width + gap
+
+      def listed(self, width):
+          if self.is_rtl:
+              x = width - 8
+              for t in tabs:
+                  x -= t.width
+                  out.append((t, x))
+                  x -= gap
+          else:
+              x = 8
+              for t in tabs:
+                  out.append((t, x))
+                  x += t.width + gap
+
+      def whole(self, width):
+          if self.is_rtl:
+              x = width - 8
+              for t in tabs:
+                  screen.blit(t.image, (x - t.width, y))
+                  x -= t.width + gap
+          else:
+              x = 8
+              for t in tabs:
+                  screen.blit(t.image, (x, y))
+                  x += t.width + gap
+
+      def flat(self, width):
+          if self.is_rtl:
+              x = width - 8
+              for t in tabs:
+                  screen.blit(t.image, x - t.width, y)
+                  x -= t.width + gap
+          else:
+              x = 8
+              for t in tabs:
+                  screen.blit(t.image, x, y)
+                  x += t.width + gap
+      """
+    stdout = """
+      loops.py:3: this wasn't mirrored
+        ltr:      x = 8  # line 9
+        rtl:      x = 8
+        expected: x = width - 8
+      1 problem in 6 pairs of branches, in 1 file.
+
+      """
+    scenarios.write_file("loops.py", code)
+    expect run_command("loops.py") == CommandResult { exit_code: 1, stdout }
+  })
+}
