@@ -84,3 +84,58 @@ test "a point beside an x that's a left edge has a mirror image that gives it ba
     in_loops("x = 8\ntab.x = x\nline({ltr})", "x = width - tab.width - 8\ntab.x = x\nline({rtl})")
   ) == []
 }
+
+// A loop's steps around a line #, and the tab's left and right edges on that line.
+const right_to_left_rows: List<(Text, Text, Text)> = [
+  ("x -= tab.width\n#\nx -= gap", "x", "x + tab.width"),
+  ("#\nx -= tab.width + gap", "x - tab.width", "x"),
+  ("#\nx = x - gap\nx = x - tab.width", "x - tab.width", "x"),
+]
+
+test "a loop that draws its item at the left edge passes, however it steps and passes x" {
+  (rtl, left_edge, _) = each(right_to_left_rows)
+  call = each("blit(tab.image, @)", "if tab.is_on: r = tab.draw(@)", "box(@)").replace(
+    "@",
+    each("$, y", "($, y)", "((y, $), 1)", "dest=($, y)", "(int($), y)", "(float($), y)"),
+  )
+  ltr = "{call.replace("$", "x")}\nx += tab.width + gap"
+  expect advice(in_loops(ltr, rtl.replace("#", call.replace("$", left_edge)))) == []
+
+  wrong = call.replace("$", "{left_edge} - {each("1", "gap", "tab.width", "icon.width")}")
+  expect advice(in_loops(ltr, rtl.replace("#", wrong))).size == 1
+}
+
+test "an x in a tuple gets the verdict that it would by itself" {
+  (rtl, left_edge, right_edge) = each(right_to_left_rows)
+  (call, edge) = (each("line(@)", "draw(tab, @)"), each([left_edge, right_edge]))
+  line = each([Text(call), "tab.x = ~\n{call}"])
+  counts = ["$, y", "($, y)"].map(values => {
+    code = line.replace("@", values)
+    ltr = code.replace("$", "x").replace("~", "x") + "\nx += tab.width + gap"
+    advice(in_loops(ltr, rtl.replace("#", code.replace("$", edge).replace("~", left_edge)))).size
+  })
+
+  is_wrong = line == "tab.x = ~\nline(@)" and edge == left_edge
+  expect counts == (if is_wrong { [1, 1] } else { [0, 0] })
+}
+
+test "so it does where x is the item's left edge in both branches" {
+  (ltr, rtl) =
+    ("x = 8\ntab.x = x\nline((x, y))", "x = width - tab.width - 8\ntab.x = x\nline((x, y))")
+  expect advice(in_loops(ltr, rtl)) == ["line((tab.width + x, y))"]
+}
+
+test "only the width of the item that x is about to step over may be taken off" {
+  (ltr, rtl, expected) = each(
+    (
+      "f(tab, x)\nx += tab.width + b.width",
+      "f(tab, x - b.width)\nx -= tab.width + b.width",
+      "f(tab, x)",
+    ),
+    ("x += tab.width; f(tab, x)", "x -= tab.width; f(tab, x - tab.width)", "f(tab, x)"),
+    ("f(x, x + w)\nx += w", "f(x - w, x - w)\nx -= w", "f(x, x - w)"),
+    ("f(tab, y)\ny -= tab.width", "f(tab, y - tab.width)\ny -= tab.width", "f(tab, y)"),
+    ("f(x, LEFT)\nx += w", "f(x - w, LEFT)\nx -= w", "f(x - w, RIGHT)"),
+  )
+  expect advice(in_loops(ltr, rtl)) == [expected]
+}
