@@ -12,6 +12,7 @@ import ./order { late_width, misplaced, moved_past_effects, names_used, paths, u
 import ./outline { outline }
 import ./printing { print, print_action }
 import ./source { Branch, Direction }
+import ./strides { before_stride }
 import ./syntax { Action, Drift, Statement }
 import ./unjudged { cannot_compare, is_unjudged }
 import ./variants { is_variant }
@@ -369,7 +370,19 @@ fn judge(frame: Frame, ltr: Statement, mirrored: Action, rtl: Statement) -> Find
     }
   }
 
-  expected = if is_fixed { print_action(ltr.action) } else { advice(frame, ltr, mirrored, rtl) }
+  early = if is_fixed or is_unjudged(frame, rtl.action) {
+    none
+  } else {
+    before_stride(frame, mirrored, rtl)
+  }
+
+  if early is some(drawn) and fits(frame, drawn, rtl.action, rtl.drifts) { return none }
+  expected = if is_fixed {
+    print_action(ltr.action)
+  } else {
+    advice(frame, ltr, early else mirrored, rtl)
+  }
+
   mismatch = Mismatch { ltr: code(ltr), rtl: code(rtl), expected }
   if action_key(rtl.action) == action_key(ltr.action) {
     :not_mirrored(mismatch)

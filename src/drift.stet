@@ -4,6 +4,7 @@ import ./frame { Frame }
 import ./mirror { are_still, is_operand, mirror, value_names }
 import ./syntax { Action, Argument, Drift, Expr, Form, difference, negated }
 import ./variants { is_variant }
+import ./wrappers { unconverted, wrapper }
 
 // Whether `actual` is right at a line that has these drifts. Without them it would be `mirrored`.
 pub fn fits(frame: Frame, mirrored: Action, actual: Action, drifts: [Drift]) -> Bool {
@@ -88,43 +89,78 @@ pub fn at_far_edges(frame: Frame, take action: Action, drifts: [Drift]) -> Actio
 
   for drift in drifts {
     if drift.width is some(width) {
-      placed: List<Expr> = if are_still(frame, action.targets()) { [] } else { drift.placed }
-      action = action.map_parts(part => at_far_edge(frame, part, drift.cursor, width, placed))
+      action = cursors_moved(frame, action, drift.cursor, width, drift.placed)
     }
   }
 
   action
 }
 
-fn at_far_edge(frame: Frame, expr: Expr, cursor: Expr, width: Expr, placed: [Expr]) -> Expr {
+// Adds an amount to each bare cursor that may be either edge of an item.
+pub fn cursors_moved(
+  frame: Frame,
+  action: Action,
+  cursor: Expr,
+  amount: Expr,
+  placed: [Expr],
+) -> Action {
+  items: [Expr] = if are_still(frame, action.targets()) { [] } else { placed }
+  action.map_parts(part => moved_in(frame, part, cursor, amount, items))
+}
+
+fn moved_in(frame: Frame, expr: Expr, cursor: Expr, amount: Expr, placed: [Expr]) -> Expr {
   if not placed.is_empty() and frame.naming.is_fixed(expr) {
-    return at_far_edge(frame, expr, cursor, width, [])
+    return moved_in(frame, expr, cursor, amount, [])
   }
 
   rest = expr.map_parts(part => {
-    at_far_edge(
+    moved_in(
       frame,
       part,
       cursor,
-      width,
+      amount,
       if is_vertical_in(frame, part, expr) { [] } else { placed },
     )
   })
 
   :call(callee, arguments) = rest else return rest
-  if not is_operand(expr) or not expr.contains(cursor) { return rest }
+  if not is_operand(expr) or wrapper(expr) is not none or not expr.contains(cursor) { return rest }
   if not placed.is_empty() and not placed.any(item => expr.contains(item)) { return rest }
-
-  // Where mirroring takes a width off, as in icon.move(x, y), the edge is known after all.
   :other(:call(_, images)) =
     mirror(frame, :other(copy expr)) else panic("a call is mirrored to a call")
-  image = mirror(frame, :other(copy cursor)).parts()[0]
-  :call(callee, List.filled_by(arguments.size, at => {
-    (label, value) = (arguments[at].label, arguments[at].value)
-    is_bare = label is none and (value.unrounded() else value) == cursor
-    if not is_bare or key(images[at].value) != key(image) { return arguments[at] }
-    Argument { label: none, value: :sum([copy cursor, copy width]) }
-  }))
+  :call(callee, moved_among(frame, arguments, images, cursor, amount))
+}
+
+// `images` are the mirror images of a call's values, or of those of a tuple that's passed to it.
+fn moved_among(
+  frame: Frame,
+  values: [Argument],
+  images: [Argument],
+  cursor: Expr,
+  amount: Expr,
+) -> List<Argument> {
+  List.filled_by(values.size, at => {
+    (label, value) = (values[at].label, values[at].value)
+    if value is :group(:tuple, items)
+        and images[at].value is :group(_, inner)
+        and inner.size == items.size {
+      return Argument {
+        label,
+        value: :group(:tuple, moved_among(frame, items, inner, cursor, amount)),
+      }
+    }
+
+    // The mirror image of int(x) is written -int(-x).
+    is_cursor =
+      unconverted(value) == cursor or (value is :negative(_) and key(value) == key(cursor))
+
+    // Where mirroring takes a width off, as in icon.move(x, y), the edge is known after all.
+    is_bare = label is none
+      and is_cursor
+      and key(images[at].value) == key(mirror(frame, :other(copy value)).parts()[0])
+    if not is_bare { return values[at] }
+    Argument { label, value: replaced(value, cursor, :sum([copy cursor, copy amount])) }
+  })
 }
 
 fn is_vertical_in(frame: Frame, value: Expr, outer: Expr) -> Bool {

@@ -6,6 +6,7 @@ import ./naming { Naming }
 import ./placements { Placement, placements_in }
 import ./printing { print }
 import ./source { Loop, Pair, Scope }
+import ./strides { Strides }
 import ./syntax { Action, Expr, all_actions }
 import ./unjudged { counted }
 import ./vocabulary { Kind, Vocabulary }
@@ -57,6 +58,7 @@ pub data Frame {
   widths: List<Expr>,        // Those that x_width could be.
   items: Set<Text> = Set(),  // As in Surroundings, with the pair's own.
   placements: List<Placement> = [],
+  strides: Strides = Strides.of([], []),
   reading: Reading = Reading {},
 }
 
@@ -129,6 +131,7 @@ pub fn Frame.of(pair: Pair, take naming: Naming, surroundings: Frozen<Surroundin
   widths.sort_by(width => (uses[print(width)], print(width)))
   widths.dedup()
   frame.widths = widths
+  frame.strides = Strides.of(pair.rtl.statements, frame.surroundings.loops)
   frame.placements =
     placements_in(frame, pair.ltr.statements) + placements_in(frame, pair.rtl.statements)
   frame

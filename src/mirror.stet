@@ -18,7 +18,7 @@ import ./syntax {
   element, map_values, negated,
 }
 import ./words { is_capitalized, is_word, pieces }
-import ./wrappers { map_wrapped, named_list, traded, wrapped, wrapper }
+import ./wrappers { map_wrapped, named_list, traded, unconverted, wrapped, wrapper }
 
 // A place where a value is stored. `item` is what it belongs to, already mirrored.
 data Slot {
@@ -342,7 +342,8 @@ fn mirror_call(frame: Frame, callee: Expr, values: [Argument], points: [Expr]) -
   swapped = unnamed(frame, callee)
   if is_setter(name, values) {
     var slot = named_slot(frame, frame.context_of(swapped), name, swapped.owner())
-    if slot.role == :unknown and not points.is_empty() { slot.role = :point }
+    if slot.role == :unknown and points.has(values[0].value) { slot.role = :point }
+    slot.points = points
     return :call(swapped, [Argument { label: none, value: store(frame, slot, values[0].value) }])
   }
 
@@ -356,17 +357,27 @@ fn unnamed_points(frame: Frame, callee: Expr, values: [Argument]) -> List<Expr> 
   if frame.placements.is_empty() or frame.reading.x_width is none { return [] }
   items = placed_items(frame, frame.width_at(x), none)
   if items.is_empty() { return [] }
-  points = values
+  passed = out_of_tuples(values)
+  points = passed
     .filter(argument => argument.label is none)
     .map(argument => argument.value)
     .filter(value => {
-      operand_roles(frame, value).filter(role => role is :vertical | :point | :box) == [:box]
-        and value.contains(x)
-        and key(nudged(frame, value, [:box])) == key(plus_one(value))
+      exact = unconverted(value)
+      operand_roles(frame, exact).filter(role => role is :vertical | :point | :box) == [:box]
+        and exact.contains(x)
+        and key(nudged(frame, exact, [:box])) == key(plus_one(exact))
     })
 
-  others = [callee] + values.map(argument => argument.value).filter(value => not points.has(value))
+  others = [callee] + passed.map(argument => argument.value).filter(value => not points.has(value))
   if others.any(other => items.any(item => other.contains(item))) { [] } else { points }
+}
+
+fn out_of_tuples(values: [Argument]) -> List<Argument> {
+  values.flat_map(argument => if argument.value is :group(:tuple, items) {
+    out_of_tuples(items)
+  } else {
+    [copy argument]
+  })
 }
 
 // A setter's name says what its value is, as in icon.set_x(8).

@@ -53,6 +53,11 @@ pub fn is_spelled_out(list: Expr) -> Bool {
   }
 }
 
+// Returns a for int(a), floor(a) and the like, and for a itself.
+pub fn unconverted(expr: Expr) -> Expr {
+  if wrapper(expr) == :conversion { expr.parts()[1] } else { expr.unrounded() else expr }
+}
+
 // Returns col_x for max(col_x), where a wrapper's values aren't spelled out.
 pub fn named_list(expr: Expr) -> Expr? {
   list = match wrapper(expr) {
