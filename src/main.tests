@@ -1120,3 +1120,51 @@ test "a loop may draw at (x, y), and before its step" with scenarios {
     expect run_command("loops.py") == CommandResult { exit_code: 1, stdout }
   })
 }
+
+test "a width that's a call keeps its parentheses, and an item moves by its own" with scenarios {
+  with_tool(() => {
+    code = """
+      def qt(self):
+          if self.is_rtl:
+              icon.move(self.width() - 40, 4)
+          else:
+              icon.move(self.width() - 40, 4)
+
+      def game(self, screen):
+          if self.is_rtl:
+              x = screen.get_width() - 40
+          else:
+              x = screen.get_width() - 40
+
+      def beside(self):
+          if self.is_rtl:
+              icon.move(label.x() - label.width - 4, 4)
+          else:
+              icon.move(label.x() + label.width() + 4, 4)
+
+      def mended(self):
+          if self.is_rtl:
+              icon.move(label.x() - icon.width() - 4, 4)
+          else:
+              icon.move(label.x() + label.width() + 4, 4)
+      """
+    stdout = """
+      methods.py:3: this wasn't mirrored
+        ltr:      icon.move(self.width() - 40, 4)  # line 5
+        rtl:      icon.move(self.width() - 40, 4)
+        expected: icon.move(40, 4)
+      methods.py:9: this wasn't mirrored
+        ltr:      x = screen.get_width() - 40  # line 11
+        rtl:      x = screen.get_width() - 40
+        expected: x = 40
+      methods.py:15: the branches disagree
+        ltr:      icon.move(label.x() + label.width() + 4, 4)  # line 17
+        rtl:      icon.move(label.x() - label.width - 4, 4)
+        expected: icon.move(label.x() - icon.width() - 4, 4)
+      3 problems in 4 pairs of branches, in 1 file.
+
+      """
+    scenarios.write_file("methods.py", code)
+    expect run_command("methods.py") == CommandResult { exit_code: 1, stdout }
+  })
+}
