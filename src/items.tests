@@ -21,8 +21,8 @@ const layouts: List<(Text, Text)> = [
 ]
 
 // Each layout is tried as a pair and as an override, right and wrong.
-fn each_layout() -> Text {
-  (ltr, right) = each(layouts)
+fn each_layout(choices: [(Text, Text)]) -> Text {
+  (ltr, right) = each(choices)
   rtl = each([copy right, copy ltr, right.replace(" - @.width", "")])
   each([paired(ltr, rtl), overridden(ltr, rtl)])
 }
@@ -38,7 +38,7 @@ fn expect_alike(code: Str, name: Str, usual: Str) {
 
 test "calling an item w never changes the advice" {
   owner = each("", "self.")
-  expect_alike(each_layout(), "{owner}w", "{owner}q")
+  expect_alike(each_layout(layouts), "{owner}w", "{owner}q")
 }
 
 test "nor does it if the item is fixed" {
@@ -48,7 +48,7 @@ test "nor does it if the item is fixed" {
 
 test "nor does any other name, if the function uses the item's x and its width" {
   name = each("focus_border", "night_shift", "text_cursor", "week_start")
-  expect_alike(beside(each_layout(), "@.x + @.width"), name, "quick_link")
+  expect_alike(beside(each_layout(layouts), "@.x + @.width"), name, "quick_link")
 }
 
 test "with no width, or no x, such a name still says what's measured" {
@@ -64,4 +64,64 @@ test "with no width, or no x, such a name still says what's measured" {
 test "w may be a width as well as an item in one function" {
   start = "w = max(w.width for w in row)"
   expect advice_on(paired("{start}\nx = 8", "{start}\nx = width - w - 8")) == []
+}
+
+// More layouts, in which there are other widths to choose from.
+const among_widths: List<(Text, Text)> = [
+  ("x = parent.width - 40", "x = 40"),
+  ("@.x = 8", "@.x = self.width - @.width - 8"),
+  ("self.x = 8", "self.x = screen.width - self.width - 8"),
+  ("x = 8", "x = width - @.width - 8"),
+  ("@.x = b.x + b.width + @.width", "@.x = b.x - 2 * @.width"),
+  ("@.move(self.width - 40, 4)", "@.move(40 - @.width, 4)"),
+  ("@.move(b.x() + b.width + 4, 4)", "@.move(b.x() - @.width - 4, 4)"),
+  ("@.setX(b.x + b.width)", "@.setX(b.x - @.width)"),
+  ("@.x = 8", "@.x = width - @.width - @.x"),
+  ("for @ in row: f(@, x); x += @.width", "for @ in row: f(@, x - @.width); x -= @.width"),
+  (
+    "for @ in row: @.x = pen.x; f(pen.width); pen.x += @.width",
+    "for @ in row: pen.x -= @.width; @.x = pen.x; f(pen.width)",
+  ),
+  ("n = @.width\nif a: return", "if a: return\nn = @.width"),
+]
+
+test "writing widths as calls never changes the advice, apart from the parentheses" {
+  code = each_layout(layouts + among_widths).replace("@", "q")
+  method = each(".width()", ".get_width()")
+
+  // A width that the code never mentions can't be known to be a call.
+  called = code.replace(".width", method)
+  unmentioned = ["q", "b", "self"].filter(item => not code.contains("{item}.width"))
+  [with_calls, with_attributes] = [
+    advice_on(called),
+    advice_on(code).map(line => line.replace(".width", method)),
+  ].map(lines => {
+    var text = lines.join("\n")
+    for item in unmentioned { text = text.replace("{item}{method}", "{item}.width") }
+    text
+  }) else panic("there are two")
+
+  expect (called, with_calls) == (called, with_attributes)
+}
+
+test "a width may be a call that's given a value" {
+  (ltr, rtl) = each(
+    ("draw(t, x=8)", "draw(t, x=width - font.width(t) - 8)"),
+    ("draw(t, x)\nx += font.width(t) + gap", "x -= font.width(t)\ndraw(t, x)\nx -= gap"),
+  )
+  expect advice_on(paired(ltr, rtl)) == []
+}
+
+test "an item is moved by its own width, and never by a neighbor's" {
+  call = each("icon.move($, 4)", "icon.move(x=$)", "icon.setX($)")
+  (ltr, wrong, right) = each(
+    ("b.x() + b.width() + 4", "b.x() - b.width() - 4", "b.x() - icon.width() - 4"),
+    ("b.x + b.width + 4", "b.x - b.width - 4", "b.x - icon.width - 4"),
+    ("b_x + b_width + 4", "b_x - b_width - 4", "b_x - icon.width - 4"),
+    ("8", "width - b.width - 8", "width - icon_width - 8"),
+    ("8", "width - b.rect.width - 8", "width - icon.sizeHint().width() - 8"),
+  )
+  advice = advice_on(paired(call.replace("$", ltr), call.replace("$", wrong)))
+  expect advice == [call.replace("$", if ltr == "8" { "width - 8" } else { right })]
+  expect advice_on(paired(call.replace("$", ltr), call.replace("$", right))) == []
 }
