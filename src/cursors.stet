@@ -8,7 +8,7 @@ part spoilers
 import ./algebra { action_key, key }
 import ./alignment { align_rest, known_pairs }
 import ./drift { at_far_edges, fits, reads, replaced, shifted }
-import ./frame { Frame, is_width }
+import ./frame { Frame, is_width, is_width_call }
 import ./matching { Matching }
 import ./mirror { mirror }
 import ./outline { is_plain_step, outline, outline_of }

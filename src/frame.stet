@@ -1,6 +1,7 @@
 // Works out what each name in a pair of branches measures, and so how it's mirrored.
 import ./algebra { key }
-import ./items { items_among }
+import ./guesses { neighbors_in }
+import ./items { items_among, width_getters, width_names }
 import ./mirror { wraps_position }
 import ./naming { Naming }
 import ./placements { Placement, placements_in }
@@ -53,10 +54,11 @@ pub data Frame {
   naming: Naming,
   surroundings: Frozen<Surroundings>,
   container: Expr,
-  mentioned: Set<Text>,      // The pair's own paths, folded.
-  measured: Set<Text>,       // The owners of those that may be a width or an x.
-  widths: List<Expr>,        // Those that x_width could be.
-  items: Set<Text> = Set(),  // As in Surroundings, with the pair's own.
+  mentioned: Set<Text>,                  // The pair's own paths, folded.
+  measured: Set<Text>,                   // The owners of those that may be a width or an x.
+  widths: List<Expr>,                    // Those that x_width could be.
+  items: Set<Text> = Set(),              // As in Surroundings, with the pair's own.
+  neighbors: Set<(Expr, Expr)> = Set(),  // Items, each with a width that it's placed beside.
   placements: List<Placement> = [],
   strides: Strides = Strides.of([], []),
   reading: Reading = Reading {},
@@ -96,11 +98,13 @@ fn filled_list(action: Action) -> Expr? {
 pub fn folded(naming: Naming, path: Expr) -> Text { naming.vocabulary.opposites.fold(key(path)) }
 
 pub fn Frame.of(pair: Pair, take naming: Naming, surroundings: Frozen<Surroundings>) -> Frame {
-  var paths = List<Expr>(), numbers = Set<Expr>()
-  for action in all_actions(pair.rtl.statements + pair.ltr.statements) {
+  var paths = List<Expr>(), numbers = Set<Expr>(), callees = Set<Expr>()
+  actions = all_actions(pair.rtl.statements + pair.ltr.statements)
+  for action in actions {
     for part in action.parts() {
       part.walk(expr => {
-        if expr.last_name() is not none { paths.push(expr) }
+        if expr.last_name() is not none or is_width(expr) { paths.push(expr) }
+        if expr is :call(callee, _) and is_width(callee) { _ = callees.add(callee) }
         if expr.is_arithmetic() { numbers.extend(expr.parts().filter(is_width)) }
       })
     }
@@ -120,6 +124,8 @@ pub fn Frame.of(pair: Pair, take naming: Naming, surroundings: Frozen<Surroundin
   var frame = Frame { naming, surroundings, container, mentioned, measured, widths: [], items }
   var widths = paths.filter(path => {
     frame.holds_width(path)
+      and not callees.has(path)
+      and frame.first_used([path]) == path
       and path != frame.container
       and frame.naming.vocabulary.opposites.swap(print(path)) == print(path)
   })
@@ -131,17 +137,26 @@ pub fn Frame.of(pair: Pair, take naming: Naming, surroundings: Frozen<Surroundin
   widths.sort_by(width => (uses[print(width)], print(width)))
   widths.dedup()
   frame.widths = widths
+  frame.neighbors = neighbors_in(actions)
   frame.strides = Strides.of(pair.rtl.statements, frame.surroundings.loops)
   frame.placements =
     placements_in(frame, pair.ltr.statements) + placements_in(frame, pair.rtl.statements)
   frame
 }
 
+// Whether this is like icon.width, icon.get_width() or font.width(text).
 pub fn is_width(path: Expr) -> Bool {
+  if path is :call(callee, [_, ..]) {
+    return callee.last_name() is some(name) and not name.starts_with("set") and is_width(callee)
+  }
+
   words(path.last_name() else "").last() is some("width" | "w")
 }
 
-// The same, but an item called w isn't one.
+// Whether this is a call that just reads a width, and so counts as an attribute would.
+pub fn is_width_call(expr: Expr) -> Bool { expr is :call(_, []) and is_width(expr) }
+
+// As `is_width`, but an item called w isn't one.
 pub fn Frame.holds_width(self, path: Expr) -> Bool { is_width(path) and not @is_item(path) }
 
 // Whether this is an item, though its name could be taken for a measure.
@@ -151,9 +166,16 @@ pub fn Frame.is_item(self, path: Expr) -> Bool {
 
 fn choose_container(naming: Naming, mentioned: Set<Text>, surroundings: Surroundings) -> Expr {
   // An item isn't placed inside itself.
-  candidates = naming.vocabulary.containers.filter(width => {
-    width.owner() is none
-      or not surroundings.assigned.has(folded(naming, width.with_last_name("x")))
+  candidates = naming.vocabulary.containers.flat_map(width => {
+    owner = width.owner() else return [copy width]
+    if surroundings.assigned.has(folded(naming, :attribute(copy owner, "x"))) { return [] }
+
+    [copy width]
+      + (if width.last_name() == "width" {
+        width_getters.map(name => width.with_last_name(name))
+      } else {
+        []
+      })
   })
 
   // Where both are written, as in `parent.width()`, the call is the width.
@@ -358,48 +380,43 @@ fn Frame.width_by_name(self, path: Expr) -> Expr? {
   name = try path.last_name()
   if @is_coordinate(path) {
     if @kinds(@context_of(path)).last() == some(some(:filler)) { return none }  // As in pos.x.
-    short = path.with_last_name(try width_name(name, "w"))
-    return if @is_used(short) and @holds_width(short) {
-      short
-    } else {
-      path.with_last_name(try width_name(name, "width"))
-    }
+    var names: List<Text> = [try width_name(name, "w"), try width_name(name, "width")]
+    if name is "x" | "get_x" | "getX" { names.extend(width_names) }
+    bare = if path is :call(method, _) { method } else { path }
+    return @first_used(names.map(each => bare.with_last_name(each)))
+      else path.with_last_name(names[1])
   }
 
   ["width", "w"]
     .filter_map(word => {
       sibling = try width_name(name, word)
       swaps_alike = @naming.swap_name(sibling) == width_name(@naming.swap_name(name), word)
-      width = path.with_last_name(sibling)
-      if swaps_alike and @is_used(width) and width != @container { width } else { none }
+      width = try @first_used([path.with_last_name(sibling)])
+      if swaps_alike and width != @container { width } else { none }
     })
     .first()
+}
+
+// Finds the width that the pair uses, or else its function. If that's ever called, it's the call.
+pub fn Frame.first_used(self, widths: [Expr]) -> Expr? {
+  used = widths.filter(width => @is_used(width) and not @is_item(width))
+  @as_called(try used.min_by(width => not @is_mentioned(width)))
+}
+
+fn Frame.as_called(self, path: Expr) -> Expr {
+  call = Expr.call(copy path, [])
+  if @is_used(call) { call } else { copy path }
 }
 
 // The width of an item that a call places, if the pair uses that or the item's x. The two count
 // the same, since mirroring an x brings in the width that's spelled like it.
 pub fn Frame.width_of(self, item: Expr) -> Expr? {
   if not @measured.has(folded(@naming, item)) { return none }
-  spellings: List<Expr> = [
-    :call(:attribute(item, "width"), []),
-    :call(:attribute(item, "x"), []),
-    :call(:attribute(item, "get_width"), []),
-    :call(:attribute(item, "get_x"), []),
-    :attribute(item, "width"),
-    :attribute(item, "w"),
-    :attribute(item, "x"),
-  ]
-  found = try spellings
-    .filter_map(path => {
-      if not @is_mentioned(path) or @is_item(path) {
-        none
-      } else if is_width(path) {
-        copy path
-      } else {
-        @width_at(path)
-      }
-    })
-    .first()
+  path = try (width_names + ["x", "get_x"])
+    .map(name => Expr.attribute(copy item, name))
+    .first_where(each => @is_mentioned(each) and not @is_item(each))
+    .map(each => @as_called(each))
+  found = if is_width(path) { path } else { try @width_at(path) }
   if found == @container { none } else { found }
 }
 
@@ -411,7 +428,7 @@ fn Frame.is_used(self, path: Expr) -> Bool {
 }
 
 // Turns icon_x into icon_width, and getX into getWidth.
-fn width_name(name: Str, word: Str) -> Text? {
+pub fn width_name(name: Str, word: Str) -> Text? {
   last = try pieces(name).last()
   stem = name.trim_suffix(last)
   match last {

@@ -117,11 +117,17 @@ test "an item is moved by its own width, and never by a neighbor's" {
   (ltr, wrong, right) = each(
     ("b.x() + b.width() + 4", "b.x() - b.width() - 4", "b.x() - icon.width() - 4"),
     ("b.x + b.width + 4", "b.x - b.width - 4", "b.x - icon.width - 4"),
-    ("b_x + b_width + 4", "b_x - b_width - 4", "b_x - icon.width - 4"),
     ("8", "width - b.width - 8", "width - icon_width - 8"),
     ("8", "width - b.rect.width - 8", "width - icon.sizeHint().width() - 8"),
   )
   advice = advice_on(paired(call.replace("$", ltr), call.replace("$", wrong)))
   expect advice == [call.replace("$", if ltr == "8" { "width - 8" } else { right })]
   expect advice_on(paired(call.replace("$", ltr), call.replace("$", right))) == []
+}
+
+test "a neighbor may be known by just its x and its width" {
+  move = "icon.move(b_x + b_width + 4, 4)"
+  advice =
+    advice_on(paired("b_x = 0\n{move}", "b_x = width - b_width\nicon.move(b_x - b_width - 4, 4)"))
+  expect advice == ["icon.move(b_x - icon.width - 4, 4)"]
 }

@@ -9,6 +9,7 @@ part onward, sideways, through
 import ./algebra { key }
 import ./drift { replaced }
 import ./frame { Frame, Role, ends_with_kind }
+import ./guesses { guess_for }
 import ./movement { movement, movements, shift, ways }
 import ./naming { goes_through, is_clear_of }
 import ./placements { placed_items }
@@ -125,10 +126,17 @@ fn stored_in_still(frame: Frame, targets: [Expr], value: Expr) -> Expr {
   }
 }
 
-fn named_slot(frame: Frame, context: Str, name: Str, item: Expr?) -> Slot {
+// `is_moved` says that the item is surely what's placed, as in icon.move(x, y) or icon.set_x(x).
+fn named_slot(frame: Frame, context: Str, name: Str, item: Expr?, is_moved: Bool = false) -> Slot {
   role = frame.role_of_name(context, name)
-  width = if role == :box and item is some(placed) { frame.width_of(placed) } else { none }
-  Slot { name, role, item, width: width else frame.reading.x_width }
+  width = if role == :box and item is some(placed) {
+    frame.width_of(placed)
+      else (if is_moved { guess_for(frame, placed) } else { frame.reading.x_width })
+  } else {
+    frame.reading.x_width
+  }
+
+  Slot { name, role, item, width }
 }
 
 // Mirrors a value that's stored in a slot.
@@ -341,7 +349,7 @@ fn mirror_call(frame: Frame, callee: Expr, values: [Argument], points: [Expr]) -
   name = callee.last_name() else ""
   swapped = unnamed(frame, callee)
   if is_setter(name, values) {
-    var slot = named_slot(frame, frame.context_of(swapped), name, swapped.owner())
+    var slot = named_slot(frame, frame.context_of(swapped), name, swapped.owner(), is_moved: true)
     if slot.role == :unknown and points.has(values[0].value) { slot.role = :point }
     slot.points = points
     return :call(swapped, [Argument { label: none, value: store(frame, slot, values[0].value) }])
@@ -429,7 +437,13 @@ fn arguments(
       none
     }) else index
 
-    var slot = named_slot(frame, context, names[from], item)
+    var slot = named_slot(
+      frame,
+      context,
+      names[from],
+      item,
+      is_moved: context == "move" and items.is_empty(),
+    )
     if slot.role == :unknown and points.has(values[from].value) { slot.role = :point }
     if values[from].value is :group(_, _) { slot.points = points }
     if slot.role == :box and width is not none {

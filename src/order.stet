@@ -1,6 +1,6 @@
 // Finds where the order of a block's statements matters, and isn't the same in the two branches.
 import ./algebra { key }
-import ./frame { Frame }
+import ./frame { Frame, is_width_call }
 import ./syntax { Expr, Statement, all_actions }
 
 // Which statements have set a name so far, by their places in the left-to-right order. In that
@@ -96,7 +96,9 @@ fn is_harmless_to_pass(passed: Statement, moved: Statement) -> Bool {
     and (all_actions(passed.body) == all_actions(moved.body) or are_cases(passed, moved))
 }
 
-fn has_call(expr: Expr) -> Bool { expr is :call(_, _) or expr.parts().any(has_call) }
+fn has_call(expr: Expr) -> Bool {
+  (expr is :call(_, _) and not is_width_call(expr)) or expr.parts().any(has_call)
+}
 
 // Whether two `if`s test one thing for two values, as `side == LEFT` and `side == RIGHT` do.
 fn are_cases(first: Statement, second: Statement) -> Bool {

@@ -59,14 +59,15 @@ fn root(path: Expr) -> Expr {
 
 // Lists the placed items that a width may be that of. With no line, any loop of the pair counts.
 pub fn placed_items(frame: Frame, width: Expr?, line: Int?) -> List<Expr> {
-  known = width else return []
-
-  // Unlike tab.width, w and self.tab_width don't say whose they are.
-  is_bare = words(known.last_name() else "") is [_] | ["get", _]
-  owner = if is_bare { known.owner() } else { none }
+  owner = width_owner(width else return [])
   frame.placements.filter_map(placed => {
     is_near = line is not some(at) or placed.first_line <= at <= placed.last_line
     is_its = if owner is some(named) { named.contains(placed.owner) } else { placed.is_set_by_loop }
     if is_near and is_its { some(placed.item) } else { none }
   })
+}
+
+// Unlike tab.width, w and self.tab_width don't say whose they are.
+pub fn width_owner(width: Expr) -> Expr? {
+  if words(width.last_name() else "") is [_] | ["get", _] { width.owner() } else { none }
 }

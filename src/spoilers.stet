@@ -155,7 +155,7 @@ fn Cursor.hands_over(self, statement: Statement, direction: Direction) -> Bool {
 fn uses_whole(expr: Expr, owner: Expr) -> Bool {
   match expr {
     _ if expr == owner => true
-    :call(:attribute(receiver, _), _) if receiver == owner => true
+    :call(:attribute(receiver, _), _) if receiver == owner => not is_width_call(expr)
     :attribute(inner, _) | :entry(inner, _) if inner == owner => false
     else => expr.parts().any(part => uses_whole(part, owner))
   }
