@@ -1168,3 +1168,57 @@ test "a width that's a call keeps its parentheses, and an item moves by its own"
     expect run_command("methods.py") == CommandResult { exit_code: 1, stdout }
   })
 }
+
+test "a comment on a line by itself is a mark only if it begins with one" with scenarios {
+  with_tool(() => {
+    code = """
+      def dead(self, width):
+          if self.is_rtl:
+              icon.x = 8
+              # debug()  # mirror: ignore
+          else:
+              icon.x = 8
+
+      def prose(self, width):
+          # To skip a line, end it with "# mirror: ignore".
+          if self.is_rtl:
+              icon.x = 8
+          else:
+              icon.x = 8
+
+      def old(self, width):
+          if self.is_rtl:
+              # logo.x = 8  # mirror: fixed
+              icon.x = 8
+          else:
+              icon.x = 8
+
+      def marked(self, width):
+          if self.is_rtl:
+              a.x = 8  # noqa  # mirror: ignore
+              # mirror: fixed, as the brand asks
+              b.x = 9
+          else:
+              a.x = 8
+              b.x = 9
+      """
+    stdout = """
+      comments.py:3: this wasn't mirrored
+        ltr:      icon.x = 8  # line 6
+        rtl:      icon.x = 8
+        expected: icon.x = width - icon.width - 8
+      comments.py:11: this wasn't mirrored
+        ltr:      icon.x = 8  # line 13
+        rtl:      icon.x = 8
+        expected: icon.x = width - icon.width - 8
+      comments.py:18: this wasn't mirrored
+        ltr:      icon.x = 8  # line 20
+        rtl:      icon.x = 8
+        expected: icon.x = width - icon.width - 8
+      3 problems in 4 pairs of branches, in 1 file.
+
+      """
+    scenarios.write_file("comments.py", code)
+    expect run_command("comments.py") == CommandResult { exit_code: 1, stdout }
+  })
+}
