@@ -189,3 +189,18 @@ test "a variable that outlives its function isn't local" {
   expect read_module("def f():\n  global b\n  a = b = 1\n  if rtl: r()").scopes[0].locals == ["a"]
   expect read_module("a = 1\nif rtl: r()").scopes[0].locals == []
 }
+
+test "commented-out code is read as a blank line would be, wherever it is" {
+  lines: List<Text> = [
+    "a.x = 8", "if rtl:", "  a.x = f(", "    8)", "  for b in c:", "    b.x = 8", "  else:",
+    "    f()", "else:", "  a.x = 8", "a.x = 8", "if rtl:", "  a.x = 8",
+  ]
+  at = each(0..=lines.size)
+  old_line = each("f()  $", "$", `say("$")`, "if rtl: $")
+    .replace("$", each("# mirror: fixed", "#mirror:ignore"))
+  comment = each("# ", "#", "    # ") + old_line
+  modules = [comment, ""].map(
+    line => read_module((copy lines[..at] + [copy line] + lines[at..]).join("\n"))
+  )
+  expect modules[0] == modules[1]
+}
