@@ -28,11 +28,12 @@ class Marks:
             if token.string in ("else", "elif", "finally") and not token.line[:column].strip():
                 self.clause_lines.add(line)
             if token.type == tokenize.COMMENT:
-                if found := COMMENT.search(token.string):
-                    if token.line[:column].strip():
+                if token.line[:column].strip():
+                    if found := COMMENT.search(token.string):
                         self.by_line[line] = Mark(found[1])
-                    else:
-                        above = Mark(found[1])
+                # On a line of its own, a mark that comes later belongs to prose or commented-out code.
+                elif found := COMMENT.match(token.string):
+                    above = Mark(found[1])
             elif above and token.string.strip():
                 # A comment on a line of its own is about the code that follows.
                 self.by_line[line], above = above, None
