@@ -1222,3 +1222,40 @@ test "a comment on a line by itself is a mark only if it begins with one" with s
     expect run_command("comments.py") == CommandResult { exit_code: 1, stdout }
   })
 }
+
+test "self.x is a point where a loop steps it, and otherwise an item's left edge" with scenarios {
+  with_tool(() => {
+    code = """
+      def cursor(self):
+          if self.is_rtl:
+              self.x = self.width - 8
+              for t in tabs:
+                  self.x -= t.width
+                  t.x = self.x
+                  self.x -= gap
+          else:
+              self.x = 8
+              for t in tabs:
+                  t.x = self.x
+                  self.x += t.width + gap
+
+      def child(self):
+          if self.is_rtl:
+              c.x = self.x + self.width - c.width - 8
+          else:
+              c.x = self.x + 8
+
+      def sprite(self, width):
+          if self.is_rtl:
+              self.x = width - self.width - 8
+          else:
+              self.x = 8
+      """
+    stdout = """
+      0 problems in 3 pairs of branches, in 1 file.
+
+      """
+    scenarios.write_file("loops.py", code)
+    expect run_command("loops.py") == CommandResult { stdout }
+  })
+}
