@@ -131,3 +131,35 @@ test "a neighbor may be known by just its x and its width" {
     advice_on(paired("b_x = 0\n{move}", "b_x = width - b_width\nicon.move(b_x - b_width - 4, 4)"))
   expect advice == ["icon.move(b_x - icon.width - 4, 4)"]
 }
+
+test "a cursor called self.x is told what self.pen_x would be" {
+  (ltr, right) = each(
+    (
+      "@ = 8\nfor t in row: t.x = @; @ += t.width + gap",
+      "@ = $ - 8\nfor t in row: @ -= t.width; t.x = @; @ -= gap",
+    ),
+    (
+      "while @ < $: f(t, (@, y)); @ = @ + t.width",
+      "while @ > 0: f(t, (@ - t.width, y)); @ = @ - t.width",
+    ),
+    (
+      "for t in row: t.left = @; @ += t.width\nb.x = $",
+      "for t in row: t.right = @; @ -= t.width\nb.x = -b.width",
+    ),
+  )
+  rtl = each([Text(right), Text(ltr) + "\nf($)", right.replace("-=", "+=")])
+  step = "for t in row: @ += step"
+  code = each([
+    paired(ltr, rtl),
+    paired("@ = 8", "@ = $ - 8") + "  {step}",
+    overridden("@ = 8", "@ = $ - @") + "    {step}",
+  ]).replace("$", each("self.width", "self.width()", "self.get_width()"))
+  expect_alike(code, "self.x", "self.pen_x")
+}
+
+test "with no width at all, it's placed in self.width, so that the advice holds once it's written in" {
+  (ltr, rtl) = ("self.x = 8\nfor t in row: self.x += 4", "self.x = $\nfor t in row: self.x -= 4")
+  expect advice_on(paired(ltr, rtl.replace("$", "8"))) == ["self.x = self.width - 8"]
+  expect advice_on(paired(ltr, rtl.replace("$", each("self.width - 8", "WIDTH - self.width - 8"))))
+    == []
+}
