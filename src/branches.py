@@ -233,7 +233,23 @@ def names(tree):
 
 
 def loops(scope):
-    return [Loop(node.lineno, node.end_lineno, sorted(variables_set(node))) for node in ast.walk(scope) if isinstance(node, LOOPS)]
+    return [
+        Loop(node.lineno, node.end_lineno, sorted(variables_set(node)), sorted(set(stepped(node)) - {None}))
+        for node in ast.walk(scope) if isinstance(node, LOOPS)
+    ]
+
+
+def stepped(tree):
+    for node in ast.walk(tree):
+        match node:
+            case ast.AugAssign(target=target, op=ast.Add() | ast.Sub()):
+                yield path(target)
+            case ast.Assign():
+                for target, value in trees.assignments(node):
+                    terms = trees.chain(value, ast.Add | ast.Sub)
+                    added = [path(term) for operator, term in terms if not isinstance(operator, ast.Sub)]
+                    if len(terms) > 1 and path(target) in added:
+                        yield path(target)
 
 
 def variables_set(tree):

@@ -1,4 +1,6 @@
 // Works out what each name in a pair of branches measures, and so how it's mirrored.
+part containers
+
 import ./algebra { key }
 import ./guesses { neighbors_in }
 import ./items { items_among, width_getters, width_names }
@@ -42,6 +44,7 @@ pub data Surroundings {
   assigned: Set<Text>,
   filled: Set<Text>,  // The lists that have an element set.
   loops: List<Loop>,
+  steps_own_x: Bool = false,              // Whether one of those steps self.x.
   items: Set<Text> = Set(),               // Just those whose names could be taken for measures.
   holders: Map<HolderKey, Held> = Map(),  // holders.stet fills these in.
 }
@@ -59,6 +62,7 @@ pub data Frame {
   widths: List<Expr>,                    // Those that x_width could be.
   items: Set<Text> = Set(),              // As in Surroundings, with the pair's own.
   neighbors: Set<(Expr, Expr)> = Set(),  // Items, each with a width that it's placed beside.
+  has_own_cursor: Bool = false,
   placements: List<Placement> = [],
   strides: Strides = Strides.of([], []),
   reading: Reading = Reading {},
@@ -75,6 +79,7 @@ pub fn Surroundings.of(scope: Scope, naming: Naming) -> Surroundings {
     assigned: Set.of(targets.map(target => folded(naming, target))),
     filled: Set.of(actions.filter_map(filled_list).map(list => folded(naming, list))),
     loops: scope.loops,
+    steps_own_x: scope.loops.any(each => each.stepped.has(print(own_x))),
   }
 }
 
@@ -118,10 +123,20 @@ pub fn Frame.of(pair: Pair, take naming: Naming, surroundings: Frozen<Surroundin
     .difference(Set.of(numbers.map(path => folded(naming, path))))
   measures = paths.filter(path => is_width(path) or path.last_name() is some("x" | "get_x"))
   measured = Set.of(measures.filter_map(path => path.owner()).map(owner => folded(naming, owner)))
-  container = choose_container(naming, mentioned, surroundings)
+  (container, has_own_cursor) = choose_container(naming, mentioned, surroundings)
   container.walk(expr => if expr.last_name() is some(name) { _ = naming.kept.add(name) })
 
-  var frame = Frame { naming, surroundings, container, mentioned, measured, widths: [], items }
+  var frame = Frame {
+    naming,
+    surroundings,
+    container,
+    mentioned,
+    measured,
+    widths: [],
+    items,
+    has_own_cursor,
+  }
+
   var widths = paths.filter(path => {
     frame.holds_width(path)
       and not callees.has(path)
@@ -162,31 +177,6 @@ pub fn Frame.holds_width(self, path: Expr) -> Bool { is_width(path) and not @is_
 // Whether this is an item, though its name could be taken for a measure.
 pub fn Frame.is_item(self, path: Expr) -> Bool {
   not @items.is_empty() and @items.has(folded(@naming, path))
-}
-
-fn choose_container(naming: Naming, mentioned: Set<Text>, surroundings: Surroundings) -> Expr {
-  // An item isn't placed inside itself.
-  candidates = naming.vocabulary.containers.flat_map(width => {
-    owner = width.owner() else return [copy width]
-    if surroundings.assigned.has(folded(naming, :attribute(copy owner, "x"))) { return [] }
-
-    [copy width]
-      + (if width.last_name() == "width" {
-        width_getters.map(name => width.with_last_name(name))
-      } else {
-        []
-      })
-  })
-
-  // Where both are written, as in `parent.width()`, the call is the width.
-  for paths in [mentioned, surroundings.paths] {
-    if candidates.first_where(width => paths.has(folded(naming, width))) is some(width) {
-      call = Expr.call(width, [])
-      return if paths.has(folded(naming, call)) { call } else { width }
-    }
-  }
-
-  :variable("width")
 }
 
 pub fn Frame.readings(self) -> List<Reading> {
@@ -357,6 +347,7 @@ fn Frame.is_coordinate(self, path: Expr) -> Bool {
   if @role_in_tuple(path) is not none { return path.without_indexes().owner() is not none }
   name = path.last_name() else return false
   path.owner() is not none
+    and not @is_own_cursor(path)
     and not is_capitalized(name)
     and not is_capitalized(@context_of(path))
     and @kinds(name).filter(kind => kind != :filler) is [some(:position | :edge)]
@@ -376,6 +367,7 @@ fn Frame.width_by_name(self, path: Expr) -> Expr? {
     return if @reading.x_is_cursor { none } else { @reading.x_width }
   }
 
+  if @is_own_cursor(path) { return none }
   if @role_in_tuple(path) == :box { return @width_of(try path.without_indexes().owner()) }
   name = try path.last_name()
   if @is_coordinate(path) {

@@ -32,8 +32,9 @@ pub fn Layout.statements(self) -> List<Statement> {
   @overrides.flat_map(each => each.defaults.map(default => default.statement) + each.statements)
 }
 
-// The variables are those that it sets, in its header or its body.
-pub data Loop { first_line: Int, last_line: Int, variables: List<Text> }
+// The variables are those that it sets, in its header or its body. `stepped` has the paths that it
+// adds to or subtracts from.
+pub data Loop { first_line: Int, last_line: Int, variables: List<Text>, stepped: List<Text> }
 
 // The pairs in one function, every dotted name that it uses, such as self.width, and its loops,
 // outermost first.
