@@ -1259,3 +1259,39 @@ test "self.x is a point where a loop steps it, and otherwise an item's left edge
     expect run_command("loops.py") == CommandResult { stdout }
   })
 }
+
+test "flags that are added turn, and so does a corner that names its side first" with scenarios {
+  with_tool(() => {
+    code = """
+      def copied(self):
+          if self.is_rtl:
+              a.setAlignment(Qt.AlignLeft + Qt.AlignTop)
+              b.anchor = Anchor.LEFT_TOP
+          else:
+              a.setAlignment(Qt.AlignLeft + Qt.AlignTop)
+              b.anchor = Anchor.LEFT_TOP
+
+      def turned(self):
+          if self.is_rtl:
+              a.setAlignment(Qt.AlignRight + Qt.AlignTop)
+              b.anchor = Anchor.RIGHT_TOP
+          else:
+              a.setAlignment(Qt.AlignLeft + Qt.AlignTop)
+              b.anchor = Anchor.LEFT_TOP
+      """
+    stdout = """
+      flags.py:3: this wasn't mirrored
+        ltr:      a.setAlignment(Qt.AlignLeft + Qt.AlignTop)  # line 6
+        rtl:      a.setAlignment(Qt.AlignLeft + Qt.AlignTop)
+        expected: a.setAlignment(Qt.AlignRight + Qt.AlignTop)
+      flags.py:4: this wasn't mirrored
+        ltr:      b.anchor = Anchor.LEFT_TOP  # line 7
+        rtl:      b.anchor = Anchor.LEFT_TOP
+        expected: b.anchor = Anchor.RIGHT_TOP
+      2 problems in 2 pairs of branches, in 1 file.
+
+      """
+    scenarios.write_file("flags.py", code)
+    expect run_command("flags.py") == CommandResult { exit_code: 1, stdout }
+  })
+}
