@@ -2,6 +2,7 @@
 part containers
 
 import ./algebra { key }
+import ./constants { is_corner }
 import ./guesses { neighbors_in }
 import ./items { items_among, width_getters, width_names }
 import ./mirror { wraps_position }
@@ -310,6 +311,7 @@ pub fn Frame.role_of_value(self, path: Expr) -> Role {
   }
 
   role = @role_in_tuple(path) else @role_of_target(path)
+  if role == :vertical and is_corner(@naming.vocabulary, path) { return :distance }
   if role is not (:offset | :point | :box) { return role }
   if @naming.is_fixed(path) { return :distance }
 
@@ -318,6 +320,11 @@ pub fn Frame.role_of_value(self, path: Expr) -> Role {
   if kinds.has(:point) or @is_assigned(named) { return role }
   if path.is_element() and @surroundings.filled.has(folded(@naming, named)) { return role }
   if role != :offset and (@reading.inputs_move or @is_coordinate(path)) { role } else { :distance }
+}
+
+// Whether a path that's read is a vertical position.
+pub fn Frame.is_vertical(self, path: Expr) -> Bool {
+  @role_of_target(path) == :vertical and not is_corner(@naming.vocabulary, path)
 }
 
 // The role of an element such as b.topright[0], if the table names it as a position.

@@ -7,6 +7,7 @@
 part onward, sideways, through
 
 import ./algebra { key }
+import ./constants { flags_among, is_corner }
 import ./drift { replaced }
 import ./frame { Frame, Role, ends_with_kind }
 import ./guesses { guess_for }
@@ -231,6 +232,7 @@ fn reflect(frame: Frame, position: Expr, width: Expr?) -> Expr {
 }
 
 fn image(frame: Frame, value: Expr) -> Expr {
+  if are_flags(frame, value) { return unnamed(frame, value) }
   mirror_operands(frame, value, operand => {
     if wraps_movement(frame, operand) { return point_image(frame, operand) }
     swapped = alike(frame, operand)
@@ -252,7 +254,7 @@ fn unnamed(frame: Frame, value: Expr) -> Expr {
   }
 
   moving: List<Role> = if roles.has(:point) or roles.has(:box) { [:point, :box] } else { [:offset] }
-  if not roles.any(role => moving.has(role)) {
+  if not roles.any(role => moving.has(role)) or are_flags(frame, value) {
     return mirror_operands(frame, value, operand => alike(frame, operand))
   }
 
@@ -278,10 +280,19 @@ fn unnamed(frame: Frame, value: Expr) -> Expr {
   }))
 }
 
+// Whether a value adds up flags, as Qt.AlignLeft + Qt.AlignTop does, and nothing that's measured.
+fn are_flags(frame: Frame, value: Expr) -> Bool {
+  if is_operand(value) { return false }
+  all = operands(value)
+  flags = flags_among(frame.naming.vocabulary, all)
+  not flags.is_empty()
+    and all.all(operand => flags.has(operand) or frame.role_of_value(operand) == :unknown)
+}
+
 // A term that cancels doesn't count, since the advice leaves it out.
 fn depends_on_vertical(frame: Frame, value: Expr) -> Bool {
-  vertical = operands(value).filter(operand => frame.role_of_target(operand) == :vertical)
-  if vertical.is_empty() { return false }
+  vertical = operands(value).filter(operand => frame.is_vertical(operand))
+  if vertical.is_empty() or are_flags(frame, value) { return false }
   changed = map_operands(
     value,
     condition => condition,
@@ -312,12 +323,17 @@ fn plus_one(value: Expr) -> Expr { :sum([value, :number("1")]) }
 
 // Returns the other layout's counterpart of an operand, such as icon.right for icon.left.
 fn alike(frame: Frame, operand: Expr) -> Expr {
-  claim if (operand is not :form(_) and frame.role_of_target(operand) == :vertical)
+  claim if (operand is not :form(_)
+        and frame.role_of_target(operand) == :vertical
+        and not is_corner(frame.naming.vocabulary, operand))
       or frame.naming.is_fixed(operand) {
     result == operand
   }
 
-  if is_still(frame, operand) { return operand }
+  if frame.naming.is_fixed(operand) or frame.is_vertical(operand.without_indexes()) {
+    return operand
+  }
+
   swapped: Expr = match operand {
     :string(text) => :string(frame.naming.swap_string(text))
     :variable(name) => :variable(frame.naming.swap_name(name))

@@ -41,8 +41,8 @@ pub fn with_vertical_items_swapped(frame: Frame, action: Action) -> Action {
 
 fn swap_within(frame: Frame, expr: Expr, is_inside: Bool) -> Expr {
   if frame.naming.is_fixed(expr) { return expr }
-  is_vertical = (is_inside and not is_sideways(frame, expr))
-    or frame.role_of_target(expr.without_indexes()) == :vertical
+  is_vertical =
+    (is_inside and not is_sideways(frame, expr)) or frame.is_vertical(expr.without_indexes())
   rest = expr.map_parts(part => swap_within(frame, part, is_vertical))
   if is_vertical and rest is :variable(name) | :attribute(_, name) | :entry(_, name) {
     return rest.with_last_name(frame.naming.swap_name(name))
