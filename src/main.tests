@@ -1295,3 +1295,36 @@ test "flags that are added turn, and so does a corner that names its side first"
     expect run_command("flags.py") == CommandResult { exit_code: 1, stdout }
   })
 }
+
+test "the advice keeps joined strings whole" with scenarios {
+  with_tool(() => {
+    code = """
+      def forgot(self):
+          self.css += "margin-left: 4px"
+          a.align = "left"
+          if self.is_rtl:
+              a.align = "right"
+
+      def unit(self, unit):
+          if self.is_rtl:
+              a.css = "padding: 0 12px 0 4" + unit
+          else:
+              a.css = "padding: 0 12px 0 4" + unit
+
+      def whole(self, rest):
+          if self.is_rtl:
+              a.css = "padding: 0 4px 0 12px" + rest
+          else:
+              a.css = "padding: 0 12px 0 4px" + rest
+      """
+    stdout = """
+      joined.py:2: this has no counterpart in the right-to-left branch at line 4
+        found:    self.css += "margin-left: 4px"
+        expected: self.css += "margin-right: 4px"  # with the values that it reads at line 2, mirrored
+      1 problem in 3 pairs of branches, in 1 file.
+
+      """
+    scenarios.write_file("joined.py", code)
+    expect run_command("joined.py") == CommandResult { exit_code: 1, stdout }
+  })
+}
