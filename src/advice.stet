@@ -35,6 +35,7 @@ pub fn flip_ending(values: Values, state: State, target: Expr, wanted: Expr) -> 
 
 // Writes an assignment as a step, if it is one.
 fn step_to(target: Expr, code: Expr) -> Action {
+  if code.is_sequence(_ => false) { return :assign(target, code) }
   amount = replaced(code, target, :number("0"))
   if key(amount) != key(difference(code, target)) { return :assign(target, code) }
   goes_back = print(tidy(amount)).starts_with("-")

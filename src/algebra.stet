@@ -49,7 +49,7 @@ pub fn tidy_action(action: Action) -> Action {
 
 // Simplifies each piece of arithmetic that gets shorter by it, and leaves the rest as written.
 pub fn tidy(expr: Expr) -> Expr {
-  joins = expr is :sum(parts) and parts.any(part => part is :string(_) | :group(_, _))
+  joins = expr is :sum(_) and expr.is_sequence(_ => false)
   if expr.is_arithmetic() and not joins and wrapper(expr) is none {
     shorten(sealed(expr))
   } else {

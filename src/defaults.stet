@@ -41,13 +41,13 @@ fn parameter(default: Statement) -> Text {
 
 // Whether a value has an arrow, an opposite word or a style's four values anywhere in it.
 fn has_direction(value: Expr, vocabulary: Vocabulary) -> Bool {
-  if value is :string(text)
-      and (vocabulary.whole_strings.of(text) != text or has_four_values(text)) {
+  if value is :string(text, is_continued)
+      and (vocabulary.whole_strings.of(text) != text or has_four_values(text, is_continued)) {
     return true
   }
 
   texts: List<Text> = match value {
-    :string(text) | :variable(text) | :attribute(_, text) | :entry(_, text) => [text]
+    :string(text, _) | :variable(text) | :attribute(_, text) | :entry(_, text) => [text]
     :call(_, values) | :group(_, values) => values.filter_map(argument => argument.label)
     else => []
   }

@@ -122,7 +122,7 @@ fn Runs.goal(self, line: Line, original: Expr, is_flipped: Bool, edit values: Va
   var code = new_value(mirrored)
   role = target.map(path => @frame.role_of_target(path)) else :unknown
   is_number =
-    role is not (:unknown | :vertical) and values.wording(original) is not some(:string(_))
+    role is not (:unknown | :vertical) and values.wording(original) is not some(:string(_, _))
   if is_flipped and is_number and target is some(path) {
     unmirrored = values.record(@original, path, original)
     code = turned(@frame, path, unmirrored) else unmirrored

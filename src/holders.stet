@@ -105,7 +105,7 @@ fn held_by(frame: Frame, values: [Expr]) -> Held? {
 }
 
 fn is_text(value: Expr) -> Bool {
-  value is :string(_) or (value.is_arithmetic() and value.parts().any(is_text))
+  value is :string(_, _) or (value.is_arithmetic() and value.parts().any(is_text))
 }
 
 fn has_position(frame: Frame, value: Expr) -> Bool {

@@ -211,7 +211,7 @@ fn as_number(value: Expr) -> Expr {
 
 fn may_be_number(value: Expr) -> Bool {
   value is not (:variable("True" | "False" | "None")
-    | :string(_)
+    | :string(_, _)
     | :compare(_, _, _)
     | :group(_, _))
 }
@@ -335,7 +335,8 @@ fn alike(frame: Frame, operand: Expr) -> Expr {
   }
 
   swapped: Expr = match operand {
-    :string(text) => :string(frame.naming.swap_string(text))
+    :string(text, is_continued) =>
+      :string(frame.naming.swap_string(text, is_continued), is_continued)
     :variable(name) => :variable(frame.naming.swap_name(name))
     :attribute(owner, name) => :attribute(unnamed(frame, owner), frame.naming.swap_name(name))
     :entry(owner, name) => :entry(unnamed(frame, owner), frame.naming.swap_name(name))

@@ -58,13 +58,13 @@ pub fn Naming.is_side(self, name: Str) -> Bool {
 }
 
 // In a sentence only the arrows turn, since "Back" still means back.
-pub fn Naming.swap_string(self, text: Str) -> Text {
+pub fn Naming.swap_string(self, text: Str, is_continued: Bool = false) -> Text {
   whole = @vocabulary.whole_strings
   swapped = if whole.of(text) != text {
     whole.of(text)
   } else {
     // Values that move have no say in what's prose, or a second swap might not undo the first.
-    stretches = with_values_exchanged(text)
+    stretches = with_values_exchanged(text, is_continued)
     has_prose = stretches.any(stretch => not stretch.is_value and is_prose(stretch.text))
     parts = stretches.map(stretch => if stretch.is_value {
       @vocabulary.opposites.swap(stretch.text)
@@ -182,7 +182,7 @@ pub fn Naming.is_fixed(self, expr: Expr) -> Bool {
 }
 
 fn Naming.is_fixed_item(self, expr: Expr) -> Bool {
-  if expr is :string(text) { return @is_fixed_string(text) }
+  if expr is :string(text, _) { return @is_fixed_string(text) }
   @is_fixed_part(expr) or (expr.last_name() is some(name) and @fixed.has(name))
 }
 

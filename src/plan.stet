@@ -14,10 +14,10 @@ pub const no_distances: List<Expr> = [
   :number("0"),
   :variable("None"),
   :variable("False"),
-  :string(""),
-  :string("0"),
-  :string("0px"),
-  :string("none"),
+  :string("", false),
+  :string("0", false),
+  :string("0px", false),
+  :string("none", false),
 ]
 
 // What's done with the value that an override's line sets.

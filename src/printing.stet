@@ -3,7 +3,7 @@ import ./syntax { Action, Argument, Brackets, Expr, Precedence }
 
 pub fn precedence(expr: Expr) -> Precedence {
   match expr {
-    :number(_) | :string(_) | :variable(_) | :attribute(_, _) | :entry(_, _) => :atom
+    :number(_) | :string(_, _) | :variable(_) | :attribute(_, _) | :entry(_, _) => :atom
     :call(_, _) | :group(_, _) => :atom
     :sum(_) => :sum
     :negative(_) => :unary
@@ -16,7 +16,7 @@ pub fn precedence(expr: Expr) -> Precedence {
 pub fn print(expr: Expr) -> Text {
   match expr {
     :number(text) | :variable(text) => text
-    :string(text) => quoted(text)
+    :string(text, _) => quoted(text)
     :attribute(owner, name) => "{operand(owner, :atom)}.{name}"
     :entry(owner, key) => "{operand(owner, :atom)}[{quoted(key)}]"
     :call(callee, arguments) =>

@@ -12,7 +12,7 @@ pub spec fn is_plain_value(value: Expr) -> Bool {
       is_plain_value(left) and is_plain_value(right)
     :sum(terms) => every term in terms { is_plain_value(term) }
     :form(form) => every hole in form.holes { is_plain_value(hole.value) }
-    :string(_) | :group(_, _) => false
+    :string(_, _) | :group(_, _) => false
   }
 }
 
@@ -20,7 +20,7 @@ fn within_vertical(frame: Frame, value: Expr) -> Expr {
   claim if is_plain_value(value) { result == value }
 
   // No position is a string, whatever its name, as in `y_axis_side = "left"`.
-  if value is :string(text) { return :string(frame.naming.swap_string(text)) }
+  if value is :string(_, _) { return alike(frame, value) }
   if has_sideways(frame, value) { turn_sideways(frame, value) } else { value }
 }
 
@@ -29,7 +29,7 @@ fn has_sideways(frame: Frame, value: Expr) -> Bool {
 
   match value {
     :variable(_) | :attribute(_, _) | :entry(_, _) | :call(_, []) => false
-    :string(_) | :call(_, _) | :group(_, _) if is_sideways(frame, value) => true
+    :string(_, _) | :call(_, _) | :group(_, _) if is_sideways(frame, value) => true
     else => value.parts().any(part => has_sideways(frame, part))
   }
 }
@@ -47,8 +47,9 @@ fn turn_sideways(frame: Frame, value: Expr) -> Expr {
 // horizontal value by name.
 pub fn is_sideways(frame: Frame, value: Expr) -> Bool {
   match value {
-    :string(text) | :call(:attribute(:string(text), "format"), _) if has_four_values(text) => true
-    :string(text) => pieces(text)
+    :string(text, is_continued) | :call(:attribute(:string(text, is_continued), "format"), _)
+      if has_four_values(text, is_continued) => true
+    :string(text, _) => pieces(text)
       .any(piece => not is_word(piece) and frame.naming.vocabulary.opposites.of(piece) != piece)
     :call(callee, values) => {
       name = callee.last_name() else ""
@@ -79,7 +80,7 @@ fn is_horizontal(frame: Frame, context: Str, name: Str, value: Expr) -> Bool {
   if role == :vertical { return false }
   if role is :offset | :point | :box or frame.naming.swap_name(name) != name { return true }
   match value {
-    :string(text) => frame.naming.swap_string(text) != text
+    :string(text, is_continued) => frame.naming.swap_string(text, is_continued) != text
     :variable(constant) | :attribute(_, constant) =>
       is_capitalized(constant) and frame.naming.swap_name(constant) != constant
     :group(_, items) => has_horizontal(frame, name, items)

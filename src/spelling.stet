@@ -49,12 +49,13 @@ fn Speller.takes_line(edit self) -> Bool {
   @lines_left >= 0
 }
 
-// Gets back to a value that a path had, by undoing the steps, flips and scaling since.
+// Gets back to a value that a path had, by undoing the steps, flips and scaling since. What's
+// joined to a string can't be taken off again.
 fn Speller.undone(edit self, path: Expr, value: Expr) -> Expr? {
   var code = copy path, held: Expr = try @state.things.get(key(path))
   while not @values.are_equal(held, value) {
     stored = copy try @values.meaning(held)
-    if not @takes_line() { return none }
+    if stored.is_sequence or not @takes_line() { return none }
     rest = replaced(stored.value, stored.previous, :number("0"))
     scale = difference(replaced(stored.value, stored.previous, :number("1")), rest)
     if @values.are_equal(difference(held, rest), stored.previous) {

@@ -27,14 +27,20 @@ data Declaration { property: Text, shape: Shape, values: List<Token> } where val
 pub data Stretch { text: Text, is_value: Bool }
 
 // Cuts up a string, and puts each of four values in the place of the one across from it.
-pub fn with_values_exchanged(text: Str) -> List<Stretch> {
+// `is_continued` says that a `+` joins more to it.
+pub fn with_values_exchanged(text: Str, is_continued: Bool = false) -> List<Stretch> {
   var stretches = List<Stretch>(), done = 0
-  for declaration in declarations(text) {
+  for declaration in declarations(text, is_continued) {
     mirrored = declaration.mirrored()
     for place, value in declaration.values {
       stretches.push(Stretch { text: text[done..value.start], is_value: false })
       stretches.push(Stretch { text: mirrored[place].text, is_value: true })
       done = value.end()
+
+      // Without a space after it, a number would have a placeholder, and wouldn't be turned back.
+      if is_continued and done == text.size and is_bare_number(mirrored[place].text) {
+        stretches.push(Stretch { text: " ", is_value: false })
+      }
     }
   }
 
@@ -42,11 +48,13 @@ pub fn with_values_exchanged(text: Str) -> List<Stretch> {
   stretches
 }
 
-pub fn has_four_values(text: Str) -> Bool { not declarations(text).is_empty() }
+pub fn has_four_values(text: Str, is_continued: Bool) -> Bool {
+  not declarations(text, is_continued).is_empty()
+}
 
 // Writes out just the declarations of four values, in the order of their properties.
-pub fn only_four_values(text: Str) -> Text {
-  declarations(text)
+pub fn only_four_values(text: Str, is_continued: Bool) -> Text {
+  declarations(text, is_continued)
     .sorted_by(found => found.property[..])
     .map(found => "{found.property}: {found.values.map(value => value.text).join(" ")};")
     .join("")
@@ -67,13 +75,16 @@ fn Declaration.mirrored(self) -> List<Token> {
   places.map(place => copy @values[place])
 }
 
-fn declarations(text: Str) -> List<Declaration> {
+fn declarations(text: Str, is_continued: Bool) -> List<Declaration> {
   if not text.has(':') { return [] }
   tokens = tokens_of(text)
   var found = List<Declaration>()
   for at, property in tokens {
     if at + 6 > tokens.size or tokens[at + 1].text != ":" { continue }
     values = tokens[at + 2..at + 6]
+
+    // What's joined to a bare number is its unit, and so is like a placeholder.
+    if is_continued and values[3].end() == text.size and is_bare_number(values[3].text) { continue }
     if is_property(property, tokens.get(at - 1))
         and values.all(value => is_plain_value(value.text))
         and ends_declaration(tokens[at + 6..])
@@ -141,6 +152,8 @@ fn is_plain_value(text: Str) -> Bool {
     and text.count("(") == text.count(")")
     and not has_placeholder(text)
 }
+
+fn is_bare_number(text: Str) -> Bool { text.trim_start_chars(number_chars).is_empty() }
 
 // Finds one such as %d or $gap. One in braces is several tokens, so it's never taken for a value.
 fn has_placeholder(text: Str) -> Bool {

@@ -1,3 +1,5 @@
+import ./helpers { advice_on, overridden, paired }
+
 fn exchanged(text: Str) -> Text { with_values_exchanged(text).map(part => part.text).join("") }
 
 test "the second and the fourth value are exchanged, and the rest stays as it's written" {
@@ -111,4 +113,22 @@ test "four values that aren't sides are left alone, and so is a sentence" {
     "Profit margin: 10% 12% 9% 14%",
   )
   expect exchanged(text) == text
+}
+
+test "four values before a + are exchanged, and turn back, even if a bare number comes last" {
+  (ltr, rtl) = (`a.css = "margin: 0 0 0 4px" + rest`, `a.css = "margin: 0 4px 0 0 " + rest`)
+  expect advice_on(paired(ltr, ltr)) == [rtl]
+  expect advice_on(paired(rtl, ltr)) == []
+  written = each([Text(rtl), rtl.replace(` " +`, `" +`)])
+  expect advice_on(each([paired(ltr, written), overridden(ltr, written)])) == []
+}
+
+test "a bare number before a + is like a placeholder, wherever the string is" {
+  line = each("a.css = $", "top = Bar($)", "f(css=base + $)")
+  (same, broken) = (
+    line.replace("$", `"padding: 0 12px 0 4" + unit`),
+    line.replace("$", `"padding: 0 4 0 12px" + unit`),
+  )
+  expect advice_on(paired(same, same)) == []
+  expect advice_on(paired(same, broken)) == [same]
 }

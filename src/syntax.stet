@@ -36,8 +36,8 @@ pub fn Relation.reversed(self) -> Relation {
 pub type Brackets = tuple | list | dict
 
 pub type Expr =
-  | number(Text)  // Decimal digits, with or without a point.
-  | string(Text)
+  | number(Text)                            // Decimal digits, with or without a point.
+  | string(text: Text, is_continued: Bool)  // Whether a `+` comes right after it.
   | variable(Text)
   | attribute(owner: Expr, name: Text)
   | entry(owner: Expr, key: Text)  // As in style["left"].
@@ -86,6 +86,22 @@ pub fn each_term(sum: Expr, sign: Int, visit: fn(Expr, Int)) {
 
 pub fn Expr.is_arithmetic(self) -> Bool {
   self is :sum(_) | :negative(_) | :product(_, _) | :quotient(_, _)
+}
+
+// Whether this is surely a string or a list, which `+` joins. `holds_one` says so of a name.
+pub fn Expr.is_sequence(self, holds_one: readonly fn(Expr) -> Bool) -> Bool {
+  match self {
+    :string(_, _) | :group(_, _) | :call(:variable("str"), _) => true
+    :call(:attribute(text, method), _) => method is not ("count" | "find" | "rfind" | "index"
+        | "rindex" | "get" | "pop")
+      and text.is_sequence(holds_one)
+    :sum(_) | :product(_, _) => @parts().any(part => part.is_sequence(holds_one))
+    _ if @conditional() is some((first, _, second)) =>
+      first.is_sequence(holds_one) or second.is_sequence(holds_one)
+    :form(Form { holes: [first, second, ..], .. }) =>
+      first.before == "[" or (second.before == " % " and first.value.is_sequence(holds_one))
+    else => holds_one(self)
+  }
 }
 
 // The name at the end of a path such as icon.x, icon["x"] or icon.x().
@@ -206,7 +222,7 @@ pub fn Expr.unrounded(self) -> Expr? {
 // Lists the expressions that are directly inside this one.
 pub fn Expr.parts(self) -> List<Expr> {
   match self {
-    :number(_) | :string(_) | :variable(_) => []
+    :number(_) | :string(_, _) | :variable(_) => []
     :attribute(inner, _) | :entry(inner, _) | :negative(inner) => [inner]
     :call(callee, arguments) => [callee] + arguments.map(argument => argument.value)
     :group(_, items) => items.map(item => item.value)
@@ -232,7 +248,7 @@ pub fn Expr.contains(self, part: Expr) -> Bool {
 // Replaces each expression that's directly inside this one.
 pub fn Expr.map_parts(self, change: fn(Expr) -> Expr) -> Expr {
   match self {
-    :number(_) | :string(_) | :variable(_) => self
+    :number(_) | :string(_, _) | :variable(_) => self
     :attribute(owner, name) => :attribute(change(owner), name)
     :entry(owner, key) => :entry(change(owner), key)
     :call(callee, arguments) => :call(change(callee), map_values(arguments, change))

@@ -188,10 +188,11 @@ def body(node, place):
     return statements
 
 
-def expression(node):
+def expression(node, is_continued=False):
+    """`is_continued` says that a `+` comes right after the node's value."""
     match node:
         case ast.Constant(value=str(text)):
-            return Expr.string(valid_text(text))
+            return Expr.string(valid_text(text), is_continued)
         case ast.Constant(value=value) if type(value) is int:
             return Expr.number(format(Decimal(value), "f"))
         case ast.Constant(value=float(value)) if math.isfinite(value):
@@ -201,11 +202,11 @@ def expression(node):
         case ast.Name(id=name):
             return Expr.variable(name)
         case ast.Attribute(value=owner, attr=name):
-            return Expr.attribute(expression(owner), name)
+            return Expr.attribute(expression(owner, is_continued), name)
         case ast.Subscript(value=owner, slice=ast.Constant(value=str(key))):
             return Expr.entry(expression(owner), valid_text(key))
         case ast.Call(func=callee, args=values, keywords=keywords):
-            return Expr.call(expression(callee), unlabeled(values) + [keyword(each) for each in keywords])
+            return Expr.call(expression(callee, is_continued), unlabeled(values) + [keyword(each) for each in keywords])
         case ast.Tuple(elts=items):
             return Expr.group(Brackets.tuple, unlabeled(items))
         case ast.List(elts=items):
@@ -214,9 +215,11 @@ def expression(node):
             entries = [Argument(valid_text(key.value), expression(value)) for key, value in zip(keys, values)]
             return Expr.group(Brackets.dict, entries)
         case ast.BinOp(op=ast.Add() | ast.Sub()):
+            operators, terms = zip(*chain(node, ast.Add | ast.Sub))
+            continued = [isinstance(operator, ast.Add) for operator in operators[1:]] + [is_continued]
             return Expr.sum([
-                Expr.negative(expression(term)) if isinstance(operator, ast.Sub) else expression(term)
-                for operator, term in chain(node, ast.Add | ast.Sub)
+                Expr.negative(expression(term)) if isinstance(operator, ast.Sub) else expression(term, goes_on)
+                for operator, term, goes_on in zip(operators, terms, continued)
             ])
         case ast.BinOp(left=left, op=ast.Mult(), right=right):
             return Expr.product(expression(left), expression(right))
@@ -239,8 +242,12 @@ def expression(node):
             return unordered(word, [expression(value) for value in values], precedences(node)[0])
         case ast.JoinedStr():
             values = []
-            template = Expr.string(valid_text(format_template(node, values)))
+            template = Expr.string(valid_text(format_template(node, values)), is_continued)
             return Expr.call(Expr.attribute(template, "format"), unlabeled(values))
+        case ast.IfExp(body=first, orelse=second) if is_continued:
+            return form(node, continued=[first, second])
+        case ast.BinOp(left=template, op=ast.Mod()) if is_continued:
+            return form(node, continued=[template])
     return form(node)
 
 
@@ -337,7 +344,7 @@ def needed_precedence(node, field):
     return own if own is Precedence.product and field == "left" else inside
 
 
-def form(node):
+def form(node, continued=()):
     """Has Python print node with holes in place of its expressions, so that any syntax can be read."""
     found = []
 
@@ -359,7 +366,7 @@ def form(node):
 
     def replaced(child, precedence):
         if isinstance(child, ast.expr) and not is_slice(child):
-            return ast.Name(hole(expression(child), precedence))
+            return ast.Name(hole(expression(child, child in continued), precedence))
         return with_holes(child) if isinstance(child, ast.AST) else child
 
     *pieces, end = ast.unparse(with_holes(node)).strip().replace("\n", " ").split(HOLE)

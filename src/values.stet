@@ -21,7 +21,7 @@ pub data State {
 }
 
 // A value that a line stored at `path`, and the one that it took the place of.
-pub data Stored { path: Expr, value: Expr, previous: Expr, wording: Expr? }
+pub data Stored { path: Expr, value: Expr, previous: Expr, wording: Expr?, is_sequence: Bool }
 
 // What the symbols stand for. All the runs of a layout share one, so their values can be compared.
 pub type Values {
@@ -55,7 +55,15 @@ pub fn Values.new(frame: Frame, lines: [Line]) -> Values {
 
 // Returns a new symbol for a value.
 pub fn Values.record(edit self, state: State, path: Expr, value: Expr) -> Expr {
-  @stored.push(Stored { path, value, previous: @of(state, path), wording: @short_wording(value) })
+  is_sequence = value.is_sequence(name => @meaning(name)?.is_sequence == true)
+  @stored.push(Stored {
+    path,
+    value,
+    previous: @of(state, path),
+    wording: @short_wording(value),
+    is_sequence,
+  })
+
   @fingerprints.push(@fingerprint(value))
   symbol(@stored.size - 1)
 }
@@ -154,7 +162,7 @@ pub fn Values.wording(self, value: Expr) -> Expr? {
 
 fn Values.has_strings(self, value: Expr) -> Bool {
   if @meaning(value) is some(stored) { return stored.wording is not none }
-  value is :string(_) or value.parts().any(part => @has_strings(part))
+  value is :string(_, _) or value.parts().any(part => @has_strings(part))
 }
 
 // Without a limit, it could double at each line.

@@ -3,7 +3,7 @@ import unicode
 import ./algebra { action_key }
 import ./frame { Frame }
 import ./mirror { gathered, is_sideways }
-import ./styles { only_four_values }
+import ./styles { has_four_values, only_four_values }
 import ./syntax { Action, Expr }
 import ./words { is_word, pieces }
 import ./wrappers { wrapper }
@@ -56,7 +56,7 @@ fn swap_within(frame: Frame, expr: Expr, is_inside: Bool) -> Expr {
 fn is_translation(frame: Frame, expected: Action, actual: Action) -> Bool {
   var untranslated = Set<Text>()
   for part in actual.parts() {
-    part.walk(expr => if expr is :string(text) and not is_hebrew(text) {
+    part.walk(expr => if expr is :string(text, _) and not is_hebrew(text) {
       _ = untranslated.add(text)
     })
   }
@@ -77,9 +77,19 @@ fn is_hebrew(text: Str) -> Bool {
 // Leaves just the arrows and the four values of each string that isn't one of `kept`. The letter
 // that's put before them keeps the result apart from those.
 fn without_wording(frame: Frame, expr: Expr, kept: Set<Text>) -> Expr {
-  :string(text) = expr else return expr.map_parts(part => without_wording(frame, part, kept))
+  :string(text, is_continued) =
+    expr else return expr.map_parts(part => without_wording(frame, part, kept))
   if kept.has(text) { return expr }
+
+  // Mirroring may put a space between four values and a `+`, which needn't be written.
+  if is_continued
+      and text.strip_suffix(" ") is some(short)
+      and kept.has(short)
+      and has_four_values(text, true) {
+    return :string(short, true)
+  }
+
   opposites = frame.naming.vocabulary.opposites
   arrows = pieces(text).filter(piece => not is_word(piece) and opposites.of(piece) != piece)
-  :string("א" + arrows.sorted().join("") + only_four_values(text))
+  :string("א" + arrows.sorted().join("") + only_four_values(text, is_continued), is_continued)
 }
