@@ -324,6 +324,7 @@ test "the mirror image of these has the original for its own mirror image" {
       "dx = -(a < b)",
       "dx = -(1 if c else a < b)",
       "icon.set_x(icon.x() + icon.width)",
+      "icon.x = icon.x() - 1",
       "icon.move(icon.get_x() + 1, 0)\na.x = icon.get_x()",
     )
   )

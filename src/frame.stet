@@ -383,7 +383,7 @@ fn Frame.width_by_name(self, path: Expr) -> Expr? {
     if name is "x" | "get_x" | "getX" { names.extend(width_names) }
     bare = if path is :call(method, _) { method } else { path }
     return @first_used(names.map(each => bare.with_last_name(each)))
-      else path.with_last_name(names[1])
+      else @as_called(path).with_last_name(names[1])
   }
 
   ["width", "w"]
