@@ -139,3 +139,8 @@ test "only the width of the item that x is about to step over may be taken off" 
   )
   expect advice(in_loops(ltr, rtl)) == [expected]
 }
+
+test "an item that's rightly drawn before a step that wasn't mirrored is left alone" {
+  loops = in_loops("f(tab, (x, y))\nx += tab.width", "f(tab, (x - tab.width, y))\nx += tab.width")
+  expect advice(loops) == ["x -= tab.width"]
+}

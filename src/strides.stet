@@ -7,7 +7,8 @@ import ./placements { placed_items }
 import ./source { Loop }
 import ./syntax { Action, Expr, Statement, difference, each_term }
 
-// A step back by a width. `first_line` is that of the loop around it, or else 0.
+// A step by a width. Its sign doesn't matter, so that a wrong one is reported by itself.
+// `first_line` is that of the loop around it, or else 0.
 data Stride { cursor: Expr, width: Expr, place: Int, first_line: Int }
 
 // A branch's strides in order, and each statement's place, since a line may have several.
@@ -21,7 +22,7 @@ pub fn Strides.of(block: [Statement], loops: [Loop]) -> Strides {
     first_line = loops.last_where(
       each => each.first_line <= statement.line <= each.last_line
     )?.first_line else 0
-    each_term(amount, 1, (width, sign) => if sign < 0 and is_width(width) {
+    each_term(amount, 1, (width, _) => if is_width(width) {
       strides.all.push(Stride { cursor: copy cursor, width, place, first_line })
     })
   }
