@@ -25,8 +25,11 @@ fn stepped_onward(frame: Frame, position: Expr, value: Expr) -> Expr? {
   unmoved = key(value)
   for is_mirrored in [true, false] {
     moved = nudged_where(value, operand => {
-      if frame.role_of_value(operand) is :point | :box { return is_mirrored }
-      not is_mirrored and frame.role_of_target(operand) is :point | :box
+      if is_mirrored {
+        frame.role_of_value(operand) is :point | :box
+      } else {
+        is_unmirrored_position(frame, operand)
+      }
     })
 
     if key(moved) != unmoved { return none }

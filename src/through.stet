@@ -68,7 +68,7 @@ fn stand_alone(frame: Frame, calls: [Expr], value: Expr) -> Bool {
   marked = ways(value, operand => match frame.role_of_value(operand) {
     _ if calls.has(operand) => shift
     :point | :box => mirrored
-    else => if frame.role_of_target(operand) is :point | :box { still } else { none }
+    else => if is_unmirrored_position(frame, operand) { still } else { none }
   })
 
   // `width - f(x)` counts too. Otherwise it would become `f(x)`, which doesn't turn back.
@@ -90,19 +90,29 @@ fn may_return_point(frame: Frame, operand: Expr) -> Bool {
   operand is :call(callee, values)
     and not is_arithmetic_function(callee)
     and callee != :variable("len")
-    and not given_positions(frame, callee.last_name() else "", values).is_empty()
+    and not given_positions(
+      frame,
+      callee.last_name() else "",
+      values,
+      value => is_placed(frame, value),
+    ).is_empty()
 }
 
-// Lists the positions among the values of a function or a group that's called `context`.
-fn given_positions(frame: Frame, context: Str, values: [Argument]) -> List<Expr> {
+// Lists the positions among the values of a function or a group that's called `context`. Where no
+// name says, `counts` decides.
+fn given_positions(
+  frame: Frame,
+  context: Str,
+  values: [Argument],
+  counts: readonly fn(Expr) -> Bool,
+) -> List<Expr> {
   var found = List<Expr>()
   for at, name in value_names(frame, context, values) {
     value = values[at].value
     match (frame.role_of_name(context, name), value) {
       _ if frame.naming.is_fixed_name(name) => {}
-      (:unknown, :group(_, items)) => found.append(given_positions(frame, name, items))
-      (:unknown, _) if is_placed(frame, value) and not depends_on_vertical(frame, value) =>
-        found.push(value)
+      (:unknown, :group(_, items)) => found.append(given_positions(frame, name, items, counts))
+      (:unknown, _) if counts(value) and not depends_on_vertical(frame, value) => found.push(value)
       (:point | :box, _) if may_be_number(value) => found.push(value)
       else => {}
     }
@@ -115,11 +125,22 @@ fn is_placed(frame: Frame, value: Expr) -> Bool {
   moves(frame, value) or has_point_call(frame, value)
 }
 
+fn is_unmirrored_position(frame: Frame, operand: Expr) -> Bool {
+  frame.role_of_target(operand) is :point | :box and frame.role_of_value(operand) == :distance
+}
+
 // The image of a wrapper or a call that's a point.
 fn point_image(frame: Frame, operand: Expr) -> Expr {
   match (wrapper(operand), operand) {
     (none, :call(callee, values)) => {
-      points = given_positions(frame, callee.last_name() else "", values)
+      // It needs the mirror image of a position that stays where it is, too, such as a fixed
+      // item's.
+      points = given_positions(frame, callee.last_name() else "", values, value => {
+        is_placed(frame, value)
+          or movements(value, each => is_unmirrored_position(frame, each))
+            .any(amount => amount != "0")
+      })
+
       reflect(frame, mirror_call(frame, callee, values, points), none)
     }
     (some(:either), :form(form)) => {

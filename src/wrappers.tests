@@ -60,3 +60,10 @@ test "what's vertical or fixed doesn't flip inside a wrapper" {
   both = "{code}\nf(ceil(y), max([x, y]), floor(logo.x))"
   expect advice_on(paired(both, both) + "logo = Logo()  # mirror: fixed") == []
 }
+
+test "an item between a fixed one and another goes to the mirror image of its place" {
+  shape = each("lerp($, t)", "sum([$]) / 2")
+  ltr = "a.left = " + shape.replace("$", "logo.right, b.right")
+  expect advice_on(paired(ltr, ltr) + "logo = Logo()  # mirror: fixed")
+    == ["a.right = " + shape.replace("$", "width - logo.right, b.left")]
+}
