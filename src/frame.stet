@@ -42,6 +42,7 @@ pub data Reading {
 // What a function's pairs have in common. Paths are folded, so opposites count as one.
 pub data Surroundings {
   paths: Set<Text>,
+  endings: Set<Text> = Set(),  // Their last names, each with its () if it's called.
   assigned: Set<Text>,
   filled: Set<Text>,  // The lists that have an element set.
   loops: List<Loop>,
@@ -59,6 +60,7 @@ pub data Frame {
   surroundings: Frozen<Surroundings>,
   container: Expr,
   mentioned: Set<Text>,                  // The pair's own paths, folded.
+  endings: Set<Text> = Set(),            // Their last names, as in Surroundings.
   measured: Set<Text>,                   // The owners of those that may be a width or an x.
   widths: List<Expr>,                    // Those that x_width could be.
   items: Set<Text> = Set(),              // As in Surroundings, with the pair's own.
@@ -76,6 +78,7 @@ pub fn Surroundings.of(scope: Scope, naming: Naming) -> Surroundings {
   paths = Set.of(scope.paths.map(path => naming.vocabulary.opposites.fold(path)))
   Surroundings {
     items: items_among(paths, naming.vocabulary),
+    endings: Set.of(paths.map(path => Text(path.cut_last('.').1 else path))),
     paths,
     assigned: Set.of(targets.map(target => folded(naming, target))),
     filled: Set.of(actions.filter_map(filled_list).map(list => folded(naming, list))),
@@ -103,6 +106,11 @@ fn filled_list(action: Action) -> Expr? {
 
 pub fn folded(naming: Naming, path: Expr) -> Text { naming.vocabulary.opposites.fold(key(path)) }
 
+fn ending(naming: Naming, path: Expr) -> Text {
+  naming.vocabulary.opposites.fold(path.last_name() else "")
+    + (if path is :call(_, _) { "()" } else { "" })
+}
+
 pub fn Frame.of(pair: Pair, take naming: Naming, surroundings: Frozen<Surroundings>) -> Frame {
   var paths = List<Expr>(), numbers = Set<Expr>(), callees = Set<Expr>()
   actions = all_actions(pair.rtl.statements + pair.ltr.statements)
@@ -117,6 +125,7 @@ pub fn Frame.of(pair: Pair, take naming: Naming, surroundings: Frozen<Surroundin
   }
 
   mentioned = Set.of(paths.map(path => folded(naming, path)))
+  endings = Set.of(paths.map(path => ending(naming, path)))
 
   // A w that the pair does arithmetic on is a width, even if it's an item on another line.
   items = items_among(mentioned, naming.vocabulary)
@@ -132,6 +141,7 @@ pub fn Frame.of(pair: Pair, take naming: Naming, surroundings: Frozen<Surroundin
     surroundings,
     container,
     mentioned,
+    endings,
     measured,
     widths: [],
     items,
@@ -380,7 +390,10 @@ fn Frame.width_by_name(self, path: Expr) -> Expr? {
   if @is_coordinate(path) {
     if @kinds(@context_of(path)).last() == some(some(:filler)) { return none }  // As in pos.x.
     var names: List<Text> = [try width_name(name, "w"), try width_name(name, "width")]
-    if name is "x" | "get_x" | "getX" { names.extend(width_names) }
+    if name is "x" | "get_x" | "getX" {
+      for other in width_names { names.push_unique(other) }
+    }
+
     bare = if path is :call(method, _) { method } else { path }
     return @first_used(names.map(each => bare.with_last_name(each)))
       else @as_called(path).with_last_name(names[1])
@@ -399,7 +412,7 @@ fn Frame.width_by_name(self, path: Expr) -> Expr? {
 // Finds the width that the pair uses, or else its function. If that's ever called, it's the call.
 pub fn Frame.first_used(self, widths: [Expr]) -> Expr? {
   used = widths.filter(width => @is_used(width) and not @is_item(width))
-  @as_called(try used.min_by(width => not @is_mentioned(width)))
+  @as_called(try used.min_by(width => used.size > 1 and not @is_mentioned(width)))
 }
 
 fn Frame.as_called(self, path: Expr) -> Expr {
@@ -422,6 +435,9 @@ pub fn Frame.width_of(self, item: Expr) -> Expr? {
 fn Frame.is_mentioned(self, path: Expr) -> Bool { @mentioned.has(folded(@naming, path)) }
 
 fn Frame.is_used(self, path: Expr) -> Bool {
+  // Most spellings of a width are never used, and this rules them out quickly.
+  last = ending(@naming, path)
+  if not @endings.has(last) and not @surroundings.endings.has(last) { return false }
   text = folded(@naming, path)
   @mentioned.has(text) or @surroundings.paths.has(text)
 }

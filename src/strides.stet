@@ -33,6 +33,7 @@ pub fn Strides.of(block: [Statement], loops: [Loop]) -> Strides {
 // If a statement has the left edge of an item that's yet to be stepped over, returns what it should
 // be with that in place of each bare cursor. Without that, it would be `mirrored`.
 pub fn before_stride(frame: Frame, mirrored: Action, rtl: Statement) -> Action? {
+  if frame.strides.all.is_empty() { return none }
   var widths = List<Expr>()
   for part in rtl.action.parts() {
     part.walk(expr => if is_width(expr) { widths.push(expr) })
