@@ -1,8 +1,7 @@
 # Notes
 
 ## Open questions
-- **Are four values that aren't sides exchanged too?** The ticket says any declaration of four, but then `box-shadow: 0 2px 4px black` would be told to be `0 black 4px 2px`, against rules 3 and 6. So those are compared as they're written, apart from their words. A shadow's horizontal offset isn't negated.
-- **How is `border-radius` mirrored?** Its four values are corners, so exchanging the second and the fourth would break rule 6. Each trades with the corner beside it, and `1px 2px 3px 4px` becomes `2px 1px 4px 3px`.
+- **What's the mirror image of `"margin: 0 0 0 4px" + rest`?** Exchanged, it would end with a bare number just before the `+`. That counts as a placeholder and wouldn't turn back, against rule 1, and leaving it alone would break rule 15. So the advice has a space there, as in `"margin: 0 4px 0 0 " + rest`. It passes without the space too.
 
 ## Rules that must always hold
 1. Mirroring twice gives back an equivalent of the original.
@@ -20,8 +19,10 @@
 13. Apart from helpers, marks and notes, an override passes just if it leaves each default at its mirror image, whether by a new value, a flip or a swap.
 14. Writing all of the report's expected lines into an override mends the layout.
 15. A `padding` or a `margin` with four plain values passes just if its left and right have traded places.
+16. Calling an item `w`, or writing its width as a call, never changes a verdict.
+17. Commented-out code never changes a verdict.
 
-Rules 6 and 14 have one exception. Where the defaults have overwritten a value that the mirror image needs, as `x = draw_ltr(word, x)` does, no line in the override can get it back. That's still reported, and the expected line ends with a comment that says which line's values it needs.
+Rules 6 and 14 have one exception. Where the defaults have overwritten a value that the mirror image needs, as `x = draw_ltr(word, x)` and `css += "margin-left: 4px"` do, no line in the override can get it back. That's still reported, and the expected line ends with a comment that says which line's values it needs.
 
 ## Other rules
 Finding branches:
@@ -38,20 +39,24 @@ Finding branches:
 
 Mirroring:
 - The left-to-right branch is taken to be right.
-- The container is the first of the table's widths that the pair uses, or else that its function uses, or else `width`.
-- A name with `y` in it, such as `y_label`, is vertical unless it goes on to say otherwise, as `y_axis_x` and `y_axis_margin_left` do. One that ends with a vertical word always is, even `x_top`.
+- The container is the first of the table's widths that the pair uses, or else that its function uses, or else `width`. Where a loop steps `self.x`, the last resort is `self.width`.
+- A width may be spelled `.width`, `.w`, `.get_width` or `.getWidth`, and is a call if the function ever calls it. So `parent.get_width()` is a container, as `parent.width` is. One that the function never uses is spelled like the item's x, or in `icon.move(…)`, like its neighbor's width.
+- An item such as `focus_border` counts as one throughout its function, so its `left` and `right` are coordinates too. A `w` that a pair does arithmetic on is also a width.
+- A name with `y` in it, such as `y_label`, is vertical unless it goes on to say otherwise, as `y_axis_x` and `y_axis_margin_left` do. One that ends with a vertical word always is, even `x_top`, unless it's a corner that's read.
+- A corner is a constant that ends with a side and a vertical word, as `Anchor.LEFT_TOP` does, but not `LEFT_Y`. A constant's name, or its owner's, begins with a capital. A sum is one of flags if two of its constants differ only in such words, as `Qt.AlignLeft` and `Qt.AlignTop` do, and nothing in it is named as a measure.
 - In a vertical value, an arrow or a style's four values still turn, and so does a call that's given something horizontal by name, as in `y = draw(label, x=8)` or `top = Frame(side=LEFT)`. So does a value that's just a string, as in `y_axis_side = "left"`.
 - A y that's worked out from x is written the same in both branches. A bare `x` in it may be either edge of an item, as in `tab.y = curve(x)`.
 - `icon.left` is a coordinate, unless the table says otherwise.
 - `icon.x` is the left edge of something `icon.width` wide. `icon_x` is that only if the function uses `icon_width`, and is otherwise a point.
-- An `x` that's passed to a call moves by the `width` beside it, or by that of an item in the call whose width or x the pair uses.
+- An `x` that's passed to a call moves by the `width` beside it, or by that of an item in the call whose width or x the pair uses. In `icon.move(…)` and `icon.set_x(…)`, it never moves by `label.width`, or by a `label_width` that's added to `label_x` there. Any other width that doesn't say whose it is may be the icon's.
 - Where no name says what a value is, `x + 5` becomes `x - 5`, `b.left - a.right` becomes `a.left - b.right`, and a plain number stays. A `values:` line in the table names a function's arguments.
 - Other lines that names don't explain are guessed at, with no note. `f(width - icon.right)` is told to be `f(width - icon.left)`, `z = x * zoom` is read as a distance, and `icon.set_x(width - 8)` passes if the pair never mentions the icon's width.
 - A call counts as given a position if any of its values depends on that, as in `x = draw(word, x + 2)`. `x = width - f(x)` has just its call mirrored too. The arithmetic functions are `abs`, `ceil`, `float`, `floor`, `int`, `max`, `min`, `pow`, `round`, `sum`, `trunc` and those of `math`.
 - A step after such a call turns round, so `x = draw_ltr(word, x) + gap` becomes `x = draw_rtl(word, x) - gap`, and `x = width - f(x) + gap` likewise. Beside another position or another such call, as in `x = x + f(x)`, the call is a distance.
+- What's added to a position may be written inside its `floor`, `min`, `or` and the like, or outside. A left edge that goes through one of those, or through a call that returns a point, is mirrored as a point. So `lerp(a.x, b.x, t)` becomes `lerp(a.x + a.width, b.x + b.width, t)`. An `or` keeps its first value bare, since that may be `None`.
 - An element of `col_x` is also set by `col_x.append(8)`, `col_x = [8]`, `[8] * n` or a comprehension. A slice isn't an element, and nor is `col_x["name"]`. The elements of `scale_x`, `margin_x` and `offset_x` aren't points.
 - A name that no word explains, and that a function's branches both set and read, goes by what it's set to. `icon.right + gap` makes it a point, `width - icon.right` a distance, `dx * 3` an offset, and `icon.x` that item's left edge.
-- Two spellings of a value that no name explains may be mirrored differently, as `x == last` and `x - last == 0` are. Such a pair may be reported when its branches are exchanged, and `stet test --for` can come across one.
+- Two spellings of a value that no name explains may be mirrored differently, as `x == last` and `x - last == 0` are. So may a call such as `lerp`, where the width that's passed beside it is a choice between a position and a number. Such a pair may be reported when its branches are exchanged, and `stet test --for` can come across one.
 - `x == limit` is mirrored like `x < limit`, unless a branch sets `limit` to something unknown, which may be a copy of `x`.
 - An offset such as `dx` that none of the function's branches sets has the same value in both layouts.
 - Some names can be read two ways, and a pair passes if one reading fits all of it. These are whether an unset `start_x` or `col_x[i]` is already mirrored, whether `content_left` is a coordinate and `offset` horizontal, and which width a bare `x` moves by. For that, the pair's four least used widths are tried.
@@ -63,11 +68,11 @@ Mirroring:
 - A call that's given a fixed item is fixed as a whole. An item that's placed by a fixed one still goes to the mirror image of its place.
 
 Styles:
-- Four values are sides if their property ends with `padding`, `margin`, `inset`, `outset` or `slice`, or is the `width`, `style` or `color` of a `border` or an `outline`, in any case. So are four lengths under another name, as in `--gutter: 0 12px 0 4px`, if one is in `px`, `em`, `rem` or `pt`. A `radius` gives corners. A shadow's, a grid's and a dash pattern's are neither.
+- Four values are sides if their property ends with `padding`, `margin`, `inset`, `outset` or `slice`, or is the `width`, `style` or `color` of a `border` or an `outline`, in any case. So are four lengths under another name, as in `--gutter: 0 12px 0 4px`, if one is in `px`, `em`, `rem` or `pt`. A `radius` gives corners. A shadow's, a grid's and a dash pattern's are neither, so they're compared as they're written, apart from their words.
 - A property begins its string or its line, or follows a `;`, a brace, a quote or a placeholder. Its values end at a `;`, a `}`, a quote, the end of the string, or a line that begins another declaration. A `/* comment */` counts as white space.
 - Values that are parted by a comma or a slash aren't four values. Nor is a sentence with three plain words or more, as in "margin: must not be negative".
 - `$gap` is a placeholder too, and `10%` isn't. One in another declaration makes no difference.
-- Each string is read by itself, so a declaration that's joined by `+` goes by the values in its first part.
+- Each string is read by itself, so a declaration that's joined by `+` goes by the values in its first part, unless README.md's rule gives it a placeholder.
 - Opposite words inside the four values turn, even beside a capitalized one.
 
 Comparing:
@@ -96,7 +101,8 @@ Steps:
 - A fixed line that reads `x` is written the same in both branches, whatever steps come before it.
 - If `x` steps by `gap`, and `gap` has steps of its own in that block, only one of the two may have them split.
 - After a step back by a width, a bare `x` that's passed to a call may be either edge of the item, unless the call's name says which, or README.md's rule makes it a point. If the steps are spoiled, the advice treats it as a point.
-- For that rule, a width with no owner, such as `w`, is that of any item that the loop both sets and places. Where `x` is itself the item's left edge in both branches, the rule covers the whole pair, and `f(x + 5)` too.
+- Before a step by a width, such an `x` may be matched by `x` less that width, if the cursors are level. A call that mentions no item that's stepped over is taken to draw the next. The advice only has that form if the line does.
+- For README.md's rule, a width with no owner, such as `w`, is that of any item that the loop both sets and places. Where `x` is itself the item's left edge in both branches, the rule covers the whole pair, and `f(x + 5)` too.
 - Advice on spoiled steps holds once all of the report is done: each expected line written in, each extra step deleted, and the steps put in the English order.
 - A missing counterpart is shown for the place right after that of the statement before it. If the steps that follow there bring the branches level, it's shown for where they do.
 - If nothing but its order is wrong with a block, a statement that needs no mirroring, such as `f(x)` or a fixed one, is reported as coming in another order. A fixed statement that reads a vertical cursor spoils the steps that it stands between, and so does a `def` that reads any.

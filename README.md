@@ -37,9 +37,14 @@ Names say how each value is mirrored.
 | An element of a list of positions | `col_x[i] = 8` | `col_x[i] = width - 8` |
 | A call that returns the next position | `x = draw_ltr(word, x)` | `x = draw_rtl(word, x)` |
 | The same, and a step | `x = draw_ltr(word, x) + gap` | `x = draw_rtl(word, x) - gap` |
+| A rounded position | `icon.left = ceil(a.right + 4)` | `icon.right = floor(a.left - 4)` |
+| The furthest of several | `x = max(k.right for k in kids)` | `x = min(k.left for k in kids)` |
+| Flags and corners | `Qt.AlignLeft + Qt.AlignTop`, `LEFT_TOP` | `Qt.AlignRight + Qt.AlignTop`, `RIGHT_TOP` |
 | A step | `x += gap` | `x -= gap` |
 | An offset | `shadow.offset_x = 2` | `shadow.offset_x = -2` |
 | Anything vertical | `icon.y = top + 4` | `icon.y = top + 4` |
+
+A width may be a call, such as `icon.width()` or `icon.get_width()`. Where `icon.move(x, y)` allows for a width, it's the icon's, and never a neighbor's.
 
 A style's four values are its top, right, bottom and left, so the second and the fourth trade places. That goes for `padding`, `margin`, `border-width`, `border-color` and the rest, anywhere in a string. `calc(1em + 2px)` is one value, and `!important` stays last. Four values that are neither sides nor corners stay where they are, as in `font: bold 12px Noto Sans`.
 
@@ -59,6 +64,21 @@ A `break` or a `return` may come between the steps, unless `x` may be read after
 Where a loop places its item by assignment, as these do, a bare `x` in a call that doesn't mention the item is a point. So beside `tab.x = x`, `draw_separator(x)` has to become `draw_separator(x + tab.width)`.
 
 A position that's set by `*=`, `/=`, `//=` or `%=`, or by a loop over `range`, can't be judged, and gets a note. It still needs a counterpart, and the loop's body is still compared.
+
+## Where it has to guess
+**Items.** Before a dot, `w` is always an item. A name such as `focus_border`, `week_start` or `w2` is one if its function uses both its `.x` and its width. Otherwise its last word says what it is, as in `shadow_offset.x`. So a copy of `focus_border.x = 8` passes if the function never uses that width, and `shadow_offset` is taken for an item if it uses `shadow_offset.width`.
+
+**Positions inside other expressions.** A position stays one through `ceil`, `floor`, `float`, `or`, an average, the `min` or `max` of a list or a generator, and as `b.topright[0]`. Around it, `min` trades with `max`, and `ceil` with `floor`.
+- An average is `(a + b + c) // 3` with the count written as a number, `mean(…)`, or `sum(…)` divided by what's taken to be its count.
+- A list has to be spelled out, filled in the branches, or named like `col_x`. A `*` or a `key=` isn't followed, and nor are other arithmetic functions, such as `abs` and `trunc`. A position inside those is still mirrored twice.
+- In `saved or a.right`, a name that says nothing is taken to be mirrored already. A position that happens to be 0, and so is passed over, isn't allowed for.
+- Where a position is set by a call that isn't arithmetic and is given a position, such as `lerp(a.right, b.right, t)`, the call is taken to return a point. That's wrong for one that returns a distance. If it's added to another position, or to another such call, it's taken for a distance, and so it is if it's first stored under a name that says nothing. The `0` in `lerp(0, a.right, t)` isn't mirrored.
+
+**Drawing in a loop.** An `x` in a tuple that's passed to a call, as in `screen.blit(t.image, (x, y))`, is judged as if it were passed by itself. The right-to-left branch may draw at `x` after `x -= t.width`, or at `x - t.width` before the whole step. Nothing says which edge the call wants, so the wrong one may pass. An `x` in a list, or one with something added, is taken for a point.
+
+**`self.x`.** Where a loop steps `self.x`, and the function has no container's width but `self.width`, it's a point, as `self.pen_x` is. So a sprite that moves itself in such a loop is taken for a cursor. And a cursor is taken for the left edge of `self` if the function has another of the table's widths, even a local `width`, or if its loop is in another function.
+
+**Joined strings.** A declaration that ends with a bare number just before a `+`, as in `"padding: 0 12px 0 4" + unit`, counts as having a placeholder. So its copy passes, even if the number is `0` and no unit follows. A unit that's added on a later line isn't seen. Where an override forgets `self.css += "margin-left: 4px"`, and the earlier value is unknown, it's shown the mirrored line with a comment that says which values that needs. Names alone, as in `css += left_rule`, are taken for numbers unless the defaults set one to a string.
 
 ## Overrides
 A layout may be written once, and then changed by an `if` that has no `else`. The assignments, steps and calls just above that are its defaults, and it has to leave each at its mirror image. A new value, a flip or a swap will do.
@@ -90,7 +110,7 @@ Add the missing lines at the end of the override, in the report's order. If one 
 A local variable that another line reads is a helper, and needn't be replaced. A flip is judged even with no default, or inside a loop. Any other line that replaces nothing gets a note, and so does one like `text = get_display(text)`. An `if` that neither replaces nor flips anything isn't a pair, and just gets a note.
 
 ## Mistakes that can pass
-- A bare `x` at the wrong edge, in a call that mentions the item, in a vertical value, or where no loop places the item by assignment. Writing `x=x`, or a `values:` line in the table, settles which edge it is.
+- A bare `x` or `x - tab.width` at the wrong edge, in a tuple or not, in a call that mentions the item, in a vertical value, or where no loop places the item by assignment. Writing `x=x`, or a `values:` line in the table, settles which edge it is.
 - A fixed line that reads `x` between split steps.
 - A copy of a y that's worked out from x, such as `y = 4 if x > 100 else 0`.
 - A line that its names don't explain, such as `z = x * zoom`, or `icon.set_x(width - 8)` if the pair never mentions the icon's width.
@@ -115,12 +135,12 @@ In an override, so can these:
 ## Limits on a line
 A file is refused, with exit code 2, if a line of a pair:
 - has more than 32 conditional expressions nested or chained, or as many `min`s and `max`es nested, or
-- costs more than 10,000, and more than ten times its written size. Its cost is an estimate of how many names and numbers it has once it's mirrored and multiplied out, times the depth of its calls.
+- costs more than 10,000, and more than ten times its written size. Its cost is an estimate of how many names and numbers it has once it's mirrored and multiplied out, times the depth of its calls. An `or` or an average around a position counts as a call.
 
 So a margin may be a product of nine sums such as `(a + b)`, but not of ten. Code that's nested more than about 80 levels deep may be refused too.
 
 ## Marking code
-Put one of these at the end of a line, or on the line above it.
+Put one of these at the end of a line, or on the line above it. A comment on a line by itself is a mark only if it begins with one.
 - `# mirror: fixed` in a branch says that the statement is the same in both. On an assignment outside the branches, such as an override's default, it fixes that item in the whole file.
 - `# mirror: ignore` skips a statement that's meant to differ, or on the `if` line, the whole pair. On a default, or on what replaces it, it skips both.
 
@@ -147,7 +167,7 @@ Proved:
   - At any depth, each statement has one counterpart, or is marked `ignore`, or is listed as missing. Only unmarked steps, such as `x += gap`, may be set aside. That those add up is only tested.
   - Each two counterparts are judged, unless either is marked `ignore`. Whether the judgment is right, the statements' order and the choice of parameters' defaults to compare are only tested.
   - A right-to-left line that's found to be beyond judging gets a note or is reported, unless it or its counterpart is marked. Finding such lines is only tested.
-- **Split steps.** Where `x` is at mirror images in the two branches, and hasn't just stepped over an item, a line is judged as if there were no steps. Where it isn't at mirror images, the check of a line refuses a `return` if `x` may be read afterward. That check accepts a jump after which `x` is unread, unless a stray step comes before it. Working out where `x` is, which steps are stray and what's read, and giving each line that check, are only tested.
+- **Split steps.** Where `x` is at mirror images in the two branches, and hasn't just stepped over an item, the steps so far make no difference to what a line is compared with. Allowing for an item that's drawn before its step is only tested. Where it isn't at mirror images, the check of a line refuses a `return` if `x` may be read afterward. That check accepts a jump after which `x` is unread, unless a stray step comes before it. Working out where `x` is, which steps are stray and what's read, and giving each line that check, are only tested.
 - **Overrides.** A default that's marked `fixed`, or that sets a fixed item, is expected to keep its own value. The rest of an override's check is only tested, including that no default is overlooked.
 - **The exit code** is 2 if reading or parsing a Python file failed, if one had a line over the limits, or if a write to standard output failed. It isn't 0 if a problem was found. The proof leaves out a path that can't be looked up, a folder that can't be listed, a bad table, which of a folder's files are checked, and that a run with just notes passes.
 - The Stet code writes no file and starts no program.
@@ -161,6 +181,8 @@ Only tested, on examples and on generated code:
 - Split or moved steps get no correct loop reported and hide no mistake, with calls and conditions that read `x` between them. Doing all that the report says mends the loop, even where the steps are spoiled or don't add up. test/loops.py has Python run made-up loops to check those three. It lets a bare `x` that's passed to a call be either edge of the item, where the rule above does.
 - An override passes just if it leaves each default at its mirror image, and the expected lines mend it. test/overrides.py has Python run made-up assignments, steps, flips and swaps, and looks for a place in the override for each missing line. Calls, helpers, marks and notes are tested on examples. NOTES.md says when no expected line can mend it.
 - A `padding` or a `margin` with four plain values passes just if its left and right have traded places, and the expected code keeps the rest of the string. test/styles.py checks that on made-up style sheets.
+- Calling an item `w`, or writing widths as calls, doesn't change the advice, and commented-out code is read as a blank line. src/items.tests and src/source.tests try those on many layouts.
+- The advice on joined strings builds their mirror image, or says that it needs a value that's gone. test/strings.py has Python run it.
 - A loop that jumps out is reported just if that changes the layout. test/jumps.py has Python run made-up code around such loops.
 - A line within the limits is answered within 10 seconds. slow/growth.py grows lines of many shapes until they're refused. It takes minutes, so it's run by hand.
 - A statement that has moved is reported if that changes the layout, apart from what calls do. test/order.py has Python run shuffled branches.

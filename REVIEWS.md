@@ -6,34 +6,23 @@ I tried about 400 small pairs and overrides: styles, strings, Qt, Tk and pygame 
 Unless it says otherwise, an input is the `else` branch of `if self.is_rtl:`, and the other branch is a copy.
 
 ### Bugs, worst first
-1. **A position inside `ceil`, `floor`, `float` or the `max` of a list is mirrored twice, and the wrong layout passes.**
-   - Input: `label.left = 8` and `icon.left = math.ceil(label.right + 4)`.
-   - Right: `label.right = width - 8` and `icon.right = math.floor(label.left - 4)`, by rule 6. With a width of 400 and a label 50 wide, the icon's right edge belongs at 338.
-   - Seen: that's reported, and told to be `icon.right = width - math.ceil(label.left - 4)`. That comes to 62, on the wrong side of the screen, and passes with no note. An override gets the same advice, and `int(…)` gets the right one.
-   - Likewise, for `icon.left = max(k.right for k in kids) + 4`, the right `icon.right = min(k.left for k in kids) - 4` is told to be `width - max((k.left for k in kids)) - 4`. A function of the user's own does it too, as in `lerp(a.right, b.right, t)`.
-2. **An item that stretches to the far edge gets advice that can't be followed.**
+1. **An item that stretches to the far edge gets advice that can't be followed.**
    - Input: `field.x = 40` and `field.width = width - field.x - 8`.
    - Right: `field.x = 8` and `field.width = width - 48` should pass, and the advice should mend the copy (rule 6).
    - Seen: both right lines are reported. The advice is `field.x = width - field.width - 40` and `field.width = field.width + field.x - 8`, each of which needs the other first. Written in, they're reported in either order.
-3. **`self.start_x` is given a width that doesn't exist.**
+2. **`self.start_x` is given a width that doesn't exist.**
    - Input: `self.start_x = 8`, with `self.start_x = width - 8` in the right-to-left branch.
    - Right: it passes, as `start_x` and `self.icon_x` do. NOTES.md says that such a name is a point unless the function uses its width.
    - Seen: it's told to be `width - self.start_width - 8`, which would raise AttributeError. So are `self.end_x`, `self.min_x`, `self.max_x` and `ball.pos_x`, and a right flip of `self.start_x` in an override.
-4. **The advice subtracts a method, where widths are calls as in Qt and pygame.**
-   - Input: `icon.move(self.width() - 40, 4)`.
-   - Right: `icon.move(40, 4)` or `icon.move(40 - icon.width(), 4)`, both of which it accepts (rule 6).
-   - Seen: `expected: icon.move(40 - self.width, 4)`, which would raise TypeError, and passes once it's written in. `x = screen.get_width() - 40` is told to be `x = 40 - screen.get_width`, and `icon.move(label.x() + label.width() + 4, 4)` gets `label.x() - label.width - 4`.
-5. **Joined strings are rearranged like numbers.**
+3. **Joined strings are rearranged like numbers.**
    - Input: `line = bar + a.ljust(n) + bar + b.ljust(n) + bar`.
    - Right: advice that keeps a bar on each side of each cell (rule 6).
    - Seen: `expected: line = a.rjust(n) + b.rjust(n) + 3 * bar`. And `line = 2 * sep + name.rjust(n)` passes as the mirror image of `line = sep + name.ljust(n) + sep`.
-   - The last session's bug is still there too. In an override, the forgotten default `self.css += "margin-left: 4px"` is told to be `self.css -= "margin-left: 4px" - "margin-right: 4px"`.
-6. **Some styles aren't mirrored, so the copy passes and the right branch is told to go back to it.**
+4. **Some styles aren't mirrored, so the copy passes and the right branch is told to go back to it.**
    - Input: `w.css = "QLabel { /* Indent the title */ margin-left: 8px; }"`. NOTES.md says that each declaration is judged by itself, so it should be `margin-right`.
    - Input: `p.load_from_data(b"label { margin-left: 4px; }")`, since GTK takes its styles as bytes. A copy of `b"label { padding: 0 12px 0 4px; }"` passes too, against rule 15.
-7. **A file's mode is mirrored.** `with open(path, "w") as f:` is the same in both directions, but is told to be `open(path, "e")`, which would raise ValueError.
-8. **A right translation is reported if its placeholders come in another order.** `w.text = f"בתיקייה {folder} יש {n} פריטים"` should pass for `w.text = f"{n} items in {folder}"`, since a Hebrew string stands for any other. It's told to be the English one.
-9. **A declaration that's joined by `+` is broken by the advice**, as the last session said. `"padding: 0 12px 0 4" + unit` should be `"padding: 0 4" + unit + " 0 12px"`. That's reported, and told to be `"padding: 0 4 0 12px" + unit`. NOTES.md describes this, but it's against rule 6.
+5. **A file's mode is mirrored.** `with open(path, "w") as f:` is the same in both directions, but is told to be `open(path, "e")`, which would raise ValueError.
+6. **A right translation is reported if its placeholders come in another order.** `w.text = f"בתיקייה {folder} יש {n} פריטים"` should pass for `w.text = f"{n} items in {folder}"`, since a Hebrew string stands for any other. It's told to be the English one.
 
 ### For the owner to decide
 These follow from the rules or the table as they're written, but could hurt. None gets a note unless it says so.
@@ -49,49 +38,35 @@ These follow from the rules or the table as they're written, but could hurt. Non
 ## 2027-01-08, at c916d91
 I looked where the review above didn't, with about 450 small cases: the order of statements, loops with split steps, marks, the names of items and constants, anchors, the choice of container, and tables. I also tried pipes, odd file names and line endings, and found no panic or hang. The slowest run took 26 s, on 2,000 lines with a marked step and 400 wrong ones. I tried few jumps, and didn't check README.md's proved list again.
 
-Unless it says otherwise, an input is the `else` branch of `if self.is_rtl:`, and what passes gets no note. The wrong advice in 2, 3 and 5 to 10 passes once it's written in. Numbers are for a width of 400.
+Unless it says otherwise, an input is the `else` branch of `if self.is_rtl:`, and what passes gets no note. The wrong advice in 2 to 7 passes once it's written in. Numbers are for a width of 400.
 
 ### Bugs, worst first
 1. **An item that's placed before the one that it goes by passes.**
    - Input: `icon.left = 8` and then `title.left = icon.right + 4`. The other branch has `title.right = icon.left - 4` first, and then `icon.right = width - 8`.
    - Right: it's reported, since README.md says that a statement that has moved is, if that changes the layout. When Python runs it, with an icon 24 wide that starts at 0, the title ends at -4 and not at 364.
    - Seen: it passes. So does `title.top = icon.bottom + 4` moved before `icon.top = 8`. The same mistake is reported in an override, or if both lines say `icon.x`.
-2. **An item called `w` isn't mirrored.**
-   - Input: `w.x = 8`, or `w.x += 8` inside `for w in widgets:`.
-   - Right: `w.x = width - w.width - 8` and `w.x -= 8`, as in README.md's table.
-   - Seen: the copy passes, and the right line is told to go back to it. An override may forget `w.x = 8` too. In README.md's loop with `w` for `tab`, the right `w.x = x` is told to be `w.x = width - w.width - x`.
-   - Copies of `focus_border.x = 8`, `volume_scale.x = 8` and `touch_pad.x = 8` pass as well. `week_start.x = 8` is told to be `width - 8`, without its own width.
-3. **A correct loop that draws at `(x, y)` is reported, and the wrong one passes.**
-   - Input: `x = 8`, and a loop over `tabs` with `screen.blit(t.image, (x, y))` and `x += t.width + gap`.
-   - Right: `x -= t.width`, the same call, and `x -= gap` pass, by rule 8. They do if the call is `screen.blit(t.image, x, y)`.
-   - Seen: it's told to draw at `(x + t.width, y)`, so each tab is off by its width, and the first starts at 392. `(x - t.width, y)` before a whole step is refused too. Pillow's `draw.text((x, y), t)` and `out.append((t, x))` go the same way.
-4. **A comment that only contains a mark switches the check off.**
-   - Input: `icon.x = 8` and `title.x = 40`. The other branch is a copy, and ends with the commented-out line `# debug()  # mirror: ignore`.
-   - Right: two problems. No code is marked, and README.md puts a mark for the whole pair on the `if` line.
-   - Seen: it passes, as "0 pairs". So does a pair under `# To skip a line, end it with "# mirror: ignore".` A commented-out `# logo.x = 8  # mirror: fixed` lets the next line's copy pass.
-5. **An item beside one that's marked `fixed` in a branch is sent off the screen.**
+2. **An item beside one that's marked `fixed` in a branch is sent off the screen.**
    - Input: `logo.x = 8  # mirror: fixed` and `title.x = logo.x + logo.width`.
    - Right: `title.x = width - logo.x - logo.width - title.width`, since NOTES.md says that it still goes to the mirror image of its place. That's 242 for a logo 50 wide and a title 100 wide, and it passes if the mark is outside the branches.
    - Seen: it's told to be `title.x = logo.x - title.width`, which is -92.
-6. **A name is turned into an opposite that doesn't exist, or that nothing reads.**
+3. **A name is turned into an opposite that doesn't exist, or that nothing reads.**
    - Input: `icon.x = LEFT_PAD`, in a file that sets `LEFT_PAD = 8` and has no `RIGHT_PAD`.
    - Right: `icon.x = width - icon.width - LEFT_PAD` passes (rule 6).
    - Seen: it's told to use `RIGHT_PAD`, which would raise NameError. `self.time_left` and `self.on_back` go the same way.
    - Also, `back_icon = "arrow_forward.png" if self.is_rtl else "arrow_back.png"` is right, with `b.image = back_icon` after it. It's told to set `forward_icon`, and so is the same in an `if` or an override.
-7. **An anchor and a width are both allowed for, so the item is off by its width.**
+4. **An anchor and a width are both allowed for, so the item is off by its width.**
    - Input: Tk's `icon.place(x=8, anchor="w", width=40)`.
    - Right: `icon.place(x=width - 8, anchor="e", width=40)`, whose right edge is at 392 (rule 6).
    - Seen: that's told to have `x=width - 48` with `anchor="e"`, which ends at 352. With `x=100, anchor="center"`, the right `width - 100` is told to be `width - 140`.
-8. **Unpacking a box is told to exchange its sides.**
+5. **Unpacking a box is told to exchange its sides.**
    - Input: Pillow's `left, top, right, bottom = font.getbbox(text)` and `label.width = right - left`.
    - Right: the copy passes, since the text is as wide in both directions.
    - Seen: it's told to be `(right, top, left, bottom) = font.getbbox(text)`, which makes the width negative.
-9. **A side is turned, but the rest of its line isn't.**
+6. **A side is turned, but the rest of its line isn't.**
    - Input: Qt's `r.moveLeft(8)`, and `first = min(kids, key=lambda k: k.left)`.
    - Right: `r.moveRight(width - 8)`, as for `setLeft`, and `max(kids, key=lambda k: k.right)` (rule 6).
    - Seen: both are reported. The advice is `r.moveRight(8)`, which is at the left of the screen, and `min(kids, key=lambda k: k.right)`, which picks the last item and not the first.
-10. **Calls that have nothing to do with positions are mirrored.** `name.center(20, "*")` is told to be `name.center(width - 20, "*")`, and `shutil.move(src, dst)` to be `shutil.move(width - src, dst)`. Both are the same in each direction.
-11. **Bug 1 of the review above isn't just about calls.** For `a.left = b.topright[0] + 4`, the right `a.right = b.topleft[0] - 4` is told to be `width - b.topleft[0] - 4`. The right mirror images of `(b.left + c.left + d.left) // 3` and `saved or b.right + 4` are told to be taken from `width` too.
+7. **Calls that have nothing to do with positions are mirrored.** `name.center(20, "*")` is told to be `name.center(width - 20, "*")`, and `shutil.move(src, dst)` to be `shutil.move(width - src, dst)`. Both are the same in each direction.
 
 ### For the owner to decide
 These follow from the rules or the table as they're written, but could hurt.
