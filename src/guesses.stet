@@ -98,11 +98,18 @@ pub fn guess_for(frame: Frame, item: Expr) -> Expr? {
   }
 
   if not is_neighbors { return guess }
+
+  // Its own width would repeat the call, and so double a chain of moves at each link.
+  if has_call_with_values(item) { return none }
   name = width_names.first_where(each => guess.last_name() == each) else "width"
   alike = Expr.attribute(copy item, name)
   own = frame.first_used(width_names.map(each => Expr.attribute(copy item, each)))
     else (if guess is :call(_, _) { Expr.call(alike, []) } else { alike })
   if own == frame.container { none } else { own }
+}
+
+fn has_call_with_values(expr: Expr) -> Bool {
+  expr is :call(_, [_, ..]) or expr.parts().any(has_call_with_values)
 }
 
 // Finds icon and label_width in `icon.move(label_x + label_width, y)`.

@@ -163,3 +163,8 @@ test "with no width at all, it's placed in self.width, so that the advice holds 
   expect advice_on(paired(ltr, rtl.replace("$", each("self.width - 8", "WIDTH - self.width - 8"))))
     == []
 }
+
+test "the advice never repeats a call to get at an item's width" {
+  code = "make(8).move(b.x + b.width + 4, 4)"
+  expect advice_on(paired(code, code)) == ["make(8).move(b.x - 4, 4)"]
+}
