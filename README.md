@@ -135,7 +135,7 @@ In an override, so can these:
 ## Limits on a line
 A file is refused, with exit code 2, if a line of a pair:
 - has more than 32 conditional expressions nested or chained, or as many `min`s and `max`es nested, or
-- costs more than 10,000, and more than ten times its written size. Its cost is an estimate of how many names and numbers it has once it's mirrored and multiplied out, times the depth of its calls. An `or` or an average around a position counts as a call.
+- costs more than 10,000, and more than ten times its written size. Its cost is an estimate of how many names and numbers it has once it's mirrored and multiplied out, times the depth of its calls. Each further `floor`, `or` or the like that's nested around a position adds three to that depth.
 
 So a margin may be a product of nine sums such as `(a + b)`, but not of ten. Code that's nested more than about 80 levels deep may be refused too.
 

@@ -80,9 +80,11 @@ fn Gauge.oversized_lines(self, block: [Statement]) -> List<Int> {
 }
 
 fn Gauge.is_oversized(self, expr: Expr) -> Bool {
-  // What's inside a call is simplified again for each one that's around it.
-  cost = @bulk(expr).size
-    * F64(max(nesting(expr, part => part is :call(_, _) or @wraps_position(part)), 1))
+  // What's inside a call is simplified again for each one that's around it, and what's inside
+  // nested wrappers is searched for positions too.
+  wrappers = nesting(expr, part => @wraps_position(part))
+  depth = max(nesting(expr, part => part is :call(_, _)), 1) + 3 * max(wrappers - 1, 0)
+  cost = @bulk(expr).size * F64(depth)
   (cost > max_cost and cost > max_growth * written_size(expr))
     or nesting(expr, part => part.conditional() is not none) > max_choices
     or nesting(expr, part => part.is_extreme()) > max_choices
