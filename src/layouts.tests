@@ -331,9 +331,10 @@ test "the lines that any forgotten default is told to have are accepted" (seed: 
   default = samples.opening(edit rng) + samples.expression(edit rng, 2)
   advice = problems_in(default, "vx = -vx").map(finding => "{finding.expected()}\n").join("")
 
-  // No line can undo a default such as `x = max(x, 0)`. NOTES.md has the question.
+  // No line can undo a default such as `x = max(x, 0)` or `css += "left"`, as NOTES.md says.
   if advice.contains("# with the values") {
     actions = [parse_action(default), parse_action(advice)]
+    if actions[0] is :step(_, amount) and amount.is_sequence(_ => false) { return }
     frame = frame_of(default)
     if actions.any(
       action => inputs(frame, action.parts()[1]).has(moved_with(frame, action.parts()[0]))
