@@ -393,3 +393,10 @@ test "so does one that translates the string" {
   expect findings(default, override.replace("$", "0 1px 0 2px"))
     == [`4 disagrees: a.setText("<p style='margin: 0 2px 0 1px'>Hello")`]
 }
+
+test "a vertical default isn't forgotten for reading a width that was worked out from a position" {
+  still = each("top -= width", "f(y=width)", "a.pos = (None, width)")
+  expect problems_in("width += row.left\n{still}", "vx = -vx")
+      .filter(finding => finding.line() == 3)
+    == []
+}
