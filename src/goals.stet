@@ -126,12 +126,14 @@ fn Runs.goal(self, line: Line, original: Expr, is_flipped: Bool, edit values: Va
   if is_flipped and is_number and target is some(path) {
     unmirrored = values.record(@original, path, original)
     code = turned(@frame, path, unmirrored) else unmirrored
-  } else if not @set_widths.is_empty() {
+  } else if not @set_widths.is_empty() and not are_still(@frame, line.action.targets()) {
     code = new_value(mirror(@frame, match line.action {
       :step(path, amount) if not @set_widths.has(key(path)) =>
         :step(path, @with_widths_so_far(amount, edit values))
-      :assign(path, _) | :step(path, _) =>
-        :assign(path, @with_widths_so_far(new_value(line.action), edit values))
+      :assign(path, _) | :step(path, _) => :assign(
+        path,
+        @with_widths_so_far(new_value(line.action), edit values, path.last_name() else ""),
+      )
       else => line.action.map_parts(call => @with_widths_so_far(call, edit values))
     }))
   }
@@ -147,14 +149,30 @@ fn Runs.goal(self, line: Line, original: Expr, is_flipped: Bool, edit values: Va
 }
 
 // Puts a symbol in place of each width that a default reads, to tell it from those that mirroring
-// adds.
-fn Runs.with_widths_so_far(self, code: Expr, edit values: Values) -> Expr {
+// adds. A vertical value is left to read what the defaults do. `context` is what a group is called.
+fn Runs.with_widths_so_far(self, code: Expr, edit values: Values, context: Str = "") -> Expr {
   if code.last_name() is none or not @set_widths.has(key(code)) {
-    return code.map_parts(part => @with_widths_so_far(part, edit values))
+    return match code {
+      :call(callee, given) => :call(
+        @with_widths_so_far(callee, edit values),
+        @widths_among(callee.last_name() else "", given, edit values),
+      )
+      :group(brackets, items) => :group(brackets, @widths_among(context, items, edit values))
+      else => code.map_parts(part => @with_widths_so_far(part, edit values))
+    }
   }
 
   width = opposite(@frame, code)
   values.record(@widths, width, values.of(@widths, width))
+}
+
+fn Runs.widths_among(self, context: Str, given: [Argument], edit values: Values) -> List<Argument> {
+  vertical = are_vertical(@frame, context, given)
+  List.filled_by(given.size, at => {
+    if vertical[at] { return given[at] }
+    label = given[at].label
+    Argument { label, value: @with_widths_so_far(given[at].value, edit values, label else "") }
+  })
 }
 
 fn Runs.store(edit self, line: Line, original: Expr, goal: Goal, edit values: Values) -> Expr? {
