@@ -1,8 +1,5 @@
 # Notes
 
-## Open questions
-- **What's the mirror image of `"margin: 0 0 0 4px" + rest`?** Exchanged, it would end with a bare number just before the `+`. That counts as a placeholder and wouldn't turn back, against rule 1, and leaving it alone would break rule 15. So the advice has a space there, as in `"margin: 0 4px 0 0 " + rest`. It passes without the space too.
-
 ## Rules that must always hold
 1. Mirroring twice gives back an equivalent of the original.
 2. Sums that differ only in the order of their terms always agree.
@@ -73,6 +70,7 @@ Styles:
 - Values that are parted by a comma or a slash aren't four values. Nor is a sentence with three plain words or more, as in "margin: must not be negative".
 - `$gap` is a placeholder too, and `10%` isn't. One in another declaration makes no difference.
 - Each string is read by itself, so a declaration that's joined by `+` goes by the values in its first part, unless README.md's rule gives it a placeholder.
+- Where exchanging four values brings a bare number up to a `+`, the advice leaves a space there, so that it mirrors back. So `"margin: 0 0 0 4px" + rest` becomes `"margin: 0 4px 0 0 " + rest`, which passes without the space too.
 - Opposite words inside the four values turn, even beside a capitalized one.
 
 Comparing:
