@@ -1328,3 +1328,262 @@ test "the advice keeps joined strings whole" with scenarios {
     expect run_command("joined.py") == CommandResult { exit_code: 1, stdout }
   })
 }
+
+test "a match, two ifs, an early return and a conditional each make a pair" with scenarios {
+  with_tool(() => {
+    code = """
+      def by_match(self, direction):
+          match direction:
+              case "rtl":
+                  title.margin_left = 12
+              case "ltr":
+                  title.margin_left = 12
+
+      def by_two_ifs(self, lang):
+          if lang == "he":
+              shadow.offset_x = 2
+          if lang == "en":
+              shadow.offset_x = 2
+
+      def by_return(self, width):
+          if self.is_rtl:
+              icon.x = 8
+              return
+          icon.x = 8
+
+      def by_choice(self):
+          icon.image = "arrow_back.png" if self.is_rtl else "arrow_back.png"
+          title.align = "right" if self.is_rtl else "left"
+      """
+    stdout = """
+      pairs.py:4: this wasn't mirrored
+        ltr:      title.margin_left = 12  # line 6
+        rtl:      title.margin_left = 12
+        expected: title.margin_right = 12
+      pairs.py:10: this wasn't mirrored
+        ltr:      shadow.offset_x = 2  # line 12
+        rtl:      shadow.offset_x = 2
+        expected: shadow.offset_x = -2
+      pairs.py:16: this wasn't mirrored
+        ltr:      icon.x = 8  # line 18
+        rtl:      icon.x = 8
+        expected: icon.x = width - icon.width - 8
+      pairs.py:21: this wasn't mirrored
+        ltr:      icon.image = "arrow_back.png"  # line 21
+        rtl:      icon.image = "arrow_back.png"
+        expected: icon.image = "arrow_forward.png"
+      4 problems in 4 pairs of branches, in 1 file.
+
+      """
+    scenarios.write_file("pairs.py", code)
+    expect run_command("pairs.py") == CommandResult { exit_code: 1, stdout }
+  })
+}
+
+test "a table can add opposites, take one away, fix an item and name a container" with scenarios {
+  with_tool(() => {
+    code = """
+      def pager(self, panel):
+          if self.is_rtl:
+              arrow.image = "prev.png"
+              arrow.x = panel.width - arrow.width - 8
+              title.x = 40
+              link.action = "back"
+          else:
+              arrow.image = "prev.png"
+              arrow.x = 8
+              title.x = 40
+              link.action = "back"
+      """
+    stdout = """
+      pager.py:3: this wasn't mirrored
+        ltr:      arrow.image = "prev.png"  # line 8
+        rtl:      arrow.image = "prev.png"
+        expected: arrow.image = "next.png"
+      1 problem in 1 pair of branches, in 1 file.
+
+      """
+    scenarios.write_file("my.table", "prev next\nback back\nfixed: title\ncontainer: panel.width\n")
+    scenarios.write_file("pager.py", code)
+    expect run_command("--table my.table pager.py") == CommandResult { exit_code: 1, stdout }
+  })
+}
+
+test "a table that gives a vertical word an opposite stops the run" with scenarios {
+  with_tool(() => {
+    scenarios.write_file("bad.table", "prev next\ntop bottom\n")
+    expect run_command("--table bad.table pages.py") == CommandResult {
+      exit_code: 2,
+      stderr: "mirror-check: bad.table:2: a vertical word can't have an opposite\n",
+    }
+  })
+}
+
+test "a folder's problems are reported beside the files that couldn't be checked" with scenarios {
+  with_tool(() => {
+    for name in ["views/row.py", ".venv/row.py", "site-packages/row.py", "row.txt"] {
+      scenarios.write_file("ui/{name}", "if rtl:\n    pad_left = 4\nelse:\n    pad_left = 4\n")
+    }
+
+    size = List.filled_by(10, n => "(a{n} + b{n})").join(" * ")
+    scenarios.write_file("ui/big.py", good.replace("8", size))
+    scenarios.write_file("ui/broken.py", "ok()\nif rtl\n")
+    stdout = """
+      ui/views/row.py:2: this wasn't mirrored
+        ltr:      pad_left = 4  # line 4
+        rtl:      pad_left = 4
+        expected: pad_right = 4
+      1 problem in 1 pair of branches, in 1 file. 2 more couldn't be checked.
+
+      """
+    stderr = """
+      mirror-check: ui/big.py:2: this line is too large once it's multiplied out
+      mirror-check: ui/broken.py:2: expected ':'
+
+      """
+    expect run_command("ui") == CommandResult { exit_code: 2, stdout, stderr }
+  })
+}
+
+test "what's fixed or vertical is reported if it was mirrored anyway" with scenarios {
+  with_tool(() => {
+    code = """
+      logo = Image("logo.png")  # mirror: fixed
+
+      def player(self, width):
+          if self.is_rtl:
+              logo.x = width - logo.width - 8
+              play.text = "▶"  # mirror: fixed
+              # mirror: fixed
+              skip.image = "back.png"
+              title.font = "Heebo"  # mirror: ignore
+              title.y = top - 4
+          else:
+              logo.x = 8
+              play.text = "▶"
+              skip.image = "forward.png"
+              title.font = "Inter"
+              title.y = top + 4
+      """
+    stdout = """
+      player.py:5: the branches disagree
+        ltr:      logo.x = 8  # line 12
+        rtl:      logo.x = width - logo.width - 8
+        expected: logo.x = 8
+      player.py:8: the branches disagree
+        ltr:      skip.image = "forward.png"  # line 14
+        rtl:      skip.image = "back.png"
+        expected: skip.image = "forward.png"
+      player.py:10: the branches disagree
+        ltr:      title.y = top + 4  # line 16
+        rtl:      title.y = top - 4
+        expected: title.y = top + 4
+      3 problems in 1 pair of branches, in 1 file.
+
+      """
+    scenarios.write_file("player.py", code)
+    expect run_command("player.py") == CommandResult { exit_code: 1, stdout }
+  })
+}
+
+test "a width that's set too late is found, and so is a line behind a continue" with scenarios {
+  with_tool(() => {
+    code = """
+      def late_width(self, width):
+          if self.is_rtl:
+              icon.x = width - icon.width - 8
+              icon.width = 24
+          else:
+              icon.x = 8
+              icon.width = 24
+
+      def skipped(self, rows):
+          if self.is_rtl:
+              for row in rows:
+                  if row.hidden:
+                      continue
+                  row.align = "right"
+          else:
+              for row in rows:
+                  row.align = "left"
+                  if row.hidden:
+                      continue
+      """
+    stdout = """
+      order.py:3: this places an item by icon.width, so it has to come after that's set
+        ltr:      icon.x = 8  # line 6
+        rtl:      icon.x = width - icon.width - 8
+      order.py:14: this comes in another order, so it may be skipped in just one branch
+        ltr:      row.align = "left"  # line 17
+        rtl:      row.align = "right"
+      2 problems in 2 pairs of branches, in 1 file.
+
+      """
+    scenarios.write_file("order.py", code)
+    expect run_command("order.py") == CommandResult { exit_code: 1, stdout }
+  })
+}
+
+test "four values before a + pass with or without the space that the advice adds" with scenarios {
+  with_tool(() => {
+    code = """
+      def card(self, rest):
+          if self.is_rtl:
+              a.css = "margin: 0 0 0 4px" + rest
+              b.css = "margin: 0 4px 0 0" + rest
+              c.css = "margin: 0 4px 0 0 " + rest
+              d.css = "border-radius: 8px 0 0 4px"
+              e.css = "font: bold 12px Noto Sans"
+          else:
+              a.css = "margin: 0 0 0 4px" + rest
+              b.css = "margin: 0 0 0 4px" + rest
+              c.css = "margin: 0 0 0 4px" + rest
+              d.css = "border-radius: 8px 0 0 4px"
+              e.css = "font: bold 12px Noto Sans"
+      """
+    stdout = """
+      card.py:3: this wasn't mirrored
+        ltr:      a.css = "margin: 0 0 0 4px" + rest  # line 9
+        rtl:      a.css = "margin: 0 0 0 4px" + rest
+        expected: a.css = "margin: 0 4px 0 0 " + rest
+      card.py:6: this wasn't mirrored
+        ltr:      d.css = "border-radius: 8px 0 0 4px"  # line 12
+        rtl:      d.css = "border-radius: 8px 0 0 4px"
+        expected: d.css = "border-radius: 0 8px 4px 0"
+      2 problems in 1 pair of branches, in 1 file.
+
+      """
+    scenarios.write_file("card.py", code)
+    expect run_command("card.py") == CommandResult { exit_code: 1, stdout }
+  })
+}
+
+test "an arrow has to turn in a translation, and in a sentence" with scenarios {
+  with_tool(() => {
+    code = """
+      def wizard(self):
+          if self.is_rtl:
+              first.text = "→ חזרה"
+              second.text = "הבא →"
+              third.text = "← Back to the list"
+          else:
+              first.text = "← Back"
+              second.text = "Next →"
+              third.text = "← Back to the list"
+      """
+    stdout = """
+      wizard.py:4: the branches disagree
+        ltr:      second.text = "Next →"  # line 8
+        rtl:      second.text = "הבא →"
+        expected: second.text = "Next ←"
+      wizard.py:5: this wasn't mirrored
+        ltr:      third.text = "← Back to the list"  # line 9
+        rtl:      third.text = "← Back to the list"
+        expected: third.text = "→ Back to the list"
+      2 problems in 1 pair of branches, in 1 file.
+
+      """
+    scenarios.write_file("wizard.py", code)
+    expect run_command("wizard.py") == CommandResult { exit_code: 1, stdout }
+  })
+}
