@@ -1,13 +1,12 @@
 // Chooses the line that an override is told to have.
 import ./algebra { key, tidy }
-import ./drift { replaced }
 import ./flips { turned }
 import ./goals { Goal }
 import ./lines { Line, new_value }
 import ./mirror { are_still }
 import ./printing { print }
 import ./spelling { spelled }
-import ./syntax { Action, Expr, difference }
+import ./syntax { Action, Expr, difference, replaced }
 import ./values { State, Values }
 
 // Returns a line that leaves a default's mirror image, where things stand as in `state`, or none if

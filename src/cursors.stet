@@ -7,11 +7,12 @@ part spoilers
 
 import ./algebra { action_key, key }
 import ./alignment { align_rest, known_pairs }
-import ./drift { at_far_edges, fits, reads, replaced, shifted }
+import ./drift { at_far_edges, fits, reads, shifted }
 import ./frame { Frame, is_width, is_width_call }
 import ./matching { Matching }
 import ./mirror { mirror }
-import ./outline { is_plain_step, outline, outline_of }
+import ./operands { depends_on }
+import ./outline { outline, outline_of }
 import ./placements { placed_items }
 import ./source { Direction }
 import ./syntax { Action, Drift, Expr, Jump, Statement, all_actions, difference, each_term }

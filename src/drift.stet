@@ -1,8 +1,9 @@
 // Allows for a cursor that isn't at the mirror image of the other branch's, as it's between steps.
 import ./algebra { key }
 import ./frame { Frame }
-import ./mirror { are_still, is_operand, mirror, value_names }
-import ./syntax { Action, Argument, Drift, Expr, Form, difference, negated }
+import ./mirror { are_still, mirror, value_names }
+import ./operands { is_operand }
+import ./syntax { Action, Argument, Drift, Expr, difference, negated, replaced }
 import ./variants { is_variant }
 import ./wrappers { unconverted, wrapper }
 
@@ -55,30 +56,6 @@ pub fn shifted(action: Action, cursor: Expr, amount: Expr) -> Action {
 
 pub fn reads(action: Action, cursor: Expr) -> Bool {
   action.parts().any(part => part.contains(cursor))
-}
-
-// Puts a value in place of a path, except where a lambda or a comprehension has its own.
-pub fn replaced(expr: Expr, path: Expr, value: Expr) -> Expr {
-  if expr == path { return copy value }
-  if expr is :form(form) and binds(form, path) {
-    var holes = copy form.holes
-    outermost = holes.find_where(hole => hole.before == " in ")
-    for at, edit hole in holes {
-      if hole.before == "=" or at == outermost { hole.value = replaced(hole.value, path, value) }
-    }
-
-    return :form(Form { ..form, holes })
-  }
-
-  expr.map_parts(part => replaced(part, path, value))
-}
-
-fn binds(form: Form, path: Expr) -> Bool {
-  if form.holes is [first, ..] and first.before.starts_with("lambda") {
-    form.holes[..form.holes.size - 1].any(hole => hole.value == path and hole.before != "=")
-  } else {
-    form.holes.any(hole => hole.before.ends_with(" for ") and hole.value.contains(path))
-  }
 }
 
 // An unlabeled argument doesn't say which edge of an item it is. So after a step back by a width, a

@@ -4,8 +4,9 @@
 // it's read. The choice only decides which of those the other branch is expected to write.
 import ./algebra { key }
 import ./frame { Frame, Held, Surroundings, folded }
-import ./mirror { is_position, map_operands, movements_of, operand_roles }
+import ./mirror { is_position, movements_of, operand_roles }
 import ./naming { Naming }
+import ./operands { map_operands }
 import ./printing { print }
 import ./source { Scope }
 import ./syntax { Action, Expr, all_actions }

@@ -1,11 +1,10 @@
 // Lists a layout's lines in the order that they run, each with what it sets and how.
 import ./algebra { key }
-import ./drift { replaced }
 import ./fingerprint { fingerprint }
 import ./mirror { is_arithmetic_function }
 import ./naming { Naming }
 import ./source { Layout }
-import ./syntax { Action, Expr, Form, Hole, Statement, all_actions, element }
+import ./syntax { Action, Expr, Form, Hole, Statement, all_actions, element, replaced }
 
 // What a line does with the old value of the thing that it sets.
 pub type OldValue =

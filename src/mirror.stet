@@ -8,11 +8,11 @@ part onward, sideways, through
 
 import ./algebra { key }
 import ./constants { flags_among, is_corner }
-import ./drift { replaced }
 import ./frame { Frame, Role, ends_with_kind }
 import ./guesses { guess_for }
 import ./movement { movement, movements, shift, ways }
 import ./naming { goes_through, is_clear_of }
+import ./operands { depends_on, depends_on_operands, is_operand, map_operands, operands }
 import ./placements { placed_items }
 import ./styles { has_four_values }
 import ./syntax {
@@ -289,19 +289,9 @@ fn are_flags(frame: Frame, value: Expr) -> Bool {
     and all.all(operand => flags.has(operand) or frame.role_of_value(operand) == :unknown)
 }
 
-// A term that cancels doesn't count, since the advice leaves it out.
 fn depends_on_vertical(frame: Frame, value: Expr) -> Bool {
   vertical = operands(value).filter(operand => frame.is_vertical(operand))
-  if vertical.is_empty() or are_flags(frame, value) { return false }
-  changed = map_operands(
-    value,
-    condition => condition,
-    operand => {
-      if vertical.has(operand) { call_of("#", [operand]) } else { operand }
-    },
-  )
-
-  key(changed) != key(value)
+  not vertical.is_empty() and not are_flags(frame, value) and depends_on_operands(value, vertical)
 }
 
 // Adds one to each operand that has one of these roles.
@@ -528,54 +518,10 @@ fn may_not_be_numbers(frame: Frame, left: Expr, right: Expr) -> Bool {
     })
 }
 
-// Whether this is something that arithmetic works on, and not arithmetic itself.
-pub fn is_operand(expr: Expr) -> Bool {
-  if wrapper(expr) is not none { return true }
-  not expr.is_arithmetic()
-    and not expr.is_extreme()
-    and expr.unrounded() is none
-    and expr.conditional() is none
-}
-
 fn mirror_operands(frame: Frame, expr: Expr, change: fn(Expr) -> Expr) -> Expr {
   map_operands(expr, condition => unnamed(frame, condition), change)
 }
 
-pub fn map_operands(
-  expr: Expr,
-  change_condition: fn(Expr) -> Expr,
-  change: fn(Expr) -> Expr,
-) -> Expr {
-  if is_operand(expr) { return change(expr) }
-  if expr.conditional() is some((first, condition, second)) {
-    return conditional_of(
-      map_operands(first, change_condition, change),
-      change_condition(condition),
-      map_operands(second, change_condition, change),
-    )
-  }
-
-  if expr is :call(function, values) {
-    return :call(
-      function,
-      map_values(values, value => map_operands(value, change_condition, change)),
-    )
-  }
-
-  expr.map_parts(part => map_operands(part, change_condition, change))
-}
-
 pub fn operand_roles(frame: Frame, expr: Expr) -> List<Role> {
   operands(expr).map(operand => frame.role_of_value(operand))
-}
-
-fn operands(expr: Expr) -> List<Expr> {
-  if is_operand(expr) { return [copy expr] }
-  parts: List<Expr> = if expr.conditional() is some((first, _, second)) {
-    [first, second]
-  } else {
-    expr.parts()
-  }
-
-  parts.flat_map(operands)
 }

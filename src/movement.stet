@@ -1,9 +1,8 @@
 // Works out how far a value moves when some of its operands move by one.
 import ./algebra { key }
-import ./drift { replaced }
-import ./mirror { is_operand, map_operands }
+import ./operands { is_operand, map_operands }
 import ./printing { print }
-import ./syntax { Expr, difference }
+import ./syntax { Expr, difference, replaced }
 
 // Stands for how far the operands of interest move. Source code can't have such a name.
 pub const shift = Expr.variable("#")

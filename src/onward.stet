@@ -74,9 +74,7 @@ fn carries(frame: Frame, call: Expr, position: Expr) -> Bool {
 }
 
 fn is_given(call: Expr, position: Expr) -> Bool {
-  :call(callee, values) = call else return false
-  not is_arithmetic_function(callee) and values.any(argument => {
-    argument.value.contains(position)
-      and key(replaced(argument.value, position, :variable("#"))) != key(argument.value)
-  })
+  call is :call(callee, values)
+    and not is_arithmetic_function(callee)
+    and values.any(argument => depends_on(argument.value, position))
 }

@@ -40,7 +40,7 @@ pub fn moved_past_effects(statements: [Statement], order: [Int]) -> List<Misplac
     for other_turn, other in order {
       if (other_turn < turn) == (other < place) { continue }
       moved = statements[other]
-      inputs = changed.filter(path => depends_on(moved, path))
+      inputs = changed.filter(path => reads_earlier_value(moved, path))
       is_skipped = can_jump and not is_unread_after(moved, passed)
       steps = moved.with_inner()
         .filter_map(inner => inner.action.as_step())
@@ -60,7 +60,7 @@ pub fn moved_past_effects(statements: [Statement], order: [Int]) -> List<Misplac
 
 // Whether the value that a path has before a statement matters to it. It doesn't if the path is
 // just the variable of its loop, or a list that it stores an item in.
-fn depends_on(statement: Statement, path: Expr) -> Bool {
+fn reads_earlier_value(statement: Statement, path: Expr) -> Bool {
   var uses = 0
   for part in statement.action.parts() {
     part.walk(inner => if inner == path { uses += 1 })
@@ -69,7 +69,7 @@ fn depends_on(statement: Statement, path: Expr) -> Bool {
   is_header = statement.flow == :catches(:to_loop) or not statement.body.is_empty()
   only_sets = is_header or statement.action.target()?.indexed() is not none
   if uses == 1 and only_sets and statement.also_sets.has(path) { return false }
-  uses > 0 or statement.body.any(inner => depends_on(inner, path))
+  uses > 0 or statement.body.any(inner => reads_earlier_value(inner, path))
 }
 
 // Whether all that a statement does is to take steps that nothing reads after another has jumped.

@@ -1,9 +1,8 @@
 // Writes a value as code that's right on the line that it's shown for.
 import ./algebra { key }
 import ./bulk { is_oversized }
-import ./drift { replaced }
 import ./flips { opposite, turned }
-import ./syntax { Expr, difference }
+import ./syntax { Expr, difference, replaced }
 import ./values { State, Values }
 
 // How many earlier lines may be written out in one expression. Each could double its size.

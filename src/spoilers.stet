@@ -86,7 +86,7 @@ fn Cursor.check_effects(self, statement: Statement, direction: Direction, state:
   drift = state.drift else return
   if @hands_over(statement, direction) { fail Spoiled {} }
   for path in @sets(statement, direction) {
-    changes_drift = @inputs.has(path) and key(replaced(drift, path, :variable("#"))) != key(drift)
+    changes_drift = @inputs.has(path) and depends_on(drift, path)
     if changes_drift or @path.contains(path) { fail Spoiled {} }
   }
 }

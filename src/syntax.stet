@@ -269,6 +269,37 @@ pub fn map_values(arguments: [Argument], change: fn(Expr) -> Expr) -> List<Argum
   arguments.map(argument => Argument { label: argument.label, value: change(argument.value) })
 }
 
+// Puts a value in place of a path, except where a lambda or a comprehension has its own.
+pub fn replaced(expr: Expr, path: Expr, value: Expr) -> Expr {
+  if expr == path { return copy value }
+  if expr is :form(form) and binds(form, path) {
+    var holes = copy form.holes
+    outermost = holes.find_where(hole => hole.before == " in ")
+    for at, edit hole in holes {
+      if hole.before == "=" or at == outermost { hole.value = replaced(hole.value, path, value) }
+    }
+
+    return :form(Form { ..form, holes })
+  }
+
+  expr.map_parts(part => replaced(part, path, value))
+}
+
+fn binds(form: Form, path: Expr) -> Bool {
+  if form.holes is [first, ..] and first.before.starts_with("lambda") {
+    form.holes[..form.holes.size - 1].any(hole => hole.value == path and hole.before != "=")
+  } else {
+    form.holes.any(hole => hole.before.ends_with(" for ") and hole.value.contains(path))
+  }
+}
+
+// Takes the place of a part of some code. It can't be mistaken for any of that code's own names,
+// since in Python a # begins a comment.
+pub const stand_in = Expr.variable("#")
+
+// A stand-in that's only equal to that of an equal value.
+pub fn stand_in_for(value: Expr) -> Expr { :call(stand_in, [Argument { label: none, value }]) }
+
 pub type Action =
   | assign(target: Expr, value: Expr)
   | step(target: Expr, amount: Expr)   // += or -=

@@ -6,7 +6,6 @@ import ./advice { flip_ending, mending_line }
 import ./algebra { action_key }
 import ./calls { Calls, comparable, match_calls }
 import ./compare { Finding, Mismatch, Missing, code, shown }
-import ./drift { replaced }
 import ./flips { distance_between, is_flip, right_flip }
 import ./frame { Frame }
 import ./goals { Goal, Goals, goals_of }
@@ -15,7 +14,7 @@ import ./mirror { are_still }
 import ./plan { Owed, Plan, Task, inputs, moved_with, no_distances, plan }
 import ./printing { print }
 import ./script { Script }
-import ./syntax { Action, Expr }
+import ./syntax { Action, Expr, replaced, stand_in }
 import ./values { State, Values }
 import ./variants { is_variant }
 
@@ -120,7 +119,6 @@ fn Trial.run_block(edit self, lines: [Line]) {
 fn Trial.flip_from(self, line: Line, old_value: Expr) -> (Action, Expr) {
   target = line.action.parts()[0]
   flip = right_flip(@values.frame, target) else panic("what's flipped has a flip")
-  stand_in = Expr.variable("#")
   wanted = replaced(@values.of(@state, replaced(flip, target, stand_in)), stand_in, old_value)
   (:assign(target, flip), wanted)
 }

@@ -26,6 +26,7 @@ pub fn judged_part(frame: Frame, action: Action) -> Action {
 }
 
 // The true mirror image of `a.x *= 2` can only be written as `a.x = …`, so that counts as the same.
+// The # keeps the result apart from any real call.
 pub fn without_value(action: Action) -> Action {
   if action is :assign(position, value)
       and value.contains(position)

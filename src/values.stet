@@ -3,12 +3,11 @@
 // A value is an expression in which a name stands for what it held before the first line, and a
 // symbol for what some line stored. So it's never much larger than the line that it came from.
 import ./algebra { key }
-import ./drift { replaced }
 import ./fingerprint { Fingerprint, fingerprint, symbol, symbol_number }
 import ./flips { distance_between, placed_item }
 import ./frame { Frame }
 import ./lines { Line }
-import ./syntax { Expr, Form }
+import ./syntax { Expr, Form, replaced }
 import ./variants { is_variant }
 
 // How many names and strings of a value are kept, to know its translation by.

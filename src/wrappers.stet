@@ -1,5 +1,5 @@
 // Recognizes the expressions that a position stays one through, such as `ceil(a)` and `a or b`.
-import ./syntax { Argument, Expr, Form, Hole, map_values }
+import ./syntax { Argument, Expr, Form, map_values }
 
 pub type Wrapper =
   | conversion  // ceil(a), floor(a) or float(a)
