@@ -4,7 +4,8 @@
 // it's read. The choice only decides which of those the other branch is expected to write.
 import ./algebra { key }
 import ./frame { Frame, Held, Surroundings, folded }
-import ./mirror { is_position, movements_of, operand_roles }
+import ./mirror { operand_roles }
+import ./movement { is_position, movements_with_positions }
 import ./naming { Naming }
 import ./operands { map_operands }
 import ./printing { print }
@@ -99,9 +100,9 @@ fn held_by(frame: Frame, values: [Expr]) -> Held? {
     return frame.held_in(first) else Held.copy_of(first)
   }
 
-  movements = values.flat_map(value => movements_of(frame, value))
-  if movements.has("-1") { return Held.distance }
-  if movements.has("1") { return Held.point }
+  movements = values.flat_map(value => movements_with_positions(frame, value))
+  if movements.has(:against) { return Held.distance }
+  if movements.has(:along) { return Held.point }
   if values.any(value => is_offset(frame, value)) { Held.offset } else { none }
 }
 

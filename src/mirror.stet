@@ -10,7 +10,10 @@ import ./algebra { key }
 import ./constants { flags_among, is_corner }
 import ./frame { Frame, Role, ends_with_kind }
 import ./guesses { guess_for }
-import ./movement { movement, movements, shift, ways }
+import ./movement {
+  are_choices_placed_by, is_position, is_unmirrored_position, is_whole_placed_by, movement_of_whole,
+  movements_by_choice, movements_with_positions,
+}
 import ./naming { goes_through, is_clear_of }
 import ./operands { depends_on, depends_on_operands, is_operand, map_operands, operands }
 import ./placements { placed_items }
@@ -258,26 +261,23 @@ fn unnamed(frame: Frame, value: Expr) -> Expr {
     return mirror_operands(frame, value, operand => alike(frame, operand))
   }
 
-  // See how the value follows when all that's horizontal in it moves by one.
-  moved = key(nudged(frame, value, moving))
+  match movement_of_whole(value, operand => moving.has(frame.role_of_value(operand))) {
+    // It's a distance, such as `right - left`.
+    :still => image(frame, value)
 
-  // It's a distance, such as `right - left`.
-  if moved == key(value) { return image(frame, value) }
+    // It's some way from a position, such as `x + 5`, and goes the other way from that.
+    :along => negated(mirror_operands(frame, value, operand => {
+      swapped = alike(frame, operand)
+      if frame.role_of_value(operand) is :offset | :point | :box {
+        Expr.negative(swapped)
+      } else {
+        swapped
+      }
+    }))
 
-  // It's something that can't be told from here, such as `x * zoom`.
-  if moved != key(plus_one(value)) {
-    return mirror_operands(frame, value, operand => alike(frame, operand))
+    // It's something that can't be told from here, such as `x * zoom`.
+    :against | :other => mirror_operands(frame, value, operand => alike(frame, operand))
   }
-
-  // It's some way from a position, such as `x + 5`, and goes the other way from that.
-  negated(mirror_operands(frame, value, operand => {
-    swapped = alike(frame, operand)
-    if frame.role_of_value(operand) is :offset | :point | :box {
-      Expr.negative(swapped)
-    } else {
-      swapped
-    }
-  }))
 }
 
 // Whether a value adds up flags, as Qt.AlignLeft + Qt.AlignTop does, and nothing that's measured.
@@ -293,23 +293,6 @@ fn depends_on_vertical(frame: Frame, value: Expr) -> Bool {
   vertical = operands(value).filter(operand => frame.is_vertical(operand))
   not vertical.is_empty() and not are_flags(frame, value) and depends_on_operands(value, vertical)
 }
-
-// Adds one to each operand that has one of these roles.
-pub fn nudged(frame: Frame, value: Expr, roles: [Role]) -> Expr {
-  nudged_where(value, operand => roles.has(frame.role_of_value(operand)))
-}
-
-fn nudged_where(value: Expr, moves: fn(Expr) -> Bool) -> Expr {
-  map_operands(
-    value,
-    condition => condition,
-    operand => {
-      if moves(operand) { plus_one(operand) } else { operand }
-    },
-  )
-}
-
-fn plus_one(value: Expr) -> Expr { :sum([value, :number("1")]) }
 
 // Returns the other layout's counterpart of an operand, such as icon.right for icon.left.
 fn alike(frame: Frame, operand: Expr) -> Expr {
@@ -380,7 +363,7 @@ fn unnamed_points(frame: Frame, callee: Expr, values: [Argument]) -> List<Expr> 
       exact = unconverted(value)
       operand_roles(frame, exact).filter(role => role is :vertical | :point | :box) == [:box]
         and exact.contains(x)
-        and key(nudged(frame, exact, [:box])) == key(plus_one(exact))
+        and movement_of_whole(exact, operand => frame.role_of_value(operand) == :box) == :along
     })
 
   others = [callee] + passed.map(argument => argument.value).filter(value => not points.has(value))

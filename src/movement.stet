@@ -1,33 +1,119 @@
-// Works out how far a value moves when some of its operands move by one.
+// Works out how a value follows when some of its operands move by one.
+//
+// That can be asked of the whole value, or of each of its choices. When x moves, `max(x, 8)` as a
+// whole is `other`, but by choice it goes `along`, since the 8 is left out. Also, the whole value
+// is simplified inside its calls, so only there does `f(a + b)` cancel `f(b + a)`.
 import ./algebra { key }
+import ./frame { Frame }
 import ./operands { is_operand, map_operands }
 import ./printing { print }
-import ./syntax { Expr, difference, replaced }
+import ./syntax { Expr, difference, replaced, stand_in }
 
-// Stands for how far the operands of interest move. Source code can't have such a name.
-pub const shift = Expr.variable("#")
+pub type Movement =
+  | still    // `b.left - a.right`
+  | along    // `x + 5`
+  | against  // `width - x`
+  | other    // `x * zoom`
+
+fn Movement.between(before: Expr, after: Expr) -> Movement {
+  if before == after { return :still }
+  match key(difference(after, before)) {
+    "0" => :still
+    "1" => :along
+    "-1" => :against
+    else => :other
+  }
+}
+
+pub fn movement_of_whole(value: Expr, moves: fn(Expr) -> Bool) -> Movement {
+  moved = map_operands(
+    value,
+    condition => condition,
+    operand => if moves(operand) { Expr.sum([operand, :number("1")]) } else { operand },
+  )
+  Movement.between(value, moved)
+}
 
 // Lists a movement for each way through the value's choices, or none if no operand moves.
-pub fn movements(value: Expr, moves: fn(Expr) -> Bool) -> List<Text> {
-  ways(value, operand => if moves(operand) { shift } else { none }).map(way => movement(way, shift))
+pub fn movements_by_choice(value: Expr, moves: fn(Expr) -> Bool) -> List<Movement> {
+  ways(value, operand => if moves(operand) { :subject } else { none })
+    .map(way => movement_of_way(way, :subject))
 }
 
-pub fn movement(way: Expr, marker: Expr) -> Text {
-  key(difference(replaced(way, marker, :number("1")), replaced(way, marker, :number("0"))))
+// The same, when all the positions in it move.
+pub fn movements_with_positions(frame: Frame, value: Expr) -> List<Movement> {
+  movements_by_choice(value, operand => is_mirrored_position(frame, operand))
 }
 
-// Adds its marker to each operand that has one, and lists the ways to make the choices among those
-// that have `shift`.
-pub fn ways(value: Expr, marker_of: fn(Expr) -> Expr?) -> List<Expr> {
+pub fn is_position(frame: Frame, value: Expr) -> Bool {
+  movements_with_positions(frame, value).has(:along)
+}
+
+fn is_mirrored_position(frame: Frame, operand: Expr) -> Bool {
+  frame.role_of_value(operand) is :point | :box
+}
+
+// Whether this is a position that's the same in both layouts, as a fixed item's is.
+pub fn is_unmirrored_position(frame: Frame, operand: Expr) -> Bool {
+  frame.role_of_target(operand) is :point | :box and frame.role_of_value(operand) == :distance
+}
+
+// The operands that are moved together: those that are asked about, or the positions beside them.
+// One that's mirrored doesn't cancel one that isn't, since it wouldn't in the mirror.
+type Movers = subject | mirrored | unmirrored
+
+// Whether a value is placed by the calls that are its subject. Beside another position, as in
+// `x + f(x)`, a call is a distance. `width - f(x)` is placed by its call, or else it would become
+// `f(x)`, which doesn't turn back.
+fn is_placed_by_subject(movement_with: fn(Movers) -> Movement) -> Bool {
+  movement_with(:mirrored) == :still
+    and movement_with(:unmirrored) == :still
+    and movement_with(:subject) is :along | :against
+}
+
+// Asks that of one call and the whole value, so `max(f(x), 8)` isn't placed by `f(x)`.
+pub fn is_whole_placed_by(frame: Frame, value: Expr, is_call: fn(Expr) -> Bool) -> Bool {
+  is_placed_by_subject(movers => movement_of_whole(value, operand => match movers {
+    :subject => is_call(operand)
+    :mirrored => is_mirrored_position(frame, operand)
+    :unmirrored => is_unmirrored_position(frame, operand)
+  }))
+}
+
+// Asks it of each choice that the calls move, and of all the calls together. So `max(f(x), 8)` is
+// placed by its call, and `(f(x) + g(x)) / 2` by its two.
+pub fn are_choices_placed_by(frame: Frame, value: Expr, calls: [Expr]) -> Bool {
+  all = ways(value, operand => {
+    if calls.has(operand) { return :subject }
+    if is_mirrored_position(frame, operand) { return :mirrored }
+    if is_unmirrored_position(frame, operand) { :unmirrored } else { none }
+  })
+
+  moved = all.filter(way => movement_of_way(way, :subject) != :still)
+  not moved.is_empty()
+    and moved.all(way => is_placed_by_subject(movers => movement_of_way(way, movers)))
+}
+
+// A stand-in for how far some operands have moved.
+fn marker(movers: Movers) -> Expr { :variable(print(stand_in) + movers.name) }
+
+fn movement_of_way(way: Expr, movers: Movers) -> Movement {
+  amount = marker(movers)
+  Movement.between(replaced(way, amount, :number("0")), replaced(way, amount, :number("1")))
+}
+
+// Adds its marker to each operand that may move, and lists the ways to make the choices among those
+// that are the subject.
+fn ways(value: Expr, movers_of: fn(Expr) -> Movers?) -> List<Expr> {
   // What's inside an operand is left out, or it would be simplified again at each level.
-  marked = map_operands(value, as_name, operand => match marker_of(operand) {
+  marked = map_operands(value, as_name, operand => match movers_of(operand) {
     // An arbitrary number stands for each call, or a product of many would double with each.
-    some(marker) if operand is :call(_, [_, ..]) => :sum([:number("7919"), marker])
-    some(marker) => :sum([as_name(operand), marker])
+    some(movers) if operand is :call(_, [_, ..]) => :sum([:number("7919"), marker(movers)])
+    some(movers) => :sum([as_name(operand), marker(movers)])
     none => if operand is :number(_) { operand } else { as_name(operand) }
   })
 
-  if not marked.contains(shift) { return [] }
+  if not marked.contains(marker(:subject)) { return [] }
   var most_choices = 1
   marked.walk(part => { most_choices = max(most_choices, moving_choices(part).size) })
   List.filled_by(most_choices, turn => with_choices_made(marked, turn))
@@ -42,7 +128,7 @@ fn moving_choices(value: Expr) -> List<Expr> {
     none => if value.is_extreme() { value.parts() } else { [] }
   }
 
-  choices.filter(choice => choice.contains(shift))
+  choices.filter(choice => choice.contains(marker(:subject)))
 }
 
 // Makes max(a.x, b.x, 8) into a.x on one turn, and b.x on the next.

@@ -1,5 +1,6 @@
 // Recognizes a call that takes a position and returns the next one, as in `x = draw(word, x)`. It's
-// given the mirror image, so what it returns is mirrored already.
+// given the mirror image, so what it returns is mirrored already. It's also the same edge of the
+// item, whereas through.stet, which is tried next, takes a call to return a point.
 part of mirror
 
 const arithmetic_functions: List<Text> = [
@@ -19,25 +20,8 @@ fn is_passed_onward(frame: Frame, position: Expr, value: Expr) -> Bool {
 // Mirrors a value that's a step away from one of those, such as `draw(word, x) + gap`.
 fn stepped_onward(frame: Frame, position: Expr, value: Expr) -> Expr? {
   calls = operands(value).filter(operand => carries(frame, operand, position))
-  if calls.is_empty() { return none }
-
-  // Beside another position, as in `x = x + advance(word, x)`, the call is the step.
-  unmoved = key(value)
-  for is_mirrored in [true, false] {
-    moved = nudged_where(value, operand => {
-      if is_mirrored {
-        frame.role_of_value(operand) is :point | :box
-      } else {
-        is_unmirrored_position(frame, operand)
-      }
-    })
-
-    if key(moved) != unmoved { return none }
-  }
-
   call = try only_one_used(calls, value)
-  moved = nudged_where(value, operand => is_same(operand, call))
-  if key(moved) != key(plus_one(value)) and key(plus_one(moved)) != unmoved { return none }
+  if not is_whole_placed_by(frame, value, operand => is_same(operand, call)) { return none }
   width = frame.width_at(alike(frame, position))
   whole = mirror_operands(frame, value, operand => if is_same(operand, call) {
     reflect(frame, alike(frame, operand), width)
@@ -53,7 +37,7 @@ fn only_one_used(calls: [Expr], value: Expr) -> Expr? {
   var found: Expr? = none
   for call in calls {
     if found is some(first) and is_same(call, first) { continue }
-    if is_same(nudged_where(value, operand => is_same(operand, call)), value) { continue }
+    if movement_of_whole(value, operand => is_same(operand, call)) == :still { continue }
     if found is not none { return none }
     found = call
   }

@@ -15,15 +15,8 @@ fn values_in(operand: Expr) -> List<Expr> {
   if named_list(operand) is some(list) { [element(list, 0)] } else { wrapped(operand) }
 }
 
-// How far a value may move when all the positions in it move by one.
-pub fn movements_of(frame: Frame, value: Expr) -> List<Text> {
-  movements(value, operand => frame.role_of_value(operand) is :point | :box)
-}
-
-pub fn is_position(frame: Frame, value: Expr) -> Bool { movements_of(frame, value).has("1") }
-
 fn moves(frame: Frame, value: Expr) -> Bool {
-  movements_of(frame, value).any(amount => amount != "0")
+  movements_with_positions(frame, value).any(movement => movement != :still)
 }
 
 // Most wrappers can be mirrored as points around anything that moves, as in `ceil(a.right / 2)`.
@@ -48,7 +41,7 @@ fn position_image(frame: Frame, value: Expr, passed_width: Expr?) -> Expr {
     edges.push(:sum([value, width]))
   }
 
-  if not edges.any(edge => stand_alone(frame, calls, edge)) { return image(frame, value) }
+  if not edges.any(edge => are_choices_placed_by(frame, edge, calls)) { return image(frame, value) }
   mirror_operands(frame, value, operand => if calls.has(operand) {
     point_image(frame, operand)
   } else {
@@ -58,26 +51,7 @@ fn position_image(frame: Frame, value: Expr, passed_width: Expr?) -> Expr {
 
 fn has_point_call(frame: Frame, value: Expr) -> Bool {
   calls = operands(value).filter(operand => may_return_point(frame, operand))
-  not calls.is_empty() and stand_alone(frame, calls, value)
-}
-
-// Whether a value is placed by these calls. Added to another position, a call is a distance.
-fn stand_alone(frame: Frame, calls: [Expr], value: Expr) -> Bool {
-  // A position that's mirrored doesn't cancel one that isn't, since it wouldn't in the mirror.
-  (mirrored, still) = (Expr.variable("#mirrored"), Expr.variable("#still"))
-  marked = ways(value, operand => match frame.role_of_value(operand) {
-    _ if calls.has(operand) => shift
-    :point | :box => mirrored
-    else => if is_unmirrored_position(frame, operand) { still } else { none }
-  })
-
-  // `width - f(x)` counts too. Otherwise it would become `f(x)`, which doesn't turn back.
-  used = marked.filter(way => movement(way, shift) != "0")
-  not used.is_empty() and used.all(way => {
-    movement(way, shift) is "1" | "-1"
-      and movement(way, mirrored) == "0"
-      and movement(way, still) == "0"
-  })
+  not calls.is_empty() and are_choices_placed_by(frame, value, calls)
 }
 
 fn may_return_point(frame: Frame, operand: Expr) -> Bool {
@@ -125,10 +99,6 @@ fn is_placed(frame: Frame, value: Expr) -> Bool {
   moves(frame, value) or has_point_call(frame, value)
 }
 
-fn is_unmirrored_position(frame: Frame, operand: Expr) -> Bool {
-  frame.role_of_target(operand) is :point | :box and frame.role_of_value(operand) == :distance
-}
-
 // The image of a wrapper or a call that's a point.
 fn point_image(frame: Frame, operand: Expr) -> Expr {
   match (wrapper(operand), operand) {
@@ -137,8 +107,8 @@ fn point_image(frame: Frame, operand: Expr) -> Expr {
       // item's.
       points = given_positions(frame, callee.last_name() else "", values, value => {
         is_placed(frame, value)
-          or movements(value, each => is_unmirrored_position(frame, each))
-            .any(amount => amount != "0")
+          or movements_by_choice(value, each => is_unmirrored_position(frame, each))
+            .any(movement => movement != :still)
       })
 
       reflect(frame, mirror_call(frame, callee, values, points), none)
