@@ -10,6 +10,7 @@ import ./naming { Naming }
 import ./source { Module }
 import ./syntax { Argument, Expr, Statement, all_actions }
 import ./vocabulary { Vocabulary }
+import ./widths { find_width }
 import ./wrappers { wrapper }
 
 // A line's cost is the size that it grows to, times the depth of its calls. A line
@@ -160,6 +161,6 @@ fn Gauge.has_position(self, expr: Expr) -> Bool {
 // A width among some values is repeated in each x beside it.
 fn Gauge.repeated_width(self, context: Str, values: [Argument], bulks: [Bulk]) -> F64 {
   names = value_names(@frame, context, values)
-  at = names.find_where(name => name == "width" or name == "w") else return 0.0
+  at = find_width(names) else return 0.0
   bulks[at].size * F64(names.count(name => @frame.role_of_name(context, name) == :box))
 }

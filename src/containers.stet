@@ -17,11 +17,11 @@ fn choose_container(
   })
 
   if surroundings.steps_own_x and used.all(is_own_width) {
-    own = own_x.with_last_name("width")
+    own = own_x.with_last_name(usual_width)
     return (used_among([own], naming, mentioned, surroundings).first() else own, true)
   }
 
-  (used.first() else :variable("width"), false)
+  (used.first() else :variable(usual_width), false)
 }
 
 // Lists the widths that the pair uses, and then those that its function does.
@@ -43,11 +43,6 @@ fn used_among(
   }
 
   own + others
-}
-
-fn with_getters(width: Expr) -> List<Expr> {
-  if width is not :attribute(_, "width") { return [copy width] }
-  [copy width] + width_getters.map(name => width.with_last_name(name))
 }
 
 fn is_own_width(width: Expr) -> Bool {

@@ -8,7 +8,7 @@ part spoilers
 import ./algebra { action_key, key }
 import ./alignment { align_rest, known_pairs }
 import ./drift { at_far_edges, fits, reads, shifted }
-import ./frame { Frame, is_width, is_width_call }
+import ./frame { Frame }
 import ./matching { Matching }
 import ./mirror { mirror }
 import ./operands { depends_on }
@@ -17,6 +17,7 @@ import ./placements { placed_items }
 import ./source { Direction }
 import ./syntax { Action, Drift, Expr, Jump, Statement, all_actions, difference, each_term }
 import ./variants { with_vertical_items_swapped, wordless_key }
+import ./widths { is_width, is_width_call }
 
 // The steps don't add up, or something between them spoils them.
 type Spoiled {}

@@ -1,20 +1,22 @@
 // Works out what each name in a pair of branches measures, and so how it's mirrored.
-part containers
+part containers, measuring
 
 import ./algebra { key }
 import ./constants { is_corner }
-import ./guesses { neighbors_in }
-import ./items { items_among, width_getters, width_names }
+import ./items { items_among }
 import ./mirror { wraps_position }
 import ./naming { Naming }
 import ./placements { Placement, placements_in }
 import ./printing { print }
 import ./source { Loop, Pair, Scope }
 import ./strides { Strides }
-import ./syntax { Action, Expr, all_actions }
+import ./syntax { Action, Argument, Expr, all_actions }
 import ./unjudged { counted }
 import ./vocabulary { Kind, Vocabulary }
-import ./words { capitalized, is_capitalized, pieces, words }
+import ./widths {
+  is_width, usual_width, width_name, width_names, width_owner, width_words, with_getters,
+}
+import ./words { is_capitalized, words }
 
 // How many of a pair's widths are tried as that of a bare x. Each costs a pass over the pair.
 const max_guesses = 4
@@ -169,21 +171,6 @@ pub fn Frame.of(pair: Pair, take naming: Naming, surroundings: Frozen<Surroundin
     placements_in(frame, pair.ltr.statements) + placements_in(frame, pair.rtl.statements)
   frame
 }
-
-// Whether this is like icon.width, icon.get_width() or font.width(text).
-pub fn is_width(path: Expr) -> Bool {
-  if path is :call(callee, [_, ..]) {
-    return callee.last_name() is some(name) and not name.starts_with("set") and is_width(callee)
-  }
-
-  words(path.last_name() else "").last() is some("width" | "w")
-}
-
-// Whether this is a call that just reads a width, and so counts as an attribute would.
-pub fn is_width_call(expr: Expr) -> Bool { expr is :call(_, []) and is_width(expr) }
-
-// As `is_width`, but an item called w isn't one.
-pub fn Frame.holds_width(self, path: Expr) -> Bool { is_width(path) and not @is_item(path) }
 
 // Whether this is an item, though its name could be taken for a measure.
 pub fn Frame.is_item(self, path: Expr) -> Bool {
@@ -370,45 +357,6 @@ fn Frame.is_coordinate(self, path: Expr) -> Bool {
     and @kinds(name).filter(kind => kind != :filler) is [some(:position | :edge)]
 }
 
-// The width of the item whose left edge is at this path.
-pub fn Frame.width_at(self, path: Expr) -> Expr? {
-  if @held_in(path) is some(:copy_of(original)) {
-    @width_by_name(original)
-  } else {
-    @width_by_name(path)
-  }
-}
-
-fn Frame.width_by_name(self, path: Expr) -> Expr? {
-  if path == :variable("x") {
-    return if @reading.x_is_cursor { none } else { @reading.x_width }
-  }
-
-  if @is_own_cursor(path) { return none }
-  if @role_in_tuple(path) == :box { return @width_of(try path.without_indexes().owner()) }
-  name = try path.last_name()
-  if @is_coordinate(path) {
-    if @kinds(@context_of(path)).last() == some(some(:filler)) { return none }  // As in pos.x.
-    var names: List<Text> = [try width_name(name, "w"), try width_name(name, "width")]
-    if name is "x" | "get_x" | "getX" {
-      for other in width_names { names.push_unique(other) }
-    }
-
-    bare = if path is :call(method, _) { method } else { path }
-    return @first_used(names.map(each => bare.with_last_name(each)))
-      else @as_called(path).with_last_name(names[1])
-  }
-
-  ["width", "w"]
-    .filter_map(word => {
-      sibling = try width_name(name, word)
-      swaps_alike = @naming.swap_name(sibling) == width_name(@naming.swap_name(name), word)
-      width = try @first_used([path.with_last_name(sibling)])
-      if swaps_alike and width != @container { width } else { none }
-    })
-    .first()
-}
-
 // Finds the width that the pair uses, or else its function. If that's ever called, it's the call.
 pub fn Frame.first_used(self, widths: [Expr]) -> Expr? {
   used = widths.filter(width => @is_used(width) and not @is_item(width))
@@ -420,18 +368,6 @@ fn Frame.as_called(self, path: Expr) -> Expr {
   if @is_used(call) { call } else { copy path }
 }
 
-// The width of an item that a call places, if the pair uses that or the item's x. The two count
-// the same, since mirroring an x brings in the width that's spelled like it.
-pub fn Frame.width_of(self, item: Expr) -> Expr? {
-  if not @measured.has(folded(@naming, item)) { return none }
-  path = try (width_names + ["x", "get_x"])
-    .map(name => Expr.attribute(copy item, name))
-    .first_where(each => @is_mentioned(each) and not @is_item(each))
-    .map(each => @as_called(each))
-  found = if is_width(path) { path } else { try @width_at(path) }
-  if found == @container { none } else { found }
-}
-
 fn Frame.is_mentioned(self, path: Expr) -> Bool { @mentioned.has(folded(@naming, path)) }
 
 fn Frame.is_used(self, path: Expr) -> Bool {
@@ -440,16 +376,4 @@ fn Frame.is_used(self, path: Expr) -> Bool {
   if not @endings.has(last) and not @surroundings.endings.has(last) { return false }
   text = folded(@naming, path)
   @mentioned.has(text) or @surroundings.paths.has(text)
-}
-
-// Turns icon_x into icon_width, and getX into getWidth.
-pub fn width_name(name: Str, word: Str) -> Text? {
-  last = try pieces(name).last()
-  stem = name.trim_suffix(last)
-  match last {
-    "x" => stem + word
-    "X" if stem.is_empty() or stem.ends_with("_") => stem + word.upper_ascii()
-    "X" => stem + capitalized(word)
-    else => none
-  }
 }

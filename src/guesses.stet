@@ -1,10 +1,7 @@
 // Rules out a guess at the width of a bare x, where the code has no such width to go by.
 import ./drift { reads }
-import ./frame { Frame, width_name }
-import ./items { width_names }
-import ./placements { width_owner }
 import ./source { Pair }
-import ./syntax { Action, Argument, Expr, Statement }
+import ./syntax { Expr, Statement }
 
 const x = Expr.variable("x")
 const between_names = ascii_set_where(c => not c.is_letter() and not c.is_digit() and c != '_')
@@ -85,50 +82,4 @@ fn gives_value(statement: Statement, variable: Expr) -> Bool {
 
 pub fn Unset.is_used_by(self, line: Int, code: Str) -> Bool {
   @lines.has(line) and code.split_in(between_names).has(@name)
-}
-
-// The width that the reading allows for in `item.move(x, y)`. In place of a neighbor's, it's the
-// item's own, which is spelled the same way if the function never uses it.
-pub fn guess_for(frame: Frame, item: Expr) -> Expr? {
-  guess = try frame.reading.x_width
-  is_neighbors = match width_owner(guess) {
-    some(owner) => not owner.contains(item)
-      and (item.last_name() is none or owner.last_name() != item.last_name())
-    none => frame.neighbors.has((copy item, copy guess))
-  }
-
-  if not is_neighbors { return guess }
-
-  // Its own width would repeat the call, and so double a chain of moves at each link.
-  if has_call_with_values(item) { return none }
-  name = width_names.first_where(each => guess.last_name() == each) else "width"
-  alike = Expr.attribute(copy item, name)
-  own = frame.first_used(width_names.map(each => Expr.attribute(copy item, each)))
-    else (if guess is :call(_, _) { Expr.call(alike, []) } else { alike })
-  if own == frame.container { none } else { own }
-}
-
-fn has_call_with_values(expr: Expr) -> Bool {
-  expr is :call(_, [_, ..]) or expr.parts().any(has_call_with_values)
-}
-
-// Finds icon and label_width in `icon.move(label_x + label_width, y)`.
-pub fn neighbors_in(actions: [Action]) -> Set<(Expr, Expr)> {
-  var found = Set<(Expr, Expr)>()
-  for action in actions {
-    :other(:call(:attribute(item, _), [Argument { value: :sum(terms), .. }, ..])) =
-      action else continue
-    for edge in terms {
-      for word in ["width", "w"] {
-        name = width_name(edge.last_name() else "", word) else continue
-        found.extend(
-          terms
-            .filter(term => term.last_name() == name and name != word)
-            .map(width => (copy item, copy width))
-        )
-      }
-    }
-  }
-
-  found
 }

@@ -1,10 +1,7 @@
 // Finds the items whose names could be taken for measures, as those of w and focus_border could.
 import ./vocabulary { Vocabulary }
+import ./widths { width_names }
 import ./words { words }
-
-// What an item's width may be called.
-pub const width_getters: List<Text> = ["get_width", "getWidth"]
-pub const width_names: List<Text> = ["width", "w"] + width_getters
 
 // Given the paths that some code uses, returns each w that's before a dot, and any other such name
 // that has both an x and a width.

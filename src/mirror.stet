@@ -9,7 +9,6 @@ part onward, sideways, through
 import ./algebra { key }
 import ./constants { flags_among, is_corner }
 import ./frame { Frame, Role, ends_with_kind }
-import ./guesses { guess_for }
 import ./movement {
   are_choices_placed_by, is_position, is_unmirrored_position, is_whole_placed_by, movement_of_whole,
   movements_by_choice, movements_with_positions,
@@ -22,6 +21,7 @@ import ./syntax {
   Action, Argument, Expr, Form, Hole, Relation, call_of, conditional_of, difference, each_term,
   element, map_values, negated,
 }
+import ./widths { find_width }
 import ./words { is_capitalized, is_word, pieces }
 import ./wrappers { map_wrapped, named_list, traded, unconverted, wrapped, wrapper }
 
@@ -135,7 +135,7 @@ fn named_slot(frame: Frame, context: Str, name: Str, item: Expr?, is_moved: Bool
   role = frame.role_of_name(context, name)
   width = if role == :box and item is some(placed) {
     frame.width_of(placed)
-      else (if is_moved { guess_for(frame, placed) } else { frame.reading.x_width })
+      else (if is_moved { frame.guess_for(placed) } else { frame.reading.x_width })
   } else {
     frame.reading.x_width
   }
@@ -408,7 +408,7 @@ fn arguments(
 
   item = items.values().first_where(candidate => frame.width_of(candidate) is not none) else owner
   has_x = names.any(name => frame.role_of_name(context, name) == :box)
-  width_at = names.find_where(name => name == "width" or name == "w")
+  width_at = find_width(names)
   width = if has_x
       and width_at is some(at)
       and may_be_number(values[at].value)

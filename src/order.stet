@@ -1,7 +1,8 @@
 // Finds where the order of a block's statements matters, and isn't the same in the two branches.
 import ./algebra { key }
-import ./frame { Frame, is_width_call }
+import ./frame { Frame }
 import ./syntax { Expr, Statement, all_actions }
+import ./widths { is_width_call }
 
 // Which statements have set a name so far, by their places in the left-to-right order. In that
 // order they're always the first few, so the count and the highest place tell them from any others.

@@ -3,7 +3,7 @@
 import ./frame { Frame }
 import ./mirror { value_names }
 import ./syntax { Expr, Statement }
-import ./words { words }
+import ./widths { width_owner }
 
 // `owner` is what's given a position, such as tab.rect. That's the item too, unless the loop sets
 // the variable that it starts with.
@@ -65,9 +65,4 @@ pub fn placed_items(frame: Frame, width: Expr?, line: Int?) -> List<Expr> {
     is_its = if owner is some(named) { named.contains(placed.owner) } else { placed.is_set_by_loop }
     if is_near and is_its { some(placed.item) } else { none }
   })
-}
-
-// Unlike tab.width, w and self.tab_width don't say whose they are.
-pub fn width_owner(width: Expr) -> Expr? {
-  if words(width.last_name() else "") is [_] | ["get", _] { width.owner() } else { none }
 }

@@ -2,10 +2,11 @@
 // `x - tab.width` before that step, where the other branch has just `x`.
 import ./algebra { key }
 import ./drift { cursors_moved, reads }
-import ./frame { Frame, is_width }
+import ./frame { Frame }
 import ./placements { placed_items }
 import ./source { Loop }
 import ./syntax { Action, Expr, Statement, difference, each_term }
+import ./widths { is_width }
 
 // A step by a width. Its sign doesn't matter, so that a wrong one is reported by itself.
 // `first_line` is that of the loop around it, or else 0.
