@@ -3,7 +3,7 @@
 // Multiplying out a product repeats its factors, and mirroring repeats an item or a width. Where
 // those are nested, each level multiplies the size of the line.
 import ./defaults { with_defaults }
-import ./frame { Frame, Reading, Role, Surroundings }
+import ./frame { Frame, Reading, Role }
 import ./lines { may_make_pair }
 import ./mirror { value_names }
 import ./naming { Naming }
@@ -30,21 +30,7 @@ data Gauge { frame: read Frame, assigned: Set<Text> }
 
 pub fn oversized_line(module: Module, vocabulary: Frozen<Vocabulary>) -> Int? {
   // Making a pair's own frame is part of the work, so this one just reads names.
-  frame = Frame {
-    naming: Naming(vocabulary),
-    surroundings: Frozen.of(Surroundings {
-      paths: Set(),
-      assigned: Set(),
-      filled: Set(),
-      loops: [],
-    }),
-    container: :variable("width"),
-    mentioned: Set(),
-    measured: Set(),
-    widths: [],
-    reading: Reading { hints_count: true },
-  }
-
+  frame = Frame.without_code(Naming(vocabulary), Reading { hints_count: true })
   var lines = List<Int>()
   for scope in module.scopes {
     pairs = scope.pairs.map(pair => with_defaults(pair, frame.naming))

@@ -1,9 +1,7 @@
 // Works out what each name in a pair of branches measures, and so how it's mirrored.
 part containers, measuring
 
-import ./algebra { key }
 import ./constants { is_corner }
-import ./items { items_among }
 import ./mirror { wraps_position }
 import ./naming { Naming }
 import ./placements { Placement, placements_in }
@@ -12,6 +10,7 @@ import ./source { Loop, Pair, Scope }
 import ./strides { Strides }
 import ./syntax { Action, Argument, Expr, all_actions }
 import ./unjudged { counted }
+import ./usage { Mentions, Paths, Usage, folded }
 import ./vocabulary { Kind, Vocabulary }
 import ./widths {
   is_width, usual_width, width_name, width_names, width_owner, width_words, with_getters,
@@ -43,13 +42,11 @@ pub data Reading {
 
 // What a function's pairs have in common. Paths are folded, so opposites count as one.
 pub data Surroundings {
-  paths: Set<Text>,
-  endings: Set<Text> = Set(),  // Their last names, each with its () if it's called.
-  assigned: Set<Text>,
-  filled: Set<Text>,  // The lists that have an element set.
-  loops: List<Loop>,
+  paths: Frozen<Paths>,
+  assigned: Set<Text> = Set(),
+  filled: Set<Text> = Set(),  // The lists that have an element set.
+  loops: List<Loop> = [],
   steps_own_x: Bool = false,              // Whether one of those steps self.x.
-  items: Set<Text> = Set(),               // Just those whose names could be taken for measures.
   holders: Map<HolderKey, Held> = Map(),  // holders.stet fills these in.
 }
 
@@ -60,14 +57,11 @@ pub data HolderKey { name: Text, inputs_move: Bool, hints_count: Bool }
 pub data Frame {
   naming: Naming,
   surroundings: Frozen<Surroundings>,
+  usage: Usage,
   container: Expr,
-  mentioned: Set<Text>,                  // The pair's own paths, folded.
-  endings: Set<Text> = Set(),            // Their last names, as in Surroundings.
-  measured: Set<Text>,                   // The owners of those that may be a width or an x.
-  widths: List<Expr>,                    // Those that x_width could be.
-  items: Set<Text> = Set(),              // As in Surroundings, with the pair's own.
-  neighbors: Set<(Expr, Expr)> = Set(),  // Items, each with a width that it's placed beside.
   has_own_cursor: Bool = false,
+  widths: List<Expr> = [],               // Those that x_width could be, the likeliest first.
+  neighbors: Set<(Expr, Expr)> = Set(),  // Items, each with a width that it's placed beside.
   placements: List<Placement> = [],
   strides: Strides = Strides.of([], []),
   reading: Reading = Reading {},
@@ -77,11 +71,8 @@ pub fn Surroundings.of(scope: Scope, naming: Naming) -> Surroundings {
   actions = scope.pairs.flat_map(pair => all_actions(pair.ltr.statements + pair.rtl.statements))
   targets = actions.filter_map(action => action.target())
     + scope.pairs.flat_map(pair => counted_apart(pair, naming))
-  paths = Set.of(scope.paths.map(path => naming.vocabulary.opposites.fold(path)))
   Surroundings {
-    items: items_among(paths, naming.vocabulary),
-    endings: Set.of(paths.map(path => Text(path.cut_last('.').1 else path))),
-    paths,
+    paths: Frozen.of(Paths.of_names(scope.paths, naming.vocabulary)),
     assigned: Set.of(targets.map(target => folded(naming, target))),
     filled: Set.of(actions.filter_map(filled_list).map(list => folded(naming, list))),
     loops: scope.loops,
@@ -106,75 +97,40 @@ fn filled_list(action: Action) -> Expr? {
   action.target()?.indexed()?.without_indexes()
 }
 
-pub fn folded(naming: Naming, path: Expr) -> Text { naming.vocabulary.opposites.fold(key(path)) }
-
-fn ending(naming: Naming, path: Expr) -> Text {
-  naming.vocabulary.opposites.fold(path.last_name() else "")
-    + (if path is :call(_, _) { "()" } else { "" })
-}
-
 pub fn Frame.of(pair: Pair, take naming: Naming, surroundings: Frozen<Surroundings>) -> Frame {
-  var paths = List<Expr>(), numbers = Set<Expr>(), callees = Set<Expr>()
   actions = all_actions(pair.rtl.statements + pair.ltr.statements)
-  for action in actions {
-    for part in action.parts() {
-      part.walk(expr => {
-        if expr.last_name() is not none or is_width(expr) { paths.push(expr) }
-        if expr is :call(callee, _) and is_width(callee) { _ = callees.add(callee) }
-        if expr.is_arithmetic() { numbers.extend(expr.parts().filter(is_width)) }
-      })
-    }
-  }
-
-  mentioned = Set.of(paths.map(path => folded(naming, path)))
-  endings = Set.of(paths.map(path => ending(naming, path)))
-
-  // A w that the pair does arithmetic on is a width, even if it's an item on another line.
-  items = items_among(mentioned, naming.vocabulary)
-    .union(surroundings.items)
-    .difference(Set.of(numbers.map(path => folded(naming, path))))
-  measures = paths.filter(path => is_width(path) or path.last_name() is some("x" | "get_x"))
-  measured = Set.of(measures.filter_map(path => path.owner()).map(owner => folded(naming, owner)))
-  (container, has_own_cursor) = choose_container(naming, mentioned, surroundings)
+  mentions = Mentions.of(actions)
+  usage = Usage.of(mentions, surroundings.paths, naming.vocabulary)
+  (container, has_own_cursor) = choose_container(naming, usage, surroundings)
   container.walk(expr => if expr.last_name() is some(name) { _ = naming.kept.add(name) })
-
-  var frame = Frame {
+  Frame {
+    widths: ranked_widths(mentions, usage, container, naming.vocabulary),
+    neighbors: neighbors_in(actions),
+    strides: Strides.of(pair.rtl.statements, surroundings.loops),
     naming,
     surroundings,
+    usage,
     container,
-    mentioned,
-    endings,
-    measured,
-    widths: [],
-    items,
     has_own_cursor,
-  }
-
-  var widths = paths.filter(path => {
-    frame.holds_width(path)
-      and not callees.has(path)
-      and frame.first_used([path]) == path
-      and path != frame.container
-      and frame.naming.vocabulary.opposites.swap(print(path)) == print(path)
-  })
-
-  // The order mustn't depend on how the sums are written. A width that's hardly used but to mirror
-  // an x is the likeliest, so the rarest come first.
-  var uses = Map<Text, Int>()
-  for width in widths { uses.increment(print(width)) }
-  widths.sort_by(width => (uses[print(width)], print(width)))
-  widths.dedup()
-  frame.widths = widths
-  frame.neighbors = neighbors_in(actions)
-  frame.strides = Strides.of(pair.rtl.statements, frame.surroundings.loops)
-  frame.placements =
-    placements_in(frame, pair.ltr.statements) + placements_in(frame, pair.rtl.statements)
-  frame
+  }.with_placements(pair)
 }
 
-// Whether this is an item, though its name could be taken for a measure.
-pub fn Frame.is_item(self, path: Expr) -> Bool {
-  not @items.is_empty() and @items.has(folded(@naming, path))
+// These come last, since they're found by the roles of names. No role depends on them.
+fn Frame.with_placements(take self, pair: Pair) -> Frame {
+  @placements = placements_in(self, pair.ltr.statements) + placements_in(self, pair.rtl.statements)
+  self
+}
+
+// A frame that has seen no code, so it goes by just the words of each name.
+pub fn Frame.without_code(take naming: Naming, reading: Reading) -> Frame {
+  paths = Frozen.of(Paths.of_names([], naming.vocabulary))
+  Frame {
+    usage: Usage.of(Mentions {}, paths, naming.vocabulary),
+    naming,
+    surroundings: Frozen.of(Surroundings { paths }),
+    container: usual_container,
+    reading,
+  }
 }
 
 pub fn Frame.readings(self) -> List<Reading> {
@@ -342,8 +298,7 @@ pub fn Frame.is_assigned(self, path: Expr) -> Bool {
 // The name of a path's owner, which may say what's measured, as in offset.x. An item's doesn't.
 pub fn Frame.context_of(self, path: Expr) -> Text {
   owner = path.owner() else return ""
-  name = owner.last_name() else ""
-  if name == "w" or @is_item(owner) { "" } else { name }
+  if @usage.is_owning_item(owner) { "" } else { owner.last_name() else "" }
 }
 
 // Whether this is an object's own x or side, as in icon.x, rect.get_left() or rect.topleft[0].
@@ -355,25 +310,4 @@ fn Frame.is_coordinate(self, path: Expr) -> Bool {
     and not is_capitalized(name)
     and not is_capitalized(@context_of(path))
     and @kinds(name).filter(kind => kind != :filler) is [some(:position | :edge)]
-}
-
-// Finds the width that the pair uses, or else its function. If that's ever called, it's the call.
-pub fn Frame.first_used(self, widths: [Expr]) -> Expr? {
-  used = widths.filter(width => @is_used(width) and not @is_item(width))
-  @as_called(try used.min_by(width => used.size > 1 and not @is_mentioned(width)))
-}
-
-fn Frame.as_called(self, path: Expr) -> Expr {
-  call = Expr.call(copy path, [])
-  if @is_used(call) { call } else { copy path }
-}
-
-fn Frame.is_mentioned(self, path: Expr) -> Bool { @mentioned.has(folded(@naming, path)) }
-
-fn Frame.is_used(self, path: Expr) -> Bool {
-  // Most spellings of a width are never used, and this rules them out quickly.
-  last = ending(@naming, path)
-  if not @endings.has(last) and not @surroundings.endings.has(last) { return false }
-  text = folded(@naming, path)
-  @mentioned.has(text) or @surroundings.paths.has(text)
 }

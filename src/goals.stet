@@ -42,7 +42,7 @@ pub fn goals_of(frame: Frame, script: Script, edit values: Values) -> Goals {
   set_widths = things_of(script.lines, line => {
     line.is_default
       and line.action.target() is some(target)
-      and (frame.holds_width(target) or target == frame.container)
+      and (frame.usage.holds_width(target) or target == frame.container)
   })
 
   var first = Runs { frame, mirrored: State {}, set_widths }

@@ -3,7 +3,7 @@
 // Any role gives a true mirror image, as long as a name has the same one where it's set and where
 // it's read. The choice only decides which of those the other branch is expected to write.
 import ./algebra { key }
-import ./frame { Frame, Held, Surroundings, folded }
+import ./frame { Frame, Held, Surroundings }
 import ./mirror { operand_roles }
 import ./movement { is_position, movements_with_positions }
 import ./naming { Naming }
@@ -11,6 +11,7 @@ import ./operands { map_operands }
 import ./printing { print }
 import ./source { Scope }
 import ./syntax { Action, Expr, all_actions }
+import ./usage { folded }
 import ./wrappers { is_spelled_out, named_list, wrapped }
 
 // A function's surroundings, with its holders filled in for each reading.

@@ -2,7 +2,7 @@
 import ./check { lone_items, words_to_change }
 import ./compare { Finding }
 import ./flips { turned_over }
-import ./frame { Frame, Reading, folded }
+import ./frame { Frame, Reading }
 import ./guesses { can_be_left_edge }
 import ./holders { surroundings_of }
 import ./lines { may_make_pair, with_inner }
@@ -12,6 +12,7 @@ import ./script { Script, prepare }
 import ./source { Layout, Module }
 import ./syntax { Action, all_actions }
 import ./trial { problems, try_layout }
+import ./usage { folded }
 import ./vocabulary { Vocabulary }
 
 // The layouts that make pairs, and what was found in them. `if_lines` has the ignored ones too.

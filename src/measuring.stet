@@ -1,9 +1,6 @@
 // Finds the width that goes with an item, or with its left edge.
 part of frame
 
-// As `is_width`, but an item called w isn't one.
-pub fn Frame.holds_width(self, path: Expr) -> Bool { is_width(path) and not @is_item(path) }
-
 // The width of the item whose left edge is at this path.
 pub fn Frame.width_at(self, path: Expr) -> Expr? {
   if @held_in(path) is some(:copy_of(original)) {
@@ -35,8 +32,8 @@ fn Frame.owners_width(self, path: Expr, name: Str) -> Expr? {
   }
 
   bare = if path is :call(method, _) { method } else { path }
-  @first_used(names.map(each => bare.with_last_name(each)))
-    else @as_called(path).with_last_name(usual)
+  @usage.first_used(names.map(each => bare.with_last_name(each)))
+    else @usage.as_called(path).with_last_name(usual)
 }
 
 // Returns icon_width for icon_x, but only if it's used. Here `width` comes before `w`.
@@ -45,7 +42,7 @@ fn Frame.sibling_width(self, path: Expr, name: Str) -> Expr? {
     .filter_map(word => {
       sibling = try width_name(name, word)
       swaps_alike = @naming.swap_name(sibling) == width_name(@naming.swap_name(name), word)
-      width = try @first_used([path.with_last_name(sibling)])
+      width = try @usage.first_used([path.with_last_name(sibling)])
       if swaps_alike and width != @container { width } else { none }
     })
     .first()
@@ -54,13 +51,36 @@ fn Frame.sibling_width(self, path: Expr, name: Str) -> Expr? {
 // The width of an item that a call places, if the pair uses that or the item's x. The two count
 // the same, since mirroring an x brings in the width that's spelled like it.
 pub fn Frame.width_of(self, item: Expr) -> Expr? {
-  if not @measured.has(folded(@naming, item)) { return none }
+  if not @usage.may_measure(item) { return none }
   path = try (width_names + ["x", "get_x"])
     .map(name => Expr.attribute(copy item, name))
-    .first_where(each => @is_mentioned(each) and not @is_item(each))
-    .map(each => @as_called(each))
+    .first_where(each => @usage.is_in_pair(each) and not @usage.is_item(each))
+    .map(each => @usage.as_called(each))
   found = if is_width(path) { path } else { try @width_at(path) }
   if found == @container { none } else { found }
+}
+
+// Lists the widths that a bare x could move by. One that's hardly used but to mirror an x is the
+// likeliest, so the rarest come first. The order mustn't depend on how the sums are written.
+fn ranked_widths(
+  mentions: Mentions,
+  usage: Usage,
+  container: Expr,
+  vocabulary: Vocabulary,
+) -> List<Expr> {
+  var widths = mentions.paths.filter(path => {
+    usage.holds_width(path)
+      and not mentions.called.has(path)
+      and usage.first_used([path]) == path
+      and path != container
+      and vocabulary.opposites.swap(print(path)) == print(path)
+  })
+
+  var uses = Map<Text, Int>()
+  for width in widths { uses.increment(print(width)) }
+  widths.sort_by(width => (uses[print(width)], print(width)))
+  widths.dedup()
+  widths
 }
 
 // The width that the reading allows for in `item.move(x, y)`. In place of a neighbor's, it's the
@@ -79,7 +99,7 @@ pub fn Frame.guess_for(self, item: Expr) -> Expr? {
   if has_call_with_values(item) { return none }
   name = width_names.first_where(each => guess.last_name() == each) else usual_width
   alike = Expr.attribute(copy item, name)
-  own = @first_used(width_names.map(each => Expr.attribute(copy item, each)))
+  own = @usage.first_used(width_names.map(each => Expr.attribute(copy item, each)))
     else (if guess is :call(_, _) { Expr.call(alike, []) } else { alike })
   if own == @container { none } else { own }
 }

@@ -241,7 +241,7 @@ fn Plan.allow_for_notes(edit self, frame: Frame, lines: [Line], goals: Map<Size,
     if @tasks[at] != :follow { continue }
     if lines[at].old_value == :passed_on or is_move(frame, lines[at]) {
       @tasks[at] = :trust
-    } else if reader > at or frame.holds_width(target) or target == frame.container {
+    } else if reader > at or frame.usage.holds_width(target) or target == frame.container {
       @tasks[at] = :drop
     }
   }

@@ -1,12 +1,13 @@
 // Works out what's known of a layout before it runs, whichever way its names are read.
 import ./algebra { key }
 import ./flips { is_edge, is_flip, is_move, opposite }
-import ./frame { Frame, Surroundings, folded }
+import ./frame { Frame, Surroundings }
 import ./holders { with_holders }
 import ./lines { Line, lines_of, new_value, things_of, with_inner }
 import ./naming { Naming }
 import ./source { Branch, Direction, Layout, Pair }
 import ./syntax { Form, Hole, Statement, all_actions }
+import ./usage { folded }
 
 pub data Script {
   direction: Direction,  // That of the overrides.
