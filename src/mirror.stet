@@ -4,7 +4,7 @@
 // of each position that it reads, and the negative in place of each offset. That gives its *image*:
 // the same number, worked out from the other layout. The place where the value is stored then turns
 // the number round in the same way. Nothing is simplified here.
-part onward, sideways, through
+part arguments, onward, sideways, through
 
 import ./algebra { key }
 import ./constants { flags_among, is_corner }
@@ -333,143 +333,6 @@ fn alike(frame: Frame, operand: Expr) -> Expr {
 
   // What's fixed wouldn't be swapped back, so its opposite keeps its name too.
   if frame.naming.is_fixed_part(swapped) { operand } else { swapped }
-}
-
-fn mirror_call(frame: Frame, callee: Expr, values: [Argument], points: [Expr]) -> Expr {
-  name = callee.last_name() else ""
-  swapped = unnamed(frame, callee)
-  if is_setter(name, values) {
-    var slot = named_slot(frame, frame.context_of(swapped), name, swapped.owner(), is_moved: true)
-    if slot.role == :unknown and points.has(values[0].value) { slot.role = :point }
-    slot.points = points
-    return :call(swapped, [Argument { label: none, value: store(frame, slot, values[0].value) }])
-  }
-
-  :call(swapped, arguments(frame, name, swapped.owner(), values, points))
-}
-
-// If x is the left edge of an item that a loop places, and a call doesn't mention that item, lists
-// its values that are x, or some way from it.
-fn unnamed_points(frame: Frame, callee: Expr, values: [Argument]) -> List<Expr> {
-  x = Expr.variable("x")
-  if frame.placements.is_empty() or frame.reading.x_width is none { return [] }
-  items = placed_items(frame, frame.width_at(x), none)
-  if items.is_empty() { return [] }
-  passed = out_of_tuples(values)
-  points = passed
-    .filter(argument => argument.label is none)
-    .map(argument => argument.value)
-    .filter(value => {
-      exact = unconverted(value)
-      operand_roles(frame, exact).filter(role => role is :vertical | :point | :box) == [:box]
-        and exact.contains(x)
-        and movement_of_whole(exact, operand => frame.role_of_value(operand) == :box) == :along
-    })
-
-  others = [callee] + passed.map(argument => argument.value).filter(value => not points.has(value))
-  if others.any(other => items.any(item => other.contains(item))) { [] } else { points }
-}
-
-fn out_of_tuples(values: [Argument]) -> List<Argument> {
-  values.flat_map(argument => if argument.value is :group(:tuple, items) {
-    out_of_tuples(items)
-  } else {
-    [copy argument]
-  })
-}
-
-// A setter's name says what its value is, as in icon.set_x(8).
-fn is_setter(name: Str, values: [Argument]) -> Bool {
-  values is [only] and only.is_plain() and name.starts_with("set")
-}
-
-// Mirrors the values that are passed to a function, or held by a tuple, a list or a dict, which is
-// called `context`. Those among `points` are known to be points, though they have no name.
-fn arguments(
-  frame: Frame,
-  context: Str,
-  owner: Expr?,
-  values: [Argument],
-  points: [Expr] = [],
-) -> List<Argument> {
-  implied = implied_names(frame, context, values)
-  names = value_names(frame, context, values)
-
-  // An x is that of the width beside it, or else of an item that's passed, or of the owner.
-  var items = Map<Int, Expr>()
-  for index, argument in values {
-    is_path = argument.label is none and argument.value is :variable(_) | :attribute(_, _)
-    if is_path
-        and not points.has(argument.value)
-        and frame.role_of_name(context, names[index]) == :unknown {
-      items[index] = alike(frame, argument.value)
-    }
-  }
-
-  item = items.values().first_where(candidate => frame.width_of(candidate) is not none) else owner
-  has_x = names.any(name => frame.role_of_name(context, name) == :box)
-  width_at = find_width(names)
-  width = if has_x
-      and width_at is some(at)
-      and may_be_number(values[at].value)
-      and not may_be_group(values[at].value) {
-    image(frame, values[at].value)
-  } else {
-    none
-  }
-
-  var mirrored = List<Argument>()
-  for index, argument in values {
-    // Where both margin_left and margin_right are implied, they trade values.
-    from = (if index < implied.size {
-      implied.find(frame.naming.swap_name(implied[index]))
-    } else {
-      none
-    }) else index
-
-    var slot = named_slot(
-      frame,
-      context,
-      names[from],
-      item,
-      is_moved: context == "move" and items.is_empty(),
-    )
-    if slot.role == :unknown and points.has(values[from].value) { slot.role = :point }
-    if values[from].value is :group(_, _) { slot.points = points }
-    if slot.role == :box and width is not none {
-      slot.width = copy width
-      slot.passed_width = width_at.map(at => copy values[at].value)
-    }
-
-    mirrored.push(Argument {
-      label: argument.label.map(label => if slot.role == :vertical {
-        Text(label)
-      } else {
-        frame.naming.swap_name(label)
-      }),
-      value: match items.get(from) {
-        // Mirroring an item again would double the work at each level of f(f(…).view).
-        some(done) if done is :attribute(_, _) and not frame.naming.is_fixed_name(slot.name) => done
-        else => store(frame, slot, values[from].value)
-      },
-    })
-  }
-
-  mirrored
-}
-
-// Each value's label, or else the table's name for it, or else nothing.
-pub fn value_names(frame: Frame, context: Str, values: [Argument]) -> List<Text> {
-  implied = implied_names(frame, context, values)
-  List.filled_by(values.size, index => values[index].label else implied.get(index) else "")
-}
-
-// The table's names for the unlabeled values, if it has just as many.
-fn implied_names(frame: Frame, context: Str, values: [Argument]) -> List<Text> {
-  names = frame.naming.names_of_values(context) else return []
-  is_match = values.count(value => value.label is none) == names.size
-    and values[..names.size].all(value => value.is_plain())
-  if is_match { names } else { [] }
 }
 
 fn mirror_comparison(frame: Frame, left: Expr, relation: Relation, right: Expr) -> Expr {
