@@ -361,34 +361,46 @@ fn judge(frame: Frame, ltr: Statement, mirrored: Action, rtl: Statement) -> Find
     result is not none
   }
 
-  is_fixed = ltr.mark == :fixed or rtl.mark == :fixed
-  if is_fixed and is_variant(frame, ltr.action, rtl.action) { return none }
-  if not is_fixed {
-    if cannot_compare(frame, mirrored, rtl.action) { return :unjudged(rtl.line) }
-    if not is_unjudged(frame, rtl.action) and fits(frame, mirrored, rtl.action, rtl.drifts) {
-      return none
-    }
+  if ltr.mark == :fixed or rtl.mark == :fixed {
+    if is_variant(frame, ltr.action, rtl.action) { return none }
+    return wrong_line(ltr, rtl, :rtl, print_action(ltr.action))
   }
 
-  early = if is_fixed or is_unjudged(frame, rtl.action) {
-    none
-  } else {
-    before_stride(frame, mirrored, rtl)
+  if cannot_compare(frame, mirrored, rtl.action) { return :unjudged(rtl.line) }
+  wanted = try correction(frame, mirrored, rtl)
+  wrong_line(ltr, rtl, :rtl, advice(frame, ltr, wanted, rtl))
+}
+
+// Returns what a right-to-left statement should be, apart from its drifts, or none if it's right.
+fn correction(frame: Frame, mirrored: Action, rtl: Statement) -> Action? {
+  claim if is_unjudged(frame, rtl.action) { result is not none }
+  claim if not is_unjudged(frame, rtl.action) and mirrored == rtl.action and rtl.drifts.is_empty() {
+    result is none
   }
 
-  if early is some(drawn) and fits(frame, drawn, rtl.action, rtl.drifts) { return none }
-  expected = if is_fixed {
-    print_action(ltr.action)
-  } else {
-    advice(frame, ltr, early else mirrored, rtl)
+  if is_unjudged(frame, rtl.action) { return mirrored }
+  if fits(frame, mirrored, rtl.action, rtl.drifts) { return none }
+
+  // It may draw an item that it has yet to step over.
+  early = before_stride(frame, mirrored, rtl) else return mirrored
+  if fits(frame, early, rtl.action, rtl.drifts) { none } else { early }
+}
+
+// Reports a line of this direction that doesn't mirror its original, and says if it's just a copy.
+pub fn wrong_line(
+  original: Statement,
+  found: Statement,
+  judged: Direction,
+  expected: Str,
+) -> Finding {
+  (ltr, rtl) = match judged {
+    :rtl => (code(original), code(found))
+    :ltr => (code(found), code(original))
   }
 
-  mismatch = Mismatch { ltr: code(ltr), rtl: code(rtl), expected }
-  if action_key(rtl.action) == action_key(ltr.action) {
-    :not_mirrored(mismatch)
-  } else {
-    :disagrees(mismatch)
-  }
+  mismatch = Mismatch { ltr, rtl, expected, judged }
+  is_copy = action_key(original.action) == action_key(found.action)
+  if is_copy { :not_mirrored(mismatch) } else { :disagrees(mismatch) }
 }
 
 // A bare cursor that's right as it is stays, so that only the mistake beside it is mended.

@@ -3,9 +3,8 @@
 // Each mistake is mended as it's found. So what's rightly placed by a wrong value comes out right,
 // and each expected line is right once the others have been written in.
 import ./advice { flip_ending, mending_line }
-import ./algebra { action_key }
 import ./calls { Calls, comparable, match_calls }
-import ./compare { Finding, Mismatch, Missing, code, shown }
+import ./compare { Finding, Missing, code, shown, wrong_line }
 import ./flips { distance_between, is_flip, right_flip }
 import ./frame { Frame }
 import ./goals { Goal, Goals, goals_of }
@@ -201,14 +200,7 @@ fn Trial.report(edit self, line: Line, default: Size) {
 
   // Keys allow for a few spellings that fingerprints don't.
   if advice is some(action) and is_variant(@values.frame, action, line.action) { return }
-  (ltr, rtl) = match @script.direction {
-    :rtl => (code(original), code(line.statement))
-    :ltr => (code(line.statement), code(original))
-  }
-
-  mismatch = Mismatch { ltr, rtl, expected: @worded(advice, default), judged: @script.direction }
-  is_copy = action_key(original.action) == action_key(line.statement.action)
-  @findings.push(if is_copy { :not_mirrored(mismatch) } else { :disagrees(mismatch) })
+  @findings.push(wrong_line(original, line.statement, @script.direction, @worded(advice, default)))
 }
 
 fn Trial.advice(self, default: Size) -> Action? {
