@@ -48,6 +48,14 @@ pub fn with_values_exchanged(text: Str, is_continued: Bool = false) -> List<Stre
   stretches
 }
 
+// Finds the one of these spellings that says the same as a string. The space that's put between
+// four values and a `+`, above, needn't be written.
+pub fn spelling_among(spellings: Set<Text>, text: Str, is_continued: Bool) -> Text? {
+  if spellings.has(text) { return text }
+  short = try text.strip_suffix(" ")
+  if is_continued and spellings.has(short) and has_four_values(text, true) { short } else { none }
+}
+
 pub fn has_four_values(text: Str, is_continued: Bool) -> Bool {
   not declarations(text, is_continued).is_empty()
 }

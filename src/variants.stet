@@ -3,7 +3,7 @@ import unicode
 import ./algebra { action_key }
 import ./frame { Frame }
 import ./mirror { gathered, is_sideways }
-import ./styles { has_four_values, only_four_values }
+import ./styles { only_four_values, spelling_among }
 import ./syntax { Action, Expr }
 import ./words { is_word, pieces }
 import ./wrappers { wrapper }
@@ -61,35 +61,30 @@ fn is_translation(frame: Frame, expected: Action, actual: Action) -> Bool {
     })
   }
 
-  action_key(expected.map_parts(part => without_wording(frame, part, untranslated)))
-    == action_key(actual.map_parts(part => without_wording(frame, part, untranslated)))
+  wordless_key(frame, expected, untranslated) == wordless_key(frame, actual, untranslated)
 }
 
-// A statement and its translation have the same one of these, though others may too.
-pub fn wordless_key(frame: Frame, action: Action) -> Text {
-  action_key(action.map_parts(part => without_wording(frame, part, Set())))
+// A statement and its translation have the same one of these, though others may too. The strings
+// among `kept` keep their wording.
+pub fn wordless_key(frame: Frame, action: Action, kept: Set<Text> = Set()) -> Text {
+  action_key(action.map_parts(part => map_strings(part, (text, is_continued) => {
+    spelling_among(kept, text, is_continued) else without_wording(frame, text, is_continued)
+  })))
+}
+
+fn map_strings(expr: Expr, change: fn(Str, Bool) -> Text) -> Expr {
+  :string(text, is_continued) = expr else return expr.map_parts(part => map_strings(part, change))
+  :string(change(text, is_continued), is_continued)
 }
 
 fn is_hebrew(text: Str) -> Bool {
   text.char_list().any(char => unicode.script(char) == :hebrew)
 }
 
-// Leaves just the arrows and the four values of each string that isn't one of `kept`. The letter
-// that's put before them keeps the result apart from those.
-fn without_wording(frame: Frame, expr: Expr, kept: Set<Text>) -> Expr {
-  :string(text, is_continued) =
-    expr else return expr.map_parts(part => without_wording(frame, part, kept))
-  if kept.has(text) { return expr }
-
-  // Mirroring may put a space between four values and a `+`, which needn't be written.
-  if is_continued
-      and text.strip_suffix(" ") is some(short)
-      and kept.has(short)
-      and has_four_values(text, true) {
-    return :string(short, true)
-  }
-
+// Leaves just a string's arrows and its four values. The letter that's put before them keeps the
+// result apart from any string that isn't in Hebrew.
+fn without_wording(frame: Frame, text: Str, is_continued: Bool) -> Text {
   opposites = frame.naming.vocabulary.opposites
   arrows = pieces(text).filter(piece => not is_word(piece) and opposites.of(piece) != piece)
-  :string("א" + arrows.sorted().join("") + only_four_values(text, is_continued), is_continued)
+  "א" + arrows.sorted().join("") + only_four_values(text, is_continued)
 }
