@@ -42,6 +42,8 @@ pub fn Mismatch.found(self) -> Code {
 
 pub fn Finding.is_problem(self) -> Bool { self is not (:unjudged(_) | :one_sided(_)) }
 
+pub fn problems(findings: [Finding]) -> Int { findings.count(finding => finding.is_problem()) }
+
 pub fn Finding.line(self) -> Int {
   match self {
     :not_mirrored(mismatch) | :disagrees(mismatch) => mismatch.found().line

@@ -1,14 +1,16 @@
 // Rules out a guess at the width of a bare x, where the code has no such width to go by.
 import ./drift { reads }
+import ./frame { Frame }
 import ./source { Pair }
 import ./syntax { Expr, Statement }
 
 const x = Expr.variable("x")
 const between_names = ascii_set_where(c => not c.is_letter() and not c.is_digit() and c != '_')
 
-// Whether x can be the left edge of something that's this wide. It can't if it's read after the
-// width has changed, as when it's carried from one of a loop's items to the next.
-pub fn can_be_left_edge(block: [Statement], width: Expr) -> Bool {
+// Whether a block allows the frame's reading. x can't be the left edge of something if it's read
+// after that one's width has changed, as when it's carried from one of a loop's items to the next.
+pub fn allows_reading(block: [Statement], frame: Frame) -> Bool {
+  width = frame.width_at(x) else return true
   is_current_after(block, width, true) is not none
 }
 

@@ -1,17 +1,17 @@
 // Checks every layout in a file that's written once and then overridden.
-import ./check { lone_items, words_to_change }
 import ./compare { Finding }
 import ./flips { turned_over }
-import ./frame { Frame, Reading }
-import ./guesses { can_be_left_edge }
+import ./frame { Frame }
+import ./guesses { allows_reading }
 import ./holders { surroundings_of }
 import ./lines { may_make_pair, with_inner }
 import ./mirror { mirror }
 import ./naming { Naming }
+import ./readings { Outcome, best_findings, layout_rank }
 import ./script { Script, prepare }
 import ./source { Layout, Module }
 import ./syntax { Action, all_actions }
-import ./trial { problems, try_layout }
+import ./trial { try_layout }
 import ./usage { folded }
 import ./vocabulary { Vocabulary }
 
@@ -19,12 +19,12 @@ import ./vocabulary { Vocabulary }
 pub data Checked { pairs: Int = 0, if_lines: Set<Int> = Set(), findings: List<Finding> = [] }
 
 pub fn check_layouts(module: Module, vocabulary: Frozen<Vocabulary>) -> Checked {
-  var checked = Checked {}, naming = Naming(vocabulary)
+  var checked = Checked {}
   statements =
     module.scopes.flat_map(scope => scope.layouts.flat_map(layout => layout.statements()))
   if statements.is_empty() { return checked }
-  for path in module.fixed_items { naming.fix(path) }
-  naming.kept.extend(lone_items(module, naming, statements))
+  var naming = Naming.of_file(module, vocabulary)
+  naming.keep_lone_items(module, statements)
   for scope in module.scopes {
     if scope.layouts.is_empty() { continue }
     locals = Set.of(scope.locals)
@@ -56,18 +56,14 @@ pub fn check_layouts(module: Module, vocabulary: Frozen<Vocabulary>) -> Checked 
   checked
 }
 
-// Chooses among the readings that make a pair, as `check_pair` does. It prefers one that has fewer
-// notes, one in which a wrong flip just needs putting right, and at a tie, one that takes no input
-// to be mirrored already.
+// Takes the first reading that makes a pair and finds nothing, or else the best. Unlike in
+// `check_pair`, a note isn't enough to stop at, since another reading may compare that line.
 fn check_layout(take frame: Frame, layout: Layout, take script: Script) -> List<Finding>? {
-  var outcomes = List<(Reading, List<Finding>)>(), tried = Set<(Bool, List<Action>)>()
+  var outcomes = List<Outcome>(), tried = Set<(Bool, List<Action>)>()
   (statements, lines) = (layout.statements(), with_inner(script.lines))
   for reading in frame.readings() {
     frame.reading = reading
-    if frame.width_at(:variable("x")) is some(width) and not can_be_left_edge(statements, width) {
-      continue
-    }
-
+    if not allows_reading(statements, frame) { continue }
     mirrored = lines.map(line => mirror(frame, line.action))
     may_trust = not reading.inputs_move
       and script.mirrored_inputs.is_empty()
@@ -77,18 +73,9 @@ fn check_layout(take frame: Frame, layout: Layout, take script: Script) -> List<
       script.trusts_flips = trusts_flips
       findings = try_layout(frame, script) else continue
       if findings.is_empty() { return findings }
-      outcomes.push((reading, findings))
+      outcomes.push(Outcome { reading, findings })
     }
   }
 
-  best = try outcomes.min_by(((reading, findings)) => {
-    (
-      (problems(findings), findings.size, -findings.count(finding => finding is :wrong_flip(_, _))),
-      findings.sum(words_to_change),
-      (reading.x_width is not none, reading.inputs_move),
-      findings.sum(finding => finding.expected().size),
-    )
-  })
-
-  best.1
+  best_findings(outcomes, layout_rank)
 }

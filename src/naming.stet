@@ -1,7 +1,8 @@
 // Decides which names and strings change in a mirror, and which items are fixed.
 import unicode
+import ./source { Module }
 import ./styles { with_values_exchanged }
-import ./syntax { Expr }
+import ./syntax { Expr, Statement, all_actions }
 import ./vocabulary { Vocabulary }
 import ./words { capitalized, is_capitalized, is_word, pieces, words }
 
@@ -20,8 +21,35 @@ pub fn Naming.new(vocabulary: Frozen<Vocabulary>) -> Naming {
   Naming { vocabulary, kept: vocabulary.kept, fixed: vocabulary.fixed }
 }
 
+// The naming for a file's pairs, or for its layouts. Each then keeps its own lone items.
+pub fn Naming.of_file(module: Module, vocabulary: Frozen<Vocabulary>) -> Naming {
+  var naming = Naming(vocabulary)
+  for path in module.fixed_items { naming.fix(path) }
+  naming
+}
+
+// Keeps the names of the objects, such as back_link, that the file has no opposite of. They're the
+// same object in both layouts.
+pub fn Naming.keep_lone_items(edit self, module: Module, statements: [Statement]) {
+  names = Set.of(module.names)
+  var items = List<Text>()
+  for action in all_actions(statements) {
+    for part in action.parts() {
+      part.walk(expr => {
+        if expr is :attribute(:variable(item) | :attribute(_, item), _)
+            and not names.has(@swap_name(item))
+            and not @is_side(item) {
+          items.push(item)
+        }
+      })
+    }
+  }
+
+  @kept.extend(items)
+}
+
 // Fixes the item at a path. Many items have an x, so that's only fixed where it's marked.
-pub fn Naming.fix(edit self, path: [Text]) {
+fn Naming.fix(edit self, path: [Text]) {
   [.., name] = path else panic("a path has a name")
   owner: Text? = path.get(path.size - 2)
   is_measure = @is_side(name)

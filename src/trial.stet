@@ -4,7 +4,7 @@
 // and each expected line is right once the others have been written in.
 import ./advice { flip_ending, mending_line }
 import ./calls { Calls, comparable, match_calls }
-import ./compare { Finding, Missing, code, shown, wrong_line }
+import ./compare { Finding, Missing, code, problems, shown, wrong_line }
 import ./flips { distance_between, is_flip, right_flip }
 import ./frame { Frame }
 import ./goals { Goal, Goals, goals_of }
@@ -57,8 +57,6 @@ pub fn try_layout(frame: Frame, script: Script) -> List<Finding>? {
   late.run(script.lines, steps)
   if problems(late.findings) < problems(early.findings) { late.findings } else { early.findings }
 }
-
-pub fn problems(findings: [Finding]) -> Int { findings.count(finding => finding.is_problem()) }
 
 fn Trial.run(edit self, lines: [Line], steps: Plan) {
   for owed in steps.owed {
