@@ -37,6 +37,13 @@ fn step_to(target: Expr, code: Expr) -> Action {
   if code.is_sequence(_ => false) { return :assign(target, code) }
   amount = replaced(code, target, :number("0"))
   if key(amount) != key(difference(code, target)) { return :assign(target, code) }
+  :step(target, with_sign_outside(amount))
+}
+
+// A step is shown with `-=` just if its amount is a negative on the outside, and what's inside is
+// then simplified. So an amount that comes to `-2 * gap` is negated twice, to be shown as
+// `-= 2 * gap`. Any other has 0 added, so that `-(1 - 3)` is shown as `+= 2`, and not as `-= -2`.
+fn with_sign_outside(amount: Expr) -> Expr {
   goes_back = print(tidy(amount)).starts_with("-")
-  :step(target, if goes_back { :negative(:negative(amount)) } else { :sum([amount, :number("0")]) })
+  if goes_back { :negative(:negative(amount)) } else { :sum([amount, :number("0")]) }
 }

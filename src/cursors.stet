@@ -10,13 +10,13 @@ import ./alignment { align_rest, known_pairs }
 import ./drift { at_far_edges, fits, reads, shifted }
 import ./frame { Frame }
 import ./matching { Matching }
-import ./mirror { mirror }
+import ./mirror { mirror, opposite }
 import ./operands { depends_on }
 import ./outline { outline, outline_of }
 import ./placements { placed_items }
 import ./source { Direction }
 import ./syntax { Action, Drift, Expr, Jump, Statement, all_actions, difference, each_term }
-import ./variants { with_vertical_items_swapped, wordless_key }
+import ./variants { with_vertical_items_swapped, with_vertical_target_swapped, wordless_key }
 import ./widths { is_width, is_width_call }
 
 // The steps don't add up, or something between them spoils them.
@@ -164,9 +164,10 @@ fn all_parts(amounts: [Expr]) -> Set<Expr> {
   parts
 }
 
-// What the other branch sets in place of a path.
+// What the other branch sets in place of a path. With `swaps_items`, that's right_y for left_y.
 fn Cursor.opposite(self, path: Expr) -> Expr {
-  @mirrored(:assign(path, :variable("None"))).parts()[0]
+  other = opposite(@frame, path)
+  if @swaps_items { with_vertical_target_swapped(@frame, other) } else { other }
 }
 
 fn Cursor.mirrored(self, action: Action) -> Action {

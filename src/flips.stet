@@ -1,7 +1,7 @@
 // Works out where a position or an offset has to go, from where it is now.
 import ./frame { Frame }
 import ./lines { Line, new_value }
-import ./mirror { mirror }
+import ./mirror { opposite }
 import ./syntax { Expr, difference }
 
 // Whether an override's line sets a position or an offset by subtracting or negating its old value.
@@ -31,11 +31,6 @@ pub fn is_move(frame: Frame, line: Line) -> Bool {
     and line.old_value != :built_on
     and line.action.target() is some(target)
     and turned(frame, target, target) is not none
-}
-
-// What the other layout sets in place of a path.
-pub fn opposite(frame: Frame, path: Expr) -> Expr {
-  mirror(frame, :assign(path, :variable("None"))).parts()[0]
 }
 
 // What the opposite of a position or an offset should be, if the one at `path` has this value.

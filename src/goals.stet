@@ -1,10 +1,10 @@
 // Works out the value that an override should leave for each default, by running the branch that
 // would mirror the defaults line for line.
 import ./algebra { key }
-import ./flips { is_flip, is_move, opposite, turned, turned_over }
+import ./flips { is_flip, is_move, turned, turned_over }
 import ./frame { Frame }
 import ./lines { Line, at_once, new_value, things_of }
-import ./mirror { are_still, are_vertical, is_sideways, is_vertical_value, mirror }
+import ./mirror { are_still, are_vertical, is_sideways, is_vertical_value, mirror, opposite }
 import ./naming { goes_through }
 import ./script { Script }
 import ./syntax { Action, Argument, Expr }

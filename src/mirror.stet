@@ -108,6 +108,11 @@ pub fn mirror(frame: Frame, action: Action) -> Action {
   }
 }
 
+// What the other layout sets in place of a target, as `mirror` would have it.
+pub fn opposite(frame: Frame, target: Expr) -> Expr {
+  if are_still(frame, target.unpacked()) { copy target } else { alike(frame, target) }
+}
+
 fn is_still(frame: Frame, path: Expr) -> Bool {
   // A path that ends with x is never let off, unless it has a name that begins with a fixed item's.
   claim if path.last_name() is some(name) and is_clear_of(path, frame.naming) {

@@ -96,6 +96,19 @@ test "so it does whatever is added to a call that returns the next position" (se
   })
 }
 
+test "a target's opposite is what the mirror image of its assignment sets" (seed: u64) {
+  var rng = random.new(seed)
+  code = samples.opening(edit rng) + samples.expression(edit rng, 1)
+  actions = parse_block(code).map(statement => statement.action)
+  with_each_reading(
+    code,
+    frame => for action in actions {
+      expect action.target().map(target => opposite(frame, target))
+        == mirror(frame, action).target()
+    },
+  )
+}
+
 test "sums that differ only in order have mirror images that agree" (seed: u64) {
   set_time_limit(120s)
   var rng = random.new(seed)

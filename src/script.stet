@@ -1,9 +1,10 @@
 // Works out what's known of a layout before it runs, whichever way its names are read.
 import ./algebra { key }
-import ./flips { is_edge, is_flip, is_move, opposite }
+import ./flips { is_edge, is_flip, is_move }
 import ./frame { Frame, Surroundings }
 import ./holders { with_holders }
 import ./lines { Line, lines_of, new_value, things_of, with_inner }
+import ./mirror { opposite }
 import ./naming { Naming }
 import ./source { Branch, Direction, Layout, Pair }
 import ./syntax { Form, Hole, Statement, all_actions }

@@ -1,7 +1,8 @@
 // Writes a value as code that's right on the line that it's shown for.
 import ./algebra { key }
 import ./bulk { is_oversized }
-import ./flips { opposite, turned }
+import ./flips { turned }
+import ./mirror { opposite }
 import ./syntax { Expr, difference, replaced }
 import ./values { State, Values }
 

@@ -166,7 +166,8 @@ pub fn Expr.targets(self) -> List<Expr> {
   target.unpacked()
 }
 
-fn Expr.unpacked(self) -> List<Expr> {
+// Lists a and b for the target of `a, b = f()`, and any other target by itself.
+pub fn Expr.unpacked(self) -> List<Expr> {
   if self is :group(_, _) { @parts() } else { [self] }
 }
 

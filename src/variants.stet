@@ -33,10 +33,18 @@ fn has_wrapper(expr: Expr) -> Bool { wrapper(expr) is not none or expr.parts().a
 // A vertical position never flips, but the item that it belongs to may be the opposite one. So
 // left_icon.y may either stay, or be right_icon.y.
 pub fn with_vertical_items_swapped(frame: Frame, action: Action) -> Action {
-  targets = action.targets()
-  is_vertical = not targets.is_empty()
-    and targets.all(target => frame.role_of_target(target.without_indexes()) == :vertical)
+  is_vertical = are_vertical_targets(frame, action.targets())
   action.map_parts(part => swap_within(frame, part, is_vertical))
+}
+
+// The same for just an assignment's target.
+pub fn with_vertical_target_swapped(frame: Frame, target: Expr) -> Expr {
+  swap_within(frame, target, are_vertical_targets(frame, target.unpacked()))
+}
+
+fn are_vertical_targets(frame: Frame, targets: [Expr]) -> Bool {
+  not targets.is_empty()
+    and targets.all(target => frame.role_of_target(target.without_indexes()) == :vertical)
 }
 
 fn swap_within(frame: Frame, expr: Expr, is_inside: Bool) -> Expr {
