@@ -7,11 +7,11 @@ import ./mirror { are_still }
 import ./printing { print }
 import ./spelling { spelled }
 import ./syntax { Action, Expr, difference, replaced }
-import ./values { State, Values }
+import ./values { RunState, Values }
 
 // Returns a line that leaves a default's mirror image, where things stand as in `state`, or none if
 // it needs a value that has been overwritten.
-pub fn mending_line(values: Values, state: State, default: Line, goal: Goal) -> Action? {
+pub fn mending_line(values: Values, state: RunState, default: Line, goal: Goal) -> Action? {
   if values.comes_to(state, new_value(goal.mirrored), goal.wanted) { return goal.mirrored }
   may_flip = not are_still(values.frame, default.action.targets())
   code = try (spelled(values, state, goal.wanted, may_flip)
@@ -21,14 +21,14 @@ pub fn mending_line(values: Values, state: State, default: Line, goal: Goal) -> 
 }
 
 // Works out the mirror image from the value that the default left.
-fn from_default(values: Values, state: State, default: Line, goal: Goal) -> Expr? {
+fn from_default(values: Values, state: RunState, default: Line, goal: Goal) -> Expr? {
   target = try default.action.target()
   code = turned(values.frame, target, target) else target
   if values.comes_to(state, code, goal.wanted) { code } else { none }
 }
 
 // Returns the last line of a flip that has to end at this value.
-pub fn flip_ending(values: Values, state: State, target: Expr, wanted: Expr) -> Action? {
+pub fn flip_ending(values: Values, state: RunState, target: Expr, wanted: Expr) -> Action? {
   step_to(target, try spelled(values, state, wanted, true))
 }
 

@@ -164,8 +164,8 @@ class Finder:
 
     def branch(self, arm, scope, mark):
         place = self.place(arm, scope, mark)
-        defaults = trees.defaults(arm.function, mark) if arm.function else []
-        return Branch(arm.line, trees.block(arm.nodes, place), defaults)
+        parameters = trees.parameters(arm.function, mark) if arm.function else []
+        return Branch(arm.line, trees.block(arm.nodes, place), parameters)
 
 
 def joint_scope(name, arms):

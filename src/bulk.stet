@@ -2,11 +2,11 @@
 //
 // Multiplying out a product repeats its factors, and mirroring repeats an item or a width. Where
 // those are nested, each level multiplies the size of the line.
-import ./defaults { with_defaults }
 import ./frame { Frame, Reading, Role }
 import ./lines { may_make_pair }
 import ./mirror { value_names }
 import ./naming { Naming }
+import ./parameters { with_parameters }
 import ./source { Module }
 import ./syntax { Argument, Expr, Statement, all_actions }
 import ./vocabulary { Vocabulary }
@@ -33,7 +33,7 @@ pub fn oversized_line(module: Module, vocabulary: Frozen<Vocabulary>) -> Int? {
   frame = Frame.without_code(Naming(vocabulary), Reading { hints_count: true })
   var lines = List<Int>()
   for scope in module.scopes {
-    pairs = scope.pairs.map(pair => with_defaults(pair, frame.naming))
+    pairs = scope.pairs.map(pair => with_parameters(pair, frame.naming))
     lines.append(
       oversized_among(frame, pairs.flat_map(pair => pair.ltr.statements + pair.rtl.statements))
     )

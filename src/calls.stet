@@ -3,7 +3,7 @@ import ./algebra { key }
 import ./goals { Goal }
 import ./lines { Line, at_once, new_value }
 import ./syntax { Argument, Expr }
-import ./values { State, Values }
+import ./values { RunState, Values }
 import ./variants { wordless_key }
 
 // A call's place, and for each round of matching, the keys that it goes by.
@@ -78,7 +78,7 @@ fn replaced_calls(edit values: Values, lines: [Line], goals: Map<Size, Goal>) ->
 
 // The values of the overrides' calls, with nothing mended.
 fn calls_made(edit values: Values, lines: [Line]) -> Map<Size, Expr> {
-  var made = Map<Size, Expr>(), state = State {}
+  var made = Map<Size, Expr>(), state = RunState {}
   for group in at_once(lines) {
     for (at, value) in group.map(at => (at, values.of(state, new_value(lines[at].action)))) {
       if lines[at].action.target() is some(target) { values.set(edit state, target, value) }

@@ -1,11 +1,11 @@
 // Checks every pair of branches in a file.
 import ./compare { Finding, compare, problems }
-import ./defaults { with_defaults }
 import ./frame { Frame }
 import ./guesses { allows_reading, unset_variables }
 import ./holders { surroundings_of }
 import ./mirror { mirror }
 import ./naming { Naming }
+import ./parameters { with_parameters }
 import ./readings { Outcome, best_findings, pair_rank }
 import ./source { Module, Pair }
 import ./syntax { Action, Expr, all_actions }
@@ -17,7 +17,7 @@ pub fn check(module: Module, vocabulary: Frozen<Vocabulary>) -> List<Finding> {
   // Every pair is checked, and none of its findings is dropped.
   claim every scope in module.scopes {
     every pair in scope.pairs {
-      any with_defaults(pair: given) returned whole {
+      any with_parameters(pair: given) returned whole {
         given == pair and check_pair(pair: whole) called
       }
     }
@@ -28,14 +28,14 @@ pub fn check(module: Module, vocabulary: Frozen<Vocabulary>) -> List<Finding> {
   }
 
   var naming = Naming.of_file(module, vocabulary)
-  pairs = module.scopes.flat_map(scope => scope.pairs.map(pair => with_defaults(pair, naming)))
+  pairs = module.scopes.flat_map(scope => scope.pairs.map(pair => with_parameters(pair, naming)))
   statements = pairs.flat_map(pair => pair.ltr.statements + pair.rtl.statements)
   naming.keep_lone_items(module, statements)
   var findings = List<Finding>()
   for scope in module.scopes {
     surroundings = surroundings_of(scope, naming)
     for pair in scope.pairs {
-      whole = with_defaults(pair, naming)
+      whole = with_parameters(pair, naming)
       findings.append(check_pair(Frame.of(whole, copy naming, copy surroundings), whole))
     }
   }

@@ -646,7 +646,7 @@ test "a slice, or an element of another kind of list, isn't a point" {
   expect findings_in(paired(code, code) + "logo = 1  # mirror: fixed") == []
 }
 
-fn with_parameters(ltr: Str, rtl: Str) -> List<Text> {
+fn parameter_findings(ltr: Str, rtl: Str) -> List<Text> {
   findings_in("def place_ltr({ltr}): f()\ndef place_rtl({rtl}): f()")
 }
 
@@ -660,19 +660,19 @@ test "defaults that have a direction get the verdict that assignments would" {
   (name, opposite) =
     each(("icon", "icon"), ("left_icon", "right_icon"), ("left_icon", "left_icon"), ("top", "top"))
   expected = findings_in("def place_ltr(): {name} = {ltr}\ndef place_rtl(): {opposite} = {rtl}")
-  expect with_parameters("{name}={ltr}", "{opposite}={rtl}") == expected
+  expect parameter_findings("{name}={ltr}", "{opposite}={rtl}") == expected
 }
 
 test "a default is found wherever its parameter is" {
   shapes = ["$", "a, b=1, $, c=2", "a, $, /, b=1", "*a, b, $, **c"]
   (ltr, rtl) = (shapes[each(0..4)], shapes[each(0..4)])
-  expect with_parameters(ltr.replace("$", "side=LEFT"), rtl.replace("$", "side=LEFT"))
+  expect parameter_findings(ltr.replace("$", "side=LEFT"), rtl.replace("$", "side=LEFT"))
     == ["2 not_mirrored: side = RIGHT"]
 }
 
 test "other defaults aren't compared, and nor are those of a marked function" {
   (ltr, rtl) = each(("x=0, pad_left=1", "x=0, pad_left=2"), ("a='←'", "a"), ("a='←'", "b='←'"))
-  expect with_parameters(ltr, rtl) == []
+  expect parameter_findings(ltr, rtl) == []
   mark = each("fixed", "ignore")
   expect findings_in("def f_ltr(a='←'): f()\ndef f_rtl(a='←'):  # mirror: {mark}\n  f()") == []
 }

@@ -6,7 +6,7 @@ import ./words { is_capitalized, words }
 // Whether this is like Anchor.LEFT_TOP. LEFT_Y isn't.
 pub fn is_corner(vocabulary: Vocabulary, path: Expr) -> Bool {
   words_of_constant(path) is [.., side, last]
-    and is_side(vocabulary, side)
+    and is_side_word(vocabulary, side)
     and vocabulary.kind(last) == :vertical
     and last.size > 2
 }
@@ -14,7 +14,8 @@ pub fn is_corner(vocabulary: Vocabulary, path: Expr) -> Bool {
 // Lists the flags among a value's operands, if one is a side and another of its family is vertical,
 // as in Qt.AlignLeft + Qt.AlignTop.
 pub fn flags_among(vocabulary: Vocabulary, operands: [Expr]) -> List<Expr> {
-  sides = operands.filter(path => words_of_constant(path).any(word => is_side(vocabulary, word)))
+  sides =
+    operands.filter(path => words_of_constant(path).any(word => is_side_word(vocabulary, word)))
   if sides.is_empty() { return sides }
   families = sides.map(path => family(vocabulary, path))
   vertical = operands.filter(path => {
@@ -29,7 +30,7 @@ pub fn flags_among(vocabulary: Vocabulary, operands: [Expr]) -> List<Expr> {
 // Returns Qt.align for Qt.AlignLeft, and none for a measure such as MARGIN_LEFT.
 fn family(vocabulary: Vocabulary, path: Expr) -> Expr? {
   rest = words_of_constant(path).filter(word => {
-    not is_side(vocabulary, word) and vocabulary.kind(word) is not some(:vertical | :point)
+    not is_side_word(vocabulary, word) and vocabulary.kind(word) is not some(:vertical | :point)
   })
 
   if rest.any(word => vocabulary.kind(word) is not none) { return none }
@@ -37,7 +38,7 @@ fn family(vocabulary: Vocabulary, path: Expr) -> Expr? {
 }
 
 // A table may make left and right distances.
-fn is_side(vocabulary: Vocabulary, word: Str) -> Bool {
+fn is_side_word(vocabulary: Vocabulary, word: Str) -> Bool {
   vocabulary.kind(word) is some(:edge | :distance) and vocabulary.opposites.of(word) != word
 }
 

@@ -37,7 +37,7 @@ data Cursor {
 }
 
 // How things stand at a line. A drift of none means that the two cursors are level.
-data State {
+data CursorState {
   drift: Expr? = none,
   width: Expr? = none,      // That of the item which the right-to-left cursor has stepped over.
   at_loop: Expr? = none,    // The drift that the enclosing loop began with.
@@ -138,7 +138,7 @@ fn Cursor.follow(
 
   // An `else` doesn't run after the block that it's in, so it's compared by itself.
   (ltr_clauses, rtl_clauses) = (take_clauses(edit ltr), take_clauses(edit rtl))
-  gain = @follow_block(edit ltr, edit rtl, State {}) catch _ { return none }
+  gain = @follow_block(edit ltr, edit rtl, CursorState {}) catch _ { return none }
   if is_zero(gain else zero) { (ltr + ltr_clauses, rtl + rtl_clauses) } else { none }
 }
 
@@ -245,7 +245,7 @@ fn Cursor.follow_block(
   self,
   edit ltr: List<Statement>,
   edit rtl: List<Statement>,
-  start: State,
+  start: CursorState,
 ) -> Expr? {
   claim if succeeds {
     outline(ltr) == outline(old ltr) and outline(rtl) == outline(old rtl)
@@ -289,7 +289,7 @@ fn Cursor.follow_singles(
   edit left: Side,
   edit right: Side,
   matching: Matching,
-  start: State,
+  start: CursorState,
 ) {
   claim outline(left.statements) == outline(old left.statements)
   claim outline(right.statements) == outline(old right.statements)
@@ -339,18 +339,20 @@ fn Cursor.gain(self, ltr_steps: [Expr], rtl_steps: [Expr]) -> Expr {
   difference(:sum(rtl_steps), @image(ltr_steps))
 }
 
-fn State.has_drift(self, amount: Expr?) -> Bool { key(@drift else zero) == key(amount else zero) }
+fn CursorState.has_drift(self, amount: Expr?) -> Bool {
+  key(@drift else zero) == key(amount else zero)
+}
 
 // What the drift would be if only the right-to-left branch took some steps.
-fn State.after(self, steps: [Expr]) -> Expr { :sum([@drift else zero] + steps) }
+fn CursorState.after(self, steps: [Expr]) -> Expr { :sum([@drift else zero] + steps) }
 
-fn Cursor.state(self, start: State, ltr_steps: [Expr], rtl_steps: [Expr]) -> State {
+fn Cursor.state(self, start: CursorState, ltr_steps: [Expr], rtl_steps: [Expr]) -> CursorState {
   drift = cancelled(difference(start.after(rtl_steps), @image(ltr_steps)))
   width = last_width(rtl_steps) else start.width
   is_current = width is some(known)
     and (drift.contains(known)
       or rtl_steps.last() is some(last) and cancelled(last) == :sum([:negative(known)]))
-  State {
+  CursorState {
     ..start,
     drift: if is_zero(drift) { none } else { drift },
     width: if is_current { width } else { none },
@@ -385,7 +387,7 @@ fn last_width(steps: [Expr]) -> Expr? {
 }
 
 // Statements that read the cursor are matched first, by what they'd be if no step had been taken.
-fn Cursor.align(self, left: Side, right: Side, start: State) -> Matching {
+fn Cursor.align(self, left: Side, right: Side, start: CursorState) -> Matching {
   mirrored = left.statements.map(statement => mirror(@frame, statement.action))
   expected = List.filled_by(mirrored.size, at => {
     if not @is_read_by(left.statements[at], :ltr) { return none }
@@ -413,7 +415,7 @@ fn Cursor.align(self, left: Side, right: Side, start: State) -> Matching {
   matching
 }
 
-fn Cursor.before_steps(self, right: Side, at: Int, start: State, is_far: Bool) -> Action? {
+fn Cursor.before_steps(self, right: Side, at: Int, start: CursorState, is_far: Bool) -> Action? {
   var action = copy right.statements[at].action
   if not @is_read_by(right.statements[at], :rtl) { return none }
   steps = right.steps[..right.taken[at]]
@@ -431,7 +433,7 @@ fn Cursor.follow_pair(
   self,
   edit ltr: Statement,
   edit rtl: Statement,
-  state: State,
+  state: CursorState,
   number: Int,
 ) -> Expr? {
   claim if succeeds {
@@ -484,18 +486,23 @@ fn Cursor.follow_pair(
   zero
 }
 
-fn Cursor.enters(self, state: State) -> Bool { @enters_all or state.drift is not none }
+fn Cursor.enters(self, state: CursorState) -> Bool { @enters_all or state.drift is not none }
 
 // Every way through the statements has to add the same to the drift.
-fn Cursor.follow_bodies(self, edit ltr: Statement, edit rtl: Statement, state: State) -> Expr? {
+fn Cursor.follow_bodies(
+  self,
+  edit ltr: Statement,
+  edit rtl: Statement,
+  state: CursorState,
+) -> Expr? {
   claim if succeeds {
     outline_of(ltr) == outline_of(old ltr) and outline_of(rtl) == outline_of(old rtl)
   }
 
   var (ltr_clauses, rtl_clauses) = (take_clauses(edit ltr.body), take_clauses(edit rtl.body))
   inside = match rtl.flow {
-    :catches(:to_loop) => State { ..state, at_loop: state.drift }
-    :catches(:to_except) => State { ..state, at_except: state.drift }
+    :catches(:to_loop) => CursorState { ..state, at_loop: state.drift }
+    :catches(:to_except) => CursorState { ..state, at_except: state.drift }
     else => state
   }
 
@@ -514,7 +521,7 @@ fn Cursor.follow_bodies(self, edit ltr: Statement, edit rtl: Statement, state: S
   gains.first()
 }
 
-fn Cursor.follow_single(self, edit statement: Statement, direction: Direction, state: State) {
+fn Cursor.follow_single(self, edit statement: Statement, direction: Direction, state: CursorState) {
   claim outline_of(statement) == outline_of(old statement)
 
   @check_whole(statement, direction, state)
@@ -528,7 +535,7 @@ fn Cursor.follow_single(self, edit statement: Statement, direction: Direction, s
   }
 }
 
-fn Cursor.drift(self, state: State, line: Int) -> Drift {
+fn Cursor.drift(self, state: CursorState, line: Int) -> Drift {
   // What's expected is written with the left-to-right name, so a drift couldn't be put into it.
   if @swaps_items and @path != @ltr_path and state.drift is not none { fail Spoiled {} }
   placed = placed_items(@frame, state.width, line)

@@ -19,8 +19,9 @@ def opposite(direction):
 
 class Tests:
     def __init__(self, directions):
-        self.marks = {words(mark): LTR for mark in directions.ltr} | {words(mark): RTL for mark in directions.rtl}
-        self.marks.pop((), None)
+        # The direction that each phrase names, such as ("right", "to", "left").
+        self.phrases = {words(name): LTR for name in directions.ltr} | {words(name): RTL for name in directions.rtl}
+        self.phrases.pop((), None)
 
     def direction(self, test):
         """Returns the direction that the test is true of."""
@@ -62,7 +63,7 @@ class Tests:
         match value:
             case ast.Constant(value=str(text)):
                 is_locale = re.fullmatch(r"[a-z]{2}[-_][A-Za-z]{2}(\.\S+)?", text)
-                return self.marks.get(words(text[:2] if is_locale else text))
+                return self.phrases.get(words(text[:2] if is_locale else text))
             case ast.MatchValue(value=inner):
                 return self.of_value(inner)
             case ast.Tuple(elts=items) | ast.List(elts=items) | ast.Set(elts=items) | ast.MatchOr(patterns=items):
@@ -72,15 +73,15 @@ class Tests:
         return None
 
     def of_ending(self, name):
-        return next((self.marks[name[at:]] for at in range(len(name)) if name[at:] in self.marks), None)
+        return next((self.phrases[name[at:]] for at in range(len(name)) if name[at:] in self.phrases), None)
 
     def split_name(self, name):
         """Returns the direction in a function's name and the rest of that name, or None."""
         name = words(name)
-        for mark, direction in self.marks.items():
+        for phrase, direction in self.phrases.items():
             for at in range(len(name)):
-                if name[at:at + len(mark)] == mark:
-                    return direction, "_".join(name[:at] + name[at + len(mark):])
+                if name[at:at + len(phrase)] == phrase:
+                    return direction, "_".join(name[:at] + name[at + len(phrase):])
         return None
 
 

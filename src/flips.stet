@@ -66,7 +66,7 @@ table halves(name: Str) -> Int? {
 }
 
 // If this is one of an item's coordinates, as icon.x and icon.right are, returns the item.
-pub fn placed_item(frame: Frame, path: Expr) -> Expr? {
+pub fn coordinate_owner(frame: Frame, path: Expr) -> Expr? {
   (:attribute(item, name) | :entry(item, name)) = path else return none
   _ = try halves(name)
   if frame.role_of_target(path) is :point | :box { item } else { none }
@@ -74,7 +74,7 @@ pub fn placed_item(frame: Frame, path: Expr) -> Expr? {
 
 // How far it is from one of an item's coordinates to another.
 pub fn distance_between(frame: Frame, from: Expr, to: Expr) -> Expr? {
-  if (try placed_item(frame, from)) != (try placed_item(frame, to)) { return none }
+  if (try coordinate_owner(frame, from)) != (try coordinate_owner(frame, to)) { return none }
   width = try frame.width_at(from.with_last_name("x"))
   count = (try halves(try to.last_name())) - (try halves(try from.last_name()))
   size = Expr.quotient(:product(:number("{count.abs()}"), width), :number("2"))

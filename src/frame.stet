@@ -224,9 +224,9 @@ pub fn Frame.role_of_target(self, path: Expr) -> Role {
   context = @context_of(path)
 
   // Unlike arrow_left or Align.LEFT, icon.left is surely a coordinate.
-  is_side = @is_coordinate(path) and @kinds(name).last() == some(some(:edge))
+  is_items_edge = @is_coordinate(path) and @kinds(name).last() == some(some(:edge))
   is_measure = @kinds(context).last() is some(some(:distance | :shift))
-  if is_side and not is_measure { return :point }
+  if is_items_edge and not is_measure { return :point }
   role = @role_of_name(context, name)
   if role != :unknown { return role }
   match @held_in(path) {

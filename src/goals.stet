@@ -8,7 +8,7 @@ import ./mirror { are_still, are_vertical, is_sideways, is_vertical_value, mirro
 import ./naming { goes_through }
 import ./script { Script }
 import ./syntax { Action, Argument, Expr }
-import ./values { State, Values }
+import ./values { RunState, Values }
 
 pub data Goal {
   mirrored: Action,  // The default's mirror image, as that branch would write it.
@@ -31,10 +31,10 @@ pub data Goals {
 // The defaults and their mirror images, run side by side.
 data Runs {
   frame: read Frame,
-  original: State = State {},
+  original: RunState = RunState {},
   // An item is mirrored by the width that it ends up with, so this has those from the start.
-  mirrored: State,
-  widths: State = State {},  // The mirrored widths, as they've been set so far.
+  mirrored: RunState,
+  widths: RunState = RunState {},  // The mirrored widths, as they've been set so far.
   set_widths: Set<Text>,
 }
 
@@ -45,7 +45,7 @@ pub fn goals_of(frame: Frame, script: Script, edit values: Values) -> Goals {
       and (frame.usage.holds_width(target) or target == frame.container)
   })
 
-  var first = Runs { frame, mirrored: State {}, set_widths }
+  var first = Runs { frame, mirrored: RunState {}, set_widths }
   goals = first.run(script, edit values)
   if set_widths.is_empty() { return goals }
   var second = Runs { frame, mirrored: first.widths, set_widths }
@@ -61,7 +61,7 @@ fn Runs.run(edit self, script: Script, edit values: Values) -> Goals {
   }))
 
   for path in unmirrored_inputs(@frame, script, flipped) {
-    image = turned(@frame, path, values.record(State {}, path, path)) else continue
+    image = turned(@frame, path, values.record(RunState {}, path, path)) else continue
     values.set(edit @mirrored, opposite(@frame, path), values.of(@mirrored, image))
   }
 

@@ -38,7 +38,7 @@ pub fn Naming.keep_lone_items(edit self, module: Module, statements: [Statement]
       part.walk(expr => {
         if expr is :attribute(:variable(item) | :attribute(_, item), _)
             and not names.has(@swap_name(item))
-            and not @is_side(item) {
+            and not @has_only_layout_words(item) {
           items.push(item)
         }
       })
@@ -52,7 +52,7 @@ pub fn Naming.keep_lone_items(edit self, module: Module, statements: [Statement]
 fn Naming.fix(edit self, path: [Text]) {
   [.., name] = path else panic("a path has a name")
   owner: Text? = path.get(path.size - 2)
-  is_measure = @is_side(name)
+  is_measure = @has_only_layout_words(name)
     and words(name).any(word => @vocabulary.kind(word) is some(:position | :edge | :offset))
   if owner is none | some("self" | "cls") and not is_measure {
     _ = @fixed.add(name)
@@ -80,8 +80,9 @@ pub fn Naming.names_of_values(self, context: Str) -> List<Text>? {
   }
 }
 
-// Whether this names a side of something, as border_left does, and not an object.
-pub fn Naming.is_side(self, name: Str) -> Bool {
+// Whether the table explains each word of a name. So border_left is part of a layout, and isn't an
+// object.
+pub fn Naming.has_only_layout_words(self, name: Str) -> Bool {
   words(name).all(word => @vocabulary.kind(word) is not none)
 }
 

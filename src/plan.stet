@@ -1,7 +1,7 @@
 // Decides which of an override's lines is judged by which default, and which defaults have none.
 import ./algebra { action_key, key }
 import ./calls { Calls }
-import ./flips { distance_between, is_flip, is_move, placed_item }
+import ./flips { coordinate_owner, distance_between, is_flip, is_move }
 import ./frame { Frame }
 import ./goals { Goal }
 import ./lines { Line, new_value, with_inner }
@@ -134,7 +134,7 @@ fn Setters.of(frame: Frame, lines: [Line], goals: Map<Size, Goal>) -> Setters {
 
 // The things that move together have the same one of these, as icon.left and icon.right do.
 pub fn moved_with(frame: Frame, path: Expr) -> Text {
-  key(if placed_item(frame, path) is none { path } else { path.with_last_name("x") })
+  key(if coordinate_owner(frame, path) is none { path } else { path.with_last_name("x") })
 }
 
 pub fn inputs(frame: Frame, code: Expr) -> List<Text> {
@@ -313,7 +313,7 @@ fn Setters.override_of(self, thing: Text, after: Size) -> Size? {
 fn Setters.needs_undoing(self, frame: Frame, default: Line, goal: Goal) -> Bool {
   (own, image) = (default.action.parts()[0], goal.mirrored.parts()[0])
   has_side = own.last_name() != image.last_name()
-    or (own.owner()?.last_name() is some(name) and frame.naming.is_side(name))
+    or (own.owner()?.last_name() is some(name) and frame.naming.has_only_layout_words(name))
   has_side and frame.role_of_target(own) == :distance and not @defaults.has(key(image))
 }
 

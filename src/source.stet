@@ -7,8 +7,8 @@ pub type Direction = ltr | rtl
 // The names and strings that stand for each direction in a test, such as rtl and hebrew.
 pub data Directions { ltr: List<Text>, rtl: List<Text> }
 
-// If it's a whole function, its parameters' defaults are listed as assignments on its first line.
-pub data Branch { line: Int, statements: List<Statement>, defaults: List<Statement> = [] }
+// If it's a whole function, the parameters that have defaults are assignments on its first line.
+pub data Branch { line: Int, statements: List<Statement>, parameters: List<Statement> = [] }
 pub data Pair { ltr: Branch, rtl: Branch }
 
 // If it has `a if rtl else b` in it, the choice is made for the defaults' direction.

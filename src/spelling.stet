@@ -4,15 +4,20 @@ import ./bulk { is_oversized }
 import ./flips { turned }
 import ./mirror { opposite }
 import ./syntax { Expr, difference, replaced }
-import ./values { State, Values }
+import ./values { RunState, Values }
 
 // How many earlier lines may be written out in one expression. Each could double its size.
 const max_lines = 32
 
-data Speller { values: read Values, state: read State, may_flip: Bool, lines_left: Int = max_lines }
+data Speller {
+  values: read Values,
+  state: read RunState,
+  may_flip: Bool,
+  lines_left: Int = max_lines,
+}
 
 // Returns none if something that the value needs has been overwritten.
-pub fn spelled(values: Values, state: State, value: Expr, may_flip: Bool) -> Expr? {
+pub fn spelled(values: Values, state: RunState, value: Expr, may_flip: Bool) -> Expr? {
   // The code is worked out again, so it's never shown unless it has the value.
   claim if result is some(code) { values.comes_to(state, code, value) }
 

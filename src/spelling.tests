@@ -7,7 +7,7 @@ import ./printing { print }
 // Writes the mirror image of the last default's value, for the end of the override.
 fn advice(defaults: Str, override: Str) -> Text? {
   (frame, script) = script_of(defaults, override)
-  var values = Values(frame, script.lines), state = State {}
+  var values = Values(frame, script.lines), state = RunState {}
   goals = goals_of(frame, script, edit values).of_default.values()
   for line in script.lines {
     target = line.action.target() else continue

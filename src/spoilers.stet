@@ -26,7 +26,7 @@ fn Cursor.check_order(self, left: Side, right: Side, matching: Matching) {
 }
 
 // Fails if a statement, without its body, skips or spoils a step that just one branch has taken.
-fn Cursor.check_line(self, statement: Statement, direction: Direction, state: State) {
+fn Cursor.check_line(self, statement: Statement, direction: Direction, state: CursorState) {
   spec is_unread = @path_in(direction) is :variable(name) and statement.unread_after.has(name)
 
   // Where the cursors have drifted apart, nothing may return if the cursor can be read afterward,
@@ -51,12 +51,12 @@ fn Cursor.check_line(self, statement: Statement, direction: Direction, state: St
   @check_effects(statement, direction, state)
 }
 
-fn Cursor.check_whole(self, statement: Statement, direction: Direction, state: State) {
+fn Cursor.check_whole(self, statement: Statement, direction: Direction, state: CursorState) {
   @check_jumps(statement, direction, state)
   for inner in statement.with_inner() { @check_effects(inner, direction, state) }
 }
 
-fn Cursor.check_jumps(self, statement: Statement, direction: Direction, state: State) {
+fn Cursor.check_jumps(self, statement: Statement, direction: Direction, state: CursorState) {
   jumps = if state.has_stray_step {
     statement.jumps()
   } else {
@@ -67,12 +67,12 @@ fn Cursor.check_jumps(self, statement: Statement, direction: Direction, state: S
 }
 
 // Whether two counterparts read the cursor, and are right for this drift.
-fn Cursor.allows_for(self, ltr: Statement, rtl: Statement, state: State) -> Bool {
+fn Cursor.allows_for(self, ltr: Statement, rtl: Statement, state: CursorState) -> Bool {
   rtl.drifts.any(drift => drift.cursor == @path and state.has_drift(drift.amount))
     and fits(@frame, mirror(@frame, ltr.action), rtl.action, rtl.drifts)
 }
 
-fn check_jump(jump: Jump, state: State) {
+fn check_jump(jump: Jump, state: CursorState) {
   needed = match jump {
     :to_loop => state.at_loop
     :to_except => state.at_except
@@ -82,7 +82,7 @@ fn check_jump(jump: Jump, state: State) {
   if not state.has_drift(needed) { fail Spoiled {} }
 }
 
-fn Cursor.check_effects(self, statement: Statement, direction: Direction, state: State) {
+fn Cursor.check_effects(self, statement: Statement, direction: Direction, state: CursorState) {
   drift = state.drift else return
   if @hands_over(statement, direction) { fail Spoiled {} }
   for path in @sets(statement, direction) {
@@ -93,7 +93,7 @@ fn Cursor.check_effects(self, statement: Statement, direction: Direction, state:
 
 // Where one variable is the amount of another's steps, as gap is of x's, a step of either that
 // doesn't mirror its counterpart spoils those of the other.
-fn Cursor.check_unmirrored(self, statement: Statement, direction: Direction, state: State) {
+fn Cursor.check_unmirrored(self, statement: Statement, direction: Direction, state: CursorState) {
   if statement.action.as_step() is none { return }
   sets_amount = @sets(statement, direction).any(path => @inputs.has(path))
   is_amount = not @flips() and state.drift is not none and @uses(statement, direction)
@@ -103,7 +103,7 @@ fn Cursor.check_unmirrored(self, statement: Statement, direction: Direction, sta
 // What's fixed is the same in both branches, so it can't make up for a drift. That only matters if
 // the cursor should be the same in both too, or if a whole step has moved past it. Nor can a
 // function, which reads the cursor whenever it's called.
-fn Cursor.check_unshifted(self, rtl: Statement, state: State) {
+fn Cursor.check_unshifted(self, rtl: Statement, state: CursorState) {
   if state.drift is none or not @uses(rtl, :rtl) { return }
   is_harmless = if rtl.flow == :definition {
     reads(rtl.action, @path)  // It has a parameter of that name.

@@ -94,7 +94,7 @@ fn declarations(text: Str, is_continued: Bool) -> List<Declaration> {
     // What's joined to a bare number is its unit, and so is like a placeholder.
     if is_continued and values[3].end() == text.size and is_bare_number(values[3].text) { continue }
     if is_property(property, tokens.get(at - 1))
-        and values.all(value => is_plain_value(value.text))
+        and values.all(value => is_whole_value(value.text))
         and ends_declaration(tokens[at + 6..])
         and shape_of(words(property.text), values) is some(shape) {
       found.push(Declaration { property: unicode.lower(property.text), shape, values })
@@ -154,7 +154,7 @@ fn ends_declaration(rest: [Token]) -> Bool {
 }
 
 // One that's cut short, as in `"margin: 0 0 0 -" + gap`, isn't plain either.
-fn is_plain_value(text: Str) -> Bool {
+fn is_whole_value(text: Str) -> Bool {
   text.char_list().last() is some(last)
     and (unicode.is_letter(last) or last is '0'..='9' | '%' | ')')
     and text.count("(") == text.count(")")

@@ -44,7 +44,7 @@ def block(nodes, place):
     return statements
 
 
-def defaults(function, mark):
+def parameters(function, mark):
     args = function.args
     positional = (args.posonlyargs + args.args)[::-1]
     pairs = [*zip(positional, args.defaults[::-1])][::-1] + [*zip(args.kwonlyargs, args.kw_defaults)]

@@ -14,7 +14,7 @@ import ./plan { Owed, Plan, Task, inputs, moved_with, no_distances, plan }
 import ./printing { print }
 import ./script { Script }
 import ./syntax { Action, Expr, replaced, stand_in }
-import ./values { State, Values }
+import ./values { RunState, Values }
 import ./variants { is_variant }
 
 data Trial {
@@ -24,7 +24,7 @@ data Trial {
   // Whether a value is mended before the first line that's placed by it. If not, only the values
   // that the layout ends with are.
   mends_early: Bool,
-  state: State = State {},
+  state: RunState = RunState {},
   left: Map<Size, Expr> = Map(),           // The value that each default has come to.
   waiting: Map<Text, List<Owed>> = Map(),  // By what their mirror images move.
   settled: Set<Owed> = Set(),

@@ -4,7 +4,7 @@
 // symbol for what some line stored. So it's never much larger than the line that it came from.
 import ./algebra { key }
 import ./fingerprint { Fingerprint, fingerprint, symbol, symbol_number }
-import ./flips { distance_between, placed_item }
+import ./flips { coordinate_owner, distance_between }
 import ./frame { Frame }
 import ./lines { Line }
 import ./syntax { Expr, Form, replaced }
@@ -14,7 +14,7 @@ import ./variants { is_variant }
 const max_wording = 100
 
 // What each thing holds at some line of one run, by its key.
-pub data State {
+pub data RunState {
   things: Map<Text, Expr> = Map(),
   placed_by: Map<Text, Expr> = Map(),  // Each item's coordinate that was set last.
 }
@@ -43,7 +43,7 @@ pub fn Values.new(frame: Frame, lines: [Line]) -> Values {
     }
 
     _ = defaults.add(thing)
-    item = key(placed_item(frame, target) else continue)
+    item = key(coordinate_owner(frame, target) else continue)
     if values.anchors.get_or_insert(item, target).last_name() != target.last_name() {
       _ = values.stretched.add(item)
     }
@@ -53,7 +53,7 @@ pub fn Values.new(frame: Frame, lines: [Line]) -> Values {
 }
 
 // Returns a new symbol for a value.
-pub fn Values.record(edit self, state: State, path: Expr, value: Expr) -> Expr {
+pub fn Values.record(edit self, state: RunState, path: Expr, value: Expr) -> Expr {
   is_sequence = value.is_sequence(name => @meaning(name)?.is_sequence == true)
   @stored.push(Stored {
     path,
@@ -67,10 +67,10 @@ pub fn Values.record(edit self, state: State, path: Expr, value: Expr) -> Expr {
   symbol(@stored.size - 1)
 }
 
-pub fn Values.set(edit self, edit state: State, path: Expr, value: Expr) {
+pub fn Values.set(edit self, edit state: RunState, path: Expr, value: Expr) {
   stored = @record(state, path, value)
   state.things[key(path)] = stored
-  if placed_item(@frame, path) is some(item) and not @stretched.has(key(item)) {
+  if coordinate_owner(@frame, path) is some(item) and not @stretched.has(key(item)) {
     state.placed_by[key(item)] = path
   }
 }
@@ -78,12 +78,12 @@ pub fn Values.set(edit self, edit state: State, path: Expr, value: Expr) {
 pub fn Values.meaning(self, value: Expr) -> read Stored? { @stored[try symbol_number(value)] }
 
 // The value of some code, at a line where things stand as in `state`.
-pub fn Values.of(self, state: State, code: Expr) -> Expr {
+pub fn Values.of(self, state: RunState, code: Expr) -> Expr {
   @read(state, code, part => @of(state, part))
 }
 
 // The same, where `value_of` gives the values of its parts.
-pub fn Values.read(self, state: State, code: Expr, value_of: fn(Expr) -> Expr) -> Expr {
+pub fn Values.read(self, state: RunState, code: Expr, value_of: fn(Expr) -> Expr) -> Expr {
   if @held(state, code) is some(value) { return value }
   if code is :form(form) and form.holes is [first, ..] and first.before.starts_with("lambda") {
     return copy code
@@ -105,11 +105,11 @@ pub fn Values.read(self, state: State, code: Expr, value_of: fn(Expr) -> Expr) -
 }
 
 // Setting one of an item's coordinates moves the others.
-fn Values.held(self, state: State, path: Expr) -> Expr? {
+fn Values.held(self, state: RunState, path: Expr) -> Expr? {
   can_be_set =
     path is :variable(_) | :attribute(_, _) | :entry(_, _) | :group(_, _) or path.is_subscript()
   if not can_be_set { return none }
-  if placed_item(@frame, path) is some(item)
+  if coordinate_owner(@frame, path) is some(item)
       and not @stretched.has(key(item))
       and (state.placed_by.get(key(item)) else @anchors.get(key(item))) is some(last)
       and last.last_name() != path.last_name()
@@ -140,7 +140,7 @@ pub fn Values.are_equal(self, left: Expr, right: Expr) -> Bool {
   @fingerprint(left) == @fingerprint(right)
 }
 
-pub fn Values.comes_to(self, state: State, code: Expr, value: Expr) -> Bool {
+pub fn Values.comes_to(self, state: RunState, code: Expr, value: Expr) -> Bool {
   @are_equal(@of(state, code), value)
 }
 

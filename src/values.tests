@@ -5,7 +5,7 @@ import ./lines { lines_of, new_value }
 fn comes_to(defaults: Str, code: Str, value: Str, override: Str = "f()") -> Bool {
   frame = frame_of(defaults)
   all = lines_of(read_module(overridden(defaults, override)).scopes[0].layouts[0])
-  var values = Values(frame, all), state = State {}
+  var values = Values(frame, all), state = RunState {}
   for line in all {
     target = line.action.target() else continue
     values.set(edit state, target, values.of(state, new_value(line.action)))

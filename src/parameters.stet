@@ -1,4 +1,4 @@
-// Chooses which defaults of two functions, such as place_ltr and place_rtl, are compared.
+// Chooses which parameters of two functions, such as place_ltr and place_rtl, are compared.
 import ./matching { Matching }
 import ./naming { Naming }
 import ./source { Branch, Pair }
@@ -6,19 +6,20 @@ import ./styles { has_four_values }
 import ./syntax { Expr, Statement }
 import ./vocabulary { Vocabulary }
 
-// Puts the defaults that both functions have before their bodies, if either one has a direction.
-pub fn with_defaults(pair: Pair, naming: Naming) -> Pair {
+// Puts the parameters that both functions give a value before their bodies, if either value has a
+// direction.
+pub fn with_parameters(pair: Pair, naming: Naming) -> Pair {
   // Nothing of the bodies is lost.
   claim result.ltr.statements.last_items(pair.ltr.statements.size) == pair.ltr.statements
   claim result.rtl.statements.last_items(pair.rtl.statements.size) == pair.rtl.statements
 
-  (ltr, rtl) = (pair.ltr.defaults, pair.rtl.defaults)
+  (ltr, rtl) = (pair.ltr.parameters, pair.rtl.parameters)
   var matching = Matching(ltr.size, rtl.size)
-  matching.join_by(at => naming.swap_name(parameter(ltr[at])), at => parameter(rtl[at]))
-  matching.join_by(at => parameter(ltr[at]), at => parameter(rtl[at]))
+  matching.join_by(at => naming.swap_name(name_of(ltr[at])), at => name_of(rtl[at]))
+  matching.join_by(at => name_of(ltr[at]), at => name_of(rtl[at]))
   chosen = matching.pairs().filter(((left, right)) => {
     [ltr[left], rtl[right]].any(
-      default => has_direction(default.action.parts()[1], naming.vocabulary)
+      parameter => has_direction(parameter.action.parts()[1], naming.vocabulary)
     )
   })
 
@@ -34,8 +35,8 @@ pub fn with_defaults(pair: Pair, naming: Naming) -> Pair {
   }
 }
 
-fn parameter(default: Statement) -> Text {
-  :assign(:variable(name), _) = default.action else panic("a default sets its parameter")
+fn name_of(parameter: Statement) -> Text {
+  :assign(:variable(name), _) = parameter.action else panic("a parameter is a variable")
   name
 }
 
