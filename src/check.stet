@@ -53,6 +53,12 @@ fn check_pair(take frame: Frame, pair: Pair) -> List<Finding> {
   var outcomes = List<Outcome>(), tried = Set<List<Action>>()
   actions = all_actions(pair.ltr.statements + pair.rtl.statements)
   for reading in frame.readings() {
+    invariant every outcome in outcomes {
+      (old frame).readings().has(outcome.reading)
+        and outcome.findings
+          == compare(Frame { ..old frame, reading: outcome.reading }, pair.ltr, pair.rtl)
+    }
+
     frame.reading = reading
     if not allows_reading(pair.rtl.statements, frame) { continue }
 
