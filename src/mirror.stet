@@ -71,6 +71,11 @@ pub fn mirror(frame: Frame, action: Action) -> Action {
     }
   }
 
+  mirror_moving(frame, action)
+}
+
+// Mirrors a statement whose targets, if it has any, aren't all fixed or vertical.
+fn mirror_moving(frame: Frame, action: Action) -> Action {
   match action {
     :assign(target, value) => {
       swapped = alike(frame, target)
@@ -123,11 +128,21 @@ fn is_still(frame: Frame, path: Expr) -> Bool {
 }
 
 pub fn are_still(frame: Frame, targets: [Expr]) -> Bool {
+  claim if targets is [only] {
+    if frame.naming.is_fixed(only)
+        or (only is not :form(_) and frame.role_of_target(only) == :vertical) {
+      result
+    }
+  }
+
   not targets.is_empty() and targets.all(target => is_still(frame, target))
 }
 
 // Mirrors a value whose targets are all fixed or vertical.
 fn stored_in_still(frame: Frame, targets: [Expr], value: Expr) -> Expr {
+  claim if is_plain_value(value) { result == value }
+  claim if targets is [only] and frame.naming.is_fixed(only) { result == value }
+
   if targets.any(target => frame.naming.is_fixed(target)) {
     value
   } else {

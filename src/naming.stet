@@ -199,6 +199,7 @@ spec fn is_clear_name(name: Str, naming: Naming) -> Bool {
 pub fn Naming.is_fixed(self, expr: Expr) -> Bool {
   claim if goes_through(expr, self) { result }
   claim if is_clear_of(expr, self) { not result }
+  claim if expr is :group(_, _) { not result }
 
   match expr {
     :variable(name) => @is_fixed_name(name) or @is_fixed_part(expr)

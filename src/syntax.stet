@@ -313,6 +313,10 @@ pub fn Action.target(self) -> Expr? {
 
 // Lists what any kind of assignment stores its value in, such as a and b in `a, b = f()`.
 pub fn Action.targets(self) -> List<Expr> {
+  claim if self is :assign(only, _) | :step(only, _) and only is not :group(_, _) {
+    result == [only]
+  }
+
   match self {
     :assign(target, _) | :step(target, _) => target.unpacked()
     :other(form) => form.targets()
