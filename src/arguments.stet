@@ -54,7 +54,8 @@ fn Slot.allow_for_points(edit self, value: Expr, points: [Expr]) {
   if value is :group(_, _) { @points = points }
 }
 
-// `context` is what the function or the group is called.
+// `context` is what the function or the group is called. This and `passed_items` have no `for`
+// loop, since with one `stet prove` stalls, saying that its questions wait for each other.
 fn arguments(
   frame: Frame,
   context: Str,
@@ -65,45 +66,42 @@ fn arguments(
   names = value_names(frame, context, values)
 
   // An x is that of the width beside it, or else of an item that's passed, or of the owner.
-  items = passed_items(frame, context, names, values, points)
-  item = items.values().first_where(candidate => frame.width_of(candidate) is not none) else owner
+  as_items = passed_items(frame, context, names, values, points)
+  items = as_items.filter_map(each => each)
+  item = items.first_where(candidate => frame.width_of(candidate) is not none) else owner
   width = passed_width(frame, context, names, values)
   is_moved = context == "move" and items.is_empty()
 
-  var mirrored = List<Argument>()
-  for index, from in sources(frame, context, values) {
+  implied = implied_names(frame, context, values)
+  List.filled_by(values.size, index => {
+    from = source_place(frame, implied, index)
     value = values[from].value
     var slot = named_slot(frame, context, names[from], item, is_moved)
     slot.allow_for_points(value, points)
     if width is some(passed) { slot.allow_for_width(passed) }
-    mirrored.push(Argument {
+    Argument {
       label: values[index].label.map(label => mirror_label(frame, slot.role, label)),
-      value: store_unless_done(frame, slot, value, items.get(from)),
-    })
-  }
-
-  mirrored
+      value: store_unless_done(frame, slot, value, as_items[from]),
+    }
+  })
 }
 
-// Mirrors the values that may be items, such as icon in `draw(icon, x=8)`. They go by their places.
+// Mirrors each value that may be an item, such as icon in `draw(icon, x=8)`.
 fn passed_items(
   frame: Frame,
   context: Str,
   names: [Text],
   values: [Argument],
   points: [Expr],
-) -> Map<Int, Expr> {
-  var items = Map<Int, Expr>()
-  for index, argument in values {
-    is_path = argument.label is none and argument.value is :variable(_) | :attribute(_, _)
-    if is_path
-        and not points.has(argument.value)
-        and frame.role_of_name(context, names[index]) == :unknown {
-      items[index] = alike(frame, argument.value)
-    }
-  }
-
-  items
+) -> List<Expr?> {
+  List.filled_by(values.size, index => {
+    value = values[index].value
+    may_be_item = values[index].label is none
+      and value is :variable(_) | :attribute(_, _)
+      and not points.has(value)
+      and frame.role_of_name(context, names[index]) == :unknown
+    if may_be_item { some(alike(frame, value)) } else { none }
+  })
 }
 
 data PassedWidth { written: Expr, image: Expr }
@@ -122,14 +120,11 @@ fn Slot.allow_for_width(edit self, passed: PassedWidth) {
   @passed_width = passed.written
 }
 
-// Lists the place that each mirrored value comes from. That's its own, but where the table implies
-// both margin_left and margin_right, they trade values.
-fn sources(frame: Frame, context: Str, values: [Argument]) -> List<Int> {
-  implied = implied_names(frame, context, values)
-  List.filled_by(values.size, index => {
-    name = implied.get(index) else return index
-    implied.find(frame.naming.swap_name(name)) else index
-  })
+// The place that a mirrored value comes from. That's its own, but where both margin_left and
+// margin_right are implied, they trade values.
+fn source_place(frame: Frame, implied: [Text], place: Int) -> Int {
+  name = implied.get(place) else return place
+  implied.find(frame.naming.swap_name(name)) else place
 }
 
 fn mirror_label(frame: Frame, role: Role, label: Str) -> Text {
@@ -137,7 +132,7 @@ fn mirror_label(frame: Frame, role: Role, label: Str) -> Text {
 }
 
 // Mirroring an item again would double the work at each level of f(f(…).view).
-fn store_unless_done(frame: Frame, slot: Slot, value: Expr, as_item: read Expr?) -> Expr {
+fn store_unless_done(frame: Frame, slot: Slot, value: Expr, as_item: Expr?) -> Expr {
   match as_item {
     some(done) if done is :attribute(_, _) and not frame.naming.is_fixed_name(slot.name) => done
     else => store(frame, slot, value)
