@@ -1,16 +1,9 @@
 import random
-import ./helpers { built_in, paired, read_module }
-import ./samples
-
-// Writes each finding as its line, its kind and what it expected.
-fn findings_in(code: Str) -> List<Text> {
-  check(read_module(code), Frozen.of(built_in)).map(finding => {
-    kind = "{finding}".cut('(').0.repeat(1)
-    "{finding.line()} {kind}: {finding.expected()}"
-  })
+import ./helpers {
+  advice_on, expect_round_trip, findings, findings_in, mirror_image, pair_findings, paired,
+  with_fixed_logo,
 }
-
-fn findings(ltr: Str, rtl: Str) -> List<Text> { findings_in(paired(ltr, rtl)) }
+import ./samples
 
 test "these branches mirror each other" {
   (ltr, rtl) = each(
@@ -268,7 +261,7 @@ test "the order of a sum's terms never changes the verdict" (seed: u64) {
   expect (ltr, findings(ltr, shuffled).size) == (ltr, findings(ltr, ltr).size)
 
   // The program also takes its own advice, for either order.
-  advice = check(read_module(paired(ltr, "pass")), Frozen.of(built_in))[0].expected().repeat(1)
+  advice = advice_on(paired(ltr, "pass"))[0]
   expect (advice, findings(shuffled, advice)) == (advice, [])
 }
 
@@ -281,7 +274,7 @@ test "a vertical or fixed statement that's the same in both branches is never re
     samples.pick(edit rng, ["left_icon.y = $", "top -= $", "logo.x = $", "x = $  # mirror: fixed"])
   still = shape.replace("$", samples.still_value(edit rng, shape, 2))
   code = paired("{still}\n{samples.statement(edit rng)}", "{still}\n{samples.statement(edit rng)}")
-  found = check(read_module(code + "logo = right_icon  # mirror: fixed"), Frozen.of(built_in))
+  found = pair_findings(code + "logo = right_icon  # mirror: fixed")
   expect (code, found.any(finding => finding.line() is 3 | 6)) == (code, false)
 }
 
@@ -300,19 +293,6 @@ test "a wrong step that has also moved is told both, so that its advice mends th
 test "so is a statement that would only depend on its place once it's mended" {
   expect findings("a.left = x\nx += 1", "x -= 2\na.right = 5")
     == ["6 disagrees: x -= 1", "7 disagrees: a.right = x", "7 out_of_order: x"]
-}
-
-fn advice_for(code: Str) -> Text {
-  found = check(read_module(paired(code, "pass")), Frozen.of(built_in))
-  found.map(finding => Text(finding.expected())).join("\n")
-}
-
-// Each verdict works out its own container, widths and reading, from the code that it's given.
-fn expect_round_trip(code: Str) {
-  once = advice_for(code)
-  expect (code, once, findings(code, once)) == (code, once, [])
-  expect (code, once, findings(once, code)) == (code, once, [])
-  expect (code, once, findings(once, advice_for(once))) == (code, once, [])
 }
 
 test "the mirror image of these has the original for its own mirror image" {
@@ -348,7 +328,7 @@ test "exchanging the branches doesn't change whether they pass" (seed: u64) {
   set_time_limit(120s)
   var rng = random.new(seed)
   code = made_up(edit rng, 2)
-  mirrored = advice_for("f()\n" + code.join("\n")).lines().map(line => Text(line))
+  mirrored = mirror_image("f()\n" + code.join("\n")).lines().map(line => Text(line))
 
   // One line is left as it was, which is a mistake unless it's its own mirror image.
   (a, b) = ("f()\n" + code.join("\n"), (mirrored[..mirrored.size - 1] + [code[1]]).join("\n"))
@@ -383,7 +363,7 @@ test "a horizontal value isn't taken for a vertical or fixed one, whatever it be
     ("right_pad", "left_pad = 8"),
   )
   code = "{owner}{name} = 8"
-  found = findings_in(paired(code, code) + "logo = 1  # mirror: fixed")
+  found = findings_in(with_fixed_logo(paired(code, code)))
   expect found is [only] and only.starts_with("5 not_mirrored: {owner}{expected}")
 }
 
@@ -419,7 +399,7 @@ test "a fixed item or a vertical position stays, however it's assigned" {
     "top, bottom = span(pad_left)",
     "row_y[i] = pad_left",
   )
-  expect findings_in(paired(code, code) + "logo = 1  # mirror: fixed") == []
+  expect findings_in(with_fixed_logo(paired(code, code))) == []
 }
 
 test "marking one item doesn't hide the mistakes of those beside it" {
@@ -509,7 +489,7 @@ test "each of a rectangle's nine points goes to its mirror image, however it's s
   }
 
   code = each("a.$ = (@, 9)", "a.get_rect($=(@, 9))")
-  expect advice_for(code.replace("$", ltr).replace("@", "8"))
+  expect mirror_image(code.replace("$", ltr).replace("@", "8"))
     == code.replace("$", rtl).replace("@", "width - 8")
 }
 
@@ -542,7 +522,7 @@ test "a choice that's nested in any of its parts is checked quickly, and exactly
   )
   var value = "gap"
   for n in 0..20 { value = shape.replace("@", "{n}").replace("$", value) }
-  once = advice_for("a.left = {value}")
+  once = mirror_image("a.left = {value}")
   expect findings("a.left = {value}", once) == []
   expect findings("a.left = {value}", once.replace("gap", "(gap + 1)")).size == 1
 }
@@ -564,8 +544,8 @@ test "a position that's set to a call that it's passed to has just the call mirr
     "f(g($))",
   ).replace("$", ltr)
   start = "{ltr} = 0\n"
-  expect advice_for("{start}{ltr} = {call}").lines()[1]
-    == "{rtl} = {advice_for(start + call).lines()[1]}"
+  expect mirror_image("{start}{ltr} = {call}").lines()[1]
+    == "{rtl} = {mirror_image(start + call).lines()[1]}"
   expect_round_trip(
     "{ltr} = " + each("$", "width - $", "width - a.width - $", "int($)", "$ + 1").replace("$", call)
   )
@@ -579,7 +559,7 @@ test "a step after such a call turns round" {
     ("a.left = f(a.left) + c.left - b.right", "a.right = c.right + f(a.right) - b.left"),
     ("x = width - f(x) - gap", "x = gap + width - f(x)"),
   )
-  expect advice_for(code) == expected
+  expect mirror_image(code) == expected
   expect_round_trip(code)
 }
 
@@ -590,7 +570,7 @@ test "beside another position, or another such call, it's a distance" {
     ("x = f(x) + g(x)", "x = width - f(x) - g(x)"),
     ("x = 2 * f(x)", "x = width - 2 * f(x)"),
   )
-  expect advice_for(code) == expected
+  expect mirror_image(code) == expected
 }
 
 test "a call that's arithmetic, or that isn't given a position, is mirrored with it" {
@@ -602,7 +582,7 @@ test "a call that's arithmetic, or that isn't given a position, is mirrored with
     ("x = f(lambda x: x)", "x = width - f(lambda x: x)"),
     ("dx = f(dx)", "dx = -f(dx)"),
   )
-  expect advice_for(code) == expected
+  expect mirror_image(code) == expected
 }
 
 test "an element of a list of positions is mirrored as any point is, wherever it stands" {
@@ -617,7 +597,7 @@ test "an element of a list of positions is mirrored as any point is, wherever it
     "f($ < 8)",
     "y = $",
   )
-  told = advice_for(code.replace("$", element)).replace(element, "start_x")
+  told = mirror_image(code.replace("$", element)).replace(element, "start_x")
   expect findings(code.replace("$", "start_x"), told) == []
 }
 
@@ -643,7 +623,7 @@ test "a slice, or an element of another kind of list, isn't a point" {
     "x_y[i] = 8",
     "logo_x[i] = 8",
   )
-  expect findings_in(paired(code, code) + "logo = 1  # mirror: fixed") == []
+  expect findings_in(with_fixed_logo(paired(code, code))) == []
 }
 
 fn parameter_findings(ltr: Str, rtl: Str) -> List<Text> {
@@ -678,7 +658,7 @@ test "other defaults aren't compared, and nor are those of a marked function" {
 }
 
 fn notes_and_problems(ltr: Str, rtl: Str) -> (Int, Int) {
-  found = findings_in(paired(ltr, rtl) + "logo = 1  # mirror: fixed")
+  found = findings_in(with_fixed_logo(paired(ltr, rtl)))
   notes = found.count(finding => finding.contains("unjudged"))
   (notes, found.size - notes)
 }
@@ -764,5 +744,5 @@ test "so they do in a string that's translated" {
 
 test "a fixed style keeps its four values" {
   code = each("f('margin: 0 1px 0 2px')  # mirror: fixed", "logo.css = 'margin: 0 1px 0 2px'")
-  expect findings_in(paired(code, code) + "logo = 1  # mirror: fixed") == []
+  expect findings_in(with_fixed_logo(paired(code, code))) == []
 }

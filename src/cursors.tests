@@ -1,5 +1,4 @@
-import ./check { check }
-import ./helpers { built_in, paired, read_module }
+import ./helpers { pair_findings, paired, with_fixed_logo }
 
 fn in_loop(start: Str, body: Str) -> Text {
   "x = {start}\nfor tab in tabs:\n" + body.lines().map(line => "  {line}").join("\n")
@@ -7,17 +6,17 @@ fn in_loop(start: Str, body: Str) -> Text {
 
 // Compares two loops' bodies. Writes each finding as the code that it's about, and what's expected.
 // The function ends with `after`.
-fn findings(ltr: Str, rtl: Str, after: Str = "done(x)") -> List<Text> {
+fn loop_findings(ltr: Str, rtl: Str, after: Str = "done(x)") -> List<Text> {
   ending = after.lines().map(line => "  {line}\n").join("")
-  code = paired(in_loop("0", ltr), in_loop("width", rtl)) + ending + "logo = 1  # mirror: fixed"
-  check(read_module(code), Frozen.of(built_in)).map(finding => {
+  code = with_fixed_logo(paired(in_loop("0", ltr), in_loop("width", rtl)) + ending)
+  pair_findings(code).map(finding => {
     "{code.lines()[finding.line() - 1].trim()} => {finding.expected()}"
   })
 }
 
 // Puts code between the steps of a row of tabs.
 fn between(ltr: Str, rtl: Str, after: Str = "done(x)") -> List<Text> {
-  findings(
+  loop_findings(
     "tab.x = x\n{ltr}\nx += tab.width + gap",
     "x -= tab.width\ntab.x = x\n{rtl}\nx -= gap",
     after,
@@ -70,7 +69,7 @@ test "these spoil the steps that they stand between" {
 test "a raise that's caught spoils them too" {
   ltr = "try:\n  tab.x = x\n  if a: raise E\n  x += tab.width + gap\nexcept E: pass"
   rtl = "try:\n  x -= tab.width\n  tab.x = x\n  if a: raise E\n  x -= gap\nexcept E: pass"
-  expect is_spoiled(findings(ltr, rtl))
+  expect is_spoiled(loop_findings(ltr, rtl))
 }
 
 test "what would spoil the steps is judged on its own where the cursors are level" {
@@ -79,9 +78,9 @@ test "what would spoil the steps is judged on its own where the cursors are leve
     "x -= tab.width + 1\ntab.x = x + 1\nx += 1\n$\nx -= gap\nx -= 1",
   )
   code = each("if a: continue", "tab.width = 5", "tab = other")
-  expect findings(ltr.replace("$", code), rtl.replace("$", code)) == []
-  expect findings(ltr.replace("$", "pass"), rtl.replace("$", code)).size == 1
-  expect findings(ltr.replace("$", "x = 8"), rtl.replace("$", "x = 8"))
+  expect loop_findings(ltr.replace("$", code), rtl.replace("$", code)) == []
+  expect loop_findings(ltr.replace("$", "pass"), rtl.replace("$", code)).size == 1
+  expect loop_findings(ltr.replace("$", "x = 8"), rtl.replace("$", "x = 8"))
     == ["x = 8 => x = width - 8"]
 }
 
@@ -111,7 +110,7 @@ test "a reader is judged by its drift at any depth, and in a header" {
 test "a missing counterpart is right for the place where it's missing" {
   expect between("line.x = x", "pass") == ["line.x = x => line.x = x + tab.width - line.width"]
   expect between("pass", "line.x = x") == ["line.x = x => line.x = x + tab.width - line.width"]
-  expect findings(
+  expect loop_findings(
     "tab.x = x\nx += tab.width + gap\nline.x = x",
     "x -= tab.width\ntab.x = x\nx -= gap",
   ) == ["line.x = x => line.x = x - line.width"]
@@ -126,10 +125,10 @@ test "a bare x that's passed to a call may be either edge of the item" {
   expect between("draw(tab, x)", "pass") == ["draw(tab, x) => draw(tab, x)"]
   expect between("pass", "draw(tab, x)") == ["draw(tab, x) => draw(tab, x)"]
   expect between("mark(x)", "pass") == ["mark(x) => mark(x + tab.width)"]
-  expect findings("f(x)\nx += w\nf(x)\nx += w", "x -= w\nf(x)\nx -= w\nf(x)") == []
-  expect findings("x += w\nf(x - w)", "x -= w\nf(x)") == []
-  expect findings("x += w + gap\nf(x - w)", "x -= w\nx -= gap\nf(x)") == ["f(x) => f(w + x)"]
-  expect findings(
+  expect loop_findings("f(x)\nx += w\nf(x)\nx += w", "x -= w\nf(x)\nx -= w\nf(x)") == []
+  expect loop_findings("x += w\nf(x - w)", "x -= w\nf(x)") == []
+  expect loop_findings("x += w + gap\nf(x - w)", "x -= w\nx -= gap\nf(x)") == ["f(x) => f(w + x)"]
+  expect loop_findings(
     "a.move(x, 0)\nx += a.width + b.width",
     "x -= a.width\nx -= b.width\na.move(x, 0)",
   ) == ["a.move(x, 0) => a.move(x + b.width, 0)"]
@@ -138,24 +137,25 @@ test "a bare x that's passed to a call may be either edge of the item" {
 test "a statement may not move past steps, or a change to them, that its drift leaves out" {
   expect between("line.x = x\nif a: x += 1", "if a: x -= 1\nline.x = x + tab.width - line.width")
     != []
-  expect findings("f(x + 1)\nx += w\nw = 1", "x -= w\nw = 1\nf(x + w - 1)") != []
-  expect findings("gap += 1\nx += gap\ngap += 1", "gap += 2\nx -= gap") != []
-  expect findings(
+  expect loop_findings("f(x + 1)\nx += w\nw = 1", "x -= w\nw = 1\nf(x + w - 1)") != []
+  expect loop_findings("gap += 1\nx += gap\ngap += 1", "gap += 2\nx -= gap") != []
+  expect loop_findings(
     "tab.x = x\ntab.width = 5\nx += tab.width + gap",
     "tab.width = 5\nx -= tab.width\ntab.x = x\nx -= gap",
   ) == []
-  expect findings("if a: x += 1\nif b: x += 2\nx += 3", "x -= 3\nif b: x -= 2\nif a: x -= 1") == []
+  expect loop_findings("if a: x += 1\nif b: x += 2\nx += 3", "x -= 3\nif b: x -= 2\nif a: x -= 1")
+    == []
 }
 
 test "what's fixed may not move past a whole step, or a vertical one" {
-  expect findings("x += 5\nlogo.x = x", "logo.x = x\nx -= 5") == ["logo.x = x => x"]
-  expect findings("logo.y = y\ny += 3", "y += 1\nlogo.y = y\ny += 2") != []
+  expect loop_findings("x += 5\nlogo.x = x", "logo.x = x\nx -= 5") == ["logo.x = x => x"]
+  expect loop_findings("logo.y = y\ny += 3", "y += 1\nlogo.y = y\ny += 2") != []
 }
 
 test "two cursors keep their own readers apart" {
   ltr = "y += 1\nline.x = x\ny += 2\nx += 1\nline.x = x + 5\nx += 2\ndot.y = y\ndot.y = y + 1"
   rtl = "y += 3\ndot.y = y\nx -= 3\nline.x = x + 3 - line.width\nline.x = x - 3 - line.width\ndot.y = y + 1"
-  expect findings(ltr, rtl) == []
+  expect loop_findings(ltr, rtl) == []
 }
 
 test "steps may move into the arms of a statement, and a new value may allow for them" {
@@ -170,7 +170,7 @@ test "steps may move into the arms of a statement, and a new value may allow for
     ("if a: x += tab.width\nelse: return", "if a: pass\nelse:\n  x += tab.width\n  return"),
     ("if a: x = 0\nx += tab.width", "if a: x = width - tab.width"),
   )
-  expect findings("tab.x = x\n{ltr}", "x -= tab.width\ntab.x = x\n{rtl}") == []
+  expect loop_findings("tab.x = x\n{ltr}", "x -= tab.width\ntab.x = x\n{rtl}") == []
 }
 
 test "they have to add up on every way through it" {
@@ -185,31 +185,33 @@ test "they have to add up on every way through it" {
     ),
     ("if a: x = 0\nx += tab.width", "if a: x = width"),
   )
-  expect is_spoiled(findings("tab.x = x\n{ltr}", "x -= tab.width\ntab.x = x\n{rtl}"))
+  expect is_spoiled(loop_findings("tab.x = x\n{ltr}", "x -= tab.width\ntab.x = x\n{rtl}"))
 }
 
 test "a counterpart that's missing after such a statement allows for its steps" {
-  expect findings("with a: x += 1\nline.x = x\nf()\nx += 2", "with a: x -= 3\nf()\nx -= 1\nx += 1")
-    == ["line.x = x => line.x = x + 2 - line.width"]
+  expect loop_findings(
+    "with a: x += 1\nline.x = x\nf()\nx += 2",
+    "with a: x -= 3\nf()\nx -= 1\nx += 1",
+  ) == ["line.x = x => line.x = x + 2 - line.width"]
 }
 
 test "a step may be written as an assignment" {
-  expect findings(
+  expect loop_findings(
     "tab.x = x\nx = x + tab.width + gap",
     "x = x - tab.width\ntab.x = x\nx = -gap + x",
   ) == []
-  expect findings("if a: break\nx = x + 1", "x = x - 1\nif a: break") == ["if a: break => x"]
+  expect loop_findings("if a: break\nx = x + 1", "x = x - 1\nif a: break") == ["if a: break => x"]
 
   // Here tab.x gets the value from before the step.
-  expect findings("tab.x = x\nx += tab.width", "x, tab.x = x - tab.width, x") != []
+  expect loop_findings("tab.x = x\nx += tab.width", "x, tab.x = x - tab.width, x") != []
 }
 
 test "a cursor may belong to an object, unless that's handed over between its steps" {
   ltr = "tab.x = self.pen_x\n$\nself.pen_x += tab.width + gap"
   rtl = "self.pen_x -= tab.width\ntab.x = self.pen_x\n$\nself.pen_x -= gap"
-  expect findings(ltr.replace("$", "f(self.font)"), rtl.replace("$", "f(self.font)")) == []
+  expect loop_findings(ltr.replace("$", "f(self.font)"), rtl.replace("$", "f(self.font)")) == []
   code = each("self.draw()", "draw(self)", "self = other")
-  expect findings(ltr.replace("$", code), rtl.replace("$", code)) != []
+  expect loop_findings(ltr.replace("$", code), rtl.replace("$", code)) != []
 }
 
 test "a step that either branch marks is left out of the sum, with its counterpart" {
@@ -230,12 +232,13 @@ test "vertical steps that are split may go with the opposite item" {
     ("y += left_h\ny += gap", "y += gap + right_h"),
     ("left_y += 1\nleft_y += 2\ndot.y = left_y", "right_y += 3\ndot.y = right_y"),
   )
-  expect findings(ltr, rtl) == []
-  expect findings("left_y += 1\ndot.y = left_y\nleft_y += 2", "right_y += 3\ndot.y = right_y") != []
+  expect loop_findings(ltr, rtl) == []
+  expect loop_findings("left_y += 1\ndot.y = left_y\nleft_y += 2", "right_y += 3\ndot.y = right_y")
+    != []
 }
 
 test "mistakes aren't put down to a start that would need the loop's own item" {
-  expect findings(
+  expect loop_findings(
     "x += tab.width\na.x = x\nb.x = x",
     "a.x = x - a.width\nb.x = x - b.width\nx -= tab.width",
   )
@@ -247,9 +250,9 @@ test "mistakes aren't put down to a start that would need the loop's own item" {
 
 test "wrong steps further in don't spoil those that they don't stand between" {
   (ltr, rtl) = ("tab.x = x\nx += tab.width + gap", "x -= tab.width\ntab.x = x\nx -= gap")
-  expect findings("if a: x += 1\n{ltr}", "if a: x -= 2\n{rtl}") == ["if a: x -= 2 => x -= 1"]
-  expect findings("{ltr}\nif a: x += 1", "{rtl}\nif a: x -= 2") == ["if a: x -= 2 => x -= 1"]
-  expect findings("{ltr}\nif a: x += 1", rtl) == ["if a: x += 1 => if a:"]
+  expect loop_findings("if a: x += 1\n{ltr}", "if a: x -= 2\n{rtl}") == ["if a: x -= 2 => x -= 1"]
+  expect loop_findings("{ltr}\nif a: x += 1", "{rtl}\nif a: x -= 2") == ["if a: x -= 2 => x -= 1"]
+  expect loop_findings("{ltr}\nif a: x += 1", rtl) == ["if a: x += 1 => if a:"]
 }
 
 test "rounding, min and max are arithmetic, and not calls that take either edge" {
@@ -299,14 +302,15 @@ test "it does if that may be read" {
 test "a cursor that outlives the function is read after any jump" {
   jump = each("if a: break", "if a: return")
   (start, x) = each(("pass", "self.pen_x"), ("pass", "pen['x_pos']"), ("later(lambda: x)", "x"))
-  expect findings("{start}\n{jump}\n{x} += 1", "{start}\n{x} -= 1\n{jump}", after: "pass").size == 1
+  expect loop_findings("{start}\n{jump}\n{x} += 1", "{start}\n{x} -= 1\n{jump}", after: "pass").size
+    == 1
 }
 
 test "a continue spoils nothing if each round sets the cursor afresh" {
   ltr = "x = 8\ntab.x = x\nif a: continue\nx += tab.width\ndot.left = x"
   rtl = "x = width - 8\nx -= tab.width\ntab.x = x\nif a: continue\ndot.right = x"
-  expect findings(ltr, rtl, after: "pass") == []
-  expect findings(ltr, rtl) != []
+  expect loop_findings(ltr, rtl, after: "pass") == []
+  expect loop_findings(ltr, rtl) != []
 }
 
 test "what's returned between the steps is judged by its drift" {
@@ -317,7 +321,7 @@ test "what's returned between the steps is judged by its drift" {
 test "a step may move past a jump after which nothing reads it" {
   (jump, step) = (each("if a: break", "if a: return"), each("x $= 1", "if b: x $= 1"))
   (ltr, rtl) = ("{step}\n{jump}".replace("$", "+"), "{jump}\n{step}".replace("$", "-"))
-  expect findings(ltr, rtl, after: "pass") == [] and between(ltr, rtl, after: "pass") == []
+  expect loop_findings(ltr, rtl, after: "pass") == [] and between(ltr, rtl, after: "pass") == []
 }
 
 test "a jump doesn't excuse a wrong step on the way to it" {

@@ -1,9 +1,4 @@
-import ./check { check }
-import ./helpers { built_in, paired, read_module }
-
-fn advice(code: Str) -> List<Text> {
-  check(read_module(code), Frozen.of(built_in)).map(finding => Text(finding.expected()))
-}
+import ./helpers { advice_on, paired, with_fixed_logo }
 
 fn in_loops(ltr: Str, rtl: Str) -> Text {
   paired(
@@ -38,13 +33,13 @@ test "however a loop assigns its item's place, only a call that mentions the ite
     "draw(tab.icon, x)",
   )
   (left, right) = (ltr.replace("@", size).replace("$", call), rtl.replace("@", size))
-  for_copy = advice(in_loops(left, right.replace("$", call)))
+  for_copy = advice_on(in_loops(left, right.replace("$", call)))
   if call.contains("tab") {
     expect for_copy == []
   } else {
     mended = call.replace("x", "x + {size}")
     expect for_copy.map(line => line.replace("{size} + x", "x + {size}")) == [mended]
-    expect advice(in_loops(left, right.replace("$", mended))) == []
+    expect advice_on(in_loops(left, right.replace("$", mended))) == []
   }
 }
 
@@ -54,7 +49,7 @@ test "the loop may be around the branches" {
       if rtl: x -= tab.width; tab.x = x; line(x); x -= gap
       else: tab.x = x; line(x); x += tab.width + gap
     """
-  expect advice(code) == ["line(x + tab.width)"]
+  expect advice_on(code) == ["line(x + tab.width)"]
 }
 
 test "a bare x may be either edge if the loop doesn't assign its item's place" {
@@ -65,7 +60,7 @@ test "a bare x may be either edge if the loop doesn't assign its item's place" {
     ("dot.left = x", "dot.right = x + tab.width"),
   )
   start = "for tab in tabs: tab.x = tab.x\nfor tab in tabs:"
-  expect advice(
+  expect advice_on(
     paired("{start} {ltr}; line(x); x += tab.width", "{start} x -= tab.width; {rtl}; line(x)")
   ) == []
 }
@@ -74,13 +69,13 @@ test "nor is what's vertical or fixed told to change its bare x" {
   code =
     each("tab.y = curve(x)", "draw(tab, y=curve(x))", "a = f(logo, x)", "f(x)  # mirror: fixed")
   loops = in_loops("tab.x = x\n{code}\nx += tab.width", "x -= tab.width\ntab.x = x\n{code}")
-  expect advice(loops + "logo = 1  # mirror: fixed") == []
+  expect advice_on(with_fixed_logo(loops)) == []
 }
 
 test "a point beside an x that's a left edge has a mirror image that gives it back" {
   (a, b) = each(("x", "x + tab.width"), ("x - 5", "x + tab.width + 5"))
   (ltr, rtl) = each((a, b), (b, a))
-  expect advice(
+  expect advice_on(
     in_loops("x = 8\ntab.x = x\nline({ltr})", "x = width - tab.width - 8\ntab.x = x\nline({rtl})")
   ) == []
 }
@@ -99,10 +94,10 @@ test "a loop that draws its item at the left edge passes, however it steps and p
     each("$, y", "($, y)", "((y, $), 1)", "dest=($, y)", "(int($), y)", "(float($), y)"),
   )
   ltr = "{call.replace("$", "x")}\nx += tab.width + gap"
-  expect advice(in_loops(ltr, rtl.replace("#", call.replace("$", left_edge)))) == []
+  expect advice_on(in_loops(ltr, rtl.replace("#", call.replace("$", left_edge)))) == []
 
   wrong = call.replace("$", "{left_edge} - {each("1", "gap", "tab.width", "icon.width")}")
-  expect advice(in_loops(ltr, rtl.replace("#", wrong))).size == 1
+  expect advice_on(in_loops(ltr, rtl.replace("#", wrong))).size == 1
 }
 
 test "an x in a tuple gets the verdict that it would by itself" {
@@ -112,7 +107,7 @@ test "an x in a tuple gets the verdict that it would by itself" {
   counts = ["$, y", "($, y)"].map(values => {
     code = line.replace("@", values)
     ltr = code.replace("$", "x").replace("~", "x") + "\nx += tab.width + gap"
-    advice(in_loops(ltr, rtl.replace("#", code.replace("$", edge).replace("~", left_edge)))).size
+    advice_on(in_loops(ltr, rtl.replace("#", code.replace("$", edge).replace("~", left_edge)))).size
   })
 
   is_wrong = line == "tab.x = ~\nline(@)" and edge == left_edge
@@ -122,7 +117,7 @@ test "an x in a tuple gets the verdict that it would by itself" {
 test "so it does where x is the item's left edge in both branches" {
   (ltr, rtl) =
     ("x = 8\ntab.x = x\nline((x, y))", "x = width - tab.width - 8\ntab.x = x\nline((x, y))")
-  expect advice(in_loops(ltr, rtl)) == ["line((tab.width + x, y))"]
+  expect advice_on(in_loops(ltr, rtl)) == ["line((tab.width + x, y))"]
 }
 
 test "only the width of the item that x is about to step over may be taken off" {
@@ -137,10 +132,10 @@ test "only the width of the item that x is about to step over may be taken off" 
     ("f(tab, y)\ny -= tab.width", "f(tab, y - tab.width)\ny -= tab.width", "f(tab, y)"),
     ("f(x, LEFT)\nx += w", "f(x - w, LEFT)\nx -= w", "f(x - w, RIGHT)"),
   )
-  expect advice(in_loops(ltr, rtl)) == [expected]
+  expect advice_on(in_loops(ltr, rtl)) == [expected]
 }
 
 test "an item that's rightly drawn before a step that wasn't mirrored is left alone" {
   loops = in_loops("f(tab, (x, y))\nx += tab.width", "f(tab, (x - tab.width, y))\nx += tab.width")
-  expect advice(loops) == ["x -= tab.width"]
+  expect advice_on(loops) == ["x -= tab.width"]
 }

@@ -1,9 +1,4 @@
-import ./check { check }
-import ./helpers { built_in, paired, read_module }
-
-fn advice(ltr: Str, rtl: Str) -> List<Text> {
-  check(read_module(paired(ltr, rtl)), Frozen.of(built_in)).map(finding => Text(finding.expected()))
-}
+import ./helpers { advice_on, paired }
 
 test "a row that stops when it's full isn't told to start at a tab that it doesn't have yet" {
   ltr = """
@@ -23,7 +18,7 @@ test "a row that stops when it's full isn't told to start at a tab that it doesn
       x -= gap
     done(x)
     """
-  expect advice(ltr, rtl)
+  expect advice_on(paired(ltr, rtl))
     == ["x -= tab.width + gap", "if x - tab.width < 0:", "x", "tab.x = x - tab.width", "x += gap"]
 }
 
@@ -34,16 +29,19 @@ test "an x that's carried from one item to the next isn't the left edge of each"
     "for i in r:\n  tab = tabs[i]\n",
     "while more():\n  tab.width = measure()\n",
   )
-  found = advice(
-    "{ltr_start}\n{header}  tab.x = x\n  x += tab.width",
-    "{rtl_start}\n{header}  tab.x = x\n  x -= tab.width",
+  found = advice_on(
+    paired(
+      "{ltr_start}\n{header}  tab.x = x\n  x += tab.width",
+      "{rtl_start}\n{header}  tab.x = x\n  x -= tab.width",
+    )
   )
   expect found.has("tab.x = x - tab.width") and found.has("x = width") == (ltr_start != "pass")
 }
 
 test "nor is it if the item changes at the end of the loop" {
   body = "while tab:\n  tab.x = x\n  x $= tab.width\n  tab = tab.next"
-  expect advice(body.replace("$", "+"), body.replace("$", "-")) == ["tab.x = x - tab.width"]
+  expect advice_on(paired(body.replace("$", "+"), body.replace("$", "-")))
+    == ["tab.x = x - tab.width"]
 }
 
 test "nor if it's set afresh for only some items" {
@@ -51,7 +49,7 @@ test "nor if it's set afresh for only some items" {
   ltr = "for tab in tabs:\n  {start.replace("$", "0")}\n  tab.x = x\n  x += tab.width"
   rtl =
     "for tab in tabs:\n  {start.replace("$", "width - tab.width")}\n  tab.x = x\n  x -= tab.width"
-  expect advice(ltr, rtl) == ["x = width", "tab.x = x - tab.width"]
+  expect advice_on(paired(ltr, rtl)) == ["x = width", "tab.x = x - tab.width"]
 }
 
 test "an x that's set for each item, or whose width stays the same, may be its left edge" {
@@ -74,19 +72,19 @@ test "an x that's set for each item, or whose width stays the same, may be its l
       "for t in tabs: row_w += 1\nx = width - row_w - 8\ndraw(x)",
     ),
   )
-  expect advice(ltr, rtl) == []
+  expect advice_on(paired(ltr, rtl)) == []
 }
 
 test "advice doesn't use a guessed width before it's set, or outside its loop" {
   (header, size) = each(("for tab in tabs:", "tab.width"), ("for t in tabs:\n  w = f(t)", "w"))
   ltr = "{header}\n  draw(x=x)\n  x += {size}"
   rtl = "{header}\n  x -= {size}\n  draw(x=x)"
-  expect advice(ltr, rtl) == []
-  expect advice("title(x=5)\n{ltr}", "title(x=5)\n{rtl}").has("title(x=width - 5)")
-  expect advice("title(x=5)\n{ltr}", rtl).has("title(x=width - 5)")
+  expect advice_on(paired(ltr, rtl)) == []
+  expect advice_on(paired("title(x=5)\n{ltr}", "title(x=5)\n{rtl}")).has("title(x=width - 5)")
+  expect advice_on(paired("title(x=5)\n{ltr}", rtl)).has("title(x=width - 5)")
   after = if size == "w" { "end(x=width - w - 5)" } else { "end(x=width - 5)" }
-  expect advice("{ltr}\nend(x=5)", "{rtl}\nend(x=5)").has(after)
+  expect advice_on(paired("{ltr}\nend(x=5)", "{rtl}\nend(x=5)")).has(after)
 
   // A mistake that has nothing to do with the width doesn't rule it out.
-  expect advice("a.left = 5\n{ltr}", "a.right = 5\n{rtl}") == ["a.right = width - 5"]
+  expect advice_on(paired("a.left = 5\n{ltr}", "a.right = 5\n{rtl}")) == ["a.right = width - 5"]
 }

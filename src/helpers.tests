@@ -1,4 +1,5 @@
 import ./check { check }
+import ./compare { Finding }
 import ./frame { Frame }
 import ./holders { surroundings_of }
 import ./layouts { check_layouts }
@@ -41,10 +42,14 @@ pub fn outline(block: [Statement]) -> Text {
     .join("; ")
 }
 
+fn logo_naming() -> Naming {
+  Naming { ..Naming(Frozen.of(built_in)), fixed: Set.of(["logo"]) }
+}
+
 // The frame of a pair that has this code in one branch, where logo is fixed.
 pub fn frame_of(code: Str) -> Frame {
   scope = read_module(paired(code, "pass")).scopes[0]
-  naming = Naming { ..Naming(Frozen.of(built_in)), fixed: Set.of(["logo"]) }
+  naming = logo_naming()
   Frame.of(scope.pairs[0], naming, surroundings_of(scope, naming))
 }
 
@@ -56,9 +61,23 @@ pub fn overridden(defaults: Str, override: Str) -> Text {
 // Here too, logo is fixed.
 pub fn script_of(defaults: Str, override: Str) -> (Frame, Script) {
   scope = read_module(overridden(defaults, override)).scopes[0]
-  naming = Naming { ..Naming(Frozen.of(built_in)), fixed: Set.of(["logo"]) }
+  naming = logo_naming()
   prepare(scope.layouts[0], naming, surroundings_of(scope, naming), Set.of(scope.locals))
 }
+
+// Ends a file with a mark that fixes logo.
+pub fn with_fixed_logo(code: Str) -> Text { code + "logo = 1  # mirror: fixed" }
+
+pub fn pair_findings(code: Str) -> List<Finding> { check(read_module(code), Frozen.of(built_in)) }
+
+// Writes a finding as its line, its kind and what it expected.
+pub fn summarized(finding: Finding) -> Text {
+  "{finding.line()} {"{finding}".cut('(').0}: {finding.expected()}"
+}
+
+pub fn findings_in(code: Str) -> List<Text> { pair_findings(code).map(summarized) }
+
+pub fn findings(ltr: Str, rtl: Str) -> List<Text> { findings_in(paired(ltr, rtl)) }
 
 // Lists what a file's pairs are told, and then its overrides.
 pub fn advice_on(code: Str) -> List<Text> {
@@ -66,4 +85,15 @@ pub fn advice_on(code: Str) -> List<Text> {
   (check(module, table) + check_layouts(module, table).findings).map(
     finding => Text(finding.expected())
   )
+}
+
+// What an empty branch is told to hold, beside this one.
+pub fn mirror_image(code: Str) -> Text { advice_on(paired(code, "pass")).join("\n") }
+
+// Each verdict works out its own container, widths and reading, from the code that it's given.
+pub fn expect_round_trip(code: Str) {
+  once = mirror_image(code)
+  expect (code, once, findings(code, once)) == (code, once, [])
+  expect (code, once, findings(once, code)) == (code, once, [])
+  expect (code, once, findings(once, mirror_image(once))) == (code, once, [])
 }

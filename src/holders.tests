@@ -1,9 +1,4 @@
-import ./check { check }
-import ./helpers { built_in, paired, read_module }
-
-fn advice(ltr: Str, rtl: Str) -> List<Text> {
-  check(read_module(paired(ltr, rtl)), Frozen.of(built_in)).map(finding => Text(finding.expected()))
-}
+import ./helpers { advice_on, paired }
 
 test "a value that's kept under any name is mirrored just once on its way to an item" {
   (ltr, rtl) = each(
@@ -23,24 +18,26 @@ test "a value that's kept under any name is mirrored just once on its way to an 
       "reach = width\nfor t in tabs: reach = min(reach, t.left)\nicon.right = reach",
     ),
   )
-  expect advice(ltr, rtl) == []
+  expect advice_on(paired(ltr, rtl)) == []
 }
 
 test "one that's mirrored twice is found" {
-  expect advice("at = a.right\nb.left = at", "at = a.left\nb.right = width - at")
+  expect advice_on(paired("at = a.right\nb.left = at", "at = a.left\nb.right = width - at"))
     == ["b.right = at"]
 }
 
 test "a name that also holds a vertical position isn't expected to flip it" {
-  expect advice("n = x + 1\nf(n)\nn = y + 1\nf(n)", "n = x - 1\nf(n)\nn = y + 1\nf(n)") == []
+  expect advice_on(paired("n = x + 1\nf(n)\nn = y + 1\nf(n)", "n = x - 1\nf(n)\nn = y + 1\nf(n)"))
+    == []
 }
 
 test "nor is one that also holds text expected to do arithmetic on it" {
   code = `shown = "(" + f(shown) + ")"`
-  expect advice("shown = a.right\n{code}", "shown = a.left\n{code}") == []
+  expect advice_on(paired("shown = a.right\n{code}", "shown = a.left\n{code}")) == []
 }
 
 test "what a name holds doesn't depend on the order of a min's values" {
-  expect advice("n = min(a.left, width - b.right)\nf(n)", "n = min(b.left, width - a.right)\nf(n)")
-    == []
+  expect advice_on(
+    paired("n = min(a.left, width - b.right)\nf(n)", "n = min(b.left, width - a.right)\nf(n)")
+  ) == []
 }

@@ -1,20 +1,21 @@
 import random
-import ./helpers { built_in, frame_of, overridden, parse_action, read_module }
+import ./helpers {
+  built_in, frame_of, overridden, parse_action, read_module, summarized, with_fixed_logo,
+}
 import ./plan { inputs, moved_with }
 import ./samples
 
-// Writes each finding as its line, its kind and what it expected, or returns none if there's no
-// pair.
-fn findings_in(code: Str) -> List<Text>? {
-  checked = check_layouts(read_module(code), Frozen.of(built_in))
-  if checked.pairs == 0 { return none }
-  checked.findings
-    .sorted_by(finding => finding.line())
-    .map(finding => "{finding.line()} {"{finding}".cut('(').0}: {finding.expected()}")
+fn check_code(code: Str) -> Checked { check_layouts(read_module(code), Frozen.of(built_in)) }
+
+fn reported(defaults: Str, override: Str) -> List<Text> {
+  checked = check_code(with_fixed_logo(overridden(defaults, override)))
+  if checked.pairs == 0 { return ["no pair"] }
+  checked.findings.sorted_by(finding => finding.line()).map(summarized)
 }
 
-fn findings(defaults: Str, override: Str) -> List<Text> {
-  findings_in(overridden(defaults, override) + "logo = 1  # mirror: fixed") else ["no pair"]
+fn problems_in(defaults: Str, override: Str) -> List<Finding> {
+  checked = check_code(with_fixed_logo(overridden(defaults, override)))
+  checked.findings.filter(finding => finding.is_problem())
 }
 
 test "these overrides leave each default at its mirror image" {
@@ -40,79 +41,79 @@ test "these overrides leave each default at its mirror image" {
     ("side = 'right' if rtl else 'left'\na.side = side\ndx = 1", "dx = -1"),
     ("is_rtl = lang == 'he'\ndx = 1", "dx = -1"),
   )
-  expect findings(defaults, override) == []
+  expect reported(defaults, override) == []
 }
 
 test "a wrong value is reported where it's last set, and what's rightly placed by it isn't" {
   defaults = "a.cx = 8\nb.cx = a.cx + 5"
-  expect findings(defaults, "a.cx = 1\na.cx = 8\nb.cx = a.cx - 5")
+  expect reported(defaults, "a.cx = 1\na.cx = 8\nb.cx = a.cx - 5")
     == ["6 not_mirrored: a.cx = width - 8"]
-  expect findings(
+  expect reported(
     defaults,
     each("b.cx = a.cx - 5", "b.cx = a.cx\nb.cx -= 5", "b.cx = width - a.cx\nb.cx -= 5"),
   ) == ["2 missing_from_rtl: a.cx = width - 8"]
 }
 
 test "a line that only makes up for a wrong one is reported too, or mending that would spoil it" {
-  expect findings("a.cx = 8\nb.cx = a.cx + 5", "a.cx = width - 9\nb.cx = a.cx - 4")
+  expect reported("a.cx = 8\nb.cx = a.cx + 5", "a.cx = width - 9\nb.cx = a.cx - 4")
     == ["5 disagrees: a.cx = width - 8", "6 disagrees: b.cx = a.cx - 5"]
 }
 
 test "the advice reads values as they stand on its line" {
-  expect findings("a.cx = 8\nb.cx = a.cx + 5", "b.cx = a.cx - 5\na.cx = width - 8")
+  expect reported("a.cx = 8\nb.cx = a.cx + 5", "b.cx = a.cx - 5\na.cx = width - 8")
     == ["5 disagrees: b.cx = width - a.cx - 5"]
-  expect findings("x += gap", "x -= gap") == ["4 disagrees: x -= 2 * gap"]
-  expect findings("x -= gap", "x += gap") == ["4 disagrees: x += 2 * gap"]
-  expect findings("a.left = 8", "a.left = 8") == ["4 not_mirrored: a.right = width - 8"]
-  expect findings("a.gap = 2 * n", "n = a.gap = 0\na.gap = 2 * n")[1]
+  expect reported("x += gap", "x -= gap") == ["4 disagrees: x -= 2 * gap"]
+  expect reported("x -= gap", "x += gap") == ["4 disagrees: x += 2 * gap"]
+  expect reported("a.left = 8", "a.left = 8") == ["4 not_mirrored: a.right = width - 8"]
+  expect reported("a.gap = 2 * n", "n = a.gap = 0\na.gap = 2 * n")[1]
     == "5 not_mirrored: a.gap = 2 * n  # with the values that it reads at line 2, mirrored"
 }
 
 test "a default is forgotten if the override moves what it was worked out from" {
-  expect findings("a.cx = 8\nb.cx = a.cx", "a.cx = width - 8")
+  expect reported("a.cx = 8\nb.cx = a.cx", "a.cx = width - 8")
     == ["3 missing_from_rtl: b.cx = a.cx"]
 }
 
 test "only a local variable that another line reads is a helper" {
-  expect findings("x = 8\na.cx = x", "a.cx = width - x") == []
-  expect findings("x = 8\nif is_rtl: x = width - 8\nx = 9\na.cx = x", "a.cx = width - x") == []
-  expect findings("global x\nx = 8\na.cx = x", "a.cx = width - x")
+  expect reported("x = 8\na.cx = x", "a.cx = width - x") == []
+  expect reported("x = 8\nif is_rtl: x = width - 8\nx = 9\na.cx = x", "a.cx = width - x") == []
+  expect reported("global x\nx = 8\na.cx = x", "a.cx = width - x")
     == ["3 missing_from_rtl: x = width - 8"]
-  expect findings("x = 8\nx += 4\ndx = 1", "dx = -1") == ["3 missing_from_rtl: x = width - 12"]
+  expect reported("x = 8\nx += 4\ndx = 1", "dx = -1") == ["3 missing_from_rtl: x = width - 12"]
 }
 
 test "a line that replaces nothing gets a note, and is still followed" {
-  expect findings(
+  expect reported(
     "pad_left = 1\npad_right = 2",
     "was = pad_left\npad_left = pad_right\npad_right = was",
   ) == ["5 one_sided: "]
-  expect findings("a.x = 8", "{each("a.width", "width")} = f()\na.x = width - a.width - 8")
+  expect reported("a.x = 8", "{each("a.width", "width")} = f()\na.x = width - a.width - 8")
     == ["4 one_sided: "]
-  expect findings("a.x = 8", each("b.x = 8", "b.x = f(b.x)", "f()", "return")) == ["no pair"]
+  expect reported("a.x = 8", each("b.x = 8", "b.x = f(b.x)", "f()", "return")) == ["no pair"]
 }
 
 test "so does one that passes a value on, and its default counts as replaced" {
-  expect findings("a.cx = 8\nb.cx = a.cx + 5", "a.cx = f(a.cx)\na.cx += 1\nb.cx = a.cx - 5")
+  expect reported("a.cx = 8\nb.cx = a.cx + 5", "a.cx = f(a.cx)\na.cx += 1\nb.cx = a.cx - 5")
     == ["5 one_sided: "]
-  expect findings("a.cx = 8", "a.cx = f(a.cx)\na.cx = 9")
+  expect reported("a.cx = 8", "a.cx = f(a.cx)\na.cx = 9")
     == ["4 one_sided: ", "5 disagrees: a.cx = width - 8"]
 }
 
 test "a vertical position keeps its value, or goes to the opposite item" {
-  expect findings("x = 8\na.y = x", "x = width - 8") == []
-  expect findings("x = 8\na.y = x", "x = width - 8\na.y = x") == ["6 not_mirrored: a.y = 8"]
-  expect findings("x = 8\nif is_rtl: x = width - 8\na.y = x\nlogo.x = x\ndx = 1", "dx = -1")
+  expect reported("x = 8\na.y = x", "x = width - 8") == []
+  expect reported("x = 8\na.y = x", "x = width - 8\na.y = x") == ["6 not_mirrored: a.y = 8"]
+  expect reported("x = 8\nif is_rtl: x = width - 8\na.y = x\nlogo.x = x\ndx = 1", "dx = -1")
     == ["4 missing_from_rtl: a.y = 8"]
-  expect findings("y = 8", "y = height - y") == ["4 disagrees: y = 8"]
-  expect findings("left_a.y = 1", "right_a.y = 1") == []
-  expect findings("left_a.y = 1", "right_a.y = 2") == ["4 disagrees: left_a.y = 1"]
-  expect findings("left_a.y = 1\nright_a.y = 2", "left_a.y, right_a.y = right_a.y, left_a.y") == []
+  expect reported("y = 8", "y = height - y") == ["4 disagrees: y = 8"]
+  expect reported("left_a.y = 1", "right_a.y = 1") == []
+  expect reported("left_a.y = 1", "right_a.y = 2") == ["4 disagrees: left_a.y = 1"]
+  expect reported("left_a.y = 1\nright_a.y = 2", "left_a.y, right_a.y = right_a.y, left_a.y") == []
 }
 
 test "a default between two overrides reads what the first has left" {
   start = "a.cx = 8\nif is_rtl: a.cx = width - 8; gap = 2\nb.cx = a.cx\nb.gap = gap\n"
-  expect findings(start + "dx = 1", "dx = -1") == ["3 one_sided: "]
-  expect findings(start + "a.cx += 4\ndx = 1", "dx = -1")
+  expect reported(start + "dx = 1", "dx = -1") == ["3 one_sided: "]
+  expect reported(start + "a.cx += 4\ndx = 1", "dx = -1")
     == ["3 one_sided: ", "6 missing_from_rtl: a.cx = width - 12"]
 }
 
@@ -129,18 +130,18 @@ test "a right flip passes, whatever its default was worked out from, and with no
     ("offset", "$ = -$"),
   )
   default = each("$ = {value}", "right_a.y = 1")
-  expect findings(default.replace("$", thing), flip.replace("$", thing)) == []
+  expect reported(default.replace("$", thing), flip.replace("$", thing)) == []
 }
 
 test "a wrong flip is told the right one, and what's rightly placed by it passes" {
   defaults = each("a.x = 8", "a.x = row.right", "f()") + "\nb.cx = a.x"
-  expect findings(defaults, "a.x = W - a.x\nb.cx = a.x + a.width")
+  expect reported(defaults, "a.x = W - a.x\nb.cx = a.x + a.width")
     == ["5 wrong_flip: a.x = W - a.width - a.x"]
 }
 
 test "a flip that takes several lines is mended at its last" {
-  expect findings("f()", "a.x = W - a.x\na.x += a.width") == ["5 wrong_flip: a.x -= a.width"]
-  expect findings("dx = 2", "dx = -dx\ndx = -dx") == ["5 disagrees: dx = -2"]
+  expect reported("f()", "a.x = W - a.x\na.x += a.width") == ["5 wrong_flip: a.x -= a.width"]
+  expect reported("dx = 2", "dx = -dx\ndx = -dx") == ["5 disagrees: dx = -2"]
 }
 
 test "flipping what the function has mirrored already is found" {
@@ -149,29 +150,29 @@ test "flipping what the function has mirrored already is found" {
     "x = 8\nif is_rtl: x = W - x",
     "if is_rtl: x = W - x\nassert x",
   )
-  expect findings("{start}\na.cx = x", "a.cx = W - a.cx") == ["6 disagrees: a.cx = x"]
+  expect reported("{start}\na.cx = x", "a.cx = W - a.cx") == ["6 disagrees: a.cx = x"]
 }
 
 test "flips are judged at any depth, and a block's other lines get notes" {
   block = "w = W\nfor a in b:\n  if a.hidden: continue\n  else: a.cx = $ - a.cx\n  f()\nif c: break"
   notes: List<Text> = ["4 one_sided: ", "8 one_sided: ", "9 one_sided: "]
-  expect findings("dx = 1", block.replace("$", "w")) == notes
-  expect findings("dx = 1", block.replace("$", "8"))[1] == "7 wrong_flip: a.cx = W - a.cx"
+  expect reported("dx = 1", block.replace("$", "w")) == notes
+  expect reported("dx = 1", block.replace("$", "8"))[1] == "7 wrong_flip: a.cx = W - a.cx"
 }
 
 test "what's vertical, fixed or a distance has no flip" {
-  expect findings("f()", each("y = H - y", "logo.x = W - logo.x", "gap = -gap")) == ["no pair"]
+  expect reported("f()", each("y = H - y", "logo.x = W - logo.x", "gap = -gap")) == ["no pair"]
 }
 
 test "a margin on one side has to be set on the other, and undone" {
   (moved, undone) = ("2 missing_from_rtl: pad_right = 12", "2 not_undone: pad_left = 0")
-  expect findings("pad_left = 12\ndx = 1", "dx = -1") == [moved, undone]
-  expect findings("pad_left = 12", "pad_left = 0") == [moved]
-  expect findings(
+  expect reported("pad_left = 12\ndx = 1", "dx = -1") == [moved, undone]
+  expect reported("pad_left = 12", "pad_left = 0") == [moved]
+  expect reported(
     "a.pad_left = 12",
     each("a.pad_right = a.pad_left", "a.pad_left = a.pad_right = 12"),
   ) == ["2 not_undone: a.pad_left = 0"]
-  expect findings("pad_left = 12", "pad_left = 12") == [undone, "4 not_mirrored: pad_right = 12"]
+  expect reported("pad_left = 12", "pad_left = 12") == [undone, "4 not_mirrored: pad_right = 12"]
 }
 
 test "any other value undoes it, and some need no undoing" {
@@ -183,11 +184,11 @@ test "any other value undoes it, and some need no undoing" {
     ("left_a.width = 12", "right_a.width = 12"),
     ("pad_left = 12\na.cx = pad_left", "a.cx = width - pad_left"),
   )
-  expect findings(defaults, override) == []
+  expect reported(defaults, override) == []
 }
 
 test "half a swap is one problem" {
-  expect findings("pad_left = 1\npad_right = 2", "pad_left = pad_right")
+  expect reported("pad_left = 1\npad_right = 2", "pad_left = pad_right")
     == ["2 missing_from_rtl: pad_right = 1"]
 }
 
@@ -206,31 +207,31 @@ test "these calls replace their defaults" {
     ("f(dx=1)", "f(dx=2)\nf(dx=-1)"),
     ("set_pad_left(4)\nset_pad_right(4)\nf(dx=1)", "f(dx=-1)"),
   )
-  expect findings(defaults, override) == []
+  expect reported(defaults, override) == []
 }
 
 test "a call may leave out only named values that need no mirroring, and may change none" {
   call = each("f(a, dx=-1)", "f(dx=-1, side=RIGHT)", "f(a, dx=-1, side=RIGHT, n=3)")
-  expect findings("f(a, dx=1, side=LEFT, n=2)", call)
+  expect reported("f(a, dx=1, side=LEFT, n=2)", call)
     == ["4 disagrees: f(a, dx=-1, side=RIGHT, n=2)"]
 }
 
 test "a call replaces the last default that needs it, unless it mirrors an earlier one" {
   defaults = "f(a, dx=1)\nf(b, dx=2)\nf(c)"
-  expect findings(defaults, "f(c)")
+  expect reported(defaults, "f(c)")
     == ["2 missing_from_rtl: f(a, dx=-1)", "6 disagrees: f(b, dx=-2)"]
-  expect findings(defaults, "f(a, dx=-1)") == ["3 missing_from_rtl: f(b, dx=-2)"]
-  expect findings("f(c)", "f(d)") == ["no pair"]
+  expect reported(defaults, "f(a, dx=-1)") == ["3 missing_from_rtl: f(b, dx=-2)"]
+  expect reported("f(c)", "f(d)") == ["no pair"]
 }
 
 test "one call too many is judged if it sets the same, and otherwise gets a note" {
-  expect findings("f(a, dx=1)", "f(a, dx=-1)\nf(a, dx=1)") == ["5 not_mirrored: f(a, dx=-1)"]
-  expect findings("f(a, dx=1)", "f(a, dx=-1)\n" + each("f(b, dx=1)", "f(a, font=1)"))
+  expect reported("f(a, dx=1)", "f(a, dx=-1)\nf(a, dx=1)") == ["5 not_mirrored: f(a, dx=-1)"]
+  expect reported("f(a, dx=1)", "f(a, dx=-1)\n" + each("f(b, dx=1)", "f(a, font=1)"))
     == ["5 one_sided: "]
 }
 
 test "a call has to be made again if the override moves what it was given" {
-  expect findings("x = 8\ndraw(a, x)", "x = W - x") == ["3 missing_from_rtl: draw(a, x)"]
+  expect reported("x = 8\ndraw(a, x)", "x = W - x") == ["3 missing_from_rtl: draw(a, x)"]
 }
 
 test "ignore on a default, or on what replaces it, skips both and nothing else" {
@@ -242,87 +243,83 @@ test "ignore on a default, or on what replaces it, skips both and nothing else" 
     ("a = '←'", "a = f(a)"),
   )
   (first, second) = each(("  # mirror: ignore", ""), ("", "  # mirror: ignore"))
-  found = findings("{default}{first}\ndx = 1", "{line}{second}")
+  found = reported("{default}{first}\ndx = 1", "{line}{second}")
   expect found == ["3 missing_from_rtl: dx = -1"]
 }
 
 test "a flip or a lone line that's ignored gets no note" {
-  expect findings("f()", "a.x = -a.x  # mirror: ignore\ng()  # mirror: ignore") == []
+  expect reported("f()", "a.x = -a.x  # mirror: ignore\ng()  # mirror: ignore") == []
 }
 
-expect findings("f()", "dx = -dx\ndx += 1  # mirror: fixed") == ["5 one_sided: "]
+expect reported("f()", "dx = -dx\ndx += 1  # mirror: fixed") == ["5 one_sided: "]
 
 test "a line may be placed by something that's ignored, but isn't told to be" {
   defaults = "a.cx = 8  # mirror: ignore\nb.cx = a.cx + 5"
-  expect findings(defaults, each("b.cx = a.cx - 5", "b.cx = W - b.cx")) == []
-  expect findings(defaults, "b.cx = W") == ["5 disagrees: b.cx = W - a.cx - 5"]
+  expect reported(defaults, each("b.cx = a.cx - 5", "b.cx = W - b.cx")) == []
+  expect reported(defaults, "b.cx = W") == ["5 disagrees: b.cx = W - a.cx - 5"]
 }
 
 test "ignore on an if skips its whole pair" {
-  expect findings("dx = 1\nif is_rtl: f()  # mirror: ignore", "dx = 2") == ["no pair"]
+  expect reported("dx = 1\nif is_rtl: f()  # mirror: ignore", "dx = 2") == ["no pair"]
 }
 
 test "a default is fixed by a mark on it, on what replaces it, or on the if" {
   mark = "  # mirror: fixed"
-  expect findings("a.x = 8{mark}\na.side = LEFT\ndx = 1", "dx = -1") == []
-  expect findings("a.x = 8{mark}", "a.x = W - a.x - a.width") == ["4 disagrees: a.x = 8"]
+  expect reported("a.x = 8{mark}\na.side = LEFT\ndx = 1", "dx = -1") == []
+  expect reported("a.x = 8{mark}", "a.x = W - a.x - a.width") == ["4 disagrees: a.x = 8"]
   code = each("pad_left = 1", "f(dx=1)")
-  expect findings(code, code + mark) == []
-  expect findings(code, code.replace("left", "right").replace("=1", "=-1") + mark)
+  expect reported(code, code + mark) == []
+  expect reported(code, code.replace("left", "right").replace("=1", "=-1") + mark)
     == ["4 disagrees: {code}"]
-  expect findings_in("a.x = 8\ndx = 1\nif rtl:{mark}\n  a.x = 8") == some([])
+  checked = check_code("a.x = 8\ndx = 1\nif rtl:{mark}\n  a.x = 8")
+  expect checked.pairs == 1 and checked.findings == []
 }
 
 test "a wrong value that a later default overwrites is reported only if something was placed by it" {
   start = "x = 8\nif is_rtl: x = W - 9\n"
-  expect findings(start + "a.cx = x\nx = 40", "x = W - 40") == ["3 disagrees: x = W - 8"]
-  expect findings(start + "x = 40", "x = W - 40") == []
+  expect reported(start + "a.cx = x\nx = 40", "x = W - 40") == ["3 disagrees: x = W - 8"]
+  expect reported(start + "x = 40", "x = W - 40") == []
 }
 
 test "an item that's moved again by its first side is judged there, unless that only clears it" {
-  expect findings("a.left = 8", "a.right = W - 8\na.left {each("=", "+=")} 3")
+  expect reported("a.left = 8", "a.right = W - 8\na.left {each("=", "+=")} 3")
     == ["5 disagrees: a.right = W - 8"]
-  expect findings("a.left = 8", "a.right = W - 8\na.left = {each("None", "0")}") == []
+  expect reported("a.left = 8", "a.right = W - 8\na.left = {each("None", "0")}") == []
 }
 
 test "what a line with a note moves or passes on is taken to be mirrored by it" {
   line = each("x = W - 8", "x = f(x)")
-  expect findings("a.cx = x + 4", "{line}\na.cx = x - 4") == ["4 one_sided: "]
-  expect findings("a.cx = x", "{line}\ndx = -dx")
+  expect reported("a.cx = x + 4", "{line}\na.cx = x - 4") == ["4 one_sided: "]
+  expect reported("a.cx = x", "{line}\ndx = -dx")
     == ["2 missing_from_rtl: a.cx = x", "4 one_sided: "]
-  expect findings("a.text = text", "text = f(text)\na.text = text") == ["4 one_sided: "]
+  expect reported("a.text = text", "text = f(text)\na.text = text") == ["4 one_sided: "]
 }
 
 test "a swap passes whatever its numbers were worked out from, but its arrows have to turn" {
   swap = "a.pad_left, a.pad_right = a.pad_right, a.pad_left"
-  expect findings("a.pad_left = left\na.pad_right = right", swap) == []
-  expect findings("a.pad_left = '←'\na.pad_right = 1", swap) == [`5 disagrees: a.pad_right = "→"`]
+  expect reported("a.pad_left = left\na.pad_right = right", swap) == []
+  expect reported("a.pad_left = '←'\na.pad_right = 1", swap) == [`5 disagrees: a.pad_right = "→"`]
 }
 
 test "an item may be placed by an element of a list, whether or not that's replaced" {
-  expect findings("col_x = [8]\na.cx = col_x[0]", "a.cx = W - col_x[0]") == []
+  expect reported("col_x = [8]\na.cx = col_x[0]", "a.cx = W - col_x[0]") == []
   setter = each("col_x = [$]", "col_x[0] = $")
   (defaults, line) = (setter.replace("$", "8") + "\na.cx = col_x[0]", setter.replace("$", "W - 8"))
-  expect findings(defaults, "{line}\na.cx = col_x[0]") == []
-  expect findings(defaults, "{line}\na.cx = W - col_x[0]") == ["6 disagrees: a.cx = col_x[0]"]
+  expect reported(defaults, "{line}\na.cx = col_x[0]") == []
+  expect reported(defaults, "{line}\na.cx = W - col_x[0]") == ["6 disagrees: a.cx = col_x[0]"]
 }
 
 test "a forgotten position is told to mirror an x that nothing has" {
-  expect findings("a.x = x", "dx = -dx") == ["2 missing_from_rtl: a.x = width - a.width - x"]
+  expect reported("a.x = x", "dx = -dx") == ["2 missing_from_rtl: a.x = width - a.width - x"]
 }
 
-expect findings("dx = 1", "dx = -1\nreturn") == []
-expect findings("f()", "if a.is_rtl: dx = 1 - dx") == ["4 wrong_flip: dx = -dx"]
-
-fn problems_in(defaults: Str, override: Str) -> List<Finding> {
-  module = read_module(overridden(defaults, override) + "logo = 1  # mirror: fixed")
-  check_layouts(module, Frozen.of(built_in)).findings.filter(finding => finding.is_problem())
-}
+expect reported("dx = 1", "dx = -1\nreturn") == []
+expect reported("f()", "if a.is_rtl: dx = 1 - dx") == ["4 wrong_flip: dx = -dx"]
 
 test "a default that scales its own value can be mended" {
   default = each("icon.left += icon.left", "a.cx *= zoom", "a.x /= 2")
   advice = problems_in(default, "vx = -vx")[0].expected().repeat(1)
-  expect (advice, findings(default, advice)) == (advice, [])
+  expect (advice, reported(default, advice)) == (advice, [])
 }
 
 test "the lines that any forgotten default is told to have are accepted" (seed: u64) {
@@ -380,17 +377,17 @@ test "an override has to exchange a style's four values" {
   default = line.replace("$", "padding: 0 12px 0 4px")
   image = line.replace("$", "padding: 0 4px 0 12px")
   defaults = "{default}\ndx = 1"
-  expect findings(defaults, "{image}\ndx = -1") == []
-  expect findings(defaults, "{default}\ndx = -1") == ["5 not_mirrored: {image}"]
-  expect findings(defaults, "dx = -1") == ["2 missing_from_rtl: {image}"]
-  expect findings(defaults.replace("12px", "4px"), "dx = -1") == []
+  expect reported(defaults, "{image}\ndx = -1") == []
+  expect reported(defaults, "{default}\ndx = -1") == ["5 not_mirrored: {image}"]
+  expect reported(defaults, "dx = -1") == ["2 missing_from_rtl: {image}"]
+  expect reported(defaults.replace("12px", "4px"), "dx = -1") == []
 }
 
 test "so does one that translates the string" {
   default = `a.setText("<p style='margin: 0 1px 0 2px'>Hello")`
   override = `a.setText("<p style='margin: $'>שלום")`
-  expect findings(default, override.replace("$", "0 2px 0 1px")) == []
-  expect findings(default, override.replace("$", "0 1px 0 2px"))
+  expect reported(default, override.replace("$", "0 2px 0 1px")) == []
+  expect reported(default, override.replace("$", "0 1px 0 2px"))
     == [`4 disagrees: a.setText("<p style='margin: 0 2px 0 1px'>Hello")`]
 }
 
