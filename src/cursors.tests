@@ -1,4 +1,4 @@
-import ./helpers { pair_findings, paired, with_fixed_logo }
+import ./helpers { findings, pair_findings, paired, with_fixed_logo }
 
 fn in_loop(start: Str, body: Str) -> Text {
   "x = {start}\nfor tab in tabs:\n" + body.lines().map(line => "  {line}").join("\n")
@@ -334,4 +334,13 @@ test "but a last item needn't be stepped past" {
   (ltr, rtl) =
     ("if a:\n  more.x = x\n  break", "if a:\n  x -= more.width\n  more.x = x + tab.width\n  break")
   expect between(ltr, rtl, after: "pass") == []
+}
+
+test "a cursor may step before it places an item, instead of after" {
+  (place, size) = each(("item.x = x", "item.width"), ("draw(x=x)", "w"), ("draw(item, x)", "w"))
+  ltr = "x = 0\nfor item in items:\n  {place}\n  x += {size} + gap"
+  start = "x = width\nfor item in items:\n  x -= {size}\n  {place}\n"
+  expect findings(ltr, start + "  x -= gap") == []
+  expect findings(ltr, start + "  x += gap") != []
+  expect findings(ltr, start) != []
 }

@@ -1,4 +1,4 @@
-import ./helpers { advice_on, paired }
+import ./helpers { advice_on, findings, paired }
 
 test "a row that stops when it's full isn't told to start at a tab that it doesn't have yet" {
   ltr = """
@@ -87,4 +87,15 @@ test "advice doesn't use a guessed width before it's set, or outside its loop" {
 
   // A mistake that has nothing to do with the width doesn't rule it out.
   expect advice_on(paired("a.left = 5\n{ltr}", "a.right = 5\n{rtl}")) == ["a.right = width - 5"]
+}
+
+test "the width that a bare x places is found wherever it's written" {
+  rtl = each("x = width - item_width - bar_width", "x = width - bar_width - item_width")
+  expect findings("x = bar_width", rtl) == []
+  expect findings("x = item_width", rtl) == []
+}
+
+test "an item that has an x is moved by its width too" {
+  expect findings("icon.move(8, 0)\nf(icon.x())", "icon.move(width - 8, 0)\nf(icon.x())")
+    == ["6 disagrees: icon.move(width - icon.width() - 8, 0)"]
 }

@@ -1,4 +1,4 @@
-import ./helpers { advice_on, overridden, paired }
+import ./helpers { advice_on, findings, overridden, paired }
 
 fn exchanged(text: Str) -> Text { with_values_exchanged(text).map(part => part.text).join("") }
 
@@ -131,4 +131,33 @@ test "a bare number before a + is like a placeholder, wherever the string is" {
   )
   expect advice_on(paired(same, same)) == []
   expect advice_on(paired(same, broken)) == [same]
+}
+
+test "a style's margin is mirrored even if its font has a capital" {
+  code = `style("font-family: Arial; margin-left: 8px")`
+  expect findings(code, code) == ["5 not_mirrored: {code.replace("left", "right")}"]
+}
+
+test "a style's four values have to trade places wherever its string is" {
+  line = each(
+    `top = Bar("$")`,
+    `self.css_top = "$"`,
+    `style("$" + top_border)`,
+    `y = draw(label, style="$")`,
+    `bottom = Bar(style="$; color: {}".format(color))`,
+    `style("$; color: %s" % color)`,
+    `return {"css": "$"}`,
+  )
+  ltr = line.replace("$", "padding: 0 12px 0 4px")
+  rtl = line.replace("$", "padding: 0 4px 0 12px")
+  expect findings(ltr, rtl) == []
+  expect findings(ltr, ltr) == ["5 not_mirrored: {rtl}"]
+}
+
+test "so they do in a string that's translated" {
+  ltr = `f("<p style='padding: 0 1px 0 2px; margin: 0 3px 0 4px'>Hello</p>")`
+  rtl = `f("<p style='margin: 0 4px 0 3px; padding: $'>שלום</p>")`
+  expect findings(ltr, rtl.replace("$", "0 2px 0 1px")) == []
+  expect findings(ltr, rtl.replace("$", each("0 1px 0 2px", "0 1px")))
+    == [`5 disagrees: f("<p style='padding: 0 2px 0 1px; margin: 0 4px 0 3px'>Hello</p>")`]
 }
