@@ -4,17 +4,12 @@
 It makes up functions that choose between the layouts in many ways, and only make calls that are
 their own mirror images. So the two directions should make the same calls.
 """
-import os
-import random
-import re
-import subprocess
 from contextlib import nullcontext
 from itertools import product
-from textwrap import indent
 
-# For a longer search, set these two and PROGRAM, and run this in an empty folder.
-FUNCTIONS = int(os.environ.get("FUNCTIONS", 2000))
-rng = random.Random(int(os.environ.get("SEED", 1)))
+from harness import arm, report_on, rng, setting
+
+FUNCTIONS = setting("FUNCTIONS", 2000)
 
 TESTS = ["rtl", "not rtl", "lang == 'he'", "lang == 'en'", "wide", "rtl and wide", "not (wide or rtl)"]
 CASES = ["'he'", "'en'", "'he' if wide", "_ if wide"]
@@ -23,10 +18,6 @@ HEADERS = ["if shown:", "with lock:", "for tab in 'ab':"]
 
 def call():
     return rng.choice(["log(1)\n"] * 3 + ["log(2)\n"])
-
-
-def arm(header, body):
-    return f"{header}\n{indent(body, '  ')}"
 
 
 def choice(exits):
@@ -58,14 +49,7 @@ def is_symmetric(code):
 
 
 functions = [arm("def place():", block(rng.randrange(3), ["return\n"])) for _ in range(FUNCTIONS)]
-for number, code in enumerate(functions):
-    with open(f"{number}.py", "w") as file:
-        file.write(code)
-done = subprocess.run([os.environ["PROGRAM"], "."], capture_output=True, text=True)
-assert done.returncode in (0, 1), done.stderr
-
-mentioned = set(re.findall(r"^\./(\d+)\.py:", done.stdout, re.M))
-passed = [code for number, code in enumerate(functions) if str(number) not in mentioned]
+passed = [code for code, entries in zip(functions, report_on(functions).entries) if not entries]
 assert len(passed) >= FUNCTIONS // 10, len(passed)
 unseen = [code for code in passed if not is_symmetric(code)]
 assert not unseen, f"{len(unseen)} functions differ by direction, and pass with no note, such as\n{min(unseen, key=len)}"

@@ -5,16 +5,14 @@ It makes up left-to-right layouts, and has the program say what their empty righ
 should hold. Python then runs both branches, and every item has to land at its mirror image.
 """
 import math
-import os
-import random
 import re
-import subprocess
 from fractions import Fraction
 from statistics import mean
 from types import SimpleNamespace
 
+from harness import advice_in, report_on, rng
+
 LAYOUTS = 100
-rng = random.Random(1)
 
 
 def distance(depth=2):
@@ -128,16 +126,17 @@ def run(lines, sizes):
     return SimpleNamespace(**names)
 
 
-def write(branches):
-    with open("layouts.py", "w") as file:
-        for number, (ltr, rtl) in enumerate(branches):
-            file.write(f"def layout{number}():\n  if rtl:\n    {'; '.join(rtl)}\n  else:\n    {'; '.join(ltr)}\n")
-    return subprocess.run([os.environ["PROGRAM"], "layouts.py"], capture_output=True, text=True)
+def report_on_pairs(branches):
+    functions = [
+        f"def layout{number}():\n  if rtl:\n    {'; '.join(rtl)}\n  else:\n    {'; '.join(ltr)}\n"
+        for number, (ltr, rtl) in enumerate(branches)
+    ]
+    return report_on(["".join(functions)])
 
 
 def checked(layouts):
     """Returns each layout with its advice, once that has been run."""
-    advice = re.findall(r"^  expected: (.*)$", write((ltr, ["pass"]) for ltr in layouts).stdout, re.M)
+    advice = advice_in(report_on_pairs((ltr, ["pass"]) for ltr in layouts).entries[0])
     size = len(layouts[0])
     assert len(advice) == LAYOUTS * size, len(advice)
     branches = [(ltr, advice[number * size:][:size]) for number, ltr in enumerate(layouts)]
@@ -154,8 +153,8 @@ def checked(layouts):
         assert (right.gap_width, right.is_over) == (left.gap_width, left.is_over), both
 
     # The program accepts its own advice.
-    mended = write(branches)
-    assert mended.returncode == 0, mended.stdout
+    mended = report_on_pairs(branches)
+    assert mended.exit_code == 0, mended.entries
     return branches
 
 
@@ -163,8 +162,8 @@ def checked(layouts):
 branches = checked([layout() for _ in range(LAYOUTS)])
 for _, rtl in branches:
     rtl[rng.randrange(len(rtl))] += " + 1"
-spoiled = write(branches)
-assert spoiled.stdout.splitlines()[-1].startswith(f"{LAYOUTS} problems"), spoiled.stdout
+spoiled = report_on_pairs(branches)
+assert spoiled.summary.startswith(f"{LAYOUTS} problems"), spoiled.entries
 
 checked([layout() + [passed_onward(name) for name in ("x", "a.x")] for _ in range(LAYOUTS)])
 checked([layout() + through_list() for _ in range(LAYOUTS)])

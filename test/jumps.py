@@ -4,17 +4,15 @@
 Each loop is right in itself, and has made-up code around it that may read x or set it afresh. Python
 takes many ways through the function, which should be reported just if one of them isn't mirrored.
 """
-import os
 import random
 import re
-import subprocess
 from contextlib import nullcontext, suppress
 from textwrap import indent
 from types import SimpleNamespace
 
-# For a longer search, set these two and PROGRAM, and run this in an empty folder.
-FUNCTIONS = int(os.environ.get("FUNCTIONS", 400))
-rng = random.Random(int(os.environ.get("SEED", 1)))
+from harness import arm, holds, report_on, rng, setting
+
+FUNCTIONS = setting("FUNCTIONS", 400)
 WIDTH = 1000
 
 LTR = "for tab in tabs:\n  tab.x = x\n  if tab.is_last():\n    {}\n  x += tab.width + gap\n"
@@ -77,10 +75,6 @@ class Page:
         return self.risk(WIDTH // 2)
 
 
-def arm(header, body):
-    return f"{header}\n{indent(body, '  ')}"
-
-
 def exits_in(header, exits):
     return ["return", "break", "continue"] if header.startswith(("for", "while")) else exits
 
@@ -125,20 +119,8 @@ def is_mirrored(code, ways):
     return all(marks(False, seed) == marks(True, seed) for seed in range(ways))
 
 
-def holds(rule, broken):
-    if broken:
-        print(f"{rule}: false of {len(broken)} functions, such as", min(broken, key=len), sep="\n")
-    return not broken
-
-
 functions = [function() for _ in range(FUNCTIONS)]
-for number, code in enumerate(functions):
-    with open(f"{number}.py", "w") as file:
-        file.write(code)
-done = subprocess.run([os.environ["PROGRAM"], "."], capture_output=True, text=True)
-assert done.returncode in (0, 1), done.stderr
-
-reported = {functions[int(number)] for number in re.findall(r"^\./(\d+)\.py:", done.stdout, re.M)}
+reported = {code for code, entries in zip(functions, report_on(functions).entries) if entries}
 # Some ways are rare, so it looks longer before it calls a report false.
 wrong = {code for code in functions if not is_mirrored(code, 20_000 if code in reported else 500)}
 assert FUNCTIONS // 5 <= len(wrong) <= FUNCTIONS * 4 // 5, len(wrong)

@@ -5,18 +5,16 @@ It makes up pairs of loops that take the same steps at different points, with st
 kinds around them. Python runs both, and so says whether a pair is a mirror image.
 """
 import ast
-import os
 import random
 import re
-import subprocess
 from collections import Counter, namedtuple
 from contextlib import nullcontext
 from functools import lru_cache
 from types import SimpleNamespace
 
-# For a longer search, set these two and PROGRAM, and run this in an empty folder.
-PAIRS = int(os.environ.get("PAIRS", 200))
-rng = random.Random(int(os.environ.get("SEED", 1)))
+from harness import report_on, rng, setting
+
+PAIRS = setting("PAIRS", 200)
 WIDTH = 1000
 
 PLACE_TAB = "tab.x = x"
@@ -242,23 +240,18 @@ def source(ltr, rtl, reads_end=True):
     return "\n".join(["def place(tabs, gap):", *indented(body), ""])
 
 
+def problem_of(entry, rtl):
+    ltr_lines = re.findall(r"# line (\d+)$", entry.quotes.get("ltr", ""))
+    places = [int(line) - 4 for line in [entry.line, *ltr_lines]]
+    place = next((each for each in places if each < len(rtl)), None)
+    ltr_place = next((each - len(rtl) - 1 for each in places if each > len(rtl)), None)
+    return Problem(place, ltr_place, entry.quotes)
+
+
 def reports(pairs, reads_end):
     """For each pair, lists its problems."""
-    for number, pair in enumerate(pairs):
-        with open(f"{number}.py", "w") as file:
-            file.write(source(*pair, reads_end))
-    files = [f"{number}.py" for number in range(len(pairs))]
-    done = subprocess.run([os.environ["PROGRAM"], *files], capture_output=True, text=True)
-    assert done.returncode in (0, 1), done.stderr
-    found = [[] for _ in pairs]
-    for number, line, quotes in re.findall(r"^(\d+)\.py:(\d+):.*\n((?:  .*\n)+)", done.stdout, re.M):
-        quotes = dict(re.findall(r"  (\w+): +(.*)", quotes))
-        places = [int(each) - 4 for each in [line, *re.findall(r"# line (\d+)$", quotes.get("ltr", ""))]]
-        size = len(pairs[int(number)][1])
-        place = next((each for each in places if each < size), None)
-        ltr_place = next((each - size - 1 for each in places if each > size), None)
-        found[int(number)].append(Problem(place, ltr_place, quotes))
-    return found
+    found = report_on([source(*pair, reads_end) for pair in pairs]).entries
+    return [[problem_of(entry, rtl) for entry in entries if entry.quotes] for (_, rtl), entries in zip(pairs, found)]
 
 
 def check(cases, rules, reads_end=True):

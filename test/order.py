@@ -3,16 +3,13 @@
 
 Each statement has its true mirror image in the other branch, so only the order can be wrong.
 """
-import os
-import random
 import re
-import subprocess
 from contextlib import nullcontext
 from itertools import combinations, product
 
-# For a longer search, set these two and PROGRAM, and run this in an empty folder.
-PAIRS = int(os.environ.get("PAIRS", 2000))
-rng = random.Random(int(os.environ.get("SEED", 1)))
+from harness import holds, report_on, rng, setting
+
+PAIRS = setting("PAIRS", 2000)
 WIDTH = 1000
 
 MIRRORED = [
@@ -95,21 +92,9 @@ def source(ltr, rtl):
 
 
 def verdicts(pairs):
-    """Says of each pair whether it's reported."""
-    files = [f"{number}.py" for number in range(len(pairs))]
-    for name, pair in zip(files, pairs):
-        with open(name, "w") as file:
-            file.write(source(*pair))
-    done = subprocess.run([os.environ["PROGRAM"], *files], capture_output=True, text=True)
-    assert done.returncode in (0, 1), done.stderr
-    reported = set(re.findall(r"^\d+\.py", done.stdout, re.M))
-    return [name in reported for name in files]
-
-
-def holds(rule, broken):
-    if broken:
-        print(f"{rule}: false of {len(broken)} pairs, such as", min((source(*pair) for pair in broken), key=len), sep="\n")
-    return not broken
+    """Lists each pair's source, and whether it's reported."""
+    sources = [source(*pair) for pair in pairs]
+    return zip(sources, map(bool, report_on(sources).entries))
 
 
 def shuffled(block):
@@ -141,7 +126,7 @@ wrong = [pair for pair in map(shuffled, blocks) if is_wrong(*pair)]
 assert len(right) >= PAIRS // 10 and len(wrong) >= PAIRS // 10
 
 results = [
-    holds("Unrelated statements may be in any order", [pair for pair, found in zip(right, verdicts(right)) if found]),
-    holds("What isn't a mirror image is reported", [pair for pair, found in zip(wrong, verdicts(wrong)) if not found]),
+    holds("Unrelated statements may be in any order", [code for code, found in verdicts(right) if found]),
+    holds("What isn't a mirror image is reported", [code for code, found in verdicts(wrong) if not found]),
 ]
 raise SystemExit(0 if all(results) else 1)

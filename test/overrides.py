@@ -6,16 +6,13 @@ are spoiled or left out. A layout has to pass just if Python finds everything at
 and has to be right once the report's expected lines are written in.
 """
 import ast
-import os
-import random
 import re
-import subprocess
 from fractions import Fraction
 from types import SimpleNamespace
 
-# For a longer search, set these two and PROGRAM, and run this in an empty folder.
-LAYOUTS = int(os.environ.get("LAYOUTS", 1500))
-rng = random.Random(int(os.environ.get("SEED", 1)))
+from harness import report_on, rng, setting
+
+LAYOUTS = setting("LAYOUTS", 1500)
 
 START = ["def place(a, b, c, box, logo, width, gap, rtl):", "  logo.x = 200  # mirror: fixed"]
 ARROWS = {"←": "→", "→": "←"}
@@ -103,18 +100,16 @@ def is_mirrored(lines):
     return True
 
 
+def problem_of(entry):
+    override = re.search(r"branch at line (\d+)$", entry.title)
+    return entry.line, int(override[1]) if override else 0, entry.quotes["expected"]
+
+
 def reports(layouts):
     """Lists each layout's problems, as its line, the override that lacks a line if any, and what's expected."""
-    for number, lines in enumerate(layouts):
-        with open(f"{number}.py", "w") as file:
-            file.write("\n".join(lines))
-    done = subprocess.run([os.environ["PROGRAM"], "."], capture_output=True, text=True)
-    assert f" in {len(layouts):,} pairs of branches" in done.stdout and done.returncode in (0, 1), done.stderr
-    found = [[] for _ in layouts]
-    problem = r"^\./(\d+)\.py:(\d+): .*?(?:branch at line (\d+))?\n(?:  .*\n)*?  expected: (.*)"
-    for number, line, override, expected in re.findall(problem, done.stdout, re.M):
-        found[int(number)].append((int(line), int(override or 0), expected))
-    return found
+    report = report_on(["\n".join(lines) for lines in layouts])
+    assert f" in {len(layouts):,} pairs of branches" in report.summary, report.summary
+    return [[problem_of(entry) for entry in entries if entry.quotes] for entries in report.entries]
 
 
 def with_replaced(line, expected):

@@ -5,10 +5,9 @@ It has to build the mirror image of what the left-to-right code does, or else sa
 value that's gone. A declaration whose unit is joined on stays as it is.
 """
 import itertools
-import os
-import re
-import subprocess
 from types import SimpleNamespace
+
+from harness import advice_in, report_on
 
 # Each piece of code, and what its mirror image comes to.
 PIECES = {
@@ -42,15 +41,13 @@ for (first, second), step in itertools.product(itertools.permutations(PIECES, 2)
     cases += [(setup + lines, [], "old;" + wanted)]
     cases += [(setup + ['a.css = "new;"'] + lines, start, "new;" + wanted) for start in ([], ['a.css = "new;"', 'a.css += ""'])]
 
-for number, (defaults, start, _) in enumerate(cases):
-    with open(f"{number}.py", "w") as file:
-        file.write(f"def f():\n  b.dx = 1; {'; '.join(defaults)}\n  if rtl: {'; '.join(['b.dx = -1', *start])}\n")
-
-done = subprocess.run([os.environ["PROGRAM"], "."], capture_output=True, text=True)
-assert done.returncode == 1, done.stderr
-advice = dict(re.findall(r"^\./(\d+)\.py:.*\n(?:  .*\n)*?  expected: (.*)", done.stdout, re.M))
-for number, (defaults, start, wanted) in enumerate(cases):
-    line = advice.get(str(number), "pass")
+report = report_on([
+    f"def f():\n  b.dx = 1; {'; '.join(defaults)}\n  if rtl: {'; '.join(['b.dx = -1', *start])}\n"
+    for defaults, start, _ in cases
+])
+assert report.exit_code == 1, report.summary
+for (defaults, start, wanted), entries in zip(cases, report.entries):
+    line = (advice_in(entries) or ["pass"])[-1]
     if "# with the values that it reads" in line:
         assert wanted.startswith("old;"), (defaults, start, line)
         run(defaults + [line])

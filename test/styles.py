@@ -6,14 +6,11 @@ The other direction's has to pass just if each left and right have traded places
 told to be the sheet in which they have.
 """
 import ast
-import os
-import random
 import re
-import subprocess
 
-# For a longer search, set these two and PROGRAM, and run this in an empty folder.
-SHEETS = int(os.environ.get("SHEETS", 2000))
-rng = random.Random(int(os.environ.get("SEED", 1)))
+from harness import advice_in, report_on, rng, setting
+
+SHEETS = setting("SHEETS", 2000)
 
 VALUES = ["0", "4px", "12px", "-1.5em", "10%", "auto", "calc(1em + 2px)", "max(0px, calc(50% - 1px))"]
 STILL = ["font: bold 12px Noto Sans", "box-shadow: 0 2px 4px black", "margin: 1px 2px 3px", "padding: 0 {}px 0 4px"]
@@ -43,24 +40,17 @@ def sheets():
     return [around.replace("$", separator.join(version)) for version in zip(*declarations)]
 
 
-def run(path):
-    done = subprocess.run([os.environ["PROGRAM"], path], capture_output=True, text=True, timeout=30)
-    assert done.returncode in (0, 1), done.stderr
-    return done.stdout
+def source(ltr, mirrored, rtl):
+    # An override's call only replaces a default that needs mirroring.
+    return rng.choice(LAYOUTS[:2] if ltr == mirrored else LAYOUTS).format(ltr=ltr, rtl=rtl)
 
 
 cases = [sheets() for _ in range(SHEETS)]
-for number, (ltr, mirrored, rtl) in enumerate(cases):
-    # An override's call only replaces a default that needs mirroring.
-    layout = rng.choice(LAYOUTS[:2] if ltr == mirrored else LAYOUTS)
-    with open(f"{number}.py", "w") as file:
-        file.write(layout.format(ltr=ltr, rtl=rtl))
-
-advice = dict(re.findall(r"^\./(\d+)\.py:.*\n(?:  .*\n)*?  expected: a\.setStyleSheet\((.*)\)", run("."), re.M))
-assert SHEETS // 5 < len(advice) < SHEETS * 4 // 5, len(advice)
-for number, (ltr, mirrored, rtl) in enumerate(cases):
-    expected = ast.literal_eval(advice.get(str(number), "None"))
-    assert expected == (None if rtl == mirrored else mirrored), (ltr, rtl, expected)
+advice = [advice_in(entries) for entries in report_on([source(*case) for case in cases], timeout=30).entries]
+assert SHEETS // 5 < sum(map(bool, advice)) < SHEETS * 4 // 5, sum(map(bool, advice))
+for (ltr, mirrored, rtl), lines in zip(cases, advice):
+    expected = [ast.literal_eval(re.fullmatch(r"a\.setStyleSheet\((.*)\)", line)[1]) for line in lines]
+    assert expected == ([] if rtl == mirrored else [mirrored]), (ltr, rtl, expected)
 
 # A sheet of 5,000 rules with one mistake, and long strings whose brackets and comments never close.
 rules = "a { padding: 0 1px 0 2px }\n" * 5000
@@ -68,6 +58,5 @@ for ltr, rtl, problems in [
     (rules, rules.replace("1px 0 2px", "2px 0 1px", 4999), "1 problem"),
     *[(scrap * 20000, scrap * 20000, "0 problems") for scrap in ["margin: (\n", "margin: /* "]],
 ]:
-    with open("large.py", "w") as file:
-        file.write(LAYOUTS[0].format(ltr=ltr, rtl=rtl))
-    assert run("large.py").endswith(f"{problems} in 1 pair of branches, in 1 file.\n"), ltr[:30]
+    report = report_on([LAYOUTS[0].format(ltr=ltr, rtl=rtl)], timeout=30)
+    assert report.summary == f"{problems} in 1 pair of branches, in 1 file.", ltr[:30]
