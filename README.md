@@ -1,6 +1,7 @@
 # Mirror Branch Checker
-Compares the left-to-right and right-to-left branches of Python layout code, and finds the margin, sign or arrow that someone forgot to mirror. It parses the code with Python's `ast` module, and never runs it.
+An app that's laid out in both English and Hebrew often has a branch of code for each, and the two slowly drift apart. This command compares the left-to-right and right-to-left branches of Python layout code. It finds the margin, sign or arrow that someone forgot to mirror, and shows the line that it expected. It parses the code with Python's `ast` module, and never runs it.
 
+## Running it
 Building needs Python 3.11 or later, and a C compiler. The program needs the folder tmp/main.foreign beside it.
 
     stet build
@@ -20,12 +21,14 @@ examples/toolbar.py:22: this has no counterpart in the right-to-left branch at l
   expected: title.margin_left = 12
 3 problems in 2 pairs of branches, in 1 file.
 ```
-Give it any number of files or folders. It exits with 0 if all is well, 1 if it found problems, and 2 if something couldn't be checked or its output was lost. Notes don't change that.
+Give it any number of files or folders. It exits with 0 if all is well, 1 if it found problems, and 2 if something couldn't be checked or its output was lost. It may also print notes, on lines that it couldn't compare. Those don't change the exit code.
+
+It goes by names, so it can miss a mistake or give wrong advice. [Limits](#limits) says where.
 
 ## What it compares
-A pair is two branches that are chosen by a test such as `self.is_rtl`, `direction == "ltr"` or `lang == "he"`. They can be the arms of an `if` or a `match`, two `if`s in a row, an early return and what follows it, `a if rtl else b`, or functions such as `place_ltr` and `place_rtl`. Two such functions' defaults are compared too, where either has an arrow, an opposite word or a style's four values.
+A pair is two branches that are chosen by a test such as `self.is_rtl`, `direction == "ltr"` or `lang == "he"`. They can be the arms of an `if` or a `match`, two `if`s in a row, an early return and what follows it, `a if rtl else b`, or functions such as `place_ltr` and `place_rtl`. The default values of two such functions' parameters are compared too, where either has an arrow, an opposite word or a style's four values.
 
-Names say how each value is mirrored.
+The left-to-right branch is taken to be right, and its names say how each value is mirrored. Here `width` is that of the container. Arithmetic is simplified before it's compared, so a sum's terms may be in any order.
 
 | | Left to right | Right to left |
 |-|-|-|
@@ -65,23 +68,8 @@ Where a loop places its item by assignment, as these do, a bare `x` in a call th
 
 A position that's set by `*=`, `/=`, `//=` or `%=`, or by a loop over `range`, can't be judged, and gets a note. It still needs a counterpart, and the loop's body is still compared.
 
-## Where it has to guess
-**Items.** Before a dot, `w` is always an item. A name such as `focus_border`, `week_start` or `w2` is one if its function uses both its `.x` and its width. Otherwise its last word says what it is, as in `shadow_offset.x`. So a copy of `focus_border.x = 8` passes if the function never uses that width, and `shadow_offset` is taken for an item if it uses `shadow_offset.width`.
-
-**Positions inside other expressions.** A position stays one through `ceil`, `floor`, `float`, `or`, an average, the `min` or `max` of a list or a generator, and as `b.topright[0]`. Around it, `min` trades with `max`, and `ceil` with `floor`.
-- An average is `(a + b + c) // 3` with the count written as a number, `mean(…)`, or `sum(…)` divided by what's taken to be its count.
-- A list has to be spelled out, filled in the branches, or named like `col_x`. A `*` or a `key=` isn't followed, and nor are other arithmetic functions, such as `abs` and `trunc`. A position inside those is still mirrored twice.
-- In `saved or a.right`, a name that says nothing is taken to be mirrored already. A position that happens to be 0, and so is passed over, isn't allowed for.
-- Where a position is set by a call that isn't arithmetic and is given a position, such as `lerp(a.right, b.right, t)`, the call is taken to return a point. That's wrong for one that returns a distance. If it's added to another position, or to another such call, it's taken for a distance, and so it is if it's first stored under a name that says nothing. The `0` in `lerp(0, a.right, t)` isn't mirrored.
-
-**Drawing in a loop.** An `x` in a tuple that's passed to a call, as in `screen.blit(t.image, (x, y))`, is judged as if it were passed by itself. The right-to-left branch may draw at `x` after `x -= t.width`, or at `x - t.width` before the whole step. Nothing says which edge the call wants, so the wrong one may pass. An `x` in a list, or one with something added, is taken for a point.
-
-**`self.x`.** Where a loop steps `self.x`, and the function has no container's width but `self.width`, it's a point, as `self.pen_x` is. So a sprite that moves itself in such a loop is taken for a cursor. And a cursor is taken for the left edge of `self` if the function has another of the table's widths, even a local `width`, or if its loop is in another function.
-
-**Joined strings.** A declaration that ends with a bare number just before a `+`, as in `"padding: 0 12px 0 4" + unit`, counts as having a placeholder. So its copy passes, even if the number is `0` and no unit follows. A unit that's added on a later line isn't seen. Where an override forgets `self.css += "margin-left: 4px"`, and the earlier value is unknown, it's shown the mirrored line with a comment that says which values that needs. Names alone, as in `css += left_rule`, are taken for numbers unless the defaults set one to a string.
-
 ## Overrides
-A layout may be written once, and then changed by an `if` that has no `else`. The assignments, steps and calls just above that are its defaults, and it has to leave each at its mirror image. A new value, a flip or a swap will do.
+A layout may be written once, and then changed by an `if` that has no `else`. The assignments, steps and calls just above that are its defaults, and it has to leave each at its mirror image. A new value, a flip or a swap will do. The override in examples/header.py has three mistakes.
 
 ```python
 icon.x = 8
@@ -93,14 +81,17 @@ if self.is_rtl:
     title.x = self.width - title.x
     title.margin_right = 12
 ```
+
+    tmp/main examples/header.py
+
 ```text
-header.py:2: this has no counterpart in the right-to-left branch at line 5
+examples/header.py:2: this has no counterpart in the right-to-left branch at line 5
   found:    icon.image = "arrow_back.png"
   expected: icon.image = "arrow_forward.png"
-header.py:4: this isn't undone in the right-to-left branch at line 5
+examples/header.py:4: this isn't undone in the right-to-left branch at line 5
   found:    title.margin_left = 12
   expected: title.margin_left = 0
-header.py:7: this doesn't flip to the mirror image
+examples/header.py:7: this doesn't flip to the mirror image
   found:    title.x = self.width - title.x
   expected: title.x = self.width - title.width - title.x
 3 problems in 1 pair of branches, in 1 file.
@@ -109,7 +100,23 @@ Add the missing lines at the end of the override, in the report's order. If one 
 
 A local variable that another line reads is a helper, and needn't be replaced. A flip is judged even with no default, or inside a loop. Any other line that replaces nothing gets a note, and so does one like `text = get_display(text)`. An `if` that neither replaces nor flips anything isn't a pair, and just gets a note.
 
-## Mistakes that can pass
+## Marking code
+Put one of these at the end of a line, or on the line above it. A comment on a line by itself is a mark only if it begins with one.
+- `# mirror: fixed` in a branch says that the statement is the same in both. On an assignment outside the branches, such as an override's default, it fixes that item in the whole file.
+- `# mirror: ignore` skips a statement that's meant to differ, or on the `if` line, the whole pair. On a default, or on what replaces it, it skips both.
+
+## The table
+`tmp/main --print-table` prints the built-in table, with comments on each part. A table of your own adds to it and overrides it:
+
+    printf 'prev next\nfixed: title\ncontainer: panel.width\n' > my.table
+    tmp/main --table my.table examples
+
+That makes `prev` and `next` opposites, fixes `title`, and names a width that items are placed in. `back back` leaves a word without an opposite, `keep: back_link` leaves one name alone, and `distance: left right` suits a toolkit in which those are distances from the sides, as in CSS.
+
+## Limits
+
+### Mistakes that can pass
+These can pass with no note:
 - A bare `x` or `x - tab.width` at the wrong edge, in a tuple or not, in a call that mentions the item, in a vertical value, or where no loop places the item by assignment. Writing `x=x`, or a `values:` line in the table, settles which edge it is.
 - A fixed line that reads `x` between split steps.
 - A copy of a y that's worked out from x, such as `y = 4 if x > 100 else 0`.
@@ -132,30 +139,32 @@ In an override, so can these:
 - A default that has `a if rtl else b` in it, and is worked out from something that the override then moves.
 - `icon.left = 0` after `icon.right` is set, which is taken to clear that side.
 
-## Limits on a line
+### Where it has to guess
+**Items.** Before a dot, `w` is always an item. A name such as `focus_border`, `week_start` or `w2` is one if its function uses both its `.x` and its width. Otherwise its last word says what it is, as in `shadow_offset.x`. So a copy of `focus_border.x = 8` passes if the function never uses that width, and `shadow_offset` is taken for an item if it uses `shadow_offset.width`.
+
+**Positions inside other expressions.** A position stays one through `ceil`, `floor`, `float`, `or`, an average, the `min` or `max` of a list or a generator, and as `b.topright[0]`. Around it, `min` trades with `max`, and `ceil` with `floor`.
+- An average is `(a + b + c) // 3` with the count written as a number, `mean(…)`, or `sum(…)` divided by what's taken to be its count.
+- A list has to be spelled out, filled in the branches, or named like `col_x`. A `*` or a `key=` isn't followed, and nor are other arithmetic functions, such as `abs` and `trunc`. A position inside those is still mirrored twice.
+- In `saved or a.right`, a name that says nothing is taken to be mirrored already. A position that happens to be 0, and so is passed over, isn't allowed for.
+- Where a position is set by a call that isn't arithmetic and is given a position, such as `lerp(a.right, b.right, t)`, the call is taken to return a point. That's wrong for one that returns a distance. If it's added to another position, or to another such call, it's taken for a distance, and so it is if it's first stored under a name that says nothing. The `0` in `lerp(0, a.right, t)` isn't mirrored.
+
+**Drawing in a loop.** An `x` in a tuple that's passed to a call, as in `screen.blit(t.image, (x, y))`, is judged as if it were passed by itself. The right-to-left branch may draw at `x` after `x -= t.width`, or at `x - t.width` before the whole step. Nothing says which edge the call wants, so the wrong one may pass. An `x` in a list, or one with something added, is taken for a point.
+
+**`self.x`.** Where a loop steps `self.x`, and the function has no container's width but `self.width`, it's a point, as `self.pen_x` is. So a sprite that moves itself in such a loop is taken for a cursor. And a cursor is taken for the left edge of `self` if the function has another of the table's widths, even a local `width`, or if its loop is in another function.
+
+**Joined strings.** A declaration that ends with a bare number just before a `+`, as in `"padding: 0 12px 0 4" + unit`, counts as having a placeholder. So its copy passes, even if the number is `0` and no unit follows. A unit that's added on a later line isn't seen. Where an override forgets `self.css += "margin-left: 4px"`, and the earlier value is unknown, it's shown the mirrored line with a comment that says which values that needs. Names alone, as in `css += left_rule`, are taken for numbers unless the defaults set one to a string.
+
+### Lines that are too large
 A file is refused, with exit code 2, if a line of a pair:
 - has more than 32 conditional expressions nested or chained, or as many `min`s and `max`es nested, or
 - costs more than 10,000, and more than ten times its written size. Its cost is an estimate of how many names and numbers it has once it's mirrored and multiplied out, times the depth of its calls. Each further `floor`, `or` or the like that's nested around a position adds three to that depth.
 
 So a margin may be a product of nine sums such as `(a + b)`, but not of ten. Code that's nested more than about 80 levels deep may be refused too.
 
-## Marking code
-Put one of these at the end of a line, or on the line above it. A comment on a line by itself is a mark only if it begins with one.
-- `# mirror: fixed` in a branch says that the statement is the same in both. On an assignment outside the branches, such as an override's default, it fixes that item in the whole file.
-- `# mirror: ignore` skips a statement that's meant to differ, or on the `if` line, the whole pair. On a default, or on what replaces it, it skips both.
-
-## The table
-`tmp/main --print-table` prints the built-in table, with comments on each part. A table of your own adds to it and overrides it:
-
-    printf 'prev next\nfixed: title\ncontainer: panel.width\n' > my.table
-    tmp/main --table my.table examples
-
-That makes `prev` and `next` opposites, fixes `title`, and names a width that items are placed in. `back back` leaves a word without an opposite, `keep: back_link` leaves one name alone, and `distance: left right` suits a toolkit in which those are distances from the sides, as in CSS.
-
 ## What's proved and what's tested
 The proofs cover the Stet code, in every run that doesn't panic. They start from what the Python half hands over, so reading the code, and finding its pairs and marks, are only tested. So are the printed report and **whether the expected code is the true mirror image**. [REVIEWS.md](REVIEWS.md) has cases where it isn't.
 
-Proved:
+These are proved:
 - **Opposites.** Whatever the table says, the opposite of a word's opposite is that word. Keeping or fixing a name never stops a second swap of its words from undoing the first. Swapping the words in a name or a string is otherwise only tested.
 - **Sums.** A sum simplifies to the same thing whatever the order of its terms. That's for a sum by itself. One inside a call or a product is only tested, and so are a sum's mirror image and telling different sums apart.
 - **Vertical.** Mirroring doesn't change an assignment, `+=` or `-=` to a name that ends with a vertical word, such as `icon.y`, if its value has just names, numbers and operators. That leaves out the container's width. Other names, such as `y_label`, and values that are passed to calls are only tested.
@@ -172,9 +181,9 @@ Proved:
 - **The exit code** is 2 if reading or parsing a Python file failed, if one had a line over the limits, or if a write to standard output failed. It isn't 0 if a problem was found. The proof leaves out a path that can't be looked up, a folder that can't be listed, a bad table, which of a folder's files are checked, and that a run with just notes passes.
 - The Stet code writes no file and starts no program.
 
-Enforced as it runs: the Python half is in a sandbox that's granted no folder. Where an override's expected value has to be written out from earlier lines, it's worked out again before it's used.
+Two things are enforced as it runs. The Python half is in a sandbox that's granted no folder. Where an override's expected value has to be written out from earlier lines, it's worked out again before it's used.
 
-Only tested, on examples and on generated code:
+These are only tested, on examples and on generated code:
 - Mirroring twice gives back an equivalent of the original, and a branch and its mirror image pass either way round. About one in 10,000 made-up pairs doesn't, as NOTES.md says.
 - Simplifying keeps a sum's value.
 - The expected code is the true mirror image. test/geometry.py has Python run it, and measures where the items land. NOTES.md lists the lines whose names don't say enough for that.
