@@ -121,14 +121,28 @@ These can pass with no note:
 - A fixed line that reads `x` between split steps.
 - A copy of a y that's worked out from x, such as `y = 4 if x > 100 else 0`.
 - A line that its names don't explain, such as `z = x * zoom`, or `icon.set_x(width - 8)` if the pair never mentions the icon's width.
-- `draw(icon)` before the icon is placed.
+- `draw(icon)` before the icon is placed. So can a line that reads one side of an item and has moved before the line that sets another, as in `title.right = icon.left - 4` before `icon.right = width - 8`.
+- A swap that's wrongly written as two assignments, such as `a.right = b.right` and then `b.right = a.right`.
+- Strings or lists that are joined in another order, such as `last + first` for `first + last`, since they're taken for sums.
+- `icon.right = START_X` for `icon.left = START_X`, since that name may be mirrored already.
+- A position that depends on the rounding of `// 2`, as the column `i - i // 2 * 2` does.
+- Anything in a call that's given a fixed item, or that has a mark on any of its lines. A mark on `self.title` also covers every class in its file.
+- A copy of a position or a side that the table doesn't name. Examples are `screen.blit(img, (8, 4))`, `Rect((8, 4), (40, 9))`, `QRectF`, `QMargins`, `QPoint`, `t.pos[0] = 8`, `[t.x, t.y] = [8, 4]`, `for x in (8, 48)`, `grid(column=0)`, `sticky=tk.W`, `sticky="nsw"` and `"‹"`.
+- An opposite word in a string that has a Hebrew letter or a capitalized word, such as `'<p align="left">Your order from Acme</p>'`. So can one inside a vertical value, as in `self.bottom = Button(image=load("arrow_back.png"))`.
 - A missing statement, if the other branch has an ignored one like it. An extra `if debug:  # mirror: ignore` hides a missing `if selected:`.
 - A parameter's default that has no arrow, opposite word or style of four values, such as `x=0`.
 - A copy of a declaration that has a placeholder, such as `padding: 0 {gap}px 0 4px` or `padding: 0 %dpx 0 4px`, or of values that have no property in their string, such as `"3 3 12 6"`.
-- A copy of a shadow, such as `box-shadow: 2px 2px 4px black`.
+- A copy of a shadow, such as `box-shadow: 2px 2px 4px black`, or of a radius with two values, such as `border-radius: 8px 0`.
+- A copy of a style that's written as bytes, or of a declaration that follows a comment with a capitalized word.
 - A style whose string is used by a method other than `format`, in a vertical value, as in `top = Bar("padding: 0 12px 0 4px".strip())`.
 
-In an override, so can these:
+Some code isn't checked at all, and gets no note:
+- `lang in RTL_LANGUAGES`, `getattr(self, "rtl", False)`, `self.rtl == 1` and `match self.is_rtl:` aren't taken for tests of the direction.
+- Two classes such as `LtrLayout` and `RtlLayout` don't make a pair. Nor does `place` beside `place_rtl`, or a dict with the keys `"ltr"` and `"rtl"`.
+- A folder with no `.py` file passes.
+- If `--table` is given twice, the first table is dropped, so a mistake that only it would catch passes.
+
+In an override, these can pass too:
 - Anything on a line that gets a note, or in a value that goes through one, as in `x = snap(x)`.
 - Every forgotten default, if the override replaces and flips nothing, or has a loop or another block in it. So can one that's above a statement of another kind.
 - A helper that's also used after the override. That includes `icon = Icon("back.png")`, if the next line sets `icon.x`.
@@ -138,6 +152,22 @@ In an override, so can these:
 - A default whose spelling is used again for something else, such as `label.x` after another `label = Label()`, or `col_x[i]` after `i += 1`.
 - A default that has `a if rtl else b` in it, and is worked out from something that the override then moves.
 - `icon.left = 0` after `icon.right` is set, which is taken to clear that side.
+
+### Known bugs
+In these cases right code is reported, or the advice is wrong. Wrong advice often passes once it's written in, so read it first.
+- An item that stretches to the far edge, as in `field.x = 40` and `field.width = width - field.x - 8`, is told two lines that each need the other first.
+- `self.start_x`, `self.max_x`, `ball.pos_x` and the like are mirrored by a width that doesn't exist, such as `self.start_width`.
+- A name such as `LEFT_PAD`, `self.time_left` or `back_icon` is turned into its opposite, even if that doesn't exist or nothing reads it.
+- An item that's placed by one that's marked `fixed` inside a branch is sent off the screen. It's placed rightly if the mark is outside the branches.
+- The container may be the wrong width, such as a local `width` that's really an item's, or a `screen.width` that's only tested.
+- In `icon.place(x=8, anchor="w", width=40)`, both the anchor and the width are allowed for, so the item is off by its width.
+- A side may be turned without the rest of its line. `r.moveLeft(8)` is told to be `r.moveRight(8)`, and it's the same with `get_rect(left=8)`, `place(relx=0.1, anchor="w")` and `min(kids, key=lambda k: k.left)`.
+- `left, top, right, bottom = font.getbbox(text)` is told to exchange its sides.
+- Things that aren't layout may be mirrored, as in `open(path, "w")`, `name.center(20, "*")`, `shutil.move(src, dst)`, `a.dpi_x = 96` and `"3 items left"`. So is the row in curses' `stdscr.move(y, x)`.
+- Names that hold strings are rearranged like numbers, so `bar + a.ljust(n) + bar` is told to have `2 * bar`.
+- A right translation is reported if its placeholders come in another order.
+- The position in `max([k.right for k in kids] or [0])` is mirrored twice.
+- Advice that brings in a width such as `mouse.width` makes that name an item, so it may not mirror back.
 
 ### Where it has to guess
 **Items.** Before a dot, `w` is always an item. A name such as `focus_border`, `week_start` or `w2` is one if its function uses both its `.x` and its width. Otherwise its last word says what it is, as in `shadow_offset.x`. So a copy of `focus_border.x = 8` passes if the function never uses that width, and `shadow_offset` is taken for an item if it uses `shadow_offset.width`.
@@ -162,7 +192,7 @@ A file is refused, with exit code 2, if a line of a pair:
 So a margin may be a product of nine sums such as `(a + b)`, but not of ten. Code that's nested more than about 80 levels deep may be refused too.
 
 ## What's proved and what's tested
-The proofs cover the Stet code, in every run that doesn't panic. They start from what the Python half hands over, so reading the code, and finding its pairs and marks, are only tested. So are the printed report and **whether the expected code is the true mirror image**. [REVIEWS.md](REVIEWS.md) has cases where it isn't.
+The proofs cover the Stet code, in every run that doesn't panic. They start from what the Python half hands over, so reading the code, and finding its pairs and marks, are only tested. So are the printed report and **whether the expected code is the true mirror image**. [Known bugs](#known-bugs) has cases where it isn't.
 
 These are proved:
 - **Opposites.** Whatever the table says, the opposite of a word's opposite is that word. Keeping or fixing a name never stops a second swap of its words from undoing the first. Swapping the words in a name or a string is otherwise only tested.
@@ -184,9 +214,9 @@ These are proved:
 Two things are enforced as it runs. The Python half is in a sandbox that's granted no folder. Where an override's expected value has to be written out from earlier lines, it's worked out again before it's used.
 
 These are only tested, on examples and on generated code:
-- Mirroring twice gives back an equivalent of the original, and a branch and its mirror image pass either way round. About one in 10,000 made-up pairs doesn't, as NOTES.md says.
+- Mirroring twice gives back an equivalent of the original, and a branch and its mirror image pass either way round. About one in 10,000 made-up pairs doesn't, as NOTES.md and the last of the known bugs say.
 - Simplifying keeps a sum's value.
-- The expected code is the true mirror image. test/geometry.py has Python run it, and measures where the items land. NOTES.md lists the lines whose names don't say enough for that.
+- The expected code is the true mirror image. test/geometry.py has Python run it, and measures where the items land. The limits above list the lines for which it isn't.
 - Split or moved steps get no correct loop reported and hide no mistake, with calls and conditions that read `x` between them. Doing all that the report says mends the loop, even where the steps are spoiled or don't add up. test/loops.py has Python run made-up loops to check those three. It lets a bare `x` that's passed to a call be either edge of the item, where the rule above does.
 - An override passes just if it leaves each default at its mirror image, and the expected lines mend it. test/overrides.py has Python run made-up assignments, steps, flips and swaps, and looks for a place in the override for each missing line. Calls, helpers, marks and notes are tested on examples. NOTES.md says when no expected line can mend it.
 - A `padding` or a `margin` with four plain values passes just if its left and right have traded places, and the expected code keeps the rest of the string. test/styles.py checks that on made-up style sheets.
@@ -194,7 +224,7 @@ These are only tested, on examples and on generated code:
 - The advice on joined strings builds their mirror image, or says that it needs a value that's gone. test/strings.py has Python run it.
 - A loop that jumps out is reported just if that changes the layout. test/jumps.py has Python run made-up code around such loops.
 - A line within the limits is answered within 10 seconds. slow/growth.py grows lines of many shapes until they're refused. It takes minutes, so it's run by hand.
-- A statement that has moved is reported if that changes the layout, apart from what calls do. test/order.py has Python run shuffled branches.
+- A statement that has moved is reported if that changes the layout, apart from what calls do and how one side of an item moves the others. test/order.py has Python run shuffled branches.
 - An arm or an early exit that only one direction takes is compared or gets a note. test/choices.py has Python run both directions.
 - Recognizing a test of the direction, finding the marks, and choosing which statements to match.
 
