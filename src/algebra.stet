@@ -31,6 +31,8 @@ Term is Ordered
 // item can't be on the very same pixel in both layouts.
 pub fn key(expr: Expr) -> Text { print(simplify(standardize(expr))) }
 
+pub fn is_same(left: Expr, right: Expr) -> Bool { key(left) == key(right) }
+
 pub fn action_key(action: Action) -> Text {
   match action {
     :assign(target, value) => "{key(target)} = {key(value)}"

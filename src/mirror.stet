@@ -6,11 +6,11 @@
 // the number round in the same way. Nothing is simplified here.
 part arguments, onward, sideways, through
 
-import ./algebra { key }
+import ./algebra { is_same, key }
 import ./constants { flags_among, is_corner }
 import ./frame { Frame, Role, ends_with_kind }
 import ./movement {
-  are_choices_placed_by, is_position, is_unmirrored_position, is_whole_placed_by, movement_of_whole,
+  are_choices_placed_by, call_placing_whole, is_position, is_unmirrored_position, movement_of_whole,
   movements_by_choice, movements_with_positions,
 }
 import ./naming { goes_through, is_clear_of }

@@ -3,7 +3,7 @@
 // That can be asked of the whole value, or of each of its choices. When x moves, `max(x, 8)` as a
 // whole is `other`, but by choice it goes `along`, since the 8 is left out. Also, the whole value
 // is simplified inside its calls, so only there does `f(a + b)` cancel `f(b + a)`.
-import ./algebra { key }
+import ./algebra { is_same, key }
 import ./frame { Frame }
 import ./operands { is_operand, map_operands }
 import ./printing { print }
@@ -62,26 +62,47 @@ pub fn is_unmirrored_position(frame: Frame, operand: Expr) -> Bool {
 // One that's mirrored doesn't cancel one that isn't, since it wouldn't in the mirror.
 type Movers = subject | mirrored | unmirrored
 
-// Whether a value is placed by the calls that are its subject. Beside another position, as in
-// `x + f(x)`, a call is a distance. `width - f(x)` is placed by its call, or else it would become
-// `f(x)`, which doesn't turn back.
-fn is_placed_by_subject(movement_with: fn(Movers) -> Movement) -> Bool {
-  movement_with(:mirrored) == :still
-    and movement_with(:unmirrored) == :still
-    and movement_with(:subject) is :along | :against
+// Beside another position, as in `x + f(x)`, a call is a distance, and doesn't place its value.
+fn is_beside_position(movement_with: fn(Movers) -> Movement) -> Bool {
+  movement_with(:mirrored) != :still or movement_with(:unmirrored) != :still
 }
 
-// Asks that of one call and the whole value, so `max(f(x), 8)` isn't placed by `f(x)`.
-pub fn is_whole_placed_by(frame: Frame, value: Expr, is_call: fn(Expr) -> Bool) -> Bool {
-  is_placed_by_subject(movers => movement_of_whole(value, operand => match movers {
-    :subject => is_call(operand)
-    :mirrored => is_mirrored_position(frame, operand)
-    :unmirrored => is_unmirrored_position(frame, operand)
+// Whether a value that follows a call in this way is placed by it. `width - f(x)` is, or else it
+// would become `f(x)`, which doesn't turn back.
+fn Movement.is_placing(self) -> Bool { self is :along | :against }
+
+// Finds the one call that places the whole value. So none places `max(f(x), 8)` or
+// `(f(x) + g(x)) / 2`.
+pub fn call_placing_whole(frame: Frame, value: Expr, calls: [Expr]) -> Expr? {
+  if calls.is_empty() { return none }
+  is_distance = is_beside_position(movers => movement_of_whole(value, operand => {
+    if movers == :mirrored {
+      is_mirrored_position(frame, operand)
+    } else {
+      is_unmirrored_position(frame, operand)
+    }
   }))
+
+  if is_distance { return none }
+  call = try only_one_used(calls, value)
+  if movement_of_whole(value, operand => is_same(operand, call)).is_placing() { call } else { none }
 }
 
-// Asks it of each choice that the calls move, and of all the calls together. So `max(f(x), 8)` is
-// placed by its call, and `(f(x) + g(x)) / 2` by its two.
+// A call that cancels doesn't count, since the advice leaves it out.
+fn only_one_used(calls: [Expr], value: Expr) -> Expr? {
+  var found: Expr? = none
+  for call in calls {
+    if found is some(first) and is_same(call, first) { continue }
+    if movement_of_whole(value, operand => is_same(operand, call)) == :still { continue }
+    if found is not none { return none }
+    found = call
+  }
+
+  found
+}
+
+// Whether the calls, moved together, place each choice that they move. So they do place both
+// `max(f(x), 8)` and `(f(x) + g(x)) / 2`.
 pub fn are_choices_placed_by(frame: Frame, value: Expr, calls: [Expr]) -> Bool {
   all = ways(value, operand => {
     if calls.has(operand) { return :subject }
@@ -90,8 +111,12 @@ pub fn are_choices_placed_by(frame: Frame, value: Expr, calls: [Expr]) -> Bool {
   })
 
   moved = all.filter(way => movement_of_way(way, :subject) != :still)
-  not moved.is_empty()
-    and moved.all(way => is_placed_by_subject(movers => movement_of_way(way, movers)))
+
+  // The first test rules out a product of many calls, which the second would multiply out.
+  not moved.is_empty() and moved.all(way => {
+    movement_of_way(way, :subject).is_placing()
+      and not is_beside_position(movers => movement_of_way(way, movers))
+  })
 }
 
 // A stand-in for how far some operands have moved.

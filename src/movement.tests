@@ -35,6 +35,6 @@ test "a call places a value unless it's beside another position" {
     ("(f(x) + g(x)) / 2", false, true),
   )
   (frame, value, calls) = (frame_of(code), parse(code), [parse("f(x)"), parse("g(x)")])
-  expect is_whole_placed_by(frame, value, operand => operand == calls[0]) == whole
+  expect (call_placing_whole(frame, value, calls) is not none) == whole
   expect are_choices_placed_by(frame, value, calls) == by_choice
 }

@@ -20,8 +20,7 @@ fn is_passed_onward(frame: Frame, position: Expr, value: Expr) -> Bool {
 // Mirrors a value that's a step away from one of those, such as `draw(word, x) + gap`.
 fn stepped_onward(frame: Frame, position: Expr, value: Expr) -> Expr? {
   calls = operands(value).filter(operand => carries(frame, operand, position))
-  call = try only_one_used(calls, value)
-  if not is_whole_placed_by(frame, value, operand => is_same(operand, call)) { return none }
+  call = try call_placing_whole(frame, value, calls)
   width = frame.width_at(alike(frame, position))
   whole = mirror_operands(frame, value, operand => if is_same(operand, call) {
     reflect(frame, alike(frame, operand), width)
@@ -31,21 +30,6 @@ fn stepped_onward(frame: Frame, position: Expr, value: Expr) -> Expr? {
 
   as_number(reflect(frame, whole, width))
 }
-
-// A call that cancels doesn't count, since the advice leaves it out.
-fn only_one_used(calls: [Expr], value: Expr) -> Expr? {
-  var found: Expr? = none
-  for call in calls {
-    if found is some(first) and is_same(call, first) { continue }
-    if movement_of_whole(value, operand => is_same(operand, call)) == :still { continue }
-    if found is not none { return none }
-    found = call
-  }
-
-  found
-}
-
-fn is_same(left: Expr, right: Expr) -> Bool { key(left) == key(right) }
 
 pub fn is_arithmetic_function(callee: Expr) -> Bool {
   (callee is :variable(name) and arithmetic_functions.has(name))
