@@ -102,7 +102,7 @@ A local variable that another line reads is a helper, and needn't be replaced. A
 
 ## Marking code
 Put one of these at the end of a line, or on the line above it. A comment on a line by itself is a mark only if it begins with one.
-- `# mirror: fixed` in a branch says that the statement is the same in both. On an assignment outside the branches, such as an override's default, it fixes that item in the whole file.
+- `# mirror: fixed` in a branch says that the statement is the same in both, so it's reported if it was mirrored anyway. On an assignment outside the branches, such as an override's default, it fixes that item in the whole file, and any call that's given the item.
 - `# mirror: ignore` skips a statement that's meant to differ, or on the `if` line, the whole pair. On a default, or on what replaces it, it skips both.
 
 ## The table
@@ -126,7 +126,7 @@ These can pass with no note:
 - Strings or lists that are joined in another order, such as `last + first` for `first + last`, since they're taken for sums.
 - `icon.right = START_X` for `icon.left = START_X`, since that name may be mirrored already.
 - A position that depends on the rounding of `// 2`, as the column `i - i // 2 * 2` does.
-- Anything in a call that's given a fixed item, or that has a mark on any of its lines. A mark on `self.title` also covers every class in its file.
+- A copy of any value in a call that's given a fixed item, or that has a mark on any of its lines. A mark on `self.title` also covers every class in its file.
 - A copy of a position or a side that the table doesn't name. Examples are `screen.blit(img, (8, 4))`, `Rect((8, 4), (40, 9))`, `QRectF`, `QMargins`, `QPoint`, `t.pos[0] = 8`, `[t.x, t.y] = [8, 4]`, `for x in (8, 48)`, `grid(column=0)`, `sticky=tk.W`, `sticky="nsw"` and `"‹"`.
 - An opposite word in a string that has a Hebrew letter or a capitalized word, such as `'<p align="left">Your order from Acme</p>'`. So can one inside a vertical value, as in `self.bottom = Button(image=load("arrow_back.png"))`.
 - A missing statement, if the other branch has an ignored one like it. An extra `if debug:  # mirror: ignore` hides a missing `if selected:`.
