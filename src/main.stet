@@ -103,6 +103,7 @@ fn check_path(name: Str, path: Path, table: Frozen<Vocabulary>, edit totals: Tot
     for message in failures { complain(message) }
     totals.unchecked += failures.size
     for entry in entries {
+      // Each of the claims above holds of the files so far.
       invariant totals.unchecked >= old totals.unchecked and totals.problems >= old totals.problems
       invariant if has_given_up() { totals.unchecked > old totals.unchecked }
       invariant if has_found_problems() { totals.problems > old totals.problems }

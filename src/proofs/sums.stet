@@ -144,6 +144,7 @@ proof fn add_up_alike(a: List<Expr>, b: List<Expr>, i: Int, j: Int) {
   require add_up(a) returns _, add_up(b) returns _
   claim add_up(a) == add_up(b)
 
+  // Each part has its own terms, so exchanging two parts exchanges just those.
   each_is_its_own(a)
   each_is_its_own(b)
   exchange_is_permutation(terms_of_each(a), terms_of_each(b), i, j)
